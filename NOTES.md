@@ -1,0 +1,42 @@
+# Notes
+
+## Open questions
+- **A suggestion says something about the other side.** If you're shown a trade, you know that they prefer it, and no app that suggests trades can hide that. We take "not shown another person's points" to mean that nothing more gets out: no number, and no hint of how much they prefer it. The rules on locked points and on revising an offer keep that from being mined. Is that the intended reading?
+- **Which trades should come first?** Putting the fairest first would reveal how much the other side gains. So each side sees the three that gain it the most, and the two may see different ones.
+- **Should points be changeable once offers have begun?** They aren't, since someone could try one set after another and work out the other side's from the suggestions. If someone has scored wrongly, the agent starts again with the same terms.
+
+## Rules that must always hold
+Who may do what:
+- A **client** is a family or a nanny. They see the negotiations that they're a side in, give their own points, send and accept offers, and can walk away.
+- An **agent** opens negotiations, sees and closes their own, and invites or disables clients. They never give points, send an offer or accept one in those.
+- An **admin** is an agent who can also stand in for any other agent, and gives out roles.
+- Nobody else can tell that a negotiation exists.
+
+Points:
+- Nobody is shown another person's points or scores: not the other side, not the agent and not an admin.
+- Only you can give or change your points, and you give them to every choice.
+- Nobody's points change once the first offer has been sent.
+- The terms don't change once someone has scored them.
+
+Suggestions:
+- A suggestion changes one or two terms of the offer on the table, and strictly raises both sides' scores.
+- An offer is only marked as a suggestion if it does that.
+- Only the two sides see suggestions.
+
+Offers:
+- The family, the nanny and the agent are three different people, and are never swapped for others.
+- No offer is sent until both sides have given their points.
+- An offer has one choice for every term, and nobody sends one in another's name.
+- An offer that has been sent is never changed or removed.
+- Only the latest offer can be accepted, and only by the side that received it.
+- Once a negotiation is agreed or ended, nothing in it changes.
+
+## Other rules
+- A negotiation has 2 to 8 terms, each with 2 to 6 choices. No two terms, and no two choices of a term, have the same name.
+- A choice gets 0 to 100 points, and an offer's score is the sum of the points for its choices. Points that show no preference at all are refused as a likely mistake.
+- Either side may send the first offer.
+- A side can revise its own offer twice before the other answers. After that it can only send a suggestion.
+- An offer that's the same as the one on the table is refused.
+- An offer or an acceptance from a screen that's out of date is refused, and the person is shown what has changed.
+- Either side, or the agent, can end a negotiation that hasn't been agreed.
+- The agent sees the offers and their messages, and who has given their points.
