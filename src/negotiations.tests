@@ -1,0 +1,20 @@
+import test_tabs { open_tab }
+import server/scenarios { anonymous }
+import ./account { join_by_form }
+import ./main { play }
+
+test "a visitor can't list negotiations" with scenarios {
+  play(() => {
+    expect anonymous().send(Server.negotiations.list()) fails e and e.kind is :signed_out
+  })
+}
+
+test "a newcomer has no negotiations, and a sign-out clears every tab" with scenarios, test_tabs {
+  play(() => {
+    tab = open_tab("/")
+    join_by_form(tab, "ann")
+    expect tab.is_visible("Nothing to negotiate yet")
+    open_tab("/").click("Sign out")
+    expect tab.is_visible("Sign in") and not tab.is_visible("Nothing to negotiate yet")
+  })
+}
