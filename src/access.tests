@@ -3,7 +3,10 @@ import server/scenarios { anonymous }
 import server/two_worlds
 import ./account { joined, signed_in }
 import ./main { play }
-import ./people { invited }
+import ./people { id_of, invited }
+import ./cast { sample_agenda }
+import ../share/terms { Agenda }
+import ./agendas
 
 // This fails if a user can see or change what's another's, or use what's only for staff. It finds
 // each export by itself. What the app is meant to share is listed here.
@@ -44,10 +47,14 @@ fn set_up_users(name: Str) -> Customer {
   expect signed_out.post("/_calls/sign_out", "").status() == 204
   ((clerk, _), (leaver, leaver_id)) =
     (invited("clerk-{name}", :agent), invited("left-{name}", :agent))
+  ((nanny, nanny_id), family_id) = (invited("nanny-{name}"), id_of(admin, name))
+  agenda = Agenda { ..sample_agenda(), title: "Care for {name}" }
+  _ = clerk.send(Server.agendas.open(family_id, nanny_id, agenda))
+  _ = leaver.send(Server.agendas.open(family_id, nanny_id, agenda))
   Customer {
-    people: [user],
+    people: [user, nanny],
     staff: [copy admin, copy clerk],  // They may see every user's data.
-    staff_only: ["/_calls/people/*"],
+    staff_only: ["/_calls/people/*", "/_calls/agendas/*"],
     refused: [(signed_out, "/_calls/account/my_name"), (clerk, only_for_admins)],
     leavers: [(leaver, admin.new_call(Server.people.set_disabled(leaver_id, true)))],
   }

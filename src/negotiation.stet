@@ -1,8 +1,6 @@
 // A negotiation, as it's saved.
 import ../share/sides { Side }
-
-pub type Title = Text
-  where not it.is_blank() and it.char_count() <= 100, "Enter a title of up to 100 characters."
+import ../share/terms { Agenda }
 
 // The name is kept here, since an account goes if its invitation is withdrawn.
 pub data Participant { id: Text, name: Text }
@@ -24,4 +22,4 @@ pub fn People.side_of(self, user_id: Str) -> Side? {
   none
 }
 
-pub data Negotiation { title: Title, people: People, opened_at: Moment }
+pub data Negotiation { agenda: Agenda, people: People, opened_at: Moment }

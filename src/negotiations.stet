@@ -23,7 +23,7 @@ fn summarize(place: Place) -> Summary {
   people = place.saved.people
   Summary {
     id: place.id,
-    title: place.saved.title,
+    title: place.saved.agenda.title,
     family: people.family.name,
     nanny: people.nanny.name,
     agent: people.agent.name,

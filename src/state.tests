@@ -1,5 +1,6 @@
 // These tests break each rule in `State.rules` on purpose. The mutations never do, so nothing else
 // would notice if a rule were weakened or removed.
+import ./cast { sample_agenda }
 import ./negotiation { Participant, People }
 
 fn someone(id: Str) -> Participant { Participant { id, name: id } }
@@ -7,7 +8,7 @@ fn someone(id: Str) -> Participant { Participant { id, name: id } }
 // Ada is the agent, Fay is the family, and Nia is the nanny.
 fn sample() -> Negotiation {
   Negotiation {
-    title: "Care for Leo",
+    agenda: sample_agenda(),
     people: People { agent: someone("ada"), family: someone("fay"), nanny: someone("nia") },
     opened_at: Moment.epoch(),
   }

@@ -1,0 +1,71 @@
+// How an agent opens a negotiation, and sets its terms.
+import calls
+import unicode
+import server/backend { Staff, Tx }
+import ../share/terms { Agenda }
+import ./account
+import ./negotiation { Negotiation, Participant, People }
+import ./state { State }
+
+// Returns the new negotiation's id.
+export mutation open(
+  staff: Staff,
+  edit db: State,
+  edit tx: Tx,
+  family_id: Text,
+  nanny_id: Text,
+  agenda: Agenda,
+) -> Text {
+  family = client(db, tx, family_id, field: "family_id")
+  nanny = client(db, tx, nanny_id, field: "nanny_id")
+  if family.id == nanny.id {
+    fail calls.invalid("The family and the nanny have to be different people.", field: "nanny_id")
+  }
+
+  check_no_repeats(agenda)
+  agent = Participant { id: staff.id, name: account.name_of(db, staff.id) }
+  id = tx.new_id()
+  people = People { agent, family, nanny }
+  db.negotiations.insert(id, Negotiation { agenda, people, opened_at: tx.now })
+  id
+}
+
+fn client(db: State, tx: Tx, id: Str, field: Str) -> Participant {
+  member = tx.members.get(id) else fail calls.invalid("Choose someone from the list.", field: field)
+  if member.disabled {
+    fail calls.invalid("That account has been disabled.", field: field)
+  }
+
+  if id == tx.user_id {
+    fail calls.invalid("You can't take a side in a negotiation that you run.", field: field)
+  }
+
+  Participant { id, name: account.name_of(db, id) }
+}
+
+// Two terms or choices that read the same would make an offer ambiguous.
+fn check_no_repeats(agenda: Agenda) {
+  if first_repeat(agenda.terms.map(term => Text(term.name))) is some(name) {
+    fail calls.invalid("There are two terms called “{name}”.")
+  }
+
+  for term in agenda.terms {
+    if first_repeat(term.choices.map(choice => Text(choice.text))) is some(text) {
+      fail calls.invalid("“{text}” is listed twice under {term.name}.")
+    }
+  }
+}
+
+fn first_repeat(texts: [Text]) -> Text? {
+  var seen = Set<Text>()
+  for text in texts {
+    key = unicode.name_key(text)
+    if seen.has(key) { return text }
+    seen.add(key)
+  }
+
+  none
+}
+
+expect first_repeat(["$2.50 a mile", "$25.0 a mile", "5:00", "5:30", "+1 day", "-1 day"]) is none
+expect first_repeat(["Pay", "Hours", " pay"]) == " pay"

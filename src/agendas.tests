@@ -1,0 +1,75 @@
+import server/scenarios { kill, start }
+import ./account { joined, signed_in }
+import ./cast { Cast, cast, sample_agenda, term }
+import ./main { play }
+import ./people { id_of, invited }
+import ./negotiations
+
+test "a negotiation is listed for its three people and an admin, and nobody else" with scenarios {
+  play(() => {
+    us = cast()
+    _ = us.open()
+    expect us.fay.send(Server.negotiations.list()).map(it => it.seat) == [:side(:family)]
+    expect us.nia.send(Server.negotiations.list()).map(it => it.seat) == [:side(:nanny)]
+    expect us.ada.send(Server.negotiations.list()).map(it => it.seat) == [:agent]
+    expect signed_in("admin").send(Server.negotiations.list()).map(it => it.seat) == [:agent]
+    expect joined("Mal").send(Server.negotiations.list()).is_empty()
+    expect invited("Abe", :agent).0.send(Server.negotiations.list()).is_empty()
+  })
+}
+
+test "an agent who is demoted no longer sees their negotiations" with scenarios {
+  play(() => {
+    (us, admin) = (cast(), signed_in("admin"))
+    _ = us.open()
+    admin.send(Server.people.set_role(id_of(admin, "Ada"), :client))
+    expect us.ada.send(Server.negotiations.list()).is_empty()
+  })
+}
+
+test "it takes an agent, and two other people who can sign in" with scenarios {
+  play(() => {
+    us = cast()
+    expect us.fay.send(Server.agendas.open(us.fay_id, us.nia_id, sample_agenda())) fails e
+      and e.kind is :forbidden
+    expect refusal_for(us, us.fay_id) == "The family and the nanny have to be different people."
+    expect refusal_for(us, "nobody") == "Choose someone from the list."
+    expect refusal_for(us, id_of(us.ada, "Ada"))
+      == "You can't take a side in a negotiation that you run."
+    us.ada.send(Server.people.set_disabled(us.nia_id, true))
+    expect refusal_for(us, us.nia_id) == "That account has been disabled."
+  })
+}
+
+fn refusal_for(us: Cast, nanny_id: Str) -> Text {
+  _ = us.ada.send(Server.agendas.open(us.fay_id, nanny_id, sample_agenda())) catch e {
+    return e.message
+  }
+
+  "It was opened."
+}
+
+test "no term or choice is listed twice" with scenarios {
+  play(() => {
+    us = cast()
+    var agenda = sample_agenda()
+    agenda.terms[1] = term(2, "pay", ["Weekly", "Monthly"])
+    expect us.ada.send(Server.agendas.open(us.fay_id, us.nia_id, agenda)) fails e
+      and e.message == "There are two terms called “pay”."
+    agenda.terms[1] = term(2, "Finish", ["5 pm", "6 pm", "5 PM"])
+    expect us.ada.send(Server.agendas.open(us.fay_id, us.nia_id, agenda)) fails e
+      and e.message == "“5 PM” is listed twice under Finish."
+  })
+}
+
+test "a negotiation is opened once, even if the call is repeated after a crash" with scenarios {
+  play(() => {
+    us = cast()
+    same_call = us.ada.with_header("idempotency-key", "k1")
+    id = same_call.send(Server.agendas.open(us.fay_id, us.nia_id, sample_agenda()))
+    kill()
+    start([])
+    expect same_call.send(Server.agendas.open(us.fay_id, us.nia_id, sample_agenda())) == id
+    expect us.fay.send(Server.negotiations.list()).size == 1
+  })
+}

@@ -1,0 +1,36 @@
+// The people and the terms that the scenes share.
+import server/scenarios { TestClient }
+import ../share/terms { Agenda, Choice, Term }
+import ./people { invited }
+import ./agendas
+
+// Ada is an agent, Fay is the family, and Nia is the nanny.
+pub data Cast { ada: TestClient, fay: TestClient, nia: TestClient, fay_id: Text, nia_id: Text }
+
+pub fn cast() -> Cast {
+  ((ada, _), (fay, fay_id), (nia, nia_id)) =
+    (invited("Ada", :agent), invited("Fay"), invited("Nia"))
+  Cast { ada, fay, nia, fay_id, nia_id }
+}
+
+// Ada opens a negotiation on the sample agenda. This returns its id.
+pub fn Cast.open(self) -> Text {
+  @ada.send(Server.agendas.open(@fay_id, @nia_id, sample_agenda()))
+}
+
+pub fn sample_agenda() -> Agenda {
+  Agenda {
+    title: "Care for Leo",
+    terms: [
+      term(1, "Pay", ["$24", "$26", "$28"]),
+      term(2, "Finish", ["5 pm", "6 pm"]),
+      term(3, "Vacation", ["10 days", "15 days", "20 days"]),
+    ],
+  }
+}
+
+pub fn term(id: Int, name: Str, texts: [Str]) -> Term {
+  var choices = List<Choice>()
+  for i, text in texts { choices.push(Choice { id: id * 10 + i, text }) }
+  Term { id, name, choices }
+}
