@@ -4,12 +4,14 @@
 @palette { color: #8a3f6b; gray: warm }
 
 :root {
-  --radius: 12px;
+  --radius: 9px;
   --font-size: 15px;
   --font-heading: "Iowan Old Style", "Palatino Linotype", Palatino, Charter, Georgia, serif;
 }
 
 .account { display: flex; align-items: center; gap: .5rem; color: inherit; text-decoration: none }
+form.full-width { max-width: none }
+form.full-width [role=combobox] { width: 100% }
 .slim { max-width: 28rem }
 
 .sign-in { width: 100%; max-width: 24rem; margin-inline: auto }

@@ -1,3 +1,4 @@
+import test_tabs { BrowserTab, css }
 import server/scenarios { kill, start }
 import ./account { joined, signed_in }
 import ./cast { Cast, cast, sample_agenda, term }
@@ -71,5 +72,41 @@ test "a negotiation is opened once, even if the call is repeated after a crash" 
     start([])
     expect same_call.send(Server.agendas.open(us.fay_id, us.nia_id, sample_agenda())) == id
     expect us.fay.send(Server.negotiations.list()).size == 1
+  })
+}
+
+// ## Through the page
+
+fn start_form(us: Cast) -> BrowserTab {
+  tab = us.ada.open_tab("/")
+  tab.click("New negotiation")
+  tab.type("Family", "Fay (fay@example.com)")
+  tab.type("Nanny", "Nia (nia@example.com)")
+  tab.type("Title", "Care for Mia")
+  tab
+}
+
+test "an agent opens a negotiation, and each side finds it listed" with scenarios, test_tabs {
+  play(() => {
+    us = cast()
+    tab = start_form(us)
+    tab.click("Open the negotiation")
+    tab.visit("/")
+    expect tab.texts(css("tbody td")).first_items(4) == ["Care for Mia", "Fay", "Nia", "Ada"]
+    expect us.fay.open_tab("/").has_text(css("a.card"), "With Nia")
+    expect us.nia.open_tab("/").has_text(css("a.card"), "With Fay")
+  })
+}
+
+test "a blank choice is explained, and a client has no form" with scenarios, test_tabs {
+  play(() => {
+    us = cast()
+    tab = start_form(us)
+    tab.click("Add a choice to term 3")
+    tab.click("Open the negotiation")
+    expect tab.is_visible("Enter a choice of up to 60 characters.")
+    expect us.ada.send(Server.negotiations.list()).is_empty()
+    expect not us.fay.open_tab("/").is_visible("New negotiation")
+    expect not us.fay.open_tab("/new").is_visible("Open the negotiation")
   })
 }

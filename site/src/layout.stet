@@ -24,7 +24,7 @@ pub view Narrow(children: view()) in Layout { <main class="flow narrow">children
 pub view Shell(children: view()) in Layout {
   live name = await Server.account.my_name()
   live is_staff = await Server.account.is_staff()
-  live section = router.segments().first() else "negotiations"
+  live section = router.segments().first() else ""
 
   // Shows what the other side and the agent do, as they do it.
   task live { await Server.follow_changes() }
@@ -33,7 +33,7 @@ pub view Shell(children: view()) in Layout {
     <header>
       <a class="brand" href="/"><Icon name={icons.heart_handshake}/>"Better Terms"</a>
       <nav>
-        <a href="/" aria-current={if @section == "negotiations" { "page" }}>
+        <a href="/" aria-current={if @section is "" | "new" | "negotiations" { "page" }}>
           <Icon name={icons.messages_square}/>
           "Negotiations"
         </a>

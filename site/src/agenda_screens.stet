@@ -1,0 +1,63 @@
+// Where an agent opens a negotiation.
+import editing { Draft }
+import router
+import text_search
+import widgets/combobox
+import ../../share/terms { Agenda }
+import ../../src/agendas
+import ../../src/people { Person }
+import ./agenda_fields { AgendaFields }
+import ./common_terms { usual_terms }
+import ./layout { Shell }
+
+view NewNegotiation() at "/new" in Shell {
+  live everyone = await Server.people.list()
+  live clients = @everyone.filter(person => person.role is :client and not person.is_disabled)
+  var draft = Draft<Agenda>.blank().preset((edit new) => new.terms.set(usual_terms))
+
+  <title>"New negotiation"</title>
+  <header>
+    <hgroup>
+      <h1>"New negotiation"</h1>
+      <p>"Is someone missing from the lists? " <a href="/people">"Invite them"</a> " first."</p>
+    </hgroup>
+  </header>
+  <form
+    class="full-width"
+    edits={edit @draft}
+    key={1}
+    on.submit={
+      _ = await Server.agendas.open(form)
+      form.reset()
+      router.push("/")
+    }
+  >
+    <div class="columns">
+      <ClientPicker label="Family" name="family_id" clients={@clients}/>
+      <ClientPicker label="Nanny" name="nanny_id" clients={@clients}/>
+    </div>
+    <AgendaFields agenda={edit @draft}/>
+    <footer><button class="primary">"Open the negotiation"</button></footer>
+  </form>
+}
+
+view ClientPicker(label: Str, name: HtmlName, clients: [Person]) {
+  var search = ""
+  live matches = clients
+    .map(client => combobox.Option { value: client.id, label: "{client.name} ({client.email})" })
+    .filter(option => text_search.contains(option.label, @search))
+
+  <div>
+    <label>
+      {label}
+      <combobox.SearchableSelect
+        name={name}
+        options={@matches.first_items(50)}
+        mode={:auto_highlight}
+        placeholder="Search by name or email"
+        required
+        on.search={@search = value}
+      />
+    </label>
+  </div>
+}

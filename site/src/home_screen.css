@@ -1,0 +1,4 @@
+.summaries { display: grid; gap: .75rem; margin: 0; padding: 0; list-style: none }
+.summaries a { display: flex; flex-wrap: wrap; align-items: center; gap: .75rem 1rem; color: inherit; text-decoration: none }
+.summaries a:hover { border-color: var(--ring) }
+.summaries a > div { flex: 1 1 12rem; min-width: 0 }
