@@ -17,3 +17,9 @@ pub type Seat = side(Side) | agent
 pub fn Seat.on_side(self) -> Side? {
   if self is :side(side) { side } else { none }
 }
+
+pub data Names { family: Text, nanny: Text, agent: Text }
+
+pub fn Names.of(self, side: Side) -> Str {
+  if side is :family { @family } else { @nanny }
+}

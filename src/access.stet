@@ -1,5 +1,6 @@
 // Who may see and do what. Queries and mutations get their rows from these functions, and don't
 // test the user themselves.
+import calls
 import server/backend { User }
 import ../share/sides { Seat }
 import ./negotiation { Negotiation }
@@ -25,6 +26,17 @@ pub fn places(db: State, user: User) -> List<Place> {
   }
 
   ids.filter_map(id => find_place(db, user, id))
+}
+
+// A stranger gets the same answer whether or not the negotiation exists.
+pub fn place(db: State, user: User, id: Str) -> Place {
+  find_place(db, user, id) else fail calls.not_found("You have no negotiation at this address.")
+}
+
+pub fn as_agent(db: State, user: User, id: Str) -> Place {
+  found = place(db, user, id)
+  if found.seat is not :agent { fail calls.forbidden("Only the agent can change the terms.") }
+  found
 }
 
 fn find_place(db: State, user: User, id: Str) -> Place? {

@@ -49,7 +49,8 @@ fn set_up_users(name: Str) -> Customer {
     (invited("clerk-{name}", :agent), invited("left-{name}", :agent))
   ((nanny, nanny_id), family_id) = (invited("nanny-{name}"), id_of(admin, name))
   agenda = Agenda { ..sample_agenda(), title: "Care for {name}" }
-  _ = clerk.send(Server.agendas.open(family_id, nanny_id, agenda))
+  id = clerk.send(Server.agendas.open(family_id, nanny_id, agenda))
+  _ = clerk.send(Server.agendas.revise(id, calls.Edit.of(agenda, agenda)))
   _ = leaver.send(Server.agendas.open(family_id, nanny_id, agenda))
   Customer {
     people: [user, nanny],

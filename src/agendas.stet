@@ -1,15 +1,16 @@
 // How an agent opens a negotiation, and sets its terms.
-import calls
+import calls { Edit }
 import unicode
-import server/backend { Staff, Tx }
+import server/backend { Staff, Tx, User }
 import ../share/terms { Agenda }
+import ./access
 import ./account
 import ./negotiation { Negotiation, Participant, People }
 import ./state { State }
 
 // Returns the new negotiation's id.
 export mutation open(
-  staff: Staff,
+  _: Staff,
   edit db: State,
   edit tx: Tx,
   family_id: Text,
@@ -23,11 +24,19 @@ export mutation open(
   }
 
   check_no_repeats(agenda)
-  agent = Participant { id: staff.id, name: account.name_of(db, staff.id) }
+  agent = Participant { id: tx.user_id, name: account.name_of(db, tx.user_id) }
   id = tx.new_id()
   people = People { agent, family, nanny }
   db.negotiations.insert(id, Negotiation { agenda, people, opened_at: tx.now })
   id
+}
+
+export mutation revise(user: User, edit db: State, id: Text, change: Edit<Agenda>) -> Agenda {
+  saved = access.as_agent(db, user, id).saved
+  agenda = change.over(saved.agenda)
+  check_no_repeats(agenda)
+  db.negotiations.put(id, Negotiation { ..saved, agenda })
+  agenda
 }
 
 fn client(db: State, tx: Tx, id: Str, field: Str) -> Participant {

@@ -1,5 +1,5 @@
 import test_tabs { BrowserTab, css }
-import server/scenarios { kill, start }
+import server/scenarios { becomes_true, kill, start }
 import ./account { joined, signed_in }
 import ./cast { Cast, cast, sample_agenda, term }
 import ./main { play }
@@ -75,6 +75,17 @@ test "a negotiation is opened once, even if the call is repeated after a crash" 
   })
 }
 
+test "neither side can change the terms, and a stranger can't find them" with scenarios {
+  play(() => {
+    us = cast()
+    (id, mal) = (us.open(), joined("Mal"))
+    change = Edit.of(sample_agenda(), Agenda { ..sample_agenda(), title: "Mine" })
+    expect us.fay.send(Server.agendas.revise(id, change)) fails e and e.kind is :forbidden
+    expect mal.send(Server.agendas.revise(id, change)) fails e and e.kind is :not_found
+    expect mal.send(Server.negotiations.one(id)) fails e and e.kind is :not_found
+  })
+}
+
 // ## Through the page
 
 fn start_form(us: Cast) -> BrowserTab {
@@ -90,7 +101,18 @@ test "an agent opens a negotiation, and each side finds it listed" with scenario
   play(() => {
     us = cast()
     tab = start_form(us)
+    tab.click("Remove term 2")
+    tab.click("Remove choice 1 of term 1")
+    tab.click("Add Notice period")
+    tab.click("Write your own term")
+    tab.type("Name of term 4", "Car")
+    tab.type("Text of choice 1 of term 4", "Her own")
+    tab.type("Text of choice 2 of term 4", "Ours")
     tab.click("Open the negotiation")
+    expect tab.texts(css(".agenda dt")) == ["Hourly pay", "Paid vacation", "Notice period", "Car"]
+    expect tab.texts(css(".agenda dd")).join("|")
+      == "$26|$28|$30|10 days|15 days|20 days|2 weeks|4 weeks|6 weeks|Her own|Ours"
+
     tab.visit("/")
     expect tab.texts(css("tbody td")).first_items(4) == ["Care for Mia", "Fay", "Nia", "Ada"]
     expect us.fay.open_tab("/").has_text(css("a.card"), "With Nia")
@@ -108,5 +130,18 @@ test "a blank choice is explained, and a client has no form" with scenarios, tes
     expect us.ada.send(Server.negotiations.list()).is_empty()
     expect not us.fay.open_tab("/").is_visible("New negotiation")
     expect not us.fay.open_tab("/new").is_visible("Open the negotiation")
+  })
+}
+
+test "the agent corrects a choice, and the sides see it at once" with scenarios, test_tabs {
+  play(() => {
+    us = cast()
+    id = us.open()
+    (ada, nia) = (us.ada.open_tab("/negotiations/{id}"), us.nia.open_tab("/negotiations/{id}"))
+    expect not nia.is_visible("Edit the terms")
+    ada.click("Edit the terms")
+    ada.type("Text of choice 3 of term 1", "$29")
+    ada.click("Save the terms")
+    expect becomes_true(5s, () => nia.is_visible("$29"))
   })
 }

@@ -1,5 +1,5 @@
 // A negotiation, as it's saved.
-import ../share/sides { Side }
+import ../share/sides { Names, Side }
 import ../share/terms { Agenda }
 
 // The name is kept here, since an account goes if its invitation is withdrawn.
@@ -10,6 +10,10 @@ pub data People { agent: Participant, family: Participant, nanny: Participant }
 
 pub fn People.on(self, side: Side) -> read Participant {
   if side is :family { @family } else { @nanny }
+}
+
+pub fn People.names(self) -> Names {
+  Names { family: @family.name, nanny: @nanny.name, agent: @agent.name }
 }
 
 pub fn People.side_of(self, user_id: Str) -> Side? {

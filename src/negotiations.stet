@@ -1,18 +1,11 @@
-// The negotiations that someone has a seat in.
+// What everyone who has a seat in a negotiation may see of it.
 import server/backend { User }
-import ../share/sides { Seat }
+import ../share/sides { Names, Seat }
+import ../share/terms { Agenda }
 import ./access { Place }
 import ./state { State }
 
-pub data Summary {
-  key id: Text,
-  title: Text,
-  family: Text,
-  nanny: Text,
-  agent: Text,
-  seat: Seat,
-  active_at: Moment,
-}
+pub data Summary { key id: Text, title: Text, names: Names, seat: Seat, active_at: Moment }
 
 // The one where something last happened comes first.
 export query list(user: User, db: State) -> List<Summary> {
@@ -20,14 +13,18 @@ export query list(user: User, db: State) -> List<Summary> {
 }
 
 fn summarize(place: Place) -> Summary {
-  people = place.saved.people
   Summary {
     id: place.id,
     title: place.saved.agenda.title,
-    family: people.family.name,
-    nanny: people.nanny.name,
-    agent: people.agent.name,
+    names: place.saved.people.names(),
     seat: place.seat,
     active_at: place.saved.opened_at,
   }
+}
+
+pub data Detail { id: Text, agenda: Agenda, names: Names, seat: Seat }
+
+export query one(user: User, db: State, id: Text) -> Detail {
+  place = access.place(db, user, id)
+  Detail { id, agenda: place.saved.agenda, names: place.saved.people.names(), seat: place.seat }
 }

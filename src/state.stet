@@ -67,5 +67,13 @@ pub State is saved_state.Stored {
 
     kept_people = tx.keeps_rule("a negotiation is never removed, or given to others", same_people)
     proved require kept_people
+
+    terms_by_agent = negotiations.all_changes(before.negotiations, (_, was, now) => {
+      earlier = was else return true
+      now?.agenda == earlier.agenda or (is_staff and earlier.people.side_of(tx.user_id) is none)
+    })
+
+    kept_terms = tx.keeps_rule("only the agency changes the terms", terms_by_agent)
+    proved require kept_terms
   }
 }

@@ -54,3 +54,10 @@ test "a negotiation is never removed, or given to others" {
   expect not is_allowed(just_opened(), "ada", current => current.negotiations.remove("1"))
   expect not may_change(just_opened(), "ada", saved => saved.people.nanny = someone("mal"))
 }
+
+test "only the agency changes the terms" {
+  expect may_change(just_opened(), "ada", saved => saved.agenda.terms[0].name = "Wage")
+  expect not may_change(just_opened(), each("fay", "mal"), saved => {
+    saved.agenda.terms[0].name = "Wage"
+  })
+}

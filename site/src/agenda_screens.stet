@@ -1,10 +1,11 @@
-// Where an agent opens a negotiation.
+// Where an agent opens a negotiation, and edits its terms.
 import editing { Draft }
 import router
 import text_search
 import widgets/combobox
 import ../../share/terms { Agenda }
 import ../../src/agendas
+import ../../src/negotiations
 import ../../src/people { Person }
 import ./agenda_fields { AgendaFields }
 import ./common_terms { usual_terms }
@@ -27,9 +28,9 @@ view NewNegotiation() at "/new" in Shell {
     edits={edit @draft}
     key={1}
     on.submit={
-      _ = await Server.agendas.open(form)
+      id = await Server.agendas.open(form)
       form.reset()
-      router.push("/")
+      router.push("/negotiations/{id}")
     }
   >
     <div class="columns">
@@ -38,6 +39,34 @@ view NewNegotiation() at "/new" in Shell {
     </div>
     <AgendaFields agenda={edit @draft}/>
     <footer><button class="primary">"Open the negotiation"</button></footer>
+  </form>
+}
+
+view EditTerms(id: Text) at "/negotiations/{id}/terms" in Shell {
+  live deal = await Server.negotiations.one(id)
+  var draft = Draft.of(@deal.agenda)
+
+  <title>"Edit the terms"</title>
+  <header>
+    <hgroup>
+      <h1>"Edit the terms"</h1>
+      <p>"Between {@deal.names.family} and {@deal.names.nanny}"</p>
+    </hgroup>
+  </header>
+  <form
+    class="full-width"
+    edits={edit @draft}
+    key={id}
+    on.submit={
+      await Server.agendas.revise(id, form)
+      router.push("/negotiations/{id}")
+    }
+  >
+    <AgendaFields agenda={edit @draft}/>
+    <footer>
+      <button type="button" on.click={router.push("/negotiations/{id}")}>"Cancel"</button>
+      <button class="primary">"Save the terms"</button>
+    </footer>
   </form>
 }
 

@@ -6,6 +6,7 @@ import ./layout { Layout }
 import ./account_screen
 import ./agenda_screens
 import ./home_screen
+import ./negotiation_screen
 import ./people_screen
 import ./reset_screens
 import ./sign_in { SignInForm }

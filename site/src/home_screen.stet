@@ -39,7 +39,7 @@ view Home() at "/" in Shell {
 }
 
 view SummaryCard(summary: Summary) {
-  live other = if summary.seat is :side(:family) { summary.nanny } else { summary.family }
+  live other = summary.names.of(summary.seat.on_side()?.other() else :family)
 
   <li>
     <a class="card" href="/negotiations/{summary.id}" aria-label={summary.title}>
@@ -65,8 +65,8 @@ const columns: List<data_table.Column> = [
 ]
 
 fn table_row(summary: Summary) -> TableRow {
-  Summary { id, title, family, nanny, agent, active_at, .. } = summary
-  TableRow { id, title, family, nanny, agent, active_at }
+  Summary { id, title, names, active_at, .. } = summary
+  TableRow { id, title, family: names.family, nanny: names.nanny, agent: names.agent, active_at }
 }
 
 view SummaryTable(summaries: [Summary]) {
