@@ -2,13 +2,20 @@
 // test the user themselves.
 import calls
 import server/backend { User }
-import ../share/sides { Seat }
+import server/private_rows
+import ../share/scoring { Scorecard }
+import ../share/sides { Seat, Side }
 import ./negotiation { Negotiation }
 import ./roles { Role }
 import ./state { State }
 
 // A negotiation, and the seat that the user has in it. Only this module can make one.
-pub check Place { pub readonly id: Text, pub readonly saved: Negotiation, pub readonly seat: Seat }
+pub check Place {
+  pub readonly id: Text,
+  user_id: Text,
+  pub readonly saved: Negotiation,
+  pub readonly seat: Seat,
+}
 
 // An admin can stand in for any agent. An agent who has been demoted loses their seats.
 fn seat_in(saved: Negotiation, user: User) -> Seat? {
@@ -39,8 +46,20 @@ pub fn as_agent(db: State, user: User, id: Str) -> Place {
   found
 }
 
+pub fn as_side(db: State, user: User, id: Str) -> (Place, Side) {
+  found = place(db, user, id)
+  side = found.seat.on_side() else fail calls.forbidden("Only the family or the nanny can do that.")
+  (found, side)
+}
+
 fn find_place(db: State, user: User, id: Str) -> Place? {
   saved = try db.negotiations.get(id)
   seat = try seat_in(saved, user)
-  Place { id, saved, seat }
+  Place { id, user_id: user.id, saved, seat }
+}
+
+// Returns none if the user hasn't given any.
+pub fn own_points(db: State, mine: Place) -> Scorecard? {
+  stored = try db.scorecards.get((mine.id, mine.user_id))
+  copy try stored.read(private_rows.read_as(mine.user_id))
 }

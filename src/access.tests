@@ -4,7 +4,7 @@ import server/two_worlds
 import ./account { joined, signed_in }
 import ./main { play }
 import ./people { id_of, invited }
-import ./cast { sample_agenda }
+import ./cast { fays_points, sample_agenda, scoring }
 import ../share/terms { Agenda }
 import ./agendas
 
@@ -51,6 +51,7 @@ fn set_up_users(name: Str) -> Customer {
   agenda = Agenda { ..sample_agenda(), title: "Care for {name}" }
   id = clerk.send(Server.agendas.open(family_id, nanny_id, agenda))
   _ = clerk.send(Server.agendas.revise(id, calls.Edit.of(agenda, agenda)))
+  _ = user.send(scoring(id, fays_points))
   _ = leaver.send(Server.agendas.open(family_id, nanny_id, agenda))
   Customer {
     people: [user, nanny],

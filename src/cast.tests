@@ -1,8 +1,11 @@
 // The people and the terms that the scenes share.
+import calls { Edit, ExportCall, Seen }
 import server/scenarios { TestClient }
+import ../share/scoring { Scorecard, blank_card }
 import ../share/terms { Agenda, Choice, Term }
 import ./people { invited }
 import ./agendas
+import ./points
 
 // Ada is an agent, Fay is the family, and Nia is the nanny.
 pub data Cast { ada: TestClient, fay: TestClient, nia: TestClient, fay_id: Text, nia_id: Text }
@@ -33,4 +36,14 @@ pub fn term(id: Int, name: Str, texts: [Str]) -> Term {
   var choices = List<Choice>()
   for i, text in texts { choices.push(Choice { id: id * 10 + i, text }) }
   Term { id, name, choices }
+}
+
+// Fay cares most about a late finish, and Nia about pay and vacation.
+pub const fays_points: Scorecard = [[45, 30, 5], [0, 70], [20, 12, 0]]
+pub const nias_points: Scorecard = [[0, 40, 65], [25, 3], [0, 33, 50]]
+
+// The call that gives someone's first points.
+pub fn scoring(id: Str, card: Scorecard) -> ExportCall<Scorecard> {
+  terms = sample_agenda().terms
+  Server.points.save(id, Seen.of(terms), Edit.of(blank_card(terms), card))
 }

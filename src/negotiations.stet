@@ -1,6 +1,7 @@
 // What everyone who has a seat in a negotiation may see of it.
 import server/backend { User }
-import ../share/sides { Names, Seat }
+import ../share/scoring { Scorecard }
+import ../share/sides { Names, Seat, Side }
 import ../share/terms { Agenda }
 import ./access { Place }
 import ./state { State }
@@ -22,9 +23,23 @@ fn summarize(place: Place) -> Summary {
   }
 }
 
-pub data Detail { id: Text, agenda: Agenda, names: Names, seat: Seat }
+pub data Detail {
+  id: Text,
+  agenda: Agenda,
+  names: Names,
+  seat: Seat,
+  scored: List<Side>,  // the sides that have given their points
+  my_points: Scorecard?,
+}
 
 export query one(user: User, db: State, id: Text) -> Detail {
   place = access.place(db, user, id)
-  Detail { id, agenda: place.saved.agenda, names: place.saved.people.names(), seat: place.seat }
+  Detail {
+    id,
+    agenda: place.saved.agenda,
+    names: place.saved.people.names(),
+    seat: place.seat,
+    scored: db.scored_sides(id, place.saved),
+    my_points: access.own_points(db, place),
+  }
 }

@@ -1,8 +1,11 @@
 // What the server saves, and the rules that it follows. Rows are held in memory, and each change is
 // synced to a log on disk before the reply is sent.
 import server/members
+import server/private_rows { Private }
 import server/saved_state
 import server/store
+import ../share/scoring { Scorecard }
+import ../share/sides { Side }
 import ./negotiation { Negotiation }
 import ./roles { Role }
 
@@ -25,9 +28,23 @@ pub type State {
   pub names: store.Table<Text, UserName> = store.Table(),
   pub negotiations: store.Table<Text, Negotiation, store.InMemory, NegotiationIndexes> =
     store.Table(),
+
+  // By the negotiation's id and the user's.
+  pub scorecards: store.Table<(Text, Text), Private<Scorecard>> = store.Table(),
 }
 
 pub State is store.Tables
+
+pub fn State.has_scored(self, id: Str, saved: Negotiation, side: Side) -> Bool {
+  @scorecards.has((id, saved.people.on(side).id))
+}
+
+pub fn State.scored_sides(self, id: Str, saved: Negotiation) -> List<Side> {
+  var sides = List<Side>()
+  if @has_scored(id, saved, :family) { sides.push(:family) }
+  if @has_scored(id, saved, :nanny) { sides.push(:nanny) }
+  sides
+}
 
 pub const database = saved_state.Database<State>.new()
 
@@ -48,7 +65,7 @@ pub State is saved_state.Stored {
   // This runs after every change, whichever mutation, job or sign-up made it. If a rule is broken,
   // nothing is saved. Each `proved require` has the prover show that no change can break its rule.
   fn rules(before: State, after: State, edit tx: saved_state.Tx) {
-    State { names, negotiations } = after
+    State { names, negotiations, scorecards } = after
     is_staff = tx.role >= Role.agent.rank()
 
     only_own_name = names.all_changes(before.names, (member_id, _, _) => member_id == tx.user_id)
@@ -75,5 +92,22 @@ pub State is saved_state.Stored {
 
     kept_terms = tx.keeps_rule("only the agency changes the terms", terms_by_agent)
     proved require kept_terms
+
+    unscored = negotiations.all_changes(before.negotiations, (id, was, now) => {
+      earlier = was else return true
+      now?.agenda == earlier.agenda
+        or not (after.has_scored(id, earlier, :family) or after.has_scored(id, earlier, :nanny))
+    })
+
+    kept_scored = tx.keeps_rule("the terms don't change once someone has scored them", unscored)
+    proved require kept_scored
+
+    own_points = scorecards.all_changes(before.scorecards, ((id, owner), _, now) => {
+      saved = before.negotiations.get(id) else return false
+      owner == tx.user_id and now?.owner == owner and saved.people.side_of(owner) is not none
+    })
+
+    kept_points = tx.keeps_rule("only a side gives points, and only its own", own_points)
+    proved require kept_points
   }
 }

@@ -1,6 +1,6 @@
 // These tests break each rule in `State.rules` on purpose. The mutations never do, so nothing else
 // would notice if a rule were weakened or removed.
-import ./cast { sample_agenda }
+import ./cast { fays_points, sample_agenda }
 import ./negotiation { Participant, People }
 
 fn someone(id: Str) -> Participant { Participant { id, name: id } }
@@ -60,4 +60,24 @@ test "only the agency changes the terms" {
   expect not may_change(just_opened(), each("fay", "mal"), saved => {
     saved.agenda.terms[0].name = "Wage"
   })
+}
+
+fn give_points(edit current: State, user_id: Str) {
+  current.scorecards.put(("1", user_id), Private(user_id, fays_points))
+}
+
+test "only a side gives points, and only its own" {
+  expect is_allowed(just_opened(), "fay", current => give_points(edit current, "fay"))
+  expect not is_allowed(just_opened(), each("nia", "ada"), current => {
+    give_points(edit current, "fay")
+  })
+
+  outsider = each("ada", "mal")
+  expect not is_allowed(just_opened(), outsider, current => give_points(edit current, outsider))
+}
+
+test "the terms don't change once someone has scored them" {
+  var before = just_opened()
+  give_points(edit before, each("fay", "nia"))
+  expect not may_change(before, "ada", saved => saved.agenda.terms[0].name = "Wage")
 }

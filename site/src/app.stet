@@ -8,6 +8,7 @@ import ./agenda_screens
 import ./home_screen
 import ./negotiation_screen
 import ./people_screen
+import ./points_screen
 import ./reset_screens
 import ./sign_in { SignInForm }
 

@@ -1,28 +1,16 @@
 // One negotiation, as a side or the agent sees it.
 import avatar { Avatar }
-import icons { Icon }
 import ../../share/sides { Side }
-import ../../share/terms { Term }
 import ../../src/negotiations { Detail }
 import ./layout { Shell }
+import ./scoring_stage { ScoringStage }
 
 view NegotiationScreen(id: Text) at "/negotiations/{id}" in Shell {
   live deal = await Server.negotiations.one(id)
 
   <title>{@deal.agenda.title}</title>
   <Heading deal={@deal}/>
-  <section>
-    <header>
-      <h2>"What's being negotiated"</h2>
-      if @deal.seat is :agent {
-        <a class="button" href="/negotiations/{id}/terms">
-          <Icon name={icons.pencil}/>
-          "Edit the terms"
-        </a>
-      }
-    </header>
-    <TermList terms={@deal.agenda.terms}/>
-  </section>
+  <ScoringStage deal={@deal}/>
 }
 
 view Heading(deal: Detail) {
@@ -49,15 +37,4 @@ view Person(name: Str, role: Str, is_me: Bool) {
       </small>
     </div>
   </li>
-}
-
-view TermList(terms: [Term]) {
-  <dl class="agenda">
-    for t, term in terms key t {
-      <div>
-        <dt>{term.name}</dt>
-        for c, choice in term.choices key c { <dd>{choice.text}</dd> }
-      </div>
-    }
-  </dl>
 }

@@ -1,0 +1,98 @@
+// Where a side gives points to every choice.
+import calls
+import editing { Draft }
+import router
+import widgets/toasts
+import ../../share/scoring { Points, blank_card, spread }
+import ../../share/terms { Term }
+import ../../src/negotiations { Detail }
+import ../../src/points
+import ./layout { Shell }
+import ./parts { Meter, OnlyYou }
+
+view PointsScreen(id: Text) at "/negotiations/{id}/points" in Shell {
+  live deal = await Server.negotiations.one(id)
+
+  // Points go by position, so the form starts over if the agent adds or removes a choice.
+  live shape = @deal.agenda.terms.flat_map(term => term.choices.map(it => "{it.id}")).join(" ")
+
+  <title>"Your points"</title>
+  <header>
+    <hgroup>
+      <h1>"What matters to you?"</h1>
+      <p><a href="/negotiations/{id}">{@deal.agenda.title}</a></p>
+    </hgroup>
+  </header>
+  if @deal.seat is :agent {
+    <p class="alert">"Only the family and the nanny give points, and you can't see theirs."</p>
+  } else {
+    <PointsForm deal={@deal} key={@shape}/>
+  }
+}
+
+view PointsForm(deal: Detail) {
+  live terms = deal.agenda.terms
+  live decision = calls.deciding_on(@terms)
+  var draft = Draft.of(copy deal.my_points else blank_card(deal.agenda.terms))
+  live spreads = @draft.map(row => spread(row.map(part => part.value() else 0)))
+
+  <form
+    class="full-width"
+    data-never-store=""
+    edits={edit @draft}
+    key={deal.id}
+    on.submit={
+      await Server.points.save(deal.id, @decision.seen, form)
+      toasts.show("Your points are saved.", kind: :success)
+      router.push("/negotiations/{deal.id}")
+    }
+  >
+    <div class="with-aside">
+      <div class="stack">
+        <p class="lead">
+          "Give each choice 0 to 100 points, with more for the ones that you'd like better. Leave a wide gap between best and worst where a term matters a lot, and a narrow one where it hardly does."
+        </p>
+        for t, term in @terms if t < @draft.size key t {
+          <TermSliders term={term} row={edit @draft[t]}/>
+        }
+      </div>
+      <aside class="card private stack sticky">
+        <OnlyYou/>
+        <Priorities terms={@terms} spreads={@spreads}/>
+        <button class="primary">"Save my points"</button>
+        <small class="muted">"You can change them until the first offer is sent."</small>
+      </aside>
+    </div>
+  </form>
+}
+
+view TermSliders(term: Term, edit row: Draft<List<Points>>) {
+  <div class="card sliders" role="group" aria-label={term.name}>
+    <h2>{term.name}</h2>
+    for c, choice in term.choices if c < @row.size key c {
+      label = "{term.name}: {choice.text}"
+      <div class="slider">
+        <span>{choice.text}</span>
+        <input type="range" min="0" max="100" aria-label="Slider for {label}" value={edit @row[c]}/>
+        <input inputmode="numeric" aria-label={label} value={edit @row[c]}/>
+      </div>
+    }
+  </div>
+}
+
+// Shows each term's share of all that's at stake, so that people can check their points.
+view Priorities(terms: [Term], spreads: [Int]) {
+  live total = spreads.sum()
+
+  <h2>"How much each term matters"</h2>
+  <ul class="priorities">
+    for t, term in terms key t {
+      percent = if @total == 0 { 0 } else { ((spreads.get(t) else 0) * 100 + @total / 2) / @total }
+      <li>
+        <span>{term.name}</span>
+        <b class="number">"{percent}%"</b>
+        <Meter percent={percent}/>
+      </li>
+    }
+  </ul>
+}

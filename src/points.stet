@@ -1,0 +1,29 @@
+// How a side gives its points.
+import calls { Edit, Seen }
+import server/backend { User }
+import server/private_rows { Private }
+import ../share/scoring { Scorecard, blank_card, covers, spread }
+import ../share/terms { Term }
+import ./access
+import ./state { State }
+
+// Points go by position, so `seen_terms` stops them from landing on terms that have been edited.
+export mutation save(
+  user: User,
+  edit db: State,
+  id: Text,
+  seen_terms: Seen<List<Term>>,
+  change: Edit<Scorecard>,
+) -> Scorecard {
+  (place, _) = access.as_side(db, user, id)
+  terms = place.saved.agenda.terms
+  seen_terms.check_unchanged(terms, message: "Your agent has changed the terms. Please look again.")
+  card = change.over(access.own_points(db, place) else blank_card(terms))
+  if not covers(card, terms) { fail calls.invalid("Give points to every choice.") }
+  if card.all(row => spread(row) == 0) {
+    fail calls.invalid("Give more points to the choices that you prefer. So far they're all equal.")
+  }
+
+  db.scorecards.put((id, user.id), Private(user.id, card))
+  card
+}

@@ -1,0 +1,108 @@
+import test_tabs { css }
+import server/scenarios { becomes_true, wait }
+import ../share/terms { Agenda }
+import ./account { joined, signed_in }
+import ./cast { cast, fays_points, nias_points, sample_agenda, scoring }
+import ./main { play }
+import ./negotiations
+import ./agendas
+
+test "each side gets its own points back, and the agency gets none" with scenarios {
+  play(() => {
+    us = cast()
+    id = us.open()
+    _ = us.fay.send(scoring(id, fays_points))
+    expect us.nia.send(Server.negotiations.one(id)).my_points is none
+    _ = us.nia.send(scoring(id, nias_points))
+    expect us.fay.send(Server.negotiations.one(id)).my_points == fays_points
+    expect us.nia.send(Server.negotiations.one(id)).my_points == nias_points
+    expect us.ada.send(Server.negotiations.one(id)).my_points is none
+    expect signed_in("admin").send(Server.negotiations.one(id)).my_points is none
+  })
+}
+
+test "points come from a side, cover every choice, and show a preference" with scenarios {
+  play(() => {
+    us = cast()
+    id = us.open()
+    expect us.ada.send(scoring(id, fays_points)) fails e and e.kind is :forbidden
+    expect joined("Mal").send(scoring(id, fays_points)) fails e and e.kind is :not_found
+    expect us.fay.send(scoring(id, [[1, 2, 3], [1, 2]])) fails e
+      and e.message == "Give points to every choice."
+    expect us.fay.send(scoring(id, [[1, 2, 3], [1, 2, 3], [1, 2]])) fails e
+      and e.message == "Give points to every choice."
+    expect us.fay.send(scoring(id, [[9, 9, 9], [5, 5], [0, 0, 0]])) fails e
+      and e.message.contains("all equal")
+  })
+}
+
+test "points never land on terms that their owner didn't see" with scenarios {
+  play(() => {
+    us = cast()
+    (edited_first, scored_first) = (us.open(), us.open())
+    var reversed = sample_agenda()
+    reversed.terms[0].choices.reverse()
+    change = Edit<Agenda>.of(sample_agenda(), reversed)
+
+    _ = us.ada.send(Server.agendas.revise(edited_first, change))
+    expect us.fay.send(scoring(edited_first, fays_points)) fails e
+      and e.message.contains("has changed the terms")
+
+    _ = us.fay.send(scoring(scored_first, fays_points))
+    expect us.ada.send(Server.agendas.revise(scored_first, change)) fails e
+      and e.message.contains("can't be changed now")
+  })
+}
+
+// ## Through the page
+
+test "a side gives points, sees what matters most, and can change them" with scenarios, test_tabs {
+  play(() => {
+    us = cast()
+    id = us.open()
+    (fay, ada) = (us.fay.open_tab("/negotiations/{id}"), us.ada.open_tab("/negotiations/{id}"))
+    fay.click("Give my points")
+    expect fay.texts(css(".priorities b")) == ["0%", "0%", "0%"]
+    fay.type("Pay: $24", "50")
+    fay.type("Pay: $26", "30")
+    fay.type("Pay: $28", "10")
+    fay.type("Slider for Finish: 6 pm", "20")
+    expect fay.value("Finish: 6 pm") == "20"
+    expect fay.texts(css(".priorities b")) == ["67%", "33%", "0%"]
+
+    fay.type("Vacation: 10 days", "101")
+    fay.click("Save my points")
+    expect fay.is_visible("Give it a whole number from 0 to 100.")
+    fay.type("Vacation: 10 days", "7")
+    fay.click("Save my points")
+    expect us.fay.send(Server.negotiations.one(id)).my_points
+      == some([[50, 30, 10], [0, 20], [7, 0, 0]])
+    expect becomes_true(5s, () => ada.is_visible("Fay has given points"))
+    expect ada.is_visible("Nia hasn't given points yet") and not ada.is_visible("Edit the terms")
+
+    fay.click("Change my points")
+    expect fay.value("Pay: $26") == "30"
+    fay.type("Pay: $26", "35")
+    fay.click("Save my points")
+    expect us.fay.send(Server.negotiations.one(id)).my_points
+      == some([[50, 35, 10], [0, 20], [7, 0, 0]])
+  })
+}
+
+test "a half-filled form starts over if the agent removes a choice" with scenarios, test_tabs {
+  play(() => {
+    us = cast()
+    id = us.open()
+    fay = us.fay.open_tab("/negotiations/{id}/points")
+    fay.type("Pay: $24", "50")
+    var shorter = sample_agenda()
+    _ = shorter.terms[0].choices.remove(0)
+    _ = us.ada.send(Server.agendas.revise(id, Edit.of(sample_agenda(), shorter)))
+    expect becomes_true(5s, () => not fay.is_visible("$24"))
+    expect fay.value("Pay: $26") == "0"
+    wait(3s)  // The page drops keys that land just as a field is replaced.
+    fay.type("Pay: $26", "40")
+    fay.click("Save my points")
+    expect us.fay.send(Server.negotiations.one(id)).my_points == some([[40, 0], [0, 0], [0, 0, 0]])
+  })
+}
