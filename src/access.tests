@@ -4,9 +4,10 @@ import server/two_worlds
 import ./account { joined, signed_in }
 import ./main { play }
 import ./people { id_of, invited }
-import ./cast { fays_points, sample_agenda, scoring }
+import ./cast { fays_points, nias_points, offering, sample_agenda, scoring }
 import ../share/terms { Agenda }
 import ./agendas
+import ./offers
 
 // This fails if a user can see or change what's another's, or use what's only for staff. It finds
 // each export by itself. What the app is meant to share is listed here.
@@ -52,6 +53,10 @@ fn set_up_users(name: Str) -> Customer {
   id = clerk.send(Server.agendas.open(family_id, nanny_id, agenda))
   _ = clerk.send(Server.agendas.revise(id, calls.Edit.of(agenda, agenda)))
   _ = user.send(scoring(id, fays_points))
+  _ = nanny.send(scoring(id, nias_points))
+  nanny.send(offering(id, 0, [2, 0, 2], "Hello, {name}"))
+  user.send(offering(id, 1, [0, 0, 0]))
+  nanny.send(Server.offers.accept(id, 2))
   _ = leaver.send(Server.agendas.open(family_id, nanny_id, agenda))
   Customer {
     people: [user, nanny],

@@ -33,6 +33,7 @@ export mutation open(
 
 export mutation revise(user: User, edit db: State, id: Text, change: Edit<Agenda>) -> Agenda {
   saved = access.as_agent(db, user, id).saved
+  saved.check_open()
   if not db.scored_sides(id, saved).is_empty() {
     fail calls.invalid("Someone has given points to these terms, so they can't be changed now.")
   }

@@ -1,7 +1,7 @@
 import test_tabs { BrowserTab, css }
 import server/scenarios { becomes_true, kill, start }
 import ./account { joined, signed_in }
-import ./cast { Cast, cast, sample_agenda, term }
+import ./cast { Cast, cast, refusal, sample_agenda, term }
 import ./main { play }
 import ./people { id_of, invited }
 import ./negotiations
@@ -43,11 +43,7 @@ test "it takes an agent, and two other people who can sign in" with scenarios {
 }
 
 fn refusal_for(us: Cast, nanny_id: Str) -> Text {
-  _ = us.ada.send(Server.agendas.open(us.fay_id, nanny_id, sample_agenda())) catch e {
-    return e.message
-  }
-
-  "It was opened."
+  refusal(us.ada, Server.agendas.open(us.fay_id, nanny_id, sample_agenda()))
 }
 
 test "no term or choice is listed twice" with scenarios {

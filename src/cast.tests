@@ -6,6 +6,7 @@ import ../share/terms { Agenda, Choice, Term }
 import ./people { invited }
 import ./agendas
 import ./points
+import ./offers
 
 // Ada is an agent, Fay is the family, and Nia is the nanny.
 pub data Cast { ada: TestClient, fay: TestClient, nia: TestClient, fay_id: Text, nia_id: Text }
@@ -46,4 +47,23 @@ pub const nias_points: Scorecard = [[0, 40, 65], [25, 3], [0, 33, 50]]
 pub fn scoring(id: Str, card: Scorecard) -> ExportCall<Scorecard> {
   terms = sample_agenda().terms
   Server.points.save(id, Seen.of(terms), Edit.of(blank_card(terms), card))
+}
+
+// Opens a negotiation in which both sides have given their points, and returns its id.
+pub fn Cast.open_and_score(self) -> Text {
+  id = @open()
+  _ = @fay.send(scoring(id, fays_points))
+  _ = @nia.send(scoring(id, nias_points))
+  id
+}
+
+// The call that sends an offer, from a screen that shows `seen` offers.
+pub fn offering(id: Str, seen: Int, picks: List<Int>, message: Str = "") -> ExportCall<()> {
+  Server.offers.send(id, Seen.of(seen), picks, message)
+}
+
+// Returns what the person is told, or "" if the call goes through.
+pub fn refusal<T: Owned>(client: TestClient, call: ExportCall<T>) -> Text {
+  _ = client.send(call) catch e { return e.message }
+  ""
 }

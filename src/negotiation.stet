@@ -1,4 +1,6 @@
 // A negotiation, as it's saved.
+import calls
+import ../share/bargaining { Acceptance, Offer, Outcome }
 import ../share/sides { Names, Side }
 import ../share/terms { Agenda }
 
@@ -26,4 +28,48 @@ pub fn People.side_of(self, user_id: Str) -> Side? {
   none
 }
 
-pub data Negotiation { agenda: Agenda, people: People, opened_at: Moment }
+pub data Negotiation {
+  agenda: Agenda,
+  people: People,
+  opened_at: Moment,
+  offers: List<Offer> = [],  // The last one is on the table.
+  outcome: Outcome? = none,
+}
+
+pub fn Negotiation.check_open(self) {
+  match @outcome {
+    none => {}
+    some(:agreed(_)) => fail calls.invalid("The terms have already been agreed.")
+  }
+}
+
+pub fn Negotiation.accept(edit self, side: Side, offer_number: Int, now: Moment) {
+  // The store's rules would hold if every acceptance were refused, so this says exactly when one
+  // goes through.
+  claim succeeds
+    == (old @outcome is none
+      and offer_number == old @offers.size
+      and (old @offers).last()?.sender == side.other())
+  claim if succeeds {
+    self == Negotiation { ..old self, outcome: :agreed(Acceptance { offer_number, side, at: now }) }
+  }
+
+  @check_open()
+  latest = @offers.last() else fail calls.invalid("There's no offer to accept yet.")
+  if offer_number != @offers.size {
+    fail calls.invalid(
+      "That offer has been replaced, so it wasn't accepted. Please read the new one."
+    )
+  }
+
+  if latest.sender == side { fail calls.forbidden("You can't accept your own offer.") }
+  @outcome = :agreed(Acceptance { offer_number, side, at: now })
+}
+
+// Giving points doesn't count, since when someone changes theirs is their own business.
+pub fn Negotiation.active_at(self) -> Moment {
+  match @outcome {
+    some(:agreed(acceptance)) => acceptance.at
+    none => @offers.last()?.sent_at else @opened_at
+  }
+}

@@ -1,5 +1,6 @@
 // What everyone who has a seat in a negotiation may see of it.
 import server/backend { User }
+import ../share/bargaining { Offer, Outcome }
 import ../share/scoring { Scorecard }
 import ../share/sides { Names, Seat, Side }
 import ../share/terms { Agenda }
@@ -19,7 +20,7 @@ fn summarize(place: Place) -> Summary {
     title: place.saved.agenda.title,
     names: place.saved.people.names(),
     seat: place.seat,
-    active_at: place.saved.opened_at,
+    active_at: place.saved.active_at(),
   }
 }
 
@@ -30,6 +31,8 @@ pub data Detail {
   seat: Seat,
   scored: List<Side>,  // the sides that have given their points
   my_points: Scorecard?,
+  offers: List<Offer>,
+  outcome: Outcome?,
 }
 
 export query one(user: User, db: State, id: Text) -> Detail {
@@ -41,5 +44,7 @@ export query one(user: User, db: State, id: Text) -> Detail {
     seat: place.seat,
     scored: db.scored_sides(id, place.saved),
     my_points: access.own_points(db, place),
+    offers: place.saved.offers,
+    outcome: place.saved.outcome,
   }
 }

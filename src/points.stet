@@ -16,6 +16,11 @@ export mutation save(
   change: Edit<Scorecard>,
 ) -> Scorecard {
   (place, _) = access.as_side(db, user, id)
+  place.saved.check_open()
+  if not place.saved.offers.is_empty() {
+    fail calls.invalid("The first offer has been sent, so points can't be changed now.")
+  }
+
   terms = place.saved.agenda.terms
   seen_terms.check_unchanged(terms, message: "Your agent has changed the terms. Please look again.")
   card = change.over(access.own_points(db, place) else blank_card(terms))

@@ -5,6 +5,7 @@ import ./account
 import ./account_mail
 import ./agendas
 import ./negotiations
+import ./offers
 import ./people
 import ./points
 import ./reset
@@ -22,6 +23,7 @@ pub fn add(edit router: backend.Router) {
   account.add_routes(edit router)
   agendas.add_routes(edit router)
   negotiations.add_routes(edit router)
+  offers.add_routes(edit router)
   people.add_routes(edit router)
   points.add_routes(edit router)
   reset.add_routes(edit router)

@@ -7,6 +7,7 @@ import server/store
 import ../share/scoring { Scorecard }
 import ../share/sides { Side }
 import ./negotiation { Negotiation }
+import ./rules
 import ./roles { Role }
 
 // A form shows the message that follows each `where`.
@@ -66,48 +67,27 @@ pub State is saved_state.Stored {
   // nothing is saved. Each `proved require` has the prover show that no change can break its rule.
   fn rules(before: State, after: State, edit tx: saved_state.Tx) {
     State { names, negotiations, scorecards } = after
-    is_staff = tx.role >= Role.agent.rank()
+    user = rules.Caller { id: tx.user_id, rank: tx.role }
 
-    only_own_name = names.all_changes(before.names, (member_id, _, _) => member_id == tx.user_id)
-    tx.guard_rule("only staff can set someone else's name", only_own_name or is_staff)
+    only_own_name = names.all_changes(before.names, (member_id, _, _) => member_id == user.id)
+    tx.guard_rule("only staff can set someone else's name", only_own_name or user.is_staff())
 
-    opened_by_agent = negotiations.all_changes(before.negotiations, (_, was, now) => {
-      was is not none or (is_staff and now?.people.agent.id == tx.user_id)
-    })
-
-    kept_opening = tx.keeps_rule("only an agent opens a negotiation, as its agent", opened_by_agent)
-    proved require kept_opening
-
-    same_people = negotiations.all_changes(before.negotiations, (_, was, now) => {
-      was is none or now?.people == was?.people
-    })
-
-    kept_people = tx.keeps_rule("a negotiation is never removed, or given to others", same_people)
-    proved require kept_people
-
-    terms_by_agent = negotiations.all_changes(before.negotiations, (_, was, now) => {
-      earlier = was else return true
-      now?.agenda == earlier.agenda or (is_staff and earlier.people.side_of(tx.user_id) is none)
-    })
-
-    kept_terms = tx.keeps_rule("only the agency changes the terms", terms_by_agent)
-    proved require kept_terms
-
-    unscored = negotiations.all_changes(before.negotiations, (id, was, now) => {
-      earlier = was else return true
-      now?.agenda == earlier.agenda
-        or not (after.has_scored(id, earlier, :family) or after.has_scored(id, earlier, :nanny))
-    })
-
-    kept_scored = tx.keeps_rule("the terms don't change once someone has scored them", unscored)
-    proved require kept_scored
-
-    own_points = scorecards.all_changes(before.scorecards, ((id, owner), _, now) => {
-      saved = before.negotiations.get(id) else return false
-      owner == tx.user_id and now?.owner == owner and saved.people.side_of(owner) is not none
-    })
-
-    kept_points = tx.keeps_rule("only a side gives points, and only its own", own_points)
+    kept_points = tx.keeps_rule(
+      "only a side gives points, only its own, and only before the first offer",
+      scorecards.all_changes(before.scorecards, ((id, owner), _, now) => {
+        now?.owner == owner and rules.may_score(user, owner, negotiations.get(id))
+      }),
+    )
     proved require kept_points
+
+    kept_negotiations = tx.keeps_rule(
+      "a negotiation only changes as src/rules.stet allows",
+      negotiations.all_changes(before.negotiations, (id, was, now) => {
+        changed = now else return false
+        earlier = was else return rules.may_open(user, changed)
+        rules.may_change(user, earlier, changed, after.scored_sides(id, changed).size)
+      }),
+    )
+    proved require kept_negotiations
   }
 }

@@ -1,5 +1,6 @@
 // These tests break each rule in `State.rules` on purpose. The mutations never do, so nothing else
 // would notice if a rule were weakened or removed.
+import ../share/bargaining { Acceptance, Offer }
 import ./cast { fays_points, sample_agenda }
 import ./negotiation { Participant, People }
 
@@ -80,4 +81,69 @@ test "the terms don't change once someone has scored them" {
   var before = just_opened()
   give_points(edit before, each("fay", "nia"))
   expect not may_change(before, "ada", saved => saved.agenda.terms[0].name = "Wage")
+}
+
+fn offer_from(sender: Side, picks: List<Int> = [0, 0, 0]) -> Offer {
+  Offer { sender, picks, message: "", sent_at: Moment.epoch() }
+}
+
+// Both sides have scored, and these have sent an offer in turn.
+fn after_offers(senders: [Side]) -> State {
+  var current = State {}
+  current.negotiations.insert("1", Negotiation {
+    ..sample(),
+    offers: senders.map(it => offer_from(it)),
+  })
+
+  give_points(edit current, "fay")
+  give_points(edit current, "nia")
+  current
+}
+
+test "nobody's points change once the first offer has been sent" {
+  other_points = Private<Scorecard>("fay", [[1, 2, 3], [1, 2], [1, 2, 3]])
+  expect is_allowed(after_offers([]), "fay", it => it.scorecards.put(("1", "fay"), other_points))
+  expect not is_allowed(after_offers([:nanny]), "fay", it => {
+    it.scorecards.put(("1", "fay"), other_points)
+  })
+}
+
+test "an offer is complete, is in its sender's name, and waits for both sides' points" {
+  expect may_change(after_offers([]), "fay", it => it.offers.push(offer_from(:family)))
+  expect not may_change(after_offers([]), each("nia", "ada", "mal"), it => {
+    it.offers.push(offer_from(:family))
+  })
+
+  picks: List<Int> = each([0, 0], [0, 2, 0], [0, -1, 0], [0, 0, 0, 0])
+  expect not may_change(after_offers([]), "fay", it => it.offers.push(offer_from(:family, picks)))
+
+  var half_scored = just_opened()
+  give_points(edit half_scored, "fay")
+  expect not may_change(half_scored, "fay", it => it.offers.push(offer_from(:family)))
+}
+
+test "an offer that has been sent is never changed or removed" {
+  expect not may_change(after_offers([:family]), "fay", it => it.offers[0].picks[0] = 1)
+  expect not may_change(after_offers([:family]), "fay", it => it.offers.clear())
+}
+
+fn agreed(offer_number: Int, side: Side) -> bargaining.Outcome {
+  :agreed(Acceptance { offer_number, side, at: Moment.epoch() })
+}
+
+test "only the latest offer can be accepted, by the side that received it" {
+  before = after_offers([:family, :nanny, :family])
+  expect may_change(before, "nia", it => it.outcome = agreed(3, :nanny))
+  expect not may_change(before, "nia", it => it.outcome = agreed(1, :nanny))
+  expect not may_change(before, "fay", it => it.outcome = agreed(2, :family))
+  expect not may_change(before, each("fay", "ada", "mal"), it => {
+    it.outcome = agreed(3, each(:family, :nanny))
+  })
+}
+
+test "once a negotiation is over, nothing in it changes" {
+  var before = after_offers([:family])
+  _ = before.negotiations.update("1", it => it.outcome = agreed(1, :nanny))
+  expect not may_change(before, "nia", it => it.outcome = none)
+  expect not may_change(before, "nia", it => it.offers.push(offer_from(:nanny)))
 }

@@ -1,0 +1,35 @@
+// Offers, and how a negotiation finishes.
+import ./sides { Side }
+import ./terms { Term }
+
+// One choice for each term, as its position in that term's list.
+pub type Picks = List<Int>
+
+pub fn is_complete(picks: [Int], terms: [Term]) -> Bool {
+  claim result
+    == (picks.size == terms.size
+      and every t in 0..terms.size { 0 <= picks[t] < terms[t].choices.size })
+
+  if picks.size != terms.size { return false }
+  for t, term in terms {
+    if not (0 <= picks[t] < term.choices.size) { return false }
+  }
+
+  true
+}
+
+pub type Message = Text where it.char_count() <= 500, "Keep the message to 500 characters."
+
+// Offers are numbered from 1, in the order that they were sent.
+pub data Offer { sender: Side, picks: Picks, message: Message, sent_at: Moment }
+
+pub data Acceptance { offer_number: Int, side: Side, at: Moment }
+pub type Outcome = agreed(Acceptance)
+
+// Each offer brings new suggestions. Without this limit, a side could run through dozens while the
+// other was away, and piece together the other's points.
+const max_offers_in_a_row = 3
+
+pub fn has_used_up_revisions(offers: [Offer], side: Side) -> Bool {
+  offers.last_items(max_offers_in_a_row).count(offer => offer.sender == side) == max_offers_in_a_row
+}

@@ -1,0 +1,48 @@
+// How the sides send and accept offers. Each call names the offer that the person was looking at,
+// so that a screen which is out of date can't answer one that they haven't read.
+import calls { Seen }
+import server/backend { Tx, User }
+import ../share/bargaining { Message, Offer, Picks, has_used_up_revisions, is_complete }
+import ./access
+import ./state { State }
+
+// `seen` is the number of the offer on the table, or 0 if there's none yet.
+export mutation send(
+  user: User,
+  edit db: State,
+  edit tx: Tx,
+  id: Text,
+  seen: Seen<Int>,
+  picks: Picks,
+  message: Message,
+) {
+  (place, side) = access.as_side(db, user, id)
+  var saved = copy place.saved
+  saved.check_open()
+  if db.scored_sides(id, saved).size < 2 {
+    fail calls.invalid("Offers can begin once both sides have given their points.")
+  }
+
+  seen.check_unchanged(saved.offers.size, message: "A new offer has come in. Please read it first.")
+  if not is_complete(picks, saved.agenda.terms) {
+    fail calls.invalid("Pick one choice for every term.")
+  }
+
+  if saved.offers.last()?.picks == picks {
+    fail calls.invalid("That's the same as the offer on the table. Change at least one term.")
+  }
+
+  if has_used_up_revisions(saved.offers, side) {
+    fail calls.invalid("You've revised your offer twice. Please wait for an answer.")
+  }
+
+  saved.offers.push(Offer { sender: side, picks, message, sent_at: tx.now })
+  db.negotiations.put(id, saved)
+}
+
+export mutation accept(user: User, edit db: State, edit tx: Tx, id: Text, offer_number: Int) {
+  (place, side) = access.as_side(db, user, id)
+  var saved = copy place.saved
+  saved.accept(side, offer_number, tx.now)
+  db.negotiations.put(id, saved)
+}

@@ -1,0 +1,110 @@
+import calls { Edit }
+import tasks
+import server/scenarios { kill, start }
+import ./account { joined, signed_in }
+import ./cast { cast, fays_points, nias_points, offering, refusal, sample_agenda, scoring }
+import ./main { play }
+import ./points
+import ./negotiations
+
+test "offers wait for both sides' points, and then fix them" with scenarios {
+  play(() => {
+    us = cast()
+    id = us.open()
+    _ = us.fay.send(scoring(id, fays_points))
+    expect refusal(each(us.fay, us.nia), offering(id, 0, [0, 1, 0]))
+      == "Offers can begin once both sides have given their points."
+    _ = us.nia.send(scoring(id, nias_points))
+    us.fay.send(offering(id, 0, [0, 1, 0]))
+
+    change = Edit.of(nias_points, fays_points)
+    expect refusal(us.nia, Server.points.save(id, Seen.of(sample_agenda().terms), change))
+      == "The first offer has been sent, so points can't be changed now."
+  })
+}
+
+test "an offer is complete, new, from a side, and answers what's on the table" with scenarios {
+  play(() => {
+    us = cast()
+    id = us.open_and_score()
+    incomplete: List<List<Int>> = [[], [0, 1], [0, 2, 0], [-1, 0, 0], [0, 0, 0, 0]]
+    for picks in incomplete {
+      expect refusal(us.fay, offering(id, 0, picks)) == "Pick one choice for every term."
+    }
+
+    expect us.ada.send(offering(id, 0, [0, 1, 0])) fails e and e.kind is :forbidden
+    expect joined("Mal").send(offering(id, 0, [0, 1, 0])) fails e and e.kind is :not_found
+    us.fay.send(offering(id, 0, [0, 1, 0]))
+    expect refusal(us.nia, offering(id, 0, [2, 0, 2])).contains("A new offer has come in")
+    expect refusal(us.nia, offering(id, 1, [0, 1, 0])).contains("same as the offer on the table")
+  })
+}
+
+test "a side can revise its offer twice, and again once it's been answered" with scenarios {
+  play(() => {
+    us = cast()
+    id = us.open_and_score()
+    for seen in 0..3 { us.fay.send(offering(id, seen, [seen, 1, 0])) }
+    expect refusal(us.fay, offering(id, 3, [0, 0, 0])).contains("revised your offer twice")
+    us.nia.send(offering(id, 3, [2, 0, 2]))
+    for seen in 0..3 { us.fay.send(offering(id, 4 + seen, [seen, 1, 1])) }
+  })
+}
+
+test "only the latest offer can be accepted, by the side that received it" with scenarios {
+  play(() => {
+    us = cast()
+    id = us.open_and_score()
+    expect refusal(us.nia, Server.offers.accept(id, 0)) == "There's no offer to accept yet."
+    us.fay.send(offering(id, 0, [2, 1, 2]))
+    us.fay.send(offering(id, 1, [0, 1, 0]))
+
+    expect refusal(us.nia, Server.offers.accept(id, 1)).contains("has been replaced")
+    accepting = Server.offers.accept(id, 2)
+    expect refusal(us.fay, accepting) == "You can't accept your own offer."
+    expect refusal(us.ada, accepting) == "Only the family or the nanny can do that."
+    expect refusal(signed_in("admin"), accepting) == "Only the family or the nanny can do that."
+    expect joined("Mal").send(accepting) fails e and e.kind is :not_found
+    us.nia.send(accepting)
+
+    kill()
+    start([])
+    expect us.ada.send(Server.negotiations.one(id)).outcome is some(:agreed(it))
+      and (it.offer_number, it.side) == (2, :nanny)
+    expect refusal(us.nia, accepting) == "The terms have already been agreed."
+    expect refusal(us.fay, offering(id, 2, [1, 1, 0])) == "The terms have already been agreed."
+  })
+}
+
+test "if an offer is accepted just as it's revised, exactly one of those counts" with scenarios {
+  play(() => {
+    us = cast()
+    id = us.open_and_score()
+    us.fay.send(offering(id, 0, [2, 1, 2]))
+    simulate(only: [], () => {
+      replies = tasks.map_index(2, i => {
+        if i == 0 {
+          refusal(us.nia, Server.offers.accept(id, 1))
+        } else {
+          refusal(us.fay, offering(id, 1, [0, 1, 0]))
+        }
+      })
+
+      deal = us.ada.send(Server.negotiations.one(id))
+      expect (replies[0] == "") != (replies[1] == "")
+      expect (deal.outcome is not none, deal.offers.size)
+        == if replies[0] == "" { (true, 1) } else { (false, 2) }
+    })
+  })
+}
+
+test "an offer is saved once, even if the server crashes or its disk fails" with scenarios {
+  play(() => {
+    us = cast()
+    id = us.open_and_score()
+    same_call = us.fay.with_header("idempotency-key", "first-offer")
+    _ = simulate(() => same_call.post_call(offering(id, 0, [0, 1, 0])))
+    same_call.send(offering(id, 0, [0, 1, 0]))
+    expect us.nia.send(Server.negotiations.one(id)).offers.size == 1
+  })
+}

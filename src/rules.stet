@@ -1,0 +1,67 @@
+// The rules about how saved rows may change. `State.rules` holds every change to them. They judge
+// the rows before and after, so they don't depend on which mutation made the change.
+import ../share/bargaining { is_complete }
+import ./negotiation { Negotiation }
+import ./roles { Role }
+
+// Whoever the change is made for.
+pub data Caller { id: Text, rank: Int }
+
+pub fn Caller.is_staff(self) -> Bool { @rank >= Role.agent.rank() }
+
+// Only an agent opens a negotiation, as its agent, and it starts with nothing offered or decided.
+pub fn may_open(user: Caller, opened: Negotiation) -> Bool {
+  user.is_staff()
+    and opened.people.agent.id == user.id
+    and opened.offers.is_empty()
+    and opened.outcome is none
+}
+
+// Only a side gives points, only its own, and only before the first offer.
+pub fn may_score(user: Caller, owner: Str, scored: Negotiation?) -> Bool {
+  saved = scored else return false
+  owner == user.id
+    and saved.people.side_of(owner) is not none
+    and saved.offers.is_empty()
+    and saved.outcome is none
+}
+
+// A negotiation that's over never changes, and nor do its people.
+pub fn may_change(user: Caller, was: Negotiation, now: Negotiation, sides_scored: Int) -> Bool {
+  if now == was { return true }
+  was.outcome is none
+    and now.people == was.people
+    and (now.agenda == was.agenda or may_edit_terms(user, was, sides_scored))
+    and (now.offers == was.offers or adds_own_offer(user, was, now, sides_scored))
+    and may_finish(user, was, now)
+}
+
+// Only the agency changes the terms, and only before anyone has scored them.
+fn may_edit_terms(user: Caller, was: Negotiation, sides_scored: Int) -> Bool {
+  user.is_staff() and was.people.side_of(user.id) is none and sides_scored == 0
+}
+
+// Once both sides have scored, either can add a complete offer in its own name. The earlier offers
+// stay as they were.
+fn adds_own_offer(user: Caller, was: Negotiation, now: Negotiation, sides_scored: Int) -> Bool {
+  if now.offers.size != was.offers.size + 1 { return false }
+  added = now.offers[was.offers.size]
+  sides_scored == 2
+    and now.offers[..was.offers.size] == was.offers
+    and was.people.side_of(user.id) == added.sender
+    and is_complete(added.picks, now.agenda.terms)
+}
+
+// Only the latest offer can be accepted, and only by the side that received it.
+fn may_finish(user: Caller, was: Negotiation, now: Negotiation) -> Bool {
+  match now.outcome {
+    none => true
+    some(:agreed(acceptance)) => {
+      latest = was.offers.last() else return false
+      now.offers == was.offers
+        and acceptance.offer_number == was.offers.size
+        and was.people.side_of(user.id) == acceptance.side
+        and acceptance.side != latest.sender
+    }
+  }
+}
