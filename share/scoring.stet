@@ -1,4 +1,5 @@
 // A side's points, and the score that they give to an offer.
+import ./bargaining { Picks }
 import ./terms { Term }
 
 pub type Points = Int where 0 <= it <= 100, "Give it a whole number from 0 to 100."
@@ -22,3 +23,19 @@ pub fn covers(card: Scorecard, terms: [Term]) -> Bool {
 pub fn spread(row: [Points]) -> Int { (row.max() else 0) - (row.min() else 0) }
 
 expect spread([30, 70, 10]) == 60 and spread([50, 50]) == 0
+
+// An offer's score is the sum of the points for its choices.
+pub fn score(card: Scorecard, picks: [Int]) -> Int {
+  var total = 0
+  for t, pick in picks { total += card[t][pick] }
+  total
+}
+
+pub fn best_picks(card: Scorecard) -> Picks {
+  card.map(row => row.find_max_by(points => points) else 0)
+}
+
+pub fn best_score(card: Scorecard) -> Int { score(card, best_picks(card)) }
+
+expect score([[45, 30, 5], [0, 70]], [1, 1]) == 100
+expect best_score([[45, 30, 5], [0, 70]]) == 115

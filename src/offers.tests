@@ -1,6 +1,7 @@
 import calls { Edit }
 import tasks
-import server/scenarios { kill, start }
+import test_tabs { css }
+import server/scenarios { becomes_true, wait, kill, start }
 import ./account { joined, signed_in }
 import ./cast { cast, fays_points, nias_points, offering, refusal, sample_agenda, scoring }
 import ./main { play }
@@ -106,5 +107,86 @@ test "an offer is saved once, even if the server crashes or its disk fails" with
     _ = simulate(() => same_call.post_call(offering(id, 0, [0, 1, 0])))
     same_call.send(offering(id, 0, [0, 1, 0]))
     expect us.nia.send(Server.negotiations.one(id)).offers.size == 1
+  })
+}
+
+// ## Through the page
+
+test "two sides bargain to an agreement while the agent watches" with scenarios, test_tabs {
+  play(() => {
+    us = cast()
+    address = "/negotiations/{us.open_and_score()}"
+    (fay, nia, ada) = (us.fay.open_tab(address), us.nia.open_tab(address), us.ada.open_tab(address))
+    fay.click("Make the first offer")
+    expect fay.texts(css("dialog .score p")) == ["Your score 135 of a possible 135"]
+    fay.click("Vacation: 15 days")
+    expect fay.texts(css("dialog .score p")) == ["Your score 127 of a possible 135"]
+    fay.type("Message (optional)", "Leo loved meeting you.")
+    fay.click("Send this offer")
+    expect fay.is_visible("Waiting for Nia to answer") and not fay.is_visible("Accept this offer")
+
+    expect becomes_true(5s, () => nia.is_visible("Leo loved meeting you."))
+    expect nia.texts(css(".tiles .choice")) == ["$24", "6 pm", "15 days"]
+    expect nia.texts(css(".score p")) == ["Your score 36 of a possible 140"]
+    expect nia.texts(css(".breakdown .number")) == ["0 of 65", "3 of 25", "33 of 50"]
+    nia.click("Make a counteroffer")
+    nia.click("Pay: $28")
+    nia.click("Send this offer")
+
+    expect becomes_true(5s, () => ada.is_visible("Waiting for Fay to answer"))
+    expect ada.texts(css(".tiles .was")) == ["was $24"]
+    expect ada.count(css(".private")) == 0 and not ada.is_visible("Accept this offer")
+    expect becomes_true(5s, () => fay.is_visible("Accept this offer"))
+    fay.click("Accept this offer")
+    expect fay.is_visible("Pay: $28 · Finish: 6 pm · Vacation: 15 days. This is final.")
+    fay.click("Yes, accept")
+    expect fay.texts(css(".score p")) == ["Your score 87 of a possible 135"]
+    for tab in [fay, nia, ada] {
+      expect becomes_true(5s, () => tab.is_visible("Fay and Nia have agreed"))
+      expect tab.texts(css(".tiles .choice")) == ["$28", "6 pm", "15 days"]
+      expect tab.has_text(css(".agreement"), "Offered by Nia")
+      expect tab.has_text(css(".agreement"), "Accepted by Fay")
+    }
+  })
+}
+
+test "an offer that's revised while the question is open isn't accepted" with scenarios, test_tabs {
+  play(() => {
+    us = cast()
+    id = us.open_and_score()
+    us.fay.send(offering(id, 0, [2, 0, 2]))
+    nia = us.nia.open_tab("/negotiations/{id}")
+    nia.click("Accept this offer")
+    us.fay.send(offering(id, 1, [0, 1, 0]))
+    wait(5s)
+    nia.click("Yes, accept")
+    expect nia.has_text(css("body"), "That offer has been replaced, so it wasn't accepted.")
+    expect us.nia.send(Server.negotiations.one(id)).outcome is none
+  })
+}
+
+test "an offer is sent once, whatever the network does" with scenarios, test_tabs {
+  play(() => {
+    us = cast()
+    id = us.open_and_score()
+    fay = us.fay.open_tab("/negotiations/{id}")
+    fay.click("Make the first offer")
+    fay.set_network(each(:lost_request(1), :lost_reply(1), :repeat(5s)))
+    fay.click("Send this offer")
+    wait(45s)
+    expect us.nia.send(Server.negotiations.one(id)).offers.size == 1
+    expect not fay.is_visible("Send this offer")
+  })
+}
+
+test "the first offer fixes the other side's points as they were saved" with scenarios, test_tabs {
+  play(() => {
+    us = cast()
+    id = us.open_and_score()
+    nia = us.nia.open_tab("/negotiations/{id}/points")
+    nia.type("Pay: $26", "99")
+    us.fay.send(offering(id, 0, [0, 1, 0]))
+    expect becomes_true(5s, () => not nia.is_visible("Save my points"))
+    expect nia.value("Pay: $26") == "40" and nia.is_disabled("Pay: $26")
   })
 }

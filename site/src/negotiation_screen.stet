@@ -2,7 +2,9 @@
 import avatar { Avatar }
 import ../../share/sides { Side }
 import ../../src/negotiations { Detail }
+import ./agreement { Agreement }
 import ./layout { Shell }
+import ./offer_stage { AgentsTable, SidesTable }
 import ./scoring_stage { ScoringStage }
 
 view NegotiationScreen(id: Text) at "/negotiations/{id}" in Shell {
@@ -10,7 +12,12 @@ view NegotiationScreen(id: Text) at "/negotiations/{id}" in Shell {
 
   <title>{@deal.agenda.title}</title>
   <Heading deal={@deal}/>
-  <ScoringStage deal={@deal}/>
+  match (@deal.outcome, @deal.seat, @deal.my_points) {
+    (some(:agreed(acceptance)), _, _) => <Agreement deal={@deal} acceptance={acceptance}/>
+    _ if @deal.scored.size < 2 => <ScoringStage deal={@deal}/>
+    (_, :side(side), some(card)) => <SidesTable deal={@deal} side={side} card={card}/>
+    else => <AgentsTable deal={@deal}/>
+  }
 }
 
 view Heading(deal: Detail) {

@@ -13,7 +13,8 @@ import ./parts { Meter, OnlyYou }
 view PointsScreen(id: Text) at "/negotiations/{id}/points" in Shell {
   live deal = await Server.negotiations.one(id)
 
-  // Points go by position, so the form starts over if the agent adds or removes a choice.
+  // Points go by position, so the form starts over if the agent adds or removes a choice. It
+  // does at the first offer too, so that it never shows unsaved points as fixed.
   live shape = @deal.agenda.terms.flat_map(term => term.choices.map(it => "{it.id}")).join(" ")
 
   <title>"Your points"</title>
@@ -26,7 +27,7 @@ view PointsScreen(id: Text) at "/negotiations/{id}/points" in Shell {
   if @deal.seat is :agent {
     <p class="alert">"Only the family and the nanny give points, and you can't see theirs."</p>
   } else {
-    <PointsForm deal={@deal} key={@shape}/>
+    <PointsForm deal={@deal} key={(@shape, @deal.offers.is_empty())}/>
   }
 }
 
@@ -34,6 +35,7 @@ view PointsForm(deal: Detail) {
   live terms = deal.agenda.terms
   live decision = calls.deciding_on(@terms)
   var draft = Draft.of(copy deal.my_points else blank_card(deal.agenda.terms))
+  live is_fixed = not deal.offers.is_empty() or deal.outcome is not none
   live spreads = @draft.map(row => spread(row.map(part => part.value() else 0)))
 
   <form
@@ -50,31 +52,46 @@ view PointsForm(deal: Detail) {
     <div class="with-aside">
       <div class="stack">
         <p class="lead">
-          "Give each choice 0 to 100 points, with more for the ones that you'd like better. Leave a wide gap between best and worst where a term matters a lot, and a narrow one where it hardly does."
+          if @is_fixed {
+            "These are the points that you gave. They were fixed when offers began, so that neither side can try out different ones to learn about the other's."
+          } else {
+            "Give each choice 0 to 100 points, with more for the ones that you'd like better. Leave a wide gap between best and worst where a term matters a lot, and a narrow one where it hardly does."
+          }
         </p>
         for t, term in @terms if t < @draft.size key t {
-          <TermSliders term={term} row={edit @draft[t]}/>
+          <TermSliders term={term} row={edit @draft[t]} is_fixed={@is_fixed}/>
         }
       </div>
       <aside class="card private stack sticky">
         <OnlyYou/>
         <Priorities terms={@terms} spreads={@spreads}/>
-        <button class="primary">"Save my points"</button>
-        <small class="muted">"You can change them until the first offer is sent."</small>
+        if @is_fixed {
+          <a class="button" href="/negotiations/{deal.id}">"Back to the negotiation"</a>
+        } else {
+          <button class="primary">"Save my points"</button>
+          <small class="muted">"You can change them until the first offer is sent."</small>
+        }
       </aside>
     </div>
   </form>
 }
 
-view TermSliders(term: Term, edit row: Draft<List<Points>>) {
+view TermSliders(term: Term, edit row: Draft<List<Points>>, is_fixed: Bool) {
   <div class="card sliders" role="group" aria-label={term.name}>
     <h2>{term.name}</h2>
     for c, choice in term.choices if c < @row.size key c {
       label = "{term.name}: {choice.text}"
       <div class="slider">
         <span>{choice.text}</span>
-        <input type="range" min="0" max="100" aria-label="Slider for {label}" value={edit @row[c]}/>
-        <input inputmode="numeric" aria-label={label} value={edit @row[c]}/>
+        <input
+          type="range"
+          min="0"
+          max="100"
+          aria-label="Slider for {label}"
+          value={edit @row[c]}
+          disabled={is_fixed}
+        />
+        <input inputmode="numeric" aria-label={label} value={edit @row[c]} disabled={is_fixed}/>
       </div>
     }
   </div>

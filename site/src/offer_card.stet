@@ -1,0 +1,69 @@
+// An offer's terms, and what they're worth to the person who is looking.
+import widgets/relative_time { RelativeTime }
+import ../../share/bargaining { Offer }
+import ../../share/scoring { Scorecard, best_score, score }
+import ../../share/terms { Term }
+import ../../src/negotiations { Detail }
+import ./parts { Meter, OnlyYou }
+
+// `children` are the buttons that answer it.
+pub view OfferCard(deal: Detail, offer: Offer, children: view()) {
+  live earlier = deal.offers.get(deal.offers.size - 2)
+
+  <article class="card stack offer">
+    <hgroup>
+      <h2>"On the table"</h2>
+      <p>
+        "Offer {deal.offers.size}, from {sender_name(deal, offer)} · "
+        <RelativeTime at={offer.sent_at} is_past/>
+      </p>
+    </hgroup>
+    <TermTiles terms={deal.agenda.terms} picks={offer.picks} earlier={@earlier?.picks}/>
+    if not offer.message.is_blank() { <blockquote>{offer.message}</blockquote> }
+    children()
+  </article>
+}
+
+pub fn sender_name(deal: Detail, offer: Offer) -> Text {
+  if deal.seat == :side(offer.sender) { "you" } else { deal.names.of(offer.sender) }
+}
+
+// Points out each term that differs from `earlier`.
+pub view TermTiles(terms: [Term], picks: [Int], earlier: List<Int>? = none) {
+  <dl class="tiles">
+    for t, term in terms key t {
+      was = earlier?.get(t) else picks[t]
+      <div class.changed={was != picks[t]}>
+        <dt>{term.name}</dt>
+        <dd class="choice">{term.choices[picks[t]].text}</dd>
+        if was != picks[t] { <dd class="was">"was {term.choices[was].text}"</dd> }
+      </div>
+    }
+  </dl>
+}
+
+pub view ScorePanel(deal: Detail, card: Scorecard, picks: [Int]) {
+  <aside class="card private stack">
+    <OnlyYou/>
+    <Score card={card} picks={picks}/>
+    <ul class="breakdown">
+      for t, term in deal.agenda.terms key t {
+        <li>
+          <span>{term.name}</span>
+          <span class="number"><b>{card[t][picks[t]]}</b>" of {card[t].max() else 0}"</span>
+        </li>
+      }
+    </ul>
+    <a href="/negotiations/{deal.id}/points">"See all my points"</a>
+  </aside>
+}
+
+pub view Score(card: Scorecard, picks: [Int]) {
+  live total = score(card, picks)
+  live best = best_score(card)
+
+  <div class="score">
+    <p>"Your score " <b class="number">{@total}</b> " of a possible {@best}"</p>
+    <Meter percent={@total * 100 / max(@best, 1)}/>
+  </div>
+}

@@ -1,0 +1,72 @@
+// Where a side puts an offer together.
+import calls
+import widgets/dialog
+import ../../share/bargaining { Message, Picks }
+import ../../share/scoring { Points, Scorecard }
+import ../../share/sides { Side }
+import ../../share/terms { Term }
+import ../../src/negotiations { Detail }
+import ../../src/offers
+import ./offer_card { Score }
+import ./parts { OnlyYou }
+
+pub view OfferDialog(deal: Detail, side: Side, card: Scorecard, start: Picks, on.close) {
+  var picks = copy start
+  live decision = calls.deciding_on(deal.offers.size)
+  live on_table = deal.offers.last()?.picks
+  live receiver = deal.names.of(side.other())
+
+  fn send(message: Message) {
+    await Server.offers.send(deal.id, @decision.seen, @picks, message)
+    await on.close()
+  }
+
+  <dialog.AlertDialog aria-label="Your offer" class="offer-dialog" on.close={on.close()}>
+    <form class="full-width" on.submit={await send(form)}>
+      <hgroup>
+        <h2>"Your offer to {@receiver}"</h2>
+        <p>"If {@receiver} accepts it, these are the agreed terms."</p>
+      </hgroup>
+      for t, term in deal.agenda.terms key t {
+        <ChoicePicker
+          term={term}
+          position={t}
+          row={card[t]}
+          on_table={@on_table?.get(t)}
+          pick={edit @picks[t]}
+        />
+      }
+      <div class="card private stack"><OnlyYou/><Score card={card} picks={@picks}/></div>
+      <label>"Message (optional)" <textarea name="message" maxlength="500"></textarea></label>
+      <footer>
+        <button type="button" on.click={on.close()}>"Cancel"</button>
+        <button class="primary">"Send this offer"</button>
+      </footer>
+    </form>
+  </dialog.AlertDialog>
+}
+
+view ChoicePicker(term: Term, position: Int, row: [Points], on_table: Int?, edit pick: Int) {
+  <div role="radiogroup" aria-label={term.name}>
+    <h3>{term.name}</h3>
+    <div class="choices">
+      for c, choice in term.choices key c {
+        <label>
+          <input
+            type="radio"
+            class="sr-only"
+            name="term-{position}"
+            aria-label="{term.name}: {choice.text}"
+            checked={@pick == c}
+            on.change={@pick = c}
+          />
+          <b>{choice.text}</b>
+          <small>
+            "{row[c]} pts"
+            if on_table == c { " · on the table" }
+          </small>
+        </label>
+      }
+    </div>
+  </div>
+}

@@ -1,0 +1,88 @@
+// What a negotiation shows once both sides have given their points.
+import icons { Icon }
+import widgets/dialog
+import ../../share/bargaining { Offer, Picks, has_used_up_revisions }
+import ../../share/scoring { Scorecard, best_picks }
+import ../../share/sides { Side }
+import ../../src/negotiations { Detail }
+import ../../src/offers
+import ./offer_card { OfferCard, ScorePanel }
+import ./offer_dialog { OfferDialog }
+import ./scoring_stage { ScoringStage }
+
+pub view AgentsTable(deal: Detail) {
+  if deal.offers.last() is some(offer) {
+    <OfferCard deal={deal} offer={offer}>
+      <p class="status warning">"Waiting for {deal.names.of(offer.sender.other())} to answer"</p>
+    </OfferCard>
+  } else {
+    <p class="alert">"Both sides have given their points. Either can send the first offer."</p>
+    <ScoringStage deal={deal}/>
+  }
+}
+
+pub view SidesTable(deal: Detail, side: Side, card: Scorecard) {
+  // What the dialog starts from, while it's open.
+  var drafting: Picks? = none
+
+  if deal.offers.last() is some(offer) {
+    <div class="with-aside">
+      <OfferCard deal={deal} offer={offer}>
+        <Answers deal={deal} side={side} offer={offer} on.counter={@drafting = offer.picks}/>
+      </OfferCard>
+      <ScorePanel deal={deal} card={card} picks={offer.picks}/>
+    </div>
+  } else {
+    <div class="card row first-offer">
+      <hgroup>
+        <h2>"You've both given your points"</h2>
+        <p>"Either of you can go first. That fixes both sides' points."</p>
+      </hgroup>
+      <button class="primary end" on.click={@drafting = best_picks(card)}>
+        "Make the first offer"
+      </button>
+    </div>
+    <ScoringStage deal={deal}/>
+  }
+  if @drafting is some(start) {
+    <OfferDialog deal={deal} side={side} card={card} start={start} on.close={@drafting = none}/>
+  }
+}
+
+view Answers(deal: Detail, side: Side, offer: Offer, on.counter) {
+  live other = deal.names.of(side.other())
+
+  // The number is taken along with the terms that the question lists, so if another offer arrives
+  // while it's open, the server refuses.
+  fn accept() {
+    number = deal.offers.size
+    detail = "{describe(deal, offer)}. This is final."
+    if await dialog.confirm("Accept these terms?", detail: detail, accept: "Yes, accept") {
+      await Server.offers.accept(deal.id, number)
+    }
+  }
+
+  <div class="row">
+    if offer.sender != side {
+      <button class="primary" on.click={await accept()}>
+        <Icon name={icons.check}/>
+        "Accept this offer"
+      </button>
+      <button on.click={on.counter()}>"Make a counteroffer"</button>
+    } else {
+      <p class="status warning">"Waiting for {@other} to answer"</p>
+      if not has_used_up_revisions(deal.offers, side) {
+        <button class="end" on.click={on.counter()}>"Revise my offer"</button>
+      }
+    }
+  </div>
+}
+
+fn describe(deal: Detail, offer: Offer) -> Text {
+  var parts = List<Text>()
+  for t, term in deal.agenda.terms {
+    parts.push("{term.name}: {term.choices[offer.picks[t]].text}")
+  }
+
+  parts.join(" · ")
+}
