@@ -26,6 +26,8 @@ expect spread([30, 70, 10]) == 60 and spread([50, 50]) == 0
 
 // An offer's score is the sum of the points for its choices.
 pub fn score(card: Scorecard, picks: [Int]) -> Int {
+  claim result == range_list(0, picks.size).sum(t => card[t][picks[t]])
+
   var total = 0
   for t, pick in picks { total += card[t][pick] }
   total

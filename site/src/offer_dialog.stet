@@ -22,6 +22,7 @@ pub view OfferDialog(deal: Detail, side: Side, card: Scorecard, start: Picks, on
   }
 
   <dialog.AlertDialog aria-label="Your offer" class="offer-dialog" on.close={on.close()}>
+    // allow(unchecked-edit): This adds an offer, and replaces nothing that's saved.
     <form class="full-width" on.submit={await send(form)}>
       <hgroup>
         <h2>"Your offer to {@receiver}"</h2>

@@ -1,0 +1,162 @@
+// The search for changes to an offer that both sides would prefer.
+import ../share/bargaining { Picks, is_complete }
+import ../share/scoring { Scorecard, score }
+import ../share/terms { Term }
+
+// Each suggestion tells a side a little about the other, so it only gets a few.
+const max_suggestions = 3
+
+// One term is moved to another of its choices.
+data Change { term: Int, choice: Int }
+
+// For a trade that changes only one term, both changes are the same.
+data Trade { first: Change, second: Change }
+
+pub fn prefers(card: Scorecard, changed: [Int], offer: [Int]) -> Bool {
+  score(card, changed) > score(card, offer)
+}
+
+// Returns the offers that differ from this one in one or two terms, and that both sides prefer. The
+// order goes by `mine` alone, since any other would show how much the other side gains.
+pub fn suggest(terms: [Term], offer: Picks, mine: Scorecard, theirs: Scorecard) -> List<Picks> {
+  require is_complete(offer, terms)
+
+  // Every suggestion strictly raises both scores.
+  claim every picks in result {
+    score(mine, picks) > score(mine, offer) and score(theirs, picks) > score(theirs, offer)
+  }
+
+  // Every suggestion is a complete offer, with at most two terms changed.
+  claim every picks in result { is_complete(picks, terms) and is_near(picks, offer) }
+
+  // None is missed, unless three others are at least as good for this side.
+  claim every trade: Trade {
+    if is_possible(trade, terms, offer)
+        and score(mine, trade.applied_to(offer)) > score(mine, offer)
+        and score(theirs, trade.applied_to(offer)) > score(theirs, offer) {
+      result.has(trade.applied_to(offer))
+        or (result.size == 3
+          and every picks in result { score(mine, picks) >= score(mine, trade.applied_to(offer)) })
+    }
+  }
+
+  wanted = nearby(terms, offer).filter(picks => {
+    prefers(mine, picks, offer) and prefers(theirs, picks, offer)
+  })
+
+  best_few(wanted, mine)
+}
+
+fn best_few(offers: [Picks], card: Scorecard) -> List<Picks> {
+  claim every picks in result { offers.has(picks) }
+  claim every other in offers {
+    result.has(other)
+      or (result.size == 3 and every picks in result { score(card, picks) >= score(card, other) })
+  }
+
+  offers.sorted_by(picks => -score(card, picks)).first_items(max_suggestions).list()
+}
+
+// Those that change one term come first, so that the simpler of two equal suggestions wins.
+fn nearby(terms: [Term], offer: Picks) -> List<Picks> {
+  require is_complete(offer, terms)
+  claim every picks in result { is_complete(picks, terms) and is_near(picks, offer) }
+  claim every trade: Trade {
+    if is_possible(trade, terms, offer) { result.has(trade.applied_to(offer)) }
+  }
+
+  changes = changes_to(terms, offer)
+  singles = changes.map(change => Trade { first: change, second: change })
+  (singles + pairs_of(changes)).map(trade => trade.applied_to(offer))
+}
+
+fn changes_to(terms: [Term], offer: Picks) -> List<Change> {
+  claim every change: Change { result.has(change) == is_a_change(change, terms, offer) }
+
+  var changes = List<Change>()
+  for t, term in terms {
+    invariant every it: Change {
+      changes.has(it) == (is_a_change(it, terms, offer) and it.term < t)
+    }
+
+    for choice in 0..term.choices.size {
+      invariant every it: Change {
+        changes.has(it)
+          == (is_a_change(it, terms, offer)
+            and (it.term < t or (it.term == t and it.choice < choice)))
+      }
+
+      if choice != offer[t] { changes.push(Change { term: t, choice }) }
+    }
+  }
+
+  changes
+}
+
+fn pairs_of(changes: [Change]) -> List<Trade> {
+  claim every it: Trade {
+    result.has(it)
+      == (changes.has(it.first) and changes.has(it.second) and it.first.term < it.second.term)
+  }
+
+  changes.flat_map(first => {
+    changes.filter(second => first.term < second.term).map(second => Trade { first, second })
+  })
+}
+
+fn Trade.applied_to(self, offer: Picks) -> Picks {
+  claim is_near(result, offer)
+
+  var picks = copy offer
+  picks[@first.term] = @first.choice
+  picks[@second.term] = @second.choice
+  picks
+}
+
+// Proves that suggestions say which changes the other side prefers, and nothing more about its
+// points. Any other points that prefer the same changes give the same suggestions, in the same
+// order. Nothing calls this.
+pub fn reveals_only_preferences(
+  terms: [Term],
+  offer: Picks,
+  mine: Scorecard,
+  theirs: Scorecard,
+  other: Scorecard,
+) -> Bool {
+  require is_complete(offer, terms)
+  claim result
+
+  changed = nearby(terms, offer)
+  if changed.any(picks => prefers(theirs, picks, offer) != prefers(other, picks, offer)) {
+    return true
+  }
+
+  proof filter_same(
+    changed,
+    picks => prefers(mine, picks, offer) and prefers(theirs, picks, offer),
+    picks => prefers(mine, picks, offer) and prefers(other, picks, offer),
+  )
+  suggest(terms, offer, mine, theirs) == suggest(terms, offer, mine, other)
+}
+
+// ## What the claims are written in
+
+spec fn is_a_change(change: Change, terms: [Term], offer: Picks) -> Bool {
+  0 <= change.term < terms.size
+    and 0 <= change.choice < terms[change.term].choices.size
+    and offer.get(change.term) != change.choice
+}
+
+spec fn is_possible(trade: Trade, terms: [Term], offer: Picks) -> Bool {
+  is_a_change(trade.first, terms, offer)
+    and is_a_change(trade.second, terms, offer)
+    and (trade.first == trade.second or trade.first.term < trade.second.term)
+}
+
+spec fn is_near(picks: Picks, offer: Picks) -> Bool {
+  any t in 0..offer.size {
+    any u in 0..offer.size {
+      every other in 0..offer.size { other == t or other == u or picks.get(other) == offer[other] }
+    }
+  }
+}
