@@ -21,7 +21,13 @@ pub fn is_complete(picks: [Int], terms: [Term]) -> Bool {
 pub type Message = Text where it.char_count() <= 500, "Keep the message to 500 characters."
 
 // Offers are numbered from 1, in the order that they were sent.
-pub data Offer { sender: Side, picks: Picks, message: Message, sent_at: Moment }
+pub data Offer {
+  sender: Side,
+  picks: Picks,
+  message: Message,
+  sent_at: Moment,
+  was_suggested: Bool,  // If so, both sides prefer it to the offer before it.
+}
 
 pub data Acceptance { offer_number: Int, side: Side, at: Moment }
 pub type Outcome = agreed(Acceptance)

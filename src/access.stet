@@ -3,11 +3,13 @@
 import calls
 import server/backend { User }
 import server/private_rows
+import ../share/bargaining { Picks }
 import ../share/scoring { Scorecard }
 import ../share/sides { Seat, Side }
 import ./negotiation { Negotiation }
 import ./roles { Role }
 import ./state { State }
+import ./trades
 
 // A negotiation, and the seat that the user has in it. Only this module can make one.
 pub check Place {
@@ -62,4 +64,19 @@ fn find_place(db: State, user: User, id: Str) -> Place? {
 pub fn own_points(db: State, mine: Place) -> Scorecard? {
   stored = try db.scorecards.get((mine.id, mine.user_id))
   copy try stored.read(private_rows.read_as(mine.user_id))
+}
+
+// The trades on the offer on the table. This is the only way that one person's points affect what
+// another is shown. The agent gets none.
+pub fn suggestions(db: State, mine: Place) -> List<Picks> {
+  claim if mine.seat is :agent { result.is_empty() }
+
+  side = mine.seat.on_side() else return []
+  if mine.saved.outcome is not none { return [] }
+  offer = mine.saved.offers.last() else return []
+  other_id = mine.saved.people.on(side.other()).id
+  stored = db.scorecards.get((mine.id, other_id)) else return []
+  their_points = stored.read(private_rows.read_as(other_id)) else return []
+  my_points = own_points(db, mine) else return []
+  trades.suggest(mine.saved.agenda.terms, offer.picks, my_points, their_points)
 }

@@ -18,7 +18,11 @@ import ./routes
 import ./state { database }
 
 // Only these can look inside anyone's saved points.
-claim never uses private_rows.read_as except [access.own_points]
+claim never uses private_rows.read_as except [
+  access.own_points,
+  access.suggestions,
+  state.State.rules,
+]
 
 fn main() {
   system.private_file_modes()  // so that this machine's other users can't read what it saves

@@ -6,6 +6,14 @@ import ../share/bargaining { Message, Offer, Picks, has_used_up_revisions, is_co
 import ./access
 import ./state { State }
 
+// `offer_number` says which offer the trades would replace.
+pub data Suggestions { offer_number: Int, trades: List<Picks> }
+
+export query suggestions(user: User, db: State, id: Text) -> Suggestions {
+  place = access.place(db, user, id)
+  Suggestions { offer_number: place.saved.offers.size, trades: access.suggestions(db, place) }
+}
+
 // `seen` is the number of the offer on the table, or 0 if there's none yet.
 export mutation send(
   user: User,
@@ -32,11 +40,14 @@ export mutation send(
     fail calls.invalid("That's the same as the offer on the table. Change at least one term.")
   }
 
-  if has_used_up_revisions(saved.offers, side) {
-    fail calls.invalid("You've revised your offer twice. Please wait for an answer.")
+  // Only a trade that the sender was shown counts. If any offer that suited both did, the mark or
+  // the refusal would answer a question about the other side's points.
+  was_suggested = access.suggestions(db, place).has(picks)
+  if has_used_up_revisions(saved.offers, side) and not was_suggested {
+    fail calls.invalid("You've revised your offer twice. Send a suggestion, or wait for an answer.")
   }
 
-  saved.offers.push(Offer { sender: side, picks, message, sent_at: tx.now })
+  saved.offers.push(Offer { sender: side, picks, message, sent_at: tx.now, was_suggested })
   db.negotiations.put(id, saved)
 }
 

@@ -110,6 +110,37 @@ test "an offer is saved once, even if the server crashes or its disk fails" with
   })
 }
 
+test "each side gets its own suggestions until it's over, and the agent gets none" with scenarios {
+  play(() => {
+    us = cast()
+    id = us.open_and_score()
+    asking = Server.offers.suggestions(id)
+    expect us.fay.send(asking).trades.is_empty()
+    us.fay.send(offering(id, 0, [0, 0, 0]))
+    expect us.fay.send(asking).trades == [[0, 1, 1], [1, 1, 0], [0, 1, 2]]
+    expect us.nia.send(asking).trades == [[2, 1, 0], [0, 1, 2], [1, 1, 0]]
+    expect us.ada.send(asking).trades.is_empty()
+      and signed_in("admin").send(asking).trades.is_empty()
+    expect joined("Mal").send(asking) fails e and e.kind is :not_found
+    us.nia.send(Server.offers.accept(id, 1))
+    expect us.fay.send(asking).trades.is_empty()
+  })
+}
+
+test "a side that's out of revisions can still send a suggestion that it was shown" with scenarios {
+  play(() => {
+    us = cast()
+    id = us.open_and_score()
+    for seen in 0..3 { us.fay.send(offering(id, seen, [2 - seen, 0, 0])) }
+
+    // Both would prefer this one too, but it isn't among Fay's three.
+    expect refusal(us.fay, offering(id, 3, [2, 1, 0])).contains("revised your offer twice")
+    us.fay.send(offering(id, 3, [0, 1, 1]))
+    expect us.nia.send(Server.negotiations.one(id)).offers.map(it => it.was_suggested)
+      == [false, false, false, true]
+  })
+}
+
 // ## Through the page
 
 test "two sides bargain to an agreement while the agent watches" with scenarios, test_tabs {
@@ -188,5 +219,25 @@ test "the first offer fixes the other side's points as they were saved" with sce
     us.fay.send(offering(id, 0, [0, 1, 0]))
     expect becomes_true(5s, () => not nia.is_visible("Save my points"))
     expect nia.value("Pay: $26") == "40" and nia.is_disabled("Pay: $26")
+  })
+}
+
+test "a side reads its suggestions, and sends one as a counteroffer" with scenarios, test_tabs {
+  play(() => {
+    us = cast()
+    id = us.open_and_score()
+    us.fay.send(offering(id, 0, [0, 0, 0]))
+    (fay, nia) = (us.fay.open_tab("/negotiations/{id}"), us.nia.open_tab("/negotiations/{id}"))
+    expect fay.texts(css(".gains .primary")) == ["+62 for you", "+55 for you", "+50 for you"]
+    expect nia.texts(css(".gains .primary")) == ["+43 for you", "+28 for you", "+18 for you"]
+    expect nia.texts(css(".trade dd")).join(", ")
+      == "$24 → $28, 5 pm → 6 pm, 5 pm → 6 pm, 10 days → 20 days, $24 → $26, 5 pm → 6 pm"
+
+    nia.click("Offer suggestion 2")
+    nia.click("Send this offer")
+    expect becomes_true(5s, () => fay.is_visible("Accept this offer"))
+    expect fay.texts(css(".tiles .choice")) == ["$24", "6 pm", "20 days"]
+    expect fay.is_visible("A suggested trade, which both sides prefer to offer 1")
+    expect fay.is_visible("No change to one or two terms would raise both your score and Nia's.")
   })
 }

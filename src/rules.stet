@@ -1,6 +1,7 @@
 // The rules about how saved rows may change. `State.rules` holds every change to them. They judge
 // the rows before and after, so they don't depend on which mutation made the change.
-import ../share/bargaining { is_complete }
+import ../share/bargaining { Offer, is_complete }
+import ../share/scoring { Scorecard, score }
 import ./negotiation { Negotiation }
 import ./roles { Role }
 
@@ -64,4 +65,10 @@ fn may_finish(user: Caller, was: Negotiation, now: Negotiation) -> Bool {
         and acceptance.side != latest.sender
     }
   }
+}
+
+// Whether the latest offer scores strictly more on this card than the one that it replaced.
+pub fn latest_gains(offers: [Offer], card: Scorecard) -> Bool {
+  offers.size >= 2
+    and score(card, offers[offers.size - 1].picks) > score(card, offers[offers.size - 2].picks)
 }

@@ -89,5 +89,24 @@ pub State is saved_state.Stored {
       }),
     )
     proved require kept_negotiations
+
+    kept_suggestions = tx.keeps_rule(
+      "an offer is only marked as suggested if it strictly raises both sides' scores",
+      negotiations.all_changes(before.negotiations, (id, was, now) => {
+        changed = now else return true
+        if changed.offers == was?.offers or changed.offers.last()?.was_suggested != true {
+          return true
+        }
+
+        (family, nanny) = (changed.people.family.id, changed.people.nanny.id)
+        family_row = scorecards.get((id, family)) else return false
+        nanny_row = scorecards.get((id, nanny)) else return false
+        family_card = family_row.read(private_rows.read_as(family)) else return false
+        nanny_card = nanny_row.read(private_rows.read_as(nanny)) else return false
+        rules.latest_gains(changed.offers, family_card)
+          and rules.latest_gains(changed.offers, nanny_card)
+      }),
+    )
+    proved require kept_suggestions
   }
 }

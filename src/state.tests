@@ -1,7 +1,7 @@
 // These tests break each rule in `State.rules` on purpose. The mutations never do, so nothing else
 // would notice if a rule were weakened or removed.
 import ../share/bargaining { Acceptance, Offer }
-import ./cast { fays_points, sample_agenda }
+import ./cast { fays_points, nias_points, sample_agenda }
 import ./negotiation { Participant, People }
 
 fn someone(id: Str) -> Participant { Participant { id, name: id } }
@@ -64,7 +64,8 @@ test "only the agency changes the terms" {
 }
 
 fn give_points(edit current: State, user_id: Str) {
-  current.scorecards.put(("1", user_id), Private(user_id, fays_points))
+  card = if user_id == "nia" { nias_points } else { fays_points }
+  current.scorecards.put(("1", user_id), Private(user_id, card))
 }
 
 test "only a side gives points, and only its own" {
@@ -84,7 +85,7 @@ test "the terms don't change once someone has scored them" {
 }
 
 fn offer_from(sender: Side, picks: List<Int> = [0, 0, 0]) -> Offer {
-  Offer { sender, picks, message: "", sent_at: Moment.epoch() }
+  Offer { sender, picks, message: "", sent_at: Moment.epoch(), was_suggested: false }
 }
 
 // Both sides have scored, and these have sent an offer in turn.
@@ -146,4 +147,17 @@ test "once a negotiation is over, nothing in it changes" {
   _ = before.negotiations.update("1", it => it.outcome = agreed(1, :nanny))
   expect not may_change(before, "nia", it => it.outcome = none)
   expect not may_change(before, "nia", it => it.offers.push(offer_from(:nanny)))
+}
+
+fn may_mark(before: State, picks: List<Int>) -> Bool {
+  marked = Offer { ..offer_from(:nanny, picks), was_suggested: true }
+  may_change(before, "nia", it => it.offers.push(marked))
+}
+
+test "an offer is only marked as suggested if it strictly raises both sides' scores" {
+  expect may_mark(after_offers([:family]), [1, 1, 0])
+  expect not may_mark(after_offers([:family]), [0, 1, 0])  // Only Fay gains.
+  expect not may_mark(after_offers([:family]), [1, 0, 0])  // Only Nia gains.
+  expect not may_mark(after_offers([:family]), [0, 0, 0])  // Neither does.
+  expect not may_mark(after_offers([]), [1, 1, 0])
 }

@@ -6,16 +6,23 @@ import ./agreement { Agreement }
 import ./layout { Shell }
 import ./offer_stage { AgentsTable, SidesTable }
 import ./scoring_stage { ScoringStage }
+import ../../src/offers
 
 view NegotiationScreen(id: Text) at "/negotiations/{id}" in Shell {
   live deal = await Server.negotiations.one(id)
+  live suggested = await Server.offers.suggestions(id)
 
   <title>{@deal.agenda.title}</title>
   <Heading deal={@deal}/>
   match (@deal.outcome, @deal.seat, @deal.my_points) {
     (some(:agreed(acceptance)), _, _) => <Agreement deal={@deal} acceptance={acceptance}/>
     _ if @deal.scored.size < 2 => <ScoringStage deal={@deal}/>
-    (_, :side(side), some(card)) => <SidesTable deal={@deal} side={side} card={card}/>
+    (_, :side(side), some(card)) => <SidesTable
+      deal={@deal}
+      side={side}
+      card={card}
+      suggested={@suggested}
+    />
     else => <AgentsTable deal={@deal}/>
   }
 }

@@ -18,6 +18,11 @@ pub view OfferCard(deal: Detail, offer: Offer, children: view()) {
         <RelativeTime at={offer.sent_at} is_past/>
       </p>
     </hgroup>
+    if offer.was_suggested {
+      <p class="status success">
+        "A suggested trade, which both sides prefer to offer {deal.offers.size - 1}"
+      </p>
+    }
     <TermTiles terms={deal.agenda.terms} picks={offer.picks} earlier={@earlier?.picks}/>
     if not offer.message.is_blank() { <blockquote>{offer.message}</blockquote> }
     children()

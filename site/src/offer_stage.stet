@@ -9,6 +9,7 @@ import ../../src/offers
 import ./offer_card { OfferCard, ScorePanel }
 import ./offer_dialog { OfferDialog }
 import ./scoring_stage { ScoringStage }
+import ./suggestions { Suggestions }
 
 pub view AgentsTable(deal: Detail) {
   if deal.offers.last() is some(offer) {
@@ -21,7 +22,7 @@ pub view AgentsTable(deal: Detail) {
   }
 }
 
-pub view SidesTable(deal: Detail, side: Side, card: Scorecard) {
+pub view SidesTable(deal: Detail, side: Side, card: Scorecard, suggested: offers.Suggestions) {
   // What the dialog starts from, while it's open.
   var drafting: Picks? = none
 
@@ -32,6 +33,18 @@ pub view SidesTable(deal: Detail, side: Side, card: Scorecard) {
       </OfferCard>
       <ScorePanel deal={deal} card={card} picks={offer.picks}/>
     </div>
+
+    // The two come from different queries, and one may be a moment behind.
+    if suggested.offer_number == deal.offers.size {
+      <Suggestions
+        terms={deal.agenda.terms}
+        offer={offer.picks}
+        trades={suggested.trades}
+        card={card}
+        other={deal.names.of(side.other())}
+        on.choose={@drafting = value}
+      />
+    }
   } else {
     <div class="card row first-offer">
       <hgroup>
