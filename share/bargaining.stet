@@ -1,5 +1,5 @@
 // Offers, and how a negotiation finishes.
-import ./sides { Side }
+import ./sides { Seat, Side }
 import ./terms { Term }
 
 // One choice for each term, as its position in that term's list.
@@ -30,7 +30,8 @@ pub data Offer {
 }
 
 pub data Acceptance { offer_number: Int, side: Side, at: Moment }
-pub type Outcome = agreed(Acceptance)
+pub data Ending { by: Seat, reason: Message, at: Moment }
+pub type Outcome = agreed(Acceptance) | ended(Ending)
 
 // Each offer brings new suggestions. Without this limit, a side could run through dozens while the
 // other was away, and piece together the other's points.

@@ -44,7 +44,7 @@ pub fn place(db: State, user: User, id: Str) -> Place {
 
 pub fn as_agent(db: State, user: User, id: Str) -> Place {
   found = place(db, user, id)
-  if found.seat is not :agent { fail calls.forbidden("Only the agent can change the terms.") }
+  if found.seat is not :agent { fail calls.forbidden("Only the agent can do that.") }
   found
 }
 

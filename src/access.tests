@@ -4,7 +4,7 @@ import server/two_worlds
 import ./account { joined, signed_in }
 import ./main { play }
 import ./people { id_of, invited }
-import ./cast { fays_points, nias_points, offering, sample_agenda, scoring }
+import ./cast { ending, fays_points, nias_points, offering, sample_agenda, scoring }
 import ../share/terms { Agenda }
 import ./agendas
 import ./offers
@@ -57,11 +57,11 @@ fn set_up_users(name: Str) -> Customer {
   nanny.send(offering(id, 0, [2, 0, 2], "Hello, {name}"))
   user.send(offering(id, 1, [0, 0, 0]))
   nanny.send(Server.offers.accept(id, 2))
-  _ = leaver.send(Server.agendas.open(family_id, nanny_id, agenda))
+  user.send(ending(leaver.send(Server.agendas.open(family_id, nanny_id, agenda)), 0))
   Customer {
     people: [user, nanny],
     staff: [copy admin, copy clerk],  // They may see every user's data.
-    staff_only: ["/_calls/people/*", "/_calls/agendas/*"],
+    staff_only: ["/_calls/people/*", "/_calls/agendas/open", "/_calls/agendas/revise"],
     refused: [(signed_out, "/_calls/account/my_name"), (clerk, only_for_admins)],
     leavers: [(leaver, admin.new_call(Server.people.set_disabled(leaver_id, true)))],
   }

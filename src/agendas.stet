@@ -2,7 +2,7 @@
 import calls { Edit }
 import unicode
 import server/backend { Staff, Tx, User }
-import ../share/terms { Agenda }
+import ../share/terms { Agenda, Term }
 import ./access
 import ./account
 import ./negotiation { Negotiation, Participant, People }
@@ -29,6 +29,11 @@ export mutation open(
   people = People { agent, family, nanny }
   db.negotiations.insert(id, Negotiation { agenda, people, opened_at: tx.now })
   id
+}
+
+// The terms to copy into a new negotiation, if the agent has named an earlier one.
+export query terms_of(user: User, db: State, id: Text?) -> List<Term>? {
+  access.as_agent(db, user, try id).saved.agenda.terms
 }
 
 export mutation revise(user: User, edit db: State, id: Text, change: Edit<Agenda>) -> Agenda {

@@ -62,6 +62,8 @@ pub fn offering(id: Str, seen: Int, picks: List<Int>, message: Str = "") -> Expo
   Server.offers.send(id, Seen.of(seen), picks, message)
 }
 
+pub fn ending(id: Str, seen: Int) -> ExportCall<()> { Server.offers.end(id, Seen.of(seen), "") }
+
 // Returns what the person is told, or "" if the call goes through.
 pub fn refusal<T: Owned>(client: TestClient, call: ExportCall<T>) -> Text {
   _ = client.send(call) catch e { return e.message }

@@ -40,6 +40,7 @@ pub fn Negotiation.check_open(self) {
   match @outcome {
     none => {}
     some(:agreed(_)) => fail calls.invalid("The terms have already been agreed.")
+    some(:ended(_)) => fail calls.invalid("This negotiation has ended.")
   }
 }
 
@@ -70,6 +71,7 @@ pub fn Negotiation.accept(edit self, side: Side, offer_number: Int, now: Moment)
 pub fn Negotiation.active_at(self) -> Moment {
   match @outcome {
     some(:agreed(acceptance)) => acceptance.at
+    some(:ended(ending)) => ending.at
     none => @offers.last()?.sent_at else @opened_at
   }
 }

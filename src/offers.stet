@@ -1,10 +1,12 @@
-// How the sides send and accept offers. Each call names the offer that the person was looking at,
-// so that a screen which is out of date can't answer one that they haven't read.
+// How the sides send and accept offers, or give up. Each call names the offer that the person was
+// looking at, so that a screen which is out of date can't answer one that they haven't read.
 import calls { Seen }
 import server/backend { Tx, User }
-import ../share/bargaining { Message, Offer, Picks, has_used_up_revisions, is_complete }
+import ../share/bargaining { Ending, Message, Offer, Picks, has_used_up_revisions, is_complete }
 import ./access
 import ./state { State }
+
+const newer_offer = "A new offer has come in. Please read it first."
 
 // `offer_number` says which offer the trades would replace.
 pub data Suggestions { offer_number: Int, trades: List<Picks> }
@@ -31,7 +33,7 @@ export mutation send(
     fail calls.invalid("Offers can begin once both sides have given their points.")
   }
 
-  seen.check_unchanged(saved.offers.size, message: "A new offer has come in. Please read it first.")
+  seen.check_unchanged(saved.offers.size, message: newer_offer)
   if not is_complete(picks, saved.agenda.terms) {
     fail calls.invalid("Pick one choice for every term.")
   }
@@ -55,5 +57,22 @@ export mutation accept(user: User, edit db: State, edit tx: Tx, id: Text, offer_
   (place, side) = access.as_side(db, user, id)
   var saved = copy place.saved
   saved.accept(side, offer_number, tx.now)
+  db.negotiations.put(id, saved)
+}
+
+// A side walks away, or the agent closes it.
+export mutation end(
+  user: User,
+  edit db: State,
+  edit tx: Tx,
+  id: Text,
+  seen: Seen<Int>,
+  reason: Message,
+) {
+  place = access.place(db, user, id)
+  var saved = copy place.saved
+  saved.check_open()
+  seen.check_unchanged(saved.offers.size, message: newer_offer)
+  saved.outcome = :ended(Ending { by: place.seat, reason, at: tx.now })
   db.negotiations.put(id, saved)
 }

@@ -3,10 +3,11 @@ import tasks
 import test_tabs { css }
 import server/scenarios { becomes_true, wait, kill, start }
 import ./account { joined, signed_in }
-import ./cast { cast, fays_points, nias_points, offering, refusal, sample_agenda, scoring }
+import ./cast { cast, ending, fays_points, nias_points, offering, refusal, sample_agenda, scoring }
 import ./main { play }
 import ./points
 import ./negotiations
+import ./agendas
 
 test "offers wait for both sides' points, and then fix them" with scenarios {
   play(() => {
@@ -74,6 +75,30 @@ test "only the latest offer can be accepted, by the side that received it" with 
       and (it.offer_number, it.side) == (2, :nanny)
     expect refusal(us.nia, accepting) == "The terms have already been agreed."
     expect refusal(us.fay, offering(id, 2, [1, 1, 0])) == "The terms have already been agreed."
+  })
+}
+
+test "nothing happens in a negotiation that has ended, and an agreement stands" with scenarios {
+  play(() => {
+    us = cast()
+    (id, unscored, agreed) = (us.open_and_score(), us.open(), us.open_and_score())
+    us.fay.send(offering(id, 0, [0, 1, 0]))
+    expect joined("Mal").send(ending(id, 1)) fails e and e.kind is :not_found
+    expect refusal(us.nia, ending(id, 0)).contains("A new offer has come in")
+    us.ada.send(ending(id, 1))
+    us.fay.send(ending(unscored, 0))
+
+    over = "This negotiation has ended."
+    expect refusal(us.nia, Server.offers.accept(id, 1)) == over
+    expect refusal(us.nia, offering(id, 1, [2, 0, 2])) == over
+    expect refusal(us.nia, ending(id, 1)) == over
+    expect refusal(us.nia, scoring(unscored, nias_points)) == over
+    same_terms = Edit.of(sample_agenda(), sample_agenda())
+    expect refusal(us.ada, Server.agendas.revise(unscored, same_terms)) == over
+
+    us.fay.send(offering(agreed, 0, [0, 1, 0]))
+    us.nia.send(Server.offers.accept(agreed, 1))
+    expect refusal(us.fay, ending(agreed, 1)) == "The terms have already been agreed."
   })
 }
 
@@ -239,5 +264,24 @@ test "a side reads its suggestions, and sends one as a counteroffer" with scenar
     expect fay.texts(css(".tiles .choice")) == ["$24", "6 pm", "20 days"]
     expect fay.is_visible("A suggested trade, which both sides prefer to offer 1")
     expect fay.is_visible("No change to one or two terms would raise both your score and Nia's.")
+  })
+}
+
+test "a side walks away, and the agent starts again on the same terms" with scenarios, test_tabs {
+  play(() => {
+    us = cast()
+    id = us.open_and_score()
+    us.fay.send(offering(id, 0, [0, 1, 0]))
+    (nia, ada) = (us.nia.open_tab("/negotiations/{id}"), us.ada.open_tab("/negotiations/{id}"))
+    nia.click("Walk away")
+    nia.type("Reason (optional)", "I scored it wrongly.")
+    nia.click("End it")
+    expect nia.is_visible("Ended with no agreement") and not nia.is_visible("Accept this offer")
+    expect becomes_true(5s, () => ada.is_visible("I scored it wrongly."))
+    expect ada.has_text(css("article"), "Nia walked away")
+
+    ada.click("Start another with these terms")
+    expect ada.value("Name of term 2") == "Finish"
+      and ada.value("Text of choice 2 of term 2") == "6 pm"
   })
 }

@@ -10,6 +10,12 @@ pub data Caller { id: Text, rank: Int }
 
 pub fn Caller.is_staff(self) -> Bool { @rank >= Role.agent.rank() }
 
+// That's its own agent, or an admin who is on neither side.
+fn Caller.acts_for_agency(self, saved: Negotiation) -> Bool {
+  (@is_staff() and @id == saved.people.agent.id)
+    or (@rank >= Role.admin.rank() and saved.people.side_of(@id) is none)
+}
+
 // Only an agent opens a negotiation, as its agent, and it starts with nothing offered or decided.
 pub fn may_open(user: Caller, opened: Negotiation) -> Bool {
   user.is_staff()
@@ -39,7 +45,7 @@ pub fn may_change(user: Caller, was: Negotiation, now: Negotiation, sides_scored
 
 // Only the agency changes the terms, and only before anyone has scored them.
 fn may_edit_terms(user: Caller, was: Negotiation, sides_scored: Int) -> Bool {
-  user.is_staff() and was.people.side_of(user.id) is none and sides_scored == 0
+  user.acts_for_agency(was) and sides_scored == 0
 }
 
 // Once both sides have scored, either can add a complete offer in its own name. The earlier offers
@@ -53,7 +59,8 @@ fn adds_own_offer(user: Caller, was: Negotiation, now: Negotiation, sides_scored
     and is_complete(added.picks, now.agenda.terms)
 }
 
-// Only the latest offer can be accepted, and only by the side that received it.
+// Only the latest offer can be accepted, and only by the side that received it. Whoever ends a
+// negotiation does so in their own name.
 fn may_finish(user: Caller, was: Negotiation, now: Negotiation) -> Bool {
   match now.outcome {
     none => true
@@ -63,6 +70,10 @@ fn may_finish(user: Caller, was: Negotiation, now: Negotiation) -> Bool {
         and acceptance.offer_number == was.offers.size
         and was.people.side_of(user.id) == acceptance.side
         and acceptance.side != latest.sender
+    }
+    some(:ended(ending)) => match ending.by {
+      :side(side) => was.people.side_of(user.id) == side
+      :agent => user.acts_for_agency(was)
     }
   }
 }

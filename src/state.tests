@@ -58,7 +58,7 @@ test "a negotiation is never removed, or given to others" {
 
 test "only the agency changes the terms" {
   expect may_change(just_opened(), "ada", saved => saved.agenda.terms[0].name = "Wage")
-  expect not may_change(just_opened(), each("fay", "mal"), saved => {
+  expect not may_change(just_opened(), each("fay", "abe", "mal"), saved => {
     saved.agenda.terms[0].name = "Wage"
   })
 }
@@ -140,6 +140,17 @@ test "only the latest offer can be accepted, by the side that received it" {
   expect not may_change(before, each("fay", "ada", "mal"), it => {
     it.outcome = agreed(3, each(:family, :nanny))
   })
+}
+
+fn may_end(user_id: Str, by: sides.Seat) -> Bool {
+  ending = bargaining.Ending { by, reason: "", at: Moment.epoch() }
+  may_change(just_opened(), user_id, it => it.outcome = :ended(ending))
+}
+
+test "a side or the agent ends a negotiation, in their own name" {
+  expect may_end("fay", :side(:family)) and may_end("ada", :agent)
+  expect not may_end(each("nia", "ada", "mal"), :side(:family))
+  expect not may_end(each("fay", "abe", "mal"), :agent)
 }
 
 test "once a negotiation is over, nothing in it changes" {

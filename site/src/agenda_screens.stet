@@ -11,10 +11,12 @@ import ./agenda_fields { AgendaFields }
 import ./common_terms { usual_terms }
 import ./layout { Shell }
 
-view NewNegotiation() at "/new" in Shell {
+// `like` is the id of a negotiation to copy the terms from.
+view NewNegotiation(like: Text? = none) at "/new" in Shell {
   live everyone = await Server.people.list()
   live clients = @everyone.filter(person => person.role is :client and not person.is_disabled)
-  var draft = Draft<Agenda>.blank().preset((edit new) => new.terms.set(usual_terms))
+  live copied = await Server.agendas.terms_of(like)
+  var draft = Draft<Agenda>.blank().preset((edit new) => new.terms.set(@copied else usual_terms))
 
   <title>"New negotiation"</title>
   <header>
@@ -26,7 +28,7 @@ view NewNegotiation() at "/new" in Shell {
   <form
     class="full-width"
     edits={edit @draft}
-    key={1}
+    key={like else ""}
     on.submit={
       id = await Server.agendas.open(form)
       form.reset()

@@ -3,6 +3,7 @@ import avatar { Avatar }
 import ../../share/sides { Side }
 import ../../src/negotiations { Detail }
 import ./agreement { Agreement }
+import ./ending { EndButton, EndNotice }
 import ./layout { Shell }
 import ./offer_stage { AgentsTable, SidesTable }
 import ./scoring_stage { ScoringStage }
@@ -16,6 +17,7 @@ view NegotiationScreen(id: Text) at "/negotiations/{id}" in Shell {
   <Heading deal={@deal}/>
   match (@deal.outcome, @deal.seat, @deal.my_points) {
     (some(:agreed(acceptance)), _, _) => <Agreement deal={@deal} acceptance={acceptance}/>
+    (some(:ended(ending)), _, _) => <EndNotice deal={@deal} ending={ending}/>
     _ if @deal.scored.size < 2 => <ScoringStage deal={@deal}/>
     (_, :side(side), some(card)) => <SidesTable
       deal={@deal}
@@ -25,6 +27,12 @@ view NegotiationScreen(id: Text) at "/negotiations/{id}" in Shell {
     />
     else => <AgentsTable deal={@deal}/>
   }
+  <footer class="row no-print">
+    if @deal.seat is :agent {
+      <a class="button ghost small" href="/new?like={id}">"Start another with these terms"</a>
+    }
+    if @deal.outcome is none { <EndButton deal={@deal}/> }
+  </footer>
 }
 
 view Heading(deal: Detail) {
