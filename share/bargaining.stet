@@ -33,6 +33,23 @@ pub data Acceptance { offer_number: Int, side: Side, at: Moment }
 pub data Ending { by: Seat, reason: Message, at: Moment }
 pub type Outcome = agreed(Acceptance) | ended(Ending)
 
+pub type Stage =
+  | scoring(List<Side>)  // These sides have yet to give their points.
+  | ready
+  | offered_to(Side)
+  | agreed
+  | ended
+
+pub fn stage_of(scored: [Side], offers: [Offer], outcome: Outcome?) -> Stage {
+  missing = Side.all.filter(side => not scored.has(side))
+  match (outcome, offers.last()?.sender) {
+    (some(:agreed(_)), _) => :agreed
+    (some(:ended(_)), _) => :ended
+    (none, some(sender)) => :offered_to(sender.other())
+    (none, none) => if missing.is_empty() { :ready } else { :scoring(missing) }
+  }
+}
+
 // Each offer brings new suggestions. Without this limit, a side could run through dozens while the
 // other was away, and piece together the other's points.
 const max_offers_in_a_row = 3

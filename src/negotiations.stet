@@ -1,25 +1,37 @@
 // What everyone who has a seat in a negotiation may see of it.
 import server/backend { User }
-import ../share/bargaining { Offer, Outcome }
+import ../share/bargaining { Offer, Outcome, Stage, stage_of }
 import ../share/scoring { Scorecard }
 import ../share/sides { Names, Seat, Side }
 import ../share/terms { Agenda }
 import ./access { Place }
 import ./state { State }
 
-pub data Summary { key id: Text, title: Text, names: Names, seat: Seat, active_at: Moment }
+pub data Summary {
+  key id: Text,
+  title: Text,
+  names: Names,
+  seat: Seat,
+  stage: Stage,
+  active_at: Moment,
+}
 
 // The one where something last happened comes first.
 export query list(user: User, db: State) -> List<Summary> {
-  access.places(db, user).map(summarize).sorted_by(summary => summary.active_at).reversed()
+  access.places(db, user)
+    .map(place => summarize(db, place))
+    .sorted_by(summary => summary.active_at)
+    .reversed()
 }
 
-fn summarize(place: Place) -> Summary {
+fn summarize(db: State, place: Place) -> Summary {
+  scored = db.scored_sides(place.id, place.saved)
   Summary {
     id: place.id,
     title: place.saved.agenda.title,
     names: place.saved.people.names(),
     seat: place.seat,
+    stage: stage_of(scored, place.saved.offers, place.saved.outcome),
     active_at: place.saved.active_at(),
   }
 }

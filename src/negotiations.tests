@@ -1,7 +1,9 @@
-import test_tabs { open_tab }
-import server/scenarios { anonymous }
+import test_tabs { css, open_tab }
+import server/scenarios { anonymous, wait }
 import ./account { join_by_form }
+import ./cast { cast, ending, fays_points, offering, scoring }
 import ./main { play }
+import ./offers
 
 test "a visitor can't list negotiations" with scenarios {
   play(() => {
@@ -16,5 +18,37 @@ test "a newcomer has no negotiations, and a sign-out clears every tab" with scen
     expect tab.is_visible("Nothing to negotiate yet")
     open_tab("/").click("Sign out")
     expect tab.is_visible("Sign in") and not tab.is_visible("Nothing to negotiate yet")
+  })
+}
+
+test "each list says whose move it is, with the latest activity first" with scenarios, test_tabs {
+  play(() => {
+    us = cast()
+    (offered, agreed, ended) = (us.open_and_score(), us.open_and_score(), us.open())
+    _ = us.open()
+    _ = us.fay.send(scoring(us.open(), fays_points))
+    _ = us.open_and_score()
+    wait(1m)
+    us.nia.send(ending(ended, 0))
+    us.nia.send(offering(agreed, 0, [1, 1, 1]))
+    wait(1m)
+    us.fay.send(Server.offers.accept(agreed, 1))
+    wait(1m)
+    us.fay.send(offering(offered, 0, [0, 1, 0]))
+
+    expect us.fay.open_tab("/").texts(css(".badge")) == [
+      "Waiting for Nia's answer", "Agreed", "Ended with no agreement", "Make the first offer",
+      "Waiting for Nia's points", "Give your points",
+    ]
+    expect us.nia.open_tab("/").texts(css(".my-move .badge"))
+      == ["Answer Fay's offer", "Make the first offer", "Give your points", "Give your points"]
+    expect us.ada.open_tab("/").texts(css("tbody td:nth-child(5)")) == [
+      "Trading offers Waiting for Nia's answer",
+      "Agreed",
+      "Ended",
+      "Trading offers Waiting for a first offer",
+      "Giving points Waiting for Nia's points",
+      "Giving points Waiting for both sides' points",
+    ]
   })
 }

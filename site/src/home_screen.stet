@@ -1,13 +1,13 @@
 // The first screen lists the negotiations that someone has a seat in. Staff have many, and get a
 // table. A family or a nanny has one or two, and gets a card for each.
 import avatar { Avatar }
-import fields
 import icons { Icon }
-import extra/data_table { DataTable }
 import widgets/relative_time { RelativeTime }
 import ../../src/account
 import ../../src/negotiations { Summary }
 import ./layout { Shell }
+import ./status { status_of }
+import ./summary_table { SummaryTable }
 
 view Home() at "/" in Shell {
   live summaries = await Server.negotiations.list()
@@ -40,46 +40,16 @@ view Home() at "/" in Shell {
 
 view SummaryCard(summary: Summary) {
   live other = summary.names.of(summary.seat.on_side()?.other() else :family)
+  live status = status_of(summary.stage, summary.seat, summary.names)
 
   <li>
-    <a class="card" href="/negotiations/{summary.id}" aria-label={summary.title}>
+    <a class="card" href="/negotiations/{summary.id}" class.my-move={@status.is_my_move}>
       <Avatar name={@other}/>
       <div>
         <h2>{summary.title}</h2>
         <p class="muted">"With {@other} · " <RelativeTime at={summary.active_at} is_past/></p>
       </div>
+      <span class="badge {@status.tone}">{@status.text}</span>
     </a>
   </li>
-}
-
-data TableRow { id: Text, title: Text, family: Text, nanny: Text, agent: Text, active_at: Moment }
-
-TableRow is fields.Fields
-
-const columns: List<data_table.Column> = [
-  data_table.column("title", "Negotiation", cell_class: "wrap"),
-  data_table.column("family", "Family"),
-  data_table.column("nanny", "Nanny"),
-  data_table.column("agent", "Agent"),
-  data_table.column("active_at", "Last activity"),
-]
-
-fn table_row(summary: Summary) -> TableRow {
-  Summary { id, title, names, active_at, .. } = summary
-  TableRow { id, title, family: names.family, nanny: names.nanny, agent: names.agent, active_at }
-}
-
-view SummaryTable(summaries: [Summary]) {
-  live rows = summaries.map(table_row)
-  live table = data_table.table(@rows, row => row.id, columns, default_sort: "-active_at")
-
-  <DataTable table={@table} label="Negotiations">
-    view cell(row, field) {
-      match field {
-        "title" => <a class="row-link" href="/negotiations/{row.id}">{row.title}</a>
-        "active_at" => <RelativeTime at={row.active_at} is_past/>
-        else => "{@table.cell_text(row, field)}"
-      }
-    }
-  </DataTable>
 }

@@ -1,5 +1,6 @@
 // One negotiation, as a side or the agent sees it.
 import avatar { Avatar }
+import ../../share/bargaining { stage_of }
 import ../../share/sides { Side }
 import ../../src/negotiations { Detail }
 import ./agreement { Agreement }
@@ -7,6 +8,7 @@ import ./ending { EndButton, EndNotice }
 import ./layout { Shell }
 import ./offer_stage { AgentsTable, SidesTable }
 import ./scoring_stage { ScoringStage }
+import ./status { Steps }
 import ../../src/offers
 
 view NegotiationScreen(id: Text) at "/negotiations/{id}" in Shell {
@@ -46,6 +48,12 @@ view Heading(deal: Detail) {
         <Person name={deal.names.agent} role="Agent" is_me={false}/>
       </ul>
     </div>
+    match stage_of(deal.scored, deal.offers, deal.outcome) {
+      :scoring(_) => <Steps reached={0}/>
+      :ready | :offered_to(_) => <Steps reached={1}/>
+      :agreed => <Steps reached={3}/>
+      :ended => {}
+    }
   </header>
 }
 

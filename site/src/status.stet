@@ -1,0 +1,33 @@
+// Where a negotiation stands, in a few words.
+import ../../share/bargaining { Stage }
+import ../../share/sides { Names, Seat }
+
+// `is_my_move` says whether it's waiting for the person who is looking.
+pub data Status { text: Text, tone: Literal = "", is_my_move: Bool = false }
+
+pub fn status_of(stage: Stage, seat: Seat, names: Names) -> Status {
+  match stage {
+    :scoring(missing) if missing.any(side => seat == :side(side)) => my_move("Give your points")
+    :scoring([side]) => Status { text: "Waiting for {names.of(side)}'s points" }
+    :scoring(_) => Status { text: "Waiting for both sides' points" }
+    :ready if seat is :side(_) => my_move("Make the first offer")
+    :ready => Status { text: "Waiting for a first offer" }
+    :offered_to(side) if seat == :side(side) => my_move("Answer {names.of(side.other())}'s offer")
+    :offered_to(side) => Status { text: "Waiting for {names.of(side)}'s answer" }
+    :agreed => Status { text: "Agreed", tone: "success" }
+    :ended => Status { text: "Ended with no agreement", tone: "warning" }
+  }
+}
+
+fn my_move(text: Str) -> Status { Status { text, tone: "primary", is_my_move: true } }
+
+// The three steps of a negotiation. `reached` counts those that are done.
+pub view Steps(reached: Int) {
+  <ol class="steps no-print" aria-label="Progress">
+    for i, name in ["Give points", "Trade offers", "Agree"] key i {
+      <li class.done={i < reached} aria-current={if i == reached { "step" }}>
+        {name}
+      </li>
+    }
+  </ol>
+}
