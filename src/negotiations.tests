@@ -52,3 +52,30 @@ test "each list says whose move it is, with the latest activity first" with scen
     ]
   })
 }
+
+test "the history has each offer, what it changed, and its private score"
+    with scenarios, test_tabs {
+  play(() => {
+    us = cast()
+    id = us.open_and_score()
+    us.nia.send(offering(id, 0, [2, 0, 2], "Here's my opening."))
+    us.fay.send(offering(id, 1, [0, 0, 0]))
+    us.nia.send(offering(id, 2, [1, 1, 0]))
+    us.fay.send(Server.offers.accept(id, 3))
+
+    fay = us.fay.open_tab("/negotiations/{id}")
+    expect fay.texts(css(".history .row > b"))
+      == ["Offer 3, from Nia", "Offer 2, from you", "Offer 1, from Nia"]
+    expect fay.texts(css(".history .changed"))
+      == ["Pay: $26", "Finish: 6 pm", "Pay: $24", "Vacation: 10 days"]
+    expect fay.texts(css(".history li:first-child .badge")) == ["Suggested trade", "Accepted"]
+    expect fay.count(css(".history .badge")) == 2 and fay.is_visible("Here's my opening.")
+    expect fay.texts(css(".worth b")) == ["120", "65", "5"]
+    expect fay.attribute(css(".history li:first-child .meter > div"), "style")?.contains("88%")
+      == true
+    expect us.nia.open_tab("/negotiations/{id}").texts(css(".worth b")) == ["43", "25", "140"]
+
+    ada = us.ada.open_tab("/negotiations/{id}")
+    expect ada.count(css(".history li")) == 3 and ada.count(css(".private")) == 0
+  })
+}

@@ -5,6 +5,7 @@ import ../../share/sides { Side }
 import ../../src/negotiations { Detail }
 import ./agreement { Agreement }
 import ./ending { EndButton, EndNotice }
+import ./history { History }
 import ./layout { Shell }
 import ./offer_stage { AgentsTable, SidesTable }
 import ./scoring_stage { ScoringStage }
@@ -28,6 +29,11 @@ view NegotiationScreen(id: Text) at "/negotiations/{id}" in Shell {
       suggested={@suggested}
     />
     else => <AgentsTable deal={@deal}/>
+  }
+
+  // A lone offer that's on the table or agreed is already shown above.
+  if @deal.offers.size > 1 or (@deal.offers.size == 1 and @deal.outcome is some(:ended(_))) {
+    <History deal={@deal}/>
   }
   <footer class="row no-print">
     if @deal.seat is :agent {

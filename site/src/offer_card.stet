@@ -64,11 +64,15 @@ pub view ScorePanel(deal: Detail, card: Scorecard, picks: [Int]) {
 }
 
 pub view Score(card: Scorecard, picks: [Int]) {
-  live total = score(card, picks)
-  live best = best_score(card)
-
   <div class="score">
-    <p>"Your score " <b class="number">{@total}</b> " of a possible {@best}"</p>
-    <Meter percent={@total * 100 / max(@best, 1)}/>
+    <p>
+      "Your score " <b class="number">{score(card, picks)}</b> " of a possible {best_score(card)}"
+    </p>
+    <ScoreMeter card={card} picks={picks}/>
   </div>
+}
+
+// The best score is never 0, since points that are all equal aren't saved.
+pub view ScoreMeter(card: Scorecard, picks: [Int]) {
+  <Meter percent={score(card, picks) * 100 / best_score(card)}/>
 }
