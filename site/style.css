@@ -14,7 +14,9 @@ form.full-width { max-width: none }
 form.full-width [role=combobox] { width: 100% }
 .slim { max-width: 28rem }
 
-blockquote { margin: 0; white-space: pre-line; overflow-wrap: anywhere }
+main.flow > section { border-top: 1px solid var(--border) }
+h1, h2 { overflow-wrap: anywhere }
+blockquote { margin: 0; padding: 0 0 0 .75rem; border-inline-start: 3px solid var(--accent); color: var(--foreground); font-style: italic; white-space: pre-line; overflow-wrap: anywhere }
 .lead { max-width: 44rem; color: var(--muted-foreground) }
 
 .with-aside { display: grid; grid-template-columns: minmax(0, 1fr) 20rem; align-items: start; gap: 1.5rem }
@@ -24,7 +26,10 @@ blockquote { margin: 0; white-space: pre-line; overflow-wrap: anywhere }
 /* Whatever comes from someone's own points is tinted, and is left off paper. */
 .private { border-color: transparent; background: var(--selected) }
 .only-you { display: flex; align-items: center; gap: .4rem; color: var(--primary-text); font-size: .8rem; font-weight: 600 }
-@media print { .private, .no-print { display: none !important } }
+@media print {
+  .private, .no-print { display: none !important }
+  .with-aside { display: block }
+}
 
 .meter { height: .5rem; overflow: hidden; border-radius: 99px; background: color-mix(in oklab, var(--primary) 15%, transparent) }
 .meter > div { height: 100%; border-radius: inherit; background: var(--primary); transition: width .2s }

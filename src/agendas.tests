@@ -141,3 +141,19 @@ test "the agent corrects a choice, and the sides see it at once" with scenarios,
     expect becomes_true(5s, () => nia.is_visible("$29"))
   })
 }
+
+test "an agent invites a nanny without leaving the form" with scenarios, test_tabs {
+  play(() => {
+    us = cast()
+    tab = start_form(us)
+    tab.click("Invite someone")
+    tab.type("Their name", "Noor")
+    tab.type("Their email", "noor@example.com")
+    tab.click("Invite")
+    tab.type("Nanny", "noo")
+    tab.press("enter")
+    tab.click("Open the negotiation")
+    expect us.fay.send(Server.negotiations.list()).map(it => (it.title, it.names.nanny))
+      == [("Care for Mia", "Noor")]
+  })
+}

@@ -37,17 +37,21 @@ test "each list says whose move it is, with the latest activity first" with scen
     us.fay.send(offering(offered, 0, [0, 1, 0]))
 
     expect us.fay.open_tab("/").texts(css(".badge")) == [
-      "Waiting for Nia's answer", "Agreed", "Ended with no agreement", "Make the first offer",
-      "Waiting for Nia's points", "Give your points",
+      "Waiting for Nia to answer", "Agreed", "Ended with no agreement", "Make the first offer",
+      "Waiting for points from Nia", "Give your points",
     ]
-    expect us.nia.open_tab("/").texts(css(".my-move .badge"))
-      == ["Answer Fay's offer", "Make the first offer", "Give your points", "Give your points"]
+    expect us.nia.open_tab("/").texts(css(".my-move .badge")) == [
+      "You have an offer to answer",
+      "Make the first offer",
+      "Give your points",
+      "Give your points",
+    ]
     expect us.ada.open_tab("/").texts(css("tbody td:nth-child(5)")) == [
-      "Trading offers Waiting for Nia's answer",
+      "Trading offers Waiting for Nia to answer",
       "Agreed",
       "Ended",
       "Trading offers Waiting for a first offer",
-      "Giving points Waiting for Nia's points",
+      "Giving points Waiting for points from Nia",
       "Giving points Waiting for both sides' points",
     ]
   })

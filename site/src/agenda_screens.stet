@@ -9,6 +9,7 @@ import ../../src/negotiations
 import ../../src/people { Person }
 import ./agenda_fields { AgendaFields }
 import ./common_terms { usual_terms }
+import ./invite_dialog { InviteButton }
 import ./layout { Shell }
 
 // `like` is the id of a negotiation to copy the terms from.
@@ -22,8 +23,9 @@ view NewNegotiation(like: Text? = none) at "/new" in Shell {
   <header>
     <hgroup>
       <h1>"New negotiation"</h1>
-      <p>"Is someone missing from the lists? " <a href="/people">"Invite them"</a> " first."</p>
+      <p>"If the family or the nanny has no account yet, invite them first."</p>
     </hgroup>
+    <InviteButton may_give_roles={false}/>
   </header>
   <form
     class="full-width"

@@ -24,7 +24,7 @@ view Home() at "/" in Shell {
       <Icon name={icons.messages_square}/>
       <h2>"Nothing to negotiate yet"</h2>
       if @is_staff {
-        <p>"Invite a family and a nanny from People, and then open a negotiation between them."</p>
+        <p>"Open one between a family and a nanny. You can invite them as you go."</p>
       } else {
         <p>"When your agent opens a negotiation for you, it will show here."</p>
       }

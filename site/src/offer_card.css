@@ -4,6 +4,7 @@
 .tiles dt { color: var(--muted-foreground); font-size: .875rem }
 .tiles dd { margin: 0 }
 .tiles .choice { font: 600 1.45rem/1.25 var(--font-heading) }
+.tiles .long { font-size: 1.1rem }
 .tiles .was { color: var(--warning); font-size: .8rem }
 
 .score { display: grid; gap: .5rem }

@@ -40,7 +40,9 @@ pub view TermTiles(terms: [Term], picks: [Int], earlier: List<Int>? = none) {
       was = earlier?.get(t) else picks[t]
       <div class.changed={was != picks[t]}>
         <dt>{term.name}</dt>
-        <dd class="choice">{term.choices[picks[t]].text}</dd>
+        <dd class="choice" class.long={term.choices[picks[t]].text.char_count() > 12}>
+          {term.choices[picks[t]].text}
+        </dd>
         if was != picks[t] { <dd class="was">"was {term.choices[was].text}"</dd> }
       </div>
     }

@@ -1,5 +1,11 @@
 .offer-dialog { width: 42rem }
-.offer-dialog .private { --gap: .5rem; padding: .875rem 1rem }
+.offer-dialog:modal { padding-bottom: 0; scroll-padding-bottom: 9rem }
+textarea { min-height: 3rem }
+
+/* The score and the buttons stay in view while the choices scroll. */
+footer { position: sticky; bottom: 0; flex-wrap: wrap; align-items: center; padding-block: .75rem 1rem; border-top: 1px solid var(--border); background: var(--popover) }
+footer .private { flex: 1 1 16rem; padding: .5rem .875rem .75rem; border-radius: var(--radius) }
+
 h3 { margin-bottom: .35rem; font-size: .9rem }
 
 .choices { display: grid; grid-template-columns: repeat(auto-fit, minmax(7.5rem, 1fr)); gap: .5rem }

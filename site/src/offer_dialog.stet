@@ -8,7 +8,6 @@ import ../../share/terms { Term }
 import ../../src/negotiations { Detail }
 import ../../src/offers
 import ./offer_card { Score }
-import ./parts { OnlyYou }
 
 pub view OfferDialog(deal: Detail, side: Side, card: Scorecard, start: Picks, on.close) {
   var picks = copy start
@@ -26,7 +25,7 @@ pub view OfferDialog(deal: Detail, side: Side, card: Scorecard, start: Picks, on
     <form class="full-width" on.submit={await send(form)}>
       <hgroup>
         <h2>"Your offer to {@receiver}"</h2>
-        <p>"If {@receiver} accepts it, these are the agreed terms."</p>
+        <p>"If {@receiver} accepts it, these are the agreed terms. Only you see the points."</p>
       </hgroup>
       for t, term in deal.agenda.terms key t {
         <ChoicePicker
@@ -37,9 +36,9 @@ pub view OfferDialog(deal: Detail, side: Side, card: Scorecard, start: Picks, on
           pick={edit @picks[t]}
         />
       }
-      <div class="card private stack"><OnlyYou/><Score card={card} picks={@picks}/></div>
       <label>"Message (optional)" <textarea name="message" maxlength="500"></textarea></label>
       <footer>
+        <div class="private"><Score card={card} picks={@picks}/></div>
         <button type="button" on.click={on.close()}>"Cancel"</button>
         <button class="primary">"Send this offer"</button>
       </footer>

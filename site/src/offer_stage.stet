@@ -26,16 +26,23 @@ pub view SidesTable(deal: Detail, side: Side, card: Scorecard, suggested: offers
   // What the dialog starts from, while it's open.
   var drafting: Picks? = none
 
+  // The two come from different queries, and one may be a moment behind.
+  live is_current = suggested.offer_number == deal.offers.size
+
   if deal.offers.last() is some(offer) {
     <div class="with-aside">
       <OfferCard deal={deal} offer={offer}>
+        if @is_current and not suggested.trades.is_empty() {
+          <a class="row no-print" href="#suggestions">
+            <Icon name={icons.sparkles}/>
+            "{suggested.trades.size.with_noun("trade", "trades")} would suit you both better"
+          </a>
+        }
         <Answers deal={deal} side={side} offer={offer} on.counter={@drafting = offer.picks}/>
       </OfferCard>
       <ScorePanel deal={deal} card={card} picks={offer.picks}/>
     </div>
-
-    // The two come from different queries, and one may be a moment behind.
-    if suggested.offer_number == deal.offers.size {
+    if @is_current {
       <Suggestions
         terms={deal.agenda.terms}
         offer={offer.picks}
@@ -46,7 +53,7 @@ pub view SidesTable(deal: Detail, side: Side, card: Scorecard, suggested: offers
       />
     }
   } else {
-    <div class="card row first-offer">
+    <div class="card row">
       <hgroup>
         <h2>"You've both given your points"</h2>
         <p>"Either of you can go first. That fixes both sides' points."</p>

@@ -69,7 +69,9 @@ view PointsForm(deal: Detail) {
           <a class="button" href="/negotiations/{deal.id}">"Back to the negotiation"</a>
         } else {
           <button class="primary">"Save my points"</button>
-          <small class="muted">"You can change them until the first offer is sent."</small>
+          <small class="muted">
+            "You can change them until the first offer is sent. From a suggestion, the other side can tell that you'd prefer it, but never by how much."
+          </small>
         }
       </aside>
     </div>

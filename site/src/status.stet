@@ -8,12 +8,12 @@ pub data Status { text: Text, tone: Literal = "", is_my_move: Bool = false }
 pub fn status_of(stage: Stage, seat: Seat, names: Names) -> Status {
   match stage {
     :scoring(missing) if missing.any(side => seat == :side(side)) => my_move("Give your points")
-    :scoring([side]) => Status { text: "Waiting for {names.of(side)}'s points" }
+    :scoring([side]) => Status { text: "Waiting for points from {names.of(side)}" }
     :scoring(_) => Status { text: "Waiting for both sides' points" }
     :ready if seat is :side(_) => my_move("Make the first offer")
     :ready => Status { text: "Waiting for a first offer" }
-    :offered_to(side) if seat == :side(side) => my_move("Answer {names.of(side.other())}'s offer")
-    :offered_to(side) => Status { text: "Waiting for {names.of(side)}'s answer" }
+    :offered_to(side) if seat == :side(side) => my_move("You have an offer to answer")
+    :offered_to(side) => Status { text: "Waiting for {names.of(side)} to answer" }
     :agreed => Status { text: "Agreed", tone: "success" }
     :ended => Status { text: "Ended with no agreement", tone: "warning" }
   }

@@ -12,13 +12,13 @@ pub view Suggestions(
   other: Str,
   on.choose: Picks,
 ) {
-  <section class="suggestions no-print">
+  <section id="suggestions" class="suggestions no-print">
     <hgroup>
       <h2><Icon name={icons.sparkles}/>"Better for you both"</h2>
       if trades.is_empty() {
-        <p>"No change to one or two terms would raise both your score and {other}'s."</p>
+        <p>"No change to one or two terms would raise both sides' scores."</p>
       } else {
-        <p>"Each of these raises your score and {other}'s. Only you see what you'd gain."</p>
+        <p>"Each of these raises both sides' scores. Only you see what you'd gain."</p>
       }
     </hgroup>
     if not trades.is_empty() {
