@@ -40,3 +40,5 @@ Offers:
 - An offer or an acceptance from a screen that's out of date is refused, and the person is shown what has changed.
 - Either side, or the agent, can end a negotiation that hasn't been agreed.
 - The agent sees the offers and their messages, and who has given their points.
+- An offer that was one of its sender's suggestions is marked as one, for the other side and the agent to see.
+- People are emailed when a negotiation opens, when the other side is the second to score, when they get an offer, and when someone else accepts or ends it. An email has only a sentence and a link. Nobody gets one while they're disabled, or before they've accepted their invitation.

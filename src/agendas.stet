@@ -6,6 +6,7 @@ import ../share/terms { Agenda, Term }
 import ./access
 import ./account
 import ./negotiation { Negotiation, Participant, People }
+import ./notices
 import ./state { State }
 
 // Returns the new negotiation's id.
@@ -28,6 +29,7 @@ export mutation open(
   id = tx.new_id()
   people = People { agent, family, nanny }
   db.negotiations.insert(id, Negotiation { agenda, people, opened_at: tx.now })
+  notices.tell_the_others(edit tx, people, id, :opened)
   id
 }
 

@@ -4,6 +4,7 @@ import calls { Seen }
 import server/backend { Tx, User }
 import ../share/bargaining { Ending, Message, Offer, Picks, has_used_up_revisions, is_complete }
 import ./access
+import ./notices
 import ./state { State }
 
 const newer_offer = "A new offer has come in. Please read it first."
@@ -51,6 +52,7 @@ export mutation send(
 
   saved.offers.push(Offer { sender: side, picks, message, sent_at: tx.now, was_suggested })
   db.negotiations.put(id, saved)
+  notices.tell(edit tx, place.saved.people.on(side.other()).id, id, :offered)
 }
 
 export mutation accept(user: User, edit db: State, edit tx: Tx, id: Text, offer_number: Int) {
@@ -58,6 +60,7 @@ export mutation accept(user: User, edit db: State, edit tx: Tx, id: Text, offer_
   var saved = copy place.saved
   saved.accept(side, offer_number, tx.now)
   db.negotiations.put(id, saved)
+  notices.tell_the_others(edit tx, place.saved.people, id, :agreed)
 }
 
 // A side walks away, or the agent closes it.
@@ -75,4 +78,5 @@ export mutation end(
   seen.check_unchanged(saved.offers.size, message: newer_offer)
   saved.outcome = :ended(Ending { by: place.seat, reason, at: tx.now })
   db.negotiations.put(id, saved)
+  notices.tell_the_others(edit tx, place.saved.people, id, :ended)
 }

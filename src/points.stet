@@ -1,21 +1,23 @@
 // How a side gives its points.
 import calls { Edit, Seen }
-import server/backend { User }
+import server/backend { Tx, User }
 import server/private_rows { Private }
 import ../share/scoring { Scorecard, blank_card, covers, spread }
 import ../share/terms { Term }
 import ./access
+import ./notices
 import ./state { State }
 
 // Points go by position, so `seen_terms` stops them from landing on terms that have been edited.
 export mutation save(
   user: User,
   edit db: State,
+  edit tx: Tx,
   id: Text,
   seen_terms: Seen<List<Term>>,
   change: Edit<Scorecard>,
 ) -> Scorecard {
-  (place, _) = access.as_side(db, user, id)
+  (place, side) = access.as_side(db, user, id)
   place.saved.check_open()
   if not place.saved.offers.is_empty() {
     fail calls.invalid("The first offer has been sent, so points can't be changed now.")
@@ -27,6 +29,11 @@ export mutation save(
   if not covers(card, terms) { fail calls.invalid("Give points to every choice.") }
   if card.all(row => spread(row) == 0) {
     fail calls.invalid("Give more points to the choices that you prefer. So far they're all equal.")
+  }
+
+  is_last_to_score = db.scored_sides(id, place.saved) == [side.other()]
+  if is_last_to_score {
+    notices.tell(edit tx, place.saved.people.on(side.other()).id, id, :both_scored)
   }
 
   db.scorecards.put((id, user.id), Private(user.id, card))
