@@ -8,7 +8,7 @@ import ../share/scoring { Scorecard }
 import ../share/sides { Seat, Side }
 import ./negotiation { Negotiation }
 import ./roles { Role }
-import ./state { State }
+import ./state { Negotiations, State }
 import ./trades
 
 // A negotiation, and the seat that the user has in it. Only this module can make one.
@@ -27,19 +27,20 @@ fn seat_in(saved: Negotiation, user: User) -> Seat? {
 }
 
 // Every negotiation that the user may see.
-pub fn places(db: State, user: User) -> List<Place> {
+pub fn places(negotiations: Negotiations, user: User) -> List<Place> {
   ids = if user.role >= Role.admin.rank() {
-    db.negotiations.all().keys()
+    negotiations.all().keys()
   } else {
-    db.negotiations.all_with_key(it => it.participant, user.id).keys()
+    negotiations.all_with_key(it => it.participant, user.id).keys()
   }
 
-  ids.filter_map(id => find_place(db, user, id))
+  ids.filter_map(id => find_place(negotiations, user, id))
 }
 
 // A stranger gets the same answer whether or not the negotiation exists.
 pub fn place(db: State, user: User, id: Str) -> Place {
-  find_place(db, user, id) else fail calls.not_found("You have no negotiation at this address.")
+  find_place(db.negotiations, user, id)
+    else fail calls.not_found("You have no negotiation at this address.")
 }
 
 pub fn as_agent(db: State, user: User, id: Str) -> Place {
@@ -54,8 +55,8 @@ pub fn as_side(db: State, user: User, id: Str) -> (Place, Side) {
   (found, side)
 }
 
-fn find_place(db: State, user: User, id: Str) -> Place? {
-  saved = try db.negotiations.get(id)
+fn find_place(negotiations: Negotiations, user: User, id: Str) -> Place? {
+  saved = try negotiations.get(id)
   seat = try seat_in(saved, user)
   Place { id, user_id: user.id, saved, seat }
 }

@@ -1,4 +1,5 @@
 import server/access_test { Customer }
+import server/request_search
 import server/scenarios { anonymous }
 import server/two_worlds
 import ./account { joined, signed_in }
@@ -20,8 +21,8 @@ test "each route keeps users apart" with scenarios {
 }
 
 // The test above lets a `:shared` route send anything. This one plays a scene twice, changing only
-// a secret, and fails if any route then sends an outsider something different. Copy it for each
-// thing that your app hides, such as a private title or a bid.
+// a secret, and fails if any route then sends an outsider something different. privacy.tests does
+// the same for points and negotiations.
 test "only staff can tell what a member's email address is" with scenarios {
   set_time_limit(5m)
   two_worlds.run(play, worlds => {
@@ -33,6 +34,12 @@ test "only staff can tell what a member's email address is" with scenarios {
       () => admin.post_call(Server.people.invite("Ann", "amy@example.com", :client)),
     )
   })
+}
+
+// This sends made-up requests, and fails if one panics or breaks a rule.
+test "no request breaks a rule" (seed: request_search.Seed) with scenarios {
+  set_time_limit(5m)
+  request_search.run(play, seed, set_up_users, requests: 300)
 }
 
 // List what a lower role may use after `except`, so that a route that's added later is refused too.
@@ -52,6 +59,7 @@ fn set_up_users(name: Str) -> Customer {
   agenda = Agenda { ..sample_agenda(), title: "Care for {name}" }
   id = clerk.send(Server.agendas.open(family_id, nanny_id, agenda))
   _ = clerk.send(Server.agendas.revise(id, calls.Edit.of(agenda, agenda)))
+  _ = clerk.send(Server.agendas.terms_of(id))
   _ = user.send(scoring(id, fays_points))
   _ = nanny.send(scoring(id, nias_points))
   nanny.send(offering(id, 0, [2, 0, 2], "Hello, {name}"))
@@ -61,7 +69,7 @@ fn set_up_users(name: Str) -> Customer {
   Customer {
     people: [user, nanny],
     staff: [copy admin, copy clerk],  // They may see every user's data.
-    staff_only: ["/_calls/people/*", "/_calls/agendas/open", "/_calls/agendas/revise"],
+    staff_only: ["/_calls/people/*", "/_calls/agendas/*"],
     refused: [(signed_out, "/_calls/account/my_name"), (clerk, only_for_admins)],
     leavers: [(leaver, admin.new_call(Server.people.set_disabled(leaver_id, true)))],
   }

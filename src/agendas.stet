@@ -7,6 +7,7 @@ import ./access
 import ./account
 import ./negotiation { Negotiation, Participant, People }
 import ./notices
+import ./roles
 import ./state { State }
 
 // Returns the new negotiation's id.
@@ -35,6 +36,7 @@ export mutation open(
 
 // The terms to copy into a new negotiation, if the agent has named an earlier one.
 export query terms_of(user: User, db: State, id: Text?) -> List<Term>? {
+  roles.check_at_least(user.role, :agent)
   access.as_agent(db, user, try id).saved.agenda.terms
 }
 

@@ -18,7 +18,7 @@ pub data Summary {
 
 // The one where something last happened comes first.
 export query list(user: User, db: State) -> List<Summary> {
-  access.places(db, user)
+  access.places(db.negotiations, user)
     .map(place => summarize(db, place))
     .sorted_by(summary => summary.active_at)
     .reversed()

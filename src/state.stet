@@ -24,11 +24,12 @@ pub NegotiationIndexes is store.Indexes<Text, Negotiation> {
   }
 }
 
+pub type Negotiations = store.Table<Text, Negotiation, store.InMemory, NegotiationIndexes>
+
 pub type State {
   // By user id. Show these to others, and not email addresses.
   pub names: store.Table<Text, UserName> = store.Table(),
-  pub negotiations: store.Table<Text, Negotiation, store.InMemory, NegotiationIndexes> =
-    store.Table(),
+  pub negotiations: Negotiations = store.Table(),  // by id
 
   // By the negotiation's id and the user's.
   pub scorecards: store.Table<(Text, Text), Private<Scorecard>> = store.Table(),

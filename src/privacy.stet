@@ -1,0 +1,68 @@
+// Proves that the queries give away nobody's points. Nothing calls this code. Each function asks a
+// query, swaps someone else's points for any others, and asks again, and its claim is that the two
+// answers are the same. src/trades.stet proves what suggestions do give away.
+import server/backend { User }
+import server/private_rows { Private }
+import ../share/scoring { Scorecard }
+import ./negotiations
+import ./offers
+import ./state { State }
+
+// Other points for `owner` to have given in the negotiation `id`.
+pub data Swap { id: Text, owner: Text, card: Scorecard }
+
+// That someone has given points is no secret, so only points that are there get swapped.
+fn Swap.is_hidden_from(self, user: User, db: State) -> Bool {
+  @owner != user.id and db.scorecards.has((@id, @owner))
+}
+
+fn Swap.apply(self, edit db: State) { db.scorecards.put((@id, @owner), Private(@owner, @card)) }
+
+// A refusal could give something away too.
+type Answer<T, E> = replied(T) | refused(E)
+
+fn answer<T, E>(ask: fn() -> T fails E) -> Answer<T, E> {
+  :replied(ask() catch refusal { return :refused(refusal) })
+}
+
+pub fn list_hides_points(edit db: State, user: User, swap: Swap) -> ProofOnly<Bool> fails nothing {
+  claim result
+
+  if not swap.is_hidden_from(user, db) { return proof_only(true) }
+  before = answer(() => negotiations.list(user, db))
+  swap.apply(edit db)
+  after = answer(() => negotiations.list(user, db))
+  proof_only(identical(before, after))
+}
+
+pub fn detail_hides_points(edit db: State, user: User, asked: Text, swap: Swap) -> ProofOnly<Bool>
+    fails nothing {
+  claim result
+
+  if not swap.is_hidden_from(user, db) { return proof_only(true) }
+  before = answer(() => negotiations.one(user, db, asked))
+  swap.apply(edit db)
+  after = answer(() => negotiations.one(user, db, asked))
+  proof_only(identical(before, after))
+}
+
+// Points only affect the suggestions of their own negotiation, and only for its two sides.
+pub fn suggestions_hide_points(
+  edit db: State,
+  user: User,
+  asked: Text,
+  swap: Swap,
+) -> ProofOnly<Bool> fails nothing {
+  claim result
+
+  is_a_side = db.negotiations.get(swap.id) is some(saved)
+    and (saved.people.family.id == user.id or saved.people.nanny.id == user.id)
+  if not swap.is_hidden_from(user, db) or (is_a_side and asked == swap.id) {
+    return proof_only(true)
+  }
+
+  before = answer(() => offers.suggestions(user, db, asked))
+  swap.apply(edit db)
+  after = answer(() => offers.suggestions(user, db, asked))
+  proof_only(identical(before, after))
+}
