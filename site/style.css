@@ -9,12 +9,14 @@
   --font-heading: "Iowan Old Style", "Palatino Linotype", Palatino, Charter, Georgia, serif;
 }
 
-.account { display: flex; align-items: center; gap: .5rem; color: inherit; text-decoration: none }
 form.full-width { max-width: none }
 form.full-width [role=combobox] { width: 100% }
 .slim { max-width: 28rem }
 
 main.flow > section { border-top: 1px solid var(--border) }
+p { margin-block: 0 }
+.status { white-space: normal }
+hgroup > p { margin-top: .2rem }
 h1, h2 { overflow-wrap: anywhere }
 blockquote { margin: 0; padding: 0 0 0 .75rem; border-inline-start: 3px solid var(--accent); color: var(--foreground); font-style: italic; white-space: pre-line; overflow-wrap: anywhere }
 .lead { max-width: 44rem; color: var(--muted-foreground) }

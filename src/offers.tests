@@ -221,6 +221,26 @@ test "an offer that's revised while the question is open isn't accepted" with sc
   })
 }
 
+test "a counteroffer is stopped once if a new offer arrives meanwhile" with scenarios, test_tabs {
+  play(() => {
+    us = cast()
+    id = us.open_and_score()
+    us.fay.send(offering(id, 0, [0, 1, 0]))
+    nia = us.nia.open_tab("/negotiations/{id}")
+    nia.click("Make a counteroffer")
+    nia.click("Pay: $26")
+    us.fay.send(offering(id, 1, [2, 1, 1]))
+    wait(5s)
+    nia.click("Send this offer")
+    expect nia.has_text(css("dialog"), "has changed since")
+    expect us.nia.send(Server.negotiations.one(id)).offers.size == 2
+    expect nia.texts(css("dialog small")).filter(it => it.contains("on offer"))
+      == ["65 pts · on offer", "3 pts · on offer", "33 pts · on offer"]
+    nia.click("Send this offer")
+    expect us.nia.send(Server.negotiations.one(id)).offers.last()?.picks == some([1, 1, 0])
+  })
+}
+
 test "an offer is sent once, whatever the network does" with scenarios, test_tabs {
   play(() => {
     us = cast()

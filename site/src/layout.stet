@@ -45,12 +45,14 @@ pub view Shell(children: view()) in Layout {
             "People"
           </a>
         }
+        <a href="/account" aria-current={if @section == "account" { "page" }}>
+          <Icon name={icons.key_round}/>
+          "Account"
+        </a>
       </nav>
       <div class="row">
-        <a class="account" href="/account" aria-label="Your account">
-          <Avatar name={@name}/>
-          <span class="wide-only">{@name}</span>
-        </a>
+        <Avatar name={@name}/>
+        <span class="wide-only">{@name}</span>
         <button class="ghost small" on.click={Server.sign_out("/")}>"Sign out"</button>
       </div>
     </header>

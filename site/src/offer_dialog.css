@@ -1,5 +1,6 @@
 .offer-dialog { width: 42rem }
 .offer-dialog:modal { padding-bottom: 0; scroll-padding-bottom: 9rem }
+.offer-dialog :global(.form-error) { margin-bottom: 1rem }
 textarea { min-height: 3rem }
 
 /* The score and the buttons stay in view while the choices scroll. */

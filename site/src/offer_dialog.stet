@@ -36,7 +36,7 @@ pub view OfferDialog(deal: Detail, side: Side, card: Scorecard, start: Picks, on
           pick={edit @picks[t]}
         />
       }
-      <label>"Message (optional)" <textarea name="message" maxlength="500"></textarea></label>
+      <label>"Message (optional)" <textarea name="message" maxlength="500" placeholder="Your agent will see this too."></textarea></label>
       <footer>
         <div class="private"><Score card={card} picks={@picks}/></div>
         <button type="button" on.click={on.close()}>"Cancel"</button>
@@ -63,7 +63,7 @@ view ChoicePicker(term: Term, position: Int, row: [Points], on_table: Int?, edit
           <b>{choice.text}</b>
           <small>
             "{row[c]} pts"
-            if on_table == c { " · on the table" }
+            if on_table == c { " · on offer" }
           </small>
         </label>
       }

@@ -2,8 +2,10 @@
 .slider { display: grid; grid-template-columns: minmax(0, 11rem) minmax(0, 1fr) 4rem; align-items: center; gap: .25rem 1rem }
 .slider input { width: 100%; min-width: 0 }
 .slider input:not([type=range]) { text-align: end; font-variant-numeric: tabular-nums }
+.slider input:disabled { opacity: 1; color: var(--foreground); cursor: default }
+.slider span { overflow-wrap: anywhere }
 .slider :global(.field-error) { grid-column: 1 / -1 }
-@media (width < 40rem) { .slider { grid-template-columns: 5.5rem minmax(0, 1fr) 3.75rem; column-gap: .5rem } }
+@media (width < 40rem) { .slider { grid-template-columns: 6.25rem minmax(0, 1fr) 3.75rem; column-gap: .5rem } }
 
 .priorities { display: grid; gap: .75rem; margin: 0; padding: 0; list-style: none }
 .priorities li { display: grid; grid-template-columns: 1fr auto; gap: .25rem .5rem; margin: 0 }
