@@ -1,0 +1,122 @@
+#!/usr/bin/env python3
+"""Plays the largest negotiation through the built server: 8 terms of 6 choices, all at full length.
+
+Each side takes its first suggestion until there are none, and every answer is compared with a plain
+search here. Then the last offer is accepted, and the agreement has to survive a restart.
+"""
+import itertools
+import json
+import os
+import random
+import re
+import subprocess
+import time
+import urllib.request
+
+URL, PASSWORD = os.environ["URL"], "a-long-password"
+TERMS, CHOICES = 8, 6
+
+
+def start_server():
+    settings = {"ADMIN_EMAIL": "admin@example.com", "ADMIN_PASSWORD": PASSWORD, "SMTP": "log"}
+    with open("server.log", "a") as log:
+        return subprocess.Popen([os.environ["PROGRAM"]], env=os.environ | settings, stdout=log, stderr=log)
+
+
+def wait_for(attempt):
+    for _ in range(600):
+        try:
+            return attempt()
+        except (OSError, IndexError):
+            time.sleep(0.1)
+    return attempt()
+
+
+def browser():
+    """Returns a function that calls an export, and keeps its own cookies."""
+    opener = urllib.request.build_opener(urllib.request.ProxyHandler({}), urllib.request.HTTPCookieProcessor())
+
+    def call(export, **arguments):
+        headers = {"content-type": "application/json", "origin": URL}
+        request = urllib.request.Request(f"{URL}/_calls/{export}", json.dumps(arguments).encode(), headers)
+        return json.loads(opener.open(request, timeout=60).read() or "null")
+
+    return call
+
+
+def join(name):
+    """With SMTP=log, the server prints each code in its log."""
+    call, email = browser(), f"{name}@example.com"
+    call("account/join", name=name, email=email, password=PASSWORD, code=None)
+    mail = re.compile(rf'to "{email}".*\n.* mail: +(\S+)\n')
+    code = wait_for(lambda: mail.findall(open("server.log").read())[0])
+    call("account/join", name=name, email=email, password=PASSWORD, code=code)
+    return call
+
+
+def largest_agenda():
+    def term(t):
+        choices = [{"id": t * 10 + c, "text": str(c).ljust(60, "é")} for c in range(CHOICES)]
+        return {"id": t, "name": str(t).ljust(40, "é"), "choices": choices}
+
+    return {"title": "é" * 100, "terms": [term(t) for t in range(TERMS)]}
+
+
+def gain(card, picks, offer):
+    return sum(row[new] - row[old] for row, new, old in zip(card, picks, offer))
+
+
+def best_gains(offer, mine, theirs):
+    nearby = {
+        tuple({t: c, u: d}.get(term, pick) for term, pick in enumerate(offer))
+        for t, u in itertools.combinations(range(TERMS), 2)
+        for c, d in itertools.product(range(CHOICES), repeat=2)
+    }
+    gains = [gain(mine, picks, offer) for picks in nearby if gain(theirs, picks, offer) > 0]
+    return sorted((it for it in gains if it > 0), reverse=True)[:3]
+
+
+def negotiate(admin):
+    sides = [join("fay"), join("nia")]
+    ids = {person["name"]: person["id"] for person in admin("people/list")}
+    agenda = largest_agenda()
+    id = admin("agendas/open", family_id=ids["fay"], nanny_id=ids["nia"], agenda=agenda)
+
+    draw = random.Random(1)
+    cards = [[[draw.randint(0, 100) for _ in range(CHOICES)] for _ in range(TERMS)] for _ in sides]
+    for side, card in zip(sides, cards):
+        blank = [[0] * CHOICES] * TERMS
+        side("points/save", id=id, seen_terms=agenda["terms"], change={"was": blank, "now": card})
+
+    offer = [0] * TERMS
+    for sent in itertools.count():
+        sender, receiver = sent % 2, 1 - sent % 2
+        sides[sender]("offers/send", id=id, seen=sent, picks=offer, message="é" * 500)
+        trades = sides[receiver]("offers/suggestions", id=id)["trades"]
+        mine, theirs = cards[receiver], cards[sender]
+        assert [gain(mine, it, offer) for it in trades] == best_gains(offer, mine, theirs)
+        assert all(gain(theirs, it, offer) > 0 for it in trades)
+        if not trades:
+            assert sent >= 3, "the points should leave room for several trades"
+            sides[receiver]("offers/accept", id=id, offer_number=sent + 1)
+            return id, offer
+        offer = trades[0]
+
+
+def main():
+    server, admin = start_server(), browser()
+    try:
+        wait_for(lambda: admin("account/sign_in", email="admin@example.com", password=PASSWORD))
+        id, agreed = negotiate(admin)
+        server.kill()
+        server.wait()
+        server = start_server()
+        deal = wait_for(lambda: admin("negotiations/one", id=id))
+        assert "agreed" in deal["outcome"] and deal["offers"][-1]["picks"] == agreed
+        assert deal.get("my_points") is None
+    finally:
+        server.kill()
+        server.wait()
+
+
+main()
