@@ -37,14 +37,17 @@ pub type State {
 
 pub State is store.Tables
 
-pub fn State.has_scored(self, id: Str, saved: Negotiation, side: Side) -> Bool {
-  @scorecards.has((id, saved.people.on(side).id))
-}
-
+// The sides that have given their points.
 pub fn State.scored_sides(self, id: Str, saved: Negotiation) -> List<Side> {
+  // The rules and the code both call this, so only these claims would notice a mistake in it.
+  spec has_family = @scorecards.has((id, saved.people.family.id))
+  spec has_nanny = @scorecards.has((id, saved.people.nanny.id))
+  claim result.is_empty() == (not has_family and not has_nanny)
+  claim (result.size == 2) == (has_family and has_nanny)
+
   var sides = List<Side>()
-  if @has_scored(id, saved, :family) { sides.push(:family) }
-  if @has_scored(id, saved, :nanny) { sides.push(:nanny) }
+  if @scorecards.has((id, saved.people.family.id)) { sides.push(:family) }
+  if @scorecards.has((id, saved.people.nanny.id)) { sides.push(:nanny) }
   sides
 }
 

@@ -36,7 +36,14 @@ pub view OfferDialog(deal: Detail, side: Side, card: Scorecard, start: Picks, on
           pick={edit @picks[t]}
         />
       }
-      <label>"Message (optional)" <textarea name="message" maxlength="500" placeholder="Your agent will see this too."></textarea></label>
+      <label>
+        "Message (optional)"
+        <textarea
+          name="message"
+          maxlength="500"
+          placeholder="Your agent will see this too."
+        ></textarea>
+      </label>
       <footer>
         <div class="private"><Score card={card} picks={@picks}/></div>
         <button type="button" on.click={on.close()}>"Cancel"</button>
