@@ -32,13 +32,16 @@ Offers:
 - Once a negotiation is agreed or ended, nothing in it changes.
 
 ## Other rules
+- An agent can open a negotiation for someone who has been invited and hasn't yet signed in, but not for a disabled account.
 - A negotiation has 2 to 8 terms, each with 2 to 6 choices. No two terms, and no two choices of a term, have the same name.
 - A choice gets 0 to 100 points, and an offer's score is the sum of the points for its choices. Points that show no preference at all are refused as a likely mistake.
 - Either side may send the first offer.
-- A side can revise its own offer twice before the other answers. After that it can only send a suggestion.
+- A side can revise its own offer twice before the other answers, and sending a suggestion counts as a revision. After that it can only send suggestions.
 - An offer that's the same as the one on the table is refused.
 - An offer or an acceptance from a screen that's out of date is refused, and the person is shown what has changed.
 - Either side, or the agent, can end a negotiation that hasn't been agreed.
 - The agent sees the offers and their messages, and who has given their points.
 - An offer that was one of its sender's suggestions is marked as one, for the other side and the agent to see.
 - People are emailed when a negotiation opens, when the other side is the second to score, when they get an offer, and when someone else accepts or ends it. An email has only a sentence and a link. Nobody gets one while they're disabled, or before they've accepted their invitation.
+- An agent who is demoted no longer sees their negotiations. The two sides can carry on.
+- A printed agreement leaves out the reader's points and scores.
