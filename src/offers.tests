@@ -173,7 +173,10 @@ test "two sides bargain to an agreement while the agent watches" with scenarios,
     us = cast()
     address = "/negotiations/{us.open_and_score()}"
     (fay, nia, ada) = (us.fay.open_tab(address), us.nia.open_tab(address), us.ada.open_tab(address))
+    expect fay.texts(css(".people small")) == ["Family (you)", "Nanny", "Agent"]
+    expect fay.texts(css(".steps [aria-current]")) == ["Trade offers"]
     fay.click("Make the first offer")
+    expect fay.is_visible("Your offer to Nia")
     expect fay.texts(css("dialog .score p")) == ["Your score 135 of a possible 135"]
     fay.click("Vacation: 15 days")
     expect fay.texts(css("dialog .score p")) == ["Your score 127 of a possible 135"]
@@ -241,6 +244,25 @@ test "a counteroffer is stopped once if a new offer arrives meanwhile" with scen
   })
 }
 
+test "a side revises its offer twice, and is then left with suggestions" with scenarios, test_tabs {
+  play(() => {
+    us = cast()
+    id = us.open_and_score()
+    us.fay.send(offering(id, 0, [2, 0, 0]))
+    fay = us.fay.open_tab("/negotiations/{id}")
+    for pay in ["$26", "$24"] {
+      fay.click("Revise my offer")
+      fay.click("Pay: {pay}")
+      fay.click("Send this offer")
+    }
+
+    expect not fay.is_visible("Revise my offer")
+    fay.click("Offer suggestion 1")
+    fay.click("Send this offer")
+    expect fay.texts(css(".tiles .choice")) == ["$24", "6 pm", "15 days"]
+  })
+}
+
 test "an offer is sent once, whatever the network does" with scenarios, test_tabs {
   play(() => {
     us = cast()
@@ -300,6 +322,7 @@ test "a side walks away, and the agent starts again on the same terms" with scen
     expect nia.is_visible("Ended with no agreement") and not nia.is_visible("Accept this offer")
     expect becomes_true(5s, () => ada.is_visible("I scored it wrongly."))
     expect ada.has_text(css("article"), "Nia walked away")
+    expect ada.texts(css(".history .picks b")) == ["$24", "6 pm", "10 days"]
 
     ada.click("Start another with these terms")
     expect ada.value("Name of term 2") == "Finish"
