@@ -28,6 +28,13 @@ fn seat_in(saved: Negotiation, user: User) -> Seat? {
 
 // Every negotiation that the user may see.
 pub fn places(negotiations: Negotiations, user: User) -> List<Place> {
+  claim every found in result { is_place_of(found, negotiations, user) }
+  claim every id: Text {
+    if seat_of(negotiations, user, id) is not none {
+      any found in result { found.id == id }
+    }
+  }
+
   ids = if user.role >= Role.admin.rank() {
     negotiations.all().keys()
   } else {
@@ -39,17 +46,33 @@ pub fn places(negotiations: Negotiations, user: User) -> List<Place> {
 
 // A stranger gets the same answer whether or not the negotiation exists.
 pub fn place(db: State, user: User, id: Str) -> Place {
+  claim succeeds == (seat_of(db.negotiations, user, id) is not none)
+  claim if succeeds {
+    result.id == id and is_place_of(result, db.negotiations, user)
+  }
+
   find_place(db.negotiations, user, id)
     else fail calls.not_found("You have no negotiation at this address.")
 }
 
 pub fn as_agent(db: State, user: User, id: Str) -> Place {
+  claim succeeds == (seat_of(db.negotiations, user, id) is some(:agent))
+  claim if succeeds {
+    result.id == id and is_place_of(result, db.negotiations, user)
+  }
+
   found = place(db, user, id)
   if found.seat is not :agent { fail calls.forbidden("Only the agent can do that.") }
   found
 }
 
 pub fn as_side(db: State, user: User, id: Str) -> (Place, Side) {
+  claim succeeds == (seat_of(db.negotiations, user, id) is some(:side(_)))
+  claim if succeeds {
+    (found, side) = result
+    found.id == id and is_place_of(found, db.negotiations, user) and found.seat == :side(side)
+  }
+
   found = place(db, user, id)
   side = found.seat.on_side() else fail calls.forbidden("Only the family or the nanny can do that.")
   (found, side)
@@ -80,4 +103,22 @@ pub fn suggestions(db: State, mine: Place) -> List<Picks> {
   their_points = stored.read(private_rows.read_as(other_id)) else return []
   my_points = own_points(db, mine) else return []
   trades.suggest(mine.saved.agenda.terms, offer.picks, my_points, their_points)
+}
+
+// ## What the claims are written in
+
+// Who has which seat, as NOTES.md gives it. This shares nothing with `seat_in`, which it checks.
+pub spec fn seat_of(negotiations: Negotiations, user: User, id: Str) -> Seat? {
+  people = try negotiations.row(id)?.people
+  if user.id == people.family.id { return :side(:family) }
+  if user.id == people.nanny.id { return :side(:nanny) }
+  if user.role >= Role.admin.rank() { return :agent }
+  if user.role >= Role.agent.rank() and user.id == people.agent.id { return :agent }
+  none
+}
+
+spec fn is_place_of(found: Place, negotiations: Negotiations, user: User) -> Bool {
+  found.user_id == user.id
+    and negotiations.row(found.id) == found.saved
+    and seat_of(negotiations, user, found.id) == found.seat
 }

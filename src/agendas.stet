@@ -3,7 +3,7 @@ import calls { Edit }
 import unicode
 import server/backend { Staff, Tx, User }
 import ../share/terms { Agenda, Term }
-import ./access
+import ./access { seat_of }
 import ./account
 import ./negotiation { Negotiation, Participant, People }
 import ./notices
@@ -36,6 +36,10 @@ export mutation open(
 
 // The terms to copy into a new negotiation, if the agent has named an earlier one.
 export query terms_of(user: User, db: State, id: Text?) -> List<Term>? {
+  claim if id is some(asked) {
+    succeeds == (seat_of(db.negotiations, user, asked) is some(:agent))
+  }
+
   roles.check_at_least(user.role, :agent)
   access.as_agent(db, user, try id).saved.agenda.terms
 }

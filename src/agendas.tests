@@ -1,10 +1,13 @@
 import test_tabs { BrowserTab, css }
 import server/scenarios { becomes_true, kill, start }
 import ./account { joined, signed_in }
-import ./cast { Cast, cast, refusal, sample_agenda, term }
+import ./cast {
+  Cast, cast, ending, fays_points, nias_points, offering, refusal, sample_agenda, scoring, term,
+}
 import ./main { play }
 import ./people { id_of, invited }
 import ./negotiations
+import ./offers
 
 test "a negotiation is listed for its three people and an admin, and nobody else" with scenarios {
   play(() => {
@@ -19,12 +22,53 @@ test "a negotiation is listed for its three people and an admin, and nobody else
   })
 }
 
-test "an agent who is demoted no longer sees their negotiations" with scenarios {
+test "an admin can do all that the negotiation's agent can, and another agent can't"
+    with scenarios {
+  play(() => {
+    (us, admin, (abe, _)) = (cast(), signed_in("admin"), invited("Abe", :agent))
+    id = us.open()
+    change = Edit.of(sample_agenda(), Agenda { ..sample_agenda(), title: "Care for Mia" })
+    expect abe.send(Server.agendas.terms_of(id)) fails e and e.kind is :not_found
+    expect abe.send(Server.agendas.revise(id, change)) fails e and e.kind is :not_found
+    expect abe.send(ending(id, 0)) fails e and e.kind is :not_found
+
+    expect admin.send(Server.agendas.terms_of(id)) == sample_agenda().terms
+    _ = admin.send(Server.agendas.revise(id, change))
+    admin.send(ending(id, 0))
+    deal = us.ada.send(Server.negotiations.one(id))
+    expect (deal.agenda.title, deal.names.agent) == ("Care for Mia", "Ada")
+    expect deal.outcome is some(:ended(it)) and it.by is :agent
+  })
+}
+
+test "an admin who is a side has only that side's seat" with scenarios {
   play(() => {
     (us, admin) = (cast(), signed_in("admin"))
-    _ = us.open()
+    id = us.ada.send(Server.agendas.open(id_of(admin, "admin"), us.nia_id, sample_agenda()))
+    change = Edit.of(sample_agenda(), Agenda { ..sample_agenda(), title: "Mine" })
+    expect refusal(admin, Server.agendas.revise(id, change)) == "Only the agent can do that."
+    _ = admin.send(scoring(id, fays_points))
+    admin.send(ending(id, 0))
+    expect us.nia.send(Server.negotiations.one(id)).outcome is some(:ended(it))
+      and it.by == :side(:family)
+  })
+}
+
+test "an agent who is demoted no longer sees their negotiations, and the sides carry on"
+    with scenarios {
+  play(() => {
+    (us, admin) = (cast(), signed_in("admin"))
+    id = us.open()
     admin.send(Server.people.set_role(id_of(admin, "Ada"), :client))
     expect us.ada.send(Server.negotiations.list()).is_empty()
+    expect us.ada.send(Server.negotiations.one(id)) fails e and e.kind is :not_found
+    expect us.ada.send(ending(id, 0)) fails e and e.kind is :not_found
+
+    _ = us.fay.send(scoring(id, fays_points))
+    _ = us.nia.send(scoring(id, nias_points))
+    us.fay.send(offering(id, 0, [0, 1, 0]))
+    us.nia.send(Server.offers.accept(id, 1))
+    expect admin.send(Server.negotiations.one(id)).outcome is some(:agreed(_))
   })
 }
 

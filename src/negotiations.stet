@@ -4,7 +4,7 @@ import ../share/bargaining { Offer, Outcome, Stage, stage_of }
 import ../share/scoring { Scorecard }
 import ../share/sides { Names, Seat, Side }
 import ../share/terms { Agenda }
-import ./access { Place }
+import ./access { Place, seat_of }
 import ./state { State }
 
 pub data Summary {
@@ -18,6 +18,15 @@ pub data Summary {
 
 // The one where something last happened comes first.
 export query list(user: User, db: State) -> List<Summary> {
+  // It has every negotiation in which the user has a seat, and no other.
+  claim succeeds
+    and every summary in result { seat_of(db.negotiations, user, summary.id) == summary.seat }
+  claim succeeds and every id: Text {
+    if seat_of(db.negotiations, user, id) is not none {
+      any summary in result { summary.id == id }
+    }
+  }
+
   access.places(db.negotiations, user)
     .map(place => summarize(db, place))
     .sorted_by(summary => summary.active_at)
@@ -48,6 +57,9 @@ pub data Detail {
 }
 
 export query one(user: User, db: State, id: Text) -> Detail {
+  claim succeeds == (seat_of(db.negotiations, user, id) is not none)
+  claim if succeeds { seat_of(db.negotiations, user, id) == result.seat }
+
   place = access.place(db, user, id)
   Detail {
     id,

@@ -21,10 +21,16 @@ fn just_opened() -> State {
   current
 }
 
-// Returns whether the rules let this user make this edit. Ada and Abe are agents.
+table role_of(user_id: Str) -> Role {
+  "ada" or "abe" => :agent
+  "admin"        => :admin
+  else           => :client
+}
+
+// Returns whether the rules let this user make this edit.
 fn is_allowed(before: State, user_id: Str, make_edit: fn(edit State)) -> Bool {
-  role = if user_id is "ada" | "abe" { Role.agent } else { Role.client }
-  var after = copy before, tx = saved_state.fake_tx(user_id, Moment.epoch(), role.rank())
+  var after = copy before
+  var tx = saved_state.fake_tx(user_id, Moment.epoch(), role_of(user_id).rank())
   make_edit(edit after)
   saved_state.run_rules(before, after, edit tx)
   tx.broken_rule is none
@@ -57,10 +63,20 @@ test "a negotiation is never removed, or given to others" {
 }
 
 test "only the agency changes the terms" {
-  expect may_change(just_opened(), "ada", saved => saved.agenda.terms[0].name = "Wage")
+  expect may_change(just_opened(), each("ada", "admin"), saved => {
+    saved.agenda.terms[0].name = "Wage"
+  })
+
   expect not may_change(just_opened(), each("fay", "abe", "mal"), saved => {
     saved.agenda.terms[0].name = "Wage"
   })
+}
+
+test "neither an admin who is a side nor a demoted agent acts for the agency" {
+  var before = State {}
+  people = People { agent: someone("mal"), family: someone("admin"), nanny: someone("nia") }
+  before.negotiations.insert("1", Negotiation { ..sample(), people })
+  expect not may_change(before, each("admin", "mal"), saved => saved.agenda.title = "Mine")
 }
 
 fn give_points(edit current: State, user_id: Str) {
@@ -74,7 +90,7 @@ test "only a side gives points, and only its own" {
     give_points(edit current, "fay")
   })
 
-  outsider = each("ada", "mal")
+  outsider = each("ada", "admin", "mal")
   expect not is_allowed(just_opened(), outsider, current => give_points(edit current, outsider))
 }
 
@@ -111,7 +127,7 @@ test "nobody's points change once the first offer has been sent" {
 
 test "an offer is complete, is in its sender's name, and waits for both sides' points" {
   expect may_change(after_offers([]), "fay", it => it.offers.push(offer_from(:family)))
-  expect not may_change(after_offers([]), each("nia", "ada", "mal"), it => {
+  expect not may_change(after_offers([]), each("nia", "ada", "admin", "mal"), it => {
     it.offers.push(offer_from(:family))
   })
 
@@ -137,7 +153,7 @@ test "only the latest offer can be accepted, by the side that received it" {
   expect may_change(before, "nia", it => it.outcome = agreed(3, :nanny))
   expect not may_change(before, "nia", it => it.outcome = agreed(1, :nanny))
   expect not may_change(before, "fay", it => it.outcome = agreed(2, :family))
-  expect not may_change(before, each("fay", "ada", "mal"), it => {
+  expect not may_change(before, each("fay", "ada", "admin", "mal"), it => {
     it.outcome = agreed(3, each(:family, :nanny))
   })
 }
@@ -148,8 +164,8 @@ fn may_end(user_id: Str, by: sides.Seat) -> Bool {
 }
 
 test "a side or the agent ends a negotiation, in their own name" {
-  expect may_end("fay", :side(:family)) and may_end("ada", :agent)
-  expect not may_end(each("nia", "ada", "mal"), :side(:family))
+  expect may_end("fay", :side(:family)) and may_end("ada", :agent) and may_end("admin", :agent)
+  expect not may_end(each("nia", "ada", "admin", "mal"), :side(:family))
   expect not may_end(each("fay", "abe", "mal"), :agent)
 }
 
