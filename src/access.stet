@@ -3,7 +3,7 @@
 import calls
 import server/backend { User }
 import server/private_rows
-import ../share/bargaining { Picks }
+import ../share/bargaining { Picks, is_complete }
 import ../share/scoring { Scorecard }
 import ../share/sides { Seat, Side }
 import ./negotiation { Negotiation }
@@ -86,6 +86,8 @@ fn find_place(negotiations: Negotiations, user: User, id: Str) -> Place? {
 
 // Returns none if the user hasn't given any.
 pub fn own_points(db: State, mine: Place) -> Scorecard? {
+  claim result == points_of(db, mine.id, mine.user_id)
+
   stored = try db.scorecards.get((mine.id, mine.user_id))
   copy try stored.read(private_rows.read_as(mine.user_id))
 }
@@ -121,4 +123,28 @@ spec fn is_place_of(found: Place, negotiations: Negotiations, user: User) -> Boo
   found.user_id == user.id
     and negotiations.row(found.id) == found.saved
     and seat_of(negotiations, user, found.id) == found.seat
+}
+
+// The points that someone has given in a negotiation.
+pub spec fn points_of(db: State, id: Str, owner: Str) -> Scorecard? {
+  claim if result is some(card) {
+    card.size <= Size.max_items() and every row in card { row.size <= Size.max_items() }
+  }
+
+  stored = try db.scorecards.row((id, owner))
+  copy try stored.read(private_rows.read_as(owner))
+}
+
+// All that a user should be sent as suggestions: nothing, unless they're a side in an open
+// negotiation, and then what the search finds from the latest offer and the two sides' saved
+// points.
+pub spec fn suggestions_for(db: State, user_id: Str, id: Str) -> List<Picks> {
+  saved = db.negotiations.row(id) else return []
+  (family, nanny) = (saved.people.family.id, saved.people.nanny.id)
+  if (user_id != family and user_id != nanny) or saved.outcome is not none { return [] }
+  offer = saved.offers.last() else return []
+  mine = points_of(db, id, user_id) else return []
+  theirs = points_of(db, id, if user_id == family { nanny } else { family }) else return []
+  if not is_complete(offer.picks, saved.agenda.terms) { return [] }  // No such offer is ever saved.
+  trades.suggest(saved.agenda.terms, offer.picks, mine, theirs)
 }

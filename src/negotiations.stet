@@ -4,7 +4,7 @@ import ../share/bargaining { Offer, Outcome, Stage, stage_of }
 import ../share/scoring { Scorecard }
 import ../share/sides { Names, Seat, Side }
 import ../share/terms { Agenda }
-import ./access { Place, seat_of }
+import ./access { Place, points_of, seat_of }
 import ./state { State }
 
 pub data Summary {
@@ -59,6 +59,7 @@ pub data Detail {
 export query one(user: User, db: State, id: Text) -> Detail {
   claim succeeds == (seat_of(db.negotiations, user, id) is not none)
   claim if succeeds { seat_of(db.negotiations, user, id) == result.seat }
+  claim if succeeds { result.my_points == points_of(db, id, user.id) }
 
   place = access.place(db, user, id)
   Detail {

@@ -3,7 +3,7 @@
 import calls { Seen }
 import server/backend { Tx, User }
 import ../share/bargaining { Ending, Message, Offer, Picks, has_used_up_revisions, is_complete }
-import ./access
+import ./access { seat_of, suggestions_for }
 import ./notices
 import ./state { State }
 
@@ -13,6 +13,10 @@ const newer_offer = "A new offer has come in. Please read it first."
 pub data Suggestions { offer_number: Int, trades: List<Picks> }
 
 export query suggestions(user: User, db: State, id: Text) -> Suggestions {
+  claim succeeds == (seat_of(db.negotiations, user, id) is not none)
+  claim if succeeds { result.trades == suggestions_for(db, user.id, id) }
+  claim if succeeds { result.offer_number == db.negotiations.row(id)?.offers.size }
+
   place = access.place(db, user, id)
   Suggestions { offer_number: place.saved.offers.size, trades: access.suggestions(db, place) }
 }

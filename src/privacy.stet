@@ -3,10 +3,13 @@
 // answers are the same. src/trades.stet proves what suggestions do give away.
 import server/backend { User }
 import server/private_rows { Private }
+import ../share/bargaining { is_complete }
 import ../share/scoring { Scorecard }
+import ./access { points_of, seat_of, suggestions_for }
 import ./negotiations
 import ./offers
 import ./state { State }
+import ./trades { prefer_the_same, suggest }
 
 // Other points for `owner` to have given in the negotiation `id`.
 pub data Swap { id: Text, owner: Text, card: Scorecard }
@@ -16,7 +19,15 @@ fn Swap.is_hidden_from(self, user: User, db: State) -> Bool {
   @owner != user.id and db.scorecards.has((@id, @owner))
 }
 
-fn Swap.apply(self, edit db: State) { db.scorecards.put((@id, @owner), Private(@owner, @card)) }
+fn Swap.apply(self, edit db: State) {
+  claim identical(db.negotiations, old db.negotiations)
+  claim points_of(db, @id, @owner) == @card
+  claim every other: Text {
+    other == @owner or points_of(db, @id, other) == points_of(old db, @id, other)
+  }
+
+  db.scorecards.put((@id, @owner), Private(@owner, @card))
+}
 
 // A refusal could give something away too.
 type Answer<T, E> = replied(T) | refused(E)
@@ -65,4 +76,44 @@ pub fn suggestions_hide_points(
   swap.apply(edit db)
   after = answer(() => offers.suggestions(user, db, asked))
   proof_only(identical(before, after))
+}
+
+// A side's suggestions say which of its better offers the other side prefers too, and nothing more.
+pub fn suggestions_show_only_preferences(
+  edit db: State,
+  user: User,
+  first: Swap,
+  card: Scorecard,
+) -> ProofOnly<Bool> fails nothing {
+  claim result
+
+  second = Swap { ..first, card }
+  if not first.is_hidden_from(user, db) or not first.looks_like(second, user, db) {
+    return proof_only(true)
+  }
+
+  first.apply(edit db)
+  spec first_trades = suggestions_for(db, user.id, first.id)
+  before = answer(() => offers.suggestions(user, db, first.id))
+  second.apply(edit db)
+  prove first_trades == suggestions_for(db, user.id, first.id)
+  after = answer(() => offers.suggestions(user, db, first.id))
+  proof_only(identical(before, after))
+}
+
+fn Swap.looks_like(self, other: Swap, user: User, db: State) -> Bool {
+  claim if result
+      and db.negotiations.row(@id) is some(saved)
+      and saved.offers.last() is some(offer)
+      and points_of(db, @id, user.id) is some(mine)
+      and seat_of(db.negotiations, user, @id) is not none {
+    is_complete(offer.picks, saved.agenda.terms)
+      and suggest(saved.agenda.terms, offer.picks, mine, @card)
+        == suggest(saved.agenda.terms, offer.picks, mine, other.card)
+  }
+
+  place = access.place(db, user, @id) catch _ { return true }
+  offer = place.saved.offers.last() else return true
+  mine = access.own_points(db, place) else return true
+  prefer_the_same(place.saved.agenda.terms, offer.picks, mine, @card, other.card)
 }

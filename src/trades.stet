@@ -29,6 +29,10 @@ pub fn suggest(terms: [Term], offer: Picks, mine: Scorecard, theirs: Scorecard) 
   // Every suggestion is a complete offer, with at most two terms changed.
   claim every picks in result { is_complete(picks, terms) and is_near(picks, offer) }
 
+  // There are at most three, all different, and those that gain this side more come first.
+  claim result.size <= 3 and result.all_distinct(picks => picks)
+  claim every i in 1..result.size { score(mine, result[i - 1]) >= score(mine, result[i]) }
+
   // None is missed, unless three others are at least as good for this side.
   claim every trade: Trade {
     if is_possible(trade, terms, offer)
@@ -49,6 +53,9 @@ pub fn suggest(terms: [Term], offer: Picks, mine: Scorecard, theirs: Scorecard) 
 
 fn best_few(offers: [Picks], card: Scorecard) -> List<Picks> {
   claim every picks in result { offers.has(picks) }
+  claim result.size <= 3
+  claim if offers.all_distinct(picks => picks) { result.all_distinct(picks => picks) }
+  claim every i in 1..result.size { score(card, result[i - 1]) >= score(card, result[i]) }
   claim every other in offers {
     result.has(other)
       or (result.size == 3 and every picks in result { score(card, picks) >= score(card, other) })
@@ -61,6 +68,7 @@ fn best_few(offers: [Picks], card: Scorecard) -> List<Picks> {
 fn nearby(terms: [Term], offer: Picks) -> List<Picks> {
   require is_complete(offer, terms)
   claim every picks in result { is_complete(picks, terms) and is_near(picks, offer) }
+  claim result.all_distinct(picks => picks)
   claim every trade: Trade {
     if is_possible(trade, terms, offer) { result.has(trade.applied_to(offer)) }
   }
@@ -72,6 +80,7 @@ fn nearby(terms: [Term], offer: Picks) -> List<Picks> {
 
 fn changes_to(terms: [Term], offer: Picks) -> List<Change> {
   claim every change: Change { result.has(change) == is_a_change(change, terms, offer) }
+  claim result.all_distinct(change => change)
 
   var changes = List<Change>()
   for t, term in terms {
@@ -99,9 +108,25 @@ fn pairs_of(changes: [Change]) -> List<Trade> {
       == (changes.has(it.first) and changes.has(it.second) and it.first.term < it.second.term)
   }
 
-  changes.flat_map(first => {
-    changes.filter(second => first.term < second.term).map(second => Trade { first, second })
-  })
+  claim if changes.all_distinct(change => change) { result.all_distinct(trade => trade) }
+
+  var pairs = List<Trade>()
+  for at, first in changes {
+    invariant every it: Trade {
+      pairs.has(it)
+        == (changes[..at].has(it.first)
+          and changes.has(it.second)
+          and it.first.term < it.second.term)
+    }
+
+    invariant if changes.all_distinct(change => change) { pairs.all_distinct(trade => trade) }
+
+    pairs += changes
+      .filter(second => first.term < second.term)
+      .map(second => Trade { first, second })
+  }
+
+  pairs
 }
 
 fn Trade.applied_to(self, offer: Picks) -> Picks {
@@ -113,10 +138,10 @@ fn Trade.applied_to(self, offer: Picks) -> Picks {
   picks
 }
 
-// Proves that suggestions say which changes the other side prefers, and nothing more about its
-// points. Any other points that prefer the same changes give the same suggestions, in the same
-// order. Nothing calls this.
-pub fn reveals_only_preferences(
+// Whether `theirs` and `other` agree about each change of one or two terms that `mine` prefers. If
+// so, they give the same suggestions in the same order, so suggestions say nothing more than that
+// about the other side's points. Only the proofs in src/privacy.stet call this.
+pub fn prefer_the_same(
   terms: [Term],
   offer: Picks,
   mine: Scorecard,
@@ -124,11 +149,23 @@ pub fn reveals_only_preferences(
   other: Scorecard,
 ) -> Bool {
   require is_complete(offer, terms)
-  claim result
+  claim result or any picks: Picks {
+    is_complete(picks, terms)
+      and is_near(picks, offer)
+      and score(mine, picks) > score(mine, offer)
+      and (score(theirs, picks) > score(theirs, offer))
+        != (score(other, picks) > score(other, offer))
+  }
+
+  claim if result {
+    suggest(terms, offer, mine, theirs) == suggest(terms, offer, mine, other)
+  }
 
   changed = nearby(terms, offer)
-  if changed.any(picks => prefers(theirs, picks, offer) != prefers(other, picks, offer)) {
-    return true
+  if changed.any(picks => {
+    prefers(mine, picks, offer) and prefers(theirs, picks, offer) != prefers(other, picks, offer)
+  }) {
+    return false
   }
 
   proof filter_same(
