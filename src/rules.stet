@@ -4,6 +4,7 @@ import ../share/bargaining { Offer, is_complete }
 import ../share/scoring { Scorecard, score }
 import ./negotiation { Negotiation }
 import ./roles { Role }
+import ./trades { is_near }
 
 // Whoever the change is made for.
 pub data Caller { id: Text, rank: Int }
@@ -82,4 +83,30 @@ fn may_finish(user: Caller, was: Negotiation, now: Negotiation) -> Bool {
 pub fn latest_gains(offers: [Offer], card: Scorecard) -> Bool {
   offers.size >= 2
     and score(card, offers[offers.size - 1].picks) > score(card, offers[offers.size - 2].picks)
+}
+
+// Whether the latest offer differs in at most two terms from the one that it replaced.
+pub fn latest_is_small_change(offers: [Offer]) -> Bool {
+  offers.size >= 2 and is_small_change(offers[offers.size - 1].picks, offers[offers.size - 2].picks)
+}
+
+fn is_small_change(picks: [Int], earlier: [Int]) -> Bool {
+  claim if picks.size == earlier.size and is_near(picks, earlier) { result }
+  claim if result and earlier.size > 0 { picks.size == earlier.size and is_near(picks, earlier) }
+
+  if picks.size != earlier.size { return false }
+  var changed = List<Int>()
+  for t, pick in picks {
+    invariant every u: Int { changed.has(u) == (0 <= u < t and picks[u] != earlier[u]) }
+    invariant changed.all_distinct(u => u)
+
+    if pick != earlier[t] { changed.push(t) }
+  }
+
+  spec (first, last) = (changed.first() else 0, changed.last() else 0)
+  prove if changed.size <= 2 {
+    every u in 0..earlier.size { u == first or u == last or picks.get(u) == earlier[u] }
+  }
+
+  changed.size <= 2
 }

@@ -95,7 +95,7 @@ pub State is saved_state.Stored {
     proved require kept_negotiations
 
     kept_suggestions = tx.keeps_rule(
-      "an offer is only marked as suggested if it strictly raises both sides' scores",
+      "an offer is only marked as suggested if it changes one or two terms and raises both scores",
       negotiations.all_changes(before.negotiations, (id, was, now) => {
         changed = now else return true
         if changed.offers == was?.offers or changed.offers.last()?.was_suggested != true {
@@ -107,7 +107,8 @@ pub State is saved_state.Stored {
         nanny_row = scorecards.get((id, nanny)) else return false
         family_card = family_row.read(private_rows.read_as(family)) else return false
         nanny_card = nanny_row.read(private_rows.read_as(nanny)) else return false
-        rules.latest_gains(changed.offers, family_card)
+        rules.latest_is_small_change(changed.offers)
+          and rules.latest_gains(changed.offers, family_card)
           and rules.latest_gains(changed.offers, nanny_card)
       }),
     )

@@ -188,3 +188,12 @@ test "an offer is only marked as suggested if it strictly raises both sides' sco
   expect not may_mark(after_offers([:family]), [0, 0, 0])  // Neither does.
   expect not may_mark(after_offers([]), [1, 1, 0])
 }
+
+test "an offer is only marked as suggested if it changes one or two terms" {
+  // Both gain from all of these.
+  var before = after_offers([:family])
+  before.scorecards.put(("1", "fay"), Private("fay", nias_points))
+  expect may_mark(before, [1, 0, 0]) and may_mark(before, [1, 0, 1])
+  expect not may_mark(before, [1, 1, 1])
+  expect may_change(before, "nia", it => it.offers.push(offer_from(:nanny, [1, 1, 1])))
+}

@@ -190,7 +190,8 @@ spec fn is_possible(trade: Trade, terms: [Term], offer: Picks) -> Bool {
     and (trade.first == trade.second or trade.first.term < trade.second.term)
 }
 
-spec fn is_near(picks: Picks, offer: Picks) -> Bool {
+// Whether they differ in at most two terms.
+pub spec fn is_near(picks: [Int], offer: [Int]) -> Bool {
   any t in 0..offer.size {
     any u in 0..offer.size {
       every other in 0..offer.size { other == t or other == u or picks.get(other) == offer[other] }
