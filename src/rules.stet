@@ -58,6 +58,14 @@ fn adds_own_offer(user: Caller, was: Negotiation, now: Negotiation, sides_scored
     and now.offers[..was.offers.size] == was.offers
     and was.people.side_of(user.id) == added.sender
     and is_complete(added.picks, now.agenda.terms)
+    and may_follow(added, was.offers)
+}
+
+// An offer differs from the one on the table, and a side's fourth in a row has to be a suggestion.
+// This doesn't call `has_used_up_revisions`, or a mistake there would change the rule too.
+fn may_follow(added: Offer, earlier: [Offer]) -> Bool {
+  is_fourth = earlier.size >= 3 and earlier[earlier.size - 3..].all(it => it.sender == added.sender)
+  earlier.last()?.picks != added.picks and (added.was_suggested or not is_fourth)
 }
 
 // Only the latest offer can be accepted, and only by the side that received it. Whoever ends a

@@ -4,7 +4,7 @@ import server/members
 import server/private_rows { Private }
 import server/saved_state
 import server/store
-import ../share/scoring { Scorecard }
+import ../share/scoring { Scorecard, covers }
 import ../share/sides { Side }
 import ./negotiation { Negotiation }
 import ./rules
@@ -83,6 +83,16 @@ pub State is saved_state.Stored {
       }),
     )
     proved require kept_points
+
+    kept_complete_points = tx.keeps_rule(
+      "points are given to every choice",
+      scorecards.all_changes(before.scorecards, ((id, owner), _, now) => {
+        row = now else return true
+        card = row.read(private_rows.read_as(owner)) else return false
+        negotiations.get(id) is some(saved) and covers(card, saved.agenda.terms)
+      }),
+    )
+    proved require kept_complete_points
 
     kept_negotiations = tx.keeps_rule(
       "a negotiation only changes as src/rules.stet allows",

@@ -94,6 +94,15 @@ test "only a side gives points, and only its own" {
   expect not is_allowed(just_opened(), outsider, current => give_points(edit current, outsider))
 }
 
+test "points are given to every choice, and are never taken back" {
+  card: Scorecard = each([], [[1, 2, 3], [1, 2]], [[1, 2, 3], [1, 2, 3], [1, 2]])
+  expect not is_allowed(just_opened(), "fay", current => {
+    current.scorecards.put(("1", "fay"), Private("fay", card))
+  })
+
+  expect not is_allowed(after_offers([]), "fay", current => current.scorecards.remove(("1", "fay")))
+}
+
 test "the terms don't change once someone has scored them" {
   var before = just_opened()
   give_points(edit before, each("fay", "nia"))
@@ -139,6 +148,17 @@ test "an offer is complete, is in its sender's name, and waits for both sides' p
   expect not may_change(half_scored, "fay", it => it.offers.push(offer_from(:family)))
 }
 
+test "an offer is new, and a side's fourth in a row is a suggestion" {
+  revised = offer_from(:nanny, [1, 1, 0])
+  expect not may_change(after_offers([:family]), "nia", it => it.offers.push(offer_from(:nanny)))
+  with_revisions_left = after_offers(each([:nanny, :nanny], [:nanny, :family, :nanny, :nanny]))
+  expect may_change(with_revisions_left, "nia", it => it.offers.push(revised))
+
+  used_up = after_offers([:family, :nanny, :nanny, :nanny])
+  expect not may_change(used_up, "nia", it => it.offers.push(revised))
+  expect may_mark(used_up, revised.picks)
+}
+
 test "an offer that has been sent is never changed or removed" {
   expect not may_change(after_offers([:family]), "fay", it => it.offers[0].picks[0] = 1)
   expect not may_change(after_offers([:family]), "fay", it => it.offers.clear())
@@ -173,7 +193,7 @@ test "once a negotiation is over, nothing in it changes" {
   var before = after_offers([:family])
   _ = before.negotiations.update("1", it => it.outcome = agreed(1, :nanny))
   expect not may_change(before, "nia", it => it.outcome = none)
-  expect not may_change(before, "nia", it => it.offers.push(offer_from(:nanny)))
+  expect not may_change(before, "nia", it => it.offers.push(offer_from(:nanny, [1, 0, 0])))
 }
 
 fn may_mark(before: State, picks: List<Int>) -> Bool {
@@ -187,6 +207,16 @@ test "an offer is only marked as suggested if it strictly raises both sides' sco
   expect not may_mark(after_offers([:family]), [1, 0, 0])  // Only Nia gains.
   expect not may_mark(after_offers([:family]), [0, 0, 0])  // Neither does.
   expect not may_mark(after_offers([]), [1, 1, 0])
+
+  // One side gains, and the other's score stays as it was.
+  var tied = after_offers([:family])
+  indifferent = each("fay", "nia")
+  tied.scorecards.put(("1", indifferent), Private<Scorecard>(indifferent, [
+    [5, 0, 0],
+    [0, 5],
+    [0, 0, 0],
+  ]))
+  expect not may_mark(tied, [1, 1, 0])
 }
 
 test "an offer is only marked as suggested if it changes one or two terms" {
