@@ -45,6 +45,15 @@ export query terms_of(user: User, db: State, id: Text?) -> List<Term>? {
 }
 
 export mutation revise(user: User, edit db: State, id: Text, change: Edit<Agenda>) -> Agenda {
+  claim succeeds
+    == (seat_of(old db.negotiations, user, id) is some(:agent)
+      and (old db.negotiations).row(id) is some(was)
+      and was.outcome is none
+      and not (old db.scorecards).has((id, was.people.family.id))
+      and not (old db.scorecards).has((id, was.people.nanny.id))
+      and change.over(was.agenda) returns typed
+      and check_no_repeats(typed) returns _)
+
   saved = access.as_agent(db, user, id).saved
   saved.check_open()
   if not db.scored_sides(id, saved).is_empty() {

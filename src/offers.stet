@@ -31,6 +31,29 @@ export mutation send(
   picks: Picks,
   message: Message,
 ) {
+  // The store's rules would hold if every offer were refused, so this says exactly when one goes
+  // through, and what's saved.
+  spec is_suggestion = suggestions_for(old db, user.id, id).has(picks)
+  claim succeeds
+    == (seat_of(old db.negotiations, user, id) is some(:side(sender))
+      and (old db.negotiations).row(id) is some(was)
+      and was.outcome is none
+      and (old db.scorecards).has((id, was.people.family.id))
+      and (old db.scorecards).has((id, was.people.nanny.id))
+      and seen.value == was.offers.size
+      and is_complete(picks, was.agenda.terms)
+      and was.offers.last()?.picks != picks
+      and (is_suggestion
+        or was.offers.size < 3
+        or was.offers[was.offers.size - 3..].any(it => it.sender != sender)))
+  claim if succeeds {
+    db.negotiations.row(id)?.offers.last() is some(sent)
+      and sent.picks == picks
+      and sent.message == message
+      and sent.was_suggested == is_suggestion
+      and db.negotiations.row(id)?.offers.size == seen.value + 1
+  }
+
   (place, side) = access.as_side(db, user, id)
   var saved = copy place.saved
   saved.check_open()
@@ -60,6 +83,16 @@ export mutation send(
 }
 
 export mutation accept(user: User, edit db: State, edit tx: Tx, id: Text, offer_number: Int) {
+  claim succeeds
+    == (seat_of(old db.negotiations, user, id) is some(:side(receiver))
+      and (old db.negotiations).row(id) is some(was)
+      and was.outcome is none
+      and offer_number == was.offers.size
+      and was.offers.last()?.sender == receiver.other())
+  claim if succeeds {
+    db.negotiations.row(id)?.outcome is some(:agreed(it)) and it.offer_number == offer_number
+  }
+
   (place, side) = access.as_side(db, user, id)
   var saved = copy place.saved
   saved.accept(side, offer_number, tx.now)
@@ -76,6 +109,13 @@ export mutation end(
   seen: Seen<Int>,
   reason: Message,
 ) {
+  claim succeeds
+    == (seat_of(old db.negotiations, user, id) is not none
+      and (old db.negotiations).row(id) is some(was)
+      and was.outcome is none
+      and seen.value == was.offers.size)
+  claim if succeeds { db.negotiations.row(id)?.outcome is some(:ended(_)) }
+
   place = access.place(db, user, id)
   var saved = copy place.saved
   saved.check_open()

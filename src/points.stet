@@ -4,7 +4,7 @@ import server/backend { Tx, User }
 import server/private_rows { Private }
 import ../share/scoring { Scorecard, blank_card, covers, spread }
 import ../share/terms { Term }
-import ./access
+import ./access { points_of, seat_of }
 import ./notices
 import ./state { State }
 
@@ -17,6 +17,24 @@ export mutation save(
   seen_terms: Seen<List<Term>>,
   change: Edit<Scorecard>,
 ) -> Scorecard {
+  // This says exactly when points are taken, and that what's saved is what the side typed.
+  spec shown = points_of(old db, id, user.id) else blank_card(seen_terms.value)
+  claim succeeds
+    == (seat_of(old db.negotiations, user, id) is some(:side(_))
+      and (old db.negotiations).row(id) is some(was)
+      and was.outcome is none
+      and was.offers.is_empty()
+      and seen_terms.value == was.agenda.terms
+      and change.over(shown) returns typed
+      and covers(typed, was.agenda.terms)
+      and any row in typed {
+        any points in row { points != row[0] }
+      })
+
+  claim if succeeds {
+    change.over(shown) returns typed and points_of(db, id, user.id) == typed
+  }
+
   (place, side) = access.as_side(db, user, id)
   place.saved.check_open()
   if not place.saved.offers.is_empty() {
