@@ -1,6 +1,6 @@
 // Proves that the queries give away nobody's points. Nothing calls this code. Each function asks a
 // query, swaps someone else's points for any others, and asks again, and its claim is that the two
-// answers are the same. src/trades.stet proves what suggestions do give away.
+// answers are the same. src/private_writes.stet does that for the mutations.
 import server/backend { User }
 import server/private_rows { Private }
 import ../share/bargaining { is_complete }
@@ -15,11 +15,11 @@ import ./trades { prefer_the_same, suggest }
 pub data Swap { id: Text, owner: Text, card: Scorecard }
 
 // That someone has given points is no secret, so only points that are there get swapped.
-fn Swap.is_hidden_from(self, user: User, db: State) -> Bool {
+pub fn Swap.is_hidden_from(self, user: User, db: State) -> Bool {
   @owner != user.id and db.scorecards.has((@id, @owner))
 }
 
-fn Swap.apply(self, edit db: State) {
+pub fn Swap.apply(self, edit db: State) {
   claim identical(db.negotiations, old db.negotiations)
   claim points_of(db, @id, @owner) == @card
   claim every other: Text {
@@ -101,7 +101,8 @@ pub fn suggestions_show_only_preferences(
   proof_only(identical(before, after))
 }
 
-fn Swap.looks_like(self, other: Swap, user: User, db: State) -> Bool {
+// Whether the two cards agree about each change to the offer on the table that the user prefers.
+pub fn Swap.looks_like(self, other: Swap, user: User, db: State) -> Bool {
   claim if result
       and db.negotiations.row(@id) is some(saved)
       and saved.offers.last() is some(offer)

@@ -1,0 +1,105 @@
+// Proves that the mutations give away nobody's points, as src/privacy.stet does for the queries.
+// Nothing calls this code.
+import calls { CallError, Edit, Seen }
+import error
+import server/backend { Tx, User }
+import ../share/bargaining { Message, Picks }
+import ../share/scoring { Scorecard }
+import ../share/terms { Agenda, Term }
+import ./access { suggestions_for }
+import ./agendas
+import ./negotiation { Negotiation }
+import ./offers
+import ./points
+import ./privacy { Swap }
+import ./state { State }
+
+// Each mutation that acts on a negotiation, with its arguments. Add a case for each new one.
+pub type Write =
+  | revise(change: Edit<Agenda>)
+  | save(seen_terms: Seen<List<Term>>, change: Edit<Scorecard>)
+  | send(seen: Seen<Int>, picks: Picks, message: Message)
+  | accept(offer_number: Int)
+  | end(seen: Seen<Int>, reason: Message)
+
+type Reply = done | agenda(Agenda) | card(Scorecard) | refused(CallError) | failed(error.Error)
+
+fn reply_to(write: Write, user: User, edit db: State, edit tx: Tx, id: Text) -> Reply
+    fails nothing {
+  {
+    match write {
+      :revise(change) => return :agenda(agendas.revise(user, edit db, id, change))
+      :save(seen_terms, change) =>
+        return :card(points.save(user, edit db, edit tx, id, seen_terms, change))
+      :send(seen, picks, message) => offers.send(user, edit db, edit tx, id, seen, picks, message)
+      :accept(offer_number) => offers.accept(user, edit db, edit tx, id, offer_number)
+      :end(seen, reason) => offers.end(user, edit db, edit tx, id, seen, reason)
+    }
+  } catch failure {
+    return match failure {
+      CallError(refusal) => :refused(refusal)
+      error.Error(fault) => :failed(fault)
+    }
+  }
+
+  :done
+}
+
+// The reply to a write, and the negotiation as the write leaves it.
+data Effect { reply: Reply, saved: Negotiation? }
+
+fn effect_of(write: Write, user: User, db: State, tx: Tx, id: Text) -> Effect {
+  var trial_db = copy db, trial_tx = copy tx
+
+  // allow(lost-edit): It's a dry run.
+  reply = reply_to(write, user, edit trial_db, edit trial_tx, id)
+  Effect { reply, saved: trial_db.negotiations.get(id) }
+}
+
+// Apart from an offer, a write has the same effect whatever someone else's points are.
+pub fn writes_hide_points(
+  edit db: State,
+  tx: Tx,
+  user: User,
+  id: Text,
+  write: Write,
+  swap: Swap,
+) -> ProofOnly<Bool> fails nothing {
+  claim result
+
+  if not swap.is_hidden_from(user, db) or write is :send(_, _, _) { return proof_only(true) }
+  before = effect_of(write, user, db, tx, id)
+  swap.apply(edit db)
+  after = effect_of(write, user, db, tx, id)
+
+  // The proof is quicker if it takes one kind of write at a time.
+  prove if write is :revise(_) { identical(before, after) }
+  prove if write is :save(_, _) { identical(before, after) }
+  prove if write is :accept(_) { identical(before, after) }
+  prove if write is :end(_, _) { identical(before, after) }
+  proof_only(identical(before, after))
+}
+
+// An offer's effect depends on their points only as far as its sender's suggestions do.
+pub fn offers_show_only_preferences(
+  edit db: State,
+  tx: Tx,
+  user: User,
+  id: Text,
+  write: Write,
+  first: Swap,
+  card: Scorecard,
+) -> ProofOnly<Bool> fails nothing {
+  claim result
+
+  second = Swap { ..first, card }
+  if not first.is_hidden_from(user, db) or write is not :send(_, _, _) { return proof_only(true) }
+  if id == first.id and not first.looks_like(second, user, db) { return proof_only(true) }
+  first.apply(edit db)
+  spec first_trades = suggestions_for(db, user.id, id)
+  before = effect_of(write, user, db, tx, id)
+  second.apply(edit db)
+  prove first_trades == suggestions_for(db, user.id, id)
+  after = effect_of(write, user, db, tx, id)
+  proof_only(identical(before, after))
+}
