@@ -2,10 +2,11 @@ import server/access_test { Customer }
 import server/request_search
 import server/scenarios { anonymous }
 import server/two_worlds
-import ./account { joined, signed_in }
+import ./account { address_of, joined, signed_in }
 import ./main { play }
 import ./people { id_of, invited }
-import ./cast { ending, fays_points, nias_points, offering, sample_agenda, scoring }
+import ./cast { cast, ending, fays_points, nias_points, offering, sample_agenda, scoring }
+import ./privacy { use_each_write }
 import ../share/terms { Agenda }
 import ./agendas
 import ./offers
@@ -27,6 +28,7 @@ test "only staff can tell what a member's email address is" with scenarios {
   set_time_limit(5m)
   two_worlds.run(play, worlds => {
     (admin, (bo, _)) = (signed_in("admin"), invited("bo"))
+    use_each_write(cast())
     _ = worlds.secretly_either(
       owner: admin,
       outsiders: [bo, anonymous()],
@@ -66,6 +68,14 @@ fn set_up_users(name: Str) -> Customer {
   user.send(offering(id, 1, [0, 0, 0]))
   nanny.send(Server.offers.accept(id, 2))
   user.send(ending(leaver.send(Server.agendas.open(family_id, nanny_id, agenda)), 0))
+
+  // Two more nannies are sides before they've accepted. The search can withdraw the second.
+  for guest in ["gone-{name}", "new-{name}"] {
+    clerk.send(Server.people.invite(guest, address_of(guest), :client))
+    _ = clerk.send(Server.agendas.open(family_id, id_of(admin, guest), agenda))
+  }
+
+  clerk.send(Server.people.withdraw(id_of(admin, "gone-{name}")))
   Customer {
     people: [user, nanny],
     staff: [copy admin, copy clerk],  // They may see every user's data.

@@ -5,12 +5,27 @@ import server/scenarios { TestClient, anonymous }
 import server/two_worlds
 import ./account { joined, signed_in }
 import ./agendas
-import ./cast { cast, ending, fays_points, nias_points, offering, sample_agenda, scoring }
+import ./cast {
+  Cast, cast, ending, fays_points, nias_points, offering, refusal, sample_agenda, scoring,
+}
 import ./main { play }
 import ./people { invited }
 import ./points
 
-// These only work with arguments that agree with each other, which the test can't make up.
+// The search copies requests that have worked, so this sends one of each, in other negotiations.
+pub fn use_each_write(us: Cast) {
+  id = us.open()
+  _ = us.ada.send(Server.agendas.revise(id, Edit.of(sample_agenda(), sample_agenda())))
+  _ = us.fay.send(scoring(id, fays_points))
+  _ = us.nia.send(scoring(id, nias_points))
+  us.fay.send(offering(id, 0, [2, 0, 0]))
+  us.nia.send(offering(id, 1, [2, 1, 0]))
+  us.fay.send(Server.offers.accept(id, 2))
+  us.fay.send(ending(us.open(), 0))
+}
+
+// These get furthest with arguments that agree with each other, which the search can't make up.
+// None of them changes the negotiation.
 fn try_writes(outsider: TestClient, id: Str, offers_seen: Int) {
   _ = outsider.post_call(Server.agendas.open("a", "b", sample_agenda()))
   _ = outsider.post_call(Server.agendas.revise(id, Edit.of(sample_agenda(), sample_agenda())))
@@ -21,12 +36,14 @@ fn try_writes(outsider: TestClient, id: Str, offers_seen: Int) {
   }
 
   _ = outsider.post_call(offering(id, offers_seen, [9, 9, 9]))
+  _ = outsider.post_call(Server.offers.accept(id, offers_seen))
 }
 
 test "before the first offer, nobody can tell what the nanny's points are" with scenarios {
   set_time_limit(5m)
   two_worlds.run(play, worlds => {
     us = cast()
+    use_each_write(us)
     id = us.open()
     outsiders = [copy us.fay, copy us.ada, signed_in("admin")]
     _ = worlds.secretly_either(
@@ -45,6 +62,7 @@ test "suggestions don't tell the family how much the nanny would gain" with scen
   set_time_limit(5m)
   two_worlds.run(play, worlds => {
     us = cast()
+    use_each_write(us)
     id = us.open()
     _ = us.fay.send(scoring(id, fays_points))
     outsiders = [copy us.fay, copy us.ada]
@@ -57,6 +75,34 @@ test "suggestions don't tell the family how much the nanny would gain" with scen
     us.fay.send(offering(id, 0, [0, 0, 0]))
     expect us.fay.send(Server.offers.suggestions(id)).trades.size == 3
     for outsider in outsiders { try_writes(outsider, id, 1) }
+  })
+}
+
+// The second points are three times the first, plus a little, so they prefer the same offers.
+test "offers, acceptances and their refusals don't give away the nanny's points" with scenarios {
+  set_time_limit(5m)
+  two_worlds.run(play, worlds => {
+    us = cast()
+    use_each_write(us)
+    id = us.open()
+    _ = us.fay.send(scoring(id, fays_points))
+    _ = worlds.secretly_either(
+      owner: us.nia,
+      outsiders: [copy us.fay, copy us.ada],
+      () => us.nia.post_call(scoring(id, [[0, 20, 32], [12, 1], [0, 16, 25]])),
+      () => us.nia.post_call(scoring(id, [[1, 61, 97], [77, 44], [5, 53, 80]])),
+    )
+    for seen in 0..3 { us.fay.send(offering(id, seen, [2 - seen, 0, 0])) }
+    expect refusal(us.fay, offering(id, 3, [2, 1, 0])).contains("revised your offer twice")
+    expect refusal(us.fay, offering(id, 3, [0, 0, 0])).contains("same as the offer")
+    expect refusal(us.fay, offering(id, 2, [0, 1, 1])).contains("A new offer has come in")
+    expect refusal(us.fay, Server.offers.accept(id, 3)).contains("your own offer")
+    us.fay.send(offering(id, 3, [0, 1, 1]))
+
+    // Nia's offer is left on the table, so that the search can answer it too.
+    us.nia.send(offering(id, 4, [2, 0, 2]))
+    expect refusal(us.fay, Server.offers.accept(id, 4)).contains("has been replaced")
+    try_writes(us.ada, id, 5)
   })
 }
 
