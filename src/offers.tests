@@ -209,6 +209,31 @@ test "two sides bargain to an agreement while the agent watches" with scenarios,
   })
 }
 
+// The printout gets handed to the other side, so this lists all that's on it below the site's
+// header.
+test "a printed agreement has the terms, and none of its reader's points or scores"
+    with scenarios, test_tabs {
+  play(() => {
+    us = cast()
+    id = us.open_and_score()
+    us.fay.send(offering(id, 0, [0, 0, 0]))
+    us.nia.send(offering(id, 1, [2, 1, 0]))
+    us.fay.send(Server.offers.accept(id, 2))
+
+    tab = each(us.fay, us.nia).open_tab("/negotiations/{id}")
+    expect tab.screen().contains("Your score")
+    tab.set_printing(true)
+    expect not tab.is_visible(css(".meter"))
+    printed = tab.screen().lines()[2..].join(" ").replace(" (you)", "")
+    expect printed
+      == [
+        "Care for Leo (Fay) F FayFamily (Nia) N NiaNanny (Ada) A AdaAgent",
+        "Fay and Nia have agreed Pay $28 Finish 6 pm Vacation 10 days",
+        "Offered by Nia on Mar 1, 2027, 9:00 AM. Accepted by Fay on Mar 1, 2027, 9:00 AM.",
+      ].join(" ")
+  })
+}
+
 test "an offer that's revised while the question is open isn't accepted" with scenarios, test_tabs {
   play(() => {
     us = cast()
