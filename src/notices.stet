@@ -6,6 +6,7 @@ import smtp
 import server/backend { Tx }
 import server/jobs
 import server/mail
+import server/members
 import ./mail_settings
 import ./negotiation { People }
 import ./state { database }
@@ -52,6 +53,14 @@ pub fn send_queued() {
 
 // If this fails, it's called again later.
 fn send(mailer: mail_settings.Mailer, site_url: Href, job: jobs.Job<Notice>) {
+  // Nobody is mailed while they're disabled, or before they've accepted their invitation.
+  claim before mail.try_send_smtp(_, _, _, _, _) {
+    last members.Members.get(_, id) returned some(found)
+      and id == job.value.recipient_id
+      and not found.disabled
+      and not found.invited
+  }
+
   Notice { recipient_id, negotiation_id, event } = job.value
   member = database.members().get(recipient_id) else return
 

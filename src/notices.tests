@@ -1,16 +1,18 @@
 import calls { Edit, Seen }
-import server/scenarios { Checkpoint, checkpoint, last_as_reply, wait }
-import ./account { address_of }
+import server/scenarios { Checkpoint, anonymous, checkpoint, last_as_reply, wait }
+import ./account { address_of, mailed_code, signed_in }
 import ./cast { cast, ending, fays_points, nias_points, offering, sample_agenda, scoring }
 import ./main { play }
 import ./offers
 import ./points
-import ./people
+import ./people { id_of }
+import ./agendas
+import ./reset
 
 // Waits for the mail to go out, and returns who got any.
 fn mailed(since: Checkpoint) -> List<Text> {
   wait(10s)
-  names: List<Text> = ["Ada", "Fay", "Nia"]
+  names: List<Text> = ["Ada", "Fay", "Nia", "Noor"]
   names.filter(name => not since.outgoing_calls("MAIL {address_of(name)}").is_empty())
 }
 
@@ -60,5 +62,40 @@ test "someone who has been disabled isn't mailed" with scenarios {
     since = checkpoint()
     us.ada.send(ending(id, 0))
     expect mailed(since) == ["Fay"]
+  })
+}
+
+test "someone is only mailed about a negotiation once they've accepted their invitation"
+    with scenarios {
+  play(() => {
+    us = cast()
+    var since = checkpoint()
+    us.ada.send(Server.people.invite("Noor", address_of("Noor"), :client))
+    code = mailed_code("Noor", since)
+
+    since = checkpoint()
+    id = us.ada.send(Server.agendas.open(us.fay_id, id_of(us.ada, "Noor"), sample_agenda()))
+    expect mailed(since) == ["Fay"]
+
+    anonymous().send(Server.reset.set_password(code, "a-password"))
+    wait(10s)
+    since = checkpoint()
+    us.ada.send(ending(id, 0))
+    expect mailed(since) == ["Fay", "Noor"]
+  })
+}
+
+test "everyone but whoever ended it is told, and not why" with scenarios {
+  play(() => {
+    us = cast()
+    id = us.open()
+    (ender, told) =
+      each((copy us.nia, "Ada Fay"), (copy us.ada, "Fay Nia"), (signed_in("admin"), "Ada Fay Nia"))
+    wait(10s)
+    since = checkpoint()
+    ender.send(Server.offers.end(id, Seen.of(0), "A private word"))
+    expect mailed(since).join(" ") == told
+    expect last_as_reply(since.outgoing_calls("MAIL fay@example.com")).body.trim()
+      == "A negotiation has ended with no agreement.\n\nhttps://app.example/negotiations/{id}"
   })
 }
