@@ -1,11 +1,12 @@
-// Proves that the queries give away nobody's points. Nothing calls this code. Each function asks a
-// query, swaps someone else's points for any others, and asks again, and its claim is that the two
-// answers are the same. src/private_writes.stet does that for the mutations.
+// Proves that the queries give away nobody's points, and no negotiation to a stranger. Nothing
+// calls this code. Each function asks a query, changes what's secret, and asks again, and its claim
+// is that the two answers are the same. src/private_writes.stet does that for the mutations.
 import server/backend { User }
 import server/private_rows { Private }
 import ../share/bargaining { is_complete }
 import ../share/scoring { Scorecard }
 import ./access { points_of, seat_of, suggestions_for }
+import ./agendas
 import ./negotiations
 import ./offers
 import ./state { State }
@@ -54,6 +55,17 @@ pub fn detail_hides_points(edit db: State, user: User, asked: Text, swap: Swap) 
   before = answer(() => negotiations.one(user, db, asked))
   swap.apply(edit db)
   after = answer(() => negotiations.one(user, db, asked))
+  proof_only(identical(before, after))
+}
+
+pub fn terms_hide_points(edit db: State, user: User, asked: Text?, swap: Swap) -> ProofOnly<Bool>
+    fails nothing {
+  claim result
+
+  if not swap.is_hidden_from(user, db) { return proof_only(true) }
+  before = answer(() => agendas.terms_of(user, db, asked))
+  swap.apply(edit db)
+  after = answer(() => agendas.terms_of(user, db, asked))
   proof_only(identical(before, after))
 }
 
@@ -117,4 +129,25 @@ pub fn Swap.looks_like(self, other: Swap, user: User, db: State) -> Bool {
   offer = place.saved.offers.last() else return true
   mine = access.own_points(db, place) else return true
   prefer_the_same(place.saved.agenda.terms, offer.picks, mine, @card, other.card)
+}
+
+// Someone with no seat in a negotiation gets the same answers as if it didn't exist. That their
+// list leaves it out is claimed by `negotiations.list`.
+pub fn queries_hide_negotiations(edit db: State, user: User, id: Text) -> ProofOnly<Bool>
+    fails nothing {
+  claim result
+
+  spec is_stranger = seat_of(db.negotiations, user, id) is none
+  before = (
+    answer(() => negotiations.one(user, db, id)),
+    answer(() => offers.suggestions(user, db, id)),
+    answer(() => agendas.terms_of(user, db, id)),
+  )
+  db.negotiations.remove(id)
+  after = (
+    answer(() => negotiations.one(user, db, id)),
+    answer(() => offers.suggestions(user, db, id)),
+    answer(() => agendas.terms_of(user, db, id)),
+  )
+  proof_only(if is_stranger { identical(before, after) })
 }

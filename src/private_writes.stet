@@ -1,12 +1,12 @@
-// Proves that the mutations give away nobody's points, as src/privacy.stet does for the queries.
-// Nothing calls this code.
+// Proves that the mutations give away nobody's points, and no negotiation to a stranger, as
+// src/privacy.stet does for the queries. Nothing calls this code.
 import calls { CallError, Edit, Seen }
 import error
 import server/backend { Tx, User }
 import ../share/bargaining { Message, Picks }
 import ../share/scoring { Scorecard }
 import ../share/terms { Agenda, Term }
-import ./access { suggestions_for }
+import ./access { seat_of, suggestions_for }
 import ./agendas
 import ./negotiation { Negotiation }
 import ./offers
@@ -102,4 +102,21 @@ pub fn offers_show_only_preferences(
   prove first_trades == suggestions_for(db, user.id, id)
   after = effect_of(write, user, db, tx, id)
   proof_only(identical(before, after))
+}
+
+// Someone with no seat in a negotiation gets the same refusal as if it didn't exist.
+pub fn writes_hide_negotiations(
+  edit db: State,
+  tx: Tx,
+  user: User,
+  id: Text,
+  write: Write,
+) -> ProofOnly<Bool> fails nothing {
+  claim result
+
+  spec is_stranger = seat_of(db.negotiations, user, id) is none
+  before = effect_of(write, user, db, tx, id).reply
+  db.negotiations.remove(id)
+  after = effect_of(write, user, db, tx, id).reply
+  proof_only(if is_stranger { before is :refused(_) and identical(before, after) })
 }
