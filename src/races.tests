@@ -1,0 +1,86 @@
+// Two people act at the same moment. src/offers.tests has an acceptance against a revision.
+import calls { Edit, Seen }
+import tasks
+import server/scenarios
+import ./cast { cast, ending, fays_points, nias_points, offering, refusal, sample_agenda, scoring }
+import ./main { play }
+import ./agendas
+import ./negotiations
+import ./offers
+import ./points
+
+with scenarios
+
+// Runs both at once, and returns whether each went through. A run is long, so the simulation tries
+// few orders, and each call gets a turn at starting first.
+fn race(first: concurrent fn() -> Text, second: concurrent fn() -> Text) -> (Bool, Bool) {
+  leader = each(0, 1)
+  refusals = tasks.map_index(2, i => if i == leader { first() } else { second() })
+  (refusals[leader] == "", refusals[1 - leader] == "")
+}
+
+test "if both sides send a first offer at once, exactly one is on the table" {
+  play(() => {
+    us = cast()
+    id = us.open_and_score()
+    simulate(only: [], () => {
+      (by_fay, by_nia) = race(
+        () => refusal(us.fay, offering(id, 0, [0, 1, 0])),
+        () => refusal(us.nia, offering(id, 0, [2, 0, 2])),
+      )
+      expect by_fay != by_nia
+      expect us.ada.send(Server.negotiations.one(id)).offers.map(it => it.sender)
+        == [if by_fay { :family } else { :nanny }]
+    })
+  })
+}
+
+test "points that cross the first offer are either saved before it or refused" {
+  play(() => {
+    us = cast()
+    id = us.open_and_score()
+    rescoring =
+      Server.points.save(id, Seen.of(sample_agenda().terms), Edit.of(nias_points, fays_points))
+    simulate(only: [], () => {
+      (is_rescored, is_sent) =
+        race(() => refusal(us.nia, rescoring), () => refusal(us.fay, offering(id, 0, [0, 0, 0])))
+      expect is_sent
+      expect us.nia.send(Server.negotiations.one(id)).my_points
+        == if is_rescored { fays_points } else { nias_points }
+    })
+  })
+}
+
+test "if the terms are edited just as they're scored, exactly one of those counts" {
+  play(() => {
+    us = cast()
+    id = us.open()
+    var reversed = sample_agenda()
+    reversed.terms[0].choices.reverse()
+    revising = Server.agendas.revise(id, Edit.of(sample_agenda(), reversed))
+    simulate(only: [], () => {
+      (is_revised, is_scored) =
+        race(() => refusal(us.ada, revising), () => refusal(us.fay, scoring(id, fays_points)))
+      deal = us.fay.send(Server.negotiations.one(id))
+      expect is_revised != is_scored
+      expect (deal.agenda == reversed, deal.my_points is not none) == (is_revised, is_scored)
+    })
+  })
+}
+
+test "if an offer is accepted just as the agent closes it, exactly one of those counts" {
+  play(() => {
+    us = cast()
+    id = us.open_and_score()
+    us.fay.send(offering(id, 0, [0, 1, 0]))
+    simulate(only: [], () => {
+      (is_agreed, is_ended) = race(
+        () => refusal(us.nia, Server.offers.accept(id, 1)),
+        () => refusal(us.ada, ending(id, 1)),
+      )
+      outcome = us.fay.send(Server.negotiations.one(id)).outcome
+      expect is_agreed != is_ended
+      expect (outcome is some(:agreed(_)), outcome is some(:ended(_))) == (is_agreed, is_ended)
+    })
+  })
+}
