@@ -100,6 +100,30 @@ test "no term or choice is listed twice" with scenarios {
     agenda.terms[1] = term(2, "Finish", ["5 pm", "6 pm", "5 PM"])
     expect us.ada.send(Server.agendas.open(us.fay_id, us.nia_id, agenda)) fails e
       and e.message == "“5 PM” is listed twice under Finish."
+    expect refusal(us.ada, Server.agendas.revise(us.open(), Edit.of(sample_agenda(), agenda)))
+      == "“5 PM” is listed twice under Finish."
+  })
+}
+
+// An Agenda of the wrong size can't be built, so this writes the JSON by hand.
+fn status_for_size(us: Cast, terms: Int, choices: Int) -> Int {
+  choice_list = List.filled_by(choices, c => `{"id":#,"text":"#"}`.replace("#", "{c}")).join(",")
+  term_list = List.filled_by(terms, t => {
+    `{"id":#,"name":"#","choices":[`.replace("#", "{t}") + choice_list + "]}"
+  })
+
+  people = "\"family_id\":\"{us.fay_id}\",\"nanny_id\":\"{us.nia_id}\""
+  agenda = "\{\"title\":\"Care\",\"terms\":[{term_list.join(",")}]}"
+  us.ada.post("/_calls/agendas/open", "\{{people},\"agenda\":{agenda}}").status()
+}
+
+test "a negotiation has 2 to 8 terms, each with 2 to 6 choices" with scenarios {
+  play(() => {
+    us = cast()
+    for (terms, choices) in [(2, 2), (8, 6)] { expect status_for_size(us, terms, choices) == 200 }
+    for (terms, choices) in [(1, 2), (9, 2), (2, 1), (2, 7)] {
+      expect status_for_size(us, terms, choices) == 400
+    }
   })
 }
 

@@ -36,6 +36,20 @@ test "points come from a side, cover every choice, and show a preference" with s
   })
 }
 
+// The page can't send these, so they're written by hand.
+test "the server takes 0 to 100 points for a choice, and nothing else" with scenarios {
+  play(() => {
+    us = cast()
+    id = us.open()
+    (given, is_valid) =
+      each(("0", true), ("100", true), ("101", false), ("-1", false), ("1.5", false))
+    call = us.fay.new_call(scoring(id, [[77, 1, 2], [1, 2], [1, 2, 3]]))
+    reply = us.fay.post("/_calls/points/save", call.body.replace("[[77,", "[[{given},"))
+    expect reply.status() == if is_valid { 200 } else { 400 }
+    expect (us.fay.send(Server.negotiations.one(id)).my_points is not none) == is_valid
+  })
+}
+
 test "points never land on terms that their owner didn't see" with scenarios {
   play(() => {
     us = cast()
