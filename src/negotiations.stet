@@ -61,6 +61,13 @@ export query one(user: User, db: State, id: Text) -> Detail {
   claim if succeeds { seat_of(db.negotiations, user, id) == result.seat }
   claim if succeeds { result.my_points == points_of(db, id, user.id) }
 
+  // An acceptance names an offer by its number, so everyone has to be shown the saved ones.
+  claim if succeeds {
+    db.negotiations.row(id) is some(saved)
+      and (result.agenda, result.offers, result.outcome)
+        == (saved.agenda, saved.offers, saved.outcome)
+  }
+
   place = access.place(db, user, id)
   Detail {
     id,
