@@ -125,6 +125,13 @@ pub fn Swap.looks_like(self, other: Swap, user: User, db: State) -> Bool {
         == suggest(saved.agenda.terms, offer.picks, mine, other.card)
   }
 
+  // If this were false too often, the proofs that call it would say nothing.
+  claim result
+    or (db.negotiations.row(@id) is some(saved)
+      and saved.offers.last() is some(offer)
+      and points_of(db, @id, user.id) is some(mine)
+      and not prefer_the_same(saved.agenda.terms, offer.picks, mine, @card, other.card))
+
   place = access.place(db, user, @id) catch _ { return true }
   offer = place.saved.offers.last() else return true
   mine = access.own_points(db, place) else return true

@@ -57,6 +57,14 @@ test "only an agent opens a negotiation, as its agent" {
   expect not is_allowed(State {}, "mal", current => current.negotiations.put("1", by_client))
 }
 
+test "a negotiation opens with nothing offered or decided" {
+  opened = each(
+    Negotiation { ..sample(), offers: [offer_from(:family)] },
+    Negotiation { ..sample(), outcome: agreed(1, :nanny) },
+  )
+  expect not is_allowed(State {}, "ada", current => current.negotiations.put("1", opened))
+}
+
 test "a negotiation is never removed, or given to others" {
   expect not is_allowed(just_opened(), "ada", current => current.negotiations.remove("1"))
   expect not may_change(just_opened(), "ada", saved => saved.people.nanny = someone("mal"))
@@ -92,6 +100,18 @@ test "only a side gives points, and only its own" {
 
   outsider = each("ada", "admin", "mal")
   expect not is_allowed(just_opened(), outsider, current => give_points(edit current, outsider))
+}
+
+test "points belong to their giver, in a negotiation that's open" {
+  expect not is_allowed(State {}, "fay", current => give_points(edit current, "fay"))
+  expect not is_allowed(just_opened(), "fay", current => {
+    current.scorecards.put(("1", "fay"), Private("nia", fays_points))
+  })
+
+  var ended = just_opened()
+  ending = bargaining.Ending { by: :agent, reason: "", at: Moment.epoch() }
+  _ = ended.negotiations.update("1", it => it.outcome = :ended(ending))
+  expect not is_allowed(ended, "fay", current => give_points(edit current, "fay"))
 }
 
 test "points are given to every choice, and are never taken back" {
@@ -172,6 +192,12 @@ test "only the latest offer can be accepted, by the side that received it" {
   before = after_offers([:family, :nanny, :family])
   expect may_change(before, "nia", it => it.outcome = agreed(3, :nanny))
   expect not may_change(before, "nia", it => it.outcome = agreed(1, :nanny))
+  expect not may_change(after_offers([]), "nia", it => it.outcome = agreed(0, :nanny))
+  expect not may_change(before, "nia", it => {
+    it.offers.push(offer_from(:nanny, [2, 0, 2]))
+    it.outcome = agreed(3, :nanny)
+  })
+
   expect not may_change(before, "fay", it => it.outcome = agreed(2, :family))
   expect not may_change(before, each("fay", "ada", "admin", "mal"), it => {
     it.outcome = agreed(3, each(:family, :nanny))
