@@ -2,6 +2,7 @@
 
 ## Open questions
 - **A suggestion says something about the other side.** If you're shown a trade, you know that they prefer it, and no app that suggests trades can hide that. We take "not shown another person's points" to mean that nothing more gets out: no number, and no hint of how much they prefer it. The rules on locked points and on revising an offer keep that from being mined. Is that the intended reading?
+- **Should the mark on a suggested offer depend on its sender's top three?** It does, and that's a hint of how much they gain. If you were shown a trade, and the other side sends it unmarked, you know that they had three others that were at least as good for them. Marking every trade that both prefer would tell the sender about your points instead, so only dropping the mark would close both.
 - **Which trades should come first?** Putting the fairest first would reveal how much the other side gains. So each side sees the three that gain it the most, and the two may see different ones.
 - **Should points be changeable once offers have begun?** They aren't, since someone could try one set after another and work out the other side's from the suggestions. If someone has scored wrongly, the agent starts again with the same terms.
 
@@ -20,7 +21,7 @@ Points:
 
 Suggestions:
 - A suggestion changes one or two terms of the offer on the table, and strictly raises both sides' scores.
-- An offer is only marked as a suggestion if it does that.
+- An offer is only marked as a suggestion if it does both.
 - Only the two sides see suggestions.
 
 Offers:
@@ -33,6 +34,7 @@ Offers:
 
 ## Other rules
 - An agent can open a negotiation for someone who has been invited and hasn't yet signed in, but not for a disabled account.
+- If a side's invitation is withdrawn, the negotiation keeps their name and waits for their points until someone ends it. Nobody is told, and a new account at the same address doesn't get the seat.
 - A negotiation has 2 to 8 terms, each with 2 to 6 choices. No two terms, and no two choices of a term, have the same name.
 - A choice gets 0 to 100 points, and an offer's score is the sum of the points for its choices. Points that show no preference at all are refused as a likely mistake.
 - Either side may send the first offer.
@@ -43,5 +45,6 @@ Offers:
 - The agent sees the offers and their messages, and who has given their points.
 - An offer that was one of its sender's suggestions is marked as one, for the other side and the agent to see.
 - People are emailed when a negotiation opens, when the other side is the second to score, when they get an offer, and when someone else accepts or ends it. An email has only a sentence and a link. Nobody gets one while they're disabled, or before they've accepted their invitation.
+- An admin who is a side in a negotiation can't also stand in for its agent.
 - An agent who is demoted no longer sees their negotiations. The two sides can carry on.
 - A printed agreement leaves out the reader's points and scores.

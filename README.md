@@ -9,22 +9,37 @@ A nanny agency's negotiation page. An agent opens a negotiation between a family
 Open http://127.0.0.1:8081 and sign in as that admin. Choose New negotiation, and invite a family and a nanny. `stet run` prints their emails, whose links you can open in other browser profiles. The server also starts with no settings, but then nobody can open a negotiation. Running it this way needs Node 22.15 or later.
 
     stet prove --thorough
-    stet test --thorough --scripts    # the scripts need Python 3.9 and Chromium
+    stet test --thorough --scripts    # needs Chromium, and the scripts need Python 3.9
 
 ## What's proved
-- **A suggestion strictly raises both sides' scores,** and changes at most two terms. No such change is missed, unless three others that are at least as good for you are shown. That's proved of the search, in src/trades.stet. That each side's query gives the search the right points is only tested, but it's proved that no mutation can mark an offer as suggested unless it raises both saved scores.
-- **The search reveals only which changes the other side prefers.** Any other points that prefer the same changes give the same suggestions, in the same order.
-- **The list and the details of negotiations don't depend on what anyone else's points are.** Nor do the suggestions of anyone but that negotiation's two sides (src/privacy.stet).
-- **Only the latest offer can be accepted, and only by the side that received it.** That's proved for every mutation, and it's proved that the function which decides lets every such acceptance through.
-- **No mutation breaks the other rules in src/rules.stet.** Only a side gives points, and only its own, before the first offer. Terms don't change once they're scored. Offers are complete, wait for both sides' points, are in their sender's name and are never changed. A negotiation that's over stays as it is.
+- **A suggestion strictly raises both sides' scores,** and changes at most two terms. A side gets at most three, all different, with its own biggest gain first. No such change is missed, unless three others that are at least as good for that side are shown. That's proved of the search in src/trades.stet, and it's proved that a side is sent exactly what the search finds from the latest offer and the two sides' saved points. The agent gets none, and nor does anyone once it's over.
+- **Suggestions reveal only which of your better offers the other side prefers too.** Any other points that prefer the same ones get you the same reply, in the same order.
+- **No other reply about a negotiation depends on anyone else's points,** and nor does a refusal. That covers the list, the details and the terms (src/privacy.stet), and editing the terms, giving points, accepting and ending (src/private_writes.stet). What happens to an offer that you send depends on them only as far as your suggestions do.
+- **A negotiation is listed and shown to its two sides, its agent and the admins, and to nobody else.** A demoted agent loses it, and an admin who is a side has only that seat. Anyone else who asks for it or acts on it gets the same refusal as if it didn't exist. Its details are the saved terms, offers and outcome, with the reader's own points.
+- **Only the latest offer can be accepted, and only by the side that received it,** whichever mutation tries.
+- **No mutation breaks the other rules in src/state.stet and src/rules.stet,** apart from the one on names, below. Only a side gives points, only its own, to every choice, and before the first offer. Terms don't change once they're scored. Offers are complete, wait for both sides' points, differ from the one on the table, are in their sender's name and are never changed. A side's fourth in a row has to be marked as a suggestion, and one that's marked changes at most two terms and raises both saved scores. A negotiation that's over stays as it is.
+- **Valid requests go through.** Editing the terms, giving points, sending, accepting and ending each succeed exactly when NOTES.md allows, including for an admin who stands in for the agent. Finding a repeated name among the terms is only tested. Points and offers are saved as they were sent, and an offer is marked exactly when it was one of its sender's suggestions.
+- **An email about a negotiation is only sent once its recipient has been looked up,** and is neither disabled nor still invited. Who is told of what, and the address and the text, are only tested.
+
+Where the proofs stop:
+- They trust Stet's libraries to say who is signed in and in what role, and to store the rows.
+- They say nothing about a call that panics, or about how long a reply takes. The tests search for requests that panic.
+- The proofs of privacy cover the exports that are named above, so a new one has to be added to them. For a write, they compare its reply and the negotiation that it leaves, but not its emails or any other row.
+- The rules are proved of this build's changes, and not of rows that another release saved.
+
+## What's checked as it runs
+- Only staff can set someone else's name. A change that breaks that isn't saved.
+- A negotiation's three people are different. The limits on the numbers of terms and choices, on points and on the lengths of texts are checked as each request is read.
 
 ## What's only tested
-- All of the page, including each score and gain that it shows.
-- Who can see a negotiation, and that mutations and their refusals give away no points. How long a reply takes isn't tested.
-- The checks on terms and points as they're entered, the limit on revisions, email and accounts.
+- All of the page, including each score and gain that it shows, and that a printed agreement leaves those out.
+- Opening a negotiation, and accounts, roles and invitations, including a side whose invitation is withdrawn.
+- That the other exports give away no points and no negotiation. src/privacy.tests finds each export by itself, and compares what it sends when only a secret differs.
 - Screens that are out of date, two people acting at once, lost replies and restarts.
 
-Points are hidden from users, but they aren't encrypted, so whoever can read the server's disk can read them. Someone who keeps track of their suggestions over many offers can also narrow down what the other side cares about.
+The gate notes two limits of those tests. The access test recognizes a leak by a name, and suggestions are only numbers, so they rest on the proofs and src/privacy.tests. Each race runs in only 9 to 18 orders, and `stet test src/races.tests --for 5m` tries thousands.
+
+Points are hidden from users, but they aren't encrypted, so whoever can read the server's disk can read them. Someone who keeps track of their suggestions over many offers can also narrow down what the other side cares about, and so can someone who watches which of its offers are marked as suggestions.
 
 ## Finding your way
 - src/ is the server. Start with state.stet for the data, rules.stet for how it may change, access.stet for who sees what, and trades.stet for the search.
