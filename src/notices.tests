@@ -99,3 +99,16 @@ test "everyone but whoever ended it is told, and not why" with scenarios {
       == "A negotiation has ended with no agreement.\n\nhttps://app.example/negotiations/{id}"
   })
 }
+
+test "an agent who has been demoted isn't told how a negotiation finished" with scenarios {
+  play(() => {
+    (us, admin) = (cast(), signed_in("admin"))
+    id = us.open_and_score()
+    us.nia.send(offering(id, 0, [2, 1, 0]))
+    admin.send(Server.people.set_role(id_of(admin, "Ada"), :client))
+    wait(10s)
+    since = checkpoint()
+    us.fay.send(each(Server.offers.accept(id, 1), ending(id, 1)))
+    expect mailed(since) == ["Nia"]
+  })
+}
