@@ -110,13 +110,17 @@ pub fn suggestions(db: State, mine: Place) -> List<Picks> {
 // ## What the claims are written in
 
 // Who has which seat, as NOTES.md gives it. This shares nothing with `seat_in`, which it checks.
-pub spec fn seat_of(negotiations: Negotiations, user: User, id: Str) -> Seat? {
+pub spec fn seat_for(negotiations: Negotiations, user_id: Str, rank: Int, id: Str) -> Seat? {
   people = try negotiations.row(id)?.people
-  if user.id == people.family.id { return :side(:family) }
-  if user.id == people.nanny.id { return :side(:nanny) }
-  if user.role >= Role.admin.rank() { return :agent }
-  if user.role >= Role.agent.rank() and user.id == people.agent.id { return :agent }
+  if user_id == people.family.id { return :side(:family) }
+  if user_id == people.nanny.id { return :side(:nanny) }
+  if rank >= Role.admin.rank() { return :agent }
+  if rank >= Role.agent.rank() and user_id == people.agent.id { return :agent }
   none
+}
+
+pub spec fn seat_of(negotiations: Negotiations, user: User, id: Str) -> Seat? {
+  seat_for(negotiations, user.id, user.role, id)
 }
 
 spec fn is_place_of(found: Place, negotiations: Negotiations, user: User) -> Bool {

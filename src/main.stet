@@ -13,6 +13,8 @@ import server/http
 import server/private_rows
 import server/saved_state
 import ./access
+import ./account_mail
+import ./notices
 import ./people
 import ./privacy         // so that its claims are proved
 import ./private_writes  // and these
@@ -24,6 +26,16 @@ claim never uses private_rows.read_as except [
   access.own_points,
   access.suggestions,
   state.State.rules,
+]
+
+// Nothing else can send mail, so the claim in src/notices.stet covers all that's about a
+// negotiation.
+claim never uses network except [
+  network.io,
+  http.serve,
+  notices.send_queued,
+  account_mail.send_codes,
+  account_mail.send_links,
 ]
 
 fn main() {

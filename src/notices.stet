@@ -7,9 +7,11 @@ import server/backend { Tx }
 import server/jobs
 import server/mail
 import server/members
+import server/saved_state
+import ./access { seat_for }
 import ./mail_settings
 import ./negotiation { People }
-import ./state { database }
+import ./state { database, State }
 
 pub table Event | subject: Str {
   opened        | "Your agent has opened a negotiation, and it needs your points"
@@ -53,12 +55,14 @@ pub fn send_queued() {
 
 // If this fails, it's called again later.
 fn send(mailer: mail_settings.Mailer, site_url: Href, job: jobs.Job<Notice>) {
-  // Nobody is mailed while they're disabled, or before they've accepted their invitation.
+  // Nobody is mailed about a negotiation unless they could sign in and open it just then.
   claim before mail.try_send_smtp(_, _, _, _, _) {
     last members.Members.get(_, id) returned some(found)
       and id == job.value.recipient_id
       and not found.disabled
       and not found.invited
+      and last saved_state.Database<State>.state(_) returned db
+      and seat_for(db.negotiations, id, found.role, job.value.negotiation_id) is not none
   }
 
   Notice { recipient_id, negotiation_id, event } = job.value
