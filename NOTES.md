@@ -46,5 +46,5 @@ Offers:
 - An offer that was one of its sender's suggestions is marked as one, for the other side and the agent to see.
 - People are emailed when a negotiation opens, when the other side is the second to score, when they get an offer, and when someone else accepts or ends it. An email has only a sentence and a link. Nobody gets one while they're disabled, or before they've accepted their invitation.
 - An admin who is a side in a negotiation can't also stand in for its agent.
-- An agent who is demoted no longer sees their negotiations. The two sides can carry on.
+- An agent who is demoted no longer sees their negotiations, or gets email about them. The two sides can carry on.
 - A printed agreement leaves out the reader's points and scores.

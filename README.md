@@ -19,7 +19,7 @@ Open http://127.0.0.1:8081 and sign in as that admin. Choose New negotiation, an
 - **Only the latest offer can be accepted, and only by the side that received it,** whichever mutation tries.
 - **No mutation breaks the other rules in src/state.stet and src/rules.stet,** apart from the one on names, below. Only a side gives points, only its own, to every choice, and before the first offer. Terms don't change once they're scored. Offers are complete, wait for both sides' points, differ from the one on the table, are in their sender's name and are never changed. A side's fourth in a row has to be marked as a suggestion, and one that's marked changes at most two terms and raises both saved scores. A negotiation that's over stays as it is.
 - **Valid requests go through.** Editing the terms, giving points, sending, accepting and ending each succeed exactly when NOTES.md allows, including for an admin who stands in for the agent. Finding a repeated name among the terms is only tested. Points and offers are saved as they were sent, and an offer is marked exactly when it was one of its sender's suggestions.
-- **The job that emails people about negotiations skips anyone who is disabled, or hasn't accepted their invitation.** Who is told of what, and the address and the text, are only tested.
+- **The job that emails people about negotiations skips anyone who has no seat in that one, is disabled, or hasn't accepted their invitation.** No other code sends mail, apart from that for accounts. Who is told of what, and the address and the text, are only tested.
 
 Where the proofs stop:
 - They trust Stet's libraries to say who is signed in and in what role, and to store the rows.

@@ -2,6 +2,7 @@
 // test the user themselves.
 import calls
 import server/backend { User }
+import server/members { Member }
 import server/private_rows
 import ../share/bargaining { Picks, is_complete }
 import ../share/scoring { Scorecard }
@@ -20,10 +21,17 @@ pub check Place {
 }
 
 // An admin can stand in for any agent. An agent who has been demoted loses their seats.
-fn seat_in(saved: Negotiation, user: User) -> Seat? {
-  if saved.people.side_of(user.id) is some(side) { return :side(side) }
-  is_its_agent = saved.people.agent.id == user.id and user.role >= Role.agent.rank()
-  if is_its_agent or user.role >= Role.admin.rank() { :agent } else { none }
+fn seat_in(saved: Negotiation, user_id: Str, rank: Int) -> Seat? {
+  if saved.people.side_of(user_id) is some(side) { return :side(side) }
+  is_its_agent = saved.people.agent.id == user_id and rank >= Role.agent.rank()
+  if is_its_agent or rank >= Role.admin.rank() { :agent } else { none }
+}
+
+// For a job, which has no `User` to get a Place for.
+pub fn has_seat(db: State, member: Member, id: Str) -> Bool {
+  claim result == (seat_for(db.negotiations, member.id, member.role, id) is not none)
+
+  db.negotiations.get(id) is some(saved) and seat_in(saved, member.id, member.role) is not none
 }
 
 // Every negotiation that the user may see.
@@ -80,7 +88,7 @@ pub fn as_side(db: State, user: User, id: Str) -> (Place, Side) {
 
 fn find_place(negotiations: Negotiations, user: User, id: Str) -> Place? {
   saved = try negotiations.get(id)
-  seat = try seat_in(saved, user)
+  seat = try seat_in(saved, user.id, user.role)
   Place { id, user_id: user.id, saved, seat }
 }
 

@@ -62,7 +62,7 @@ fn send(mailer: mail_settings.Mailer, site_url: Href, job: jobs.Job<Notice>) {
       and not found.disabled
       and not found.invited
       and last saved_state.Database<State>.state(_) returned db
-      and seat_for(db.negotiations, id, found.role, job.value.negotiation_id) is not none
+      and seat_for(db.negotiations, found.id, found.role, job.value.negotiation_id) is not none
   }
 
   Notice { recipient_id, negotiation_id, event } = job.value
@@ -70,6 +70,9 @@ fn send(mailer: mail_settings.Mailer, site_url: Href, job: jobs.Job<Notice>) {
 
   // Someone who hasn't accepted their invitation couldn't open the link yet.
   if member.disabled or member.invited { return }
+
+  // An agent may have been demoted, even since this was queued.
+  if not access.has_seat(database.state(), member, negotiation_id) { return }
   address =
     smtp.Address.parse_international(member.name) else fail jobs.give_up(error.other("bad address"))
 

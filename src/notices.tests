@@ -1,5 +1,5 @@
 import calls { Edit, Seen }
-import server/scenarios { Checkpoint, anonymous, checkpoint, last_as_reply, wait }
+import server/scenarios { Checkpoint, anonymous, checkpoint, last_as_reply, set_peer, wait }
 import ./account { address_of, mailed_code, signed_in }
 import ./cast { cast, ending, fays_points, nias_points, offering, sample_agenda, scoring }
 import ./main { play }
@@ -8,6 +8,7 @@ import ./points
 import ./people { id_of }
 import ./agendas
 import ./reset
+import ./roles { Role }
 
 // Waits for the mail to go out, and returns who got any.
 fn mailed(since: Checkpoint) -> List<Text> {
@@ -110,5 +111,23 @@ test "an agent who has been demoted isn't told how a negotiation finished" with 
     since = checkpoint()
     us.fay.send(each(Server.offers.accept(id, 1), ending(id, 1)))
     expect mailed(since) == ["Nia"]
+  })
+}
+
+test "mail that was held up only goes to those who still have a seat" with scenarios {
+  play(() => {
+    (us, admin) = (cast(), signed_in("admin"))
+    id = us.open()
+    wait(10s)
+    set_peer("smtp", :down)
+    us.fay.send(ending(id, 0))
+    wait(1m)
+    (role, told) = each((Role.client, "Nia"), (Role.admin, "Ada Nia"))
+    admin.send(Server.people.set_role(id_of(admin, "Ada"), role))
+
+    since = checkpoint()
+    set_peer("smtp", :ok)
+    wait(15m)
+    expect mailed(since).join(" ") == told
   })
 }
