@@ -1,6 +1,7 @@
 import test_tabs { BrowserTab, css }
-import server/scenarios { becomes_true, kill, start }
-import ./account { joined, signed_in }
+import server/scenarios { anonymous, becomes_true, checkpoint, kill, start }
+import ./account { address_of, joined, mailed_code, signed_in }
+import ./account
 import ./cast {
   Cast, cast, ending, fays_points, nias_points, offering, refusal, sample_agenda, scoring, term,
 }
@@ -223,5 +224,26 @@ test "an agent invites a nanny without leaving the form" with scenarios, test_ta
     tab.click("Open the negotiation")
     expect us.fay.send(Server.negotiations.list()).map(it => (it.title, it.names.nanny))
       == [("Care for Mia", "Noor")]
+  })
+}
+
+// Anyone can join under any name. Only their address has been shown to be theirs.
+fn join_as(name: Str, mailbox: Str) {
+  (address, since) = (address_of(mailbox), checkpoint())
+  anonymous().send(Server.account.join(name, address, "a-password", none))
+  anonymous().send(Server.account.join(name, address, "a-password", mailed_code(mailbox, since)))
+}
+
+test "a stranger who puts the family's address in their name doesn't get the family's seat"
+    with scenarios, test_tabs {
+  play(() => {
+    join_as("Fay (fay@example.com)", "mal")
+    us = cast()
+    tab = start_form(us)
+    tab.type("Family", "fay@example.com")
+    tab.press("enter")
+    tab.click("Open the negotiation")
+    expect signed_in("mal").send(Server.negotiations.list()).map(it => it.title) == []
+    expect us.fay.send(Server.negotiations.list()).size == 1
   })
 }
