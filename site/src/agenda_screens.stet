@@ -1,13 +1,12 @@
 // Where an agent opens a negotiation, and edits its terms.
 import editing { Draft }
 import router
-import text_search
-import widgets/combobox
 import ../../share/terms { Agenda }
 import ../../src/agendas
 import ../../src/negotiations
-import ../../src/people { Person }
+import ../../src/people
 import ./agenda_fields { AgendaFields }
+import ./client_picker { ClientPicker }
 import ./common_terms { usual_terms }
 import ./invite_dialog { InviteButton }
 import ./layout { Shell }
@@ -72,25 +71,4 @@ view EditTerms(id: Text) at "/negotiations/{id}/terms" in Shell {
       <button class="primary">"Save the terms"</button>
     </footer>
   </form>
-}
-
-view ClientPicker(label: Str, name: HtmlName, clients: [Person]) {
-  var search = ""
-  live matches = clients
-    .map(client => combobox.Option { value: client.id, label: "{client.name} ({client.email})" })
-    .filter(option => text_search.contains(option.label, @search))
-
-  <div>
-    <label>
-      {label}
-      <combobox.SearchableSelect
-        name={name}
-        options={@matches.first_items(50)}
-        mode={:auto_highlight}
-        placeholder="Search by name or email"
-        required
-        on.search={@search = value}
-      />
-    </label>
-  </div>
 }
