@@ -156,8 +156,8 @@ test "neither side can change the terms, and a stranger can't find them" with sc
 fn start_form(us: Cast) -> BrowserTab {
   tab = us.ada.open_tab("/")
   tab.click("New negotiation")
-  tab.type("Family", "Fay (fay@example.com)")
-  tab.type("Nanny", "Nia (nia@example.com)")
+  tab.type("Family", "fay@example.com (Fay)")
+  tab.type("Nanny", "nia@example.com (Nia)")
   tab.type("Title", "Care for Mia")
   tab
 }

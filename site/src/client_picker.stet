@@ -22,8 +22,18 @@ pub view ClientPicker(label: Str, name: HtmlName, clients: [Person]) {
   </div>
 }
 
+// People choose their own names, and one could contain somebody else's address. So the real address
+// is shown first, and an address that's typed is never looked for in a name.
 fn options_for(clients: [Person], search: Str) -> List<combobox.Option> {
+  typed = search.trim()
+  address = typed.split(' ').list().first_where(word => word.has('@'))
   clients
-    .map(client => combobox.Option { value: client.id, label: "{client.name} ({client.email})" })
-    .filter(option => text_search.contains(option.label, search))
+    .filter(client => match address {
+      some(wanted) => text_search.contains(client.email, wanted)
+      none => text_search.contains(label_for(client), typed)
+    })
+    .sorted_by(client => not text_search.equals_no_case(client.email, address else ""))
+    .map(client => combobox.Option { value: client.id, label: label_for(client) })
 }
+
+fn label_for(client: Person) -> Text { "{client.email} ({client.name})" }
