@@ -2,7 +2,7 @@ import test_tabs { css }
 import server/scenarios { becomes_true, wait }
 import ../share/terms { Agenda }
 import ./account { joined, signed_in }
-import ./cast { cast, fays_points, nias_points, sample_agenda, scoring }
+import ./cast { cast, ending, fays_points, nias_points, sample_agenda, scoring }
 import ./main { play }
 import ./negotiations
 import ./agendas
@@ -118,5 +118,18 @@ test "a half-filled form starts over if the agent removes a choice" with scenari
     fay.type("Pay: $26", "40")
     fay.click("Save my points")
     expect us.fay.send(Server.negotiations.one(id)).my_points == some([[40, 0], [0, 0], [0, 0, 0]])
+  })
+}
+
+test "points that were never saved aren't shown as given once it has ended"
+    with scenarios, test_tabs {
+  play(() => {
+    us = cast()
+    id = us.open()
+    fay = us.fay.open_tab("/negotiations/{id}/points")
+    fay.type("Pay: $24", "50")
+    us.ada.send(ending(id, 0))
+    expect becomes_true(5s, () => not fay.is_visible("Save my points"))
+    expect not fay.screen().contains("These are the points that you gave")
   })
 }
