@@ -2,10 +2,11 @@ import test_tabs { css }
 import server/scenarios { becomes_true, wait }
 import ../share/terms { Agenda }
 import ./account { joined, signed_in }
-import ./cast { cast, ending, fays_points, nias_points, sample_agenda, scoring }
+import ./cast { cast, ending, fays_points, nias_points, offering, sample_agenda, scoring }
 import ./main { play }
 import ./negotiations
 import ./agendas
+import ./offers
 
 test "each side gets its own points back, and the agency gets none" with scenarios {
   play(() => {
@@ -131,5 +132,35 @@ test "points that were never saved aren't shown as given once it has ended"
     us.ada.send(ending(id, 0))
     expect becomes_true(5s, () => not fay.is_visible("Save my points"))
     expect not fay.screen().contains("These are the points that you gave")
+  })
+}
+
+// How far a negotiation had got when Fay's points could no longer be changed.
+type Lock = ended_unscored | ended_half_scored | ended_scored | offered | agreed
+
+test "once points can't be changed, the screen has just those that were saved, and says why"
+    with scenarios, test_tabs {
+  play(() => {
+    us = cast()
+    (id, lock) = (us.open(), each(Lock.all))
+    if lock is not :ended_unscored { _ = us.fay.send(scoring(id, fays_points)) }
+    if lock is not :ended_half_scored { _ = us.nia.send(scoring(id, nias_points)) }
+    fay = us.fay.open_tab("/negotiations/{id}/points")
+    fay.type("Pay: $26", "99")
+
+    has_offer = lock is :offered | :agreed
+    us.nia.send(if has_offer { offering(id, 0, [2, 0, 2]) } else { ending(id, 0) })
+    if lock is :agreed { us.fay.send(Server.offers.accept(id, 1)) }
+    wait(5s)
+    if each(false, true) { fay.reload() }
+
+    expect not fay.is_visible("Save my points")
+    expect fay.screen().contains("when offers began") == has_offer
+    if lock is :ended_unscored {
+      expect fay.count(css(".slider")) == 0 and fay.count(css(".priorities")) == 0
+    } else {
+      expect fay.value("Pay: $26") == "30" and fay.is_disabled("Pay: $26")
+      expect fay.texts(css(".priorities b")) == ["31%", "54%", "15%"]
+    }
   })
 }
