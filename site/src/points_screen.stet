@@ -12,9 +12,10 @@ import ./parts { Meter, OnlyYou }
 
 view PointsScreen(id: Text) at "/negotiations/{id}/points" in Shell {
   live deal = await Server.negotiations.one(id)
+  live is_fixed = not @deal.offers.is_empty() or @deal.outcome is not none
 
   // Points go by position, so the form starts over if the agent adds or removes a choice. It
-  // does at the first offer too, so that it never shows unsaved points as fixed.
+  // does when they're fixed too, so that it then shows only what was saved.
   live shape = @deal.agenda.terms.flat_map(term => term.choices.map(it => "{it.id}")).join(" ")
 
   <title>"Your points"</title>
@@ -26,16 +27,17 @@ view PointsScreen(id: Text) at "/negotiations/{id}/points" in Shell {
   </header>
   if @deal.seat is :agent {
     <p class="alert">"Only the family and the nanny give points, and you can't see theirs."</p>
+  } else if @is_fixed and @deal.my_points is none {
+    <p class="alert">"This negotiation ended before you had given your points."</p>
   } else {
-    <PointsForm deal={@deal} key={(@shape, @deal.offers.is_empty())}/>
+    <PointsForm deal={@deal} is_fixed={@is_fixed} key={(@shape, @is_fixed)}/>
   }
 }
 
-view PointsForm(deal: Detail) {
+view PointsForm(deal: Detail, is_fixed: Bool) {
   live terms = deal.agenda.terms
   live decision = calls.deciding_on(@terms)
   var draft = Draft.of(copy deal.my_points else blank_card(deal.agenda.terms))
-  live is_fixed = not deal.offers.is_empty() or deal.outcome is not none
   live spreads = @draft.map(row => spread(row.map(part => part.value() else 0)))
 
   <form
@@ -52,20 +54,22 @@ view PointsForm(deal: Detail) {
     <div class="with-aside">
       <div class="stack">
         <p class="lead">
-          if @is_fixed {
+          if is_fixed and deal.offers.is_empty() {
+            "These are the points that you gave. The negotiation has ended, so they can't be changed."
+          } else if is_fixed {
             "These are the points that you gave. They were fixed when offers began, so that neither side can try out different ones to learn about the other's."
           } else {
             "Give each choice 0 to 100 points, with more for the ones that you'd like better. Leave a wide gap between best and worst where a term matters a lot, and a narrow one where it hardly does."
           }
         </p>
         for t, term in @terms if t < @draft.size key t {
-          <TermSliders term={term} row={edit @draft[t]} is_fixed={@is_fixed}/>
+          <TermSliders term={term} row={edit @draft[t]} is_fixed={is_fixed}/>
         }
       </div>
       <aside class="card private stack sticky">
         <OnlyYou/>
         <Priorities terms={@terms} spreads={@spreads}/>
-        if @is_fixed {
+        if is_fixed {
           <a class="button" href="/negotiations/{deal.id}">"Back to the negotiation"</a>
         } else {
           <button class="primary">"Save my points"</button>
