@@ -164,3 +164,23 @@ test "once points can't be changed, the screen has just those that were saved, a
     }
   })
 }
+
+// Nia likes the same choices in both. Only the weight that she gives to her finishing time differs.
+test "suggestions show how much a term matters to a side, who is warned before scoring"
+    with scenarios, test_tabs {
+  play(() => {
+    us = cast()
+    is_keen = each(false, true)
+    var card = copy nias_points
+    if is_keen { card[1][0] = 100 }
+    id = us.open()
+    screen = us.nia.open_tab("/negotiations/{id}/points").screen()
+    _ = us.nia.send(scoring(id, card))
+    _ = us.fay.send(scoring(id, fays_points))
+    us.fay.send(offering(id, 0, [0, 0, 0]))
+    expect us.fay.send(Server.offers.suggestions(id)).trades.any(it => it[1] == 1) != is_keen
+
+    expect not screen.contains("never by how much")
+    expect screen.contains("work out roughly how much each term matters to you")
+  })
+}
