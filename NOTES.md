@@ -1,7 +1,7 @@
 # Notes
 
 ## Open questions
-- **A suggestion says something about the other side.** If you're shown a trade, you know that they prefer it, and no app that suggests trades can hide that. We take "not shown another person's points" to mean that nothing more gets out: no number, and no hint of how much they prefer it. The rules on locked points and on revising an offer keep that from being mined. Is that the intended reading?
+- **Is it acceptable that suggestions show roughly how much each term matters to the other side?** No number is shown, but a trade sets one term against another, so what's suggested and what isn't gives the weights away. We played a family against 100 made-up nannies on the usual three terms. One offer, with no answer from the nanny, was enough to name her most important term about 9 times in 10. Three gave each term's share of her points to within 2 to 4 percentage points on average, where a blind guess is off by 11. So the limit on revisions slows that down and doesn't stop it. The spec asks for suggestions, so we keep them, and warn people as they give their points. Showing only one trade, or none on a side's own offer, would give away less, and be less useful.
 - **Should the mark on a suggested offer depend on its sender's top three?** It does, and that's a hint of how much they gain. If you were shown a trade, and the other side sends it unmarked, you know that they had three others that were at least as good for them. Marking every trade that both prefer would tell the sender about your points instead, so only dropping the mark would close both.
 - **Which trades should come first?** Putting the fairest first would reveal how much the other side gains. So each side sees the three that gain it the most, and the two may see different ones.
 - **Should points be changeable once offers have begun?** They aren't, since someone could try one set after another and work out the other side's from the suggestions. If someone has scored wrongly, the agent starts again with the same terms.

@@ -39,7 +39,7 @@ Where the proofs stop:
 
 The gate notes two limits of those tests. The access test recognizes a leak by a name, and suggestions are only numbers, so they rest on the proofs and src/privacy.tests. Each race runs in 20 orders or fewer, and `stet test src/races.tests --for 5m` tries thousands.
 
-Points are hidden from users, but they aren't encrypted, so whoever can read the server's disk can read them. Someone who keeps track of their suggestions over many offers can also narrow down what the other side cares about, and so can someone who watches which of its offers are marked as suggestions.
+Points are hidden from users, but they aren't encrypted, so whoever can read the server's disk can read them. A side can also work out roughly how much each term matters to the other from the suggestions on its first few offers, and the marks on suggested offers add to that. NOTES.md puts both to the owner.
 
 ## Finding your way
 - src/ is the server. Start with state.stet for the data, rules.stet for how it may change, access.stet for who sees what, and trades.stet for the search.

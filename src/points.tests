@@ -180,7 +180,6 @@ test "suggestions show how much a term matters to a side, who is warned before s
     us.fay.send(offering(id, 0, [0, 0, 0]))
     expect us.fay.send(Server.offers.suggestions(id)).trades.any(it => it[1] == 1) != is_keen
 
-    expect not screen.contains("never by how much")
     expect screen.contains("work out roughly how much each term matters to you")
   })
 }

@@ -74,7 +74,7 @@ view PointsForm(deal: Detail, is_fixed: Bool) {
         } else {
           <button class="primary">"Save my points"</button>
           <small class="muted">
-            "You can change them until the first offer is sent. From a suggestion, the other side can tell that you'd prefer it, but never by how much."
+            "You can change them until the first offer is sent. Nobody else is shown them, but the other side can use the suggested trades to work out roughly how much each term matters to you."
           </small>
         }
       </aside>
