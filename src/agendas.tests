@@ -106,6 +106,16 @@ test "no term or choice is listed twice" with scenarios {
   })
 }
 
+test "a choice isn't listed twice by way of an extra space" with scenarios {
+  play(() => {
+    us = cast()
+    var agenda = sample_agenda()
+    agenda.terms[1] = term(2, "Finish", ["5 pm", "5  pm"])
+    expect refusal(us.ada, Server.agendas.open(us.fay_id, us.nia_id, agenda))
+      == "“5  pm” is listed twice under Finish."
+  })
+}
+
 // An Agenda of the wrong size can't be built, so this writes the JSON by hand.
 fn status_for_size(us: Cast, terms: Int, choices: Int) -> Int {
   choice_list = List.filled_by(choices, c => `{"id":#,"text":"#"}`.replace("#", "{c}")).join(",")
