@@ -116,6 +116,33 @@ test "a choice isn't listed twice by way of an extra space" with scenarios {
   })
 }
 
+// Each of these is drawn as one space. Most come from pasting, as a phone's "5 pm" has a narrow
+// one.
+table Gap   | text: Str {
+  single    | " "
+  double    | "  "
+  tab       | "\t"
+  no_break  | "\u{a0}"
+  narrow    | "\u{202f}"
+  invisible | "\u{200b} \u{ad}"
+}
+
+type Word = pm | am | p | m
+data Typed { first: Word, second: Word, gap: Gap, is_padded: Bool, is_upper: Bool }
+
+fn Typed.text(self) -> Text {
+  margin = if @is_padded { @gap.text } else { "" }
+  text: Text = "{margin}{@first.name}{@gap.text}{@second.name}{margin}"
+  if @is_upper { text.upper_ascii() } else { text }
+}
+
+test "two names are a repeat exactly if they have the same words" (one: Typed, other: Typed) {
+  retyped = Typed { ..other, first: one.first, second: one.second }
+  expect first_repeat([one.text(), retyped.text()]) is not none
+  expect (first_repeat([one.text(), other.text()]) is not none) == (other == retyped)
+  expect first_repeat([one.text(), "{one.first.name}{one.second.name}"]) is none
+}
+
 // An Agenda of the wrong size can't be built, so this writes the JSON by hand.
 fn status_for_size(us: Cast, terms: Int, choices: Int) -> Int {
   choice_list = List.filled_by(choices, c => `{"id":#,"text":"#"}`.replace("#", "{c}")).join(",")
