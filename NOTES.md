@@ -36,7 +36,7 @@ Offers:
 - An agent can open a negotiation for someone who has been invited and hasn't yet signed in, but not for a disabled account.
 - An agent chooses the family and the nanny from a list that shows each one's address first, since anyone can join under any name. An address that's typed there is only matched against addresses.
 - If a side's invitation is withdrawn, the negotiation keeps their name and waits for their points until someone ends it. Nobody is told, and a new account at the same address doesn't get the seat.
-- A negotiation has 2 to 8 terms, each with 2 to 6 choices. No two terms, and no two choices of a term, have the same name.
+- A negotiation has 2 to 8 terms, each with 2 to 6 choices. No two terms, and no two choices of a term, have the same name, ignoring case, extra spaces and invisible characters.
 - A choice gets 0 to 100 points, and an offer's score is the sum of the points for its choices. Points that show no preference at all are refused as a likely mistake.
 - Either side may send the first offer.
 - A side can revise its own offer twice before the other answers, and sending a suggestion counts as a revision. After that it can only send suggestions.

@@ -95,12 +95,22 @@ fn check_no_repeats(agenda: Agenda) {
 fn first_repeat(texts: [Text]) -> Text? {
   var seen = Set<Text>()
   for text in texts {
-    key = unicode.name_key(text)
+    key = as_it_reads(text)
     if seen.has(key) { return text }
     seen.add(key)
   }
 
   none
+}
+
+// A reader can't see invisible characters, or how many spaces there are and of what kind.
+fn as_it_reads(text: Str) -> Text {
+  var visible = ""
+  for char in text.chars {
+    if not unicode.is_default_ignorable(char) { visible.push_char(char) }
+  }
+
+  unicode.name_key(unicode.words(visible).join(" "))
 }
 
 expect first_repeat(["$2.50 a mile", "$25.0 a mile", "5:00", "5:30", "+1 day", "-1 day"]) is none
