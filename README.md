@@ -14,17 +14,18 @@ Open http://127.0.0.1:8081 and sign in as that admin. Choose New negotiation, an
 ## What's proved
 - **A suggestion strictly raises both sides' scores,** and changes at most two terms. A side gets at most three, all different, with its own biggest gain first. No such change is missed, unless three others that are at least as good for that side are shown. That's proved of the search in src/trades.stet, and it's proved that a side is sent exactly what the search finds from the latest offer and the two sides' saved points. The agent gets none, and nor does anyone once it's over.
 - **Suggestions reveal only which of your better offers the other side prefers too.** Any other points that prefer the same ones get you the same reply, in the same order.
-- **No other reply about a negotiation depends on anyone else's points,** and nor does a refusal. That covers the list, the details and the terms (src/privacy.stet), and editing the terms, giving points, accepting and ending (src/private_writes.stet). What happens to an offer that you send depends on them only as far as your suggestions do.
+- **No other reply about a negotiation depends on anyone else's points, apart from the mark on a suggested offer,** and nor does a refusal. That covers the list, the details and the terms (src/privacy.stet), and editing the terms, giving points, accepting and ending (src/private_writes.stet). What happens to an offer that you send depends on them only as far as your suggestions do.
+- **Those five writes copy nobody's points to where others could read them,** including the writer's own. Each changes one row, and saves only what was sent, by whom and when. An offer also gets the mark, exactly when it was one of its sender's suggestions, which depends on both sides' points and is shown to everyone who has a seat.
 - **A negotiation is listed and shown to its two sides, its agent and the admins, and to nobody else.** A demoted agent loses it, and an admin who is a side has only that seat. Anyone else who asks for it or acts on it gets the same refusal as if it didn't exist. Its details are the saved terms, offers and outcome, with the reader's own points.
 - **Only the latest offer can be accepted, and only by the side that received it,** whichever mutation tries.
 - **No mutation breaks the other rules in src/state.stet and src/rules.stet,** apart from the one on names, below. Only a side gives points, only its own, to every choice, and before the first offer. Terms don't change once they're scored. Offers are complete, wait for both sides' points, differ from the one on the table, are in their sender's name and are never changed. A side's fourth in a row has to be marked as a suggestion, and one that's marked changes at most two terms and raises both saved scores. A negotiation that's over stays as it is.
-- **Valid requests go through.** Editing the terms, giving points, sending, accepting and ending each succeed exactly when NOTES.md allows, including for an admin who stands in for the agent. Finding a repeated name among the terms is only tested. Points and offers are saved as they were sent, and an offer is marked exactly when it was one of its sender's suggestions.
+- **Valid requests go through.** Editing the terms, giving points, sending, accepting and ending each succeed exactly when NOTES.md allows, including for an admin who stands in for the agent. Finding a repeated name among the terms is only tested. Terms, points and offers are saved as they were sent.
 - **The job that emails people about negotiations skips anyone who has no seat in that one, is disabled, or hasn't accepted their invitation.** No other code sends mail, apart from that for accounts. Who is told of what, and the address and the text, are only tested.
 
 Where the proofs stop:
 - They trust Stet's libraries to say who is signed in and in what role, and to store the rows.
 - They say nothing about a call that panics, or about how long a reply takes. The tests search for requests that panic.
-- The proofs of privacy cover the exports that are named above, so a new one has to be added to them. For a write, they compare its reply and the negotiation that it leaves, but not its emails or any other row.
+- The proofs of privacy cover the exports that are named above, so a new one has to be added to them. They don't cover the emails that a write queues.
 - The rules are proved of this build's changes, and not of rows that another release saved.
 
 ## What's checked as it runs

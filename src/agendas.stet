@@ -8,7 +8,7 @@ import ./account
 import ./negotiation { Negotiation, Participant, People }
 import ./notices
 import ./roles
-import ./state { State }
+import ./state { State, only_replaces }
 
 // Returns the new negotiation's id.
 export mutation open(
@@ -53,6 +53,11 @@ export mutation revise(user: User, edit db: State, id: Text, change: Edit<Agenda
       and not (old db.scorecards).has((id, was.people.nanny.id))
       and change.over(was.agenda) returns typed
       and check_no_repeats(typed) returns _)
+  claim if succeeds {
+    (old db.negotiations).row(id) is some(was)
+      and change.over(was.agenda) returns typed
+      and only_replaces(old db, db, id, Negotiation { ..was, agenda: typed })
+  }
 
   saved = access.as_agent(db, user, id).saved
   saved.check_open()

@@ -2,10 +2,13 @@
 // looking at, so that a screen which is out of date can't answer one that they haven't read.
 import calls { Seen }
 import server/backend { Tx, User }
-import ../share/bargaining { Ending, Message, Offer, Picks, has_used_up_revisions, is_complete }
+import ../share/bargaining {
+  Acceptance, Ending, Message, Offer, Picks, has_used_up_revisions, is_complete,
+}
 import ./access { seat_of, suggestions_for }
+import ./negotiation { Negotiation }
 import ./notices
-import ./state { State }
+import ./state { State, only_replaces }
 
 const newer_offer = "A new offer has come in. Please read it first."
 
@@ -32,7 +35,7 @@ export mutation send(
   message: Message,
 ) {
   // The store's rules would hold if every offer were refused, so this says exactly when one goes
-  // through, and what's saved.
+  // through.
   spec is_suggestion = suggestions_for(old db, user.id, id).has(picks)
   claim succeeds
     == (seat_of(old db.negotiations, user, id) is some(:side(sender))
@@ -46,12 +49,17 @@ export mutation send(
       and (is_suggestion
         or was.offers.size < 3
         or was.offers[was.offers.size - 3..].any(it => it.sender != sender)))
+
+  // Others are shown what's saved, so the mark has to be all that anyone's points add to it.
   claim if succeeds {
-    db.negotiations.row(id)?.offers.last() is some(sent)
-      and sent.picks == picks
-      and sent.message == message
-      and sent.was_suggested == is_suggestion
-      and db.negotiations.row(id)?.offers.size == seen.value + 1
+    (old db.negotiations).row(id) is some(was)
+      and db.negotiations.row(id)?.offers is some(offers)
+      and offers.size == seen.value + 1
+      and offers[..seen.value] == was.offers
+      and seat_of(old db.negotiations, user, id) is some(:side(sender))
+      and offers[seen.value]
+        == Offer { sender, picks, message, sent_at: old tx.now, was_suggested: is_suggestion }
+      and only_replaces(old db, db, id, Negotiation { ..was, offers })
   }
 
   (place, side) = access.as_side(db, user, id)
@@ -90,7 +98,12 @@ export mutation accept(user: User, edit db: State, edit tx: Tx, id: Text, offer_
       and offer_number == was.offers.size
       and was.offers.last()?.sender == receiver.other())
   claim if succeeds {
-    db.negotiations.row(id)?.outcome is some(:agreed(it)) and it.offer_number == offer_number
+    (old db.negotiations).row(id) is some(was)
+      and seat_of(old db.negotiations, user, id) is some(:side(side))
+      and only_replaces(old db, db, id, Negotiation {
+        ..was,
+        outcome: :agreed(Acceptance { offer_number, side, at: old tx.now }),
+      })
   }
 
   (place, side) = access.as_side(db, user, id)
@@ -114,7 +127,14 @@ export mutation end(
       and (old db.negotiations).row(id) is some(was)
       and was.outcome is none
       and seen.value == was.offers.size)
-  claim if succeeds { db.negotiations.row(id)?.outcome is some(:ended(_)) }
+  claim if succeeds {
+    (old db.negotiations).row(id) is some(was)
+      and seat_of(old db.negotiations, user, id) is some(seat)
+      and only_replaces(old db, db, id, Negotiation {
+        ..was,
+        outcome: :ended(Ending { by: seat, reason, at: old tx.now }),
+      })
+  }
 
   place = access.place(db, user, id)
   var saved = copy place.saved

@@ -35,6 +35,12 @@ export mutation save(
     change.over(shown) returns typed and points_of(db, id, user.id) == typed
   }
 
+  // No copy of them is left anywhere else, where another person might be shown it.
+  claim identical(db, State { ..old db, scorecards: db.scorecards })
+  claim every key: (Text, Text) {
+    key == (id, user.id) or identical(db.scorecards.row(key), (old db.scorecards).row(key))
+  }
+
   (place, side) = access.as_side(db, user, id)
   place.saved.check_open()
   if not place.saved.offers.is_empty() {

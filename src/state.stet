@@ -51,6 +51,15 @@ pub fn State.scored_sides(self, id: Str, saved: Negotiation) -> List<Side> {
   sides
 }
 
+// Whether all that has changed is this one negotiation's row, which is now `saved`.
+pub spec fn only_replaces(before: State, after: State, id: Str, saved: Negotiation) -> Bool {
+  after.negotiations.row(id) == saved
+    and identical(after, State { ..before, negotiations: after.negotiations })
+    and every other: Text {
+      other == id or after.negotiations.row(other) == before.negotiations.row(other)
+    }
+}
+
 pub const database = saved_state.Database<State>.new()
 
 // Users sign in with an email address that they've shown is theirs. Their session is in a cookie.
