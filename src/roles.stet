@@ -12,6 +12,9 @@ pub table Role.rank(self) -> Int {
   :admin  => 5
 }
 
+// Every claim about a seat relies on these ranks, and whoever joins by themselves gets rank 0.
+claim 0 == Role.client.rank() < Role.agent.rank() < Role.admin.rank()
+
 pub fn with_rank(rank: Int) -> Role {
   Role.all.filter(role => role.rank() <= rank).max_by(role => role.rank()) else :client
 }
