@@ -33,7 +33,7 @@ Where the proofs stop:
 - A negotiation's three people are different. The limits on the numbers of terms and choices, on points and on the lengths of texts are checked as each request is read.
 
 ## What's only tested
-- All of the page, including each score and gain that it shows, and that a printed agreement leaves those out.
+- All of the page, including each score and gain that it shows, whom an agent's search for a client finds, and that a printed agreement leaves those out.
 - Opening a negotiation, and accounts, roles and invitations, including a side whose invitation is withdrawn.
 - That the other exports give away no points and no negotiation. src/privacy.tests finds each export by itself, and compares what it sends when only a secret differs.
 - Screens that are out of date, two people acting at once, lost replies and restarts.
