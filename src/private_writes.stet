@@ -118,5 +118,13 @@ pub fn writes_hide_negotiations(
   before = effect_of(write, user, db, tx, id).reply
   db.negotiations.remove(id)
   after = effect_of(write, user, db, tx, id).reply
+
+  // The proof is quicker if it takes one kind of write at a time.
+  spec is_hidden = if is_stranger { before is :refused(_) and identical(before, after) }
+  prove if write is :revise(_) { is_hidden }
+  prove if write is :save(_, _) { is_hidden }
+  prove if write is :send(_, _, _) { is_hidden }
+  prove if write is :accept(_) { is_hidden }
+  prove if write is :end(_, _) { is_hidden }
   proof_only(if is_stranger { before is :refused(_) and identical(before, after) })
 }
