@@ -15,7 +15,7 @@ Open http://127.0.0.1:8081 and sign in as that admin. Choose New negotiation, an
 - **A suggestion strictly raises both sides' scores,** and changes at most two terms. A side gets at most three, all different, with its own biggest gain first. No such change is missed, unless three others that are at least as good for that side are shown. That's proved of the search in src/trades.stet, and it's proved that a side is sent exactly what the search finds from the latest offer and the two sides' saved points. The agent gets none, and nor does anyone once it's over.
 - **Suggestions reveal only which of your better offers the other side prefers too.** Any other points that prefer the same ones get you the same reply, in the same order.
 - **No other reply about a negotiation depends on anyone else's points, apart from the mark on a suggested offer,** and nor does a refusal. That covers the list, the details and the terms (src/privacy.stet), and editing the terms, giving points, accepting and ending (src/private_writes.stet). What happens to an offer that you send depends on them only as far as your suggestions do.
-- **Those five writes copy nobody's points to where others could read them,** including the writer's own. Each changes one row, and saves only what was sent, by whom and when. An offer also gets the mark, exactly when it was one of its sender's suggestions, which depends on both sides' points and is shown to everyone who has a seat.
+- **Those five writes copy nobody's points to where others could read them,** including the writer's own. Apart from queuing its emails, each changes one row, and saves only what was sent, by whom and when. An offer is also marked, exactly when it was one of its sender's suggestions. That mark depends on both sides' points, and is shown to everyone who has a seat.
 - **A negotiation is listed and shown to its two sides, its agent and the admins, and to nobody else.** A demoted agent loses it, and an admin who is a side has only that seat. Anyone else who asks for it or acts on it gets the same refusal as if it didn't exist. Its details are the saved terms, offers and outcome, with the reader's own points.
 - **Only the latest offer can be accepted, and only by the side that received it,** whichever mutation tries.
 - **No mutation breaks the other rules in src/state.stet and src/rules.stet,** apart from the one on names, below. Only a side gives points, only its own, to every choice, and before the first offer. Terms don't change once they're scored. Offers are complete, wait for both sides' points, differ from the one on the table, are in their sender's name and are never changed. A side's fourth in a row has to be marked as a suggestion, and one that's marked changes at most two terms and raises both saved scores. A negotiation that's over stays as it is.
@@ -33,14 +33,14 @@ Where the proofs stop:
 - A negotiation's three people are different. The limits on the numbers of terms and choices, on points and on the lengths of texts are checked as each request is read.
 
 ## What's only tested
-- All of the page, including each score and gain that it shows, whom an agent's search for a client finds, and that a printed agreement leaves those out.
+- All of the page, including each score and gain that it shows, that a printed agreement leaves those out, and whom an agent's search for a client finds.
 - Opening a negotiation, and accounts, roles and invitations, including a side whose invitation is withdrawn.
 - That the other exports give away no points and no negotiation. src/privacy.tests finds each export by itself, and compares what it sends when only a secret differs.
 - Screens that are out of date, two people acting at once, lost replies and restarts.
 
 The gate notes two limits of those tests. The access test recognizes a leak by a name, and suggestions are only numbers, so they rest on the proofs and src/privacy.tests. Each race runs in 20 orders or fewer, and `stet test src/races.tests --for 5m` tries thousands.
 
-Points are hidden from users, but they aren't encrypted, so whoever can read the server's disk can read them. A side can also work out roughly how much each term matters to the other from the suggestions on its first few offers, and the marks on suggested offers add to that. NOTES.md puts both to the owner.
+Points are hidden from users, but they aren't encrypted, so whoever can read the server's disk can read them. A side can also work out roughly how much each term matters to the other from the suggestions on its first few offers, and the marks on suggested offers add to that. Both of those are open questions in NOTES.md.
 
 ## Finding your way
 - src/ is the server. Start with state.stet for the data, rules.stet for how it may change, access.stet for who sees what, and trades.stet for the search.
