@@ -1,11 +1,7 @@
 # Notes
 
 ## Open questions
-- **Is it acceptable that suggestions show roughly how much each term matters to the other side?** No number is shown, but a trade sets one term against another, so what's suggested and what isn't gives the weights away. We played a family against 100 made-up nannies on the usual three terms. One offer, with no answer from the nanny, was enough to name her most important term about 9 times in 10. Three gave each term's share of her points to within 2 to 4 percentage points on average, where a blind guess is off by 11. So the limit on revisions slows that down and doesn't stop it. The spec asks for suggestions, so we keep them, and warn people as they give their points. Showing only one trade, or none on a side's own offer, would give away less, and be less useful.
-- **Should the mark on a suggested offer depend on its sender's top three?** It does, and that's a hint of how much they gain. If you were shown a trade, and the other side sends it unmarked, you know that they had three others that were at least as good for them. The agent, who gets no suggestions, learns from a mark that both sides prefer that offer. The spec doesn't ask for the mark. Marking every trade that both prefer would tell the sender about your points instead, so only dropping the mark would close both.
-- **Which trades should come first?** Putting the fairest first would reveal how much the other side gains. So each side sees the three that gain it the most, and the two may see different ones.
-- **Should points be changeable once offers have begun?** They aren't, since someone could try one set after another and work out the other side's from the suggestions. If someone has scored wrongly, the agent starts again with the same terms.
-- **Should a negotiation end when a side is disabled, or their invitation is withdrawn?** It doesn't, and nobody is told. A disabled side's last offer can still be accepted, which is final, although they can't revise it, walk away or be emailed. Ending it at once would prevent that, but couldn't be undone if they were enabled again.
+None.
 
 ## Rules that must always hold
 Who may do what:
@@ -36,17 +32,21 @@ Offers:
 ## Other rules
 - An agent can open a negotiation for someone who has been invited and hasn't yet signed in, but not for a disabled account.
 - An agent chooses the family and the nanny from a list that shows each one's address first, since anyone can join under any name. An address that's typed there is only matched against addresses.
+- Disabling a side, or withdrawing their invitation, doesn't end a negotiation.
 - If a side's invitation is withdrawn, the negotiation keeps their name and waits for their points until someone ends it. Nobody is told, and a new account at the same address doesn't get the seat.
 - A negotiation keeps the names that its people had when it was opened, even if an invitation is sent again to correct one.
 - A negotiation has 2 to 8 terms, each with 2 to 6 choices. No two terms, and no two choices of a term, have the same name, ignoring case, extra spaces and invisible characters.
 - A choice gets 0 to 100 points, and an offer's score is the sum of the points for its choices. Points that show no preference at all are refused as a likely mistake.
+- Points stay fixed once offers begin, since someone could try one set after another to work out the other side's. If someone has scored wrongly, the agent starts again with the same terms.
+- Each side is shown up to three suggestions, ordered by its own gain, so the two may see different ones.
+- Suggestions may show roughly how much each term matters to the other side. People are warned of that as they give their points.
 - Either side may send the first offer.
 - A side can revise its own offer twice before the other answers, and sending a suggestion counts as a revision. After that it can only send suggestions.
 - An offer that's the same as the one on the table is refused.
 - An offer or an acceptance from a screen that's out of date is refused, and the person is shown what has changed.
 - Either side, or the agent, can end a negotiation that hasn't been agreed.
 - The agent sees the offers and their messages, and who has given their points.
-- An offer that was one of its sender's suggestions is marked as one, for the other side and the agent to see.
+- An offer that was one of its sender's suggestions is marked as one, for the other side and the agent to see. Any other is unmarked, even if both sides prefer it.
 - People are emailed when a negotiation opens, when the other side is the second to score, when they get an offer, and when someone else accepts or ends it. An email has only a sentence and a link. Nobody gets one while they're disabled, or before they've accepted their invitation.
 - An admin who is a side in a negotiation can't also stand in for its agent.
 - An agent who is demoted no longer sees their negotiations, or gets email about them. The two sides can carry on.

@@ -1,6 +1,6 @@
 # Better Terms for Both
 
-A nanny agency's negotiation page. An agent opens a negotiation between a family and a nanny, on a few terms such as pay, finishing time and vacation. Each side privately gives points to every choice, and then they exchange complete offers. For the offer on the table, the app suggests changes to one or two terms that both would prefer. NOTES.md has the rules, and the open questions.
+A nanny agency's negotiation page. An agent opens a negotiation between a family and a nanny, on a few terms such as pay, finishing time and vacation. Each side privately gives points to every choice, and then they exchange complete offers. For the offer on the table, the app suggests changes to one or two terms that both would prefer. NOTES.md has the rules.
 
 ## Starting it
 
@@ -40,7 +40,11 @@ Where the proofs stop:
 
 The gate notes two limits of those tests. The access test recognizes a leak by a name, and suggestions are only numbers, so they rest on the proofs and src/privacy.tests. Each race runs in 20 orders or fewer, and `stet test src/races.tests --for 5m` tries thousands.
 
-Points are hidden from users, but they aren't encrypted, so whoever can read the server's disk can read them. A side can also work out roughly how much each term matters to the other from the suggestions on its first few offers, and the marks on suggested offers add to that. Both of those are open questions in NOTES.md.
+Points are hidden from users, but they aren't encrypted, so whoever can read the server's disk can read them.
+
+The owner has accepted these limits on privacy:
+- **Suggestions show roughly how much each term matters to the other side.** Against 100 made-up nannies on the usual three terms, one unanswered offer named her most important term about 9 times in 10. Three gave each term's share of her points to within 2 to 4 percentage points on average, where a blind guess is off by 11. The limit on revisions slows that down, and doesn't stop it.
+- **The mark on a suggested offer hints at its sender's gain.** If you were shown a trade, and the other side sends it unmarked, they had three others that were at least as good for them. The agent learns from a mark that both sides prefer that offer.
 
 ## Finding your way
 - src/ is the server. Start with state.stet for the data, rules.stet for how it may change, access.stet for who sees what, and trades.stet for the search.

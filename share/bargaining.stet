@@ -51,7 +51,7 @@ pub fn stage_of(scored: [Side], offers: [Offer], outcome: Outcome?) -> Stage {
 }
 
 // Each offer brings new suggestions. Without this limit, a side could run through dozens while the
-// other was away. Even three say roughly what matters to the other side (NOTES.md).
+// other was away. Even three say roughly what matters to the other side (README.md).
 const max_offers_in_a_row = 3
 
 pub fn has_used_up_revisions(offers: [Offer], side: Side) -> Bool {
