@@ -1,5 +1,6 @@
 // The rules about how saved rows may change. `State.rules` holds every change to them. They judge
 // the rows before and after, so they don't depend on which mutation made the change.
+import server/members { Members }
 import ../share/bargaining { Offer, is_complete }
 import ../share/scoring { Scorecard, score }
 import ./negotiation { Negotiation }
@@ -85,6 +86,14 @@ fn may_finish(user: Caller, was: Negotiation, now: Negotiation) -> Bool {
       :agent => user.acts_for_agency(was)
     }
   }
+}
+
+// Someone who is disabled can't answer an offer or take one back.
+pub fn respects_hold(accounts: Members, was: Negotiation, now: Negotiation) -> Bool {
+  (now.offers == was.offers and now.outcome is not some(:agreed(_)))
+    or now == was
+    or (accounts.get(was.people.family.id)?.disabled != true
+      and accounts.get(was.people.nanny.id)?.disabled != true)
 }
 
 // Whether the latest offer scores strictly more on this card than the one that it replaced.

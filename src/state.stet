@@ -113,6 +113,15 @@ pub State is saved_state.Stored {
     )
     proved require kept_negotiations
 
+    kept_holds = tx.keeps_rule(
+      "no offer is sent or accepted while either side is disabled",
+      negotiations.all_changes(before.negotiations, (_, was, now) => {
+        (some(earlier), some(changed)) = (was, now) else return true
+        rules.respects_hold(tx.members, earlier, changed)
+      }),
+    )
+    proved require kept_holds
+
     kept_suggestions = tx.keeps_rule(
       "an offer is only marked as suggested if it changes one or two terms and raises both scores",
       negotiations.all_changes(before.negotiations, (id, was, now) => {

@@ -29,8 +29,15 @@ table role_of(user_id: Str) -> Role {
 
 // Returns whether the rules let this user make this edit.
 fn is_allowed(before: State, user_id: Str, make_edit: fn(edit State)) -> Bool {
+  is_allowed_in(
+    saved_state.fake_tx(user_id, Moment.epoch(), role_of(user_id).rank()),
+    before,
+    make_edit,
+  )
+}
+
+fn is_allowed_in(take tx: saved_state.Tx, before: State, make_edit: fn(edit State)) -> Bool {
   var after = copy before
-  var tx = saved_state.fake_tx(user_id, Moment.epoch(), role_of(user_id).rank())
   make_edit(edit after)
   saved_state.run_rules(before, after, edit tx)
   tx.broken_rule is none
@@ -213,6 +220,32 @@ test "a side or the agent ends a negotiation, in their own name" {
   expect may_end("fay", :side(:family)) and may_end("ada", :agent) and may_end("admin", :agent)
   expect not may_end(each("nia", "ada", "admin", "mal"), :side(:family))
   expect not may_end(each("fay", "abe", "mal"), :agent)
+}
+
+// The other tests' people have no accounts, so this adds one for the side that's waiting.
+test "no offer is sent or accepted while either side is disabled, but it can be ended" {
+  ((mine, my_id), is_disabled) =
+    (each((Side.family, "fay"), (Side.nanny, "nia")), each(false, true))
+  var tx = saved_state.fake_tx(my_id, Moment.epoch())
+  other_id = members.add_account(edit tx, "bo@example.com", members.no_password(), database).id
+  if is_disabled {
+    members.disable(edit tx, other_id, members.allowed_by_app(), database)
+  }
+
+  var before = after_offers([mine.other()])
+  _ = before.negotiations.update("1", it => {
+    if mine is :family { it.people.nanny.id = other_id } else { it.people.family.id = other_id }
+  })
+
+  give_points(edit before, other_id)
+  was = before.negotiations.get("1") else panic("it was just added")
+  ending = bargaining.Ending { by: :side(mine), reason: "", at: Moment.epoch() }
+  (now, is_fine) = each(
+    (Negotiation { ..was, offers: was.offers + [offer_from(mine, [1, 0, 0])] }, not is_disabled),
+    (Negotiation { ..was, outcome: agreed(1, mine) }, not is_disabled),
+    (Negotiation { ..was, outcome: :ended(ending) }, true),
+  )
+  expect is_allowed_in(tx, before, it => it.negotiations.put("1", now)) == is_fine
 }
 
 test "once a negotiation is over, nothing in it changes" {
