@@ -1,11 +1,49 @@
 // A negotiation is on hold while either side is disabled.
+import calls { Edit, Seen }
 import test_tabs { css }
 import server/scenarios { wait }
-import ./cast { cast, offering }
+import ../share/terms { Agenda }
+import ./account { signed_in }
+import ./agendas
+import ./cast { cast, ending, fays_points, nias_points, offering, refusal, sample_agenda }
 import ./main { play }
 import ./negotiations
 import ./offers
-import ./people
+import ./people { id_of }
+import ./points
+
+test "during a hold, only offers are stopped, and what has ended stays ended" with scenarios {
+  play(() => {
+    us = cast()
+    (id, unscored) = (us.open_and_score(), us.open())
+    us.ada.send(Server.people.set_disabled(us.fay_id, true))
+    renamed = Agenda { ..sample_agenda(), title: "Care for Mia" }
+    _ = us.ada.send(Server.agendas.revise(unscored, Edit.of(sample_agenda(), renamed)))
+    terms = Seen.of(sample_agenda().terms)
+    _ = us.nia.send(Server.points.save(id, terms, Edit.of(nias_points, fays_points)))
+    expect refusal(us.nia, offering(id, 0, [2, 0, 2])) == "This negotiation is on hold."
+
+    us.nia.send(ending(id, 0))
+    expect refusal(us.nia, offering(id, 0, [2, 0, 2])) == "This negotiation has ended."
+    expect refusal(us.nia, Server.offers.accept(id, 0)) == "This negotiation has ended."
+    us.ada.send(Server.people.set_disabled(us.fay_id, false))
+    expect signed_in("Fay").send(Server.negotiations.one(id)).outcome is some(:ended(_))
+  })
+}
+
+test "an agent who is disabled or demoted puts nothing on hold" with scenarios {
+  play(() => {
+    (us, admin) = (cast(), signed_in("admin"))
+    (id, ada_id) = (us.open_and_score(), id_of(admin, "Ada"))
+    admin.send(
+      each(Server.people.set_disabled(ada_id, true), Server.people.set_role(ada_id, :client))
+    )
+    us.nia.send(offering(id, 0, [1, 0, 1]))
+    us.fay.send(Server.offers.accept(id, 1))
+  })
+}
+
+// ## Through the page
 
 test "an offer isn't accepted if its sender is disabled while the question is open"
     with scenarios, test_tabs {

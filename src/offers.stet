@@ -2,11 +2,12 @@
 // looking at, so that a screen which is out of date can't answer one that they haven't read.
 import calls { Seen }
 import server/backend { Tx, User }
+import server/members { Members }
 import ../share/bargaining {
   Acceptance, Ending, Message, Offer, Picks, has_used_up_revisions, is_complete,
 }
 import ./access { seat_of, suggestions_for }
-import ./negotiation { Negotiation }
+import ./negotiation { Negotiation, People }
 import ./notices
 import ./state { State, only_replaces }
 
@@ -41,6 +42,8 @@ export mutation send(
     == (seat_of(old db.negotiations, user, id) is some(:side(sender))
       and (old db.negotiations).row(id) is some(was)
       and was.outcome is none
+      and (old tx.members).get(was.people.family.id)?.disabled != true
+      and (old tx.members).get(was.people.nanny.id)?.disabled != true
       and (old db.scorecards).has((id, was.people.family.id))
       and (old db.scorecards).has((id, was.people.nanny.id))
       and seen.value == was.offers.size
@@ -65,6 +68,7 @@ export mutation send(
   (place, side) = access.as_side(db, user, id)
   var saved = copy place.saved
   saved.check_open()
+  check_not_on_hold(saved.people, tx.members)
   if db.scored_sides(id, saved).size < 2 {
     fail calls.invalid("Offers can begin once both sides have given their points.")
   }
@@ -95,6 +99,8 @@ export mutation accept(user: User, edit db: State, edit tx: Tx, id: Text, offer_
     == (seat_of(old db.negotiations, user, id) is some(:side(receiver))
       and (old db.negotiations).row(id) is some(was)
       and was.outcome is none
+      and (old tx.members).get(was.people.family.id)?.disabled != true
+      and (old tx.members).get(was.people.nanny.id)?.disabled != true
       and offer_number == was.offers.size
       and was.offers.last()?.sender == receiver.other())
   claim if succeeds {
@@ -108,9 +114,18 @@ export mutation accept(user: User, edit db: State, edit tx: Tx, id: Text, offer_
 
   (place, side) = access.as_side(db, user, id)
   var saved = copy place.saved
+  saved.check_open()
+  check_not_on_hold(saved.people, tx.members)
   saved.accept(side, offer_number, tx.now)
   db.negotiations.put(id, saved)
   notices.tell_the_others(edit tx, place.saved.people, id, :agreed)
+}
+
+fn check_not_on_hold(people: People, accounts: Members) {
+  if accounts.get(people.family.id)?.disabled == true
+      or accounts.get(people.nanny.id)?.disabled == true {
+    fail calls.invalid("This negotiation is on hold.")
+  }
 }
 
 // A side walks away, or the agent closes it.

@@ -7,6 +7,7 @@ import ./main { play }
 import ./agendas
 import ./negotiations
 import ./offers
+import ./people
 import ./points
 
 with scenarios
@@ -81,6 +82,28 @@ test "if an offer is accepted just as the agent closes it, exactly one of those 
       outcome = us.fay.send(Server.negotiations.one(id)).outcome
       expect is_agreed != is_ended
       expect (outcome is some(:agreed(_)), outcome is some(:ended(_))) == (is_agreed, is_ended)
+    })
+  })
+}
+
+test "an answer that crosses the disabling of the other side is saved before it or refused" {
+  play(() => {
+    us = cast()
+    id = us.open_and_score()
+    us.nia.send(offering(id, 0, [1, 0, 1]))
+    before = us.fay.send(Server.negotiations.one(id))
+    answer = each(Server.offers.accept(id, 1), offering(id, 1, [1, 1, 1]))
+    simulate(only: [], () => {
+      (is_answered, is_disabled) = race(
+        () => refusal(us.fay, answer),
+        () => refusal(us.ada, Server.people.set_disabled(us.nia_id, true)),
+      )
+      deal = us.fay.send(Server.negotiations.one(id))
+      expect is_disabled
+      expect ((deal.offers, deal.outcome) != (before.offers, before.outcome)) == is_answered
+      if not is_answered {
+        expect refusal(us.fay, answer) == "This negotiation is on hold."
+      }
     })
   })
 }
