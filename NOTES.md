@@ -25,6 +25,7 @@ Offers:
 - The family, the nanny and the agent are three different people, and are never swapped for others.
 - No offer is sent until both sides have given their points.
 - No offer is sent or accepted while either side is disabled.
+- A hold changes no term, point or offer, and never who has a seat.
 - An offer has one choice for every term, and nobody sends one in another's name.
 - An offer that has been sent is never changed or removed.
 - Only the latest offer can be accepted, and only by the side that received it.
@@ -35,6 +36,7 @@ Offers:
 - An agent chooses the family and the nanny from a list that shows each one's address first, since anyone can join under any name. An address that's typed there is only matched against addresses.
 - Disabling a side, or withdrawing their invitation, doesn't end a negotiation.
 - An open negotiation is on hold for as long as either side is disabled. Sending and accepting are refused with "This negotiation is on hold.", and giving points, editing the terms and ending it keep their rules. Nobody is emailed about a hold, and once both sides are enabled it goes on where it was. A disabled or demoted agent puts nothing on hold.
+- During a hold, the page and everyone's list say "On hold: NAME can't take part at present", naming both if both are disabled, in place of whose move it is. The page shows no suggestions, and no button to send or accept. A dialog that was already open stays, and is refused.
 - If a side's invitation is withdrawn, the negotiation keeps their name and waits for their points until someone ends it. Nobody is told, and a new account at the same address doesn't get the seat.
 - A negotiation keeps the names that its people had when it was opened, even if an invitation is sent again to correct one.
 - A negotiation has 2 to 8 terms, each with 2 to 6 choices. No two terms, and no two choices of a term, have the same name, ignoring case, extra spaces and invisible characters.

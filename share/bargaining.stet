@@ -50,6 +50,9 @@ pub fn stage_of(scored: [Side], offers: [Offer], outcome: Outcome?) -> Stage {
   }
 }
 
+// What's stopping an open negotiation, whatever its stage, and the sides that it's about.
+pub type Obstacle = disabled(List<Side>)
+
 // Each offer brings new suggestions. Without this limit, a side could run through dozens while the
 // other was away. Even three say roughly what matters to the other side (README.md).
 const max_offers_in_a_row = 3

@@ -1,11 +1,11 @@
 // A negotiation is on hold while either side is disabled.
 import calls { Edit, Seen }
-import test_tabs { css }
-import server/scenarios { wait }
+import test_tabs { BrowserTab, css }
+import server/scenarios { TestClient, checkpoint, kill, start, wait }
 import ../share/terms { Agenda }
 import ./account { signed_in }
 import ./agendas
-import ./cast { cast, ending, fays_points, nias_points, offering, refusal, sample_agenda }
+import ./cast { cast, ending, fays_points, nias_points, offering, refusal, sample_agenda, scoring }
 import ./main { play }
 import ./negotiations
 import ./offers
@@ -40,6 +40,19 @@ test "an agent who is disabled or demoted puts nothing on hold" with scenarios {
     )
     us.nia.send(offering(id, 0, [1, 0, 1]))
     us.fay.send(Server.offers.accept(id, 1))
+  })
+}
+
+test "the hold that's shown agrees with the account, even if the server crashes or its disk fails"
+    with scenarios {
+  play(() => {
+    us = cast()
+    (id, was_disabled) = (us.open(), each(false, true))
+    us.ada.send(Server.people.set_disabled(us.nia_id, was_disabled))
+    _ = simulate(() => us.ada.post_call(Server.people.set_disabled(us.nia_id, not was_disabled)))
+    is_disabled = us.ada.send(Server.people.list()).any(it => it.is_disabled)
+    expect us.fay.send(Server.negotiations.one(id)).obstacle
+      == if is_disabled { some(:disabled([:nanny])) } else { none }
   })
 }
 
@@ -81,5 +94,99 @@ test "a counteroffer that was begun before a hold is refused, and can be sent af
     fay.click("Send this offer")
     expect us.fay.send(Server.negotiations.one(id)).offers.map(it => it.picks)
       == [[1, 0, 1], [1, 1, 1]]
+  })
+}
+
+// The labels of the buttons that send or accept an offer, or that open the dialog for one.
+fn moves(tab: BrowserTab) -> List<Text> {
+  tab.texts(css("main button")).filter(it => it.lower_ascii().contains("offer"))
+}
+
+test "a hold is shown at once and after a restart, and then it goes on where it was"
+    with scenarios, test_tabs {
+  play(() => {
+    us = cast()
+    id = us.open_and_score()
+    us.nia.send(offering(id, 0, [1, 0, 1]))
+    (fay, ada) = (us.fay.open_tab("/negotiations/{id}"), us.ada.open_tab("/negotiations/{id}"))
+    (fays_list, adas_list) = (us.fay.open_tab("/"), us.ada.open_tab("/"))
+    wait(10s)
+    (before, since) = (fay.screen(), checkpoint())
+
+    us.ada.send(Server.people.set_disabled(us.nia_id, true))
+    wait(500ms)
+    if each(false, true) {
+      kill()
+      start([])
+      for tab in [fay, ada, fays_list, adas_list] { tab.reload() }
+    }
+
+    hold = "On hold: Nia can't take part at present"
+    for tab in [fay, ada] {
+      expect tab.texts(css("main .alert, main .status")) == [hold]
+      expect tab.texts(css(".tiles .choice")) == ["$26", "5 pm", "15 days"]
+      expect moves(tab).is_empty() and not tab.screen().contains("you both")
+    }
+
+    expect fays_list.texts(css(".badge")) == [hold] and fays_list.count(css(".my-move")) == 0
+    expect adas_list.texts(css("tbody td:nth-child(5)")) == ["Trading offers {hold}"]
+
+    us.ada.send(Server.people.set_disabled(us.nia_id, false))
+    wait(10s)
+    expect since.outgoing_calls("MAIL").is_empty()
+    expect fay.screen() == before
+    expect fays_list.texts(css(".badge")) == ["You have an offer to answer"]
+    expect fay.texts(css(".score p")) == ["Your score 42 of a possible 135"]
+    expect fay.texts(css(".trade dd")) == ["$26 → $28", "5 pm → 6 pm"]
+    expect fay.texts(css(".gains .primary")) == ["+45 for you"]
+
+    fay.click("Accept this offer")
+    fay.click("Yes, accept")
+    expect fay.is_visible("Fay and Nia have agreed")
+    agreement = fay.screen()
+    us.ada.send(Server.people.set_disabled(us.nia_id, true))
+    wait(5s)
+    expect fay.screen() == agreement and fays_list.texts(css(".badge")) == ["Agreed"]
+  })
+}
+
+// How far a negotiation has got.
+type Progress = unscored | half_scored | scored | offered_by_fay | offered_by_nia | agreed | ended
+
+test "at any stage, everyone is told who is disabled in place of whose move it is, until it's over"
+    with scenarios, test_tabs {
+  play(() => {
+    (us, progress) = (cast(), each(Progress.all))
+    id = if progress is :unscored | :half_scored { us.open() } else { us.open_and_score() }
+    if progress is :half_scored { _ = us.fay.send(scoring(id, fays_points)) }
+    if progress is :offered_by_fay | :agreed { us.fay.send(offering(id, 0, [0, 0, 0])) }
+    if progress is :offered_by_nia { us.nia.send(offering(id, 0, [0, 0, 0])) }
+    if progress is :agreed { us.nia.send(Server.offers.accept(id, 1)) }
+    if progress is :ended { us.ada.send(ending(id, 0)) }
+
+    who = each("Fay", "Nia", "Fay and Nia")
+    var readers: List<TestClient> = [copy us.ada]
+    for (name, client, user_id) in [
+      ("Fay", copy us.fay, us.fay_id),
+      ("Nia", copy us.nia, us.nia_id),
+    ] {
+      if who.contains(name) {
+        us.ada.send(Server.people.set_disabled(user_id, true))
+      } else {
+        readers.push(client)
+      }
+    }
+
+    for reader in readers {
+      (page, list) = (reader.open_tab("/negotiations/{id}"), reader.open_tab("/"))
+      expect moves(page).is_empty() and not page.screen().contains("you both")
+      for text in [page.screen(), list.screen()] {
+        expect text.contains("On hold: {who} can't take part at present")
+          == (progress is not :agreed | :ended)
+        for move in ["Waiting for", "first offer", "to answer", "Give your points"] {
+          expect not text.contains(move)
+        }
+      }
+    }
   })
 }

@@ -1,6 +1,6 @@
 // What everyone who has a seat in a negotiation may see of it.
 import server/backend { User }
-import ../share/bargaining { Offer, Outcome, Stage, stage_of }
+import ../share/bargaining { Obstacle, Offer, Outcome, Stage, stage_of }
 import ../share/scoring { Scorecard }
 import ../share/sides { Names, Seat, Side }
 import ../share/terms { Agenda }
@@ -13,6 +13,7 @@ pub data Summary {
   names: Names,
   seat: Seat,
   stage: Stage,
+  obstacle: Obstacle?,
   active_at: Moment,
 }
 
@@ -41,6 +42,7 @@ fn summarize(db: State, place: Place) -> Summary {
     names: place.saved.people.names(),
     seat: place.seat,
     stage: stage_of(scored, place.saved.offers, place.saved.outcome),
+    obstacle: db.obstacle(place.saved),
     active_at: place.saved.active_at(),
   }
 }
@@ -54,6 +56,7 @@ pub data Detail {
   my_points: Scorecard?,
   offers: List<Offer>,
   outcome: Outcome?,
+  obstacle: Obstacle?,
 }
 
 export query one(user: User, db: State, id: Text) -> Detail {
@@ -78,5 +81,6 @@ export query one(user: User, db: State, id: Text) -> Detail {
     my_points: access.own_points(db, place),
     offers: place.saved.offers,
     outcome: place.saved.outcome,
+    obstacle: db.obstacle(place.saved),
   }
 }

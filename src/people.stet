@@ -7,6 +7,7 @@
 import server/backend { After, Staff, Tx }
 import server/members
 import server/password_reset
+import server/rules
 import ./account
 import ./account { UserName }
 import ./account_mail
@@ -24,6 +25,15 @@ pub fn add_first_admin() {
     Role.admin.rank(),
     (draft, admin) => { draft.state.names.insert(admin.id, "Admin") },
   )
+}
+
+// `State.disabled` isn't saved, so each start fills it from the accounts.
+pub fn load_disabled() {
+  database.change(rules.no_caller(), (db, tx) => {
+    for member in tx.members.list().items {
+      if member.disabled { db.disabled.put(member.id, ()) }
+    }
+  })
 }
 
 pub data Person {
@@ -72,6 +82,7 @@ Invitation is backend.Change {
 export mutation withdraw(staff: Staff, edit db: State, edit tx: Tx, id: Text) {
   members.withdraw_invitation(edit tx, id, members.as_staff(staff), database)
   db.names.remove(id)
+  db.disabled.remove(id)
 }
 
 export mutation set_role(staff: Staff, edit _db: State, edit tx: Tx, id: Text, role: Role) {
@@ -82,14 +93,21 @@ export mutation set_role(staff: Staff, edit _db: State, edit tx: Tx, id: Text, r
 // For someone who has left. They're signed out and can't sign in, and their rows stay.
 export mutation set_disabled(
   staff: Staff,
-  edit _db: State,
+  edit db: State,
   edit tx: Tx,
   id: Text,
   is_disabled: Bool,
 ) {
+  claim if succeeds { db.disabled.has(id) == is_disabled }
+
+  // So a hold changes no term, point or offer, and no seat.
+  claim identical(db, State { ..old db, disabled: db.disabled })
+
   if is_disabled {
     members.disable(edit tx, id, members.as_staff(staff), database)
+    db.disabled.put(id, ())
   } else {
     members.enable(edit tx, id, members.as_staff(staff), database)
+    db.disabled.remove(id)
   }
 }

@@ -4,6 +4,7 @@ import server/members
 import server/private_rows { Private }
 import server/saved_state
 import server/store
+import ../share/bargaining { Obstacle }
 import ../share/scoring { Scorecard, covers }
 import ../share/sides { Side }
 import ./negotiation { Negotiation }
@@ -33,6 +34,10 @@ pub type State {
 
   // By the negotiation's id and the user's.
   pub scorecards: store.Table<(Text, Text), Private<Scorecard>> = store.Table(),
+
+  // The ids of the disabled accounts. A query that reads the State can't read the accounts too, so
+  // src/people.stet keeps this copy for showing a hold. Refusals go by the accounts themselves.
+  pub disabled: store.Table<Text, (), store.Unsaved> = store.Table(),
 }
 
 pub State is store.Tables
@@ -49,6 +54,12 @@ pub fn State.scored_sides(self, id: Str, saved: Negotiation) -> List<Side> {
   if @scorecards.has((id, saved.people.family.id)) { sides.push(:family) }
   if @scorecards.has((id, saved.people.nanny.id)) { sides.push(:nanny) }
   sides
+}
+
+pub fn State.obstacle(self, saved: Negotiation) -> Obstacle? {
+  if saved.outcome is not none { return none }
+  disabled = Side.all.filter(side => @disabled.has(saved.people.on(side).id))
+  if disabled.is_empty() { none } else { :disabled(disabled) }
 }
 
 // Whether all that has changed is this one negotiation's row, which is now `saved`.
@@ -79,7 +90,7 @@ pub State is saved_state.Stored {
   // This runs after every change, whichever mutation, job or sign-up made it. If a rule is broken,
   // nothing is saved. Each `proved require` has the prover show that no change can break its rule.
   fn rules(before: State, after: State, edit tx: saved_state.Tx) {
-    State { names, negotiations, scorecards } = after
+    State { names, negotiations, scorecards, disabled: _ } = after
     user = rules.Caller { id: tx.user_id, rank: tx.role }
 
     only_own_name = names.all_changes(before.names, (member_id, _, _) => member_id == user.id)

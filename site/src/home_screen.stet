@@ -40,7 +40,7 @@ view Home() at "/" in Shell {
 
 view SummaryCard(summary: Summary) {
   live other = summary.names.of(summary.seat.on_side()?.other() else :family)
-  live status = status_of(summary.stage, summary.seat, summary.names)
+  live status = status_of(summary)
 
   <li>
     <a class="card" href="/negotiations/{summary.id}" class.my-move={@status.is_my_move}>

@@ -14,10 +14,14 @@ import ./suggestions { Suggestions }
 pub view AgentsTable(deal: Detail) {
   if deal.offers.last() is some(offer) {
     <OfferCard deal={deal} offer={offer}>
-      <p class="status warning">"Waiting for {deal.names.of(offer.sender.other())} to answer"</p>
+      if deal.obstacle is none {
+        <p class="status warning">"Waiting for {deal.names.of(offer.sender.other())} to answer"</p>
+      }
     </OfferCard>
   } else {
-    <p class="alert">"Both sides have given their points. Either can send the first offer."</p>
+    if deal.obstacle is none {
+      <p class="alert">"Both sides have given their points. Either can send the first offer."</p>
+    }
     <ScoringStage deal={deal}/>
   }
 }
@@ -28,11 +32,12 @@ pub view SidesTable(deal: Detail, side: Side, card: Scorecard, suggested: offers
 
   // The two come from different queries, and one may be a moment behind.
   live is_current = suggested.offer_number == deal.offers.size
+  live shows_trades = @is_current and deal.obstacle is none
 
   if deal.offers.last() is some(offer) {
     <div class="with-aside">
       <OfferCard deal={deal} offer={offer}>
-        if @is_current and not suggested.trades.is_empty() {
+        if @shows_trades and not suggested.trades.is_empty() {
           <a class="row no-print" href="#suggestions">
             <Icon name={icons.sparkles}/>
             "{suggested.trades.size.with_noun("trade", "trades")} would suit you both better"
@@ -42,7 +47,7 @@ pub view SidesTable(deal: Detail, side: Side, card: Scorecard, suggested: offers
       </OfferCard>
       <ScorePanel deal={deal} card={card} picks={offer.picks}/>
     </div>
-    if @is_current {
+    if @shows_trades {
       <Suggestions
         terms={deal.agenda.terms}
         offer={offer.picks}
@@ -53,15 +58,17 @@ pub view SidesTable(deal: Detail, side: Side, card: Scorecard, suggested: offers
       />
     }
   } else {
-    <div class="card row">
-      <hgroup>
-        <h2>"You've both given your points"</h2>
-        <p>"Either of you can go first. That fixes both sides' points."</p>
-      </hgroup>
-      <button class="primary end" on.click={@drafting = best_picks(card)}>
-        "Make the first offer"
-      </button>
-    </div>
+    if deal.obstacle is none {
+      <div class="card row">
+        <hgroup>
+          <h2>"You've both given your points"</h2>
+          <p>"Either of you can go first. That fixes both sides' points."</p>
+        </hgroup>
+        <button class="primary end" on.click={@drafting = best_picks(card)}>
+          "Make the first offer"
+        </button>
+      </div>
+    }
     <ScoringStage deal={deal}/>
   }
   if @drafting is some(start) {
@@ -82,7 +89,8 @@ view Answers(deal: Detail, side: Side, offer: Offer, on.counter) {
     }
   }
 
-  <div class="row">
+  // If a hold removed the button, its open question would go too, with no reason given.
+  <div class="row" hidden={deal.obstacle is not none}>
     if offer.sender != side {
       <button class="primary" on.click={await accept()}>
         <Icon name={icons.check}/>

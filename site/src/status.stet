@@ -1,11 +1,14 @@
 // Where a negotiation stands, in a few words.
-import ../../share/bargaining { Stage }
-import ../../share/sides { Names, Seat }
+import ../../share/bargaining { Obstacle }
+import ../../share/sides { Names }
+import ../../src/negotiations { Summary }
 
 // `is_my_move` says whether it's waiting for the person who is looking.
 pub data Status { text: Text, tone: Literal = "", is_my_move: Bool = false }
 
-pub fn status_of(stage: Stage, seat: Seat, names: Names) -> Status {
+pub fn status_of(summary: Summary) -> Status {
+  Summary { names, seat, stage, obstacle, .. } = summary
+  if obstacle is some(it) { return Status { text: explain(it, names), tone: "warning" } }
   match stage {
     :scoring(missing) if missing.any(side => seat == :side(side)) => my_move("Give your points")
     :scoring([side]) => Status { text: "Waiting for points from {names.of(side)}" }
@@ -20,6 +23,13 @@ pub fn status_of(stage: Stage, seat: Seat, names: Names) -> Status {
 }
 
 fn my_move(text: Str) -> Status { Status { text, tone: "primary", is_my_move: true } }
+
+pub fn explain(obstacle: Obstacle, names: Names) -> Text {
+  match obstacle {
+    :disabled([side]) => "On hold: {names.of(side)} can't take part at present"
+    :disabled(_) => "On hold: {names.family} and {names.nanny} can't take part at present"
+  }
+}
 
 // The three steps of a negotiation. `reached` counts those that are done.
 pub view Steps(reached: Int) {

@@ -36,7 +36,7 @@ table stage_name(stage: Stage) -> Str {
 }
 
 fn row_for(summary: Summary) -> Row {
-  Summary { id, title, names, seat, stage, active_at } = summary
+  Summary { id, title, names, stage, active_at, .. } = summary
   Row {
     id,
     title,
@@ -44,7 +44,7 @@ fn row_for(summary: Summary) -> Row {
     nanny: names.nanny,
     agent: names.agent,
     stage: stage_name(stage),
-    status: if stage is :agreed | :ended { "" } else { status_of(stage, seat, names).text },
+    status: if stage is :agreed | :ended { "" } else { status_of(summary).text },
     active_at,
   }
 }
