@@ -28,7 +28,8 @@ pub NegotiationIndexes is store.Indexes<Text, Negotiation> {
 pub type Negotiations = store.Table<Text, Negotiation, store.InMemory, NegotiationIndexes>
 
 pub type State {
-  // By user id. Show these to others, and not email addresses.
+  // By user id. Show these to others, and not email addresses. Every account has one, so a side who
+  // has none is one whose invitation was withdrawn.
   pub names: store.Table<Text, UserName> = store.Table(),
   pub negotiations: Negotiations = store.Table(),  // by id
 
@@ -113,6 +114,15 @@ pub State is saved_state.Stored {
       }),
     )
     proved require kept_complete_points
+
+    kept_withdrawals = tx.keeps_rule(
+      "nobody gives points once a side's invitation has been withdrawn",
+      scorecards.all_changes(before.scorecards, ((id, _), _, _) => {
+        people = negotiations.get(id)?.people else return false
+        names.has(people.family.id) and names.has(people.nanny.id)
+      }),
+    )
+    proved require kept_withdrawals
 
     kept_negotiations = tx.keeps_rule(
       "a negotiation only changes as src/rules.stet allows",

@@ -17,6 +17,7 @@ fn sample() -> Negotiation {
 
 fn just_opened() -> State {
   var current = State {}
+  for id in ["ada", "fay", "nia"] { current.names.insert(id, id) }
   current.negotiations.insert("1", sample())
   current
 }
@@ -121,6 +122,14 @@ test "points belong to their giver, in a negotiation that's open" {
   expect not is_allowed(ended, "fay", current => give_points(edit current, "fay"))
 }
 
+test "nobody gives points once a side's invitation has been withdrawn" {
+  (giver, gone) = each(("fay", "nia"), ("nia", "fay"))
+  var before = just_opened()
+  expect is_allowed(before, giver, current => give_points(edit current, giver))
+  before.names.remove(gone)
+  expect not is_allowed(before, giver, current => give_points(edit current, giver))
+}
+
 test "points are given to every choice, and are never taken back" {
   card: Scorecard = each([], [[1, 2, 3], [1, 2]], [[1, 2, 3], [1, 2, 3], [1, 2]])
   expect not is_allowed(just_opened(), "fay", current => {
@@ -142,8 +151,8 @@ fn offer_from(sender: Side, picks: List<Int> = [0, 0, 0]) -> Offer {
 
 // Both sides have scored, and these have sent an offer in turn.
 fn after_offers(senders: [Side]) -> State {
-  var current = State {}
-  current.negotiations.insert("1", Negotiation {
+  var current = just_opened()
+  current.negotiations.put("1", Negotiation {
     ..sample(),
     offers: senders.map(it => offer_from(it)),
   })
