@@ -37,7 +37,7 @@ Offers:
 - Disabling a side, or withdrawing their invitation, doesn't end a negotiation.
 - An open negotiation is on hold for as long as either side is disabled. Sending and accepting are refused with "This negotiation is on hold.", and giving points, editing the terms and ending it keep their rules. Nobody is emailed about a hold, and once both sides are enabled it goes on where it was. A disabled or demoted agent puts nothing on hold.
 - During a hold, the page and everyone's list say "On hold: NAME can't take part at present", naming both if both are disabled, in place of whose move it is. The page shows no suggestions, and no button to send or accept. A dialog that was already open stays, and is refused.
-- If a side's invitation is withdrawn, the negotiation keeps their name and waits for their points until someone ends it. Nobody is told, and a new account at the same address doesn't get the seat.
+- If a side's invitation is withdrawn, an open negotiation's page and the lists say "Can't go on: NAME's invitation was withdrawn", naming both if both were, in place of whose move it is or of a hold. Nobody is asked for points, even by an email that was still queued, and saving any is refused. Points that were given can still be read, and it can still be ended and its terms copied. Nobody is emailed about the withdrawal, and a new account at the same address doesn't get the seat.
 - A negotiation keeps the names that its people had when it was opened, even if an invitation is sent again to correct one.
 - A negotiation has 2 to 8 terms, each with 2 to 6 choices. No two terms, and no two choices of a term, have the same name, ignoring case, extra spaces and invisible characters.
 - A choice gets 0 to 100 points, and an offer's score is the sum of the points for its choices. Points that show no preference at all are refused as a likely mistake.

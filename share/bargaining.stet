@@ -51,7 +51,7 @@ pub fn stage_of(scored: [Side], offers: [Offer], outcome: Outcome?) -> Stage {
 }
 
 // What's stopping an open negotiation, whatever its stage, and the sides that it's about.
-pub type Obstacle = disabled(List<Side>)
+pub type Obstacle = withdrawn(List<Side>) | disabled(List<Side>)
 
 // Each offer brings new suggestions. Without this limit, a side could run through dozens while the
 // other was away. Even three say roughly what matters to the other side (README.md).

@@ -72,7 +72,16 @@ fn send(mailer: mail_settings.Mailer, site_url: Href, job: jobs.Job<Notice>) {
   if member.disabled or member.invited { return }
 
   // An agent may have been demoted, even since this was queued.
-  if not access.has_seat(database.state(), member, negotiation_id) { return }
+  current = database.state()
+  if not access.has_seat(current, member, negotiation_id) { return }
+
+  // The first email asks for points, which can't be given after a withdrawal.
+  if event is :opened
+      and current.negotiations.get(negotiation_id) is some(saved)
+      and current.obstacle(saved) is some(:withdrawn(_)) {
+    return
+  }
+
   address =
     smtp.Address.parse_international(member.name) else fail jobs.give_up(error.other("bad address"))
 

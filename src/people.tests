@@ -82,9 +82,11 @@ test "a negotiation outlasts a side's withdrawn invitation, and nobody inherits 
     expect anonymous().send(Server.reset.set_password(code, "a-password")) fails _
     expect refusal(us.ada, Server.agendas.open(us.fay_id, noor_id, sample_agenda()))
       == "Choose someone from the list."
-    _ = us.fay.send(scoring(id, fays_points))
-    expect us.fay.open_tab("/negotiations/{id}").is_visible("Noor hasn't given points yet")
-    expect us.ada.open_tab("/").has_text(css("tbody"), "Waiting for points from Noor")
+    expect refusal(us.fay, scoring(id, fays_points))
+      == "This negotiation can't go on, since an invitation was withdrawn."
+    notice = "Can't go on: Noor's invitation was withdrawn"
+    expect us.fay.open_tab("/negotiations/{id}").is_visible(notice)
+    expect us.ada.open_tab("/").has_text(css("tbody"), notice)
 
     // The address is free again, and whoever gets it is a stranger here.
     newcomer = if each(true, false) { joined("Noor") } else { invited("Noor").0 }

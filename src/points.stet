@@ -23,6 +23,8 @@ export mutation save(
     == (seat_of(old db.negotiations, user, id) is some(:side(_))
       and (old db.negotiations).row(id) is some(was)
       and was.outcome is none
+      and (old db.names).has(was.people.family.id)
+      and (old db.names).has(was.people.nanny.id)
       and was.offers.is_empty()
       and seen_terms.value == was.agenda.terms
       and change.over(shown) returns typed
@@ -43,6 +45,10 @@ export mutation save(
 
   (place, side) = access.as_side(db, user, id)
   place.saved.check_open()
+  if db.obstacle(place.saved) is some(:withdrawn(_)) {
+    fail calls.invalid("This negotiation can't go on, since an invitation was withdrawn.")
+  }
+
   if not place.saved.offers.is_empty() {
     fail calls.invalid("The first offer has been sent, so points can't be changed now.")
   }

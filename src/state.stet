@@ -57,8 +57,11 @@ pub fn State.scored_sides(self, id: Str, saved: Negotiation) -> List<Side> {
   sides
 }
 
+// A withdrawal is for good, so it's given in place of a hold.
 pub fn State.obstacle(self, saved: Negotiation) -> Obstacle? {
   if saved.outcome is not none { return none }
+  withdrawn = Side.all.filter(side => not @names.has(saved.people.on(side).id))
+  if not withdrawn.is_empty() { return :withdrawn(withdrawn) }
   disabled = Side.all.filter(side => @disabled.has(saved.people.on(side).id))
   if disabled.is_empty() { none } else { :disabled(disabled) }
 }

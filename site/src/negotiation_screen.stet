@@ -9,7 +9,7 @@ import ./history { History }
 import ./layout { Shell }
 import ./offer_stage { AgentsTable, SidesTable }
 import ./scoring_stage { ScoringStage }
-import ./status { Steps, explain }
+import ./status { ObstacleNotice, Steps }
 import ../../src/offers
 
 view NegotiationScreen(id: Text) at "/negotiations/{id}" in Shell {
@@ -18,9 +18,7 @@ view NegotiationScreen(id: Text) at "/negotiations/{id}" in Shell {
 
   <title>{@deal.agenda.title}</title>
   <Heading deal={@deal}/>
-  if @deal.obstacle is some(obstacle) {
-    <p class="alert warning" role="status">{explain(obstacle, @deal.names)}</p>
-  }
+  <ObstacleNotice deal={@deal}/>
   match (@deal.outcome, @deal.seat, @deal.my_points) {
     (some(:agreed(acceptance)), _, _) => <Agreement deal={@deal} acceptance={acceptance}/>
     (some(:ended(ending)), _, _) => <EndNotice deal={@deal} ending={ending}/>

@@ -9,10 +9,12 @@ import ../../src/negotiations { Detail }
 import ../../src/points
 import ./layout { Shell }
 import ./parts { Meter, OnlyYou }
+import ./status { ObstacleNotice }
 
 view PointsScreen(id: Text) at "/negotiations/{id}/points" in Shell {
   live deal = await Server.negotiations.one(id)
-  live is_fixed = not @deal.offers.is_empty() or @deal.outcome is not none
+  live is_stranded = @deal.obstacle is some(:withdrawn(_))
+  live is_fixed = not @deal.offers.is_empty() or @deal.outcome is not none or @is_stranded
 
   // Points go by position, so the form starts over if the agent adds or removes a choice. It
   // does when they're fixed too, so that it then shows only what was saved.
@@ -21,14 +23,17 @@ view PointsScreen(id: Text) at "/negotiations/{id}/points" in Shell {
   <title>"Your points"</title>
   <header>
     <hgroup>
-      <h1>"What matters to you?"</h1>
+      <h1>{if @is_stranded { "Your points" } else { "What matters to you?" }}</h1>
       <p><a href="/negotiations/{id}">{@deal.agenda.title}</a></p>
     </hgroup>
   </header>
+  <ObstacleNotice deal={@deal}/>
   if @deal.seat is :agent {
     <p class="alert">"Only the family and the nanny give points, and you can't see theirs."</p>
   } else if @is_fixed and @deal.my_points is none {
-    <p class="alert">"This negotiation ended before you had given your points."</p>
+    if not @is_stranded {
+      <p class="alert">"This negotiation ended before you had given your points."</p>
+    }
   } else {
     <PointsForm deal={@deal} is_fixed={@is_fixed} key={(@shape, @is_fixed)}/>
   }
@@ -54,7 +59,9 @@ view PointsForm(deal: Detail, is_fixed: Bool) {
     <div class="with-aside">
       <div class="stack">
         <p class="lead">
-          if is_fixed and deal.offers.is_empty() {
+          if deal.obstacle is some(:withdrawn(_)) {
+            "These are the points that you gave. They can't be changed now."
+          } else if is_fixed and deal.offers.is_empty() {
             "These are the points that you gave. The negotiation has ended, so they can't be changed."
           } else if is_fixed {
             "These are the points that you gave. They were fixed when offers began, so that neither side can try out different ones to learn about the other's."

@@ -5,6 +5,8 @@ import ../../share/terms { Term }
 import ../../src/negotiations { Detail }
 
 pub view ScoringStage(deal: Detail) {
+  live wants_points = deal.obstacle is not some(:withdrawn(_))
+
   <div class="with-aside">
     <div class="card stack">
       <div class="row">
@@ -26,11 +28,13 @@ pub view ScoringStage(deal: Detail) {
       for side in Side.all {
         if deal.scored.has(side) {
           <p class="status success">"{deal.names.of(side)} has given points"</p>
-        } else {
+        } else if @wants_points {
           <p class="status warning">"{deal.names.of(side)} hasn't given points yet"</p>
+        } else {
+          <p class="status">"{deal.names.of(side)} gave no points"</p>
         }
       }
-      if deal.seat is :side(_) {
+      if deal.seat is :side(_) and @wants_points {
         <a
           class="button"
           class.primary={deal.my_points is none}
@@ -38,6 +42,8 @@ pub view ScoringStage(deal: Detail) {
         >
           if deal.my_points is none { "Give my points" } else { "Change my points" }
         </a>
+      } else if deal.my_points is not none {
+        <a href="/negotiations/{deal.id}/points">"See all my points"</a>
       }
     </aside>
   </div>

@@ -1,7 +1,7 @@
 // Where a negotiation stands, in a few words.
 import ../../share/bargaining { Obstacle }
 import ../../share/sides { Names }
-import ../../src/negotiations { Summary }
+import ../../src/negotiations { Detail, Summary }
 
 // `is_my_move` says whether it's waiting for the person who is looking.
 pub data Status { text: Text, tone: Literal = "", is_my_move: Bool = false }
@@ -24,8 +24,16 @@ pub fn status_of(summary: Summary) -> Status {
 
 fn my_move(text: Str) -> Status { Status { text, tone: "primary", is_my_move: true } }
 
-pub fn explain(obstacle: Obstacle, names: Names) -> Text {
+pub view ObstacleNotice(deal: Detail) {
+  if deal.obstacle is some(obstacle) {
+    <p class="alert warning" role="status">{explain(obstacle, deal.names)}</p>
+  }
+}
+
+fn explain(obstacle: Obstacle, names: Names) -> Text {
   match obstacle {
+    :withdrawn([side]) => "Can't go on: {names.of(side)}'s invitation was withdrawn"
+    :withdrawn(_) => "Can't go on: {names.family}'s and {names.nanny}'s invitations were withdrawn"
     :disabled([side]) => "On hold: {names.of(side)} can't take part at present"
     :disabled(_) => "On hold: {names.family} and {names.nanny} can't take part at present"
   }
