@@ -3,7 +3,7 @@
 import server/members { Members }
 import ../share/bargaining { Offer, is_complete }
 import ../share/scoring { Scorecard, score }
-import ./negotiation { Negotiation }
+import ./negotiation { Negotiation, People }
 import ./roles { Role }
 import ./trades { is_near }
 
@@ -43,6 +43,13 @@ pub fn may_change(user: Caller, was: Negotiation, now: Negotiation, sides_scored
     and (now.agenda == was.agenda or may_edit_terms(user, was, sides_scored))
     and (now.offers == was.offers or adds_own_offer(user, was, now, sides_scored))
     and may_finish(user, was, now)
+}
+
+// Whether that's the name on whichever seat this person has.
+pub fn has_name(people: People, user_id: Str, name: Str) -> Bool {
+  (people.agent.id != user_id or people.agent.name == name)
+    and (people.family.id != user_id or people.family.name == name)
+    and (people.nanny.id != user_id or people.nanny.name == name)
 }
 
 // Only the agency changes the terms, and only before anyone has scored them.

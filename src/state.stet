@@ -100,6 +100,18 @@ pub State is saved_state.Stored {
     only_own_name = names.all_changes(before.names, (member_id, _, _) => member_id == user.id)
     tx.guard_rule("only staff can set someone else's name", only_own_name or user.is_staff())
 
+    kept_names = tx.keeps_rule(
+      "a name that's corrected is corrected in each of that person's open negotiations",
+      names.all_changes(before.names, (member_id, was, now) => {
+        (some(_), some(name)) = (was, now) else return true
+        theirs = negotiations.all_with_key(it => it.participant, member_id).values()
+        theirs.all(
+          saved => saved.outcome is not none or rules.has_name(saved.people, member_id, name)
+        )
+      }),
+    )
+    proved require kept_names
+
     kept_points = tx.keeps_rule(
       "only a side gives points, only its own, and only before the first offer",
       scorecards.all_changes(before.scorecards, ((id, owner), _, now) => {

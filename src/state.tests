@@ -53,6 +53,14 @@ test "only staff can set someone else's name" {
   expect not is_allowed(State {}, "nia", current => current.names.put("fay", "Fay"))
 }
 
+test "a name isn't corrected while an open negotiation keeps the old one" {
+  user_id = each("ada", "fay", "nia")
+  var before = just_opened()
+  expect not is_allowed(before, "ada", current => current.names.put(user_id, "Bo"))
+  _ = before.negotiations.update("1", it => it.outcome = agreed(1, :nanny))
+  expect is_allowed(before, "ada", current => current.names.put(user_id, "Bo"))
+}
+
 test "only an agent opens a negotiation, as its agent" {
   expect is_allowed(State {}, "ada", current => current.negotiations.put("1", sample()))
   expect not is_allowed(State {}, "abe", current => current.negotiations.put("1", sample()))
