@@ -25,11 +25,11 @@ Offers:
 - The family, the nanny and the agent are three different people, and are never swapped for others.
 - No offer is sent until both sides have given their points.
 - No offer is sent or accepted while either side is disabled.
-- A hold changes no term, point or offer, and never who has a seat.
+- A hold, or a corrected name, changes no term, point or offer, and never who has a seat.
 - An offer has one choice for every term, and nobody sends one in another's name.
 - An offer that has been sent is never changed or removed.
 - Only the latest offer can be accepted, and only by the side that received it.
-- Once a negotiation is agreed or ended, nothing in it changes.
+- Once a negotiation is agreed or ended, nothing in it changes, including its names.
 
 ## Other rules
 - An agent can open a negotiation for someone who has been invited and hasn't yet signed in, but not for a disabled account.
@@ -38,7 +38,7 @@ Offers:
 - An open negotiation is on hold for as long as either side is disabled. Sending and accepting are refused with "This negotiation is on hold.", and giving points, editing the terms and ending it keep their rules. Nobody is emailed about a hold, and once both sides are enabled it goes on where it was. A disabled or demoted agent puts nothing on hold.
 - During a hold, the page and everyone's list say "On hold: NAME can't take part at present", naming both if both are disabled, in place of whose move it is. The page shows no suggestions, and no button to send or accept. A dialog that was already open stays, and is refused.
 - If a side's invitation is withdrawn, an open negotiation's page and the lists say "Can't go on: NAME's invitation was withdrawn", naming both if both were, in place of whose move it is or of a hold. Nobody is asked for points, even by an email that was still queued, and saving any is refused. Points that were given can still be read, and it can still be ended and its terms copied. Nobody is emailed about the withdrawal, and a new account at the same address doesn't get the seat.
-- A negotiation keeps the names that its people had when it was opened, even if an invitation is sent again to correct one.
+- Inviting someone again under a new name corrects it in each of their open negotiations, including other agents'. Those that are over keep the name that they had. Someone who has accepted their invitation can't be invited again, so their name stays.
 - A negotiation has 2 to 8 terms, each with 2 to 6 choices. No two terms, and no two choices of a term, have the same name, ignoring case, extra spaces and invisible characters.
 - A choice gets 0 to 100 points, and an offer's score is the sum of the points for its choices. Points that show no preference at all are refused as a likely mistake.
 - Points stay fixed once offers begin, since someone could try one set after another to work out the other side's. If someone has scored wrongly, the agent starts again with the same terms.

@@ -7,6 +7,10 @@ import ../share/terms { Agenda }
 // The name is kept here, since an account goes if its invitation is withdrawn.
 pub data Participant { id: Text, name: Text }
 
+fn Participant.with_name(self, user_id: Str, name: Str) -> Participant {
+  if @id == user_id { Participant { id: @id, name } } else { self }
+}
+
 pub data People { agent: Participant, family: Participant, nanny: Participant }
   where family.id != nanny.id and agent.id != family.id and agent.id != nanny.id
 
@@ -34,6 +38,25 @@ pub data Negotiation {
   opened_at: Moment,
   offers: List<Offer> = [],  // The last one is on the table.
   outcome: Outcome? = none,
+}
+
+// One that's over keeps the names that it had.
+pub fn Negotiation.with_name(self, user_id: Str, name: Str) -> Negotiation {
+  // It changes no term or offer, and never who has a seat.
+  claim result == Negotiation { ..self, people: result.people }
+  claim result.people.agent.id == @people.agent.id
+    and result.people.family.id == @people.family.id
+    and result.people.nanny.id == @people.nanny.id
+
+  if @outcome is not none { return self }
+  People { agent, family, nanny } = @people
+  people = People {
+    agent: agent.with_name(user_id, name),
+    family: family.with_name(user_id, name),
+    nanny: nanny.with_name(user_id, name),
+  }
+
+  Negotiation { ..self, people }
 }
 
 pub fn Negotiation.check_open(self) {

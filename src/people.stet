@@ -59,7 +59,9 @@ export query list(staff: Staff) -> List<Person> {
   })
 }
 
-// Adds a member, and mails them a link. Until they've used it, inviting them again sends a new one.
+// Adds a member, and mails them a link. Until they've used it, inviting them again sends a new one,
+// and corrects their name.
+//
 // Checking the mail settings needs a port, which a transaction can't use. So this returns `After`,
 // and Invitation's `save` is the transaction.
 export mutation invite(_: Staff, name: UserName, email: Text, role: Role) -> After<Invitation, ()> {
@@ -74,7 +76,22 @@ Invitation is backend.Change {
     if @role is not :client { roles.check_at_least(staff.role, :admin) }
     member = password_reset.invite(edit tx, @email, members.as_staff(staff), database)
     members.set_role(edit tx, member.id, @role.rank(), members.as_staff(staff), database)
-    db.names.put(member.id, @name)
+    set_name(edit db, member.id, @name)
+  }
+}
+
+// This reaches other agents' negotiations too, so it gives the caller no sign of what it found.
+fn set_name(edit db: State, user_id: Str, name: UserName) fails nothing {
+  claim db.names.row(user_id) == name and db.names.differs_only_at(old db.names, user_id)
+  claim identical(db, State { ..old db, names: db.names, negotiations: db.negotiations })
+  claim every id: Text {
+    db.negotiations.row(id) == (old db.negotiations).row(id)?.with_name(user_id, name)
+  }
+
+  db.names.put(user_id, name)
+  for id in db.negotiations.all_with_key(it => it.participant, user_id).keys() {
+    saved = db.negotiations.get(id) else panic("the index has just listed it")
+    if saved.outcome is none { db.negotiations.put(id, saved.with_name(user_id, name)) }
   }
 }
 

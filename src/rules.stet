@@ -1,10 +1,12 @@
 // The rules about how saved rows may change. `State.rules` holds every change to them. They judge
 // the rows before and after, so they don't depend on which mutation made the change.
 import server/members { Members }
+import server/store
 import ../share/bargaining { Offer, is_complete }
 import ../share/scoring { Scorecard, score }
-import ./negotiation { Negotiation, People }
+import ./negotiation { Negotiation, Participant, People }
 import ./roles { Role }
+import ./state { UserName }
 import ./trades { is_near }
 
 // Whoever the change is made for.
@@ -35,7 +37,7 @@ pub fn may_score(user: Caller, owner: Str, scored: Negotiation?) -> Bool {
     and saved.outcome is none
 }
 
-// A negotiation that's over never changes, and nor do its people.
+// A negotiation that's over never changes. Nor do its people, apart from `only_corrects_names`.
 pub fn may_change(user: Caller, was: Negotiation, now: Negotiation, sides_scored: Int) -> Bool {
   if now == was { return true }
   was.outcome is none
@@ -43,6 +45,21 @@ pub fn may_change(user: Caller, was: Negotiation, now: Negotiation, sides_scored
     and (now.agenda == was.agenda or may_edit_terms(user, was, sides_scored))
     and (now.offers == was.offers or adds_own_offer(user, was, now, sides_scored))
     and may_finish(user, was, now)
+}
+
+// Any of the staff may correct a name in an open negotiation, to the one on that person's account,
+// so long as nothing else in it changes.
+pub fn only_corrects_names(user: Caller, was: Negotiation, now: Negotiation, names: store.Table<Text, UserName>) -> Bool {
+  user.is_staff()
+    and was.outcome is none
+    and now == Negotiation { ..was, people: now.people }
+    and is_same_person(was.people.agent, now.people.agent, names)
+    and is_same_person(was.people.family, now.people.family, names)
+    and is_same_person(was.people.nanny, now.people.nanny, names)
+}
+
+fn is_same_person(was: Participant, now: Participant, names: store.Table<Text, UserName>) -> Bool {
+  now.id == was.id and (now.name == was.name or names.get(now.id) == now.name)
 }
 
 // Whether that's the name on whichever seat this person has.

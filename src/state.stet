@@ -145,6 +145,7 @@ pub State is saved_state.Stored {
         changed = now else return false
         earlier = was else return rules.may_open(user, changed)
         rules.may_change(user, earlier, changed, after.scored_sides(id, changed).size)
+          or rules.only_corrects_names(user, earlier, changed, names)
       }),
     )
     proved require kept_negotiations

@@ -61,6 +61,29 @@ test "a name isn't corrected while an open negotiation keeps the old one" {
   expect is_allowed(before, "ada", current => current.names.put(user_id, "Bo"))
 }
 
+// Corrects Nia's name on her account and in the negotiation, and makes this edit along with that.
+fn may_rename(before: State, user_id: Str, make_edit: fn(edit Negotiation)) -> Bool {
+  is_allowed(before, user_id, current => {
+    current.names.put("nia", "Bo")
+    _ = current.negotiations.update("1", it => it.people.nanny.name = "Bo")
+    _ = current.negotiations.update("1", make_edit)
+  })
+}
+
+test "staff correct a name in an open negotiation, and change nothing else along with it" {
+  var before = after_offers([:family])
+  expect may_rename(before, each("ada", "abe", "admin"), _ => {})
+  expect not may_rename(before, "nia", _ => {})
+  expect not may_rename(before, "ada", it => it.people.family.name = "Bo")
+  expect not may_rename(before, "ada", it => it.people.agent.name = "Bo")
+  expect not may_rename(before, "ada", it => it.people.family.id = "mal")
+  expect not may_rename(before, "ada", it => it.agenda.title = "Mine")
+  expect not may_rename(before, "ada", it => it.offers.clear())
+
+  _ = before.negotiations.update("1", it => it.outcome = agreed(1, :nanny))
+  expect not may_rename(before, "ada", _ => {})
+}
+
 test "only an agent opens a negotiation, as its agent" {
   expect is_allowed(State {}, "ada", current => current.negotiations.put("1", sample()))
   expect not is_allowed(State {}, "abe", current => current.negotiations.put("1", sample()))
