@@ -1,9 +1,9 @@
 // The screens at a phone's width. These run in Chromium.
 import calls { Edit, Seen }
-import test_tabs { css }
+import test_tabs { BrowserTab, css }
 import server/scenarios
 import ../share/scoring { Scorecard, blank_card }
-import ../share/terms { Agenda }
+import ../share/terms { Agenda, Choice, Term, max_choices, max_terms }
 import ./agendas
 import ./cast { cast, fays_points, nias_points, offering, sample_agenda }
 import ./main { play }
@@ -30,5 +30,79 @@ test "a long word in a term leaves the points inside their card" with scenarios,
     figure = fay.bounding_box(css(".breakdown .number", text: "45 of 45"))
     expect card.x <= figure.x and figure.x + figure.width <= card.x + card.width
     expect not fay.overflows_horizontally(css("html"))
+  })
+}
+
+// As many terms and choices as are allowed, each at full length, in wide letters with no spaces.
+fn widest_agenda() -> Agenda {
+  terms = List.filled_by(max_terms, t => Term {
+    id: t,
+    name: "{t}{"W".repeat(39)}",
+    choices: List.filled_by(max_choices, c => Choice {
+      id: t * 10 + c,
+      text: "{c}{"W".repeat(59)}",
+    }),
+  })
+
+  Agenda { title: "W".repeat(100), terms }
+}
+
+// A field or a table is meant to scroll what doesn't fit, so this leaves out their insides.
+const boxes = [
+  "html", "main", "dialog", ".card", ".alert", ".form-error", ".badge", "main p", "dialog p",
+  "main li", "dt", "dd", "h1", "h2", "h3", ".choices label", ".slider > span",
+]
+
+// Returns the kinds of box that are too narrow for what's in them.
+fn spills(tab: BrowserTab, screen: Str) -> List<Text> {
+  boxes
+    .filter(box => tab.count(css(box)) > 0 and tab.overflows_horizontally(css(box)))
+    .map(box => Text("{screen}: {box}"))
+}
+
+test "the widest terms and choices fit each screen of a phone" with scenarios, test_tabs {
+  set_time_limit(5m)
+  play(() => {
+    (us, agenda) = (cast(), widest_agenda())
+    id = us.ada.send(Server.agendas.open(us.fay_id, us.nia_id, agenda))
+    address: Text = "/negotiations/{id}"
+    (fay, ada) = (us.fay.open_tab("/"), us.ada.open_tab("/"))
+    for tab in [fay, ada] { tab.resize(390, 800) }
+    var found = spills(fay, "cards") + spills(ada, "table")
+
+    ada.visit("/new?like={id}")
+    found += spills(ada, "copied terms")
+    ada.visit("{address}/terms")
+    ada.type("Text of choice 2 of term 1", agenda.terms[0].choices[0].text)
+    ada.click("Save the terms")
+    expect ada.has_text(css("form"), "is listed twice")
+    found += spills(ada, "refused terms")
+
+    fay.visit(address)
+    found += spills(fay, "scoring")
+    fay.click("Give my points")
+    found += spills(fay, "points")
+
+    // Both prefer each later choice, so there are suggestions.
+    card: Scorecard = List.filled(max_terms, [0, 20, 40, 60, 80, 100])
+    for side in [copy us.fay, copy us.nia] { _ = side.send(scoring_on(agenda, id, card)) }
+    for seen in 0..2 {
+      us.nia.send(offering(id, seen, List.filled(max_terms, seen)))
+    }
+
+    fay.visit(address)
+    ada.visit(address)
+    expect fay.count(css(".trade")) == 3 and fay.count(css(".history li")) == 2
+    found += spills(fay, "offer") + spills(ada, "agent's offer")
+
+    fay.click("Make a counteroffer")
+    found += spills(fay, "counteroffer")
+    fay.click("Cancel")
+    fay.click("Accept this offer")
+    found += spills(fay, "question")
+    fay.click("Yes, accept")
+    expect fay.is_visible("Fay and Nia have agreed")
+    found += spills(fay, "agreement")
+    expect found.join(", ") == ""
   })
 }
