@@ -55,3 +55,4 @@ Offers:
 - An admin who is a side in a negotiation can't also stand in for its agent.
 - An agent who is demoted no longer sees their negotiations, or gets email about them. The two sides can carry on.
 - A printed agreement leaves out the reader's points and scores. Printing the points screen, or the dialog for an offer, does print the reader's own points.
+- Any term or choice that's allowed fits each screen at 390 pixels wide. A word that's too long for its place is broken across lines.

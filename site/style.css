@@ -9,6 +9,10 @@
   --font-heading: "Iowan Old Style", "Palatino Linotype", Palatino, Charter, Georgia, serif;
 }
 
+/* A term, a choice or a name may be one long word. A table scrolls, or its columns would collapse. */
+body { overflow-wrap: anywhere }
+table { overflow-wrap: normal }
+
 form.full-width { max-width: none }
 form.full-width [role=combobox] { width: 100% }
 .slim { max-width: 28rem }
@@ -17,8 +21,7 @@ main.flow > section { border-top: 1px solid var(--border) }
 p { margin-block: 0 }
 .status { white-space: normal }
 hgroup > p { margin-top: .2rem }
-h1, h2 { overflow-wrap: anywhere }
-blockquote { margin: 0; padding: 0 0 0 .75rem; border-inline-start: 3px solid var(--accent); color: var(--foreground); font-style: italic; white-space: pre-line; overflow-wrap: anywhere }
+blockquote { margin: 0; padding: 0 0 0 .75rem; border-inline-start: 3px solid var(--accent); color: var(--foreground); font-style: italic; white-space: pre-line }
 .lead { max-width: 44rem; color: var(--muted-foreground) }
 
 .with-aside { display: grid; grid-template-columns: minmax(0, 1fr) 20rem; align-items: start; gap: 1.5rem }

@@ -5,7 +5,7 @@
 .what .row { --gap: .5rem }
 
 .picks { display: flex; flex-wrap: wrap; gap: .35rem; max-width: none }
-.picks > span { padding: .15rem .6rem; border-radius: .5rem; background: var(--secondary); color: var(--muted-foreground); font-size: .875rem; overflow-wrap: anywhere }
+.picks > span { padding: .15rem .6rem; border-radius: .5rem; background: var(--secondary); color: var(--muted-foreground); font-size: .875rem }
 .picks > .changed { background: var(--warning-soft) }
 .picks b { color: var(--foreground); font-weight: 600 }
 

@@ -1,5 +1,5 @@
 .tiles { display: grid; grid-template-columns: repeat(auto-fit, minmax(min(9rem, 100%), 1fr)); gap: .75rem; margin: 0 }
-.tiles > div { padding: .875rem 1rem; border-radius: var(--radius); background: var(--secondary); overflow-wrap: anywhere }
+.tiles > div { padding: .875rem 1rem; border-radius: var(--radius); background: var(--secondary) }
 .tiles > .changed { background: var(--warning-soft) }
 .tiles dt { color: var(--muted-foreground); font-size: .875rem }
 .tiles dd { margin: 0 }

@@ -3,7 +3,6 @@
 .slider input { width: 100%; min-width: 0 }
 .slider input:not([type=range]) { text-align: end; font-variant-numeric: tabular-nums }
 .slider input:disabled { opacity: 1; color: var(--foreground); cursor: default }
-.slider span { overflow-wrap: anywhere }
 .slider :global(.field-error) { grid-column: 1 / -1 }
 @media (width < 40rem) { .slider { grid-template-columns: 6.25rem minmax(0, 1fr) 3.75rem; column-gap: .5rem } }
 

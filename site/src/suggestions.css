@@ -6,7 +6,7 @@ h2 :global(svg) { color: var(--primary-text) }
 .trade dl { display: grid; flex: 1; align-content: start; gap: .5rem; margin: 0 }
 .trade dl > div { display: block }
 .trade dt { color: var(--muted-foreground); font-size: .875rem }
-.trade dd { margin: 0; overflow-wrap: anywhere }
+.trade dd { margin: 0 }
 .trade b { font: 600 1.2rem/1.25 var(--font-heading) }
 .gains { display: flex; flex-wrap: wrap; gap: .4rem }
 .gains .badge { height: auto; white-space: normal }
