@@ -8,6 +8,7 @@ import ./agendas
 import ./cast { cast, fays_points, nias_points, offering, sample_agenda }
 import ./main { play }
 import ./offers
+import ./people { id_of }
 import ./points
 
 fn scoring_on(agenda: Agenda, id: Str, card: Scorecard) -> calls.ExportCall<Scorecard> {
@@ -104,5 +105,24 @@ test "the widest terms and choices fit each screen of a phone" with scenarios, t
     expect fay.is_visible("Fay and Nia have agreed")
     found += spills(fay, "agreement")
     expect found.join(", ") == ""
+  })
+}
+
+test "a notice that has the longest name fits a phone, and is set apart from what's below it"
+    with scenarios, test_tabs {
+  play(() => {
+    us = cast()
+    us.ada.send(Server.people.invite("W".repeat(100), "noor@example.com", :client))
+    noor_id = id_of(us.ada, "Noor")
+    id = us.ada.send(Server.agendas.open(us.fay_id, noor_id, sample_agenda()))
+    us.ada.send(Server.people.withdraw(noor_id))
+    for tab in [us.fay.open_tab("/"), us.ada.open_tab("/")] {
+      tab.resize(390, 800)
+      expect spills(tab, "list") == []
+      tab.visit("/negotiations/{id}")
+      expect spills(tab, "page") == []
+      notice = tab.bounding_box(css("main .alert"))
+      expect notice.y + notice.height + 8.0 < tab.bounding_box(css(".with-aside")).y
+    }
   })
 }

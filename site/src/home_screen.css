@@ -3,4 +3,4 @@
 .summaries a:hover { border-color: var(--ring) }
 .summaries a > div { flex: 1 1 12rem; min-width: 0 }
 .summaries .my-move { border-color: var(--primary) }
-.summaries .badge { height: auto; padding: .25rem .75rem; font-size: .875rem; white-space: normal }
+.summaries .badge { max-width: 100%; height: auto; padding: .25rem .75rem; font-size: .875rem; white-space: normal }

@@ -26,7 +26,7 @@ fn my_move(text: Str) -> Status { Status { text, tone: "primary", is_my_move: tr
 
 pub view ObstacleNotice(deal: Detail) {
   if deal.obstacle is some(obstacle) {
-    <p class="alert warning" role="status">{explain(obstacle, deal.names)}</p>
+    <div class="alert warning" role="status">{explain(obstacle, deal.names)}</div>
   }
 }
 
