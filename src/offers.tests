@@ -335,6 +335,18 @@ test "a side reads its suggestions, and sends one as a counteroffer" with scenar
   })
 }
 
+test "an offer that four trades would improve shows three, and gives no count"
+    with scenarios, test_tabs {
+  play(() => {
+    us = cast()
+    id = us.open_and_score()
+    us.nia.send(offering(id, 0, [0, 0, 0]))
+    fay = us.fay.open_tab("/negotiations/{id}")
+    expect fay.texts(css(".gains .primary")) == ["+62 for you", "+55 for you", "+50 for you"]
+    expect fay.texts(css(".offer a")) == ["See what would suit you both better"]
+  })
+}
+
 test "a side walks away, and the agent starts again on the same terms" with scenarios, test_tabs {
   play(() => {
     us = cast()
