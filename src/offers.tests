@@ -8,6 +8,7 @@ import ./main { play }
 import ./points
 import ./negotiations
 import ./agendas
+import ./trades { prefers }
 
 test "offers wait for both sides' points, and then fix them" with scenarios {
   play(() => {
@@ -346,6 +347,28 @@ test "an offer that four trades would improve shows three, and gives no count"
     expect fay.texts(css(".offer a")) == ["See what would suit you both better"]
   })
 }
+
+test "an offer points to its suggestions exactly if it has any, in the same words however many"
+    with scenarios, test_tabs {
+  play(() => {
+    us = cast()
+    id = us.open_and_score()
+    offer = each(every_offer())
+    us.nia.send(offering(id, 0, offer))
+    has_trades = every_offer().any(other => {
+      [0, 1, 2].count(t => other[t] != offer[t]) <= 2
+        and prefers(fays_points, other, offer)
+        and prefers(nias_points, other, offer)
+    })
+
+    for tab in [us.fay.open_tab("/negotiations/{id}"), us.nia.open_tab("/negotiations/{id}")] {
+      expect tab.texts(css(".offer a")).join("")
+        == if has_trades { "See what would suit you both better" } else { "" }
+    }
+  })
+}
+
+fn every_offer() -> List<Picks> { List.filled_by(18, n => [n / 6, n / 3 % 2, n % 3]) }
 
 test "a side walks away, and the agent starts again on the same terms" with scenarios, test_tabs {
   play(() => {
