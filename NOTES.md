@@ -42,7 +42,7 @@ Offers:
 - A negotiation has 2 to 8 terms, each with 2 to 6 choices. No two terms, and no two choices of a term, have the same name, ignoring case, extra spaces and invisible characters.
 - A choice gets 0 to 100 points, and an offer's score is the sum of the points for its choices. Points that show no preference at all are refused as a likely mistake.
 - Points stay fixed once offers begin, since someone could try one set after another to work out the other side's. If someone has scored wrongly, the agent starts again with the same terms.
-- Each side is shown up to three suggestions, ordered by its own gain, so the two may see different ones.
+- Each side is shown up to three suggestions, ordered by its own gain, so the two may see different ones. There may be more, so the offer gives no count: "See what would suit you both better".
 - Suggestions may show roughly how much each term matters to the other side. People are warned of that as they give their points.
 - Either side may send the first offer.
 - A side can revise its own offer twice before the other answers, and sending a suggestion counts as a revision. After that it can only send suggestions.

@@ -326,7 +326,7 @@ test "a side reads its suggestions, and sends one as a counteroffer" with scenar
     expect nia.texts(css(".trade dd")).join(", ")
       == "$24 → $28, 5 pm → 6 pm, 5 pm → 6 pm, 10 days → 20 days, $24 → $26, 5 pm → 6 pm"
 
-    expect nia.is_visible("3 trades would suit you both better")
+    expect nia.is_visible("See what would suit you both better")
     nia.click("Offer suggestion 2")
     nia.click("Send this offer")
     expect becomes_true(5s, () => fay.is_visible("Accept this offer"))

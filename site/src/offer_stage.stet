@@ -40,7 +40,7 @@ pub view SidesTable(deal: Detail, side: Side, card: Scorecard, suggested: offers
         if @shows_trades and not suggested.trades.is_empty() {
           <a class="row no-print" href="#suggestions">
             <Icon name={icons.sparkles}/>
-            "{suggested.trades.size.with_noun("trade", "trades")} would suit you both better"
+            "See what would suit you both better"
           </a>
         }
         <Answers deal={deal} side={side} offer={offer} on.counter={@drafting = offer.picks}/>
