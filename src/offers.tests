@@ -3,7 +3,9 @@ import tasks
 import test_tabs { css }
 import server/scenarios { becomes_true, wait, kill, start }
 import ./account { joined, signed_in }
-import ./cast { cast, ending, fays_points, nias_points, offering, refusal, sample_agenda, scoring }
+import ./cast {
+  Cast, cast, ending, fays_points, nias_points, offering, refusal, sample_agenda, scoring,
+}
 import ./main { play }
 import ./points
 import ./negotiations
@@ -369,6 +371,39 @@ test "an offer points to its suggestions exactly if it has any, in the same word
 }
 
 fn every_offer() -> List<Picks> { List.filled_by(18, n => [n / 6, n / 3 % 2, n % 3]) }
+
+// Nia's counteroffer takes Fay's score from 135 to 5.
+fn open_and_counter(us: Cast) -> Text {
+  id = us.open_and_score()
+  us.fay.send(offering(id, 0, [0, 1, 0]))
+  us.nia.send(offering(id, 1, [2, 0, 2]))
+  id
+}
+
+test "the offer on the table is only called a suggested trade if it's one"
+    with scenarios, test_tabs {
+  play(() => {
+    us = cast()
+    id = open_and_counter(us)
+    tabs = [copy us.fay, copy us.nia, copy us.ada].map(it => it.open_tab("/negotiations/{id}"))
+    expect tabs[0].texts(css(".worth b")) == ["5", "135"]
+    for tab in tabs {
+      expect not tab.screen().lower_ascii().contains("suggested trade")
+    }
+
+    us.fay.send(offering(id, 2, [0, 0, 0]))
+    us.nia.send(offering(id, 3, [2, 1, 0]))
+    wait(5s)
+    for tab in tabs {
+      expect tab.is_visible("A suggested trade, which both sides prefer to offer 3")
+    }
+
+    // The mark doesn't carry over to the next offer.
+    us.nia.send(offering(id, 4, [2, 0, 2]))
+    wait(5s)
+    for tab in tabs { expect not tab.screen().contains("A suggested trade") }
+  })
+}
 
 test "a side walks away, and the agent starts again on the same terms" with scenarios, test_tabs {
   play(() => {
