@@ -405,6 +405,24 @@ test "the offer on the table is only called a suggested trade if it's one"
   })
 }
 
+test "a counteroffer starts from the offer on the table" with scenarios, test_tabs {
+  play(() => {
+    us = cast()
+    id = open_and_counter(us)
+    fay = us.fay.open_tab("/negotiations/{id}")
+    fay.click("Make a counteroffer")
+    for choice in ["Pay: $28", "Finish: 5 pm", "Vacation: 20 days"] {
+      expect fay.is_checked(choice)
+    }
+
+    expect fay.texts(css("dialog .score p")) == ["Your score 5 of a possible 135"]
+    fay.click("Finish: 6 pm")
+    fay.click("Send this offer")
+    expect fay.has_text(css(".offer"), "Offer 3, from you")
+    expect fay.texts(css(".tiles .choice")) == ["$28", "6 pm", "20 days"]
+  })
+}
+
 test "a side walks away, and the agent starts again on the same terms" with scenarios, test_tabs {
   play(() => {
     us = cast()
