@@ -237,6 +237,25 @@ test "a printed agreement has the terms, and none of its reader's points or scor
   })
 }
 
+test "an agreement says when it was offered and when it was accepted" with scenarios, test_tabs {
+  play(() => {
+    us = cast()
+    id = us.open_and_score()
+    wait(1h)
+    us.nia.send(offering(id, 0, [1, 0, 1]))
+    wait(50h)
+    us.fay.send(Server.offers.accept(id, 1))
+    wait(24h)
+
+    tab = us.fay.open_tab("/negotiations/{id}")
+    for is_printing in [false, true] {
+      tab.set_printing(is_printing)
+      expect tab.has_text(css(".agreement"), "Offered by Nia on Mar 1, 2027, 10:00 AM.")
+      expect tab.has_text(css(".agreement"), "Accepted by Fay on Mar 3, 2027, 12:00 PM.")
+    }
+  })
+}
+
 test "an offer that's revised while the question is open isn't accepted" with scenarios, test_tabs {
   play(() => {
     us = cast()
