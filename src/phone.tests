@@ -7,7 +7,6 @@ import ../share/terms { Agenda, Choice, Term, max_choices, max_terms }
 import ./agendas
 import ./cast { cast, fays_points, nias_points, offering, sample_agenda }
 import ./main { play }
-import ./offers
 import ./people { id_of }
 import ./points
 

@@ -49,7 +49,12 @@ pub fn may_change(user: Caller, was: Negotiation, now: Negotiation, sides_scored
 
 // Any of the staff may correct a name in an open negotiation, to the one on that person's account,
 // so long as nothing else in it changes.
-pub fn only_corrects_names(user: Caller, was: Negotiation, now: Negotiation, names: store.Table<Text, UserName>) -> Bool {
+pub fn only_corrects_names(
+  user: Caller,
+  was: Negotiation,
+  now: Negotiation,
+  names: store.Table<Text, UserName>,
+) -> Bool {
   user.is_staff()
     and was.outcome is none
     and now == Negotiation { ..was, people: now.people }

@@ -23,7 +23,9 @@ view PointsScreen(id: Text) at "/negotiations/{id}/points" in Shell {
   <title>"Your points"</title>
   <header>
     <hgroup>
-      <h1>{if @is_stranded { "Your points" } else { "What matters to you?" }}</h1>
+      <h1>
+        {if @is_stranded { "Your points" } else { "What matters to you?" }}
+      </h1>
       <p><a href="/negotiations/{id}">{@deal.agenda.title}</a></p>
     </hgroup>
   </header>
