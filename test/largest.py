@@ -2,7 +2,8 @@
 """Plays the largest negotiation through the built server: 8 terms of 6 choices, all at full length.
 
 Each side takes its first suggestion until there are none, and every answer is compared with a plain
-search here. Then the last offer is accepted, and the agreement has to survive a restart.
+search here. Then the last offer is accepted, and the agreement has to survive a restart. So does
+a hold on a second negotiation, which leaves the agreement alone.
 """
 import itertools
 import json
@@ -108,12 +109,16 @@ def main():
     try:
         wait_for(lambda: admin("account/sign_in", email="admin@example.com", password=PASSWORD))
         id, agreed = negotiate(admin)
+        ids = {person["name"]: person["id"] for person in admin("people/list")}
+        held = admin("agendas/open", family_id=ids["fay"], nanny_id=ids["nia"], agenda=largest_agenda())
+        admin("people/set_disabled", id=ids["nia"], is_disabled=True)
         server.kill()
         server.wait()
         server = start_server()
         deal = wait_for(lambda: admin("negotiations/one", id=id))
         assert "agreed" in deal["outcome"] and deal["offers"][-1]["picks"] == agreed
-        assert deal.get("my_points") is None
+        assert deal.get("my_points") is None and deal.get("obstacle") is None
+        assert admin("negotiations/one", id=held)["obstacle"] == {"disabled": ["nanny"]}
     finally:
         server.kill()
         server.wait()
