@@ -18,7 +18,10 @@ Open http://127.0.0.1:8081 and sign in as that admin. Choose New negotiation, an
 - **Those five writes copy nobody's points to where others could read them,** including the writer's own. Apart from queuing its emails, each changes one row, and saves only what was sent, by whom and when. An offer is also marked, exactly when it was one of its sender's suggestions. That mark depends on both sides' points, and is shown to everyone who has a seat.
 - **A negotiation is listed and shown to its two sides, its agent and the admins, and to nobody else.** A demoted agent loses it, and an admin who is a side has only that seat. Anyone else who asks for it or acts on it gets the same refusal as if it didn't exist. Its details are the saved terms, offers and outcome, with the reader's own points.
 - **Only the latest offer can be accepted, and only by the side that received it,** whichever mutation tries.
-- **No mutation breaks the other rules in src/state.stet and src/rules.stet,** apart from the one on names, below. Only a side gives points, only its own, to every choice, and before the first offer. Terms don't change once they're scored. Offers are complete, wait for both sides' points, differ from the one on the table, are in their sender's name and are never changed. A side's fourth in a row has to be marked as a suggestion, and one that's marked changes at most two terms and raises both saved scores. A negotiation that's over stays as it is.
+- **No offer is sent or accepted while either side's account is disabled,** whichever mutation tries. Disabling or enabling someone changes no negotiation and no points. What the page and the lists say about a hold is only tested.
+- **A corrected name reaches each of that person's open negotiations,** and changes no term, point, offer or seat. A negotiation's names only change to those on its people's accounts, and never once it's over. That an invitation passes on the name that was typed is only tested.
+- **Nobody gives points once a side's invitation has been withdrawn.** The rule recognizes that by the name which a withdrawal removes. That every other account has a name is only tested.
+- **No mutation breaks the other rules in src/state.stet and src/rules.stet,** apart from the one on who sets a name, below. Only a side gives points, only its own, to every choice, and before the first offer. Terms don't change once they're scored. Offers are complete, wait for both sides' points, differ from the one on the table, are in their sender's name and are never changed. A side's fourth in a row has to be marked as a suggestion, and one that's marked changes at most two terms and raises both saved scores. A negotiation that's over stays as it is.
 - **Valid requests go through.** Editing the terms, giving points, sending, accepting and ending each succeed exactly when NOTES.md allows, including for an admin who stands in for the agent. Finding a repeated name among the terms is only tested. Terms, points and offers are saved as they were sent.
 - **The job that emails people about negotiations skips anyone who has no seat in that one, is disabled, or hasn't accepted their invitation.** No other code sends mail, apart from that for accounts. Who is told of what, and the address and the text, are only tested.
 
@@ -33,8 +36,9 @@ Where the proofs stop:
 - A negotiation's three people are different. The limits on the numbers of terms and choices, on points and on the lengths of texts are checked as each request is read.
 
 ## What's only tested
-- All of the page, including each score and gain that it shows, that a printed agreement leaves those out, and whom an agent's search for a client finds.
-- Opening a negotiation, and accounts, roles and invitations, including a side whose invitation is withdrawn.
+- All of the page, including each score and gain that it shows, that a printed agreement leaves those out, whom an agent's search for a client finds, and that the longest terms and choices fit a screen 390 pixels wide.
+- Opening a negotiation, and accounts, roles and invitations.
+- Who is said to be disabled or withdrawn, including after a restart. The page hides the suggestions during a hold, though a side's query still returns them.
 - That the other exports give away no points and no negotiation. src/privacy.tests finds each export by itself, and compares what it sends when only a secret differs.
 - Screens that are out of date, two people acting at once, lost replies and restarts.
 
