@@ -16,6 +16,12 @@ Points:
 - Nobody's points change once the first offer has been sent.
 - The terms don't change once someone has scored them.
 
+Ruling out:
+- Only you can rule out or reopen your choices, and nobody else is shown which they are. They affect what others are shown only through the suggestions, and the agency's notice that a term has no choice open to both sides.
+- A choice that's ruled out has 0 points, and each side leaves a choice of every term open.
+- No suggestion and no agreement contains a choice that either side still has ruled out.
+- Once offers have begun, nothing more is ruled out, and a choice is reopened only by your sending or accepting an offer that contains it.
+
 Suggestions:
 - A suggestion changes one or two terms of the offer on the table, and strictly raises both sides' scores.
 - An offer is only marked as a suggestion if it does both.
@@ -42,9 +48,13 @@ Offers:
 - A negotiation has 2 to 8 terms, each with 2 to 6 choices. No two terms, and no two choices of a term, have the same name, ignoring case, extra spaces and invisible characters.
 - A choice gets 0 to 100 points, and an offer's score is the sum of the points for its choices. Points that show no preference at all are refused as a likely mistake.
 - Points stay fixed once offers begin, since someone could try one set after another to work out the other side's. If someone has scored wrongly, the agent starts again with the same terms.
-- Each side is shown up to three suggestions, ordered by its own gain, so the two may see different ones. There may be more, so the offer gives no count: "See what would suit you both better".
-- Suggestions may show roughly how much each term matters to the other side. People are warned of that as they give their points.
-- Either side may send the first offer.
+- A side rules a choice out by ticking "I can't do this" on the points screen, which holds its points at 0. Any other choice is "open" to that side. What's ruled out is saved with the points, and can be changed just when they can. Ruling out a whole term is refused with "Leave at least one choice of TERM open.", which comes before any refusal about the points. Each negotiation begins with nothing ruled out, even if it copies another's terms.
+- Each side is shown up to three suggestions, ordered by its own gain, so the two may see different ones. They're the best of those that are open to both in every term, changed or not. There may be more, so the offer gives no count: "See what would suit you both better". If there are none, for whatever reason, the page says "No change to one or two terms would suit you both better."
+- Suggestions may show roughly how much each term matters to the other side, and what it has ruled out. People are warned of that, and of the agency's notice, as they give their points.
+- Either side may send the first offer. It starts from its sender's highest-scored open choices. A counteroffer starts from the offer on the table, with each choice that its sender has ruled out replaced by their highest-scored open one. Ties go to the first listed.
+- An offer may contain what the other side has ruled out, and its sender isn't warned. Its receiver sees "You've ruled out TERM: CHOICE" for each, in their private card. Their points screen and offer dialog show what they've ruled out too.
+- To send or accept an offer with choices that you've ruled out, you tick "I can do TERM: CHOICE after all" for each. Otherwise it's refused with "You've ruled out TERM: CHOICE.", naming the first that isn't ticked, unless there's another reason to refuse it. If it goes through, just those choices are reopened, for good and at 0 points. A tick for any other choice does nothing, and the ticks for accepting are cleared when a new offer arrives.
+- While an open negotiation's sides have between them ruled out every choice of a term, the page and list of its agent, and of an admin who can stand in, say "No choice of TERM is open to both sides" for each such term, as well as whose move it is. A hold or a withdrawal is shown in its place. It blocks nothing, nobody is emailed, and a side is never sent it, even if they're an admin.
 - A side can revise its own offer twice before the other answers, and sending a suggestion counts as a revision. After that it can only send suggestions.
 - An offer that's the same as the one on the table is refused.
 - An offer or an acceptance from a screen that's out of date is refused, and the person is shown what has changed.
@@ -54,5 +64,5 @@ Offers:
 - People are emailed when a negotiation opens, when the other side is the second to score, when they get an offer, and when someone else accepts or ends it. An email has only a sentence and a link. Nobody gets one while they're disabled, or before they've accepted their invitation.
 - An admin who is a side in a negotiation can't also stand in for its agent.
 - An agent who is demoted no longer sees their negotiations, or gets email about them. The two sides can carry on.
-- A printed agreement leaves out the reader's points and scores. Printing the points screen, or the dialog for an offer, does print the reader's own points.
+- A printed agreement leaves out the reader's points and scores, and says nothing of what was ruled out. Printing the points screen, or the dialog for an offer, does print the reader's own points and what they've ruled out.
 - Any term or choice that's allowed fits each screen at 390 pixels wide. A word that's too long for its place is broken across lines.
