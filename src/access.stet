@@ -5,6 +5,7 @@ import server/backend { User }
 import server/members { Member }
 import server/private_rows
 import ../share/bargaining { Picks, is_complete }
+import ../share/ruling_out { RuledOut }
 import ../share/scoring { Scorecard }
 import ../share/sides { Seat, Side }
 import ./negotiation { Negotiation }
@@ -100,6 +101,13 @@ pub fn own_points(db: State, mine: Place) -> Scorecard? {
   copy try stored.read(private_rows.read_as(mine.user_id))
 }
 
+pub fn own_ruled_out(db: State, mine: Place) -> RuledOut {
+  claim result == ruled_out_by(db, mine.id, mine.user_id)
+
+  stored = db.ruled_out.get((mine.id, mine.user_id)) else return []
+  copy stored.read(private_rows.read_as(mine.user_id)) else []
+}
+
 // The trades on the offer on the table. This is the only way that one person's points affect what
 // another is shown. The agent gets none.
 pub fn suggestions(db: State, mine: Place) -> List<Picks> {
@@ -145,6 +153,12 @@ pub spec fn points_of(db: State, id: Str, owner: Str) -> Scorecard? {
 
   stored = try db.scorecards.row((id, owner))
   copy try stored.read(private_rows.read_as(owner))
+}
+
+// The choices that someone has ruled out in a negotiation.
+pub spec fn ruled_out_by(db: State, id: Str, owner: Str) -> RuledOut {
+  stored = db.ruled_out.row((id, owner)) else return []
+  copy stored.read(private_rows.read_as(owner)) else []
 }
 
 // All that a user should be sent as suggestions: nothing, unless they're a side in an open

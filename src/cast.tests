@@ -1,7 +1,8 @@
 // The people and the terms that the scenes share.
 import calls { Edit, ExportCall, Seen }
 import server/scenarios { TestClient }
-import ../share/scoring { Scorecard, blank_card }
+import ../share/ruling_out { Position, Sheet, sheet_of }
+import ../share/scoring { Scorecard }
 import ../share/terms { Agenda, Choice, Term }
 import ./people { invited }
 import ./agendas
@@ -42,18 +43,42 @@ pub fn term(id: Int, name: Str, texts: [Str]) -> Term {
 // Fay cares most about a late finish, and Nia about pay and vacation.
 pub const fays_points: Scorecard = [[45, 30, 5], [0, 70], [20, 12, 0]]
 pub const nias_points: Scorecard = [[0, 40, 65], [25, 3], [0, 33, 50]]
+pub const no_points: Scorecard = [[0, 0, 0], [0, 0], [0, 0, 0]]
+
+pub const pay_24 = Position { term: 0, choice: 0 }
+pub const pay_26 = Position { term: 0, choice: 1 }
+pub const pay_28 = Position { term: 0, choice: 2 }
+pub const five_pm = Position { term: 1, choice: 0 }
+pub const six_pm = Position { term: 1, choice: 1 }
+pub const ten_days = Position { term: 2, choice: 0 }
+
+// The form with these points, after its boxes have been ticked for `ruled_out`.
+pub fn filled_in(take card: Scorecard, ruled_out: [Position] = []) -> Sheet {
+  for it in ruled_out { card[it.term][it.choice] = 0 }
+  sheet_of(card, ruled_out)
+}
 
 // The call that gives someone's first points.
-pub fn scoring(id: Str, card: Scorecard) -> ExportCall<Scorecard> {
-  terms = sample_agenda().terms
-  Server.points.save(id, Seen.of(terms), Edit.of(blank_card(terms), card))
+pub fn scoring(id: Str, card: Scorecard, ruled_out: [Position] = []) -> ExportCall<Sheet> {
+  rescoring(id, no_points, card, ruled_out)
+}
+
+// The call that changes someone's points, if they had ruled nothing out.
+pub fn rescoring(
+  id: Str,
+  was: Scorecard,
+  now: Scorecard,
+  ruled_out: [Position] = [],
+) -> ExportCall<Sheet> {
+  change = Edit.of(filled_in(was), filled_in(now, ruled_out))
+  Server.points.save(id, Seen.of(sample_agenda().terms), change)
 }
 
 // Opens a negotiation in which both sides have given their points, and returns its id.
-pub fn Cast.open_and_score(self) -> Text {
+pub fn Cast.open_and_score(self, fay_cant: [Position] = [], nia_cant: [Position] = []) -> Text {
   id = @open()
-  _ = @fay.send(scoring(id, fays_points))
-  _ = @nia.send(scoring(id, nias_points))
+  _ = @fay.send(scoring(id, fays_points, fay_cant))
+  _ = @nia.send(scoring(id, nias_points, nia_cant))
   id
 }
 

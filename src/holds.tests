@@ -5,12 +5,13 @@ import server/scenarios { TestClient, checkpoint, kill, start, wait }
 import ../share/terms { Agenda }
 import ./account { signed_in }
 import ./agendas
-import ./cast { cast, ending, fays_points, nias_points, offering, refusal, sample_agenda, scoring }
+import ./cast {
+  cast, ending, fays_points, nias_points, offering, refusal, rescoring, sample_agenda, scoring,
+}
 import ./main { play }
 import ./negotiations
 import ./offers
 import ./people { id_of }
-import ./points
 
 test "during a hold, only offers are stopped, and what has ended stays ended" with scenarios {
   play(() => {
@@ -19,8 +20,7 @@ test "during a hold, only offers are stopped, and what has ended stays ended" wi
     us.ada.send(Server.people.set_disabled(us.fay_id, true))
     renamed = Agenda { ..sample_agenda(), title: "Care for Mia" }
     _ = us.ada.send(Server.agendas.revise(unscored, Edit.of(sample_agenda(), renamed)))
-    terms = Seen.of(sample_agenda().terms)
-    _ = us.nia.send(Server.points.save(id, terms, Edit.of(nias_points, fays_points)))
+    _ = us.nia.send(rescoring(id, nias_points, fays_points))
     expect refusal(us.nia, offering(id, 0, [2, 0, 2])) == "This negotiation is on hold."
 
     us.nia.send(ending(id, 0))

@@ -22,9 +22,10 @@ import ./private_writes  // and these
 import ./routes
 import ./state { database }
 
-// Only these can look inside anyone's saved points.
+// Only these can look inside anyone's saved points, or what they've ruled out.
 claim never uses private_rows.read_as except [
   access.own_points,
+  access.own_ruled_out,
   access.suggestions,
   state.State.rules,
 ]

@@ -1,10 +1,11 @@
 // What everyone who has a seat in a negotiation may see of it.
 import server/backend { User }
 import ../share/bargaining { Obstacle, Offer, Outcome, Stage, stage_of }
+import ../share/ruling_out { RuledOut }
 import ../share/scoring { Scorecard }
 import ../share/sides { Names, Seat, Side }
 import ../share/terms { Agenda }
-import ./access { Place, points_of, seat_of }
+import ./access { Place, points_of, ruled_out_by, seat_of }
 import ./state { State }
 
 pub data Summary {
@@ -54,6 +55,7 @@ pub data Detail {
   seat: Seat,
   scored: List<Side>,  // the sides that have given their points
   my_points: Scorecard?,
+  my_ruled_out: RuledOut,
   offers: List<Offer>,
   outcome: Outcome?,
   obstacle: Obstacle?,
@@ -63,6 +65,7 @@ export query one(user: User, db: State, id: Text) -> Detail {
   claim succeeds == (seat_of(db.negotiations, user, id) is not none)
   claim if succeeds { seat_of(db.negotiations, user, id) == result.seat }
   claim if succeeds { result.my_points == points_of(db, id, user.id) }
+  claim if succeeds { result.my_ruled_out == ruled_out_by(db, id, user.id) }
 
   // An acceptance names an offer by its number, so everyone has to be shown the saved ones.
   claim if succeeds {
@@ -79,6 +82,7 @@ export query one(user: User, db: State, id: Text) -> Detail {
     seat: place.seat,
     scored: db.scored_sides(id, place.saved),
     my_points: access.own_points(db, place),
+    my_ruled_out: access.own_ruled_out(db, place),
     offers: place.saved.offers,
     outcome: place.saved.outcome,
     obstacle: db.obstacle(place.saved),

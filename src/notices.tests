@@ -1,10 +1,11 @@
 import calls { Edit, Seen }
 import server/scenarios { Checkpoint, anonymous, checkpoint, last_as_reply, set_peer, wait }
 import ./account { address_of, mailed_code, signed_in }
-import ./cast { cast, ending, fays_points, nias_points, offering, sample_agenda, scoring }
+import ./cast {
+  cast, ending, fays_points, nias_points, offering, rescoring, sample_agenda, scoring,
+}
 import ./main { play }
 import ./offers
-import ./points
 import ./people { id_of }
 import ./agendas
 import ./reset
@@ -48,8 +49,7 @@ test "nobody is told that the other side has changed its points" with scenarios 
     id = us.open_and_score()
     wait(10s)
     since = checkpoint()
-    terms = Seen.of(sample_agenda().terms)
-    _ = us.nia.send(Server.points.save(id, terms, Edit.of(nias_points, fays_points)))
+    _ = us.nia.send(rescoring(id, nias_points, fays_points))
     expect mailed(since).is_empty()
   })
 }

@@ -4,10 +4,10 @@ import test_tabs { css }
 import server/scenarios { becomes_true, wait, kill, start }
 import ./account { joined, signed_in }
 import ./cast {
-  Cast, cast, ending, fays_points, nias_points, offering, refusal, sample_agenda, scoring,
+  Cast, cast, ending, fays_points, nias_points, offering, refusal, rescoring, sample_agenda,
+  scoring,
 }
 import ./main { play }
-import ./points
 import ./negotiations
 import ./agendas
 import ./trades { prefers }
@@ -22,8 +22,7 @@ test "offers wait for both sides' points, and then fix them" with scenarios {
     _ = us.nia.send(scoring(id, nias_points))
     us.fay.send(offering(id, 0, [0, 1, 0]))
 
-    change = Edit.of(nias_points, fays_points)
-    expect refusal(us.nia, Server.points.save(id, Seen.of(sample_agenda().terms), change))
+    expect refusal(us.nia, rescoring(id, nias_points, fays_points))
       == "The first offer has been sent, so points can't be changed now."
   })
 }

@@ -2,16 +2,18 @@
 import calls { Edit, Seen }
 import test_tabs { BrowserTab, css }
 import server/scenarios
+import ../share/ruling_out { Sheet }
 import ../share/scoring { Scorecard, blank_card }
 import ../share/terms { Agenda, Choice, Term, max_choices, max_terms }
 import ./agendas
-import ./cast { cast, fays_points, nias_points, offering, sample_agenda }
+import ./cast { cast, fays_points, filled_in, nias_points, offering, sample_agenda }
 import ./main { play }
 import ./people { id_of }
 import ./points
 
-fn scoring_on(agenda: Agenda, id: Str, card: Scorecard) -> calls.ExportCall<Scorecard> {
-  Server.points.save(id, Seen.of(agenda.terms), Edit.of(blank_card(agenda.terms), card))
+fn scoring_on(agenda: Agenda, id: Str, card: Scorecard) -> calls.ExportCall<Sheet> {
+  change = Edit.of(filled_in(blank_card(agenda.terms)), filled_in(card))
+  Server.points.save(id, Seen.of(agenda.terms), change)
 }
 
 test "a long word in a term leaves the points inside their card" with scenarios, test_tabs {

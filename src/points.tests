@@ -45,7 +45,7 @@ test "the server takes 0 to 100 points for a choice, and nothing else" with scen
     (given, is_valid) =
       each(("0", true), ("100", true), ("101", false), ("-1", false), ("1.5", false))
     call = us.fay.new_call(scoring(id, [[77, 1, 2], [1, 2], [1, 2, 3]]))
-    reply = us.fay.post("/_calls/points/save", call.body.replace("[[77,", "[[{given},"))
+    reply = us.fay.post("/_calls/points/save", call.body.replace(":77,", ":{given},"))
     expect reply.status() == if is_valid { 200 } else { 400 }
     expect (us.fay.send(Server.negotiations.one(id)).my_points is not none) == is_valid
   })

@@ -6,11 +6,11 @@ import server/two_worlds
 import ./account { joined, signed_in }
 import ./agendas
 import ./cast {
-  Cast, cast, ending, fays_points, nias_points, offering, refusal, sample_agenda, scoring,
+  Cast, cast, ending, fays_points, nias_points, offering, refusal, rescoring, sample_agenda,
+  scoring,
 }
 import ./main { play }
 import ./people { invited }
-import ./points
 
 // The search copies requests that have worked, so this sends one of each, in other negotiations.
 pub fn use_each_write(us: Cast) {
@@ -30,9 +30,7 @@ fn try_writes(outsider: TestClient, id: Str, offers_seen: Int) {
   _ = outsider.post_call(Server.agendas.open("a", "b", sample_agenda()))
   _ = outsider.post_call(Server.agendas.revise(id, Edit.of(sample_agenda(), sample_agenda())))
   for guess in [copy nias_points, fays_points] {
-    _ = outsider.post_call(
-      Server.points.save(id, Seen.of(sample_agenda().terms), Edit.of(guess, guess))
-    )
+    _ = outsider.post_call(rescoring(id, guess, guess))
   }
 
   _ = outsider.post_call(offering(id, offers_seen, [9, 9, 9]))

@@ -4,6 +4,7 @@ import calls { CallError, Edit, Seen }
 import error
 import server/backend { Tx, User }
 import ../share/bargaining { Message, Picks }
+import ../share/ruling_out { Sheet }
 import ../share/scoring { Scorecard }
 import ../share/terms { Agenda, Term }
 import ./access { seat_of, suggestions_for }
@@ -17,12 +18,12 @@ import ./state { State }
 // Each mutation that acts on a negotiation, with its arguments. Add a case for each new one.
 pub type Write =
   | revise(change: Edit<Agenda>)
-  | save(seen_terms: Seen<List<Term>>, change: Edit<Scorecard>)
+  | save(seen_terms: Seen<List<Term>>, change: Edit<Sheet>)
   | send(seen: Seen<Int>, picks: Picks, message: Message)
   | accept(offer_number: Int)
   | end(seen: Seen<Int>, reason: Message)
 
-type Reply = done | agenda(Agenda) | card(Scorecard) | refused(CallError) | failed(error.Error)
+type Reply = done | agenda(Agenda) | sheet(Sheet) | refused(CallError) | failed(error.Error)
 
 fn reply_to(write: Write, user: User, edit db: State, edit tx: Tx, id: Text) -> Reply
     fails nothing {
@@ -30,7 +31,7 @@ fn reply_to(write: Write, user: User, edit db: State, edit tx: Tx, id: Text) -> 
     match write {
       :revise(change) => return :agenda(agendas.revise(user, edit db, id, change))
       :save(seen_terms, change) =>
-        return :card(points.save(user, edit db, edit tx, id, seen_terms, change))
+        return :sheet(points.save(user, edit db, edit tx, id, seen_terms, change))
       :send(seen, picks, message) => offers.send(user, edit db, edit tx, id, seen, picks, message)
       :accept(offer_number) => offers.accept(user, edit db, edit tx, id, offer_number)
       :end(seen, reason) => offers.end(user, edit db, edit tx, id, seen, reason)

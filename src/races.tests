@@ -2,13 +2,14 @@
 import calls { Edit, Seen }
 import tasks
 import server/scenarios
-import ./cast { cast, ending, fays_points, nias_points, offering, refusal, sample_agenda, scoring }
+import ./cast {
+  cast, ending, fays_points, nias_points, offering, refusal, rescoring, sample_agenda, scoring,
+}
 import ./main { play }
 import ./agendas
 import ./negotiations
 import ./offers
 import ./people
-import ./points
 
 with scenarios
 
@@ -40,11 +41,10 @@ test "points that cross the first offer are either saved before it or refused" {
   play(() => {
     us = cast()
     id = us.open_and_score()
-    rescoring =
-      Server.points.save(id, Seen.of(sample_agenda().terms), Edit.of(nias_points, fays_points))
+    saving = rescoring(id, nias_points, fays_points)
     simulate(only: [], () => {
       (is_rescored, is_sent) =
-        race(() => refusal(us.nia, rescoring), () => refusal(us.fay, offering(id, 0, [0, 0, 0])))
+        race(() => refusal(us.nia, saving), () => refusal(us.fay, offering(id, 0, [0, 0, 0])))
       expect is_sent
       expect us.nia.send(Server.negotiations.one(id)).my_points
         == if is_rescored { fays_points } else { nias_points }

@@ -5,6 +5,7 @@ import server/private_rows { Private }
 import server/saved_state
 import server/store
 import ../share/bargaining { Obstacle }
+import ../share/ruling_out { RuledOut }
 import ../share/scoring { Scorecard, covers }
 import ../share/sides { Side }
 import ./negotiation { Negotiation }
@@ -35,6 +36,10 @@ pub type State {
 
   // By the negotiation's id and the user's.
   pub scorecards: store.Table<(Text, Text), Private<Scorecard>> = store.Table(),
+
+  // By the same key. Saving points always saves a row here, so that having one gives nothing away.
+  // Points from before choices could be ruled out have none.
+  pub ruled_out: store.Table<(Text, Text), Private<RuledOut>> = store.Table(),
 
   // The ids of the disabled accounts. A query that reads the State can't read the accounts too, so
   // src/people.stet keeps this copy for showing a hold. Refusals go by the accounts themselves.
@@ -94,7 +99,7 @@ pub State is saved_state.Stored {
   // This runs after every change, whichever mutation, job or sign-up made it. If a rule is broken,
   // nothing is saved. Each `proved require` has the prover show that no change can break its rule.
   fn rules(before: State, after: State, edit tx: saved_state.Tx) {
-    State { names, negotiations, scorecards, disabled: _ } = after
+    State { names, negotiations, scorecards, ruled_out, disabled: _ } = after
     user = rules.Caller { id: tx.user_id, rank: tx.role }
 
     only_own_name = names.all_changes(before.names, (member_id, _, _) => member_id == user.id)
@@ -129,6 +134,14 @@ pub State is saved_state.Stored {
       }),
     )
     proved require kept_complete_points
+
+    kept_ruling_out = tx.keeps_rule(
+      "only a side rules out or reopens choices, only its own, and only before the first offer",
+      ruled_out.all_changes(before.ruled_out, ((id, owner), _, now) => {
+        now?.owner == owner and rules.may_score(user, owner, negotiations.get(id))
+      }),
+    )
+    proved require kept_ruling_out
 
     kept_withdrawals = tx.keeps_rule(
       "nobody gives points once a side's invitation has been withdrawn",

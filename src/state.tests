@@ -1,7 +1,7 @@
 // These tests break each rule in `State.rules` on purpose. The mutations never do, so nothing else
 // would notice if a rule were weakened or removed.
 import ../share/bargaining { Acceptance, Offer }
-import ./cast { fays_points, nias_points, sample_agenda }
+import ./cast { fays_points, nias_points, pay_24, sample_agenda }
 import ./negotiation { Participant, People }
 
 fn someone(id: Str) -> Participant { Participant { id, name: id } }
@@ -168,6 +168,20 @@ test "points are given to every choice, and are never taken back" {
   })
 
   expect not is_allowed(after_offers([]), "fay", current => current.scorecards.remove(("1", "fay")))
+}
+
+fn rule_out(edit current: State, user_id: Str, positions: RuledOut) {
+  current.ruled_out.put(("1", user_id), Private(user_id, positions))
+}
+
+test "only a side rules out choices, only its own, and only before the first offer" {
+  expect is_allowed(after_offers([]), "nia", it => rule_out(edit it, "nia", [pay_24]))
+  expect not is_allowed(after_offers([]), each("fay", "ada", "admin"), it => {
+    rule_out(edit it, "nia", [pay_24])
+  })
+
+  expect not is_allowed(after_offers([]), "ada", it => rule_out(edit it, "ada", [pay_24]))
+  expect not is_allowed(after_offers([:family]), "nia", it => rule_out(edit it, "nia", [pay_24]))
 }
 
 test "the terms don't change once someone has scored them" {

@@ -63,6 +63,10 @@ def largest_agenda():
     return {"title": "é" * 100, "terms": [term(t) for t in range(TERMS)]}
 
 
+def sheet(card):
+    return [[{"points": points, "is_ruled_out": False} for points in row] for row in card]
+
+
 def gain(card, picks, offer):
     return sum(row[new] - row[old] for row, new, old in zip(card, picks, offer))
 
@@ -86,8 +90,8 @@ def negotiate(admin):
     draw = random.Random(1)
     cards = [[[draw.randint(0, 100) for _ in range(CHOICES)] for _ in range(TERMS)] for _ in sides]
     for side, card in zip(sides, cards):
-        blank = [[0] * CHOICES] * TERMS
-        side("points/save", id=id, seen_terms=agenda["terms"], change={"was": blank, "now": card})
+        blank = sheet([[0] * CHOICES] * TERMS)
+        side("points/save", id=id, seen_terms=agenda["terms"], change={"was": blank, "now": sheet(card)})
 
     offer = [0] * TERMS
     for sent in itertools.count():

@@ -1,9 +1,10 @@
-// Where a side gives points to every choice.
+// Where a side gives points to every choice, and rules out those that it can't do.
 import calls
 import editing { Draft }
 import router
 import widgets/toasts
-import ../../share/scoring { Points, blank_card, spread }
+import ../../share/ruling_out { Rating, sheet_of }
+import ../../share/scoring { blank_card, spread }
 import ../../share/terms { Term }
 import ../../src/negotiations { Detail }
 import ../../src/points
@@ -44,8 +45,9 @@ view PointsScreen(id: Text) at "/negotiations/{id}/points" in Shell {
 view PointsForm(deal: Detail, is_fixed: Bool) {
   live terms = deal.agenda.terms
   live decision = calls.deciding_on(@terms)
-  var draft = Draft.of(copy deal.my_points else blank_card(deal.agenda.terms))
-  live spreads = @draft.map(row => spread(row.map(part => part.value() else 0)))
+  var draft =
+    Draft.of(sheet_of(deal.my_points else blank_card(deal.agenda.terms), deal.my_ruled_out))
+  live spreads = @draft.map(row => spread(row.map(part => part.points.value() else 0)))
 
   <form
     class="full-width"
@@ -91,11 +93,12 @@ view PointsForm(deal: Detail, is_fixed: Bool) {
   </form>
 }
 
-view TermSliders(term: Term, edit row: Draft<List<Points>>, is_fixed: Bool) {
+view TermSliders(term: Term, edit row: Draft<List<Rating>>, is_fixed: Bool) {
   <div class="card sliders" role="group" aria-label={term.name}>
     <h2>{term.name}</h2>
     for c, choice in term.choices if c < @row.size key c {
       label = "{term.name}: {choice.text}"
+      is_locked = is_fixed or @row[c].is_ruled_out.value() == true
       <div class="slider">
         <span>{choice.text}</span>
         <input
@@ -103,10 +106,25 @@ view TermSliders(term: Term, edit row: Draft<List<Points>>, is_fixed: Bool) {
           min="0"
           max="100"
           aria-label="Slider for {label}"
-          value={edit @row[c]}
-          disabled={is_fixed}
+          value={edit @row[c].points}
+          disabled={is_locked}
         />
-        <input inputmode="numeric" aria-label={label} value={edit @row[c]} disabled={is_fixed}/>
+        <input
+          inputmode="numeric"
+          aria-label={label}
+          value={edit @row[c].points}
+          disabled={is_locked}
+        />
+        <label class="rule-out">
+          <input
+            type="checkbox"
+            aria-label="I can't do this: {label}"
+            checked={edit @row[c].is_ruled_out}
+            disabled={is_fixed}
+            on.change={if checked { @row[c].points.set(0) }}
+          />
+          "I can't do this"
+        </label>
       </div>
     }
   </div>

@@ -1,0 +1,43 @@
+// The choices that a side can't do. Any other is "open" to that side.
+import json { Json }
+import ./scoring { Points, Scorecard }
+
+// One choice of one term, by their positions in the agenda.
+pub data Position { term: Int, choice: Int }
+
+pub Position is Json
+
+pub type RuledOut = List<Position>
+
+// What a side says about one choice on the points screen.
+pub data Rating { points: Points, is_ruled_out: Bool }
+
+// The points screen's form, as `sheet[term][choice]`. A choice's points and its box are kept
+// together, so that edits from two tabs can't be merged into points for what's ruled out.
+pub type Sheet = List<List<Rating>>
+
+pub fn sheet_of(card: Scorecard, ruled_out: [Position]) -> Sheet {
+  List.filled_by(card.size, term => {
+    List.filled_by(card[term].size, choice => Rating {
+      points: card[term][choice],
+      is_ruled_out: ruled_out.has(Position { term, choice }),
+    })
+  })
+}
+
+pub fn points_in(sheet: Sheet) -> Scorecard { sheet.map(row => row.map(rating => rating.points)) }
+
+pub fn ruled_out_in(sheet: Sheet) -> RuledOut {
+  claim every it: Position {
+    result.has(it) == (sheet.get(it.term)?.get(it.choice)?.is_ruled_out == true)
+  }
+
+  var ruled_out = RuledOut()
+  for term, row in sheet {
+    for choice, rating in row {
+      if rating.is_ruled_out { ruled_out.push(Position { term, choice }) }
+    }
+  }
+
+  ruled_out
+}

@@ -1,0 +1,104 @@
+// How a side rules out the choices that it can't do.
+import calls { Edit, Seen }
+import test_tabs { css }
+import server/scenarios { becomes_true, wait }
+import ../share/ruling_out { sheet_of }
+import ./account { signed_in }
+import ./cast {
+  cast, fays_points, filled_in, five_pm, nias_points, no_points, offering, pay_24, refusal,
+  rescoring, sample_agenda, scoring, six_pm,
+}
+import ./main { play }
+import ./negotiations
+import ./points
+
+test "each side gets back what it has ruled out, and nobody else does" with scenarios {
+  play(() => {
+    us = cast()
+    asking = Server.negotiations.one(us.open_and_score(nia_cant: [pay_24, six_pm]))
+    expect us.nia.send(asking).my_ruled_out == [pay_24, six_pm]
+    for other in [copy us.fay, copy us.ada, signed_in("admin")] {
+      expect other.send(asking).my_ruled_out.is_empty()
+    }
+  })
+}
+
+test "every term keeps an open choice, and what's ruled out has no points" with scenarios {
+  play(() => {
+    us = cast()
+    (id, terms) = (us.open(), sample_agenda().terms)
+    expect refusal(us.nia, scoring(id, each(nias_points, no_points), [five_pm, six_pm]))
+      == "Leave at least one choice of Finish open."
+    expect refusal(us.nia, scoring(id, no_points, [pay_24])).contains("all equal")
+
+    with_points = Edit.of(filled_in(no_points), sheet_of(nias_points, [six_pm]))
+    expect refusal(us.nia, Server.points.save(id, Seen.of(terms), with_points))
+      == "A choice that you've ruled out has to have 0 points."
+    deal = us.nia.send(Server.negotiations.one(id))
+    expect deal.my_points is none and deal.my_ruled_out.is_empty()
+  })
+}
+
+// ## Through the page
+
+test "ticking a box holds that choice at 0 points, until it's unticked" with scenarios, test_tabs {
+  play(() => {
+    us = cast()
+    id = us.open_and_score()
+    nia = us.nia.open_tab("/negotiations/{id}/points")
+    nia.type("Finish: 6 pm", each("3", "", "101"))
+    nia.click("I can't do this: Finish: 6 pm")
+    for field in ["Finish: 6 pm", "Slider for Finish: 6 pm"] {
+      expect nia.value(field) == "0" and nia.is_disabled(field)
+    }
+
+    nia.click("I can't do this: Finish: 5 pm")
+    nia.click("Save my points")
+    expect nia.has_text(css("form"), "Leave at least one choice of Finish open.")
+    nia.click("I can't do this: Finish: 5 pm")
+    nia.type("Finish: 5 pm", "25")
+    nia.click("Save my points")
+    saved = us.nia.send(Server.negotiations.one(id))
+    expect saved.my_points == some([[0, 40, 65], [25, 0], [0, 33, 50]])
+    expect saved.my_ruled_out == [six_pm]
+
+    nia.click("Change my points")
+    expect nia.is_checked("I can't do this: Finish: 6 pm") and nia.is_disabled("Finish: 6 pm")
+    nia.click("I can't do this: Finish: 6 pm")
+    nia.click("Save my points")
+    expect us.nia.send(Server.negotiations.one(id)).my_ruled_out.is_empty()
+  })
+}
+
+test "the first offer fixes what's ruled out, even from a form that was open"
+    with scenarios, test_tabs {
+  play(() => {
+    us = cast()
+    id = us.open_and_score(nia_cant: [pay_24])
+    nia = us.nia.open_tab("/negotiations/{id}/points")
+    boxes = ["I can't do this: Pay: $24", "I can't do this: Finish: 6 pm"]
+    for box in boxes { nia.click(box) }
+    us.fay.send(offering(id, 0, [1, 1, 0]))
+    expect becomes_true(5s, () => not nia.is_visible("Save my points"))
+    expect boxes.map(box => nia.is_checked(box)) == [true, false]
+    expect boxes.all(box => nia.is_disabled(box))
+
+    edited = filled_in(nias_points, each([], [pay_24, six_pm]))
+    change = Edit.of(filled_in(nias_points, [pay_24]), edited)
+    expect refusal(us.nia, Server.points.save(id, Seen.of(sample_agenda().terms), change))
+      == "The first offer has been sent, so points can't be changed now."
+    expect us.nia.send(Server.negotiations.one(id)).my_ruled_out == [pay_24]
+  })
+}
+
+test "points from another tab never land on a choice that's ticked" with scenarios, test_tabs {
+  play(() => {
+    us = cast()
+    id = us.open_and_score()
+    nia = us.nia.open_tab("/negotiations/{id}/points")
+    nia.click("I can't do this: Pay: $24")
+    _ = us.nia.send(rescoring(id, nias_points, fays_points))
+    wait(5s)
+    expect nia.is_checked("I can't do this: Pay: $24") and nia.value("Pay: $24") == "0"
+  })
+}
