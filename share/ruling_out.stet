@@ -9,6 +9,15 @@ pub Position is Json
 
 pub type RuledOut = List<Position>
 
+// Whether an offer has none of these choices.
+pub fn avoids(picks: [Int], ruled_out: [Position]) -> Bool {
+  // The rules and the code both call this, so only this claim would notice a mistake in it.
+  claim result
+    == every term in 0..picks.size { not ruled_out.has(Position { term, choice: picks[term] }) }
+
+  ruled_out.all(it => picks.get(it.term) != it.choice)
+}
+
 // What a side says about one choice on the points screen.
 pub data Rating { points: Points, is_ruled_out: Bool }
 

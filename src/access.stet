@@ -11,7 +11,7 @@ import ../share/sides { Seat, Side }
 import ./negotiation { Negotiation }
 import ./roles { Role }
 import ./state { Negotiations, State }
-import ./trades
+import ./trades { Preferences }
 
 // A negotiation, and the seat that the user has in it. Only this module can make one.
 pub check Place {
@@ -97,15 +97,13 @@ fn find_place(negotiations: Negotiations, user: User, id: Str) -> Place? {
 pub fn own_points(db: State, mine: Place) -> Scorecard? {
   claim result == points_of(db, mine.id, mine.user_id)
 
-  stored = try db.scorecards.get((mine.id, mine.user_id))
-  copy try stored.read(private_rows.read_as(mine.user_id))
+  read_points(db, mine.id, mine.user_id)
 }
 
 pub fn own_ruled_out(db: State, mine: Place) -> RuledOut {
   claim result == ruled_out_by(db, mine.id, mine.user_id)
 
-  stored = db.ruled_out.get((mine.id, mine.user_id)) else return []
-  copy stored.read(private_rows.read_as(mine.user_id)) else []
+  db.read_ruled_out(mine.id, mine.user_id)
 }
 
 // The trades on the offer on the table. This is the only way that one person's points affect what
@@ -116,11 +114,19 @@ pub fn suggestions(db: State, mine: Place) -> List<Picks> {
   side = mine.seat.on_side() else return []
   if mine.saved.outcome is not none { return [] }
   offer = mine.saved.offers.last() else return []
-  other_id = mine.saved.people.on(side.other()).id
-  stored = db.scorecards.get((mine.id, other_id)) else return []
-  their_points = stored.read(private_rows.read_as(other_id)) else return []
-  my_points = own_points(db, mine) else return []
-  trades.suggest(mine.saved.agenda.terms, offer.picks, my_points, their_points)
+  theirs = read_preferences(db, mine.id, mine.saved.people.on(side.other()).id) else return []
+  own = read_preferences(db, mine.id, mine.user_id) else return []
+  trades.suggest(mine.saved.agenda.terms, offer.picks, own, theirs)
+}
+
+// These two read anyone's rows, so src/main.stet only lets the functions above call them.
+fn read_preferences(db: State, id: Str, owner: Str) -> Preferences? {
+  Preferences { card: try read_points(db, id, owner), ruled_out: db.read_ruled_out(id, owner) }
+}
+
+fn read_points(db: State, id: Str, owner: Str) -> Scorecard? {
+  stored = try db.scorecards.get((id, owner))
+  copy try stored.read(private_rows.read_as(owner))
 }
 
 // ## What the claims are written in
@@ -161,16 +167,20 @@ pub spec fn ruled_out_by(db: State, id: Str, owner: Str) -> RuledOut {
   copy stored.read(private_rows.read_as(owner)) else []
 }
 
+pub spec fn preferences_of(db: State, id: Str, owner: Str) -> Preferences? {
+  Preferences { card: try points_of(db, id, owner), ruled_out: ruled_out_by(db, id, owner) }
+}
+
 // All that a user should be sent as suggestions: nothing, unless they're a side in an open
 // negotiation, and then what the search finds from the latest offer and the two sides' saved
-// points.
+// preferences.
 pub spec fn suggestions_for(db: State, user_id: Str, id: Str) -> List<Picks> {
   saved = db.negotiations.row(id) else return []
   (family, nanny) = (saved.people.family.id, saved.people.nanny.id)
   if (user_id != family and user_id != nanny) or saved.outcome is not none { return [] }
   offer = saved.offers.last() else return []
-  mine = points_of(db, id, user_id) else return []
-  theirs = points_of(db, id, if user_id == family { nanny } else { family }) else return []
+  mine = preferences_of(db, id, user_id) else return []
+  theirs = preferences_of(db, id, if user_id == family { nanny } else { family }) else return []
   if not is_complete(offer.picks, saved.agenda.terms) { return [] }  // No such offer is ever saved.
   trades.suggest(saved.agenda.terms, offer.picks, mine, theirs)
 }

@@ -352,7 +352,7 @@ test "a side reads its suggestions, and sends one as a counteroffer" with scenar
     expect becomes_true(5s, () => fay.is_visible("Accept this offer"))
     expect fay.texts(css(".tiles .choice")) == ["$24", "6 pm", "20 days"]
     expect fay.is_visible("A suggested trade, which both sides prefer to offer 1")
-    expect fay.is_visible("No change to one or two terms would raise both sides' scores.")
+    expect fay.is_visible("No change to one or two terms would suit you both better.")
   })
 }
 

@@ -1,19 +1,20 @@
-// Proves that the queries give away nobody's points, and no negotiation to a stranger. Nothing
-// calls this code. Each function asks a query, changes what's secret, and asks again, and its claim
-// is that the two answers are the same. src/private_writes.stet does that for the mutations.
+// Proves that the queries give away nobody's points or what they've ruled out, and no negotiation
+// to a stranger. Nothing calls this code. Each function asks a query, changes what's secret, and
+// asks again, and its claim is that the two answers are the same. src/private_writes.stet does that
+// for the mutations.
 import server/backend { User }
 import server/private_rows { Private }
 import ../share/bargaining { is_complete }
-import ../share/scoring { Scorecard }
-import ./access { points_of, seat_of, suggestions_for }
+import ./access { preferences_of, seat_of, suggestions_for }
 import ./agendas
 import ./negotiations
 import ./offers
 import ./state { State }
-import ./trades { prefer_the_same, suggest }
+import ./trades { Preferences, prefer_the_same, suggest }
 
-// Other points for `owner` to have given in the negotiation `id`.
-pub data Swap { id: Text, owner: Text, card: Scorecard }
+// Other points for `owner` to have given in the negotiation `id`, and other choices to have ruled
+// out.
+pub data Swap { id: Text, owner: Text, secret: Preferences }
 
 // That someone has given points is no secret, so only points that are there get swapped.
 pub fn Swap.is_hidden_from(self, user: User, db: State) -> Bool {
@@ -22,12 +23,13 @@ pub fn Swap.is_hidden_from(self, user: User, db: State) -> Bool {
 
 pub fn Swap.apply(self, edit db: State) {
   claim identical(db.negotiations, old db.negotiations)
-  claim points_of(db, @id, @owner) == @card
+  claim preferences_of(db, @id, @owner) == @secret
   claim every other: Text {
-    other == @owner or points_of(db, @id, other) == points_of(old db, @id, other)
+    other == @owner or preferences_of(db, @id, other) == preferences_of(old db, @id, other)
   }
 
-  db.scorecards.put((@id, @owner), Private(@owner, @card))
+  db.scorecards.put((@id, @owner), Private(@owner, @secret.card))
+  db.ruled_out.put((@id, @owner), Private(@owner, @secret.ruled_out))
 }
 
 // A refusal could give something away too.
@@ -90,16 +92,17 @@ pub fn suggestions_hide_points(
   proof_only(identical(before, after))
 }
 
-// A side's suggestions say which of its better offers the other side prefers too, and nothing more.
+// A side's suggestions say which of its better offers the other side prefers too and can do, and
+// nothing more.
 pub fn suggestions_show_only_preferences(
   edit db: State,
   user: User,
   first: Swap,
-  card: Scorecard,
+  secret: Preferences,
 ) -> ProofOnly<Bool> fails nothing {
   claim result
 
-  second = Swap { ..first, card }
+  second = Swap { ..first, secret }
   if not first.is_hidden_from(user, db) or not first.looks_like(second, user, db) {
     return proof_only(true)
   }
@@ -113,29 +116,30 @@ pub fn suggestions_show_only_preferences(
   proof_only(identical(before, after))
 }
 
-// Whether the two cards agree about each change to the offer on the table that the user prefers.
+// Whether the two agree about each change to the offer on the table that the user prefers.
 pub fn Swap.looks_like(self, other: Swap, user: User, db: State) -> Bool {
   claim if result
       and db.negotiations.row(@id) is some(saved)
       and saved.offers.last() is some(offer)
-      and points_of(db, @id, user.id) is some(mine)
+      and preferences_of(db, @id, user.id) is some(mine)
       and seat_of(db.negotiations, user, @id) is not none {
     is_complete(offer.picks, saved.agenda.terms)
-      and suggest(saved.agenda.terms, offer.picks, mine, @card)
-        == suggest(saved.agenda.terms, offer.picks, mine, other.card)
+      and suggest(saved.agenda.terms, offer.picks, mine, @secret)
+        == suggest(saved.agenda.terms, offer.picks, mine, other.secret)
   }
 
   // If this were false too often, the proofs that call it would say nothing.
   claim result
     or (db.negotiations.row(@id) is some(saved)
       and saved.offers.last() is some(offer)
-      and points_of(db, @id, user.id) is some(mine)
-      and not prefer_the_same(saved.agenda.terms, offer.picks, mine, @card, other.card))
+      and preferences_of(db, @id, user.id) is some(mine)
+      and not prefer_the_same(saved.agenda.terms, offer.picks, mine, @secret, other.secret))
 
   place = access.place(db, user, @id) catch _ { return true }
   offer = place.saved.offers.last() else return true
-  mine = access.own_points(db, place) else return true
-  prefer_the_same(place.saved.agenda.terms, offer.picks, mine, @card, other.card)
+  card = access.own_points(db, place) else return true
+  mine = Preferences { card, ruled_out: access.own_ruled_out(db, place) }
+  prefer_the_same(place.saved.agenda.terms, offer.picks, mine, @secret, other.secret)
 }
 
 // Someone with no seat in a negotiation gets the same answers as if it didn't exist. That their

@@ -1,11 +1,10 @@
-// Proves that the mutations give away nobody's points, and no negotiation to a stranger, as
-// src/privacy.stet does for the queries. Nothing calls this code.
+// Proves that the mutations give away nobody's points or what they've ruled out, and no negotiation
+// to a stranger, as src/privacy.stet does for the queries. Nothing calls this code.
 import calls { CallError, Edit, Seen }
 import error
 import server/backend { Tx, User }
 import ../share/bargaining { Message, Picks }
 import ../share/ruling_out { Sheet }
-import ../share/scoring { Scorecard }
 import ../share/terms { Agenda, Term }
 import ./access { seat_of, suggestions_for }
 import ./agendas
@@ -14,6 +13,7 @@ import ./offers
 import ./points
 import ./privacy { Swap }
 import ./state { State }
+import ./trades { Preferences }
 
 // Each mutation that acts on a negotiation, with its arguments. Add a case for each new one.
 pub type Write =
@@ -89,11 +89,11 @@ pub fn offers_show_only_preferences(
   id: Text,
   write: Write,
   first: Swap,
-  card: Scorecard,
+  secret: Preferences,
 ) -> ProofOnly<Bool> fails nothing {
   claim result
 
-  second = Swap { ..first, card }
+  second = Swap { ..first, secret }
   if not first.is_hidden_from(user, db) or write is not :send(_, _, _) { return proof_only(true) }
   if id == first.id and not first.looks_like(second, user, db) { return proof_only(true) }
   first.apply(edit db)

@@ -102,3 +102,30 @@ test "points from another tab never land on a choice that's ticked" with scenari
     expect nia.is_checked("I can't do this: Pay: $24") and nia.value("Pay: $24") == "0"
   })
 }
+
+test "suggestions leave out what either side has ruled out" with scenarios, test_tabs {
+  play(() => {
+    us = cast()
+    id = us.open_and_score(nia_cant: [pay_24])
+    (fay, nia) = (us.fay.open_tab("/negotiations/{id}"), us.nia.open_tab("/negotiations/{id}"))
+    fay.click("Make the first offer")
+    fay.click("Finish: 5 pm")
+    expect not fay.screen().contains("ruled out")
+    fay.click("Send this offer")
+    expect fay.texts(css(".tiles .choice")) == ["$24", "5 pm", "10 days"]
+    expect not fay.screen().contains("ruled out")
+    expect fay.texts(css(".trade b")) == ["$26", "6 pm", "$28", "6 pm"]
+    expect fay.texts(css(".gains .badge"))
+      == ["+55 for you", "Better for Nia too", "+30 for you", "Better for Nia too"]
+
+    expect becomes_true(5s, () => nia.is_visible("Offer suggestion 1"))
+    expect nia.texts(css(".trade b")) == ["$28", "6 pm", "$26", "6 pm"]
+    expect nia.texts(css(".gains .primary")) == ["+43 for you", "+18 for you"]
+    nia.click("Offer suggestion 1")
+    expect not nia.has_text(css("dialog"), "after all")
+    nia.click("Send this offer")
+    expect nia.texts(css(".tiles .choice")) == ["$28", "6 pm", "10 days"]
+    expect nia.is_visible("A suggested trade, which both sides prefer to offer 1")
+    expect us.nia.send(Server.negotiations.one(id)).my_ruled_out == [pay_24]
+  })
+}

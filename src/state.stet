@@ -5,7 +5,7 @@ import server/private_rows { Private }
 import server/saved_state
 import server/store
 import ../share/bargaining { Obstacle }
-import ../share/ruling_out { RuledOut }
+import ../share/ruling_out { RuledOut, avoids }
 import ../share/scoring { Scorecard, covers }
 import ../share/sides { Side }
 import ./negotiation { Negotiation }
@@ -60,6 +60,12 @@ pub fn State.scored_sides(self, id: Str, saved: Negotiation) -> List<Side> {
   if @scorecards.has((id, saved.people.family.id)) { sides.push(:family) }
   if @scorecards.has((id, saved.people.nanny.id)) { sides.push(:nanny) }
   sides
+}
+
+// This reads anyone's row, so src/main.stet lists the functions that may call it.
+pub fn State.read_ruled_out(self, id: Str, owner: Str) -> RuledOut {
+  stored = @ruled_out.get((id, owner)) else return []
+  copy stored.read(private_rows.read_as(owner)) else []
 }
 
 // A withdrawal is for good, so it's given in place of a hold.
@@ -191,5 +197,18 @@ pub State is saved_state.Stored {
       }),
     )
     proved require kept_suggestions
+
+    kept_open_suggestions = tx.keeps_rule(
+      "an offer is only marked as suggested if neither side had ruled out any of its choices",
+      negotiations.all_changes(before.negotiations, (id, was, now) => {
+        changed = now else return true
+        offer = changed.offers.last() else return true
+        changed.offers == was?.offers
+          or not offer.was_suggested
+          or (avoids(offer.picks, before.read_ruled_out(id, changed.people.family.id))
+            and avoids(offer.picks, before.read_ruled_out(id, changed.people.nanny.id)))
+      }),
+    )
+    proved require kept_open_suggestions
   }
 }

@@ -340,3 +340,9 @@ test "an offer is only marked as suggested if it changes one or two terms" {
   expect not may_mark(before, [1, 1, 1])
   expect may_change(before, "nia", it => it.offers.push(offer_from(:nanny, [1, 1, 1])))
 }
+
+test "an offer is only marked as suggested if it's open to both sides, in every term" {
+  var before = after_offers([:family])
+  rule_out(edit before, each("fay", "nia"), [pay_24])
+  expect may_mark(before, [1, 1, 0]) and not may_mark(before, [0, 1, 1])
+}

@@ -1,5 +1,6 @@
 // The search for changes to an offer that both sides would prefer.
 import ../share/bargaining { Picks, is_complete }
+import ../share/ruling_out { RuledOut, avoids }
 import ../share/scoring { Scorecard, score }
 import ../share/terms { Term }
 
@@ -16,14 +17,28 @@ pub fn prefers(card: Scorecard, changed: [Int], offer: [Int]) -> Bool {
   score(card, changed) > score(card, offer)
 }
 
-// Returns the offers that differ from this one in one or two terms, and that both sides prefer. The
-// order goes by `mine` alone, since any other would show how much the other side gains.
-pub fn suggest(terms: [Term], offer: Picks, mine: Scorecard, theirs: Scorecard) -> List<Picks> {
+// All that a side has said in private.
+pub data Preferences { card: Scorecard, ruled_out: RuledOut }
+
+// A choice that's ruled out counts even in a term that hasn't changed.
+fn Preferences.welcome(self, changed: [Int], offer: [Int]) -> Bool {
+  prefers(@card, changed, offer) and avoids(changed, @ruled_out)
+}
+
+// Returns the offers that differ from this one in one or two terms, and that both sides prefer and
+// can do. The order goes by `mine` alone, since any other would show how much the other side gains.
+pub fn suggest(terms: [Term], offer: Picks, mine: Preferences, theirs: Preferences) -> List<Picks> {
   require is_complete(offer, terms)
 
   // Every suggestion strictly raises both scores.
   claim every picks in result {
-    score(mine, picks) > score(mine, offer) and score(theirs, picks) > score(theirs, offer)
+    score(mine.card, picks) > score(mine.card, offer)
+      and score(theirs.card, picks) > score(theirs.card, offer)
+  }
+
+  // No suggestion has a choice that either side has ruled out.
+  claim every picks in result {
+    avoids(picks, mine.ruled_out) and avoids(picks, theirs.ruled_out)
   }
 
   // Every suggestion is a complete offer, with at most two terms changed.
@@ -31,24 +46,28 @@ pub fn suggest(terms: [Term], offer: Picks, mine: Scorecard, theirs: Scorecard) 
 
   // There are at most three, all different, and those that gain this side more come first.
   claim result.size <= 3 and result.all_distinct(picks => picks)
-  claim every i in 1..result.size { score(mine, result[i - 1]) >= score(mine, result[i]) }
+  claim every i in 1..result.size {
+    score(mine.card, result[i - 1]) >= score(mine.card, result[i])
+  }
 
   // None is missed, unless three others are at least as good for this side.
   claim every trade: Trade {
     if is_possible(trade, terms, offer)
-        and score(mine, trade.applied_to(offer)) > score(mine, offer)
-        and score(theirs, trade.applied_to(offer)) > score(theirs, offer) {
+        and score(mine.card, trade.applied_to(offer)) > score(mine.card, offer)
+        and score(theirs.card, trade.applied_to(offer)) > score(theirs.card, offer)
+        and avoids(trade.applied_to(offer), mine.ruled_out)
+        and avoids(trade.applied_to(offer), theirs.ruled_out) {
       result.has(trade.applied_to(offer))
-        or (result.size == 3
-          and every picks in result { score(mine, picks) >= score(mine, trade.applied_to(offer)) })
+        or (result.size == 3 and every picks in result {
+          score(mine.card, picks) >= score(mine.card, trade.applied_to(offer))
+        })
     }
   }
 
-  wanted = nearby(terms, offer).filter(picks => {
-    prefers(mine, picks, offer) and prefers(theirs, picks, offer)
-  })
+  wanted = nearby(terms, offer)
+    .filter(picks => { mine.welcome(picks, offer) and theirs.welcome(picks, offer) })
 
-  best_few(wanted, mine)
+  best_few(wanted, mine.card)
 }
 
 fn best_few(offers: [Picks], card: Scorecard) -> List<Picks> {
@@ -138,23 +157,26 @@ fn Trade.applied_to(self, offer: Picks) -> Picks {
   picks
 }
 
-// Whether `theirs` and `other` agree about each change of one or two terms that `mine` prefers. If
-// so, they give the same suggestions in the same order, so suggestions say nothing more than that
-// about the other side's points. Only the proofs in src/privacy.stet call this.
+// Whether `theirs` and `other` agree about each change of one or two terms that `mine` prefers and
+// can do. If so, they give the same suggestions in the same order, so suggestions say nothing more
+// than that about the other side's points, or what it has ruled out. Only the proofs in
+// src/privacy.stet call this.
 pub fn prefer_the_same(
   terms: [Term],
   offer: Picks,
-  mine: Scorecard,
-  theirs: Scorecard,
-  other: Scorecard,
+  mine: Preferences,
+  theirs: Preferences,
+  other: Preferences,
 ) -> Bool {
   require is_complete(offer, terms)
   claim result or any picks: Picks {
     is_complete(picks, terms)
       and is_near(picks, offer)
-      and score(mine, picks) > score(mine, offer)
-      and (score(theirs, picks) > score(theirs, offer))
-        != (score(other, picks) > score(other, offer))
+      and score(mine.card, picks) > score(mine.card, offer)
+      and avoids(picks, mine.ruled_out)
+      and (score(theirs.card, picks) > score(theirs.card, offer)
+          and avoids(picks, theirs.ruled_out))
+        != (score(other.card, picks) > score(other.card, offer) and avoids(picks, other.ruled_out))
   }
 
   claim if result {
@@ -163,15 +185,15 @@ pub fn prefer_the_same(
 
   changed = nearby(terms, offer)
   if changed.any(picks => {
-    prefers(mine, picks, offer) and prefers(theirs, picks, offer) != prefers(other, picks, offer)
+    mine.welcome(picks, offer) and theirs.welcome(picks, offer) != other.welcome(picks, offer)
   }) {
     return false
   }
 
   proof filter_same(
     changed,
-    picks => prefers(mine, picks, offer) and prefers(theirs, picks, offer),
-    picks => prefers(mine, picks, offer) and prefers(other, picks, offer),
+    picks => mine.welcome(picks, offer) and theirs.welcome(picks, offer),
+    picks => mine.welcome(picks, offer) and other.welcome(picks, offer),
   )
   suggest(terms, offer, mine, theirs) == suggest(terms, offer, mine, other)
 }

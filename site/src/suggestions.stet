@@ -16,7 +16,7 @@ pub view Suggestions(
     <hgroup>
       <h2><Icon name={icons.sparkles}/>"Better for you both"</h2>
       if trades.is_empty() {
-        <p>"No change to one or two terms would raise both sides' scores."</p>
+        <p>"No change to one or two terms would suit you both better."</p>
       } else {
         <p>"Each of these raises both sides' scores. Only you see what you'd gain."</p>
       }
