@@ -1,11 +1,17 @@
 // The choices that a side can't do. Any other is "open" to that side.
 import json { Json }
+import ./bargaining { Picks }
 import ./scoring { Points, Scorecard }
+import ./terms { Term }
 
 // One choice of one term, by their positions in the agenda.
 pub data Position { term: Int, choice: Int }
 
 pub Position is Json
+
+pub fn Position.label(self, terms: [Term]) -> Text {
+  "{terms[@term].name}: {terms[@term].choices[@choice].text}"
+}
 
 pub type RuledOut = List<Position>
 
@@ -17,6 +23,28 @@ pub fn avoids(picks: [Int], ruled_out: [Position]) -> Bool {
 
   ruled_out.all(it => picks.get(it.term) != it.choice)
 }
+
+// The choices of an offer that are ruled out, in the order of the terms.
+pub fn clashes(picks: [Int], ruled_out: [Position]) -> List<Position> {
+  List
+    .filled_by(picks.size, term => Position { term, choice: picks[term] })
+    .filter(it => ruled_out.has(it))
+}
+
+// What a side's next offer starts from. It keeps each choice of the offer on the table, if there is
+// one, that's open to the side, and has the side's best open choice for every other term.
+pub fn starting_picks(card: Scorecard, ruled_out: [Position], on_table: [Int] = []) -> Picks {
+  List.filled_by(card.size, term => {
+    open = List
+      .filled_by(card[term].size, choice => choice)
+      .filter(choice => not ruled_out.has(Position { term, choice }))
+    if on_table.get(term) is some(pick) and open.has(pick) { return pick }
+    open.max_by(choice => card[term][choice]) else panic("every term keeps an open choice")
+  })
+}
+
+expect starting_picks([[0, 7, 7], [0, 0, 0]], [Position { term: 1, choice: 0 }]) == [1, 1]
+expect starting_picks([[0, 7, 9], [0, 3, 5]], [Position { term: 1, choice: 0 }], [0, 0]) == [0, 2]
 
 // What a side says about one choice on the points screen.
 pub data Rating { points: Points, is_ruled_out: Bool }

@@ -33,7 +33,7 @@ pub fn score(card: Scorecard, picks: [Int]) -> Int {
   total
 }
 
-pub fn best_picks(card: Scorecard) -> Picks {
+fn best_picks(card: Scorecard) -> Picks {
   card.map(row => row.find_max_by(points => points) else 0)
 }
 

@@ -1,12 +1,12 @@
 // How a side rules out the choices that it can't do.
 import calls { Edit, Seen }
 import test_tabs { css }
-import server/scenarios { becomes_true, wait }
+import server/scenarios { becomes_true, kill, start, wait }
 import ../share/ruling_out { sheet_of }
 import ./account { signed_in }
 import ./cast {
   cast, fays_points, filled_in, five_pm, nias_points, no_points, offering, pay_24, refusal,
-  rescoring, sample_agenda, scoring, six_pm,
+  rescoring, sample_agenda, scoring, six_pm, ten_days,
 }
 import ./main { play }
 import ./negotiations
@@ -127,5 +127,57 @@ test "suggestions leave out what either side has ruled out" with scenarios, test
     expect nia.texts(css(".tiles .choice")) == ["$28", "6 pm", "10 days"]
     expect nia.is_visible("A suggested trade, which both sides prefer to offer 1")
     expect us.nia.send(Server.negotiations.one(id)).my_ruled_out == [pay_24]
+  })
+}
+
+test "only its receiver is told that an offer has what she's ruled out, and her answer drops it"
+    with scenarios, test_tabs {
+  play(() => {
+    us = cast()
+    id = us.open_and_score(nia_cant: [pay_24, six_pm])
+    us.fay.send(offering(id, 0, [1, 1, 1]))
+    if each(false, true) {
+      kill()
+      start([])
+    }
+
+    for other in [copy us.fay, copy us.ada] {
+      expect not other.open_tab("/negotiations/{id}").screen().contains("ruled out")
+    }
+
+    nia = us.nia.open_tab("/negotiations/{id}")
+    expect nia.texts(css(".score p")) == ["Your score 73 of a possible 140"]
+    expect nia.texts(css("aside.private .status")) == ["You've ruled out Finish: 6 pm"]
+    nia.click("Make a counteroffer")
+    for choice in ["Pay: $26", "Finish: 5 pm", "Vacation: 15 days"] {
+      expect nia.is_checked(choice)
+    }
+
+    expect nia.texts(css("dialog .score p")) == ["Your score 98 of a possible 140"]
+    expect nia.texts(css(".choices small")).filter(it => it.contains("ruled out"))
+      == ["0 pts · ruled out", "0 pts · ruled out · on offer"]
+
+    nia.click("Cancel")
+    us.fay.send(offering(id, 1, [0, 1, 1]))
+    wait(5s)
+    expect nia.texts(css("aside.private .status"))
+      == ["You've ruled out Pay: $24", "You've ruled out Finish: 6 pm"]
+    nia.click("Make a counteroffer")
+    nia.click("Send this offer")
+    expect nia.texts(css(".tiles .choice")) == ["$28", "5 pm", "15 days"]
+  })
+}
+
+test "a first offer starts from the first of the best open choices" with scenarios, test_tabs {
+  play(() => {
+    us = cast()
+    id = us.open()
+    _ = us.fay.send(scoring(id, [[45, 30, 5], [0, 70], [0, 0, 0]], [ten_days]))
+    _ = us.nia.send(scoring(id, nias_points))
+    fay = us.fay.open_tab("/negotiations/{id}")
+    fay.click("Make the first offer")
+    expect fay.texts(css("dialog .score p")) == ["Your score 115 of a possible 115"]
+    fay.click("Send this offer")
+    expect fay.texts(css(".tiles .choice")) == ["$24", "6 pm", "15 days"]
   })
 }

@@ -1,6 +1,7 @@
 // An offer's terms, and what they're worth to the person who is looking.
 import widgets/relative_time { RelativeTime }
 import ../../share/bargaining { Offer }
+import ../../share/ruling_out { clashes }
 import ../../share/scoring { Scorecard, best_score, score }
 import ../../share/terms { Term }
 import ../../src/negotiations { Detail }
@@ -53,6 +54,9 @@ pub view ScorePanel(deal: Detail, card: Scorecard, picks: [Int]) {
   <aside class="card private stack">
     <OnlyYou/>
     <Score card={card} picks={picks}/>
+    for clash in clashes(picks, deal.my_ruled_out) key clash.term {
+      <p class="status danger">"You've ruled out {clash.label(deal.agenda.terms)}"</p>
+    }
     <ul class="breakdown">
       for t, term in deal.agenda.terms key t {
         <li>

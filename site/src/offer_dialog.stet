@@ -2,6 +2,7 @@
 import calls
 import widgets/dialog
 import ../../share/bargaining { Message, Picks }
+import ../../share/ruling_out { Position }
 import ../../share/scoring { Points, Scorecard }
 import ../../share/sides { Side }
 import ../../share/terms { Term }
@@ -32,6 +33,7 @@ pub view OfferDialog(deal: Detail, side: Side, card: Scorecard, start: Picks, on
           term={term}
           position={t}
           row={card[t]}
+          ruled_out={deal.my_ruled_out}
           on_table={@on_table?.get(t)}
           pick={edit @picks[t]}
         />
@@ -53,7 +55,7 @@ pub view OfferDialog(deal: Detail, side: Side, card: Scorecard, start: Picks, on
   </dialog.AlertDialog>
 }
 
-view ChoicePicker(term: Term, position: Int, row: [Points], on_table: Int?, edit pick: Int) {
+view ChoicePicker(term: Term, position: Int, row: [Points], ruled_out: [Position], on_table: Int?, edit pick: Int) {
   <div role="radiogroup" aria-label={term.name}>
     <h3>{term.name}</h3>
     <div class="choices">
@@ -70,6 +72,7 @@ view ChoicePicker(term: Term, position: Int, row: [Points], on_table: Int?, edit
           <b>{choice.text}</b>
           <small>
             "{row[c]} pts"
+            if ruled_out.has(Position { term: position, choice: c }) { " · ruled out" }
             if on_table == c { " · on offer" }
           </small>
         </label>

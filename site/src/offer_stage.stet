@@ -2,7 +2,8 @@
 import icons { Icon }
 import widgets/dialog
 import ../../share/bargaining { Offer, Picks, has_used_up_revisions }
-import ../../share/scoring { Scorecard, best_picks }
+import ../../share/ruling_out { starting_picks }
+import ../../share/scoring { Scorecard }
 import ../../share/sides { Side }
 import ../../src/negotiations { Detail }
 import ../../src/offers
@@ -43,7 +44,7 @@ pub view SidesTable(deal: Detail, side: Side, card: Scorecard, suggested: offers
             "See what would suit you both better"
           </a>
         }
-        <Answers deal={deal} side={side} offer={offer} on.counter={@drafting = offer.picks}/>
+        <Answers deal={deal} side={side} offer={offer} on.counter={@drafting = starting_picks(card, deal.my_ruled_out, on_table: offer.picks)}/>
       </OfferCard>
       <ScorePanel deal={deal} card={card} picks={offer.picks}/>
     </div>
@@ -64,7 +65,7 @@ pub view SidesTable(deal: Detail, side: Side, card: Scorecard, suggested: offers
           <h2>"You've both given your points"</h2>
           <p>"Either of you can go first. That fixes both sides' points."</p>
         </hgroup>
-        <button class="primary end" on.click={@drafting = best_picks(card)}>
+        <button class="primary end" on.click={@drafting = starting_picks(card, deal.my_ruled_out)}>
           "Make the first offer"
         </button>
       </div>
