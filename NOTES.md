@@ -18,7 +18,6 @@ Points:
 
 Ruling out:
 - Only you can rule out or reopen your choices, and nobody else is shown which they are. They affect what others are shown only through the suggestions, and the agency's notice that a term has no choice open to both sides.
-- A choice that's ruled out has 0 points, and each side leaves a choice of every term open.
 - No suggestion and no agreement contains a choice that either side still has ruled out.
 - Once offers have begun, nothing more is ruled out, and a choice is reopened only by your sending or accepting an offer that contains it.
 
@@ -48,7 +47,7 @@ Offers:
 - A negotiation has 2 to 8 terms, each with 2 to 6 choices. No two terms, and no two choices of a term, have the same name, ignoring case, extra spaces and invisible characters.
 - A choice gets 0 to 100 points, and an offer's score is the sum of the points for its choices. Points that show no preference at all are refused as a likely mistake.
 - Points stay fixed once offers begin, since someone could try one set after another to work out the other side's. If someone has scored wrongly, the agent starts again with the same terms.
-- A side rules a choice out by ticking "I can't do this" on the points screen, which holds its points at 0. Any other choice is "open" to that side. What's ruled out is saved with the points, and can be changed just when they can. Ruling out a whole term is refused with "Leave at least one choice of TERM open.", which comes before any refusal about the points. Each negotiation begins with nothing ruled out, even if it copies another's terms.
+- A side rules a choice out by ticking "I can't do this" on the points screen, which holds its points at 0, and any other points for it are refused. Any other choice is "open" to that side. What's ruled out is saved with the points, and can be changed just when they can. Ruling out a whole term is refused with "Leave at least one choice of TERM open.", which comes before any refusal about the points. Each negotiation begins with nothing ruled out, even if it copies another's terms.
 - Each side is shown up to three suggestions, ordered by its own gain, so the two may see different ones. They're the best of those that are open to both in every term, changed or not. There may be more, so the offer gives no count: "See what would suit you both better". If there are none, for whatever reason, the page says "No change to one or two terms would suit you both better."
 - Suggestions may show roughly how much each term matters to the other side, and what it has ruled out. People are warned of that, and of the agency's notice, as they give their points.
 - Either side may send the first offer. It starts from its sender's highest-scored open choices. A counteroffer starts from the offer on the table, with each choice that its sender has ruled out replaced by their highest-scored open one. Ties go to the first listed.

@@ -83,8 +83,14 @@ pub fn Cast.open_and_score(self, fay_cant: [Position] = [], nia_cant: [Position]
 }
 
 // The call that sends an offer, from a screen that shows `seen` offers.
-pub fn offering(id: Str, seen: Int, picks: List<Int>, message: Str = "") -> ExportCall<()> {
-  Server.offers.send(id, Seen.of(seen), picks, message)
+pub fn offering(
+  id: Str,
+  seen: Int,
+  picks: List<Int>,
+  message: Str = "",
+  after_all: List<Position> = [],
+) -> ExportCall<()> {
+  Server.offers.send(id, Seen.of(seen), picks, message, after_all)
 }
 
 pub fn ending(id: Str, seen: Int) -> ExportCall<()> { Server.offers.end(id, Seen.of(seen), "") }

@@ -3,10 +3,12 @@
 import calls { Seen }
 import server/backend { Tx, User }
 import server/members { Members }
+import server/private_rows { Private }
 import ../share/bargaining {
   Acceptance, Ending, Message, Offer, Picks, has_used_up_revisions, is_complete,
 }
-import ./access { seat_of, suggestions_for }
+import ../share/ruling_out { Position, clashes }
+import ./access { Place, ruled_out_by, seat_of, suggestions_for }
 import ./negotiation { Negotiation, People }
 import ./notices
 import ./state { State, only_replaces }
@@ -25,7 +27,9 @@ export query suggestions(user: User, db: State, id: Text) -> Suggestions {
   Suggestions { offer_number: place.saved.offers.size, trades: access.suggestions(db, place) }
 }
 
-// `seen` is the number of the offer on the table, or 0 if there's none yet.
+// `seen` is the number of the offer on the table, or 0 if there's none yet. `after_all` has the
+// choices that the user had ruled out, and now says that they can do.
+// allow(mass-assignment): `after_all` is only compared with what's saved.
 export mutation send(
   user: User,
   edit db: State,
@@ -34,6 +38,7 @@ export mutation send(
   seen: Seen<Int>,
   picks: Picks,
   message: Message,
+  after_all: List<Position> = [],
 ) {
   // The store's rules would hold if every offer were refused, so this says exactly when one goes
   // through.
@@ -49,6 +54,7 @@ export mutation send(
       and seen.value == was.offers.size
       and is_complete(picks, was.agenda.terms)
       and was.offers.last()?.picks != picks
+      and ticks_each(after_all, picks, ruled_out_by(old db, id, user.id))
       and (is_suggestion
         or was.offers.size < 3
         or was.offers[was.offers.size - 3..].any(it => it.sender != sender)))
@@ -62,8 +68,10 @@ export mutation send(
       and seat_of(old db.negotiations, user, id) is some(:side(sender))
       and offers[seen.value]
         == Offer { sender, picks, message, sent_at: old tx.now, was_suggested: is_suggestion }
-      and only_replaces(old db, db, id, Negotiation { ..was, offers })
+      and only_commits(old db, db, id, user.id, Negotiation { ..was, offers })
   }
+
+  claim if fails { identical(db, old db) }
 
   (place, side) = access.as_side(db, user, id)
   var saved = copy place.saved
@@ -89,12 +97,21 @@ export mutation send(
     fail calls.invalid("You've revised your offer twice. Send a suggestion, or wait for an answer.")
   }
 
+  reopen(edit db, place, user.id, picks, after_all)
   saved.offers.push(Offer { sender: side, picks, message, sent_at: tx.now, was_suggested })
   db.negotiations.put(id, saved)
   notices.tell(edit tx, place.saved.people.on(side.other()).id, id, :offered)
 }
 
-export mutation accept(user: User, edit db: State, edit tx: Tx, id: Text, offer_number: Int) {
+// allow(mass-assignment): `after_all` is only compared with what's saved.
+export mutation accept(
+  user: User,
+  edit db: State,
+  edit tx: Tx,
+  id: Text,
+  offer_number: Int,
+  after_all: List<Position> = [],
+) {
   claim succeeds
     == (seat_of(old db.negotiations, user, id) is some(:side(receiver))
       and (old db.negotiations).row(id) is some(was)
@@ -102,23 +119,40 @@ export mutation accept(user: User, edit db: State, edit tx: Tx, id: Text, offer_
       and (old tx.members).get(was.people.family.id)?.disabled != true
       and (old tx.members).get(was.people.nanny.id)?.disabled != true
       and offer_number == was.offers.size
-      and was.offers.last()?.sender == receiver.other())
+      and was.offers.last() is some(offer)
+      and offer.sender == receiver.other()
+      and ticks_each(after_all, offer.picks, ruled_out_by(old db, id, user.id)))
   claim if succeeds {
     (old db.negotiations).row(id) is some(was)
       and seat_of(old db.negotiations, user, id) is some(:side(side))
-      and only_replaces(old db, db, id, Negotiation {
+      and only_commits(old db, db, id, user.id, Negotiation {
         ..was,
         outcome: :agreed(Acceptance { offer_number, side, at: old tx.now }),
       })
   }
+
+  claim if fails { identical(db, old db) }
 
   (place, side) = access.as_side(db, user, id)
   var saved = copy place.saved
   saved.check_open()
   check_not_on_hold(saved.people, tx.members)
   saved.accept(side, offer_number, tx.now)
+  reopen(edit db, place, user.id, saved.offers[offer_number - 1].picks, after_all)
   db.negotiations.put(id, saved)
   notices.tell_the_others(edit tx, place.saved.people, id, :agreed)
+}
+
+// Reopens the choices in `picks` that the user has ruled out, so long as they've ticked each one.
+fn reopen(edit db: State, place: Place, user_id: Str, picks: Picks, after_all: [Position]) {
+  ruled_out = access.own_ruled_out(db, place)
+  reopened = clashes(picks, ruled_out)
+  if reopened.first_where(it => not after_all.has(it)) is some(unticked) {
+    fail calls.invalid("You've ruled out {unticked.label(place.saved.agenda.terms)}.")
+  }
+
+  remaining = ruled_out.filter(it => not reopened.has(it))
+  db.ruled_out.put((place.id, user_id), Private(user_id, remaining))
 }
 
 fn check_not_on_hold(people: People, accounts: Members) {
@@ -158,4 +192,29 @@ export mutation end(
   saved.outcome = :ended(Ending { by: place.seat, reason, at: tx.now })
   db.negotiations.put(id, saved)
   notices.tell_the_others(edit tx, place.saved.people, id, :ended)
+}
+
+// ## What the claims are written in
+
+// Whether `after_all` has each choice of the offer that's ruled out.
+spec fn ticks_each(after_all: [Position], picks: [Int], ruled_out: [Position]) -> Bool {
+  every it in ruled_out { picks.get(it.term) != it.choice or after_all.has(it) }
+}
+
+// Whether all that has changed is this negotiation's row, which is now `saved`, and that the user
+// has reopened just the choices of its latest offer.
+spec fn only_commits(
+  before: State,
+  after: State,
+  id: Str,
+  user_id: Str,
+  saved: Negotiation,
+) -> Bool {
+  only_replaces(State { ..before, ruled_out: after.ruled_out }, after, id, saved)
+    and after.ruled_out.differs_only_at(before.ruled_out, (id, user_id))
+    and saved.offers.last() is some(offer)
+    and every it: Position {
+      ruled_out_by(after, id, user_id).has(it)
+        == (ruled_out_by(before, id, user_id).has(it) and offer.picks.get(it.term) != it.choice)
+    }
 }

@@ -4,7 +4,7 @@ import calls { CallError, Edit, Seen }
 import error
 import server/backend { Tx, User }
 import ../share/bargaining { Message, Picks }
-import ../share/ruling_out { Sheet }
+import ../share/ruling_out { Position, Sheet }
 import ../share/terms { Agenda, Term }
 import ./access { seat_of, suggestions_for }
 import ./agendas
@@ -19,8 +19,8 @@ import ./trades { Preferences }
 pub type Write =
   | revise(change: Edit<Agenda>)
   | save(seen_terms: Seen<List<Term>>, change: Edit<Sheet>)
-  | send(seen: Seen<Int>, picks: Picks, message: Message)
-  | accept(offer_number: Int)
+  | send(seen: Seen<Int>, picks: Picks, message: Message, after_all: List<Position>)
+  | accept(offer_number: Int, after_all: List<Position>)
   | end(seen: Seen<Int>, reason: Message)
 
 type Reply = done | agenda(Agenda) | sheet(Sheet) | refused(CallError) | failed(error.Error)
@@ -32,8 +32,10 @@ fn reply_to(write: Write, user: User, edit db: State, edit tx: Tx, id: Text) -> 
       :revise(change) => return :agenda(agendas.revise(user, edit db, id, change))
       :save(seen_terms, change) =>
         return :sheet(points.save(user, edit db, edit tx, id, seen_terms, change))
-      :send(seen, picks, message) => offers.send(user, edit db, edit tx, id, seen, picks, message)
-      :accept(offer_number) => offers.accept(user, edit db, edit tx, id, offer_number)
+      :send(seen, picks, message, after_all) =>
+        offers.send(user, edit db, edit tx, id, seen, picks, message, after_all)
+      :accept(offer_number, after_all) =>
+        offers.accept(user, edit db, edit tx, id, offer_number, after_all)
       :end(seen, reason) => offers.end(user, edit db, edit tx, id, seen, reason)
     }
   } catch failure {
@@ -68,7 +70,7 @@ pub fn writes_hide_points(
 ) -> ProofOnly<Bool> fails nothing {
   claim result
 
-  if not swap.is_hidden_from(user, db) or write is :send(_, _, _) { return proof_only(true) }
+  if not swap.is_hidden_from(user, db) or write is :send(_, _, _, _) { return proof_only(true) }
   before = effect_of(write, user, db, tx, id)
   swap.apply(edit db)
   after = effect_of(write, user, db, tx, id)
@@ -76,7 +78,7 @@ pub fn writes_hide_points(
   // The proof is quicker if it takes one kind of write at a time.
   prove if write is :revise(_) { identical(before, after) }
   prove if write is :save(_, _) { identical(before, after) }
-  prove if write is :accept(_) { identical(before, after) }
+  prove if write is :accept(_, _) { identical(before, after) }
   prove if write is :end(_, _) { identical(before, after) }
   proof_only(identical(before, after))
 }
@@ -94,7 +96,10 @@ pub fn offers_show_only_preferences(
   claim result
 
   second = Swap { ..first, secret }
-  if not first.is_hidden_from(user, db) or write is not :send(_, _, _) { return proof_only(true) }
+  if not first.is_hidden_from(user, db) or write is not :send(_, _, _, _) {
+    return proof_only(true)
+  }
+
   if id == first.id and not first.looks_like(second, user, db) { return proof_only(true) }
   first.apply(edit db)
   spec first_trades = suggestions_for(db, user.id, id)
@@ -124,8 +129,8 @@ pub fn writes_hide_negotiations(
   spec is_hidden = if is_stranger { before is :refused(_) and identical(before, after) }
   prove if write is :revise(_) { is_hidden }
   prove if write is :save(_, _) { is_hidden }
-  prove if write is :send(_, _, _) { is_hidden }
-  prove if write is :accept(_) { is_hidden }
+  prove if write is :send(_, _, _, _) { is_hidden }
+  prove if write is :accept(_, _) { is_hidden }
   prove if write is :end(_, _) { is_hidden }
   proof_only(if is_stranger { before is :refused(_) and identical(before, after) })
 }

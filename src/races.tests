@@ -4,6 +4,7 @@ import tasks
 import server/scenarios
 import ./cast {
   cast, ending, fays_points, nias_points, offering, refusal, rescoring, sample_agenda, scoring,
+  six_pm,
 }
 import ./main { play }
 import ./agendas
@@ -104,6 +105,22 @@ test "an answer that crosses the disabling of the other side is saved before it 
       if not is_answered {
         expect refusal(us.fay, answer) == "This negotiation is on hold."
       }
+    })
+  })
+}
+
+test "if an acceptance with a tick crosses a revision, the choice is reopened only if it counts" {
+  play(() => {
+    us = cast()
+    id = us.open_and_score(nia_cant: [six_pm])
+    us.fay.send(offering(id, 0, [1, 1, 1]))
+    simulate(only: [], () => {
+      (is_agreed, is_revised) = race(
+        () => refusal(us.nia, Server.offers.accept(id, 1, [six_pm])),
+        () => refusal(us.fay, offering(id, 1, [0, 1, 0])),
+      )
+      expect is_agreed != is_revised
+      expect us.nia.send(Server.negotiations.one(id)).my_ruled_out.is_empty() == is_agreed
     })
   })
 }

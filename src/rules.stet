@@ -2,7 +2,8 @@
 // the rows before and after, so they don't depend on which mutation made the change.
 import server/members { Members }
 import server/store
-import ../share/bargaining { Offer, is_complete }
+import ../share/bargaining { Offer, Picks, is_complete }
+import ../share/ruling_out { Position }
 import ../share/scoring { Scorecard, score }
 import ./negotiation { Negotiation, Participant, People }
 import ./roles { Role }
@@ -35,6 +36,29 @@ pub fn may_score(user: Caller, owner: Str, scored: Negotiation?) -> Bool {
     and saved.people.side_of(owner) is not none
     and saved.offers.is_empty()
     and saved.outcome is none
+}
+
+// Whoever has just sent or accepted the latest offer, along with its choices.
+pub data Commitment { user_id: Text, picks: Picks }
+
+// Returns none if this change neither sends an offer nor accepts one.
+pub fn commitment(was: Negotiation?, now: Negotiation?) -> Commitment? {
+  (earlier, changed) = (try was, try now)
+  latest = try changed.offers.last()
+  side = if changed.offers.size > earlier.offers.size {
+    latest.sender
+  } else if earlier.outcome is none and changed.outcome is some(:agreed(acceptance)) {
+    acceptance.side
+  } else {
+    return none
+  }
+
+  Commitment { user_id: changed.people.on(side).id, picks: latest.picks }
+}
+
+// Nothing more is ruled out, and nothing is reopened that isn't in the offer.
+pub fn only_reopens(was: [Position], now: [Position], picks: [Int]) -> Bool {
+  now.all(it => was.has(it)) and was.all(it => now.has(it) or picks.get(it.term) == it.choice)
 }
 
 // A negotiation that's over never changes. Nor do its people, apart from `only_corrects_names`.

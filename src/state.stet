@@ -142,12 +142,29 @@ pub State is saved_state.Stored {
     proved require kept_complete_points
 
     kept_ruling_out = tx.keeps_rule(
-      "only a side rules out or reopens choices, only its own, and only before the first offer",
+      "a side only rules out its own choices, and after an offer only reopens what it commits to",
       ruled_out.all_changes(before.ruled_out, ((id, owner), _, now) => {
-        now?.owner == owner and rules.may_score(user, owner, negotiations.get(id))
+        if now?.owner != owner or owner != user.id { return false }
+        if rules.may_score(user, owner, negotiations.get(id)) { return true }
+        made = rules.commitment(before.negotiations.get(id), negotiations.get(id)) else return false
+        made.user_id == owner
+          and rules.only_reopens(
+            before.read_ruled_out(id, owner),
+            after.read_ruled_out(id, owner),
+            made.picks,
+          )
       }),
     )
     proved require kept_ruling_out
+
+    kept_commitments = tx.keeps_rule(
+      "nobody sends or accepts an offer with a choice that they still have ruled out",
+      negotiations.all_changes(before.negotiations, (id, was, now) => {
+        made = rules.commitment(was, now) else return true
+        avoids(made.picks, after.read_ruled_out(id, made.user_id))
+      }),
+    )
+    proved require kept_commitments
 
     kept_withdrawals = tx.keeps_rule(
       "nobody gives points once a side's invitation has been withdrawn",

@@ -1,7 +1,7 @@
 // These tests break each rule in `State.rules` on purpose. The mutations never do, so nothing else
 // would notice if a rule were weakened or removed.
 import ../share/bargaining { Acceptance, Offer }
-import ./cast { fays_points, nias_points, pay_24, sample_agenda }
+import ./cast { fays_points, nias_points, pay_24, pay_28, sample_agenda, six_pm }
 import ./negotiation { Participant, People }
 
 fn someone(id: Str) -> Participant { Participant { id, name: id } }
@@ -262,6 +262,39 @@ test "only the latest offer can be accepted, by the side that received it" {
   expect not may_change(before, "fay", it => it.outcome = agreed(2, :family))
   expect not may_change(before, each("fay", "ada", "admin", "mal"), it => {
     it.outcome = agreed(3, each(:family, :nanny))
+  })
+}
+
+// Nia has ruled out $24 and 6 pm, and Fay has offered $24. Nia answers, which leaves these ruled
+// out.
+fn may_answer(remaining: RuledOut, answer: fn(edit Negotiation)) -> Bool {
+  var before = after_offers([:family])
+  rule_out(edit before, "nia", [pay_24, six_pm])
+  is_allowed(before, "nia", current => {
+    _ = current.negotiations.update("1", answer)
+    rule_out(edit current, "nia", remaining)
+  })
+}
+
+test "sending or accepting an offer reopens its choices, and nothing else does" {
+  remaining: RuledOut = each([], [pay_24], [six_pm], [pay_24, six_pm], [six_pm, pay_28])
+  expect may_answer(remaining, it => it.outcome = agreed(1, :nanny)) == (remaining == [six_pm])
+  expect may_answer(remaining, it => it.offers.push(offer_from(:nanny, [1, 1, 0])))
+    == (remaining == [pay_24])
+  if remaining != [pay_24, six_pm] {
+    ending = bargaining.Ending { by: :side(:nanny), reason: "", at: Moment.epoch() }
+    expect not may_answer(remaining, _ => {})
+    expect not may_answer(remaining, it => it.outcome = :ended(ending))
+  }
+}
+
+test "an offer doesn't reopen its receiver's choices" {
+  var before = after_offers([])
+  rule_out(edit before, "nia", [pay_24])
+  expect may_change(before, "fay", it => it.offers.push(offer_from(:family)))
+  expect not is_allowed(before, "fay", current => {
+    _ = current.negotiations.update("1", it => it.offers.push(offer_from(:family)))
+    rule_out(edit current, "nia", [])
   })
 }
 

@@ -8,16 +8,18 @@ import ../../share/sides { Side }
 import ../../share/terms { Term }
 import ../../src/negotiations { Detail }
 import ../../src/offers
+import ./after_all { AfterAll }
 import ./offer_card { Score }
 
 pub view OfferDialog(deal: Detail, side: Side, card: Scorecard, start: Picks, on.close) {
   var picks = copy start
+  var after_all = List<Position>()
   live decision = calls.deciding_on(deal.offers.size)
   live on_table = deal.offers.last()?.picks
   live receiver = deal.names.of(side.other())
 
   fn send(message: Message) {
-    await Server.offers.send(deal.id, @decision.seen, @picks, message)
+    await Server.offers.send(deal.id, @decision.seen, @picks, message, @after_all)
     await on.close()
   }
 
@@ -38,6 +40,7 @@ pub view OfferDialog(deal: Detail, side: Side, card: Scorecard, start: Picks, on
           pick={edit @picks[t]}
         />
       }
+      <AfterAll deal={deal} picks={@picks} ticked={edit @after_all}/>
       <label>
         "Message (optional)"
         <textarea
@@ -55,7 +58,14 @@ pub view OfferDialog(deal: Detail, side: Side, card: Scorecard, start: Picks, on
   </dialog.AlertDialog>
 }
 
-view ChoicePicker(term: Term, position: Int, row: [Points], ruled_out: [Position], on_table: Int?, edit pick: Int) {
+view ChoicePicker(
+  term: Term,
+  position: Int,
+  row: [Points],
+  ruled_out: [Position],
+  on_table: Int?,
+  edit pick: Int,
+) {
   <div role="radiogroup" aria-label={term.name}>
     <h3>{term.name}</h3>
     <div class="choices">

@@ -2,11 +2,12 @@
 import icons { Icon }
 import widgets/dialog
 import ../../share/bargaining { Offer, Picks, has_used_up_revisions }
-import ../../share/ruling_out { starting_picks }
+import ../../share/ruling_out { Position, starting_picks }
 import ../../share/scoring { Scorecard }
 import ../../share/sides { Side }
 import ../../src/negotiations { Detail }
 import ../../src/offers
+import ./after_all { AfterAll }
 import ./offer_card { OfferCard, ScorePanel }
 import ./offer_dialog { OfferDialog }
 import ./scoring_stage { ScoringStage }
@@ -44,7 +45,12 @@ pub view SidesTable(deal: Detail, side: Side, card: Scorecard, suggested: offers
             "See what would suit you both better"
           </a>
         }
-        <Answers deal={deal} side={side} offer={offer} on.counter={@drafting = starting_picks(card, deal.my_ruled_out, on_table: offer.picks)}/>
+        <Answers
+          deal={deal}
+          side={side}
+          offer={offer}
+          on.counter={@drafting = starting_picks(card, deal.my_ruled_out, on_table: offer.picks)}
+        />
       </OfferCard>
       <ScorePanel deal={deal} card={card} picks={offer.picks}/>
     </div>
@@ -78,7 +84,16 @@ pub view SidesTable(deal: Detail, side: Side, card: Scorecard, suggested: offers
 }
 
 view Answers(deal: Detail, side: Side, offer: Offer, on.counter) {
+  var after_all = List<Position>()
   live other = deal.names.of(side.other())
+  live offer_number = deal.offers.size
+
+  // Someone who would change their mind for one offer may not for the next.
+  task clear_ticks {
+    restart on @offer_number
+
+    @after_all.clear()
+  }
 
   // The number is taken along with the terms that the question lists, so if another offer arrives
   // while it's open, the server refuses.
@@ -86,8 +101,12 @@ view Answers(deal: Detail, side: Side, offer: Offer, on.counter) {
     number = deal.offers.size
     detail = "{describe(deal, offer)}. This is final."
     if await dialog.confirm("Accept these terms?", detail: detail, accept: "Yes, accept") {
-      await Server.offers.accept(deal.id, number)
+      await Server.offers.accept(deal.id, number, @after_all)
     }
+  }
+
+  if deal.obstacle is none {
+    <AfterAll deal={deal} picks={offer.picks} ticked={edit @after_all}/>
   }
 
   // If a hold removed the button, its open question would go too, with no reason given.
