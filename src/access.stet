@@ -5,9 +5,10 @@ import server/backend { User }
 import server/members { Member }
 import server/private_rows
 import ../share/bargaining { Picks, is_complete }
-import ../share/ruling_out { RuledOut }
+import ../share/ruling_out { Position, RuledOut }
 import ../share/scoring { Scorecard }
 import ../share/sides { Seat, Side }
+import ../share/terms { Term }
 import ./negotiation { Negotiation }
 import ./roles { Role }
 import ./state { Negotiations, State }
@@ -106,8 +107,30 @@ pub fn own_ruled_out(db: State, mine: Place) -> RuledOut {
   db.read_ruled_out(mine.id, mine.user_id)
 }
 
+// The names of the terms that have no choice which is open to both sides. A side gets none, since it
+// could use them to find the other's limits.
+pub fn deadlocks(db: State, mine: Place) -> List<Text> {
+  if mine.seat is not :agent or mine.saved.outcome is not none { return [] }
+  family = db.read_ruled_out(mine.id, mine.saved.people.family.id)
+  nanny = db.read_ruled_out(mine.id, mine.saved.people.nanny.id)
+
+  // A side leaves a choice of every term open, so it takes both of them.
+  if family.is_empty() or nanny.is_empty() or db.obstacle(mine.saved) is not none { return [] }
+  deadlocks_in(mine.saved.agenda.terms, family, nanny)
+}
+
+fn deadlocks_in(terms: [Term], family: [Position], nanny: [Position]) -> List<Text> {
+  var names = List<Text>()
+  for t, term in terms {
+    choices = List.filled_by(term.choices.size, choice => Position { term: t, choice })
+    if choices.all(it => family.has(it) or nanny.has(it)) { names.push(term.name) }
+  }
+
+  names
+}
+
 // The trades on the offer on the table. This is the only way that one person's points affect what
-// another is shown. The agent gets none.
+// another is shown, or that what one side has ruled out affects the other. The agent gets none.
 pub fn suggestions(db: State, mine: Place) -> List<Picks> {
   claim if mine.seat is :agent { result.is_empty() }
 

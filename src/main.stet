@@ -24,6 +24,7 @@ import ./state { database }
 
 // Only these can look inside anyone's saved points, or what they've ruled out.
 claim never uses private_rows.read_as except [
+  access.deadlocks,
   access.own_points,
   access.own_ruled_out,
   access.suggestions,

@@ -15,6 +15,7 @@ pub data Summary {
   seat: Seat,
   stage: Stage,
   obstacle: Obstacle?,
+  deadlocks: List<Text>,
   active_at: Moment,
 }
 
@@ -44,6 +45,7 @@ fn summarize(db: State, place: Place) -> Summary {
     seat: place.seat,
     stage: stage_of(scored, place.saved.offers, place.saved.outcome),
     obstacle: db.obstacle(place.saved),
+    deadlocks: access.deadlocks(db, place),
     active_at: place.saved.active_at(),
   }
 }
@@ -59,6 +61,7 @@ pub data Detail {
   offers: List<Offer>,
   outcome: Outcome?,
   obstacle: Obstacle?,
+  deadlocks: List<Text>,  // for the agency, the terms that have no choice open to both sides
 }
 
 export query one(user: User, db: State, id: Text) -> Detail {
@@ -86,5 +89,6 @@ export query one(user: User, db: State, id: Text) -> Detail {
     offers: place.saved.offers,
     outcome: place.saved.outcome,
     obstacle: db.obstacle(place.saved),
+    deadlocks: access.deadlocks(db, place),
   }
 }

@@ -46,6 +46,8 @@ test "ticking a box holds that choice at 0 points, until it's unticked" with sce
     us = cast()
     id = us.open_and_score()
     nia = us.nia.open_tab("/negotiations/{id}/points")
+    expect nia.has_text(css("aside"), "each term matters to you, and what you've ruled out.")
+    expect nia.has_text(css("aside"), "open to both sides, the agency is told which term it is.")
     nia.type("Finish: 6 pm", each("3", "", "101"))
     nia.click("I can't do this: Finish: 6 pm")
     for field in ["Finish: 6 pm", "Slider for Finish: 6 pm"] {

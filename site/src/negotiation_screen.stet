@@ -9,7 +9,7 @@ import ./history { History }
 import ./layout { Shell }
 import ./offer_stage { AgentsTable, SidesTable }
 import ./scoring_stage { ScoringStage }
-import ./status { ObstacleNotice, Steps }
+import ./status { ObstacleNotice, Steps, explain_deadlock }
 import ../../src/offers
 
 view NegotiationScreen(id: Text) at "/negotiations/{id}" in Shell {
@@ -19,6 +19,9 @@ view NegotiationScreen(id: Text) at "/negotiations/{id}" in Shell {
   <title>{@deal.agenda.title}</title>
   <Heading deal={@deal}/>
   <ObstacleNotice deal={@deal}/>
+  for name in @deal.deadlocks key name {
+    <div class="alert warning" role="status">{explain_deadlock(name)}</div>
+  }
   match (@deal.outcome, @deal.seat, @deal.my_points) {
     (some(:agreed(acceptance)), _, _) => <Agreement deal={@deal} acceptance={acceptance}/>
     (some(:ended(ending)), _, _) => <EndNotice deal={@deal} ending={ending}/>

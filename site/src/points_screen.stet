@@ -85,7 +85,7 @@ view PointsForm(deal: Detail, is_fixed: Bool) {
         } else {
           <button class="primary">"Save my points"</button>
           <small class="muted">
-            "You can change them until the first offer is sent. Nobody else is shown them, but the other side can use the suggested trades to work out roughly how much each term matters to you."
+            "You can change your points and what you've ruled out until the first offer is sent. Nobody else is shown either, but the other side can use the suggested trades to work out roughly how much each term matters to you, and what you've ruled out. If no choice of a term is open to both sides, the agency is told which term it is."
           </small>
         }
       </aside>

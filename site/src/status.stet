@@ -39,6 +39,8 @@ fn explain(obstacle: Obstacle, names: Names) -> Text {
   }
 }
 
+pub fn explain_deadlock(term_name: Str) -> Text { "No choice of {term_name} is open to both sides" }
+
 // The three steps of a negotiation. `reached` counts those that are done.
 pub view Steps(reached: Int) {
   <ol class="steps no-print" aria-label="Progress">

@@ -4,7 +4,7 @@ import extra/data_table { DataTable }
 import widgets/relative_time { RelativeTime }
 import ../../share/bargaining { Stage }
 import ../../src/negotiations { Summary }
-import ./status { status_of }
+import ./status { explain_deadlock, status_of }
 
 data Row {
   id: Text,
@@ -14,6 +14,7 @@ data Row {
   agent: Text,
   stage: Text,
   status: Text,
+  deadlocks: Text,  // one on each line
   active_at: Moment,
 }
 
@@ -24,7 +25,7 @@ const columns: List<data_table.Column> = [
   data_table.column("family", "Family"),
   data_table.column("nanny", "Nanny"),
   data_table.column("agent", "Agent"),
-  data_table.column("stage", "Stage", filter: true, also_shows: ["status"]),
+  data_table.column("stage", "Stage", filter: true, also_shows: ["status", "deadlocks"]),
   data_table.column("active_at", "Last activity"),
 ]
 
@@ -45,6 +46,7 @@ fn row_for(summary: Summary) -> Row {
     agent: names.agent,
     stage: stage_name(stage),
     status: if stage is :agreed | :ended { "" } else { status_of(summary).text },
+    deadlocks: summary.deadlocks.map(name => explain_deadlock(name)).join("\n"),
     active_at,
   }
 }
@@ -71,5 +73,6 @@ view StageCell(row: Row) {
   } else {
     <span class="badge primary">{row.stage}</span>
     <small class="muted">" {row.status}"</small>
+    if not row.deadlocks.is_empty() { <small class="warning deadlocks">{row.deadlocks}</small> }
   }
 }

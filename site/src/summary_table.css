@@ -1,0 +1,1 @@
+.deadlocks { display: block; white-space: pre-line }
