@@ -2,17 +2,22 @@
 import calls { Edit, Seen }
 import test_tabs { BrowserTab, css }
 import server/scenarios
-import ../share/ruling_out { Sheet }
+import ../share/ruling_out { Position, Sheet }
 import ../share/scoring { Scorecard, blank_card }
 import ../share/terms { Agenda, Choice, Term, max_choices, max_terms }
 import ./agendas
-import ./cast { cast, fays_points, filled_in, nias_points, offering, sample_agenda }
+import ./cast { cast, fays_points, filled_in, nias_points, offering, sample_agenda, six_pm }
 import ./main { play }
 import ./people { id_of }
 import ./points
 
-fn scoring_on(agenda: Agenda, id: Str, card: Scorecard) -> calls.ExportCall<Sheet> {
-  change = Edit.of(filled_in(blank_card(agenda.terms)), filled_in(card))
+fn scoring_on(
+  agenda: Agenda,
+  id: Str,
+  card: Scorecard,
+  ruled_out: [Position] = [],
+) -> calls.ExportCall<Sheet> {
+  change = Edit.of(filled_in(blank_card(agenda.terms)), filled_in(card, ruled_out))
   Server.points.save(id, Seen.of(agenda.terms), change)
 }
 
@@ -52,7 +57,8 @@ fn widest_agenda() -> Agenda {
 // A field or a table is meant to scroll what doesn't fit, so this leaves out their insides.
 const boxes = [
   "html", "main", "dialog", ".card", ".alert", ".form-error", ".badge", "main p", "dialog p",
-  "main li", "dt", "dd", "h1", "h2", "h3", ".choices label", ".slider > span",
+  "main li", "dt", "dd", "h1", "h2", "h3", ".choices label", ".slider > span", ".slider",
+  ".after-all", ".after-all label",
 ]
 
 // Returns the kinds of box that are too narrow for what's in them.
@@ -105,6 +111,58 @@ test "the widest terms and choices fit each screen of a phone" with scenarios, t
     fay.click("Yes, accept")
     expect fay.is_visible("Fay and Nia have agreed")
     found += spills(fay, "agreement")
+    expect found.join(", ") == ""
+  })
+}
+
+// Visits each screen that shows someone what they've ruled out, of an offer that they've received.
+fn spills_of_ruled_out(tab: BrowserTab, id: Str) -> List<Text> {
+  tab.resize(390, 800)
+  tab.visit("/negotiations/{id}/points")
+  var found = spills(tab, "points")
+  tab.visit("/negotiations/{id}")
+  expect tab.screen().contains("You've ruled out") and tab.screen().contains("after all")
+  found += spills(tab, "offer")
+  tab.click("Make a counteroffer")
+  found + spills(tab, "counteroffer")
+}
+
+test "a choice that's ruled out fits each screen of a phone" with scenarios, test_tabs {
+  play(() => {
+    us = cast()
+    id = us.open_and_score(nia_cant: [six_pm])
+    us.fay.send(offering(id, 0, [1, 1, 1]))
+    expect spills_of_ruled_out(us.nia.open_tab("/"), id) == []
+  })
+}
+
+test "the widest choices fit a phone when the sides have ruled them all out"
+    with scenarios, test_tabs {
+  set_time_limit(5m)
+  play(() => {
+    (us, agenda) = (cast(), widest_agenda())
+    id = us.ada.send(Server.agendas.open(us.fay_id, us.nia_id, agenda))
+    all = List.filled_by(max_terms * max_choices, n => Position {
+      term: n / max_choices,
+      choice: n % max_choices,
+    })
+
+    card: Scorecard = List.filled(max_terms, List.filled(max_choices, 100))
+    _ = us.fay.send(scoring_on(agenda, id, card, all.filter(it => it.choice == 0)))
+    _ = us.nia.send(scoring_on(agenda, id, card, all.filter(it => it.choice != 0)))
+    us.nia.send(offering(id, 0, List.filled(max_terms, 0)))
+
+    (fay, ada) = (us.fay.open_tab("/"), us.ada.open_tab("/"))
+    var found = spills_of_ruled_out(fay, id)
+    fay.click(Position { term: 0, choice: 0 }.label(agenda.terms))
+    expect fay.count(css("dialog .after-all label")) == 1
+    found += spills(fay, "ticks")
+
+    ada.resize(390, 800)
+    found += spills(ada, "table")
+    ada.visit("/negotiations/{id}")
+    expect ada.count(css(".alert.warning")) == max_terms
+    found += spills(ada, "deadlocks")
     expect found.join(", ") == ""
   })
 }
