@@ -2,7 +2,7 @@
 import calls
 import widgets/dialog
 import ../../share/bargaining { Message, Picks }
-import ../../share/ruling_out { Position }
+import ../../share/ruling_out { Position, clashes }
 import ../../share/scoring { Points, Scorecard }
 import ../../share/sides { Side }
 import ../../share/terms { Term }
@@ -39,8 +39,8 @@ pub view OfferDialog(deal: Detail, side: Side, card: Scorecard, start: Picks, on
           on_table={@on_table?.get(t)}
           pick={edit @picks[t]}
         />
+        <AfterAll terms={deal.agenda.terms} asked={clashes(@picks, deal.my_ruled_out).filter(it => it.term == t)} ticked={edit @after_all}/>
       }
-      <AfterAll deal={deal} picks={@picks} ticked={edit @after_all}/>
       <label>
         "Message (optional)"
         <textarea

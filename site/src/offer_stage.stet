@@ -2,7 +2,7 @@
 import icons { Icon }
 import widgets/dialog
 import ../../share/bargaining { Offer, Picks, has_used_up_revisions }
-import ../../share/ruling_out { Position, starting_picks }
+import ../../share/ruling_out { Position, clashes, starting_picks }
 import ../../share/scoring { Scorecard }
 import ../../share/sides { Side }
 import ../../src/negotiations { Detail }
@@ -106,7 +106,7 @@ view Answers(deal: Detail, side: Side, offer: Offer, on.counter) {
   }
 
   if deal.obstacle is none {
-    <AfterAll deal={deal} picks={offer.picks} ticked={edit @after_all}/>
+    <AfterAll terms={deal.agenda.terms} asked={clashes(offer.picks, deal.my_ruled_out)} ticked={edit @after_all}/>
   }
 
   // If a hold removed the button, its open question would go too, with no reason given.
