@@ -107,8 +107,8 @@ pub fn own_ruled_out(db: State, mine: Place) -> RuledOut {
   db.read_ruled_out(mine.id, mine.user_id)
 }
 
-// The names of the terms that have no choice which is open to both sides. A side gets none, since it
-// could use them to find the other's limits.
+// The names of the terms that have no choice which is open to both sides. A side gets none, since
+// it could use them to find the other's limits.
 pub fn deadlocks(db: State, mine: Place) -> List<Text> {
   if mine.seat is not :agent or mine.saved.outcome is not none { return [] }
   family = db.read_ruled_out(mine.id, mine.saved.people.family.id)

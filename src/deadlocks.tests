@@ -2,7 +2,6 @@
 import test_tabs { css }
 import server/scenarios { TestClient, checkpoint, wait }
 import ./account { signed_in }
-import ./agendas
 import ./cast {
   cast, ending, fays_points, five_pm, nias_points, offering, pay_24, pay_26, pay_28, refusal,
   rescoring, sample_agenda, scoring, six_pm, ten_days,

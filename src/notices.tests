@@ -2,7 +2,7 @@ import calls { Edit, Seen }
 import server/scenarios { Checkpoint, anonymous, checkpoint, last_as_reply, set_peer, wait }
 import ./account { address_of, mailed_code, signed_in }
 import ./cast {
-  cast, ending, fays_points, nias_points, offering, rescoring, sample_agenda, scoring,
+  cast, ending, fays_points, nias_points, offering, pay_24, rescoring, sample_agenda, scoring,
 }
 import ./main { play }
 import ./offers
@@ -51,6 +51,25 @@ test "nobody is told that the other side has changed its points" with scenarios 
     since = checkpoint()
     _ = us.nia.send(rescoring(id, nias_points, fays_points))
     expect mailed(since).is_empty()
+  })
+}
+
+test "the mail is the same whether or not a choice was ruled out or reopened" with scenarios {
+  play(() => {
+    us = cast()
+    id = us.open_and_score(nia_cant: each([], [pay_24]))
+    wait(10s)
+    var since = checkpoint()
+    us.fay.send(offering(id, 0, [0, 1, 0]))
+    expect mailed(since) == ["Nia"]
+
+    since = checkpoint()
+    us.nia.send(Server.offers.accept(id, 1, [pay_24]))
+    expect mailed(since) == ["Ada", "Fay"]
+    for name in ["Ada", "Fay"] {
+      expect last_as_reply(since.outgoing_calls("MAIL {address_of(name)}")).body.trim()
+        == "The terms have been agreed.\n\nhttps://app.example/negotiations/{id}"
+    }
   })
 }
 

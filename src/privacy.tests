@@ -6,10 +6,11 @@ import server/two_worlds
 import ./account { joined, signed_in }
 import ./agendas
 import ./cast {
-  Cast, cast, ending, fays_points, nias_points, offering, refusal, rescoring, sample_agenda,
+  Cast, cast, ending, fays_points, nias_points, offering, pay_24, refusal, rescoring, sample_agenda,
   scoring,
 }
 import ./main { play }
+import ./negotiations
 import ./people { invited }
 
 // The search copies requests that have worked, so this sends one of each, in other negotiations.
@@ -101,6 +102,48 @@ test "offers, acceptances and their refusals don't give away the nanny's points"
     us.nia.send(offering(id, 4, [2, 0, 2]))
     expect refusal(us.fay, Server.offers.accept(id, 4)).contains("has been replaced")
     try_writes(us.ada, id, 5)
+  })
+}
+
+// Her points are the same in both, since she gives $24 none anyway.
+test "where there's no trade, nobody can tell what the nanny has ruled out" with scenarios {
+  set_time_limit(5m)
+  two_worlds.run(play, worlds => {
+    us = cast()
+    use_each_write(us)
+    id = us.open()
+    _ = us.fay.send(scoring(id, fays_points))
+    outsiders = [copy us.fay, copy us.ada, signed_in("admin")]
+    _ = worlds.secretly_either(
+      owner: us.nia,
+      outsiders: outsiders,
+      () => us.nia.post_call(scoring(id, nias_points)),
+      () => us.nia.post_call(scoring(id, nias_points, [pay_24])),
+    )
+    us.fay.send(offering(id, 0, [0, 1, 0]))
+    for outsider in outsiders { try_writes(outsider, id, 1) }
+  })
+}
+
+test "nobody can tell that the nanny has reopened a choice" with scenarios {
+  set_time_limit(5m)
+  two_worlds.run(play, worlds => {
+    us = cast()
+    use_each_write(us)
+    id = us.open()
+    _ = us.fay.send(scoring(id, fays_points))
+    outsiders = [copy us.fay, copy us.ada]
+    _ = worlds.secretly_either(
+      owner: us.nia,
+      outsiders: outsiders,
+      () => us.nia.post_call(scoring(id, nias_points)),
+      () => us.nia.post_call(scoring(id, nias_points, [pay_24])),
+    )
+
+    // Afterward she can't tell either, and the test needs to see that there was a secret.
+    _ = us.nia.send(Server.negotiations.one(id))
+    us.nia.send(offering(id, 0, [0, 0, 2], after_all: [pay_24]))
+    for outsider in outsiders { try_writes(outsider, id, 1) }
   })
 }
 

@@ -3,9 +3,11 @@ import calls { Edit, Seen }
 import test_tabs { css }
 import server/scenarios { becomes_true, kill, start, wait }
 import ../share/ruling_out { sheet_of }
+import ../share/terms { Agenda }
 import ./account { signed_in }
+import ./agendas
 import ./cast {
-  cast, fays_points, filled_in, five_pm, nias_points, no_points, offering, pay_24, refusal,
+  cast, ending, fays_points, filled_in, five_pm, nias_points, no_points, offering, pay_24, refusal,
   rescoring, sample_agenda, scoring, six_pm, ten_days,
 }
 import ./main { play }
@@ -36,6 +38,19 @@ test "every term keeps an open choice, and what's ruled out has no points" with 
       == "A choice that you've ruled out has to have 0 points."
     deal = us.nia.send(Server.negotiations.one(id))
     expect deal.my_points is none and deal.my_ruled_out.is_empty()
+  })
+}
+
+test "a negotiation on another's terms begins with nothing ruled out" with scenarios {
+  play(() => {
+    us = cast()
+    first = us.open_and_score(nia_cant: [pay_24])
+    us.ada.send(ending(first, 0))
+    terms = us.ada.send(Server.agendas.terms_of(first)) else panic("she named one")
+    second =
+      us.ada.send(Server.agendas.open(us.fay_id, us.nia_id, Agenda { title: "Again", terms }))
+    expect us.nia.send(Server.negotiations.one(second)).my_ruled_out.is_empty()
+    expect us.nia.send(Server.negotiations.one(first)).my_ruled_out == [pay_24]
   })
 }
 

@@ -1,8 +1,11 @@
 // These tests break each rule in `State.rules` on purpose. The mutations never do, so nothing else
 // would notice if a rule were weakened or removed.
+import server/backend
 import ../share/bargaining { Acceptance, Offer }
 import ./cast { fays_points, nias_points, pay_24, pay_28, sample_agenda, six_pm }
 import ./negotiation { Participant, People }
+import ./negotiations
+import ./offers
 
 fn someone(id: Str) -> Participant { Participant { id, name: id } }
 
@@ -378,4 +381,19 @@ test "an offer is only marked as suggested if it's open to both sides, in every 
   var before = after_offers([:family])
   rule_out(edit before, each("fay", "nia"), [pay_24])
   expect may_mark(before, [1, 1, 0]) and not may_mark(before, [0, 1, 1])
+}
+
+// These rows are as an earlier release saved them, with none for what's ruled out.
+test "points from before choices could be ruled out have every choice open" {
+  var db = after_offers([:family])
+  nia = backend.fake_user("nia")
+  deal = negotiations.one(nia, db, "1")
+  expect deal.my_points == nias_points and deal.my_ruled_out.is_empty() and deal.offers.size == 1
+  expect offers.suggestions(nia, db, "1").trades == [[2, 1, 0], [0, 1, 2], [1, 1, 0]]
+
+  var tx = saved_state.fake_tx("nia", Moment.epoch())
+  before = copy db
+  offers.accept(nia, edit db, edit tx, "1", 1)
+  saved_state.run_rules(before, db, edit tx)
+  expect tx.broken_rule is none
 }

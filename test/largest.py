@@ -1,9 +1,10 @@
 #!/usr/bin/env python3
 """Plays the largest negotiation through the built server: 8 terms of 6 choices, all at full length.
 
-Each side takes its first suggestion until there are none, and every answer is compared with a plain
-search here. Then the last offer is accepted, and the agreement has to survive a restart. So does
-a hold on a second negotiation, which leaves the agreement alone.
+Each side rules out a choice of every term, and the first offer reopens two of its sender's. Each
+takes its first suggestion until there are none, and every answer is compared with a plain search
+here. Then the last offer is accepted, and the agreement has to survive a restart. So does a hold on
+a second negotiation, which leaves the agreement alone.
 """
 import itertools
 import json
@@ -63,21 +64,25 @@ def largest_agenda():
     return {"title": "é" * 100, "terms": [term(t) for t in range(TERMS)]}
 
 
-def sheet(card):
-    return [[{"points": points, "is_ruled_out": False} for points in row] for row in card]
+def sheet(card, ruled_out=()):
+    return [
+        [{"points": points, "is_ruled_out": (t, c) in ruled_out} for c, points in enumerate(row)]
+        for t, row in enumerate(card)
+    ]
 
 
 def gain(card, picks, offer):
     return sum(row[new] - row[old] for row, new, old in zip(card, picks, offer))
 
 
-def best_gains(offer, mine, theirs):
+def best_gains(offer, mine, theirs, ruled_out):
     nearby = {
         tuple({t: c, u: d}.get(term, pick) for term, pick in enumerate(offer))
         for t, u in itertools.combinations(range(TERMS), 2)
         for c, d in itertools.product(range(CHOICES), repeat=2)
     }
-    gains = [gain(mine, picks, offer) for picks in nearby if gain(theirs, picks, offer) > 0]
+    possible = [picks for picks in nearby if ruled_out.isdisjoint(enumerate(picks))]
+    gains = [gain(mine, picks, offer) for picks in possible if gain(theirs, picks, offer) > 0]
     return sorted((it for it in gains if it > 0), reverse=True)[:3]
 
 
@@ -89,18 +94,24 @@ def negotiate(admin):
 
     draw = random.Random(1)
     cards = [[[draw.randint(0, 100) for _ in range(CHOICES)] for _ in range(TERMS)] for _ in sides]
-    for side, card in zip(sides, cards):
-        blank = sheet([[0] * CHOICES] * TERMS)
-        side("points/save", id=id, seen_terms=agenda["terms"], change={"was": blank, "now": sheet(card)})
+    limits = [{(t, t % CHOICES) for t in range(TERMS)}, {(t, 1 + t % 5) for t in range(TERMS)}]
+    for side, card, ruled_out in zip(sides, cards, limits):
+        for t, c in ruled_out:
+            card[t][c] = 0
+        change = {"was": sheet([[0] * CHOICES] * TERMS), "now": sheet(card, ruled_out)}
+        side("points/save", id=id, seen_terms=agenda["terms"], change=change)
 
     offer = [0] * TERMS
     for sent in itertools.count():
         sender, receiver = sent % 2, 1 - sent % 2
-        sides[sender]("offers/send", id=id, seen=sent, picks=offer, message="é" * 500)
+        ticks = [{"term": t, "choice": c} for t, c in limits[sender] & set(enumerate(offer))]
+        sides[sender]("offers/send", id=id, seen=sent, picks=offer, message="é" * 500, after_all=ticks)
+        limits[sender] -= set(enumerate(offer))
+        ruled_out = limits[0] | limits[1]
         trades = sides[receiver]("offers/suggestions", id=id)["trades"]
         mine, theirs = cards[receiver], cards[sender]
-        assert [gain(mine, it, offer) for it in trades] == best_gains(offer, mine, theirs)
-        assert all(gain(theirs, it, offer) > 0 for it in trades)
+        assert [gain(mine, it, offer) for it in trades] == best_gains(offer, mine, theirs, ruled_out)
+        assert all(gain(theirs, it, offer) > 0 and ruled_out.isdisjoint(enumerate(it)) for it in trades)
         if not trades:
             assert sent >= 3, "the points should leave room for several trades"
             sides[receiver]("offers/accept", id=id, offer_number=sent + 1)

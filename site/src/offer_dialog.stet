@@ -39,7 +39,11 @@ pub view OfferDialog(deal: Detail, side: Side, card: Scorecard, start: Picks, on
           on_table={@on_table?.get(t)}
           pick={edit @picks[t]}
         />
-        <AfterAll terms={deal.agenda.terms} asked={clashes(@picks, deal.my_ruled_out).filter(it => it.term == t)} ticked={edit @after_all}/>
+        <AfterAll
+          terms={deal.agenda.terms}
+          asked={clashes(@picks, deal.my_ruled_out).filter(it => it.term == t)}
+          ticked={edit @after_all}
+        />
       }
       <label>
         "Message (optional)"

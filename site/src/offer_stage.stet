@@ -106,7 +106,11 @@ view Answers(deal: Detail, side: Side, offer: Offer, on.counter) {
   }
 
   if deal.obstacle is none {
-    <AfterAll terms={deal.agenda.terms} asked={clashes(offer.picks, deal.my_ruled_out)} ticked={edit @after_all}/>
+    <AfterAll
+      terms={deal.agenda.terms}
+      asked={clashes(offer.picks, deal.my_ruled_out)}
+      ticked={edit @after_all}
+    />
   }
 
   // If a hold removed the button, its open question would go too, with no reason given.
