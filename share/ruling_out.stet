@@ -34,6 +34,8 @@ pub fn clashes(picks: [Int], ruled_out: [Position]) -> List<Position> {
 // What a side's next offer starts from. It keeps each choice of the offer on the table, if there is
 // one, that's open to the side, and has the side's best open choice for every other term.
 pub fn starting_picks(card: Scorecard, ruled_out: [Position], on_table: [Int] = []) -> Picks {
+  claim avoids(result, ruled_out)
+
   List.filled_by(card.size, term => {
     open = List
       .filled_by(card[term].size, choice => choice)

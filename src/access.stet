@@ -17,7 +17,7 @@ import ./trades { Preferences }
 // A negotiation, and the seat that the user has in it. Only this module can make one.
 pub check Place {
   pub readonly id: Text,
-  user_id: Text,
+  pub readonly user_id: Text,
   pub readonly saved: Negotiation,
   pub readonly seat: Seat,
 }
@@ -110,23 +110,35 @@ pub fn own_ruled_out(db: State, mine: Place) -> RuledOut {
 // The names of the terms that have no choice which is open to both sides. A side gets none, since
 // it could use them to find the other's limits.
 pub fn deadlocks(db: State, mine: Place) -> List<Text> {
-  if mine.seat is not :agent or mine.saved.outcome is not none { return [] }
-  family = db.read_ruled_out(mine.id, mine.saved.people.family.id)
-  nanny = db.read_ruled_out(mine.id, mine.saved.people.nanny.id)
+  claim if db.negotiations.row(mine.id) == mine.saved {
+    result == deadlocks_for(db, mine.seat, mine.id)
+  }
 
-  // A side leaves a choice of every term open, so it takes both of them.
-  if family.is_empty() or nanny.is_empty() or db.obstacle(mine.saved) is not none { return [] }
-  deadlocks_in(mine.saved.agenda.terms, family, nanny)
-}
+  saved = mine.saved
+  if mine.seat is not :agent or saved.outcome is not none or db.obstacle(saved) is not none {
+    return []
+  }
 
-fn deadlocks_in(terms: [Term], family: [Position], nanny: [Position]) -> List<Text> {
+  // A side leaves a choice of every term open, so there are none until both have saved.
+  family = db.read_ruled_out(mine.id, saved.people.family.id)
+  nanny = db.read_ruled_out(mine.id, saved.people.nanny.id)
   var names = List<Text>()
-  for t, term in terms {
-    choices = List.filled_by(term.choices.size, choice => Position { term: t, choice })
-    if choices.all(it => family.has(it) or nanny.has(it)) { names.push(term.name) }
+  for t, term in saved.agenda.terms {
+    invariant names == closed_terms(saved.agenda.terms[..t], family, nanny)
+
+    if not has_open_choice(term, t, family, nanny) { names.push(term.name) }
   }
 
   names
+}
+
+fn has_open_choice(term: Term, t: Int, family: [Position], nanny: [Position]) -> Bool {
+  for choice in 0..term.choices.size {
+    position = Position { term: t, choice }
+    if not family.has(position) and not nanny.has(position) { return true }
+  }
+
+  false
 }
 
 // The trades on the offer on the table. This is the only way that one person's points affect what
@@ -192,6 +204,31 @@ pub spec fn ruled_out_by(db: State, id: Str, owner: Str) -> RuledOut {
 
 pub spec fn preferences_of(db: State, id: Str, owner: Str) -> Preferences? {
   Preferences { card: try points_of(db, id, owner), ruled_out: ruled_out_by(db, id, owner) }
+}
+
+// All that someone in this seat should be told of the terms that no deal can settle: nothing,
+// unless they're the agency of an open negotiation that nothing else is stopping.
+pub spec fn deadlocks_for(db: State, seat: Seat?, id: Str) -> List<Text> {
+  saved = db.negotiations.row(id) else return []
+  if seat is not some(:agent) or saved.outcome is not none or db.obstacle(saved) is not none {
+    return []
+  }
+
+  family = ruled_out_by(db, id, saved.people.family.id)
+  nanny = ruled_out_by(db, id, saved.people.nanny.id)
+  closed_terms(saved.agenda.terms, family, nanny)
+}
+
+// The names of the terms whose every choice one side or the other has ruled out.
+spec fn closed_terms(terms: [Term], family: [Position], nanny: [Position]) -> List<Text> {
+  last = terms.last() else return []
+  term = terms.size - 1
+  is_closed = every choice in 0..last.choices.size {
+    family.has(Position { term, choice }) or nanny.has(Position { term, choice })
+  }
+
+  earlier = closed_terms(terms[..term], family, nanny)
+  if is_closed { earlier + [Text(last.name)] } else { earlier }
 }
 
 // All that a user should be sent as suggestions: nothing, unless they're a side in an open

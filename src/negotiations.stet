@@ -5,7 +5,7 @@ import ../share/ruling_out { RuledOut }
 import ../share/scoring { Scorecard }
 import ../share/sides { Names, Seat, Side }
 import ../share/terms { Agenda }
-import ./access { Place, points_of, ruled_out_by, seat_of }
+import ./access { Place, deadlocks_for, points_of, ruled_out_by, seat_of }
 import ./state { State }
 
 pub data Summary {
@@ -30,6 +30,10 @@ export query list(user: User, db: State) -> List<Summary> {
     }
   }
 
+  claim succeeds and every summary in result {
+    summary.deadlocks == deadlocks_for(db, summary.seat, summary.id)
+  }
+
   access.places(db.negotiations, user)
     .map(place => summarize(db, place))
     .sorted_by(summary => summary.active_at)
@@ -37,6 +41,11 @@ export query list(user: User, db: State) -> List<Summary> {
 }
 
 fn summarize(db: State, place: Place) -> Summary {
+  claim (result.id, result.seat) == (place.id, place.seat)
+  claim if db.negotiations.row(place.id) == place.saved {
+    result.deadlocks == deadlocks_for(db, place.seat, place.id)
+  }
+
   scored = db.scored_sides(place.id, place.saved)
   Summary {
     id: place.id,
@@ -69,6 +78,7 @@ export query one(user: User, db: State, id: Text) -> Detail {
   claim if succeeds { seat_of(db.negotiations, user, id) == result.seat }
   claim if succeeds { result.my_points == points_of(db, id, user.id) }
   claim if succeeds { result.my_ruled_out == ruled_out_by(db, id, user.id) }
+  claim if succeeds { result.deadlocks == deadlocks_for(db, result.seat, id) }
 
   // An acceptance names an offer by its number, so everyone has to be shown the saved ones.
   claim if succeeds {

@@ -97,7 +97,7 @@ export mutation send(
     fail calls.invalid("You've revised your offer twice. Send a suggestion, or wait for an answer.")
   }
 
-  reopen(edit db, place, user.id, picks, after_all)
+  reopen(edit db, place, picks, after_all)
   saved.offers.push(Offer { sender: side, picks, message, sent_at: tx.now, was_suggested })
   db.negotiations.put(id, saved)
   notices.tell(edit tx, place.saved.people.on(side.other()).id, id, :offered)
@@ -138,21 +138,36 @@ export mutation accept(
   saved.check_open()
   check_not_on_hold(saved.people, tx.members)
   saved.accept(side, offer_number, tx.now)
-  reopen(edit db, place, user.id, saved.offers[offer_number - 1].picks, after_all)
+  reopen(edit db, place, saved.offers[offer_number - 1].picks, after_all)
   db.negotiations.put(id, saved)
   notices.tell_the_others(edit tx, place.saved.people, id, :agreed)
 }
 
 // Reopens the choices in `picks` that the user has ruled out, so long as they've ticked each one.
-fn reopen(edit db: State, place: Place, user_id: Str, picks: Picks, after_all: [Position]) {
+fn reopen(edit db: State, place: Place, picks: Picks, after_all: [Position]) {
+  spec was = ruled_out_by(old db, place.id, place.user_id)
+  claim succeeds == ticks_each(after_all, picks, was)
+  claim if fails { identical(db, old db) }
+  claim identical(db, State { ..old db, ruled_out: db.ruled_out })
+  claim db.ruled_out.differs_only_at(old db.ruled_out, (place.id, place.user_id))
+  claim if succeeds {
+    db.ruled_out.row((place.id, place.user_id))?.owner == place.user_id
+  }
+
+  claim if succeeds {
+    every it: Position {
+      ruled_out_by(db, place.id, place.user_id).has(it)
+        == (was.has(it) and picks.get(it.term) != it.choice)
+    }
+  }
+
   ruled_out = access.own_ruled_out(db, place)
-  reopened = clashes(picks, ruled_out)
-  if reopened.first_where(it => not after_all.has(it)) is some(unticked) {
+  if clashes(picks, ruled_out).first_where(it => not after_all.has(it)) is some(unticked) {
     fail calls.invalid("You've ruled out {unticked.label(place.saved.agenda.terms)}.")
   }
 
-  remaining = ruled_out.filter(it => not reopened.has(it))
-  db.ruled_out.put((place.id, user_id), Private(user_id, remaining))
+  remaining = ruled_out.filter(it => picks.get(it.term) != it.choice)
+  db.ruled_out.put((place.id, place.user_id), Private(place.user_id, remaining))
 }
 
 fn check_not_on_hold(people: People, accounts: Members) {

@@ -5,7 +5,8 @@
 import server/backend { User }
 import server/private_rows { Private }
 import ../share/bargaining { is_complete }
-import ./access { preferences_of, seat_of, suggestions_for }
+import ../share/sides { Seat }
+import ./access { deadlocks_for, preferences_of, ruled_out_by, seat_of, suggestions_for }
 import ./agendas
 import ./negotiations
 import ./offers
@@ -39,14 +40,41 @@ fn answer<T, E>(ask: fn() -> T fails E) -> Answer<T, E> {
   :replied(ask() catch refusal { return :refused(refusal) })
 }
 
+// The agency's notice is all that the list and the details may give away.
+spec fn Swap.notice(self, user: User, db: State) -> List<Text> {
+  deadlocks_for(db, seat_of(db.negotiations, user, @id), @id)
+}
+
+// The notice never depends on points, and is empty for anyone but the agency.
+pub fn notice_hides_points(edit db: State, user: User, swap: Swap) -> ProofOnly<Bool>
+    fails nothing {
+  claim result
+
+  spec notice = swap.notice(user, db)
+  spec is_agency = seat_of(db.negotiations, user, swap.id) is some(:agent)
+  spec only_swaps_points = swap.secret.ruled_out == ruled_out_by(db, swap.id, swap.owner)
+  swap.apply(edit db)
+  proof_only(
+    (is_agency or notice.is_empty())
+      and if only_swaps_points or not is_agency { swap.notice(user, db) == notice }
+  )
+}
+
 pub fn list_hides_points(edit db: State, user: User, swap: Swap) -> ProofOnly<Bool> fails nothing {
   claim result
 
   if not swap.is_hidden_from(user, db) { return proof_only(true) }
   before = answer(() => negotiations.list(user, db))
+  spec notice = swap.notice(user, db)
   swap.apply(edit db)
+  prove every id: Text {
+    every seat: Seat? {
+      id == swap.id or deadlocks_for(db, seat, id) == deadlocks_for(old db, seat, id)
+    }
+  }
+
   after = answer(() => negotiations.list(user, db))
-  proof_only(identical(before, after))
+  proof_only(if swap.notice(user, db) == notice { identical(before, after) })
 }
 
 pub fn detail_hides_points(edit db: State, user: User, asked: Text, swap: Swap) -> ProofOnly<Bool>
@@ -55,9 +83,10 @@ pub fn detail_hides_points(edit db: State, user: User, asked: Text, swap: Swap) 
 
   if not swap.is_hidden_from(user, db) { return proof_only(true) }
   before = answer(() => negotiations.one(user, db, asked))
+  spec notice = swap.notice(user, db)
   swap.apply(edit db)
   after = answer(() => negotiations.one(user, db, asked))
-  proof_only(identical(before, after))
+  proof_only(if swap.notice(user, db) == notice { identical(before, after) })
 }
 
 pub fn terms_hide_points(edit db: State, user: User, asked: Text?, swap: Swap) -> ProofOnly<Bool>

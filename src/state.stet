@@ -8,6 +8,7 @@ import ../share/bargaining { Obstacle }
 import ../share/ruling_out { RuledOut, avoids }
 import ../share/scoring { Scorecard, covers }
 import ../share/sides { Side }
+import ./access { ruled_out_by }
 import ./negotiation { Negotiation }
 import ./rules
 import ./roles { Role }
@@ -84,6 +85,25 @@ pub spec fn only_replaces(before: State, after: State, id: Str, saved: Negotiati
     and every other: Text {
       other == id or after.negotiations.row(other) == before.negotiations.row(other)
     }
+}
+
+// Whether no offer on the table has a choice that its sender has ruled out, and no agreement has
+// one that either side has.
+spec fn State.honors_ruled_out(self) -> Bool {
+  every id: Text {
+    if @negotiations.row(id) is some(saved) and saved.offers.last() is some(offer) {
+      every side: Side {
+        if side == offer.sender or saved.outcome is some(:agreed(_)) {
+          avoids(offer.picks, ruled_out_by(self, id, saved.people.on(side).id))
+        }
+      }
+    }
+  }
+}
+
+// That covers a new server, and whatever was saved before choices could be ruled out.
+pub proof fn is_honored_at_first(db: State) {
+  claim if every key: (Text, Text) { db.ruled_out.row(key) is none } { db.honors_ruled_out() }
 }
 
 pub const database = saved_state.Database<State>.new()
@@ -165,6 +185,11 @@ pub State is saved_state.Stored {
       }),
     )
     proved require kept_commitments
+
+    // So no agreement has a choice that either side still has ruled out.
+    if not tx.skips_proof {
+      proved require if before.honors_ruled_out() { after.honors_ruled_out() }
+    }
 
     kept_withdrawals = tx.keeps_rule(
       "nobody gives points once a side's invitation has been withdrawn",
