@@ -64,7 +64,14 @@ pub fn sheet_of(card: Scorecard, ruled_out: [Position]) -> Sheet {
   })
 }
 
-pub fn points_in(sheet: Sheet) -> Scorecard { sheet.map(row => row.map(rating => rating.points)) }
+pub fn points_in(sheet: Sheet) -> Scorecard {
+  // The claims on saving call this too, so only this one would notice a mistake in it.
+  claim result.size == sheet.size and every t, row in sheet {
+    result[t].size == row.size and every c, rating in row { result[t][c] == rating.points }
+  }
+
+  sheet.map(row => row.map(rating => rating.points))
+}
 
 pub fn ruled_out_in(sheet: Sheet) -> RuledOut {
   claim every it: Position {
