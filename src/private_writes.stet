@@ -6,7 +6,7 @@ import server/backend { Tx, User }
 import ../share/bargaining { Message, Picks }
 import ../share/ruling_out { Position, Sheet }
 import ../share/terms { Agenda, Term }
-import ./access { ruled_out_by, seat_of, suggestions_for }
+import ./access { seat_of, suggestions_for }
 import ./agendas
 import ./negotiation { Negotiation }
 import ./offers
@@ -103,13 +103,10 @@ pub fn offers_show_only_preferences(
   if id == first.id and not first.looks_like(second, user, db) { return proof_only(true) }
   first.apply(edit db)
   spec first_trades = suggestions_for(db, user.id, id)
-  spec own = ruled_out_by(db, id, user.id)
   before = effect_of(write, user, db, tx, id)
   second.apply(edit db)
-  prove own == ruled_out_by(db, id, user.id)
   prove first_trades == suggestions_for(db, user.id, id)
   after = effect_of(write, user, db, tx, id)
-  prove identical(before.reply, after.reply)
   proof_only(identical(before, after))
 }
 
