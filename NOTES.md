@@ -1,7 +1,7 @@
 # Notes
 
 ## Open questions
-None.
+- **Starting again with other people.** The agent chooses both sides afresh, so the new family or nanny may not be the earlier one. Filling in their screen would show them another person's points, and that the earlier negotiation exists, so it's left blank. It's also blank for someone who has changed sides. Should they get the points that they gave on the other side?
 
 ## Rules that must always hold
 Who may do what:
@@ -20,6 +20,11 @@ Ruling out:
 - Only you can rule out or reopen your choices, and nobody else is shown which they are. They affect what others are shown only through the suggestions, and the agency's notice that a term has no choice open to both sides.
 - No suggestion and no agreement contains a choice that either side still has ruled out.
 - Once offers have begun, nothing more is ruled out, and a choice is reopened only by your sending or accepting an offer that contains it.
+
+Starting again:
+- Your points screen is only ever filled in from your own points and ticks.
+- Filled-in points and ticks count for nothing until that side saves them.
+- Nothing that's done in the new negotiation changes the earlier one.
 
 Suggestions:
 - A suggestion changes one or two terms of the offer on the table, and strictly raises both sides' scores.
@@ -48,6 +53,10 @@ Offers:
 - A choice gets 0 to 100 points, and an offer's score is the sum of the points for its choices. Points that show no preference at all are refused as a likely mistake.
 - Points stay fixed once offers begin, since someone could try one set after another to work out the other side's. If someone has scored wrongly, the agent starts again with the same terms.
 - A side rules a choice out by ticking "I can't do this" on the points screen, which holds its points at 0, and any other points for it are refused. Any other choice is "open" to that side. What's ruled out is saved with the points, and can be changed just when they can. Ruling out a whole term is refused with "Leave at least one choice of TERM open.", which comes before any refusal about the points. Each negotiation begins with nothing ruled out, even if it copies another's terms.
+- A negotiation that's opened from "Start another with these terms" remembers which one it was started from, for good. That has to be one in which whoever opens it has the agent's seat. One that was started from scratch, or before this was remembered, has no earlier one.
+- Until a side saves there, its points screen starts from the points and ticks that the same person, on the same side, has saved in the earlier one when the screen is opened, whether that's open, agreed or ended. It looks no further back. A choice that was reopened comes unticked, at 0. The screen says "Filled in from “TITLE”. Check them, then save.", with the earlier one's title. It can be saved unchanged, and the usual refusals apply.
+- A choice is filled in from the one whose text and term's name both read the same, ignoring case, extra spaces and invisible characters, in any order. Any other starts at 0, unticked, and is labeled "New". There's no sentence and no label if the side gave no points there, if no choice matches, or once it has saved.
+- A points screen that's open starts over, and is filled in afresh, if the agent adds or removes a choice, or rewords the terms in a way that changes what's filled in.
 - Each side is shown up to three suggestions, ordered by its own gain, so the two may see different ones. They're the best of those that are open to both in every term, changed or not. There may be more, so the offer gives no count: "See what would suit you both better". If there are none, for whatever reason, the page says "No change to one or two terms would suit you both better."
 - Suggestions may show roughly how much each term matters to the other side, and what it has ruled out. People are warned of that, and of the agency's notice, as they give their points.
 - Either side may send the first offer. It starts from its sender's highest-scored open choices. A counteroffer starts from the offer on the table, with each choice that its sender has ruled out replaced by their highest-scored open one. Ties go to the first listed.
