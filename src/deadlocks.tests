@@ -103,3 +103,20 @@ test "the page and the list name each such term" with scenarios, test_tabs {
     }
   })
 }
+
+test "the notice that both have given points is as wide as this one, with the same gap below it"
+    with scenarios, test_tabs {
+  play(() => {
+    us = cast()
+    id = us.open_and_score(fay_cant: [five_pm], nia_cant: [six_pm])
+    ada = us.ada.open_tab("/negotiations/{id}")
+    ada.resize(each(1280, 390), 800)
+    other = ada.bounding_box(css(".alert.warning"))
+    words = "Both sides have given their points. Either can send the first offer."
+    box = ada.bounding_box(css(".alert", text: words))
+    card = ada.bounding_box(css(".with-aside"))
+    expect (box.x, box.width) == (other.x, other.width)
+    gap = card.y - (box.y + box.height)
+    expect gap > 8.0 and gap == box.y - (other.y + other.height)
+  })
+}

@@ -22,7 +22,9 @@ pub view AgentsTable(deal: Detail) {
     </OfferCard>
   } else {
     if deal.obstacle is none {
-      <p class="alert">"Both sides have given their points. Either can send the first offer."</p>
+      <div class="alert" role="status">
+        "Both sides have given their points. Either can send the first offer."
+      </div>
     }
     <ScoringStage deal={deal}/>
   }
