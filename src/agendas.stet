@@ -10,15 +10,17 @@ import ./notices
 import ./roles
 import ./state { State, only_replaces }
 
-// Returns the new negotiation's id.
+// Returns the new negotiation's id. `started_from` is the one whose terms were copied, if any.
 export mutation open(
-  _: Staff,
+  staff: Staff,
   edit db: State,
   edit tx: Tx,
   family_id: Text,
   nanny_id: Text,
   agenda: Agenda,
+  started_from: Text? = none,
 ) -> Text {
+  if started_from is some(earlier_id) { _ = access.as_agent(db, User.of_staff(staff), earlier_id) }
   family = client(db, tx, family_id, field: "family_id")
   nanny = client(db, tx, nanny_id, field: "nanny_id")
   if family.id == nanny.id {
@@ -29,7 +31,7 @@ export mutation open(
   agent = Participant { id: tx.user_id, name: account.name_of(db, tx.user_id) }
   id = tx.new_id()
   people = People { agent, family, nanny }
-  db.negotiations.insert(id, Negotiation { agenda, people, opened_at: tx.now })
+  db.negotiations.insert(id, Negotiation { agenda, people, opened_at: tx.now, started_from })
   notices.tell_the_others(edit tx, people, id, :opened)
   id
 }

@@ -55,6 +55,22 @@ test "an admin who is a side has only that side's seat" with scenarios {
   })
 }
 
+test "another is only started from one in which its opener has the agent's seat" with scenarios {
+  play(() => {
+    (us, admin, (abe, _)) = (cast(), signed_in("admin"), invited("Abe", :agent))
+    (id, admins_own) = (
+      us.open(),
+      us.ada.send(Server.agendas.open(id_of(admin, "admin"), us.nia_id, sample_agenda())),
+    )
+    for agent in [copy us.ada, copy admin] { expect refusal(agent, us.starting_from(id)) == "" }
+    for asked in [copy id, "none"] {
+      expect refusal(abe, us.starting_from(asked)) == "You have no negotiation at this address."
+    }
+
+    expect refusal(admin, us.starting_from(admins_own)) == "Only the agent can do that."
+  })
+}
+
 test "an agent who is demoted no longer sees their negotiations, and the sides carry on"
     with scenarios {
   play(() => {

@@ -23,6 +23,15 @@ pub fn Cast.open(self) -> Text {
   @ada.send(Server.agendas.open(@fay_id, @nia_id, sample_agenda()))
 }
 
+// The call that starts another negotiation for Fay and Nia from an earlier one.
+pub fn Cast.starting_from(
+  self,
+  earlier: Str,
+  terms: List<Term> = sample_agenda().terms,
+) -> ExportCall<Text> {
+  Server.agendas.open(@fay_id, @nia_id, Agenda { title: "Leo again", terms }, some(Text(earlier)))
+}
+
 pub fn sample_agenda() -> Agenda {
   Agenda {
     title: "Care for Leo",

@@ -38,6 +38,9 @@ pub data Negotiation {
   opened_at: Moment,
   offers: List<Offer> = [],  // The last one is on the table.
   outcome: Outcome? = none,
+
+  // The id of the one whose terms were copied. It may have had other people, so nobody is sent it.
+  started_from: Text? = none,
 }
 
 // One that's over keeps the names that it had.

@@ -61,11 +61,13 @@ pub fn only_reopens(was: [Position], now: [Position], picks: [Int]) -> Bool {
   now.all(it => was.has(it)) and was.all(it => now.has(it) or picks.get(it.term) == it.choice)
 }
 
-// A negotiation that's over never changes. Nor do its people, apart from `only_corrects_names`.
+// A negotiation that's over never changes. Nor does which one it was started from, or its people,
+// apart from `only_corrects_names`.
 pub fn may_change(user: Caller, was: Negotiation, now: Negotiation, sides_scored: Int) -> Bool {
   if now == was { return true }
   was.outcome is none
     and now.people == was.people
+    and now.started_from == was.started_from
     and (now.agenda == was.agenda or may_edit_terms(user, was, sides_scored))
     and (now.offers == was.offers or adds_own_offer(user, was, now, sides_scored))
     and may_finish(user, was, now)

@@ -112,6 +112,10 @@ test "a negotiation is never removed, or given to others" {
   expect not may_change(just_opened(), "ada", saved => saved.people.nanny = someone("mal"))
 }
 
+test "nobody changes which negotiation one was started from" {
+  expect not may_change(just_opened(), each("ada", "admin", "fay"), it => it.started_from = "2")
+}
+
 test "only the agency changes the terms" {
   expect may_change(just_opened(), each("ada", "admin"), saved => {
     saved.agenda.terms[0].name = "Wage"

@@ -36,6 +36,7 @@ view NewNegotiation(like: Text? = none) at "/new" in Shell {
       router.push("/negotiations/{id}")
     }
   >
+    <input type="hidden" name="started_from" value={like else ""}/>
     <div class="columns">
       <ClientPicker label="Family" name="family_id" clients={@clients}/>
       <ClientPicker label="Nanny" name="nanny_id" clients={@clients}/>
