@@ -88,6 +88,14 @@ pub fn as_side(db: State, user: User, id: Str) -> (Place, Side) {
   (found, side)
 }
 
+// The user's place in the negotiation that theirs was started from, if they were on the same side
+// there. The agent may have chosen other people this time, who mustn't learn of the earlier one.
+pub fn earlier_place(db: State, user: User, mine: Place) -> Place? {
+  side = try mine.seat.on_side()
+  earlier = try find_place(db.negotiations, user, try mine.saved.started_from)
+  if earlier.seat == :side(side) { earlier } else { none }
+}
+
 fn find_place(negotiations: Negotiations, user: User, id: Str) -> Place? {
   saved = try negotiations.get(id)
   seat = try seat_in(saved, user.id, user.role)

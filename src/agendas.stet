@@ -111,7 +111,7 @@ fn first_repeat(texts: [Text]) -> Text? {
 }
 
 // A reader can't see invisible characters, or how many spaces there are and of what kind.
-fn as_it_reads(text: Str) -> Text {
+pub fn as_it_reads(text: Str) -> Text {
   var visible = ""
   for char in text.chars {
     if not unicode.is_default_ignorable(char) { visible.push_char(char) }

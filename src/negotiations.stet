@@ -6,6 +6,7 @@ import ../share/scoring { Scorecard }
 import ../share/sides { Names, Seat, Side }
 import ../share/terms { Agenda }
 import ./access { Place, deadlocks_for, points_of, ruled_out_by, seat_of }
+import ./prefill { Prefill }
 import ./state { State }
 
 pub data Summary {
@@ -67,6 +68,7 @@ pub data Detail {
   scored: List<Side>,  // the sides that have given their points
   my_points: Scorecard?,
   my_ruled_out: RuledOut,
+  prefill: Prefill?,  // what the user's points screen starts from, until they save
   offers: List<Offer>,
   outcome: Outcome?,
   obstacle: Obstacle?,
@@ -96,6 +98,7 @@ export query one(user: User, db: State, id: Text) -> Detail {
     scored: db.scored_sides(id, place.saved),
     my_points: access.own_points(db, place),
     my_ruled_out: access.own_ruled_out(db, place),
+    prefill: prefill.offered(db, user, place),
     offers: place.saved.offers,
     outcome: place.saved.outcome,
     obstacle: db.obstacle(place.saved),
