@@ -3,11 +3,12 @@ import calls
 import editing { Draft }
 import router
 import widgets/toasts
-import ../../share/ruling_out { Rating, sheet_of }
+import ../../share/ruling_out { Rating, Sheet, sheet_of }
 import ../../share/scoring { blank_card, spread }
 import ../../share/terms { Term }
 import ../../src/negotiations { Detail }
 import ../../src/points
+import ../../src/prefill { Prefill }
 import ./layout { Shell }
 import ./parts { Meter, OnlyYou }
 import ./status { ObstacleNotice }
@@ -20,6 +21,16 @@ view PointsScreen(id: Text) at "/negotiations/{id}/points" in Shell {
   // Points go by position, so the form starts over if the agent adds or removes a choice. It
   // does when they're fixed too, so that it then shows only what was saved.
   live shape = @deal.agenda.terms.flat_map(term => term.choices.map(it => "{it.id}")).join(" ")
+
+  // This is as it was when the screen opened, so that a save in the earlier negotiation doesn't
+  // undo what's been typed here. It goes by position too, so it has to follow the terms.
+  var prefill = @deal.prefill
+
+  task refresh_prefill {
+    restart on @deal.agenda.terms, @deal.my_points
+
+    @prefill = @deal.prefill
+  }
 
   <title>"Your points"</title>
   <header>
@@ -38,15 +49,32 @@ view PointsScreen(id: Text) at "/negotiations/{id}/points" in Shell {
       <p class="alert">"This negotiation ended before you had given your points."</p>
     }
   } else {
-    <PointsForm deal={@deal} is_fixed={@is_fixed} key={(@shape, @is_fixed)}/>
+    if @prefill is some(prefill) {
+      <div class="alert" role="status">
+        "Filled in from “{prefill.title}”. Check them, then save."
+      </div>
+    }
+    <PointsForm
+      deal={@deal}
+      prefill={@prefill}
+      is_fixed={@is_fixed}
+      key={(@shape, @is_fixed, @prefill)}
+    />
   }
 }
 
-view PointsForm(deal: Detail, is_fixed: Bool) {
+// A choice that's new starts at 0, unticked.
+fn starting_sheet(prefill: Prefill) -> Sheet {
+  prefill.ratings.map(row => row.map(rating => rating
+    else Rating { points: 0, is_ruled_out: false }))
+}
+
+view PointsForm(deal: Detail, prefill: Prefill?, is_fixed: Bool) {
   live terms = deal.agenda.terms
   live decision = calls.deciding_on(@terms)
-  var draft =
-    Draft.of(sheet_of(deal.my_points else blank_card(deal.agenda.terms), deal.my_ruled_out))
+  var draft = Draft.of(
+    sheet_of(deal.my_points else blank_card(deal.agenda.terms), deal.my_ruled_out)
+  ).preset((edit new) => if prefill is some(it) { new.set(starting_sheet(it)) })
   live spreads = @draft.map(row => spread(row.map(part => part.points.value() else 0)))
 
   <form
@@ -74,7 +102,8 @@ view PointsForm(deal: Detail, is_fixed: Bool) {
           }
         </p>
         for t, term in @terms if t < @draft.size key t {
-          <TermSliders term={term} row={edit @draft[t]} is_fixed={is_fixed}/>
+          is_new = (prefill?.ratings.get(t) else []).map(rating => rating is none)
+          <TermSliders term={term} row={edit @draft[t]} is_new={is_new} is_fixed={is_fixed}/>
         }
       </div>
       <aside class="card private stack sticky">
@@ -93,14 +122,17 @@ view PointsForm(deal: Detail, is_fixed: Bool) {
   </form>
 }
 
-view TermSliders(term: Term, edit row: Draft<List<Rating>>, is_fixed: Bool) {
+view TermSliders(term: Term, edit row: Draft<List<Rating>>, is_new: [Bool], is_fixed: Bool) {
   <div class="card sliders" role="group" aria-label={term.name}>
     <h2>{term.name}</h2>
     for c, choice in term.choices if c < @row.size key c {
       label = "{term.name}: {choice.text}"
       is_locked = is_fixed or @row[c].is_ruled_out.value() == true
       <div class="slider">
-        <span>{choice.text}</span>
+        <span>
+          {choice.text}
+          if is_new.get(c) == true { " " <span class="badge primary">"New"</span> }
+        </span>
         <input
           type="range"
           min="0"

@@ -1,0 +1,214 @@
+// The points screen of a negotiation that was started from an earlier one.
+import calls { Edit }
+import test_tabs { BrowserTab, css }
+import server/scenarios { TestClient, kill, start, wait }
+import ./cast {
+  Cast, cast, ending, fays_points, nias_points, offering, pay_24, pay_26, sample_agenda, scoring,
+  six_pm, term,
+}
+import ./main { play }
+import ./offers
+
+with scenarios, test_tabs
+
+const sentence = "Filled in from “Care for Leo”. Check them, then save."
+const blank = "0, 0, 0; 0, 0; 0, 0, 0"
+
+// All that a points screen shows: its notices, and then each choice's points, with "x" if it's
+// ticked and "new" if it's labeled so.
+fn shown(tab: BrowserTab) -> Text {
+  rows = tab.texts(css(".sliders h2")).map(name => {
+    choices = tab.texts(css(".sliders[aria-label='{name}'] .slider > span"))
+    choices.map(text => shown_for(tab, name, text)).join(", ")
+  })
+
+  (tab.texts(css("main .alert")) + [rows.join("; ")]).join(" ")
+}
+
+fn shown_for(tab: BrowserTab, name: Str, text: Str) -> Text {
+  (choice, rest) = text.cut_text(" New")
+  label: Text = "{name}: {choice}"
+  tick = if tab.is_checked("I can't do this: {label}") { "x" } else { "" }
+  "{tab.value(label)}{tick}{if rest is none { "" } else { " new" }}"
+}
+
+fn points_screen(side: TestClient, id: Str) -> BrowserTab {
+  tab = side.open_tab("/negotiations/{id}")
+  tab.click("Give my points")
+  tab
+}
+
+fn begin_another(us: Cast, earlier: Str) -> BrowserTab {
+  ada = us.ada.open_tab("/negotiations/{earlier}")
+  ada.click("Start another with these terms")
+  ada
+}
+
+fn retype(ada: BrowserTab, number: Int, name: Str, choices: [Str]) {
+  ada.type("Name of term {number}", name)
+  for i, text in choices { ada.type("Text of choice {i + 1} of term {number}", text) }
+}
+
+// Returns the new negotiation's id.
+fn finish(ada: BrowserTab) -> Text {
+  ada.type("Family", "fay@example.com (Fay)")
+  ada.type("Nanny", "nia@example.com (Nia)")
+  ada.type("Title", "Leo again")
+  ada.click("Open the negotiation")
+  Text(ada.address().strip_prefix("/negotiations/") else panic("it wasn't opened"))
+}
+
+// Ada closes "Care for Leo", and starts another that has $25 too. This returns both ids.
+fn add_25(us: Cast) -> (Text, Text) {
+  earlier = us.open_and_score(nia_cant: [pay_24])
+  us.ada.send(ending(earlier, 0))
+  ada = begin_another(us, earlier)
+  ada.click("Add a choice to term 1")
+  retype(ada, 1, "Pay", ["$24", "$25", "$26", "$28"])
+  (earlier, finish(ada))
+}
+
+test "each side starts from its own points and ticks, and only an added choice is new" {
+  play(() => {
+    us = cast()
+    (_, id) = add_25(us)
+    if each(false, true) {
+      kill()
+      start([])
+    }
+
+    expect shown(points_screen(us.fay, id)) == "{sentence} 45, 0 new, 30, 5; 0, 70; 20, 12, 0"
+    expect shown(points_screen(us.nia, id)) == "{sentence} 0x, 0 new, 40, 65; 25, 3; 0, 33, 50"
+  })
+}
+
+test "it only fills in the form, which can be saved as it is, and then shows what was saved" {
+  play(() => {
+    us = cast()
+    (earlier, id) = add_25(us)
+    (fay, nia) = (points_screen(us.fay, id), points_screen(us.nia, id))
+    ada = us.ada.open_tab("/negotiations/{id}")
+    expect ada.texts(css("aside .status"))
+      == ["Fay hasn't given points yet", "Nia hasn't given points yet"]
+    ada.click("Edit the terms")
+    ada.click("Remove choice 3 of term 3")
+    ada.click("Save the terms")
+
+    fay.reload()
+    expect shown(fay) == "{sentence} 45, 0 new, 30, 5; 0, 70; 20, 12"
+    fay.click("Save my points")
+    expect fay.address() == "/negotiations/{id}" and fay.is_visible("Your points are saved.")
+    nia.reload()
+    nia.type("Pay: $25", "20")
+    nia.click("Save my points")
+    nia.click("Change my points")
+    expect shown(nia) == "0x, 20, 40, 65; 25, 3; 0, 33"
+
+    wait(5s)
+    fay.click("Make the first offer")
+    for choice in ["Pay: $24", "Finish: 6 pm", "Vacation: 10 days"] {
+      expect fay.is_checked(choice)
+    }
+
+    expect fay.texts(css("dialog .score p")) == ["Your score 135 of a possible 135"]
+    fay.visit("/negotiations/{earlier}/points")
+    nia.visit("/negotiations/{earlier}/points")
+    expect shown(fay) == "45, 30, 5; 0, 70; 20, 12, 0"
+    expect shown(nia) == "0x, 40, 65; 25, 3; 0, 33, 50"
+  })
+}
+
+test "choices match by how they read, in any order, and not under a renamed term" {
+  play(() => {
+    us = cast()
+    ada = begin_another(us, us.open_and_score(nia_cant: [pay_24]))
+    ada.click("Remove choice 3 of term 1")
+    wait(3s)  // The page drops a press that lands just as a row is removed.
+    ada.click("Remove choice 3 of term 3")
+    retype(ada, 1, "Vacation", ["20 days", "10 days"])
+    retype(ada, 2, "PAY", ["$28", "$26"])
+    retype(ada, 3, "End of day", ["5 pm", "6 pm"])
+    expect shown(points_screen(us.nia, finish(ada))) == "{sentence} 50, 0; 65, 40; 0 new, 0 new"
+  })
+}
+
+test "it uses what the earlier one has saved when the screen is opened" {
+  play(() => {
+    us = cast()
+    earlier = us.open()
+    _ = us.fay.send(scoring(earlier, fays_points))
+    id = finish(begin_another(us, earlier))
+    expect shown(points_screen(us.fay, id)) == "{sentence} 45, 30, 5; 0, 70; 20, 12, 0"
+    nia = points_screen(us.nia, id)
+    expect shown(nia) == blank
+
+    nia.click("Leo again")
+    _ = us.nia.send(scoring(earlier, nias_points, [pay_24]))
+    if each(false, true) { nia.back() } else { nia.click("Give my points") }
+    expect shown(nia) == "{sentence} 0x, 40, 65; 25, 3; 0, 33, 50"
+  })
+}
+
+test "a choice that was reopened comes unticked, at 0" {
+  play(() => {
+    us = cast()
+    earlier = us.open_and_score(nia_cant: [pay_24, six_pm])
+    us.fay.send(offering(earlier, 0, [1, 1, 1]))
+    us.nia.send(Server.offers.accept(earlier, 1, [six_pm]))
+    id = finish(begin_another(us, earlier))
+    expect shown(points_screen(us.nia, id)) == "{sentence} 0x, 40, 65; 25, 0; 0, 33, 50"
+  })
+}
+
+test "ticks that are filled in for a whole term are refused until one is cleared" {
+  play(() => {
+    us = cast()
+    ada = begin_another(us, us.open_and_score(nia_cant: [pay_24, pay_26]))
+    ada.click("Remove choice 3 of term 1")
+    id = finish(ada)
+    nia = points_screen(us.nia, id)
+    expect shown(nia) == "{sentence} 0x, 0x; 25, 3; 0, 33, 50"
+    nia.click("Save my points")
+    expect nia.has_text(css("form"), "Leave at least one choice of Pay open.")
+    nia.click("I can't do this: Pay: $26")
+    nia.click("Save my points")
+    nia.click("Change my points")
+    expect shown(nia) == "0x, 0; 25, 3; 0, 33, 50"
+  })
+}
+
+type Beginning = from_scratch | all_renamed | from_unscored_copy
+
+test "the screen is blank if there's no earlier one, no match, or no points just one back" {
+  play(() => {
+    us = cast()
+    (beginning, first) = (each(Beginning.all), us.open_and_score(nia_cant: [pay_24]))
+    earlier = if beginning is :from_unscored_copy {
+      finish(begin_another(us, first))
+    } else {
+      first
+    }
+
+    ada = begin_another(us, earlier)
+    match beginning {
+      :from_scratch => {
+        ada.click("Negotiations")
+        ada.click("New negotiation")
+        ada.click("Remove choice 4 of term 1")
+        for choice in [4, 3] {
+          wait(3s)
+          ada.click("Remove choice {choice} of term 2")
+        }
+
+        for t, it in sample_agenda().terms {
+          retype(ada, t + 1, it.name, it.choices.map(choice => choice.text[..]))
+        }
+      }
+      :all_renamed => for t, name in ["Wage", "End", "Leave"] { retype(ada, t + 1, name, []) }
+      :from_unscored_copy => {}
+    }
+
+    id = finish(ada)
+    for side in [copy us.fay, copy us.nia] { expect shown(points_screen(side, id)) == blank }
+  })
+}
