@@ -2,11 +2,14 @@
 import calls { Edit }
 import test_tabs { BrowserTab, css }
 import server/scenarios { TestClient, kill, start, wait }
+import ../share/terms { Term }
+import ./agendas
 import ./cast {
-  Cast, cast, ending, fays_points, nias_points, offering, pay_24, pay_26, sample_agenda, scoring,
-  six_pm, term,
+  Cast, cast, ending, fays_points, nias_points, no_points, offering, pay_24, pay_26, rescoring,
+  sample_agenda, scoring, six_pm, term,
 }
 import ./main { play }
+import ./negotiations
 import ./offers
 
 with scenarios, test_tabs
@@ -210,5 +213,133 @@ test "the screen is blank if there's no earlier one, no match, or no points just
 
     id = finish(ada)
     for side in [copy us.fay, copy us.nia] { expect shown(points_screen(side, id)) == blank }
+  })
+}
+
+type Detour = reload | refusal | link_and_back | to_a_blank_form
+
+test "the agent's form keeps to the negotiation that it was started from" {
+  play(() => {
+    us = cast()
+    ada = begin_another(us, us.open_and_score())
+    ada.type("Title", "Leo")
+    detour = each(Detour.all)
+    match detour {
+      :reload => ada.reload()
+      :refusal => ada.click("Open the negotiation")
+      :link_and_back => {
+        ada.click("Negotiations")
+        ada.back()
+      }
+      :to_a_blank_form => {
+        ada.click("Negotiations")
+        ada.click("New negotiation")
+        retype(ada, 1, "Pay", [])
+      }
+    }
+
+    fay = points_screen(us.fay, finish(ada))
+    expect fay.is_visible(sentence) == (detour is not :to_a_blank_form)
+  })
+}
+
+// ## While the screen is open
+
+test "what's filled in follows its choice if the agent edits the terms" {
+  play(() => {
+    us = cast()
+    id = us.ada.send(us.starting_from(us.open_and_score(nia_cant: [pay_24])))
+    nia = points_screen(us.nia, id)
+    if each(false, true) { nia.type("Finish: 6 pm", "9") }
+
+    // The first keeps each choice's id and position, as retyping does.
+    (pay, filled) = each(
+      (term(1, "Pay", ["$26", "$24", "$25"]), "40, 0x, 0 new"),
+      (term(1, "Pay", ["$28", "$26"]), "65, 40"),
+      (term(1, "Pay", ["$24", "$25", "$26", "$28"]), "0x, 0 new, 40, 65"),
+    )
+    edit_terms(us, id, pay)
+    expect shown(nia) == "{sentence} {filled}; 25, 3; 0, 33, 50"
+    nia.click("Save my points")
+    nia.click("Change my points")
+    expect shown(nia) == "{filled.replace(" new", "")}; 25, 3; 0, 33, 50"
+  })
+}
+
+// Ada replaces the first term, and the open screens catch up.
+fn edit_terms(us: Cast, id: Str, first: Term) {
+  was = us.ada.send(Server.negotiations.one(id)).agenda
+  var now = copy was
+  now.terms[0] = first
+  _ = us.ada.send(Server.agendas.revise(id, Edit.of(was, now)))
+  wait(5s)
+}
+
+test "typing survives the other side's save, and a rewording that fills in the same" {
+  play(() => {
+    us = cast()
+    id = us.ada.send(us.starting_from(us.open_and_score()))
+    nia = points_screen(us.nia, id)
+    nia.type("Finish: 6 pm", "9")
+    if each(false, true) {
+      edit_terms(us, id, term(1, "PAY", ["$24", "$26", "$28"]))
+    } else {
+      _ = us.fay.send(scoring(id, fays_points))
+      wait(5s)
+    }
+
+    expect shown(nia) == "{sentence} 0, 40, 65; 25, 9; 0, 33, 50"
+  })
+}
+
+test "a save in the earlier one leaves an open screen as it is" {
+  play(() => {
+    us = cast()
+    (earlier, had_scored) = (us.open(), each(false, true))
+    if had_scored { _ = us.nia.send(scoring(earlier, nias_points)) }
+    nia = points_screen(us.nia, us.ada.send(us.starting_from(earlier)))
+    if each(false, true) { nia.type("Finish: 6 pm", "9") }
+    before = shown(nia)
+    was = if had_scored { nias_points } else { no_points }
+    _ = us.nia.send(rescoring(earlier, was, fays_points))
+    wait(5s)
+    expect shown(nia) == before
+  })
+}
+
+test "a save from another tab takes the place of what was filled in" {
+  play(() => {
+    us = cast()
+    id = us.ada.send(us.starting_from(us.open_and_score(nia_cant: [pay_24])))
+    nia = points_screen(us.nia, id)
+    if each(false, true) { nia.type("Finish: 6 pm", "9") }
+    _ = us.nia.send(scoring(id, fays_points))
+    wait(5s)
+    expect shown(nia) == "45, 30, 5; 0, 70; 20, 12, 0"
+  })
+}
+
+test "a lost reply doesn't stop what was filled in from being saved" {
+  play(() => {
+    us = cast()
+    id = us.ada.send(us.starting_from(us.open_and_score(nia_cant: [pay_24])))
+    nia = points_screen(us.nia, id)
+    nia.set_network(each(:ok, :lost_reply(1), :late_request(5s)))
+    nia.click("Save my points")
+    wait(20s)
+    expect nia.address() == "/negotiations/{id}"
+    deal = us.nia.send(Server.negotiations.one(id))
+    expect deal.my_points == nias_points and deal.my_ruled_out == [pay_24]
+  })
+}
+
+test "what was filled in isn't shown as given once the negotiation has ended" {
+  play(() => {
+    us = cast()
+    id = us.ada.send(us.starting_from(us.open_and_score()))
+    nia = points_screen(us.nia, id)
+    us.ada.send(ending(id, 0))
+    wait(5s)
+    expect shown(nia) == "This negotiation ended before you had given your points. "
   })
 }

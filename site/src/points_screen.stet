@@ -63,18 +63,16 @@ view PointsScreen(id: Text) at "/negotiations/{id}/points" in Shell {
   }
 }
 
-// A choice that's new starts at 0, unticked.
 fn starting_sheet(prefill: Prefill) -> Sheet {
-  prefill.ratings.map(row => row.map(rating => rating
-    else Rating { points: 0, is_ruled_out: false }))
+  unrated = Rating { points: 0, is_ruled_out: false }
+  prefill.ratings.map(row => row.map(rating => rating else unrated))
 }
 
 view PointsForm(deal: Detail, prefill: Prefill?, is_fixed: Bool) {
   live terms = deal.agenda.terms
   live decision = calls.deciding_on(@terms)
-  var draft = Draft.of(
-    sheet_of(deal.my_points else blank_card(deal.agenda.terms), deal.my_ruled_out)
-  ).preset((edit new) => if prefill is some(it) { new.set(starting_sheet(it)) })
+  live saved = sheet_of(deal.my_points else blank_card(@terms), deal.my_ruled_out)
+  var draft = Draft.of(@saved).preset((edit new) => if prefill is some(it) { new.set(starting_sheet(it)) })
   live spreads = @draft.map(row => spread(row.map(part => part.points.value() else 0)))
 
   <form
