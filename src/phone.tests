@@ -6,7 +6,9 @@ import ../share/ruling_out { Position, Sheet }
 import ../share/scoring { Scorecard, blank_card }
 import ../share/terms { Agenda, Choice, Term, max_choices, max_terms }
 import ./agendas
-import ./cast { cast, fays_points, filled_in, nias_points, offering, sample_agenda, six_pm }
+import ./cast {
+  cast, fays_points, filled_in, nias_points, offering, pay_24, sample_agenda, six_pm, term,
+}
 import ./main { play }
 import ./people { id_of }
 import ./points
@@ -164,6 +166,39 @@ test "the widest choices fit a phone when the sides have ruled them all out"
     expect ada.count(css(".alert.warning")) == max_terms
     found += spills(ada, "deadlocks")
     expect found.join(", ") == ""
+  })
+}
+
+// Returns how many choices are labeled "New".
+fn fit_filled_in(tab: BrowserTab) -> Int {
+  tab.resize(390, 800)
+  expect tab.has_text(css("main .alert"), "Filled in from") and spills(tab, "filled in") == []
+  tab.count(css(".badge", text: "New"))
+}
+
+test "a points screen that's filled in fits a phone" with scenarios, test_tabs {
+  play(() => {
+    us = cast()
+    var terms = sample_agenda().terms
+    terms[0] = term(1, "Pay", ["$24", "$25", "$26", "$28"])
+    id = us.ada.send(us.starting_from(us.open_and_score(nia_cant: [pay_24]), terms))
+    for side in [copy us.fay, copy us.nia] {
+      expect fit_filled_in(side.open_tab("/negotiations/{id}/points")) == 1
+    }
+  })
+}
+
+test "the widest title and choices fit a phone when they're filled in or new"
+    with scenarios, test_tabs {
+  set_time_limit(5m)
+  play(() => {
+    (us, agenda) = (cast(), widest_agenda())
+    earlier = us.ada.send(Server.agendas.open(us.fay_id, us.nia_id, agenda))
+    _ = us.fay.send(scoring_on(agenda, earlier, List.filled(max_terms, [0, 20, 40, 60, 80, 100])))
+    var terms = copy agenda.terms
+    terms[0].name = "W".repeat(40)
+    id = us.ada.send(us.starting_from(earlier, terms))
+    expect fit_filled_in(us.fay.open_tab("/negotiations/{id}/points")) == max_choices
   })
 }
 

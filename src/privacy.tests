@@ -29,6 +29,7 @@ pub fn use_each_write(us: Cast) {
 // None of them changes the negotiation.
 fn try_writes(outsider: TestClient, id: Str, offers_seen: Int) {
   _ = outsider.post_call(Server.agendas.open("a", "b", sample_agenda()))
+  _ = outsider.post_call(Server.agendas.open("a", "b", sample_agenda(), some(Text(id))))
   _ = outsider.post_call(Server.agendas.revise(id, Edit.of(sample_agenda(), sample_agenda())))
   for guess in [copy nias_points, fays_points] {
     _ = outsider.post_call(rescoring(id, guess, guess))
@@ -144,6 +145,27 @@ test "nobody can tell that the nanny has reopened a choice" with scenarios {
     _ = us.nia.send(Server.negotiations.one(id))
     us.nia.send(offering(id, 0, [0, 0, 2], after_all: [pay_24]))
     for outsider in outsiders { try_writes(outsider, id, 1) }
+  })
+}
+
+test "starting again shows the nanny's points to nobody, not even whoever takes her place"
+    with scenarios {
+  set_time_limit(5m)
+  two_worlds.run(play, worlds => {
+    (us, (noor, noor_id)) = (cast(), invited("Noor"))
+    use_each_write(us)
+    earlier = us.open()
+    outsiders = [copy us.fay, copy us.ada, noor]
+    _ = worlds.secretly_either(
+      owner: us.nia,
+      outsiders: outsiders,
+      () => us.nia.post_call(scoring(earlier, nias_points, [pay_24])),
+      () => us.nia.post_call(scoring(earlier, [[100, 1, 0], [0, 7], [3, 99, 4]])),
+    )
+    for (family, nanny) in [(us.fay_id, us.nia_id), (us.fay_id, noor_id), (us.nia_id, us.fay_id)] {
+      id = us.ada.send(Server.agendas.open(family, nanny, sample_agenda(), earlier))
+      for outsider in outsiders { _ = outsider.post_call(Server.negotiations.one(id)) }
+    }
   })
 }
 

@@ -11,6 +11,7 @@ import ./cast {
 import ./main { play }
 import ./negotiations
 import ./offers
+import ./people
 
 with scenarios, test_tabs
 
@@ -341,5 +342,22 @@ test "what was filled in isn't shown as given once the negotiation has ended" {
     us.ada.send(ending(id, 0))
     wait(5s)
     expect shown(nia) == "This negotiation ended before you had given your points. "
+  })
+}
+
+test "if the other side signs in where a session has ended, they aren't shown what was filled in" {
+  play(() => {
+    us = cast()
+    id = us.ada.send(us.starting_from(us.open_and_score(nia_cant: [pay_24])))
+    tab = points_screen(us.nia, id)
+    tab.type("Finish: 6 pm", "9")
+    us.ada.send(Server.people.set_disabled(us.nia_id, true))
+    us.ada.send(Server.people.set_disabled(us.nia_id, false))
+    wait(1m)
+    tab.type("Email", "fay@example.com")
+    tab.type("Password", "a-password")
+    tab.click("Sign in")
+    wait(5s)
+    expect shown(tab) == "{sentence} 45, 30, 5; 0, 70; 20, 12, 0"
   })
 }

@@ -4,7 +4,8 @@
 Each side rules out a choice of every term, and the first offer reopens two of its sender's. Each
 takes its first suggestion until there are none, and every answer is compared with a plain search
 here. Then the last offer is accepted, and the agreement has to survive a restart. So does a hold on
-a second negotiation, which leaves the agreement alone.
+a second negotiation, which leaves the agreement alone. That one is started from the first with
+everything in reverse order, and each side's points have to be filled in there.
 """
 import itertools
 import json
@@ -115,7 +116,7 @@ def negotiate(admin):
         if not trades:
             assert sent >= 3, "the points should leave room for several trades"
             sides[receiver]("offers/accept", id=id, offer_number=sent + 1)
-            return id, offer
+            return id, offer, [(side, sheet(card, it)) for side, card, it in zip(sides, cards, limits)]
         offer = trades[0]
 
 
@@ -123,9 +124,13 @@ def main():
     server, admin = start_server(), browser()
     try:
         wait_for(lambda: admin("account/sign_in", email="admin@example.com", password=PASSWORD))
-        id, agreed = negotiate(admin)
+        id, agreed, sheets = negotiate(admin)
         ids = {person["name"]: person["id"] for person in admin("people/list")}
-        held = admin("agendas/open", family_id=ids["fay"], nanny_id=ids["nia"], agenda=largest_agenda())
+        agenda = largest_agenda()
+        agenda["terms"] = [term | {"choices": term["choices"][::-1]} for term in agenda["terms"][::-1]]
+        held = admin("agendas/open", family_id=ids["fay"], nanny_id=ids["nia"], agenda=agenda, started_from=id)
+        for side, saved in sheets:
+            assert side("negotiations/one", id=held)["prefill"]["ratings"] == [row[::-1] for row in saved[::-1]]
         admin("people/set_disabled", id=ids["nia"], is_disabled=True)
         server.kill()
         server.wait()
