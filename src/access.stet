@@ -188,7 +188,7 @@ pub spec fn seat_of(negotiations: Negotiations, user: User, id: Str) -> Seat? {
   seat_for(negotiations, user.id, user.role, id)
 }
 
-spec fn is_place_of(found: Place, negotiations: Negotiations, user: User) -> Bool {
+pub spec fn is_place_of(found: Place, negotiations: Negotiations, user: User) -> Bool {
   found.user_id == user.id
     and negotiations.row(found.id) == found.saved
     and seat_of(negotiations, user, found.id) == found.seat

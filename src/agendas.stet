@@ -20,6 +20,18 @@ export mutation open(
   agenda: Agenda,
   started_from: Text? = none,
 ) -> Text {
+  claim if succeeds and started_from is some(earlier_id) {
+    seat_of(old db.negotiations, User.of_staff(staff), earlier_id) is some(:agent)
+  }
+
+  // It leaves the earlier one alone, and copies nobody's points or what they've ruled out.
+  claim if succeeds {
+    (old db.negotiations).row(result) is none
+      and db.negotiations.row(result) is some(opened)
+      and opened.started_from == started_from
+      and only_replaces(old db, db, result, opened)
+  }
+
   if started_from is some(earlier_id) { _ = access.as_agent(db, User.of_staff(staff), earlier_id) }
   family = client(db, tx, family_id, field: "family_id")
   nanny = client(db, tx, nanny_id, field: "nanny_id")

@@ -6,7 +6,7 @@ import ../share/scoring { Scorecard }
 import ../share/sides { Names, Seat, Side }
 import ../share/terms { Agenda }
 import ./access { Place, deadlocks_for, points_of, ruled_out_by, seat_of }
-import ./prefill { Prefill }
+import ./prefill { Prefill, is_prefill_for }
 import ./state { State }
 
 pub data Summary {
@@ -80,6 +80,7 @@ export query one(user: User, db: State, id: Text) -> Detail {
   claim if succeeds { seat_of(db.negotiations, user, id) == result.seat }
   claim if succeeds { result.my_points == points_of(db, id, user.id) }
   claim if succeeds { result.my_ruled_out == ruled_out_by(db, id, user.id) }
+  claim if succeeds { is_prefill_for(result.prefill, db, user.id, id) }
   claim if succeeds { result.deadlocks == deadlocks_for(db, result.seat, id) }
 
   // An acceptance names an offer by its number, so everyone has to be shown the saved ones.

@@ -171,23 +171,28 @@ pub fn Swap.looks_like(self, other: Swap, user: User, db: State) -> Bool {
   prefer_the_same(place.saved.agenda.terms, offer.picks, mine, @secret, other.secret)
 }
 
-// Someone with no seat in a negotiation gets the same answers as if it didn't exist. That their
-// list leaves it out is claimed by `negotiations.list`.
-pub fn queries_hide_negotiations(edit db: State, user: User, id: Text) -> ProofOnly<Bool>
-    fails nothing {
+// Someone with no seat in a negotiation gets the same answers as if it didn't exist, whether they
+// ask about that one or one that was started from it. That their list leaves it out is claimed by
+// `negotiations.list`.
+pub fn queries_hide_negotiations(
+  edit db: State,
+  user: User,
+  asked: Text,
+  id: Text,
+) -> ProofOnly<Bool> fails nothing {
   claim result
 
   spec is_stranger = seat_of(db.negotiations, user, id) is none
   before = (
-    answer(() => negotiations.one(user, db, id)),
-    answer(() => offers.suggestions(user, db, id)),
-    answer(() => agendas.terms_of(user, db, id)),
+    answer(() => negotiations.one(user, db, asked)),
+    answer(() => offers.suggestions(user, db, asked)),
+    answer(() => agendas.terms_of(user, db, asked)),
   )
   db.negotiations.remove(id)
   after = (
-    answer(() => negotiations.one(user, db, id)),
-    answer(() => offers.suggestions(user, db, id)),
-    answer(() => agendas.terms_of(user, db, id)),
+    answer(() => negotiations.one(user, db, asked)),
+    answer(() => offers.suggestions(user, db, asked)),
+    answer(() => agendas.terms_of(user, db, asked)),
   )
   proof_only(if is_stranger { identical(before, after) })
 }

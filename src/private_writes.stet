@@ -2,7 +2,7 @@
 // to a stranger, as src/privacy.stet does for the queries. Nothing calls this code.
 import calls { CallError, Edit, Seen }
 import error
-import server/backend { Tx, User }
+import server/backend { Staff, Tx, User }
 import ../share/bargaining { Message, Picks }
 import ../share/ruling_out { Position, Sheet }
 import ../share/terms { Agenda, Term }
@@ -133,4 +133,47 @@ pub fn writes_hide_negotiations(
   prove if write is :accept(_, _) { is_hidden }
   prove if write is :end(_, _) { is_hidden }
   proof_only(if is_stranger { before is :refused(_) and identical(before, after) })
+}
+
+// So does another agent who tries to start a negotiation from it.
+pub fn opening_hides_negotiations(
+  edit db: State,
+  tx: Tx,
+  staff: Staff,
+  id: Text,
+  opening: Opening,
+) -> ProofOnly<Bool> fails nothing {
+  claim result
+
+  spec is_stranger = seat_of(db.negotiations, User.of_staff(staff), id) is none
+  before = reply_to_opening(opening, staff, db, tx, id)
+  db.negotiations.remove(id)
+  after = reply_to_opening(opening, staff, db, tx, id)
+  proof_only(if is_stranger { before is :refused(_) and identical(before, after) })
+}
+
+pub data Opening { family_id: Text, nanny_id: Text, agenda: Agenda }
+
+fn reply_to_opening(opening: Opening, staff: Staff, db: State, tx: Tx, id: Text) -> Reply
+    fails nothing {
+  var trial_db = copy db, trial_tx = copy tx
+  Opening { family_id, nanny_id, agenda } = opening
+
+  // allow(lost-edit): It's a dry run.
+  _ = agendas.open(
+    staff,
+    edit trial_db,
+    edit trial_tx,
+    family_id,
+    nanny_id,
+    agenda,
+    id,
+  ) catch failure {
+    return match failure {
+      CallError(refusal) => :refused(refusal)
+      error.Error(fault) => :failed(fault)
+    }
+  }
+
+  :done
 }

@@ -72,7 +72,8 @@ view PointsForm(deal: Detail, prefill: Prefill?, is_fixed: Bool) {
   live terms = deal.agenda.terms
   live decision = calls.deciding_on(@terms)
   live saved = sheet_of(deal.my_points else blank_card(@terms), deal.my_ruled_out)
-  var draft = Draft.of(@saved).preset((edit new) => if prefill is some(it) { new.set(starting_sheet(it)) })
+  var draft =
+    Draft.of(@saved).preset((edit new) => if prefill is some(it) { new.set(starting_sheet(it)) })
   live spreads = @draft.map(row => spread(row.map(part => part.points.value() else 0)))
 
   <form
