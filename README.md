@@ -1,6 +1,6 @@
 # Better Terms for Both
 
-A nanny agency's negotiation page. An agent opens a negotiation between a family and a nanny, on a few terms such as pay, finishing time and vacation. Each side privately gives points to every choice and rules out any that it can't do, and then they exchange complete offers. For the offer on the table, the app suggests changes to one or two terms that both would prefer and can do. NOTES.md has the rules.
+A nanny agency's negotiation page. An agent opens a negotiation between a family and a nanny, on a few terms such as pay, finishing time and vacation. Each side privately gives points to every choice and rules out any that it can't do, and then they exchange complete offers. For the offer on the table, the app suggests changes to one or two terms that both would prefer and can do. If the agent starts another with the same terms, each side's points screen is filled in from what they gave before. NOTES.md has the rules.
 
 ## Starting it
 
@@ -20,6 +20,8 @@ Open http://127.0.0.1:8081 and sign in as that admin. Choose New negotiation, an
 - **No other reply about a negotiation depends on anyone else's points or on what they've ruled out, apart from the mark on a suggested offer and the agency's notice,** and nor does a refusal. The notice never depends on points. That covers the list, the details and the terms (src/privacy.stet), and editing the terms, giving points, accepting and ending (src/private_writes.stet). What happens to an offer that you send depends on them only as far as your suggestions do.
 - **Those five writes copy nobody's points or ruled-out choices to where others could read them,** including the writer's own. Apart from queuing its emails, each changes one negotiation or its writer's private rows for it, or both, and saves only what was sent, by whom and when. An offer is also marked, exactly when it was one of its sender's suggestions. That mark depends on both sides' points and what they've ruled out, and is shown to everyone who has a seat.
 - **A negotiation is listed and shown to its two sides, its agent and the admins, and to nobody else.** A demoted agent loses it, and an admin who is a side has only that seat. Anyone else who asks for it or acts on it gets the same refusal as if it didn't exist. Its details are the saved terms, offers and outcome, with the reader's own points and ruled-out choices.
+- **When the agent starts again, a side is sent just its own earlier points and ticks,** for exactly the choices that match, with the earlier one's title. They come from that one negotiation, and only if the same person was on the same side, gave points there, and hasn't saved here. Whoever has no seat in the earlier one gets the same details as if it didn't exist. Which texts read the same, and putting the points in the form, are only tested.
+- **Starting again saves only the new negotiation and its emails.** It gives nobody points, rules nothing out and leaves the earlier one as it is, and it takes the agent's seat in the earlier one. Which one it was started from never changes.
 - **Only the latest offer can be accepted, and only by the side that received it,** whichever mutation tries.
 - **No offer is sent or accepted while either side's account is disabled,** whichever mutation tries. Disabling or enabling someone changes no negotiation and no points. What the page and the lists say about a hold is only tested.
 - **A corrected name reaches each of that person's open negotiations,** and changes no term, point, offer or seat. A negotiation's names only change to those on its people's accounts, and never once it's over. That an invitation passes on the name that was typed is only tested.
@@ -39,8 +41,8 @@ Where the proofs stop:
 - A negotiation's three people are different. The limits on the numbers of terms and choices, on points and on the lengths of texts are checked as each request is read.
 
 ## What's only tested
-- All of the page, including each score and gain that it shows, what it says is ruled out, which choices an offer starts from, that a printed agreement has no scores and says nothing of what was ruled out, whom an agent's search for a client finds, and that the longest terms and choices fit a screen 390 pixels wide.
-- Opening a negotiation, and accounts, roles and invitations.
+- All of the page, including each score and gain that it shows, what it says is ruled out, which choices an offer starts from, what a points screen starts from, that a printed agreement has no scores and says nothing of what was ruled out, whom an agent's search for a client finds, and that the longest terms and choices fit a screen 390 pixels wide.
+- The rest of opening a negotiation, and accounts, roles and invitations.
 - Who is said to be disabled or withdrawn, including after a restart. The page hides the suggestions during a hold, though a side's query still returns them.
 - That the other exports give away no points, no ruled-out choice and no negotiation. src/privacy.tests finds each export by itself, and compares what it sends when only a secret differs.
 - Screens that are out of date, two people acting at once, lost replies and restarts.
@@ -58,7 +60,7 @@ What you've ruled out or reopened affects what others are shown in only two ways
 - **The agency's notice that no choice of a term is open to both sides.** The agent and the admins learn that each of its choices is ruled out by someone. While it stands, any offer's choice for that term is one that the receiver has ruled out. If it goes when an offer is sent, the sender has reopened that choice. An agent who repeats it to a side tells them that the other has ruled out every choice that they left open.
 
 ## Finding your way
-- src/ is the server. Start with state.stet for the data, rules.stet for how it may change, access.stet for who sees what, and trades.stet for the search.
+- src/ is the server. Start with state.stet for the data, rules.stet for how it may change, access.stet for who sees what, trades.stet for the search, and prefill.stet for filling in points.
 - site/ is the page, which starts in site/src/app.stet. share/ has what both use.
 - Anyone can join as a client, unless share/joining.stet says otherwise. Agents invite and disable clients. Admins give roles, and can demote or disable each other.
 
@@ -68,7 +70,7 @@ The page uses Stet's look, data tables, dialogs, toasts and combobox. It leaves 
 - extra/data_table, for the offers so far, which are a conversation with messages and always read newest first.
 
 ## Putting it online
-Stet's pages are experimental. If you change a saved type, run `stet accept` and commit what it writes. A release from before choices could be ruled out refuses data that this one has saved, so going back to one takes a backup.
+Stet's pages are experimental. If you change a saved type, run `stet accept` and commit what it writes. A release from before points were filled in refuses data that this one has saved, so going back to one takes a backup.
 
 For a hosting service, run `stet release --verify --target x86_64-linux-gnu` and then `stet deploy docker`, which adds a Dockerfile and out/backup. Ship everything in out/, and give it these settings. `stet doc DEPLOY BACKUPS` has the rest.
 - HOST=0.0.0.0 serves other machines, and PORT is 8080 by default. HOSTS lists the names that people call it by, separated by commas, such as notes.example.com or a router's nas.lan or nas.fritz.box. The server refuses any other, apart from an address or a local name such as localhost.
