@@ -69,10 +69,11 @@ fn set_up_users(name: Str) -> Customer {
   nanny.send(Server.offers.accept(id, 2))
   user.send(ending(leaver.send(Server.agendas.open(family_id, nanny_id, agenda)), 0))
 
-  // Two more nannies are sides before they've accepted. The search can withdraw the second.
+  // Two more nannies are sides before they've accepted, in negotiations that are started from the
+  // first. The search can withdraw the second nanny.
   for guest in ["gone-{name}", "new-{name}"] {
     clerk.send(Server.people.invite(guest, address_of(guest), :client))
-    _ = clerk.send(Server.agendas.open(family_id, id_of(admin, guest), agenda))
+    _ = clerk.send(Server.agendas.open(family_id, id_of(admin, guest), agenda, id))
   }
 
   clerk.send(Server.people.withdraw(id_of(admin, "gone-{name}")))
