@@ -86,6 +86,12 @@ pub fn detail_hides_points(edit db: State, user: User, asked: Text, swap: Swap) 
   spec notice = swap.notice(user, db)
   swap.apply(edit db)
   after = answer(() => negotiations.one(user, db, asked))
+
+  // The proof is quicker if it takes what's filled in by itself.
+  prove if before is :replied(was) and after is :replied(now) {
+    identical(was.prefill, now.prefill)
+  }
+
   proof_only(if swap.notice(user, db) == notice { identical(before, after) })
 }
 
