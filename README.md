@@ -12,29 +12,49 @@ Open http://127.0.0.1:8081 and sign in as that admin. Choose New negotiation, an
     stet test --thorough --scripts    # needs Chromium, and the scripts need Python 3.9
 
 ## What's proved
-- **A suggestion strictly raises both sides' scores,** changes at most two terms, and has no choice that either side has ruled out, in any term. A side gets at most three, all different, with its own biggest gain first. No such change is missed, unless three others that are at least as good for that side are shown. That's proved of the search in src/trades.stet, and it's proved that a side is sent exactly what the search finds from the latest offer and what the two sides have saved. The agent gets none, and nor does anyone once it's over.
-- **No agreement has a choice that either side still has ruled out,** whichever mutation makes it. Nor has the offer on the table one that its sender has.
-- **Only you rule out or reopen your choices.** Once offers have begun, nothing more is ruled out, and a choice is only reopened by your sending or accepting an offer that has it. That takes a tick for each, and reopens just those. A refusal reopens nothing. Which choice a refusal names is only tested.
-- **The agency is sent exactly the terms that have no choice open to both sides,** while the negotiation is open and no hold or withdrawal is shown. A side is never sent any, even if they're an admin.
-- **Suggestions reveal only which of your better offers the other side prefers too and can do.** Any other points and ruled-out choices that agree about those get you the same reply, in the same order.
-- **No other reply about a negotiation depends on anyone else's points or on what they've ruled out, apart from the mark on a suggested offer and the agency's notice,** and nor does a refusal. The notice never depends on points. That covers the list, the details and the terms (src/privacy.stet), and editing the terms, giving points, accepting and ending (src/private_writes.stet). What happens to an offer that you send depends on them only as far as your suggestions do.
-- **Those five writes copy nobody's points or ruled-out choices to where others could read them,** including the writer's own. Apart from queuing its emails, each changes one negotiation or its writer's private rows for it, or both, and saves only what was sent, by whom and when. An offer is also marked, exactly when it was one of its sender's suggestions. That mark depends on both sides' points and what they've ruled out, and is shown to everyone who has a seat.
-- **A negotiation is listed and shown to its two sides, its agent and the admins, and to nobody else.** A demoted agent loses it, and an admin who is a side has only that seat. Anyone else who asks for it or acts on it gets the same refusal as if it didn't exist. Its details are the saved terms, offers and outcome, with the reader's own points and ruled-out choices.
-- **When the agent starts again, a side is sent just its own earlier points and ticks,** for exactly the choices that match, with the earlier one's title. They come from that one negotiation, and only if the same person was on the same side, gave points there, and hasn't saved here. Whoever has no seat in the earlier one gets the same details as if it didn't exist. Which texts read the same, and putting the points in the form, are only tested.
-- **Starting again saves only the new negotiation and its emails.** It gives nobody points, rules nothing out and leaves the earlier one as it is, and it takes the agent's seat in the earlier one. Which one it was started from never changes.
-- **Only the latest offer can be accepted, and only by the side that received it,** whichever mutation tries.
-- **No offer is sent or accepted while either side's account is disabled,** whichever mutation tries. Disabling or enabling someone changes no negotiation and no points. What the page and the lists say about a hold is only tested.
-- **A corrected name reaches each of that person's open negotiations,** and changes no term, point, offer or seat. A negotiation's names only change to those on its people's accounts, and never once it's over. That an invitation passes on the name that was typed is only tested.
-- **Nobody gives points once a side's invitation has been withdrawn.** The rule recognizes that by the name which a withdrawal removes. That every other account has a name is only tested.
-- **No mutation breaks the other rules in src/state.stet and src/rules.stet,** apart from the one on who sets a name, below. Only a side gives points, only its own, to every choice, and before the first offer. Terms don't change once they're scored. Offers are complete, wait for both sides' points, differ from the one on the table, are in their sender's name and are never changed. A side's fourth in a row has to be marked as a suggestion, and one that's marked changes at most two terms, raises both saved scores and was open to both sides. A negotiation that's over stays as it is.
-- **Valid requests go through.** Editing the terms, giving points, sending, accepting and ending each succeed exactly when NOTES.md allows, including for an admin who stands in for the agent. Finding a repeated name among the terms is only tested. Terms, points, ruled-out choices and offers are saved as they were sent, so saving leaves a choice of every term open, and gives 0 points to any that's ruled out.
-- **The job that emails people about negotiations skips anyone who has no seat in that one, is disabled, or hasn't accepted their invitation.** No other code sends mail, apart from that for accounts. Who is told of what, and the address and the text, are only tested.
+These are proved of the server. The page is only tested. A *side* is the family or the nanny, and *the agency* is a negotiation's agent, or an admin who isn't a side in it.
+
+Suggestions (src/trades.stet):
+- **A suggestion strictly raises both sides' scores.** It changes one or two terms of the latest offer, and has no choice that either side has ruled out.
+- **A side is sent the best three for itself,** or all of them if there are fewer. They're all different, with its biggest gain first. The agency gets none, and nor does anyone once the negotiation is over.
+- **An offer is marked as a suggestion exactly when it was one of its sender's.**
+
+Offers (src/rules.stet):
+- **Only the latest offer can be accepted, and only by the side that received it.**
+- **Offers wait for both sides' points.** Each has a choice for every term, differs from the one on the table, is in its sender's name, and never changes. A side's fourth in a row has to be a suggestion.
+- **No offer is sent or accepted while either side is disabled.** Disabling or enabling someone changes no negotiation and no points.
+- **A negotiation that's over stays as it is.**
+
+Points and ruling out (src/state.stet):
+- **Only you give your points,** to every choice, and before the first offer. The terms don't change once someone has scored them.
+- **Only you rule out your choices,** and only before the first offer. Saving leaves a choice of every term open, and any that's ruled out has 0 points.
+- **After that, a choice is only reopened when you send or accept an offer that has it,** and tick that you can do it after all. A refusal reopens nothing.
+- **No agreement has a choice that either side still has ruled out.** The offer on the table has none that its sender has.
+- **The agency's notice names exactly the terms that have no choice open to both sides.** There's none once the negotiation is over, or while a hold or a withdrawal is shown. A side is never sent it.
+- **Nobody gives points once a side's invitation has been withdrawn.**
+
+Privacy (src/privacy.stet and src/private_writes.stet):
+- **Only its two sides, its agent and the admins can find a negotiation in their list, read it or act on it.** A demoted agent no longer can. Anyone else gets the same refusal as if it didn't exist.
+- **Its details have the saved terms, offers and outcome,** with your own points and what you've ruled out.
+- **Your points, and what you've ruled out, affect what others are sent in just three ways:** the suggestions, the mark on a suggested offer, and the agency's notice. The notice never depends on points. That you've given points is no secret.
+- **Suggestions reveal only which of your better offers the other side also prefers and can do.** Whether your offer goes through, and is marked, reveals no more than that.
+- **Editing the terms, giving points, sending, accepting and ending copy nobody's points or ruled-out choices** to where others could read them.
+- **Email about a negotiation skips anyone who may not read it,** is disabled, or hasn't accepted their invitation. The only other mail is about accounts.
+
+Starting again (src/prefill.stet):
+- **What's filled in comes only from your own points and ticks,** in the one negotiation that this was started from. It's sent, with that one's title, just when you were on the same side there, gave points there, haven't saved here, and some choice matches. Exactly the matching choices are filled in. That each gets the right number and tick is only tested.
+- **The new negotiation's details tell you nothing of an earlier one that you may not read.**
+- **Starting again gives nobody points, rules nothing out, and leaves the earlier one as it is.** Only the earlier one's agency can do it, and which one it was started from never changes.
+
+Names and requests:
+- **A corrected name reaches each of that person's open negotiations,** and changes nothing else in them. A name there only ever changes to the one on that person's account.
+- **Valid requests go through.** From a screen that's up to date, editing the terms, giving points, sending, accepting and ending each succeed exactly when NOTES.md allows. What was sent is what's saved.
 
 Where the proofs stop:
 - They trust Stet's libraries to say who is signed in and in what role, and to store the rows.
 - They say nothing about a call that panics, or about how long a reply takes. The tests search for requests that panic.
-- The proofs of privacy cover the exports that are named above, so a new one has to be added to them. They don't cover the emails that a write queues.
-- The rules are proved of this build's changes, and not of rows that another release saved.
+- The proofs about what others are sent cover the list, a negotiation's details, its suggestions, the terms to copy, and the replies to editing the terms, giving points, sending, accepting and ending. A new request has to be added to them. They don't cover emails.
+- They're about this build's changes, and not about rows that another release saved.
 
 ## What's checked as it runs
 - Only staff can set someone else's name. A change that breaks that isn't saved.
@@ -42,9 +62,13 @@ Where the proofs stop:
 
 ## What's only tested
 - All of the page, including each score and gain that it shows, what it says is ruled out, which choices an offer starts from, what a points screen starts from, that a printed agreement has no scores and says nothing of what was ruled out, whom an agent's search for a client finds, and that the longest terms and choices fit a screen 390 pixels wide.
-- The rest of opening a negotiation, and accounts, roles and invitations.
-- Who is said to be disabled or withdrawn, including after a restart. The page hides the suggestions during a hold, though a side's query still returns them.
-- That the other exports give away no points, no ruled-out choice and no negotiation. src/privacy.tests finds each export by itself, and compares what it sends when only a secret differs.
+- Each negotiation's title, names and whose move it is in a list, including that none of them comes from a negotiation that you may not read. Also the names in its details, and who is said to have given points.
+- Which texts read the same, both for refusing a repeated term or choice and for filling in points.
+- Which ruled-out choice a refusal names.
+- Who is emailed about what, at which address and in what words.
+- The rest of opening a negotiation, and accounts, roles and invitations. That includes that an invitation passes on the name that was typed, and that every account has a name, since a missing one is how a withdrawal is recognized.
+- Who is said to be disabled or withdrawn, including after a restart. The page hides the suggestions during a hold, though the server still sends them to a side.
+- That the other requests give away no points, no ruled-out choice and no negotiation. src/privacy.tests finds each export by itself, and compares what it sends when only a secret differs.
 - Screens that are out of date, two people acting at once, lost replies and restarts.
 
 The gate notes two limits of those tests. The access test recognizes a leak by a name, and suggestions are only numbers, so they rest on the proofs and src/privacy.tests. Each race runs in 20 orders or fewer, and `stet test src/races.tests --for 5m` tries thousands.
@@ -57,7 +81,7 @@ The owner has accepted these limits on privacy:
 
 What you've ruled out or reopened affects what others are shown in only two ways. Neither names your choices, but both let someone work some of them out:
 - **The suggestions, and the mark on one that's sent.** Every choice in a suggestion is open to both sides. If all of yours drop one of the choices that you offered, the other side has probably ruled it out, and each new offer can test another. If a choice starts to appear after they've sent it, they've probably reopened it.
-- **The agency's notice that no choice of a term is open to both sides.** The agent and the admins learn that each of its choices is ruled out by someone. While it stands, any offer's choice for that term is one that the receiver has ruled out. If it goes when an offer is sent, the sender has reopened that choice. An agent who repeats it to a side tells them that the other has ruled out every choice that they left open.
+- **The agency's notice that no choice of a term is open to both sides.** The agent and the admins learn that each of its choices is ruled out by someone. While it stands, any offer's choice for that term is one that the receiver has ruled out. If it goes when an offer is sent, the sender has reopened that choice. An agent who repeats it to a side tells them that the other has ruled out every choice that they left open. An agent who works with one side, or holds its account, can find all that the other has ruled out, by having it save again and again before the first offer.
 
 ## Finding your way
 - src/ is the server. Start with state.stet for the data, rules.stet for how it may change, access.stet for who sees what, trades.stet for the search, and prefill.stet for filling in points.
