@@ -23,6 +23,21 @@ fn scoring_on(
   Server.points.save(id, Seen.of(agenda.terms), change)
 }
 
+// Whether all of an element can be read without scrolling, in a window 800 pixels high. A dialog is
+// drawn over the page's bars, and has one of its own.
+pub fn is_in_view(tab: BrowserTab, selector: Str) -> Bool {
+  box = tab.bounding_box(css(selector))
+  (frame, bars) = if tab.is_visible(css("dialog")) {
+    (tab.bounding_box(css("dialog")), "dialog footer")
+  } else {
+    (tab.bounding_box(css("main")), ".shell > header, .shell nav")
+  }
+
+  box.y >= max(frame.y, 0.0)
+    and box.y + box.height <= min(frame.y + frame.height, 800.0)
+    and not tab.bounding_boxes(css(bars)).any(bar => bar.overlaps(box))
+}
+
 test "a long word in a term leaves the points inside their card" with scenarios, test_tabs {
   play(() => {
     us = cast()
