@@ -1,7 +1,8 @@
 // What a dialog does when an offer arrives under it.
+import sim { always }
 import test_tabs { BrowserTab, css }
 import server/scenarios { TestClient, wait }
-import ./cast { cast, offering }
+import ./cast { Cast, cast, offering, sample_agenda }
 import ./main { play }
 import ./negotiations
 import ./phone { is_in_view }
@@ -73,5 +74,102 @@ test "a side and the agent are shown a new offer before either can end the negot
     nia.click("Yes, accept")
     expect us.ada.send(Server.negotiations.one(id)).outcome is some(:agreed(it))
       and it.offer_number == 2
+  })
+}
+
+test "a side's own offer is never announced as it's sent" {
+  play(() => {
+    us = cast()
+    fay = us.fay.open_tab("/negotiations/{us.open_and_score()}")
+    fay.click("Make the first offer")
+    fay.set_network(each(:ok, :late_reply(1s), :lost_reply(1)))
+    always(
+      () => not fay.is_visible(css(notice)),
+      () => {
+        fay.click("Send this offer")
+        wait(10s)
+      },
+    )
+
+    expect fay.is_visible("Waiting for Nia to answer")
+  })
+}
+
+// ## Any dialog, and any run of offers
+
+table Opening  | button: Str              | press: Str {
+  first_offer  | "Make the first offer"   | "Send this offer"
+  counteroffer | "Make a counteroffer"    | "Send this offer"
+  revision     | "Revise my offer"        | "Send this offer"
+  suggestion   | "Offer suggestion 1"     | "Send this offer"
+  walking_away | "Walk away"              | "End it"
+  closing      | "Close this negotiation" | "End it"
+}
+
+// Nia's own offers come from another device.
+type Sender = fay | nia
+type Press = click | double_click | enter
+
+type Step =
+  | offer(Sender)
+  | press(Press)
+  | overtaken(Sender)  // This is a press, and an offer that gets to the server ahead of it.
+
+type Steps = List<Step> where it.size <= 8
+
+// Sends the next offer, and returns what a notice of it should say. It never has 15 days.
+fn send_next(us: Cast, id: Str, wanted: Sender) -> Text {
+  offers = us.ada.send(Server.negotiations.one(id)).offers
+  (number, recent) = (offers.size + 1, offers.last_items(2).map(it => it.sender))
+  is_fays = recent == [:nanny, :nanny] or (wanted is :fay and recent != [:family, :family])
+  (sender, name) = if is_fays { (copy us.fay, "Fay") } else { (copy us.nia, "Nia") }
+  pay = offers.size % 3
+  sender.send(offering(id, offers.size, [pay, 0, 0], "Number {number}"))
+  terms = "Pay: {sample_agenda().terms[0].choices[pay].text} Finish: 5 pm Vacation: 10 days"
+  "A new offer has come from {name}. | {terms} | Number {number}"
+}
+
+test "a press goes through just when no offer has come since the last, and else shows the latest" (
+  opening: Opening,
+  steps: Steps,
+) {
+  set_time_limit(5m)
+  play(() => {
+    us = cast()
+    id = us.open_and_score()
+    if opening is not :first_offer {
+      _ = send_next(us, id, if opening is :revision { :nia } else { :fay })
+    }
+
+    tab = (if opening is :closing { us.ada } else { us.nia }).open_tab("/negotiations/{id}")
+    tab.click(opening.button)
+    if opening.press == "Send this offer" { tab.click("Vacation: 15 days") }
+
+    var latest = "", is_unread = false
+    for step in [Step.offer(:fay)] + steps + [Step.press(:click), Step.press(:click)] {
+      match step {
+        :offer(_) => {}
+        :press(:click) => tab.click(opening.press)
+        :press(:double_click) => tab.double_click(opening.press)
+        :press(:enter) => tab.press_in(opening.press, "enter")
+        :overtaken(_) => {
+          tab.set_network(:lost_request(1))
+          tab.click(opening.press)
+        }
+      }
+
+      if step is :offer(sender) | :overtaken(sender) {
+        latest = send_next(us, id, sender)
+        is_unread = true
+      }
+
+      wait(5s)
+      deal = us.ada.send(Server.negotiations.one(id))
+      went_through = deal.outcome is not none or deal.offers.last()?.picks.get(2) == 1
+      expect went_through == not is_unread
+      if went_through { return }
+      expect notice_in(tab) == latest
+      is_unread = step is :offer(_)
+    }
   })
 }

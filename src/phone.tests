@@ -1,7 +1,7 @@
 // The screens at a phone's width. These run in Chromium.
 import calls { Edit, Seen }
 import test_tabs { BrowserTab, css }
-import server/scenarios
+import server/scenarios { wait }
 import ../share/ruling_out { Position, Sheet }
 import ../share/scoring { Scorecard, blank_card }
 import ../share/terms { Agenda, Choice, Term, max_choices, max_terms }
@@ -181,6 +181,32 @@ test "the widest choices fit a phone when the sides have ruled them all out"
     expect ada.count(css(".alert.warning")) == max_terms
     found += spills(ada, "deadlocks")
     expect found.join(", ") == ""
+  })
+}
+
+test "the largest offer fits a phone's dialogs, and a refusal goes back to its notice"
+    with scenarios, test_tabs {
+  set_time_limit(5m)
+  play(() => {
+    (us, agenda) = (cast(), widest_agenda())
+    id = us.ada.send(Server.agendas.open(us.fay_id, us.nia_id, agenda))
+    card: Scorecard = List.filled(max_terms, [0, 20, 40, 60, 80, 100])
+    for side in [copy us.fay, copy us.nia] { _ = side.send(scoring_on(agenda, id, card)) }
+    (button, press) = each(("Make the first offer", "Send this offer"), ("Walk away", "End it"))
+    fay = us.fay.open_tab("/negotiations/{id}")
+    fay.resize(390, 800)
+    fay.click(button)
+    fay.focus(css("dialog textarea"))
+    is_overtaken = each(false, true)
+    if is_overtaken {
+      fay.set_network(:lost_request(1))
+      fay.click(press)
+    }
+
+    us.nia.send(offering(id, 0, List.filled(max_terms, 0), "W".repeat(500)))
+    wait(5s)
+    if not is_overtaken { fay.click(press) }
+    expect is_in_view(fay, ".new-offer > b") and spills(fay, "new offer") == []
   })
 }
 
