@@ -39,6 +39,7 @@ Offers:
 - An offer has one choice for every term, and nobody sends one in another's name.
 - An offer that has been sent is never changed or removed.
 - Only the latest offer can be accepted, and only by the side that received it.
+- Nobody replaces an offer, or ends a negotiation, without having been shown the latest offer.
 - Once a negotiation is agreed or ended, nothing in it changes, including its names.
 
 ## Other rules
@@ -66,6 +67,7 @@ Offers:
 - A side can revise its own offer twice before the other answers, and sending a suggestion counts as a revision. After that it can only send suggestions.
 - An offer that's the same as the one on the table is refused.
 - An offer or an acceptance from a screen that's out of date is refused, and the person is shown what has changed.
+- If an offer arrives under the offer dialog or "End with no agreement?", the agent's included, the dialog says "A new offer has come from NAME.", with the latest offer's terms and message, and no points or score. That includes one's own offer from another tab. What was picked and typed stays. The next press is refused and scrolls to that notice, and the one after goes through. Each further offer does the same. A press that was already on its way counts as the refused one, but a double click counts as one press, and one that's refused for a hold doesn't count.
 - Either side, or the agent, can end a negotiation that hasn't been agreed.
 - The agent sees the offers and their messages, and who has given their points.
 - An offer that was one of its sender's suggestions is marked as one, for the other side and the agent to see. Any other is unmarked, even if both sides prefer it.

@@ -281,7 +281,7 @@ test "a counteroffer is stopped once if a new offer arrives meanwhile" with scen
     us.fay.send(offering(id, 1, [2, 1, 1]))
     wait(5s)
     nia.click("Send this offer")
-    expect nia.has_text(css("dialog"), "has changed since")
+    expect nia.has_text(css("dialog"), "A new offer has come from Fay.")
     expect us.nia.send(Server.negotiations.one(id)).offers.size == 2
     expect nia.texts(css("dialog small")).filter(it => it.contains("on offer"))
       == ["65 pts · on offer", "3 pts · on offer", "33 pts · on offer"]

@@ -1,10 +1,10 @@
 // Ending a negotiation with no agreement.
-import calls
 import locale
 import widgets/dialog
-import ../../share/bargaining { Ending }
+import ../../share/bargaining { Ending, Message }
 import ../../src/negotiations { Detail }
 import ../../src/offers
+import ./new_offer { NewOfferNotice, offer_watch }
 
 pub view EndButton(deal: Detail) {
   var is_asking = false
@@ -16,14 +16,21 @@ pub view EndButton(deal: Detail) {
 }
 
 view EndDialog(deal: Detail, on.close) {
-  live decision = calls.deciding_on(deal.offers.size)
+  live watch = offer_watch(deal.offers.size)
+
+  fn end(reason: Message) {
+    await Server.offers.end(deal.id, @watch.seen, reason) catch refusal {
+      @watch.explain(refusal)
+    }
+  }
 
   <dialog.Dialog aria-label="End with no agreement?" on.close={on.close()}>
-    <form on.submit={await Server.offers.end(deal.id, @decision.seen, form)}>
+    <form on.submit={await end(form)}>
       <hgroup>
         <h2>"End with no agreement?"</h2>
         <p>"No offer can be sent or accepted after this, and it can't be undone."</p>
       </hgroup>
+      <NewOfferNotice deal={deal} watch={@watch}/>
       <label>
         "Reason (optional)"
         <textarea

@@ -4,11 +4,6 @@
 .what { display: grid; gap: .4rem }
 .what .row { --gap: .5rem }
 
-.picks { display: flex; flex-wrap: wrap; gap: .35rem; max-width: none }
-.picks > span { padding: .15rem .6rem; border-radius: .5rem; background: var(--secondary); color: var(--muted-foreground); font-size: .875rem }
-.picks > .changed { background: var(--warning-soft) }
-.picks b { color: var(--foreground); font-weight: 600 }
-
 .worth { display: grid; gap: .35rem; width: 20rem; padding: .6rem 1.25rem .8rem; border-radius: var(--radius) }
 .worth p { display: flex; justify-content: space-between }
 @media (width < 56rem) { .history li { column-gap: .5rem } .worth { grid-column: 2; width: auto } }

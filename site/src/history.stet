@@ -4,7 +4,7 @@ import widgets/relative_time { RelativeTime }
 import ../../share/bargaining { Offer }
 import ../../share/scoring { score }
 import ../../src/negotiations { Detail }
-import ./offer_card { ScoreMeter, sender_name }
+import ./offer_card { PickList, ScoreMeter, sender_name }
 
 pub view History(deal: Detail) {
   <section class="no-print">
@@ -16,7 +16,7 @@ pub view History(deal: Detail) {
 }
 
 view Entry(deal: Detail, offer: Offer, index: Int) {
-  live earlier = deal.offers.get(index - 1)?.picks else offer.picks
+  live earlier = deal.offers.get(index - 1)?.picks
 
   <li>
     <Avatar name={deal.names.of(offer.sender)}/>
@@ -29,14 +29,7 @@ view Entry(deal: Detail, offer: Offer, index: Int) {
           <span class="badge success">"Accepted"</span>
         }
       </p>
-      <p class="picks">
-        for t, term in deal.agenda.terms key t {
-          <span class.changed={offer.picks[t] != @earlier[t]}>
-            "{term.name}: "
-            <b>{term.choices[offer.picks[t]].text}</b>
-          </span>
-        }
-      </p>
+      <PickList terms={deal.agenda.terms} picks={offer.picks} earlier={@earlier}/>
       if not offer.message.is_blank() { <blockquote>{offer.message}</blockquote> }
     </div>
     if deal.my_points is some(card) {

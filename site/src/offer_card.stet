@@ -50,6 +50,18 @@ pub view TermTiles(terms: [Term], picks: [Int], earlier: List<Int>? = none) {
   </dl>
 }
 
+// The same, in less room.
+pub view PickList(terms: [Term], picks: [Int], earlier: List<Int>? = none) {
+  <p class="picks">
+    for t, term in terms key t {
+      <span class.changed={(earlier?.get(t) else picks[t]) != picks[t]}>
+        "{term.name}: "
+        <b>{term.choices[picks[t]].text}</b>
+      </span>
+    }
+  </p>
+}
+
 pub view ScorePanel(deal: Detail, card: Scorecard, picks: [Int]) {
   <aside class="card private stack">
     <OnlyYou/>

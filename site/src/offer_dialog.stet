@@ -1,5 +1,4 @@
 // Where a side puts an offer together.
-import calls
 import widgets/dialog
 import ../../share/bargaining { Message, Picks }
 import ../../share/ruling_out { Position, clashes }
@@ -9,17 +8,22 @@ import ../../share/terms { Term }
 import ../../src/negotiations { Detail }
 import ../../src/offers
 import ./after_all { AfterAll }
+import ./new_offer { NewOfferNotice, offer_watch }
 import ./offer_card { Score }
 
 pub view OfferDialog(deal: Detail, side: Side, card: Scorecard, start: Picks, on.close) {
   var picks = copy start
   var after_all = List<Position>()
-  live decision = calls.deciding_on(deal.offers.size)
+  live watch = offer_watch(deal.offers.size)
   live on_table = deal.offers.last()?.picks
   live receiver = deal.names.of(side.other())
 
   fn send(message: Message) {
-    await Server.offers.send(deal.id, @decision.seen, @picks, message, @after_all)
+    await Server.offers.send(deal.id, @watch.seen, @picks, message, @after_all) catch refusal {
+      @watch.explain(refusal)
+      return
+    }
+
     await on.close()
   }
 
@@ -30,6 +34,7 @@ pub view OfferDialog(deal: Detail, side: Side, card: Scorecard, start: Picks, on
         <h2>"Your offer to {@receiver}"</h2>
         <p>"If {@receiver} accepts it, these are the agreed terms. Only you see the points."</p>
       </hgroup>
+      <NewOfferNotice deal={deal} watch={@watch}/>
       for t, term in deal.agenda.terms key t {
         <ChoicePicker
           term={term}
