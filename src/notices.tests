@@ -12,7 +12,7 @@ import ./reset
 import ./roles { Role }
 
 // Waits for the mail to go out, and returns who got any.
-fn mailed(since: Checkpoint) -> List<Text> {
+pub fn mailed(since: Checkpoint) -> List<Text> {
   wait(10s)
   names: List<Text> = ["Ada", "Fay", "Nia", "Noor"]
   names.filter(name => not since.outgoing_calls("MAIL {address_of(name)}").is_empty())

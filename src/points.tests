@@ -1,10 +1,11 @@
 import test_tabs { css }
-import server/scenarios { becomes_true, wait }
+import server/scenarios { becomes_true, checkpoint, wait }
 import ../share/terms { Agenda }
 import ./account { joined, signed_in }
 import ./cast { cast, ending, fays_points, nias_points, offering, sample_agenda, scoring }
 import ./main { play }
 import ./negotiations
+import ./notices { mailed }
 import ./agendas
 import ./offers
 
@@ -101,6 +102,34 @@ test "a side gives points, sees what matters most, and can change them" with sce
     fay.click("Save my points")
     expect us.fay.send(Server.negotiations.one(id)).my_points
       == some([[50, 35, 10], [0, 20], [7, 0, 0]])
+  })
+}
+
+test "Enter in a field saves nothing, and Enter on the button does" with scenarios, test_tabs {
+  play(() => {
+    us = cast()
+    id = us.open()
+    _ = us.fay.send(scoring(id, fays_points))
+    nia = us.nia.open_tab("/negotiations/{id}/points")
+    wait(10s)
+    since = checkpoint()
+    nia.type("Pay: $26", "40")
+    for field in ["Pay: $26", "Slider for Pay: $28", "I can't do this: Pay: $24"] {
+      nia.press_in(field, "enter")
+      expect us.nia.send(Server.negotiations.one(id)).my_points is none
+      expect nia.value("Pay: $26") == "40" and not nia.is_checked("I can't do this: Pay: $24")
+    }
+
+    expect mailed(since).is_empty()
+    for t, term in sample_agenda().terms {
+      for c, choice in term.choices {
+        nia.type("{term.name}: {choice.text}", "{nias_points[t][c]}")
+      }
+    }
+
+    nia.press_in("Save my points", "enter")
+    expect us.nia.send(Server.negotiations.one(id)).my_points == nias_points
+    expect mailed(since) == ["Fay"]
   })
 }
 
