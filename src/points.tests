@@ -133,6 +133,49 @@ test "Enter in a field saves nothing, and Enter on the button does" with scenari
   })
 }
 
+type Screen = blank | filled_in | saved
+
+test "no key in any field saves, and each way of pressing the button does"
+    with scenarios, test_tabs {
+  set_time_limit(5m)
+  play(() => {
+    us = cast()
+    (screen, press) = each(
+      (Screen.blank, "click"),
+      (Screen.filled_in, "tap"),
+      (Screen.saved, "enter"),
+      (Screen.blank, "space"),
+    )
+    id = match screen {
+      :blank => us.open()
+      :filled_in => us.ada.send(us.starting_from(us.open_and_score()))
+      :saved => us.open_and_score()
+    }
+
+    nia = us.nia.open_tab("/negotiations/{id}/points")
+    nia.type("Pay: $26", "41")
+    (shown, saved) = (nia.screen(), us.nia.send(Server.negotiations.one(id)))
+    labels =
+      sample_agenda().terms.flat_map(term => term.choices.map(it => "{term.name}: {it.text}"))
+    fields = labels.flat_map(it => [Text(it), "Slider for {it}", "I can't do this: {it}"])
+    expect fields.size == nia.count(css("form input"))
+    for field in fields {
+      for key in ["enter", "shift+enter", "ctrl+enter", "alt+enter", "escape", "tab"] {
+        nia.press_in(field, key)
+        expect nia.screen() == shown and us.nia.send(Server.negotiations.one(id)) == saved
+      }
+    }
+
+    match press {
+      "click" => nia.click("Save my points")
+      "tap" => nia.tap("Save my points")
+      else => nia.press_in("Save my points", press)
+    }
+
+    expect us.nia.send(Server.negotiations.one(id)).my_points?.get(0)?.get(1) == 41
+  })
+}
+
 test "a half-filled form starts over if the agent removes a choice" with scenarios, test_tabs {
   play(() => {
     us = cast()
