@@ -1,6 +1,7 @@
 # Notes
 
 ## Open questions
+- **Enter in the offer dialog.** Enter on a choice, or on "I can do … after all", sends the offer, as it always has. That offer is complete and on the screen, so this was left when Enter stopped saving points. Should only "Send this offer" send it?
 - **Starting again with other people.** The agent chooses both sides afresh, so the new family or nanny may not be the earlier one. Filling in their screen would show them another person's points, and that the earlier negotiation exists, so it's left blank. It's also blank for someone who has changed sides. Should they get the points that they gave on the other side?
 
 ## Rules that must always hold
@@ -52,6 +53,7 @@ Offers:
 - Inviting someone again under a new name corrects it in each of their open negotiations, including other agents'. Those that are over keep the name that they had. Someone who has accepted their invitation can't be invited again, so their name stays.
 - A negotiation has 2 to 8 terms, each with 2 to 6 choices. No two terms, and no two choices of a term, have the same name, ignoring case, extra spaces and invisible characters.
 - A choice gets 0 to 100 points, and an offer's score is the sum of the points for its choices. Points that show no preference at all are refused as a likely mistake.
+- Only "Save my points" saves them, by pointer or keyboard. Enter in a number, a slider or a tick box does nothing.
 - Points stay fixed once offers begin, since someone could try one set after another to work out the other side's. If someone has scored wrongly, the agent starts again with the same terms.
 - A side rules a choice out by ticking "I can't do this" on the points screen, which holds its points at 0, and any other points for it are refused. Any other choice is "open" to that side. What's ruled out is saved with the points, and can be changed just when they can. Ruling out a whole term is refused with "Leave at least one choice of TERM open.", which comes before any refusal about the points. Each negotiation begins with nothing ruled out, even if it copies another's terms.
 - A negotiation that's opened from "Start another with these terms" remembers which one it was started from, for good. That has to be one in which whoever opens it has the agent's seat. One that was started from scratch, or before this was remembered, has no earlier one.

@@ -76,17 +76,8 @@ view PointsForm(deal: Detail, prefill: Prefill?, is_fixed: Bool) {
     Draft.of(@saved).preset((edit new) => if prefill is some(it) { new.set(starting_sheet(it)) })
   live spreads = @draft.map(row => spread(row.map(part => part.points.value() else 0)))
 
-  <form
-    class="full-width"
-    data-never-store=""
-    edits={edit @draft}
-    key={deal.id}
-    on.submit={
-      await Server.points.save(deal.id, @decision.seen, form)
-      toasts.show("Your points are saved.", kind: :success)
-      router.push("/negotiations/{deal.id}")
-    }
-  >
+  // Enter in a field submits a form, so submitting this one does nothing. Its button saves.
+  <form class="full-width" data-never-store="" edits={edit @draft} key={deal.id} on.submit={}>
     <div class="with-aside">
       <div class="stack">
         <p class="lead">
@@ -111,7 +102,17 @@ view PointsForm(deal: Detail, prefill: Prefill?, is_fixed: Bool) {
         if is_fixed {
           <a class="button" href="/negotiations/{deal.id}">"Back to the negotiation"</a>
         } else {
-          <button class="primary">"Save my points"</button>
+          <button
+            type="button"
+            class="primary"
+            on.click={
+              await Server.points.save(deal.id, @decision.seen, form)
+              toasts.show("Your points are saved.", kind: :success)
+              router.push("/negotiations/{deal.id}")
+            }
+          >
+            "Save my points"
+          </button>
           <small class="muted">
             "You can change your points and what you've ruled out until the first offer is sent. Nobody else is shown either, but the other side can use the suggested trades to work out roughly how much each term matters to you, and what you've ruled out. If no choice of a term is open to both sides, the agency is told which term it is."
           </small>
