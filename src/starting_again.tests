@@ -20,7 +20,7 @@ const blank = "0, 0, 0; 0, 0; 0, 0, 0"
 
 // All that a points screen shows: its notices, and then each choice's points, with "x" if it's
 // ticked and "new" if it's labeled so.
-fn shown(tab: BrowserTab) -> Text {
+pub fn shown(tab: BrowserTab) -> Text {
   rows = tab.texts(css(".sliders h2")).map(name => {
     choices = tab.texts(css(".sliders[aria-label='{name}'] .slider > span"))
     choices.map(text => shown_for(tab, name, text)).join(", ")
@@ -36,7 +36,7 @@ fn shown_for(tab: BrowserTab, name: Str, text: Str) -> Text {
   "{tab.value(label)}{tick}{if rest is none { "" } else { " new" }}"
 }
 
-fn points_screen(side: TestClient, id: Str) -> BrowserTab {
+pub fn points_screen(side: TestClient, id: Str) -> BrowserTab {
   tab = side.open_tab("/negotiations/{id}")
   tab.click("Give my points")
   tab
