@@ -243,6 +243,24 @@ test "the widest title and choices fit a phone when they're filled in or new"
   })
 }
 
+test "a refusal goes back up the longest points screen, to the sentence about what was dropped"
+    with scenarios, test_tabs {
+  set_time_limit(5m)
+  play(() => {
+    (us, agenda) = (cast(), widest_agenda())
+    id = us.ada.send(Server.agendas.open(us.fay_id, us.nia_id, agenda))
+    fay = us.fay.open_tab("/negotiations/{id}/points")
+    fay.resize(390, 800)
+    fay.type(Position { term: max_terms - 1, choice: 0 }.label(agenda.terms), "40")
+    var shorter = copy agenda
+    _ = shorter.terms[0].choices.pop()
+    _ = us.ada.send(Server.agendas.revise(id, Edit.of(agenda, shorter)))
+    wait(5s)
+    fay.click("Save my points")
+    expect is_in_view(fay, "#changes-gone") and spills(fay, "dropped") == []
+  })
+}
+
 test "a notice that has the longest name fits a phone, and is set apart from what's below it"
     with scenarios, test_tabs {
   play(() => {

@@ -1,13 +1,17 @@
 // What a points screen does when it starts over with changes that weren't saved.
-import calls { Edit }
+import calls { Edit, Seen }
+import sim { always }
 import test_tabs { BrowserTab, css }
-import server/scenarios { wait }
-import ../share/terms { Term }
+import server/scenarios { TestClient, wait }
+import ../share/ruling_out { sheet_of }
+import ../share/scoring { blank_card }
+import ../share/terms { Choice, Term }
 import ./agendas
-import ./cast { Cast, cast, nias_points, rescoring, sample_agenda, six_pm, term }
+import ./cast { Cast, cast, ending, nias_points, rescoring, sample_agenda, six_pm, term }
 import ./main { play }
 import ./negotiations
 import ./phone { is_in_view }
+import ./points
 import ./starting_again { points_screen, shown }
 
 with scenarios, test_tabs
@@ -94,7 +98,7 @@ test "a blank screen says so too, ahead of any other refusal" {
     us = cast()
     id = us.open()
     nia = on_a_phone(us, id)
-    nia.type("Slider for Pay: $26", "40")
+    nia.type(each("Slider for Pay: $26", "Slider for Vacation: 20 days"), "40")
     revise(us, id, 2, term(3, "Vacation", ["10 days", "15 days"]))
     expect shown(nia) == "{gone} 0, 0, 0; 0, 0; 0, 0"
     (typed, refusal) = each(("0", "So far they're all equal."), ("101", "from 0 to 100."))
@@ -103,5 +107,202 @@ test "a blank screen says so too, ahead of any other refusal" {
     expect is_in_view(nia, "#changes-gone") and not nia.has_text(css("form"), refusal)
     nia.click("Save my points")
     expect nia.has_text(css("form"), refusal) and not has_saved(us, id)
+  })
+}
+
+type Mishap = not_a_number | cleared | refused | overtaken | tab_hidden | revised_twice
+
+test "a change counts even if it couldn't be saved, or the page is late to hear of the terms" {
+  play(() => {
+    (us, mishap) = (cast(), each(Mishap.all))
+    id = us.ada.send(us.starting_from(us.open_and_score()))
+    nia = points_screen(us.nia, id)
+    match mishap {
+      :not_a_number => nia.type("Pay: $26", "lots")
+      :cleared => nia.type("Pay: $26", "")
+      else => nia.click(six_pm_box)
+    }
+
+    match mishap {
+      :refused => {
+        nia.click("I can't do this: Finish: 5 pm")
+        nia.click("Save my points")
+      }
+      :overtaken => {
+        nia.set_network(:lost_request(1))
+        nia.click("Save my points")
+      }
+      :tab_hidden => nia.hide()
+      :revised_twice => revise(us, id, 0, term(1, "Pay", ["$24", "$26"]))
+      else => {}
+    }
+
+    revise(us, id, 0, term(1, "Pay", ["$24", "$26", "$28", "$20"]))
+    if mishap is :tab_hidden { nia.show() }
+    wait(5s)
+    nia.click("Save my points")
+    expect shown(nia) == "{gone} {filled} 0, 40, 65, 0 new; 25, 3; 0, 33, 50"
+    expect not has_saved(us, id) and nia.is_focused(css("#changes-gone"))
+    nia.click("Save my points")
+    expect has_saved(us, id)
+  })
+}
+
+test "a screen's own save is never taken for a loss" {
+  play(() => {
+    us = cast()
+    id = us.ada.send(us.starting_from(us.open_and_score()))
+    nia = points_screen(us.nia, id)
+    nia.click(six_pm_box)
+    nia.set_network(each(:ok, :late_reply(1s), :lost_reply(1)))
+    always(
+      () => not nia.is_visible(css("#changes-gone")),
+      () => {
+        nia.click("Save my points")
+        wait(10s)
+      },
+    )
+
+    expect nia.address() == "/negotiations/{id}" and has_saved(us, id)
+  })
+}
+
+test "a screen that can no longer be saved doesn't ask for a save" {
+  play(() => {
+    us = cast()
+    id = us.ada.send(us.starting_from(us.open_and_score()))
+    nia = points_screen(us.nia, id)
+    nia.click(six_pm_box)
+    save_elsewhere(us.nia, id)
+    wait(5s)
+    expect nia.is_visible(css("#changes-gone"))
+    us.ada.send(ending(id, 0))
+    wait(5s)
+    expect shown(nia) == "0, 0, 0; 0, 0; 0, 1, 0"
+  })
+}
+
+// ## Any changes, and anything that happens meanwhile
+
+type Entry = number | slider | tick
+
+type Event =
+  | choice_added_or_removed
+  | choice_retyped
+  | term_recased
+  | saved_in_earlier
+  | saved_in_other_tab
+  | saved_by_fay
+
+type Step = enter(Entry) | hear(Event) | save | double_click_save
+type Steps = List<Step> where it.size <= 8
+
+fn enter(tab: BrowserTab, entry: Entry) {
+  match entry {
+    :number => tab.type("Vacation: 10 days", "77")
+    :slider => tab.type("Slider for Finish: 5 pm", "88")
+    :tick => if not tab.is_checked(six_pm_box) { tab.click(six_pm_box) }
+  }
+}
+
+// Nothing but `enter` gives these values.
+fn still_shows(tab: BrowserTab, entry: Entry) -> Bool {
+  match entry {
+    :number => tab.value("Vacation: 10 days") == "77"
+    :slider => tab.value("Finish: 5 pm") == "88"
+    :tick => tab.is_checked(six_pm_box)
+  }
+}
+
+// Saves points from another device, which differ from that side's last.
+fn save_elsewhere(side: TestClient, id: Str) {
+  deal = side.send(Server.negotiations.one(id))
+  was = deal.my_points else blank_card(deal.agenda.terms)
+  var now = copy was
+  now[2][1] += 1
+  change = Edit.of(sheet_of(was, []), sheet_of(now, []))
+  _ = side.send(Server.points.save(id, Seen.of(deal.agenda.terms), change))
+}
+
+fn bring_about(us: Cast, event: Event, id: Str, earlier: Str) {
+  deal = us.ada.send(Server.negotiations.one(id))
+  var pay = copy deal.agenda.terms[0]
+  match event {
+    :choice_added_or_removed => if pay.choices.size == 3 {
+      pay.choices.push(Choice { id: 13, text: "$20" })
+    } else {
+      _ = pay.choices.pop()
+    }
+    :choice_retyped => pay.choices[2].text = if pay.choices[2].text == "$28" {
+      "$30"
+    } else {
+      "$28"
+    }
+    :term_recased => pay.name = if pay.name == "Pay" { "PAY" } else { "Pay" }
+    :saved_in_earlier => save_elsewhere(us.nia, earlier)
+    :saved_in_other_tab => save_elsewhere(us.nia, id)
+    :saved_by_fay => save_elsewhere(us.fay, id)
+  }
+
+  if deal.scored.is_empty() and pay != deal.agenda.terms[0] { revise(us, id, 0, pay) }
+  wait(5s)
+}
+
+// Each choice's points, with "x" if it's ticked.
+fn figures(tab: BrowserTab) -> Text {
+  shown(tab).split_text("save. ").list().last()?.replace(" new", "") else ""
+}
+
+// This doesn't say when a screen starts over, and only watches whether each entry is still there.
+test "a save stores what its screen shows, and never comes straight after a change was dropped" (
+  is_filled_in: Bool,
+  first: Entry,
+  steps: Steps,
+) {
+  set_time_limit(5m)
+  play(() => {
+    us = cast()
+    earlier = if is_filled_in { us.open_and_score() } else { us.open() }
+    id = us.ada.send(us.starting_from(earlier))
+    nia = points_screen(us.nia, id)
+    var entered = List<Entry>(), has_lost = false, is_owed_refusal = false
+    for step in [Step.enter(first)] + steps + [Step.save, Step.save] {
+      match step {
+        :enter(entry) => {
+          enter(nia, entry)
+          entered.push(entry)
+        }
+        :hear(event) => {
+          bring_about(us, event, id, earlier)
+          if not entered.all(entry => still_shows(nia, entry)) {
+            entered.retain(entry => still_shows(nia, entry))
+            has_lost = true
+            is_owed_refusal = true
+          }
+        }
+        :save | :double_click_save => {
+          (on_screen, before) = (figures(nia), us.nia.send(Server.negotiations.one(id)))
+          if step is :save {
+            nia.click("Save my points")
+          } else {
+            nia.double_click("Save my points")
+          }
+
+          wait(5s)
+          if not nia.is_visible("Save my points") {
+            expect not is_owed_refusal
+            nia.click("Change my points")
+            expect shown(nia) == on_screen
+            return
+          }
+
+          expect us.nia.send(Server.negotiations.one(id)) == before
+          expect nia.is_visible(css("form .form-error")) == not is_owed_refusal
+          is_owed_refusal = false
+        }
+      }
+
+      expect nia.screen().contains("your unsaved changes are gone") == has_lost
+    }
   })
 }
