@@ -15,6 +15,7 @@ Points:
 - Nobody is shown another person's points or scores: not the other side, not the agent and not an admin.
 - Only you can give or change your points, and you give them to every choice.
 - Nobody's points change once the first offer has been sent.
+- A save stores just what its screen shows, and never follows a silent loss of that screen's changes.
 - The terms don't change once someone has scored them.
 
 Ruling out:
@@ -59,7 +60,8 @@ Offers:
 - A negotiation that's opened from "Start another with these terms" remembers which one it was started from, for good. That has to be one in which whoever opens it has the agent's seat. One that was started from scratch, or before this was remembered, has no earlier one.
 - Until a side saves there, its points screen starts from the points and ticks that the same person, on the same side, has saved in the earlier one when the screen is opened, whether that's open, agreed or ended. It looks no further back. A choice that was reopened comes unticked, at 0. The screen says "Filled in from “TITLE”. Check them, then save.", with the earlier one's title. It can be saved unchanged, and the usual refusals apply.
 - A choice is filled in from the one whose text and term's name both read the same, ignoring case, extra spaces and invisible characters, in any order. Any other starts at 0, unticked, and is labeled "New". There's no sentence and no label if the side gave no points there, if no choice matches, or once it has saved.
-- A points screen that's open starts over, and is filled in afresh, if the agent adds or removes a choice, or rewords the terms in a way that changes what's filled in.
+- A points screen that's open starts over, and is filled in afresh, if the agent adds or removes a choice, or rewords the terms in a way that changes what's filled in. If that drops an unsaved number, slider change or tick, and the points can still be saved, it says "Your agent changed the terms, so your unsaved changes are gone. Check everything, then save." The next Save is refused and scrolls to that sentence, ahead of any other refusal, and a double click counts as one press. The sentence stays until the screen is left. A change that was put back doesn't count, and one that isn't a valid number does.
+- A filled-in screen also starts over, from what was saved, when its side saves in another tab. If that drops changes, it does the same, but the sentence begins "You saved your points somewhere else".
 - Each side is shown up to three suggestions, ordered by its own gain, so the two may see different ones. They're the best of those that are open to both in every term, changed or not. There may be more, so the offer gives no count: "See what would suit you both better". If there are none, for whatever reason, the page says "No change to one or two terms would suit you both better."
 - Suggestions may show roughly how much each term matters to the other side, and what it has ruled out. People are warned of that, and of the agency's notice, as they give their points.
 - Either side may send the first offer. It starts from its sender's highest-scored open choices. A counteroffer starts from the offer on the table, with each choice that its sender has ruled out replaced by their highest-scored open one. Ties go to the first listed.

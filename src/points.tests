@@ -190,6 +190,9 @@ test "a half-filled form starts over if the agent removes a choice" with scenari
     wait(3s)  // The page drops keys that land just as a field is replaced.
     fay.type("Pay: $26", "40")
     fay.click("Save my points")
+    expect us.fay.send(Server.negotiations.one(id)).my_points is none
+    expect fay.has_text(css("main .alert"), "your unsaved changes are gone")
+    fay.click("Save my points")
     expect us.fay.send(Server.negotiations.one(id)).my_points == some([[40, 0], [0, 0], [0, 0, 0]])
   })
 }

@@ -16,6 +16,7 @@ import ./people
 with scenarios, test_tabs
 
 const sentence = "Filled in from “Care for Leo”. Check them, then save."
+const changes_gone = "so your unsaved changes are gone. Check everything, then save."
 const blank = "0, 0, 0; 0, 0; 0, 0, 0"
 
 // All that a points screen shows: its notices, and then each choice's points, with "x" if it's
@@ -251,7 +252,8 @@ test "what's filled in follows its choice if the agent edits the terms" {
     us = cast()
     id = us.ada.send(us.starting_from(us.open_and_score(nia_cant: [pay_24])))
     nia = points_screen(us.nia, id)
-    if each(false, true) { nia.type("Finish: 6 pm", "9") }
+    has_typed = each(false, true)
+    if has_typed { nia.type("Finish: 6 pm", "9") }
 
     // The first keeps each choice's id and position, as retyping does.
     (pay, filled) = each(
@@ -260,7 +262,9 @@ test "what's filled in follows its choice if the agent edits the terms" {
       (term(1, "Pay", ["$24", "$25", "$26", "$28"]), "0x, 0 new, 40, 65"),
     )
     edit_terms(us, id, pay)
-    expect shown(nia) == "{sentence} {filled}; 25, 3; 0, 33, 50"
+    gone = if has_typed { "Your agent changed the terms, {changes_gone} " } else { "" }
+    expect shown(nia) == "{gone}{sentence} {filled}; 25, 3; 0, 33, 50"
+    if has_typed { nia.click("Save my points") }
     nia.click("Save my points")
     nia.click("Change my points")
     expect shown(nia) == "{filled.replace(" new", "")}; 25, 3; 0, 33, 50"
@@ -313,10 +317,12 @@ test "a save from another tab takes the place of what was filled in" {
     us = cast()
     id = us.ada.send(us.starting_from(us.open_and_score(nia_cant: [pay_24])))
     nia = points_screen(us.nia, id)
-    if each(false, true) { nia.type("Finish: 6 pm", "9") }
+    has_typed = each(false, true)
+    if has_typed { nia.type("Finish: 6 pm", "9") }
     _ = us.nia.send(scoring(id, fays_points))
     wait(5s)
-    expect shown(nia) == "45, 30, 5; 0, 70; 20, 12, 0"
+    gone = if has_typed { "You saved your points somewhere else, {changes_gone} " } else { "" }
+    expect shown(nia) == "{gone}45, 30, 5; 0, 70; 20, 12, 0"
   })
 }
 
