@@ -65,6 +65,7 @@ Offers:
 - Each side is shown up to three suggestions, ordered by its own gain, so the two may see different ones. They're the best of those that are open to both in every term, changed or not. There may be more, so the offer gives no count: "See what would suit you both better". If there are none, for whatever reason, the page says "No change to one or two terms would suit you both better."
 - Suggestions may show roughly how much each term matters to the other side, and what it has ruled out. People are warned of that, and of the agency's notice, as they give their points.
 - Either side may send the first offer. It starts from its sender's highest-scored open choices. A counteroffer starts from the offer on the table, with each choice that its sender has ruled out replaced by their highest-scored open one. Ties go to the first listed.
+- In an offer dialog, each chosen choice has a tick in a circle, which shows even if the browser forces its own colors.
 - An offer may contain what the other side has ruled out, and its sender isn't warned. Its receiver sees "You've ruled out TERM: CHOICE" for each, in their private card. Their points screen and offer dialog show what they've ruled out too.
 - To send or accept an offer with choices that you've ruled out, you tick "I can do TERM: CHOICE after all" for each. Otherwise it's refused with "You've ruled out TERM: CHOICE.", naming the first that isn't ticked, unless there's another reason to refuse it. If it goes through, just those choices are reopened, for good and at 0 points. A tick for any other choice does nothing, and the ticks for accepting are cleared when a new offer arrives.
 - While an open negotiation's sides have between them ruled out every choice of a term, the page and list of its agent, and of an admin who can stand in, say "No choice of TERM is open to both sides" for each such term, as well as whose move it is. A hold or a withdrawal is shown in its place. It blocks nothing, nobody is emailed, and a side is never sent it, even if they're an admin.

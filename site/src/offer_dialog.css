@@ -10,8 +10,10 @@ footer .private { flex: 1 1 16rem; padding: .5rem .875rem .75rem; border-radius:
 h3 { margin-bottom: .35rem; font-size: .9rem }
 
 .choices { display: grid; grid-template-columns: repeat(auto-fit, minmax(7.5rem, 1fr)); gap: .5rem }
-.choices label { position: relative; display: grid; grid-template-columns: 1fr; align-content: start; gap: 0; padding: .5rem .75rem; border: 1px solid var(--input); border-radius: var(--radius); cursor: pointer }
+.choices label { position: relative; display: grid; grid-template-columns: minmax(0, 1fr) 1.25rem; align-content: start; gap: 0 .25rem; padding: .5rem .75rem; border: 1px solid var(--input); border-radius: var(--radius); cursor: pointer }
 .choices label > * { grid-column: 1 }
+.choices label > small { grid-column: 1 / -1 }
+.choices label > .mark { grid-area: 1 / 2; width: 1.25rem; height: 1.25rem }
 .choices label:hover { background: var(--muted) }
 .choices label:has(:checked) { border-color: var(--primary); background: var(--primary); color: var(--primary-foreground) }
 .choices label:has(:checked) small { color: inherit }

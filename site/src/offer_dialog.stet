@@ -1,4 +1,5 @@
 // Where a side puts an offer together.
+import icons { Icon }
 import widgets/dialog
 import ../../share/bargaining { Message, Picks }
 import ../../share/ruling_out { Position, clashes }
@@ -94,6 +95,9 @@ view ChoicePicker(
             if ruled_out.has(Position { term: position, choice: c }) { " · ruled out" }
             if on_table == c { " · on offer" }
           </small>
+
+          // A browser that forces its own colors draws no background.
+          if @pick == c { <Icon name={icons.circle_check} class="mark"/> }
         </label>
       }
     </div>
