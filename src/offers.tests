@@ -5,11 +5,12 @@ import server/scenarios { becomes_true, wait, kill, start }
 import ./account { joined, signed_in }
 import ./cast {
   Cast, cast, ending, fays_points, nias_points, offering, refusal, rescoring, sample_agenda,
-  scoring,
+  scoring, term,
 }
 import ./main { play }
 import ./negotiations
 import ./agendas
+import ./phone { scoring_on }
 import ./trades { prefers }
 
 test "offers wait for both sides' points, and then fix them" with scenarios {
@@ -353,6 +354,32 @@ test "a side reads its suggestions, and sends one as a counteroffer" with scenar
     expect fay.texts(css(".tiles .choice")) == ["$24", "6 pm", "20 days"]
     expect fay.is_visible("A suggested trade, which both sides prefer to offer 1")
     expect fay.is_visible("No change to one or two terms would suit you both better.")
+  })
+}
+
+test "a suggestion's arrow leads to the suggested choice, in Hebrew too" with scenarios, test_tabs {
+  play(() => {
+    us = cast()
+    var agenda = sample_agenda()
+    agenda.terms[1] = term(2, "Day off", ["ראשון", "שישי"])
+    agenda.terms[2] = term(3, "Vacation", ["10 ימים", "15 ימים", "20 ימים"])
+    id = us.ada.send(Server.agendas.open(us.fay_id, us.nia_id, agenda))
+    _ = us.fay.send(scoring_on(agenda, id, fays_points))
+    _ = us.nia.send(scoring_on(agenda, id, nias_points))
+    us.fay.send(offering(id, 0, [0, 0, 0]))
+
+    nia = us.nia.open_tab("/negotiations/{id}")
+    nia.resize(each(390, 1280), 800)
+    expect nia.texts(css(".gains .primary")) == ["+43 for you", "+28 for you", "+18 for you"]
+    day = "ראשון → שישי"
+    expect nia.texts(css(".trade dd"))
+      == ["$24 → $28", day, day, "10 ימים → 20 ימים", "$24 → $26", day]
+
+    // The arrow points right, and is drawn with the choice that's on the table.
+    suggested = nia.bounding_boxes(css(".trade dd > b"))
+    for i, box in nia.bounding_boxes(css(".trade dd > .muted")) {
+      expect box.x + box.width < suggested[i].x + 1.0
+    }
   })
 }
 

@@ -13,7 +13,7 @@ import ./main { play }
 import ./people { id_of }
 import ./points
 
-fn scoring_on(
+pub fn scoring_on(
   agenda: Agenda,
   id: Str,
   card: Scorecard,
