@@ -2,6 +2,7 @@
 """Looks at how Chromium draws the built page, in ways that a scene can't."""
 import json
 import os
+import re
 import shutil
 import subprocess
 import sys
@@ -135,6 +136,63 @@ def check_forced_colors(tab, admin, sides):
     assert not found, f"these look the same whether or not they're chosen: {found}"
 
 
+# Gives each paragraph on top as its characters, with the middle of where each one is drawn.
+PARAGRAPHS = """(() => {
+  const paragraphs = new Map(), range = new Range()
+  const texts = document.createTreeWalker(document.querySelector('dialog[open]') ?? document.querySelector('main'), NodeFilter.SHOW_TEXT)
+  for (let text; text = texts.nextNode();) {
+    const paragraph = text.parentElement.closest('p, dd, dt, li, label, div, h1, h2, h3')
+    if (!paragraphs.has(paragraph)) paragraphs.set(paragraph, [])
+    for (let at = 0; at < text.length; at++) {
+      range.setStart(text, at), range.setEnd(text, at + 1)
+      const { x, y, width, height } = range.getBoundingClientRect()
+      if (width > 0) paragraphs.get(paragraph).push({ char: text.data[at], x: x + width / 2, y: y + height / 2 })
+    }
+  }
+  return [...paragraphs.values()]
+})()"""
+
+
+def jumbled(tab, pieces):
+    """Returns each paragraph in which something is drawn on the wrong side of a piece, or inside it."""
+    found, count = set(), 0
+    for chars in tab.run(PARAGRAPHS):
+        text = "".join(it["char"] for it in chars)
+        for match in re.finditer("|".join(map(re.escape, pieces)), text):
+            count += 1
+            for at, other in enumerate(chars):
+                beside = [it for it in chars[match.start() : match.end()] if abs(it["y"] - other["y"]) < 8]
+                if not match.start() <= at < match.end() and any((other["x"] < it["x"]) != (at < match.start()) for it in beside):
+                    found.add(text)
+    assert count > 0
+    return sorted(found)
+
+
+def check_directions(tab, admin, sides):
+    """The page reads left to right, so each term and choice has to be whole, and in its place."""
+    terms = {
+        "Day off": ["ראשון", "שישי"],
+        "חופשה": ["10 ימים", "20 ימים"],
+        "الأجر": ["24 dollars", "28 dollars"],
+        "Start": ["٨ صباحا", "٩ صباحا"],
+    }
+    pieces = [*terms, *(choice for choices in terms.values() for choice in choices)]
+    id = open_negotiation(admin, sides, terms, nanny_cant=[(1, 0), (2, 0)])
+    offers = [[1, 1, 1, 1], [0, 0, 0, 0], [0, 1, 1, 0]]
+    sides[0]("offers/send", id=id, seen=0, picks=offers[0], message="")
+    found = []
+    for seen, button in [(1, "Accept this offer"), (2, "Make a counteroffer")]:
+        tab.visit(f"/negotiations/{id}", ".offer")
+        tab.open_dialog(button)
+        sides[0]("offers/send", id=id, seen=seen, picks=offers[seen], message="")
+        tab.wait_for(f".history li:nth-child({seen + 1})")
+        tab.wait_for(".trade")
+        found += jumbled(tab, pieces)
+        tab.run("document.querySelector('dialog[open]').close()")
+        found += jumbled(tab, pieces)
+    assert not found, f"these are drawn out of order: {found}"
+
+
 def main():
     program = os.environ.get("CHROME_PATH") or next(filter(None, map(shutil.which, ["chromium", "google-chrome"])), None)
     if not program:
@@ -149,6 +207,7 @@ def main():
         body = json.dumps({"email": "nia@example.com", "password": PASSWORD})
         request = {"method": "POST", "headers": {"content-type": "application/json"}, "body": body}
         assert tab.run(f"fetch('/_calls/account/sign_in', {json.dumps(request)}).then(it => it.ok)")
+        check_directions(tab, admin, sides)
         check_forced_colors(tab, admin, sides)
     finally:
         server.kill()
