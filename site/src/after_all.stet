@@ -1,7 +1,7 @@
 // Where a side changes its mind about what it has ruled out.
 import ../../share/ruling_out { Position }
 import ../../share/terms { Term }
-import ./parts { OnlyYou }
+import ./parts { ChoiceLabel, OnlyYou }
 
 // Has a box for each of `asked`, which the reader has ruled out.
 pub view AfterAll(terms: [Term], asked: [Position], edit ticked: List<Position>) {
@@ -17,7 +17,7 @@ pub view AfterAll(terms: [Term], asked: [Position], edit ticked: List<Position>)
               if checked { @ticked.push(clash) } else { @ticked.retain(it => it != clash) }
             }
           />
-          "I can do {clash.label(terms)} after all"
+          <span>"I can do " <ChoiceLabel terms={terms} position={clash}/> " after all"</span>
         </label>
       }
     </div>

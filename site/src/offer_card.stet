@@ -5,7 +5,7 @@ import ../../share/ruling_out { clashes }
 import ../../share/scoring { Scorecard, best_score, score }
 import ../../share/terms { Term }
 import ../../src/negotiations { Detail }
-import ./parts { Meter, OnlyYou }
+import ./parts { ChoiceLabel, Meter, OnlyYou }
 
 // `children` are the buttons that answer it.
 pub view OfferCard(deal: Detail, offer: Offer, children: view()) {
@@ -55,8 +55,9 @@ pub view PickList(terms: [Term], picks: [Int], earlier: List<Int>? = none) {
   <p class="picks">
     for t, term in terms key t {
       <span class.changed={(earlier?.get(t) else picks[t]) != picks[t]}>
-        "{term.name}: "
-        <b>{term.choices[picks[t]].text}</b>
+        <bdi>{term.name}</bdi>
+        ": "
+        <b><bdi>{term.choices[picks[t]].text}</bdi></b>
       </span>
     }
   </p>
@@ -67,7 +68,9 @@ pub view ScorePanel(deal: Detail, card: Scorecard, picks: [Int]) {
     <OnlyYou/>
     <Score card={card} picks={picks}/>
     for clash in clashes(picks, deal.my_ruled_out) key clash.term {
-      <p class="status danger">"You've ruled out {clash.label(deal.agenda.terms)}"</p>
+      <p class="status danger">
+        <span>"You've ruled out " <ChoiceLabel terms={deal.agenda.terms} position={clash}/></span>
+      </p>
     }
     <ul class="breakdown">
       for t, term in deal.agenda.terms key t {

@@ -135,8 +135,23 @@ view Answers(deal: Detail, side: Side, offer: Offer, on.counter) {
 fn describe(deal: Detail, offer: Offer) -> Text {
   var parts = List<Text>()
   for t, term in deal.agenda.terms {
-    parts.push("{term.name}: {term.choices[offer.picks[t]].text}")
+    parts.push("{isolated(term.name)}: {isolated(term.choices[offer.picks[t]].text)}")
   }
 
   parts.join(" · ")
+}
+
+// Does what <bdi> does, for a question, which takes only plain text.
+fn isolated(text: Str) -> Text {
+  for char in text.chars {
+    if is_right_to_left(char) { return "\u{2068}{text}\u{2069}" }
+  }
+
+  text
+}
+
+// These are the blocks that Unicode keeps for such scripts.
+fn is_right_to_left(char: Char) -> Bool {
+  char is '\u{590}'..='\u{8ff}' | '\u{fb1d}'..='\u{fdff}' | '\u{fe70}'..='\u{fefc}'
+    or char is '\u{10800}'..='\u{10fff}' | '\u{1e800}'..='\u{1efff}'
 }

@@ -7,6 +7,8 @@ h2 :global(svg) { color: var(--primary-text) }
 .trade dl > div { display: block }
 .trade dt { color: var(--muted-foreground); font-size: .875rem }
 .trade dd { margin: 0 }
+/* A long choice wraps by itself, so that none of its lines is beside the other choice. */
+.trade bdi { display: inline-block; max-width: 100% }
 .trade b { font: 600 1.2rem/1.25 var(--font-heading) }
 .gains { display: flex; flex-wrap: wrap; gap: .4rem }
 .gains .badge { height: auto; white-space: normal }

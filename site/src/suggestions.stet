@@ -48,8 +48,8 @@ view Changes(terms: [Term], offer: Picks, picks: Picks) {
       <div>
         <dt>{term.name}</dt>
         <dd>
-          <span class="muted">"{term.choices[offer[t]].text} → "</span>
-          <b>{term.choices[picks[t]].text}</b>
+          <span class="muted"><bdi>{term.choices[offer[t]].text}</bdi>" → "</span>
+          <b><bdi>{term.choices[picks[t]].text}</bdi></b>
         </dd>
       </div>
     }
