@@ -2,7 +2,6 @@
 
 ## Open questions
 - **Enter in the offer dialog.** Enter on a choice, or on "I can do … after all", sends the offer, as it always has. That offer is complete and on the screen, so this was left when Enter stopped saving points. Should only "Send this offer" send it?
-- **Starting again with other people.** The agent chooses both sides afresh, so the new family or nanny may not be the earlier one. Filling in their screen would show them another person's points, and that the earlier negotiation exists, so it's left blank. It's also blank for someone who has changed sides. Should they get the points that they gave on the other side?
 
 ## Rules that must always hold
 Who may do what:
@@ -82,3 +81,11 @@ Offers:
 - An agent who is demoted no longer sees their negotiations, or gets email about them. The two sides can carry on.
 - A printed agreement leaves out the reader's points and scores, and says nothing of what was ruled out. Printing the points screen, or the dialog for an offer, does print the reader's own points and what they've ruled out.
 - Any term or choice that's allowed fits each screen at 390 pixels wide. A word that's too long for its place is broken across lines.
+
+The owner has settled that these stay as they are:
+- Someone who has changed sides gets a blank points screen, since what a nanny wants says nothing of what she'd want as a family. So does someone who wasn't in the earlier negotiation.
+- The agent is trusted not to probe what's ruled out with a second account.
+- Leaving or reloading the points screen drops unsaved changes without asking.
+- Inviting someone again also sets their role, which is client where the form has no such field.
+- Mail that was held up may be out of date.
+- The accepted offer's message is shown and printed with the agreement.
