@@ -62,6 +62,9 @@ Where the proofs stop:
 
 ## What's only tested
 - All of the page, including each score and gain that it shows, what it says is ruled out, which choices an offer starts from, what a points screen starts from, that a printed agreement has no scores and says nothing of what was ruled out, whom an agent's search for a client finds, and that the longest terms and choices fit a screen 390 pixels wide.
+- That a dialog shows an offer that arrives under it before a press can go through. The server's part is proved: it refuses an offer or an ending that doesn't name the latest offer.
+- That only its button saves a points screen, that it stores what's shown, and that it says when it has dropped changes. Both this and the dialogs are tried on random runs of steps.
+- That chosen choices are marked when the browser forces its colors, and that Hebrew and Arabic terms are drawn in order. test/drawing.py looks at both in Chromium.
 - Each negotiation's title, names and whose move it is in a list, including that none of them comes from a negotiation that you may not read. Also the names in its details, and who is said to have given points.
 - Which texts read the same, both for refusing a repeated term or choice and for filling in points.
 - Which ruled-out choice a refusal names.
@@ -81,7 +84,7 @@ The owner has accepted these limits on privacy:
 
 What you've ruled out or reopened affects what others are shown in only two ways. Neither names your choices, but both let someone work some of them out:
 - **The suggestions, and the mark on one that's sent.** Every choice in a suggestion is open to both sides. If all of yours drop one of the choices that you offered, the other side has probably ruled it out, and each new offer can test another. If a choice starts to appear after they've sent it, they've probably reopened it.
-- **The agency's notice that no choice of a term is open to both sides.** The agent and the admins learn that each of its choices is ruled out by someone. While it stands, any offer's choice for that term is one that the receiver has ruled out. If it goes when an offer is sent, the sender has reopened that choice. An agent who repeats it to a side tells them that the other has ruled out every choice that they left open. An agent who works with one side, or holds its account, can find all that the other has ruled out, by having it save again and again before the first offer.
+- **The agency's notice that no choice of a term is open to both sides.** The agent and the admins learn that each of its choices is ruled out by someone. While it stands, any offer's choice for that term is one that the receiver has ruled out. If it goes when an offer is sent, the sender has reopened that choice. An agent who repeats it to a side tells them that the other has ruled out every choice that they left open. An agent who works with one side, or holds its account, can find all that the other has ruled out, by having it save again and again before the first offer. The agent is trusted not to.
 
 ## Finding your way
 - src/ is the server. Start with state.stet for the data, rules.stet for how it may change, access.stet for who sees what, trades.stet for the search, and prefill.stet for filling in points.
