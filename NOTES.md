@@ -62,7 +62,7 @@ Offers:
 - A points screen that's open starts over, and is filled in afresh, if the agent adds or removes a choice, or rewords the terms in a way that changes what's filled in. If that drops an unsaved number, slider change or tick, and the points can still be saved, it says "Your agent changed the terms, so your unsaved changes are gone. Check everything, then save." The next Save is refused and scrolls to that sentence, ahead of any other refusal, and a double click counts as one press. The sentence stays until the screen is left. A change that was put back doesn't count, and one that isn't a valid number does.
 - A filled-in screen also starts over, from what was saved, when its side saves in another tab. If that drops changes, it does the same, but the sentence begins "You saved your points somewhere else".
 - Each side is shown up to three suggestions, ordered by its own gain, so the two may see different ones. They're the best of those that are open to both in every term, changed or not. There may be more, so the offer gives no count: "See what would suit you both better". If there are none, for whatever reason, the page says "No change to one or two terms would suit you both better."
-- A suggestion's arrow leads from the choice on the table, on the left or above, to the suggested one, with each in one piece, whichever way they're written. An offer's terms and choices keep their order in the same way, in the history, in a dialog and where one is said to be ruled out.
+- A suggestion's arrow leads from the choice on the table, on the left or above, to the suggested one, with each in one piece, whichever way they're written. An offer's terms and choices keep their order in the same way, in the history, in a new offer's notice, in "Accept these terms?" and in the private cards about what's ruled out.
 - Suggestions may show roughly how much each term matters to the other side, and what it has ruled out. People are warned of that, and of the agency's notice, as they give their points.
 - Either side may send the first offer. It starts from its sender's highest-scored open choices. A counteroffer starts from the offer on the table, with each choice that its sender has ruled out replaced by their highest-scored open one. Ties go to the first listed.
 - In an offer dialog, each chosen choice has a tick in a circle, which shows even if the browser forces its own colors.

@@ -19,12 +19,11 @@ view EndDialog(deal: Detail, on.close) {
   live watch = offer_watch(deal.offers.size)
 
   fn end(reason: Message) {
-    await Server.offers.end(deal.id, @watch.seen, reason) catch refusal {
-      @watch.explain(refusal)
-    }
+    await Server.offers.end(deal.id, @watch.seen, reason) catch refusal { @watch.explain(refusal) }
   }
 
   <dialog.Dialog aria-label="End with no agreement?" on.close={on.close()}>
+    // allow(unchecked-edit): The reason starts blank, and replaces nothing that's saved.
     <form on.submit={await end(form)}>
       <hgroup>
         <h2>"End with no agreement?"</h2>

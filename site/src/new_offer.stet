@@ -14,6 +14,7 @@ pub helper offer_watch(offer_count: Int) {
 
   // The server refuses any number but the latest offer's. So a press only goes through once that
   // offer has been brought into view, whether or not the page had heard of it.
+  // allow(unchecked-edit): A refresh never changes `last_shown`.
   pub live seen = Seen.of(@last_shown)
 
   // Shows the new offer if that's why a press was refused, and passes any other refusal on. The

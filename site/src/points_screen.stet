@@ -23,7 +23,7 @@ fn start_of(deal: Detail) -> Start {
 }
 
 // Why the form started over, when it had changes that weren't saved.
-table Loss | cause: Str {
+table Loss        | cause: Str {
   terms_changed   | "Your agent changed the terms"
   saved_elsewhere | "You saved your points somewhere else"
 }
