@@ -2,6 +2,8 @@
 
 A nanny agency's negotiation page. An agent opens a negotiation between a family and a nanny, on a few terms such as pay, finishing time and vacation. Each side privately gives points to every choice and rules out any that it can't do, and then they exchange complete offers. For the offer on the table, the app suggests changes to one or two terms that both would prefer and can do. If the agent starts another with the same terms, each side's points screen is filled in from what they gave before. NOTES.md has the rules.
 
+An offer's score is the sum of the points for its choices. Either side may send the first offer. A choice that a side hasn't ruled out is *open* to it.
+
 ## Starting it
 
     ADMIN_EMAIL=you@example.com ADMIN_PASSWORD=a-long-password stet run --watch
@@ -48,7 +50,7 @@ Starting again (src/prefill.stet):
 
 Names and requests:
 - **A corrected name reaches each of that person's open negotiations,** and changes nothing else in them. A name there only ever changes to the one on that person's account.
-- **Valid requests go through.** From a screen that's up to date, editing the terms, giving points, sending, accepting and ending each succeed exactly when NOTES.md allows. What was sent is what's saved.
+- **Valid requests go through.** From a screen that's up to date, editing the terms, giving points, sending, accepting and ending each succeed exactly when the rules here and in NOTES.md allow. What was sent is what's saved.
 
 Where the proofs stop:
 - They trust Stet's libraries to say who is signed in and in what role, and to store the rows.
