@@ -88,6 +88,11 @@ What you've ruled out or reopened affects what others are shown in only two ways
 - **The suggestions, and the mark on one that's sent.** Every choice in a suggestion is open to both sides. If all of yours drop one of the choices that you offered, the other side has probably ruled it out, and each new offer can test another. If a choice starts to appear after they've sent it, they've probably reopened it.
 - **The agency's notice that no choice of a term is open to both sides.** The agent and the admins learn that each of its choices is ruled out by someone. While it stands, any offer's choice for that term is one that the receiver has ruled out. If it goes when an offer is sent, the sender has reopened that choice. An agent who repeats it to a side tells them that the other has ruled out every choice that they left open. An agent who works with one side, or holds its account, can find all that the other has ruled out, by having it save again and again before the first offer. The agent is trusted not to.
 
+## Known limits
+- A long name, such as one of 49 characters, runs out of a suggestion's card.
+- The refusal "You've ruled out TERM: CHOICE." can be drawn out of order for a Hebrew or Arabic term.
+- With the longest terms, a new offer's notice is taller than a phone's window.
+
 ## Finding your way
 - src/ is the server. Start with state.stet for the data, rules.stet for how it may change, access.stet for who sees what, trades.stet for the search, and prefill.stet for filling in points.
 - site/ is the page, which starts in site/src/app.stet. share/ has what both use.
