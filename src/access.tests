@@ -2,14 +2,14 @@ import server/access_test { Customer }
 import server/request_search
 import server/scenarios { anonymous }
 import server/two_worlds
-import ./account { address_of, joined, signed_in }
-import ./main { play }
-import ./people { id_of, invited }
-import ./cast { cast, ending, fays_points, nias_points, offering, sample_agenda, scoring }
-import ./privacy { use_each_write }
 import ../share/terms { Agenda }
+import ./account { joined, signed_in }
 import ./agendas
+import ./cast { cast, ending, fays_points, invitee, nias_points, offering, sample_agenda, scoring }
+import ./main { play }
 import ./offers
+import ./people { id_of, invited }
+import ./privacy { use_each_write }
 
 // This fails if a user can see or change what's another's, or use what's only for staff. It finds
 // each export by itself. What the app is meant to share is listed here.
@@ -72,8 +72,8 @@ fn set_up_users(name: Str) -> Customer {
   // Two more nannies are sides before they've accepted, in negotiations that are started from the
   // first. The search can withdraw the second nanny.
   for guest in ["gone-{name}", "new-{name}"] {
-    clerk.send(Server.people.invite(guest, address_of(guest), :client))
-    _ = clerk.send(Server.agendas.open(family_id, id_of(admin, guest), agenda, id))
+    guest_id = invitee(clerk, guest)
+    _ = clerk.send(Server.agendas.open(family_id, guest_id, agenda, id))
   }
 
   clerk.send(Server.people.withdraw(id_of(admin, "gone-{name}")))

@@ -1,14 +1,13 @@
 import test_tabs { BrowserTab, css }
 import server/scenarios { anonymous, becomes_true, checkpoint, kill, start }
 import ./account { address_of, joined, mailed_code, signed_in }
-import ./account
 import ./cast {
   Cast, cast, ending, fays_points, nias_points, offering, refusal, sample_agenda, scoring, term,
 }
 import ./main { play }
-import ./people { id_of, invited }
 import ./negotiations
 import ./offers
+import ./people { id_of, invited }
 
 test "a negotiation is listed for its three people and an admin, and nobody else" with scenarios {
   play(() => {
@@ -112,11 +111,9 @@ test "no term or choice is listed twice" with scenarios {
     us = cast()
     var agenda = sample_agenda()
     agenda.terms[1] = term(2, "pay", ["Weekly", "Monthly"])
-    expect us.ada.send(Server.agendas.open(us.fay_id, us.nia_id, agenda)) fails e
-      and e.message == "There are two terms called “pay”."
+    expect us.open(agenda) fails e and e.message == "There are two terms called “pay”."
     agenda.terms[1] = term(2, "Finish", ["5 pm", "6 pm", "5 PM"])
-    expect us.ada.send(Server.agendas.open(us.fay_id, us.nia_id, agenda)) fails e
-      and e.message == "“5 PM” is listed twice under Finish."
+    expect us.open(agenda) fails e and e.message == "“5 PM” is listed twice under Finish."
     expect refusal(us.ada, Server.agendas.revise(us.open(), Edit.of(sample_agenda(), agenda)))
       == "“5 PM” is listed twice under Finish."
   })

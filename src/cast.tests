@@ -1,13 +1,15 @@
 // The people and the terms that the scenes share.
 import calls { Edit, ExportCall, Seen }
-import server/scenarios { TestClient }
+import server/scenarios { TestClient, wait }
 import ../share/ruling_out { Position, Sheet, sheet_of }
-import ../share/scoring { Scorecard }
+import ../share/scoring { Scorecard, blank_card }
 import ../share/terms { Agenda, Choice, Term }
-import ./people { invited }
+import ./account { address_of }
 import ./agendas
-import ./points
+import ./negotiations
 import ./offers
+import ./people { id_of, invited }
+import ./points
 
 // Ada is an agent, Fay is the family, and Nia is the nanny.
 pub data Cast { ada: TestClient, fay: TestClient, nia: TestClient, fay_id: Text, nia_id: Text }
@@ -18,9 +20,24 @@ pub fn cast() -> Cast {
   Cast { ada, fay, nia, fay_id, nia_id }
 }
 
-// Ada opens a negotiation on the sample agenda. This returns its id.
-pub fn Cast.open(self) -> Text {
-  @ada.send(Server.agendas.open(@fay_id, @nia_id, sample_agenda()))
+// Staff invite someone who doesn't accept. This returns their id.
+pub fn invitee(staff: TestClient, name: Str, mailbox: Str? = none) -> Text {
+  staff.send(Server.people.invite(name, address_of(mailbox else name), :client))
+  id_of(staff, mailbox else name)
+}
+
+// Ada opens a negotiation for Fay and Nia. This returns its id.
+pub fn Cast.open(self, agenda: Agenda = sample_agenda()) -> Text {
+  @ada.send(Server.agendas.open(@fay_id, @nia_id, agenda))
+}
+
+// Ada replaces one term, and the open screens catch up.
+pub fn Cast.replace_term(self, id: Str, position: Int, new: Term) {
+  was = @ada.send(Server.negotiations.one(id)).agenda
+  var now = copy was
+  now.terms[position] = new
+  _ = @ada.send(Server.agendas.revise(id, Edit.of(was, now)))
+  wait(5s)
 }
 
 // The call that starts another negotiation for Fay and Nia from an earlier one.
@@ -62,25 +79,22 @@ pub const six_pm = Position { term: 1, choice: 1 }
 pub const ten_days = Position { term: 2, choice: 0 }
 
 // The form with these points, after its boxes have been ticked for `ruled_out`.
-pub fn filled_in(take card: Scorecard, ruled_out: [Position] = []) -> Sheet {
+pub fn sheet_with(take card: Scorecard, ruled_out: [Position] = []) -> Sheet {
   for it in ruled_out { card[it.term][it.choice] = 0 }
   sheet_of(card, ruled_out)
 }
 
-// The call that gives someone's first points.
-pub fn scoring(id: Str, card: Scorecard, ruled_out: [Position] = []) -> ExportCall<Sheet> {
-  rescoring(id, no_points, card, ruled_out)
-}
-
-// The call that changes someone's points, if they had ruled nothing out.
-pub fn rescoring(
+// The call that saves someone's points. `was` has any that they gave before, with nothing ruled
+// out.
+pub fn scoring(
   id: Str,
-  was: Scorecard,
-  now: Scorecard,
+  card: Scorecard,
   ruled_out: [Position] = [],
+  was: Scorecard? = none,
+  terms: List<Term> = sample_agenda().terms,
 ) -> ExportCall<Sheet> {
-  change = Edit.of(filled_in(was), filled_in(now, ruled_out))
-  Server.points.save(id, Seen.of(sample_agenda().terms), change)
+  change = Edit.of(sheet_with(was else blank_card(terms)), sheet_with(card, ruled_out))
+  Server.points.save(id, Seen.of(terms), change)
 }
 
 // Opens a negotiation in which both sides have given their points, and returns its id.

@@ -4,11 +4,11 @@ import server/scenarios { TestClient, checkpoint, wait }
 import ./account { signed_in }
 import ./cast {
   cast, ending, fays_points, five_pm, nias_points, offering, pay_24, pay_26, pay_28, refusal,
-  rescoring, sample_agenda, scoring, six_pm, ten_days,
+  scoring, six_pm, ten_days,
 }
 import ./main { play }
 import ./negotiations
-import ./people { id_of }
+import ./people
 
 // The terms that someone is sent, which have to be the same on their page and in their list.
 fn deadlocks(reader: TestClient, id: Str) -> List<Text> {
@@ -43,7 +43,7 @@ test "it's told to nobody by email, blocks no offer, and goes when the negotiati
     id = us.open_and_score(fay_cant: [pay_26, pay_28])
     wait(10s)
     since = checkpoint()
-    _ = us.nia.send(rescoring(id, nias_points, nias_points, [pay_24]))
+    _ = us.nia.send(scoring(id, nias_points, [pay_24], was: nias_points))
     wait(10s)
     expect since.outgoing_calls("MAIL").is_empty()
     us.fay.send(offering(id, 0, [0, 1, 0]))

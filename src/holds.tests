@@ -1,13 +1,11 @@
 // A negotiation is on hold while either side is disabled.
-import calls { Edit, Seen }
+import calls { Edit }
 import test_tabs { BrowserTab, css }
 import server/scenarios { TestClient, checkpoint, kill, start, wait }
 import ../share/terms { Agenda }
 import ./account { signed_in }
 import ./agendas
-import ./cast {
-  cast, ending, fays_points, nias_points, offering, refusal, rescoring, sample_agenda, scoring,
-}
+import ./cast { cast, ending, fays_points, nias_points, offering, refusal, sample_agenda, scoring }
 import ./main { play }
 import ./negotiations
 import ./offers
@@ -20,7 +18,7 @@ test "during a hold, only offers are stopped, and what has ended stays ended" wi
     us.ada.send(Server.people.set_disabled(us.fay_id, true))
     renamed = Agenda { ..sample_agenda(), title: "Care for Mia" }
     _ = us.ada.send(Server.agendas.revise(unscored, Edit.of(sample_agenda(), renamed)))
-    _ = us.nia.send(rescoring(id, nias_points, fays_points))
+    _ = us.nia.send(scoring(id, fays_points, was: nias_points))
     expect refusal(us.nia, offering(id, 0, [2, 0, 2])) == "This negotiation is on hold."
 
     us.nia.send(ending(id, 0))

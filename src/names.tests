@@ -3,19 +3,19 @@ import test_tabs { css }
 import server/scenarios { anonymous, becomes_true, checkpoint, kill, start, wait }
 import ./account { address_of, mailed_code, signed_in }
 import ./agendas
-import ./cast { cast, ending, fays_points, nias_points, offering, sample_agenda, scoring }
+import ./cast { cast, ending, fays_points, invitee, nias_points, offering, sample_agenda, scoring }
 import ./main { play }
 import ./negotiations
 import ./offers
-import ./people { id_of, invited }
+import ./people { invited }
 import ./reset
 
 test "a corrected name reaches the open negotiation and its agreement, and not one that's over"
     with scenarios, test_tabs {
   play(() => {
     us = cast()
-    us.ada.send(Server.people.invite("Nai Okafor", address_of("Okafor"), :client))
-    opening = Server.agendas.open(us.fay_id, id_of(us.ada, "Okafor"), sample_agenda())
+    nanny_id = invitee(us.ada, "Nai Okafor", mailbox: "Okafor")
+    opening = Server.agendas.open(us.fay_id, nanny_id, sample_agenda())
     (first, second) = (us.ada.send(opening), us.ada.send(opening))
     wait(1m)
     us.ada.send(ending(first, 0))  // That's the latest activity, so it's listed first.
@@ -49,8 +49,7 @@ test "any agent's correction reaches each seat of that person's, and outlasts a 
     (us, (abe, _)) = (cast(), invited("Abe", :agent))
 
     // She's mistyped as someone else, whose own name has to stay.
-    us.ada.send(Server.people.invite("Fay", address_of("Flo"), :client))
-    flo_id = id_of(us.ada, "Flo")
+    flo_id = invitee(us.ada, "Fay", mailbox: "Flo")
     ids = [
       (copy flo_id, copy us.fay_id),
       (copy us.fay_id, copy flo_id),

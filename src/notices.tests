@@ -1,13 +1,13 @@
-import calls { Edit, Seen }
+import calls { Seen }
 import server/scenarios { Checkpoint, anonymous, checkpoint, last_as_reply, set_peer, wait }
 import ./account { address_of, mailed_code, signed_in }
+import ./agendas
 import ./cast {
-  cast, ending, fays_points, nias_points, offering, pay_24, rescoring, sample_agenda, scoring,
+  cast, ending, fays_points, invitee, nias_points, offering, pay_24, sample_agenda, scoring,
 }
 import ./main { play }
 import ./offers
 import ./people { id_of }
-import ./agendas
 import ./reset
 import ./roles { Role }
 
@@ -49,7 +49,7 @@ test "nobody is told that the other side has changed its points" with scenarios 
     id = us.open_and_score()
     wait(10s)
     since = checkpoint()
-    _ = us.nia.send(rescoring(id, nias_points, fays_points))
+    _ = us.nia.send(scoring(id, fays_points, was: nias_points))
     expect mailed(since).is_empty()
   })
 }
@@ -90,11 +90,10 @@ test "someone is only mailed about a negotiation once they've accepted their inv
   play(() => {
     us = cast()
     var since = checkpoint()
-    us.ada.send(Server.people.invite("Noor", address_of("Noor"), :client))
-    code = mailed_code("Noor", since)
+    (noor_id, code) = (invitee(us.ada, "Noor"), mailed_code("Noor", since))
 
     since = checkpoint()
-    id = us.ada.send(Server.agendas.open(us.fay_id, id_of(us.ada, "Noor"), sample_agenda()))
+    id = us.ada.send(Server.agendas.open(us.fay_id, noor_id, sample_agenda()))
     expect mailed(since) == ["Fay"]
 
     anonymous().send(Server.reset.set_password(code, "a-password"))

@@ -1,16 +1,14 @@
 import calls { Edit }
 import tasks
 import test_tabs { css }
-import server/scenarios { becomes_true, wait, kill, start }
+import server/scenarios { becomes_true, kill, start, wait }
 import ./account { joined, signed_in }
+import ./agendas
 import ./cast {
-  Cast, cast, ending, fays_points, nias_points, offering, refusal, rescoring, sample_agenda,
-  scoring, term,
+  Cast, cast, ending, fays_points, nias_points, offering, refusal, sample_agenda, scoring, term,
 }
 import ./main { play }
 import ./negotiations
-import ./agendas
-import ./phone { scoring_on }
 import ./trades { prefers }
 
 test "offers wait for both sides' points, and then fix them" with scenarios {
@@ -23,7 +21,7 @@ test "offers wait for both sides' points, and then fix them" with scenarios {
     _ = us.nia.send(scoring(id, nias_points))
     us.fay.send(offering(id, 0, [0, 1, 0]))
 
-    expect refusal(us.nia, rescoring(id, nias_points, fays_points))
+    expect refusal(us.nia, scoring(id, fays_points, was: nias_points))
       == "The first offer has been sent, so points can't be changed now."
   })
 }
@@ -363,9 +361,9 @@ test "a suggestion's arrow leads to the suggested choice, in Hebrew too" with sc
     var agenda = sample_agenda()
     agenda.terms[1] = term(2, "Day off", ["ראשון", "שישי"])
     agenda.terms[2] = term(3, "Vacation", ["10 ימים", "15 ימים", "20 ימים"])
-    id = us.ada.send(Server.agendas.open(us.fay_id, us.nia_id, agenda))
-    _ = us.fay.send(scoring_on(agenda, id, fays_points))
-    _ = us.nia.send(scoring_on(agenda, id, nias_points))
+    id = us.open(agenda)
+    _ = us.fay.send(scoring(id, fays_points, terms: agenda.terms))
+    _ = us.nia.send(scoring(id, nias_points, terms: agenda.terms))
     us.fay.send(offering(id, 0, [0, 0, 0]))
 
     nia = us.nia.open_tab("/negotiations/{id}")

@@ -2,7 +2,7 @@ import test_tabs { css }
 import server/scenarios { TestClient, anonymous, checkpoint, kill, start, wait }
 import ./account { address_of, joined, mailed_code, signed_in }
 import ./agendas
-import ./cast { cast, ending, fays_points, refusal, sample_agenda, scoring }
+import ./cast { cast, ending, fays_points, invitee, refusal, sample_agenda, scoring }
 import ./main { play }
 import ./negotiations
 import ./people
@@ -70,8 +70,7 @@ test "a negotiation outlasts a side's withdrawn invitation, and nobody inherits 
   play(() => {
     us = cast()
     var since = checkpoint()
-    us.ada.send(Server.people.invite("Noor", address_of("Noor"), :client))
-    (code, noor_id) = (mailed_code("Noor", since), id_of(us.ada, "Noor"))
+    (noor_id, code) = (invitee(us.ada, "Noor"), mailed_code("Noor", since))
     id = us.ada.send(Server.agendas.open(us.fay_id, noor_id, sample_agenda()))
     office = us.ada.open_tab("/people")
     office.click("Withdraw the invitation to noor@example.com")

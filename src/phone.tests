@@ -1,27 +1,16 @@
 // The screens at a phone's width. These run in Chromium.
-import calls { Edit, Seen }
+import calls { Edit }
 import test_tabs { BrowserTab, css }
 import server/scenarios { wait }
-import ../share/ruling_out { Position, Sheet }
-import ../share/scoring { Scorecard, blank_card }
+import ../share/ruling_out { Position }
+import ../share/scoring as cards { Scorecard }
 import ../share/terms { Agenda, Choice, Term, max_choices, max_terms }
 import ./agendas
 import ./cast {
-  cast, fays_points, filled_in, nias_points, offering, pay_24, sample_agenda, six_pm, term,
+  cast, fays_points, invitee, nias_points, offering, pay_24, sample_agenda, scoring, six_pm, term,
 }
 import ./main { play }
-import ./people { id_of }
-import ./points
-
-pub fn scoring_on(
-  agenda: Agenda,
-  id: Str,
-  card: Scorecard,
-  ruled_out: [Position] = [],
-) -> calls.ExportCall<Sheet> {
-  change = Edit.of(filled_in(blank_card(agenda.terms)), filled_in(card, ruled_out))
-  Server.points.save(id, Seen.of(agenda.terms), change)
-}
+import ./people
 
 // Whether all of an element can be read without scrolling, in a window 800 pixels high. A dialog is
 // drawn over the page's bars, and has one of its own.
@@ -43,9 +32,9 @@ test "a long word in a term leaves the points inside their card" with scenarios,
     us = cast()
     var agenda = sample_agenda()
     agenda.terms[0].name = "Kinderbetreuungskostenzuschussregelungen"
-    id = us.ada.send(Server.agendas.open(us.fay_id, us.nia_id, agenda))
-    _ = us.fay.send(scoring_on(agenda, id, fays_points))
-    _ = us.nia.send(scoring_on(agenda, id, nias_points))
+    id = us.open(agenda)
+    _ = us.fay.send(scoring(id, fays_points, terms: agenda.terms))
+    _ = us.nia.send(scoring(id, nias_points, terms: agenda.terms))
     us.nia.send(offering(id, 0, [0, 0, 0]))
 
     fay = us.fay.open_tab("/negotiations/{id}")
@@ -89,7 +78,7 @@ test "the widest terms and choices fit each screen of a phone" with scenarios, t
   set_time_limit(5m)
   play(() => {
     (us, agenda) = (cast(), widest_agenda())
-    id = us.ada.send(Server.agendas.open(us.fay_id, us.nia_id, agenda))
+    id = us.open(agenda)
     address: Text = "/negotiations/{id}"
     (fay, ada) = (us.fay.open_tab("/"), us.ada.open_tab("/"))
     for tab in [fay, ada] { tab.resize(390, 800) }
@@ -110,7 +99,7 @@ test "the widest terms and choices fit each screen of a phone" with scenarios, t
 
     // Both prefer each later choice, so there are suggestions.
     card: Scorecard = List.filled(max_terms, [0, 20, 40, 60, 80, 100])
-    for side in [copy us.fay, copy us.nia] { _ = side.send(scoring_on(agenda, id, card)) }
+    for side in [copy us.fay, copy us.nia] { _ = side.send(scoring(id, card, terms: agenda.terms)) }
     for seen in 0..2 {
       us.nia.send(offering(id, seen, List.filled(max_terms, seen)))
     }
@@ -158,15 +147,15 @@ test "the widest choices fit a phone when the sides have ruled them all out"
   set_time_limit(5m)
   play(() => {
     (us, agenda) = (cast(), widest_agenda())
-    id = us.ada.send(Server.agendas.open(us.fay_id, us.nia_id, agenda))
+    id = us.open(agenda)
     all = List.filled_by(max_terms * max_choices, n => Position {
       term: n / max_choices,
       choice: n % max_choices,
     })
 
     card: Scorecard = List.filled(max_terms, List.filled(max_choices, 100))
-    _ = us.fay.send(scoring_on(agenda, id, card, all.filter(it => it.choice == 0)))
-    _ = us.nia.send(scoring_on(agenda, id, card, all.filter(it => it.choice != 0)))
+    _ = us.fay.send(scoring(id, card, all.filter(it => it.choice == 0), terms: agenda.terms))
+    _ = us.nia.send(scoring(id, card, all.filter(it => it.choice != 0), terms: agenda.terms))
     us.nia.send(offering(id, 0, List.filled(max_terms, 0)))
 
     (fay, ada) = (us.fay.open_tab("/"), us.ada.open_tab("/"))
@@ -189,9 +178,9 @@ test "the largest offer fits a phone's dialogs, and a refusal goes back to its n
   set_time_limit(5m)
   play(() => {
     (us, agenda) = (cast(), widest_agenda())
-    id = us.ada.send(Server.agendas.open(us.fay_id, us.nia_id, agenda))
+    id = us.open(agenda)
     card: Scorecard = List.filled(max_terms, [0, 20, 40, 60, 80, 100])
-    for side in [copy us.fay, copy us.nia] { _ = side.send(scoring_on(agenda, id, card)) }
+    for side in [copy us.fay, copy us.nia] { _ = side.send(scoring(id, card, terms: agenda.terms)) }
     (button, press) = each(("Make the first offer", "Send this offer"), ("Walk away", "End it"))
     fay = us.fay.open_tab("/negotiations/{id}")
     fay.resize(390, 800)
@@ -234,8 +223,10 @@ test "the widest title and choices fit a phone when they're filled in or new"
   set_time_limit(5m)
   play(() => {
     (us, agenda) = (cast(), widest_agenda())
-    earlier = us.ada.send(Server.agendas.open(us.fay_id, us.nia_id, agenda))
-    _ = us.fay.send(scoring_on(agenda, earlier, List.filled(max_terms, [0, 20, 40, 60, 80, 100])))
+    earlier = us.open(agenda)
+    _ = us.fay.send(
+      scoring(earlier, List.filled(max_terms, [0, 20, 40, 60, 80, 100]), terms: agenda.terms)
+    )
     var terms = copy agenda.terms
     terms[0].name = "W".repeat(40)
     id = us.ada.send(us.starting_from(earlier, terms))
@@ -248,7 +239,7 @@ test "a refusal goes back up the longest points screen, to the sentence about wh
   set_time_limit(5m)
   play(() => {
     (us, agenda) = (cast(), widest_agenda())
-    id = us.ada.send(Server.agendas.open(us.fay_id, us.nia_id, agenda))
+    id = us.open(agenda)
     fay = us.fay.open_tab("/negotiations/{id}/points")
     fay.resize(390, 800)
     fay.type(Position { term: max_terms - 1, choice: 0 }.label(agenda.terms), "40")
@@ -265,8 +256,7 @@ test "a notice that has the longest name fits a phone, and is set apart from wha
     with scenarios, test_tabs {
   play(() => {
     us = cast()
-    us.ada.send(Server.people.invite("W".repeat(100), "noor@example.com", :client))
-    noor_id = id_of(us.ada, "Noor")
+    noor_id = invitee(us.ada, "W".repeat(100), mailbox: "Noor")
     id = us.ada.send(Server.agendas.open(us.fay_id, noor_id, sample_agenda()))
     us.ada.send(Server.people.withdraw(noor_id))
     for tab in [us.fay.open_tab("/"), us.ada.open_tab("/")] {

@@ -3,13 +3,13 @@ import server/scenarios { TestClient }
 import ../share/terms { Agenda }
 import ./account { signed_in }
 import ./cast {
-  cast, ending, fays_points, filled_in, nias_points, offering, pay_24, pay_26, pay_28, refusal,
-  sample_agenda, scoring, term,
+  cast, ending, fays_points, nias_points, offering, pay_24, pay_26, pay_28, refusal, sample_agenda,
+  scoring, sheet_with, term,
 }
 import ./main { play }
 import ./negotiations
-import ./people { invited }
 import ./offers
+import ./people { invited }
 
 // Each choice's points, with "x" for one that's ruled out, and "new" for one that has no match.
 fn written(ratings: List<List<Rating?>>) -> Text {
@@ -26,7 +26,7 @@ fn written(ratings: List<List<Rating?>>) -> Text {
 }
 
 fn nias_ratings_for(terms: List<Term>) -> Text {
-  written(carry_over(filled_in(nias_points, [pay_24]), sample_agenda().terms, terms))
+  written(carry_over(sheet_with(nias_points, [pay_24]), sample_agenda().terms, terms))
 }
 
 test "a choice matches whatever its case, its spaces and its invisible characters" {
@@ -40,7 +40,7 @@ test "a choice only matches under its own term" {
     == "new, 3; new, 0x"
 
   earlier = [term(1, "Vacation", ["5 days", "8 days"]), term(2, "Sick days", ["5 days", "8 days"])]
-  expect written(carry_over(filled_in([[1, 2], [3, 4]]), earlier, earlier.reversed()))
+  expect written(carry_over(sheet_with([[1, 2], [3, 4]]), earlier, earlier.reversed()))
     == "3, 4; 1, 2"
 }
 

@@ -1,13 +1,12 @@
 // Each of these plays a scene twice, changing only a secret, and then has the outsiders try every
 // query and mutation, including any that's added later. It fails if they can tell the two apart.
-import calls { Edit, Seen }
+import calls { Edit }
 import server/scenarios { TestClient, anonymous }
 import server/two_worlds
 import ./account { joined, signed_in }
 import ./agendas
 import ./cast {
-  Cast, cast, ending, fays_points, nias_points, offering, pay_24, refusal, rescoring, sample_agenda,
-  scoring,
+  Cast, cast, ending, fays_points, nias_points, offering, pay_24, refusal, sample_agenda, scoring,
 }
 import ./main { play }
 import ./negotiations
@@ -32,7 +31,7 @@ fn try_writes(outsider: TestClient, id: Str, offers_seen: Int) {
   _ = outsider.post_call(Server.agendas.open("a", "b", sample_agenda(), some(Text(id))))
   _ = outsider.post_call(Server.agendas.revise(id, Edit.of(sample_agenda(), sample_agenda())))
   for guess in [copy nias_points, fays_points] {
-    _ = outsider.post_call(rescoring(id, guess, guess))
+    _ = outsider.post_call(scoring(id, guess, was: guess))
   }
 
   _ = outsider.post_call(offering(id, offers_seen, [9, 9, 9]))

@@ -1,13 +1,12 @@
 // Two people act at the same moment. src/offers.tests has an acceptance against a revision.
-import calls { Edit, Seen }
+import calls { Edit }
 import tasks
 import server/scenarios
+import ./agendas
 import ./cast {
-  cast, ending, fays_points, nias_points, offering, refusal, rescoring, sample_agenda, scoring,
-  six_pm,
+  cast, ending, fays_points, nias_points, offering, refusal, sample_agenda, scoring, six_pm,
 }
 import ./main { play }
-import ./agendas
 import ./negotiations
 import ./offers
 import ./people
@@ -42,7 +41,7 @@ test "points that cross the first offer are either saved before it or refused" {
   play(() => {
     us = cast()
     id = us.open_and_score()
-    saving = rescoring(id, nias_points, fays_points)
+    saving = scoring(id, fays_points, was: nias_points)
     simulate(only: [], () => {
       (is_rescored, is_sent) =
         race(() => refusal(us.nia, saving), () => refusal(us.fay, offering(id, 0, [0, 0, 0])))

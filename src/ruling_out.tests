@@ -7,8 +7,8 @@ import ../share/terms { Agenda }
 import ./account { signed_in }
 import ./agendas
 import ./cast {
-  cast, ending, fays_points, filled_in, five_pm, nias_points, no_points, offering, pay_24, refusal,
-  rescoring, sample_agenda, scoring, six_pm, ten_days,
+  cast, ending, fays_points, five_pm, nias_points, no_points, offering, pay_24, refusal,
+  sample_agenda, scoring, sheet_with, six_pm, ten_days,
 }
 import ./main { play }
 import ./negotiations
@@ -33,7 +33,7 @@ test "every term keeps an open choice, and what's ruled out has no points" with 
       == "Leave at least one choice of Finish open."
     expect refusal(us.nia, scoring(id, no_points, [pay_24])).contains("all equal")
 
-    with_points = Edit.of(filled_in(no_points), sheet_of(nias_points, [six_pm]))
+    with_points = Edit.of(sheet_with(no_points), sheet_of(nias_points, [six_pm]))
     expect refusal(us.nia, Server.points.save(id, Seen.of(terms), with_points))
       == "A choice that you've ruled out has to have 0 points."
     deal = us.nia.send(Server.negotiations.one(id))
@@ -47,8 +47,7 @@ test "a negotiation on another's terms begins with nothing ruled out" with scena
     first = us.open_and_score(nia_cant: [pay_24])
     us.ada.send(ending(first, 0))
     terms = us.ada.send(Server.agendas.terms_of(first)) else panic("she named one")
-    second =
-      us.ada.send(Server.agendas.open(us.fay_id, us.nia_id, Agenda { title: "Again", terms }))
+    second = us.open(Agenda { title: "Again", terms })
     expect us.nia.send(Server.negotiations.one(second)).my_ruled_out.is_empty()
     expect us.nia.send(Server.negotiations.one(first)).my_ruled_out == [pay_24]
   })
@@ -100,8 +99,8 @@ test "the first offer fixes what's ruled out, even from a form that was open"
     expect boxes.map(box => nia.is_checked(box)) == [true, false]
     expect boxes.all(box => nia.is_disabled(box))
 
-    edited = filled_in(nias_points, each([], [pay_24, six_pm]))
-    change = Edit.of(filled_in(nias_points, [pay_24]), edited)
+    edited = sheet_with(nias_points, each([], [pay_24, six_pm]))
+    change = Edit.of(sheet_with(nias_points, [pay_24]), edited)
     expect refusal(us.nia, Server.points.save(id, Seen.of(sample_agenda().terms), change))
       == "The first offer has been sent, so points can't be changed now."
     expect us.nia.send(Server.negotiations.one(id)).my_ruled_out == [pay_24]
@@ -114,7 +113,7 @@ test "points from another tab never land on a choice that's ticked" with scenari
     id = us.open_and_score()
     nia = us.nia.open_tab("/negotiations/{id}/points")
     nia.click("I can't do this: Pay: $24")
-    _ = us.nia.send(rescoring(id, nias_points, fays_points))
+    _ = us.nia.send(scoring(id, fays_points, was: nias_points))
     wait(5s)
     expect nia.is_checked("I can't do this: Pay: $24") and nia.value("Pay: $24") == "0"
   })

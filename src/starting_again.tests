@@ -1,12 +1,9 @@
 // The points screen of a negotiation that was started from an earlier one.
-import calls { Edit }
 import test_tabs { BrowserTab, css }
 import server/scenarios { TestClient, kill, start, wait }
-import ../share/terms { Term }
-import ./agendas
 import ./cast {
-  Cast, cast, ending, fays_points, nias_points, no_points, offering, pay_24, pay_26, rescoring,
-  sample_agenda, scoring, six_pm, term,
+  Cast, cast, ending, fays_points, nias_points, no_points, offering, pay_24, pay_26, sample_agenda,
+  scoring, six_pm, term,
 }
 import ./main { play }
 import ./negotiations
@@ -261,7 +258,7 @@ test "what's filled in follows its choice if the agent edits the terms" {
       (term(1, "Pay", ["$28", "$26"]), "65, 40"),
       (term(1, "Pay", ["$24", "$25", "$26", "$28"]), "0x, 0 new, 40, 65"),
     )
-    edit_terms(us, id, pay)
+    us.replace_term(id, 0, pay)
     gone = if has_typed { "Your agent changed the terms, {changes_gone} " } else { "" }
     expect shown(nia) == "{gone}{sentence} {filled}; 25, 3; 0, 33, 50"
     if has_typed { nia.click("Save my points") }
@@ -271,15 +268,6 @@ test "what's filled in follows its choice if the agent edits the terms" {
   })
 }
 
-// Ada replaces the first term, and the open screens catch up.
-fn edit_terms(us: Cast, id: Str, first: Term) {
-  was = us.ada.send(Server.negotiations.one(id)).agenda
-  var now = copy was
-  now.terms[0] = first
-  _ = us.ada.send(Server.agendas.revise(id, Edit.of(was, now)))
-  wait(5s)
-}
-
 test "typing survives the other side's save, and a rewording that fills in the same" {
   play(() => {
     us = cast()
@@ -287,7 +275,7 @@ test "typing survives the other side's save, and a rewording that fills in the s
     nia = points_screen(us.nia, id)
     nia.type("Finish: 6 pm", "9")
     if each(false, true) {
-      edit_terms(us, id, term(1, "PAY", ["$24", "$26", "$28"]))
+      us.replace_term(id, 0, term(1, "PAY", ["$24", "$26", "$28"]))
     } else {
       _ = us.fay.send(scoring(id, fays_points))
       wait(5s)
@@ -306,7 +294,7 @@ test "a save in the earlier one leaves an open screen as it is" {
     if each(false, true) { nia.type("Finish: 6 pm", "9") }
     before = shown(nia)
     was = if had_scored { nias_points } else { no_points }
-    _ = us.nia.send(rescoring(earlier, was, fays_points))
+    _ = us.nia.send(scoring(earlier, fays_points, was: was))
     wait(5s)
     expect shown(nia) == before
   })

@@ -1,17 +1,13 @@
 // What a points screen does when it starts over with changes that weren't saved.
-import calls { Edit, Seen }
 import sim { always }
 import test_tabs { BrowserTab, css }
 import server/scenarios { TestClient, wait }
-import ../share/ruling_out { sheet_of }
-import ../share/scoring { blank_card }
-import ../share/terms { Choice, Term }
-import ./agendas
-import ./cast { Cast, cast, ending, nias_points, rescoring, sample_agenda, six_pm, term }
+import ../share/scoring as cards { blank_card }
+import ../share/terms { Choice }
+import ./cast { Cast, cast, ending, nias_points, scoring, six_pm, term }
 import ./main { play }
 import ./negotiations
 import ./phone { is_in_view }
-import ./points
 import ./starting_again { points_screen, shown }
 
 with scenarios, test_tabs
@@ -22,15 +18,6 @@ const gone =
   "Your agent changed the terms, so your unsaved changes are gone. Check everything, then save."
 
 const six_pm_box = "I can't do this: Finish: 6 pm"
-
-// Ada replaces one term, and the open screens catch up.
-fn revise(us: Cast, id: Str, position: Int, new: Term) {
-  was = us.ada.send(Server.negotiations.one(id)).agenda
-  var now = copy was
-  now.terms[position] = new
-  _ = us.ada.send(Server.agendas.revise(id, Edit.of(was, now)))
-  wait(5s)
-}
 
 fn has_saved(us: Cast, id: Str) -> Bool {
   us.nia.send(Server.negotiations.one(id)).my_points is not none
@@ -49,7 +36,7 @@ test "a filled-in screen says that it dropped a tick and a slider's points, and 
     nia = on_a_phone(us, id)
     nia.click(six_pm_box)
     nia.type("Slider for Vacation: 15 days", "45")
-    revise(us, id, 0, term(1, "Pay", ["$24", "$26", "$28", "$20"]))
+    us.replace_term(id, 0, term(1, "Pay", ["$24", "$26", "$28", "$20"]))
     expect shown(nia) == "{gone} {filled} 0, 40, 65, 0 new; 25, 3; 0, 33, 50"
     nia.click("Save my points")
     expect not has_saved(us, id) and is_in_view(nia, "#changes-gone")
@@ -71,7 +58,7 @@ test "a screen that had no changes starts over without a word, and saves at once
       for points in ["45", "33"] { nia.type("Slider for Vacation: 15 days", points) }
     }
 
-    revise(us, id, 0, term(1, "Pay", ["$24", "$26", "$28", "$20"]))
+    us.replace_term(id, 0, term(1, "Pay", ["$24", "$26", "$28", "$20"]))
     expect shown(nia) == "{filled} 0, 40, 65, 0 new; 25, 3; 0, 33, 50"
     nia.click("Save my points")
     expect has_saved(us, id)
@@ -85,8 +72,8 @@ test "a rewording that brings in newer points from the earlier one says what it 
     id = us.ada.send(us.starting_from(earlier))
     nia = points_screen(us.nia, id)
     nia.click(six_pm_box)
-    _ = us.nia.send(rescoring(earlier, nias_points, [[0, 41, 65], [25, 3], [0, 33, 50]]))
-    revise(us, id, 0, term(1, "PAY", ["$24", "$26", "$28"]))
+    _ = us.nia.send(scoring(earlier, [[0, 41, 65], [25, 3], [0, 33, 50]], was: nias_points))
+    us.replace_term(id, 0, term(1, "PAY", ["$24", "$26", "$28"]))
     nia.click("Save my points")
     expect not has_saved(us, id)
     expect shown(nia) == "{gone} {filled} 0, 41, 65; 25, 3; 0, 33, 50"
@@ -99,7 +86,7 @@ test "a blank screen says so too, ahead of any other refusal" {
     id = us.open()
     nia = on_a_phone(us, id)
     nia.type(each("Slider for Pay: $26", "Slider for Vacation: 20 days"), "40")
-    revise(us, id, 2, term(3, "Vacation", ["10 days", "15 days"]))
+    us.replace_term(id, 2, term(3, "Vacation", ["10 days", "15 days"]))
     expect shown(nia) == "{gone} 0, 0, 0; 0, 0; 0, 0"
     (typed, refusal) = each(("0", "So far they're all equal."), ("101", "from 0 to 100."))
     nia.type("Pay: $24", typed)
@@ -133,11 +120,11 @@ test "a change counts even if it couldn't be saved, or the page is late to hear 
         nia.click("Save my points")
       }
       :tab_hidden => nia.hide()
-      :revised_twice => revise(us, id, 0, term(1, "Pay", ["$24", "$26"]))
+      :revised_twice => us.replace_term(id, 0, term(1, "Pay", ["$24", "$26"]))
       else => {}
     }
 
-    revise(us, id, 0, term(1, "Pay", ["$24", "$26", "$28", "$20"]))
+    us.replace_term(id, 0, term(1, "Pay", ["$24", "$26", "$28", "$20"]))
     if mishap is :tab_hidden { nia.show() }
     wait(5s)
     nia.click("Save my points")
@@ -220,8 +207,7 @@ fn save_elsewhere(side: TestClient, id: Str) {
   was = deal.my_points else blank_card(deal.agenda.terms)
   var now = copy was
   now[2][1] += 1
-  change = Edit.of(sheet_of(was, []), sheet_of(now, []))
-  _ = side.send(Server.points.save(id, Seen.of(deal.agenda.terms), change))
+  _ = side.send(scoring(id, now, was: was, terms: deal.agenda.terms))
 }
 
 fn bring_about(us: Cast, event: Event, id: Str, earlier: Str) {
@@ -244,7 +230,7 @@ fn bring_about(us: Cast, event: Event, id: Str, earlier: Str) {
     :saved_by_fay => save_elsewhere(us.fay, id)
   }
 
-  if deal.scored.is_empty() and pay != deal.agenda.terms[0] { revise(us, id, 0, pay) }
+  if deal.scored.is_empty() and pay != deal.agenda.terms[0] { us.replace_term(id, 0, pay) }
   wait(5s)
 }
 

@@ -1,18 +1,12 @@
 // A negotiation can't go on once a side's invitation has been withdrawn.
 import test_tabs { css }
 import server/scenarios { checkpoint, kill, set_peer, start, wait }
-import ./account { address_of, joined }
+import ./account { joined }
 import ./agendas
-import ./cast { Cast, cast, fays_points, sample_agenda, scoring }
+import ./cast { cast, fays_points, invitee, sample_agenda, scoring }
 import ./main { play }
 import ./negotiations
-import ./people { id_of }
-
-// Ada invites someone who doesn't accept. This returns their id.
-fn invitee(us: Cast, name: Str) -> Text {
-  us.ada.send(Server.people.invite(name, address_of(name), :client))
-  id_of(us.ada, name)
-}
+import ./people
 
 const notice = "Can't go on: Noor's invitation was withdrawn"
 
@@ -20,7 +14,7 @@ test "everyone is told of a withdrawn invitation, and the agent closes it and st
     with scenarios, test_tabs {
   play(() => {
     us = cast()
-    noor_id = invitee(us, "Noor")
+    noor_id = invitee(us.ada, "Noor")
     id = us.ada.send(Server.agendas.open(us.fay_id, noor_id, sample_agenda()))
     us.ada.send(Server.people.withdraw(noor_id))
     if each(false, true) {
@@ -58,7 +52,7 @@ test "everyone is told of a withdrawn invitation, and the agent closes it and st
 test "a form for points that was open before a withdrawal is refused" with scenarios, test_tabs {
   play(() => {
     us = cast()
-    noor_id = invitee(us, "Noor")
+    noor_id = invitee(us.ada, "Noor")
     id = us.ada.send(Server.agendas.open(us.fay_id, noor_id, sample_agenda()))
     fay = us.fay.open_tab("/negotiations/{id}/points")
     fay.type("Pay: $24", "45")
@@ -76,7 +70,7 @@ test "points that were given before a withdrawal can be read, and not changed"
     with scenarios, test_tabs {
   play(() => {
     us = cast()
-    noor_id = invitee(us, "Noor")
+    noor_id = invitee(us.ada, "Noor")
     id = us.ada.send(Server.agendas.open(noor_id, us.fay_id, sample_agenda()))
     _ = us.fay.send(scoring(id, fays_points))
     us.ada.send(Server.people.withdraw(noor_id))
@@ -96,7 +90,7 @@ test "a withdrawal is given in place of a hold, and names everyone whom it's abo
     with scenarios, test_tabs {
   play(() => {
     us = cast()
-    ids = [invitee(us, "Flo"), invitee(us, "Noor")]
+    ids = [invitee(us.ada, "Flo"), invitee(us.ada, "Noor")]
     _ = us.ada.send(Server.agendas.open(ids[0], ids[1], sample_agenda()))
     (flo, noor) = (each(Account.all), each(Account.all))
     for i, account in [flo, noor] {
@@ -127,7 +121,7 @@ fn is_gone(account: Account) -> Bool { account is :withdrawn | :disabled_then_wi
 test "an email that was held up doesn't ask for points after a withdrawal" with scenarios {
   play(() => {
     us = cast()
-    noor_id = invitee(us, "Noor")
+    noor_id = invitee(us.ada, "Noor")
     wait(10s)
     set_peer("smtp", :down)
     _ = us.ada.send(Server.agendas.open(us.fay_id, noor_id, sample_agenda()))
