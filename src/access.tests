@@ -9,7 +9,6 @@ import ./cast { cast, ending, fays_points, invitee, nias_points, offering, sampl
 import ./main { play }
 import ./offers
 import ./people { id_of, invited }
-import ./privacy { use_each_write }
 
 // This fails if a user can see or change what's another's, or use what's only for staff. It finds
 // each export by itself. What the app is meant to share is listed here.
@@ -28,7 +27,7 @@ test "only staff can tell what a member's email address is" with scenarios {
   set_time_limit(5m)
   two_worlds.run(play, worlds => {
     (admin, (bo, _)) = (signed_in("admin"), invited("bo"))
-    use_each_write(cast())
+    cast().use_each_write()
     _ = worlds.secretly_either(
       owner: admin,
       outsiders: [bo, anonymous()],

@@ -8,6 +8,7 @@ import ./main { play }
 import ./negotiations
 import ./offers
 import ./people { id_of, invited }
+import ./screens { name_fay_and_nia }
 
 test "a negotiation is listed for its three people and an admin, and nobody else" with scenarios {
   play(() => {
@@ -206,9 +207,7 @@ test "neither side can change the terms, and a stranger can't find them" with sc
 fn start_form(us: Cast) -> BrowserTab {
   tab = us.ada.open_tab("/")
   tab.click("New negotiation")
-  tab.type("Family", "fay@example.com (Fay)")
-  tab.type("Nanny", "nia@example.com (Nia)")
-  tab.type("Title", "Care for Mia")
+  name_fay_and_nia(tab, title: "Care for Mia")
   tab
 }
 

@@ -1,6 +1,6 @@
-// The people and the terms that the scenes share.
+// The people, the terms and the calls that the scenes share. screens.tests has their page helpers.
 import calls { Edit, ExportCall, Seen }
-import server/scenarios { TestClient, wait }
+import server/scenarios { Checkpoint, TestClient, wait }
 import ../share/ruling_out { Position, Sheet, sheet_of }
 import ../share/scoring { Scorecard, blank_card }
 import ../share/terms { Agenda, Choice, Term }
@@ -122,4 +122,24 @@ pub fn ending(id: Str, seen: Int) -> ExportCall<()> { Server.offers.end(id, Seen
 pub fn refusal<T: Owned>(client: TestClient, call: ExportCall<T>) -> Text {
   _ = client.send(call) catch e { return e.message }
   ""
+}
+
+// Waits for the mail to go out, and returns who got any.
+pub fn mailed(since: Checkpoint) -> List<Text> {
+  wait(10s)
+  names: List<Text> = ["Ada", "Fay", "Nia", "Noor"]
+  names.filter(name => not since.outgoing_calls("MAIL {address_of(name)}").is_empty())
+}
+
+// A privacy test's search copies requests that have worked, so this sends one of each, in other
+// negotiations.
+pub fn Cast.use_each_write(self) {
+  id = @open()
+  _ = @ada.send(Server.agendas.revise(id, Edit.of(sample_agenda(), sample_agenda())))
+  _ = @fay.send(scoring(id, fays_points))
+  _ = @nia.send(scoring(id, nias_points))
+  @fay.send(offering(id, 0, [2, 0, 0]))
+  @nia.send(offering(id, 1, [2, 1, 0]))
+  @fay.send(Server.offers.accept(id, 2))
+  @fay.send(ending(@open(), 0))
 }

@@ -1,11 +1,11 @@
 // What a dialog does when an offer arrives under it.
 import sim { always }
 import test_tabs { BrowserTab, css }
-import server/scenarios { TestClient, wait }
+import server/scenarios { wait }
 import ./cast { Cast, cast, offering, sample_agenda }
 import ./main { play }
 import ./negotiations
-import ./phone { is_in_view }
+import ./screens { is_in_view, on_a_phone }
 
 with scenarios, test_tabs
 
@@ -13,18 +13,12 @@ const notice = "dialog .new-offer"
 
 fn notice_in(tab: BrowserTab) -> Text { tab.texts(css("{notice} > *")).join(" | ") }
 
-fn phone(person: TestClient, id: Str) -> BrowserTab {
-  tab = person.open_tab("/negotiations/{id}")
-  tab.resize(390, 800)
-  tab
-}
-
 test "a counteroffer's dialog shows each new offer, and is refused once for each" {
   play(() => {
     us = cast()
     id = us.open_and_score()
     us.fay.send(offering(id, 0, [0, 0, 0]))
-    nia = phone(us.nia, id)
+    nia = on_a_phone(us.nia.open_tab("/negotiations/{id}"))
     nia.click("Make a counteroffer")
     nia.click("Pay: $26")
     nia.type("Message (optional)", "Halfway?")
@@ -56,7 +50,10 @@ test "a side and the agent are shown a new offer before either can end the negot
     us = cast()
     id = us.open_and_score()
     us.fay.send(offering(id, 0, [0, 1, 0]))
-    (nia, ada) = (phone(us.nia, id), phone(us.ada, id))
+    (nia, ada) = (
+      on_a_phone(us.nia.open_tab("/negotiations/{id}")),
+      on_a_phone(us.ada.open_tab("/negotiations/{id}")),
+    )
     nia.click("Walk away")
     ada.click("Close this negotiation")
     us.fay.send(offering(id, 1, [2, 0, 2], "You win."))

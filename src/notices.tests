@@ -1,22 +1,15 @@
 import calls { Seen }
-import server/scenarios { Checkpoint, anonymous, checkpoint, last_as_reply, set_peer, wait }
+import server/scenarios { anonymous, checkpoint, last_as_reply, set_peer, wait }
 import ./account { address_of, mailed_code, signed_in }
 import ./agendas
 import ./cast {
-  cast, ending, fays_points, invitee, nias_points, offering, pay_24, sample_agenda, scoring,
+  cast, ending, fays_points, invitee, mailed, nias_points, offering, pay_24, sample_agenda, scoring,
 }
 import ./main { play }
 import ./offers
 import ./people { id_of }
 import ./reset
 import ./roles { Role }
-
-// Waits for the mail to go out, and returns who got any.
-pub fn mailed(since: Checkpoint) -> List<Text> {
-  wait(10s)
-  names: List<Text> = ["Ada", "Fay", "Nia", "Noor"]
-  names.filter(name => not since.outgoing_calls("MAIL {address_of(name)}").is_empty())
-}
 
 test "each step mails just the people who need to know" with scenarios {
   play(() => {

@@ -11,21 +11,7 @@ import ./cast {
 }
 import ./main { play }
 import ./people
-
-// Whether all of an element can be read without scrolling, in a window 800 pixels high. A dialog is
-// drawn over the page's bars, and has one of its own.
-pub fn is_in_view(tab: BrowserTab, selector: Str) -> Bool {
-  box = tab.bounding_box(css(selector))
-  (frame, bars) = if tab.is_visible(css("dialog")) {
-    (tab.bounding_box(css("dialog")), "dialog footer")
-  } else {
-    (tab.bounding_box(css("main")), ".shell > header, .shell nav")
-  }
-
-  box.y >= max(frame.y, 0.0)
-    and box.y + box.height <= min(frame.y + frame.height, 800.0)
-    and not tab.bounding_boxes(css(bars)).any(bar => bar.overlaps(box))
-}
+import ./screens { is_in_view, on_a_phone }
 
 test "a long word in a term leaves the points inside their card" with scenarios, test_tabs {
   play(() => {
@@ -37,8 +23,7 @@ test "a long word in a term leaves the points inside their card" with scenarios,
     _ = us.nia.send(scoring(id, nias_points, terms: agenda.terms))
     us.nia.send(offering(id, 0, [0, 0, 0]))
 
-    fay = us.fay.open_tab("/negotiations/{id}")
-    fay.resize(390, 800)
+    fay = on_a_phone(us.fay.open_tab("/negotiations/{id}"))
     card = fay.bounding_box(css("aside.private"))
     figure = fay.bounding_box(css(".breakdown .number", text: "45 of 45"))
     expect card.x <= figure.x and figure.x + figure.width <= card.x + card.width
@@ -80,8 +65,7 @@ test "the widest terms and choices fit each screen of a phone" with scenarios, t
     (us, agenda) = (cast(), widest_agenda())
     id = us.open(agenda)
     address: Text = "/negotiations/{id}"
-    (fay, ada) = (us.fay.open_tab("/"), us.ada.open_tab("/"))
-    for tab in [fay, ada] { tab.resize(390, 800) }
+    (fay, ada) = (on_a_phone(us.fay.open_tab("/")), on_a_phone(us.ada.open_tab("/")))
     var found = spills(fay, "cards") + spills(ada, "table")
 
     ada.visit("/new?like={id}")
@@ -123,7 +107,6 @@ test "the widest terms and choices fit each screen of a phone" with scenarios, t
 
 // Visits each screen that shows someone what they've ruled out, of an offer that they've received.
 fn spills_of_ruled_out(tab: BrowserTab, id: Str) -> List<Text> {
-  tab.resize(390, 800)
   tab.visit("/negotiations/{id}/points")
   var found = spills(tab, "points")
   tab.visit("/negotiations/{id}")
@@ -138,7 +121,7 @@ test "a choice that's ruled out fits each screen of a phone" with scenarios, tes
     us = cast()
     id = us.open_and_score(nia_cant: [six_pm])
     us.fay.send(offering(id, 0, [1, 1, 1]))
-    expect spills_of_ruled_out(us.nia.open_tab("/"), id) == []
+    expect spills_of_ruled_out(on_a_phone(us.nia.open_tab("/")), id) == []
   })
 }
 
@@ -158,13 +141,12 @@ test "the widest choices fit a phone when the sides have ruled them all out"
     _ = us.nia.send(scoring(id, card, all.filter(it => it.choice != 0), terms: agenda.terms))
     us.nia.send(offering(id, 0, List.filled(max_terms, 0)))
 
-    (fay, ada) = (us.fay.open_tab("/"), us.ada.open_tab("/"))
+    (fay, ada) = (on_a_phone(us.fay.open_tab("/")), on_a_phone(us.ada.open_tab("/")))
     var found = spills_of_ruled_out(fay, id)
     fay.click(Position { term: 0, choice: 0 }.label(agenda.terms))
     expect fay.count(css("dialog .after-all label")) == 1
     found += spills(fay, "ticks")
 
-    ada.resize(390, 800)
     found += spills(ada, "table")
     ada.visit("/negotiations/{id}")
     expect ada.count(css(".alert.warning")) == max_terms
@@ -182,8 +164,7 @@ test "the largest offer fits a phone's dialogs, and a refusal goes back to its n
     card: Scorecard = List.filled(max_terms, [0, 20, 40, 60, 80, 100])
     for side in [copy us.fay, copy us.nia] { _ = side.send(scoring(id, card, terms: agenda.terms)) }
     (button, press) = each(("Make the first offer", "Send this offer"), ("Walk away", "End it"))
-    fay = us.fay.open_tab("/negotiations/{id}")
-    fay.resize(390, 800)
+    fay = on_a_phone(us.fay.open_tab("/negotiations/{id}"))
     fay.click(button)
     fay.focus(css("dialog textarea"))
     is_overtaken = each(false, true)
@@ -201,7 +182,6 @@ test "the largest offer fits a phone's dialogs, and a refusal goes back to its n
 
 // Returns how many choices are labeled "New".
 fn fit_filled_in(tab: BrowserTab) -> Int {
-  tab.resize(390, 800)
   expect tab.has_text(css("main .alert"), "Filled in from") and spills(tab, "filled in") == []
   tab.count(css(".badge", text: "New"))
 }
@@ -213,7 +193,7 @@ test "a points screen that's filled in fits a phone" with scenarios, test_tabs {
     terms[0] = term(1, "Pay", ["$24", "$25", "$26", "$28"])
     id = us.ada.send(us.starting_from(us.open_and_score(nia_cant: [pay_24]), terms))
     for side in [copy us.fay, copy us.nia] {
-      expect fit_filled_in(side.open_tab("/negotiations/{id}/points")) == 1
+      expect fit_filled_in(on_a_phone(side.open_tab("/negotiations/{id}/points"))) == 1
     }
   })
 }
@@ -230,7 +210,7 @@ test "the widest title and choices fit a phone when they're filled in or new"
     var terms = copy agenda.terms
     terms[0].name = "W".repeat(40)
     id = us.ada.send(us.starting_from(earlier, terms))
-    expect fit_filled_in(us.fay.open_tab("/negotiations/{id}/points")) == max_choices
+    expect fit_filled_in(on_a_phone(us.fay.open_tab("/negotiations/{id}/points"))) == max_choices
   })
 }
 
@@ -240,8 +220,7 @@ test "a refusal goes back up the longest points screen, to the sentence about wh
   play(() => {
     (us, agenda) = (cast(), widest_agenda())
     id = us.open(agenda)
-    fay = us.fay.open_tab("/negotiations/{id}/points")
-    fay.resize(390, 800)
+    fay = on_a_phone(us.fay.open_tab("/negotiations/{id}/points"))
     fay.type(Position { term: max_terms - 1, choice: 0 }.label(agenda.terms), "40")
     var shorter = copy agenda
     _ = shorter.terms[0].choices.pop()
@@ -259,8 +238,8 @@ test "a notice that has the longest name fits a phone, and is set apart from wha
     noor_id = invitee(us.ada, "W".repeat(100), mailbox: "Noor")
     id = us.ada.send(Server.agendas.open(us.fay_id, noor_id, sample_agenda()))
     us.ada.send(Server.people.withdraw(noor_id))
-    for tab in [us.fay.open_tab("/"), us.ada.open_tab("/")] {
-      tab.resize(390, 800)
+    for reader in [copy us.fay, copy us.ada] {
+      tab = on_a_phone(reader.open_tab("/"))
       expect spills(tab, "list") == []
       tab.visit("/negotiations/{id}")
       expect spills(tab, "page") == []

@@ -2,11 +2,10 @@ import test_tabs { css }
 import server/scenarios { becomes_true, checkpoint, wait }
 import ../share/terms { Agenda }
 import ./account { joined, signed_in }
-import ./cast { cast, ending, fays_points, nias_points, offering, sample_agenda, scoring }
+import ./agendas
+import ./cast { cast, ending, fays_points, mailed, nias_points, offering, sample_agenda, scoring }
 import ./main { play }
 import ./negotiations
-import ./notices { mailed }
-import ./agendas
 import ./offers
 
 test "each side gets its own points back, and the agency gets none" with scenarios {

@@ -5,24 +5,10 @@ import server/scenarios { TestClient, anonymous }
 import server/two_worlds
 import ./account { joined, signed_in }
 import ./agendas
-import ./cast {
-  Cast, cast, ending, fays_points, nias_points, offering, pay_24, refusal, sample_agenda, scoring,
-}
+import ./cast { cast, fays_points, nias_points, offering, pay_24, refusal, sample_agenda, scoring }
 import ./main { play }
 import ./negotiations
 import ./people { invited }
-
-// The search copies requests that have worked, so this sends one of each, in other negotiations.
-pub fn use_each_write(us: Cast) {
-  id = us.open()
-  _ = us.ada.send(Server.agendas.revise(id, Edit.of(sample_agenda(), sample_agenda())))
-  _ = us.fay.send(scoring(id, fays_points))
-  _ = us.nia.send(scoring(id, nias_points))
-  us.fay.send(offering(id, 0, [2, 0, 0]))
-  us.nia.send(offering(id, 1, [2, 1, 0]))
-  us.fay.send(Server.offers.accept(id, 2))
-  us.fay.send(ending(us.open(), 0))
-}
 
 // These get furthest with arguments that agree with each other, which the search can't make up.
 // None of them changes the negotiation.
@@ -42,7 +28,7 @@ test "before the first offer, nobody can tell what the nanny's points are" with 
   set_time_limit(5m)
   two_worlds.run(play, worlds => {
     us = cast()
-    use_each_write(us)
+    us.use_each_write()
     id = us.open()
     outsiders = [copy us.fay, copy us.ada, signed_in("admin")]
     _ = worlds.secretly_either(
@@ -61,7 +47,7 @@ test "suggestions don't tell the family how much the nanny would gain" with scen
   set_time_limit(5m)
   two_worlds.run(play, worlds => {
     us = cast()
-    use_each_write(us)
+    us.use_each_write()
     id = us.open()
     _ = us.fay.send(scoring(id, fays_points))
     outsiders = [copy us.fay, copy us.ada]
@@ -82,7 +68,7 @@ test "offers, acceptances and their refusals don't give away the nanny's points"
   set_time_limit(5m)
   two_worlds.run(play, worlds => {
     us = cast()
-    use_each_write(us)
+    us.use_each_write()
     id = us.open()
     _ = us.fay.send(scoring(id, fays_points))
     _ = worlds.secretly_either(
@@ -110,7 +96,7 @@ test "where there's no trade, nobody can tell what the nanny has ruled out" with
   set_time_limit(5m)
   two_worlds.run(play, worlds => {
     us = cast()
-    use_each_write(us)
+    us.use_each_write()
     id = us.open()
     _ = us.fay.send(scoring(id, fays_points))
     outsiders = [copy us.fay, copy us.ada, signed_in("admin")]
@@ -129,7 +115,7 @@ test "nobody can tell that the nanny has reopened a choice" with scenarios {
   set_time_limit(5m)
   two_worlds.run(play, worlds => {
     us = cast()
-    use_each_write(us)
+    us.use_each_write()
     id = us.open()
     _ = us.fay.send(scoring(id, fays_points))
     outsiders = [copy us.fay, copy us.ada]
@@ -152,7 +138,7 @@ test "starting again shows the nanny's points to nobody, not even whoever takes 
   set_time_limit(5m)
   two_worlds.run(play, worlds => {
     (us, (noor, noor_id)) = (cast(), invited("Noor"))
-    use_each_write(us)
+    us.use_each_write()
     earlier = us.open()
     outsiders = [copy us.fay, copy us.ada, noor]
     _ = worlds.secretly_either(

@@ -6,8 +6,7 @@ import ./cast { Cast, cast, offering, pay_24, refusal, six_pm, ten_days }
 import ./main { play }
 import ./negotiations
 import ./offers
-
-const six_pm_box = "I can do Finish: 6 pm after all"
+import ./screens { can_do_six_pm, cant_do_six_pm }
 
 fn ruled_out(side: TestClient, id: Str) -> RuledOut {
   side.send(Server.negotiations.one(id)).my_ruled_out
@@ -84,7 +83,7 @@ test "an acceptance needs the tick, and the agreement says nothing of it"
     nia.click("Accept this offer")
     nia.click("Yes, accept")
     expect nia.has_text(css("body"), "You've ruled out Finish: 6 pm.")
-    nia.click(six_pm_box)
+    nia.click(can_do_six_pm)
     nia.click("Accept this offer")
     nia.click("Yes, accept")
     expect ruled_out(us.nia, id).is_empty()
@@ -104,7 +103,7 @@ test "a refused acceptance reopens nothing, and a counteroffer with the tick doe
     us = cast()
     id = offer_six_pm(us)
     (fay, nia) = (us.fay.open_tab("/negotiations/{id}"), us.nia.open_tab("/negotiations/{id}"))
-    nia.click(six_pm_box)
+    nia.click(can_do_six_pm)
     nia.click("Accept this offer")
     us.fay.send(offering(id, 1, [0, 0, 0]))
     wait(5s)
@@ -120,7 +119,7 @@ test "a refused acceptance reopens nothing, and a counteroffer with the tick doe
     nia.click("Finish: 6 pm")
     nia.click("Send this offer")
     expect nia.has_text(css("dialog"), "You've ruled out Finish: 6 pm.")
-    nia.click(six_pm_box)
+    nia.click(can_do_six_pm)
     nia.click("Send this offer")
     expect nia.texts(css(".tiles .choice")) == ["$28", "6 pm", "10 days"]
     expect not nia.screen().lower_ascii().contains("suggested trade")
@@ -131,7 +130,7 @@ test "a refused acceptance reopens nothing, and a counteroffer with the tick doe
     expect fay.texts(css(".gains .primary")) == ["+17 for you", "+5 for you"]
 
     nia.click("See all my points")
-    expect not nia.is_checked("I can't do this: Finish: 6 pm") and nia.value("Finish: 6 pm") == "0"
+    expect not nia.is_checked(cant_do_six_pm) and nia.value("Finish: 6 pm") == "0"
   })
 }
 
@@ -141,10 +140,15 @@ test "a tick that's taken back, or was for an earlier offer, doesn't count"
     us = cast()
     id = offer_six_pm(us)
     nia = us.nia.open_tab("/negotiations/{id}")
-    nia.click(six_pm_box)
-    if each(false, true) { nia.click(six_pm_box) } else { us.fay.send(offering(id, 1, [0, 1, 0])) }
+    nia.click(can_do_six_pm)
+    if each(false, true) {
+      nia.click(can_do_six_pm)
+    } else {
+      us.fay.send(offering(id, 1, [0, 1, 0]))
+    }
+
     wait(5s)
-    expect not nia.is_checked(six_pm_box)
+    expect not nia.is_checked(can_do_six_pm)
     nia.click("Accept this offer")
     nia.click("Yes, accept")
     expect nia.has_text(css("body"), "You've ruled out Finish: 6 pm.")
@@ -156,8 +160,8 @@ test "a points screen that's open shows a choice being reopened" with scenarios,
     us = cast()
     id = offer_six_pm(us)
     nia = us.nia.open_tab("/negotiations/{id}/points")
-    expect nia.is_checked("I can't do this: Finish: 6 pm")
+    expect nia.is_checked(cant_do_six_pm)
     us.nia.send(offering(id, 1, [2, 1, 2], after_all: [six_pm]))
-    expect becomes_true(5s, () => not nia.is_checked("I can't do this: Finish: 6 pm"))
+    expect becomes_true(5s, () => not nia.is_checked(cant_do_six_pm))
   })
 }

@@ -13,6 +13,7 @@ import ./cast {
 import ./main { play }
 import ./negotiations
 import ./points
+import ./screens { cant_do_six_pm }
 
 test "each side gets back what it has ruled out, and nobody else does" with scenarios {
   play(() => {
@@ -63,7 +64,7 @@ test "ticking a box holds that choice at 0 points, until it's unticked" with sce
     expect nia.has_text(css("aside"), "each term matters to you, and what you've ruled out.")
     expect nia.has_text(css("aside"), "open to both sides, the agency is told which term it is.")
     nia.type("Finish: 6 pm", each("3", "", "101"))
-    nia.click("I can't do this: Finish: 6 pm")
+    nia.click(cant_do_six_pm)
     for field in ["Finish: 6 pm", "Slider for Finish: 6 pm"] {
       expect nia.value(field) == "0" and nia.is_disabled(field)
     }
@@ -79,8 +80,8 @@ test "ticking a box holds that choice at 0 points, until it's unticked" with sce
     expect saved.my_ruled_out == [six_pm]
 
     nia.click("Change my points")
-    expect nia.is_checked("I can't do this: Finish: 6 pm") and nia.is_disabled("Finish: 6 pm")
-    nia.click("I can't do this: Finish: 6 pm")
+    expect nia.is_checked(cant_do_six_pm) and nia.is_disabled("Finish: 6 pm")
+    nia.click(cant_do_six_pm)
     nia.click("Save my points")
     expect us.nia.send(Server.negotiations.one(id)).my_ruled_out.is_empty()
   })
@@ -92,7 +93,7 @@ test "the first offer fixes what's ruled out, even from a form that was open"
     us = cast()
     id = us.open_and_score(nia_cant: [pay_24])
     nia = us.nia.open_tab("/negotiations/{id}/points")
-    boxes = ["I can't do this: Pay: $24", "I can't do this: Finish: 6 pm"]
+    boxes = ["I can't do this: Pay: $24", cant_do_six_pm]
     for box in boxes { nia.click(box) }
     us.fay.send(offering(id, 0, [1, 1, 0]))
     expect becomes_true(5s, () => not nia.is_visible("Save my points"))

@@ -1,6 +1,6 @@
 // The points screen of a negotiation that was started from an earlier one.
 import test_tabs { BrowserTab, css }
-import server/scenarios { TestClient, kill, start, wait }
+import server/scenarios { kill, start, wait }
 import ./cast {
   Cast, cast, ending, fays_points, nias_points, no_points, offering, pay_24, pay_26, sample_agenda,
   scoring, six_pm, term,
@@ -9,36 +9,13 @@ import ./main { play }
 import ./negotiations
 import ./offers
 import ./people
+import ./screens { begin_points, name_fay_and_nia, shown }
 
 with scenarios, test_tabs
 
 const sentence = "Filled in from “Care for Leo”. Check them, then save."
 const changes_gone = "so your unsaved changes are gone. Check everything, then save."
 const blank = "0, 0, 0; 0, 0; 0, 0, 0"
-
-// All that a points screen shows: its notices, and then each choice's points, with "x" if it's
-// ticked and "new" if it's labeled so.
-pub fn shown(tab: BrowserTab) -> Text {
-  rows = tab.texts(css(".sliders h2")).map(name => {
-    choices = tab.texts(css(".sliders[aria-label='{name}'] .slider > span"))
-    choices.map(text => shown_for(tab, name, text)).join(", ")
-  })
-
-  (tab.texts(css("main .alert")) + [rows.join("; ")]).join(" ")
-}
-
-fn shown_for(tab: BrowserTab, name: Str, text: Str) -> Text {
-  (choice, rest) = text.cut_text(" New")
-  label: Text = "{name}: {choice}"
-  tick = if tab.is_checked("I can't do this: {label}") { "x" } else { "" }
-  "{tab.value(label)}{tick}{if rest is none { "" } else { " new" }}"
-}
-
-pub fn points_screen(side: TestClient, id: Str) -> BrowserTab {
-  tab = side.open_tab("/negotiations/{id}")
-  tab.click("Give my points")
-  tab
-}
 
 fn begin_another(us: Cast, earlier: Str) -> BrowserTab {
   ada = us.ada.open_tab("/negotiations/{earlier}")
@@ -53,9 +30,7 @@ fn retype(ada: BrowserTab, number: Int, name: Str, choices: [Str]) {
 
 // Returns the new negotiation's id.
 fn finish(ada: BrowserTab) -> Text {
-  ada.type("Family", "fay@example.com (Fay)")
-  ada.type("Nanny", "nia@example.com (Nia)")
-  ada.type("Title", "Leo again")
+  name_fay_and_nia(ada, title: "Leo again")
   ada.click("Open the negotiation")
   Text(ada.address().strip_prefix("/negotiations/") else panic("it wasn't opened"))
 }
@@ -79,8 +54,8 @@ test "each side starts from its own points and ticks, and only an added choice i
       start([])
     }
 
-    expect shown(points_screen(us.fay, id)) == "{sentence} 45, 0 new, 30, 5; 0, 70; 20, 12, 0"
-    expect shown(points_screen(us.nia, id)) == "{sentence} 0x, 0 new, 40, 65; 25, 3; 0, 33, 50"
+    expect shown(begin_points(us.fay, id)) == "{sentence} 45, 0 new, 30, 5; 0, 70; 20, 12, 0"
+    expect shown(begin_points(us.nia, id)) == "{sentence} 0x, 0 new, 40, 65; 25, 3; 0, 33, 50"
   })
 }
 
@@ -88,7 +63,7 @@ test "it only fills in the form, which can be saved as it is, and then shows wha
   play(() => {
     us = cast()
     (earlier, id) = add_25(us)
-    (fay, nia) = (points_screen(us.fay, id), points_screen(us.nia, id))
+    (fay, nia) = (begin_points(us.fay, id), begin_points(us.nia, id))
     ada = us.ada.open_tab("/negotiations/{id}")
     expect ada.texts(css("aside .status"))
       == ["Fay hasn't given points yet", "Nia hasn't given points yet"]
@@ -130,7 +105,7 @@ test "choices match by how they read, in any order, and not under a renamed term
     retype(ada, 1, "Vacation", ["20 days", "10 days"])
     retype(ada, 2, "PAY", ["$28", "$26"])
     retype(ada, 3, "End of day", ["5 pm", "6 pm"])
-    expect shown(points_screen(us.nia, finish(ada))) == "{sentence} 50, 0; 65, 40; 0 new, 0 new"
+    expect shown(begin_points(us.nia, finish(ada))) == "{sentence} 50, 0; 65, 40; 0 new, 0 new"
   })
 }
 
@@ -140,8 +115,8 @@ test "it uses what the earlier one has saved when the screen is opened" {
     earlier = us.open()
     _ = us.fay.send(scoring(earlier, fays_points))
     id = finish(begin_another(us, earlier))
-    expect shown(points_screen(us.fay, id)) == "{sentence} 45, 30, 5; 0, 70; 20, 12, 0"
-    nia = points_screen(us.nia, id)
+    expect shown(begin_points(us.fay, id)) == "{sentence} 45, 30, 5; 0, 70; 20, 12, 0"
+    nia = begin_points(us.nia, id)
     expect shown(nia) == blank
 
     nia.click("Leo again")
@@ -158,7 +133,7 @@ test "a choice that was reopened comes unticked, at 0" {
     us.fay.send(offering(earlier, 0, [1, 1, 1]))
     us.nia.send(Server.offers.accept(earlier, 1, [six_pm]))
     id = finish(begin_another(us, earlier))
-    expect shown(points_screen(us.nia, id)) == "{sentence} 0x, 40, 65; 25, 0; 0, 33, 50"
+    expect shown(begin_points(us.nia, id)) == "{sentence} 0x, 40, 65; 25, 0; 0, 33, 50"
   })
 }
 
@@ -168,7 +143,7 @@ test "ticks that are filled in for a whole term are refused until one is cleared
     ada = begin_another(us, us.open_and_score(nia_cant: [pay_24, pay_26]))
     ada.click("Remove choice 3 of term 1")
     id = finish(ada)
-    nia = points_screen(us.nia, id)
+    nia = begin_points(us.nia, id)
     expect shown(nia) == "{sentence} 0x, 0x; 25, 3; 0, 33, 50"
     nia.click("Save my points")
     expect nia.has_text(css("form"), "Leave at least one choice of Pay open.")
@@ -211,7 +186,7 @@ test "the screen is blank if there's no earlier one, no match, or no points just
     }
 
     id = finish(ada)
-    for side in [copy us.fay, copy us.nia] { expect shown(points_screen(side, id)) == blank }
+    for side in [copy us.fay, copy us.nia] { expect shown(begin_points(side, id)) == blank }
   })
 }
 
@@ -237,7 +212,7 @@ test "the agent's form keeps to the negotiation that it was started from" {
       }
     }
 
-    fay = points_screen(us.fay, finish(ada))
+    fay = begin_points(us.fay, finish(ada))
     expect fay.is_visible(sentence) == (detour is not :to_a_blank_form)
   })
 }
@@ -248,7 +223,7 @@ test "what's filled in follows its choice if the agent edits the terms" {
   play(() => {
     us = cast()
     id = us.ada.send(us.starting_from(us.open_and_score(nia_cant: [pay_24])))
-    nia = points_screen(us.nia, id)
+    nia = begin_points(us.nia, id)
     has_typed = each(false, true)
     if has_typed { nia.type("Finish: 6 pm", "9") }
 
@@ -272,7 +247,7 @@ test "typing survives the other side's save, and a rewording that fills in the s
   play(() => {
     us = cast()
     id = us.ada.send(us.starting_from(us.open_and_score()))
-    nia = points_screen(us.nia, id)
+    nia = begin_points(us.nia, id)
     nia.type("Finish: 6 pm", "9")
     if each(false, true) {
       us.replace_term(id, 0, term(1, "PAY", ["$24", "$26", "$28"]))
@@ -290,7 +265,7 @@ test "a save in the earlier one leaves an open screen as it is" {
     us = cast()
     (earlier, had_scored) = (us.open(), each(false, true))
     if had_scored { _ = us.nia.send(scoring(earlier, nias_points)) }
-    nia = points_screen(us.nia, us.ada.send(us.starting_from(earlier)))
+    nia = begin_points(us.nia, us.ada.send(us.starting_from(earlier)))
     if each(false, true) { nia.type("Finish: 6 pm", "9") }
     before = shown(nia)
     was = if had_scored { nias_points } else { no_points }
@@ -304,7 +279,7 @@ test "a save from another tab takes the place of what was filled in" {
   play(() => {
     us = cast()
     id = us.ada.send(us.starting_from(us.open_and_score(nia_cant: [pay_24])))
-    nia = points_screen(us.nia, id)
+    nia = begin_points(us.nia, id)
     has_typed = each(false, true)
     if has_typed { nia.type("Finish: 6 pm", "9") }
     _ = us.nia.send(scoring(id, fays_points))
@@ -318,7 +293,7 @@ test "a lost reply doesn't stop what was filled in from being saved" {
   play(() => {
     us = cast()
     id = us.ada.send(us.starting_from(us.open_and_score(nia_cant: [pay_24])))
-    nia = points_screen(us.nia, id)
+    nia = begin_points(us.nia, id)
     nia.set_network(each(:ok, :lost_reply(1), :late_request(5s)))
     nia.click("Save my points")
     wait(20s)
@@ -332,7 +307,7 @@ test "what was filled in isn't shown as given once the negotiation has ended" {
   play(() => {
     us = cast()
     id = us.ada.send(us.starting_from(us.open_and_score()))
-    nia = points_screen(us.nia, id)
+    nia = begin_points(us.nia, id)
     us.ada.send(ending(id, 0))
     wait(5s)
     expect shown(nia) == "This negotiation ended before you had given your points. "
@@ -343,7 +318,7 @@ test "if the other side signs in where a session has ended, they aren't shown wh
   play(() => {
     us = cast()
     id = us.ada.send(us.starting_from(us.open_and_score(nia_cant: [pay_24])))
-    tab = points_screen(us.nia, id)
+    tab = begin_points(us.nia, id)
     tab.type("Finish: 6 pm", "9")
     us.ada.send(Server.people.set_disabled(us.nia_id, true))
     us.ada.send(Server.people.set_disabled(us.nia_id, false))

@@ -7,8 +7,7 @@ import ../share/terms { Choice }
 import ./cast { Cast, cast, ending, nias_points, scoring, six_pm, term }
 import ./main { play }
 import ./negotiations
-import ./phone { is_in_view }
-import ./starting_again { points_screen, shown }
+import ./screens { begin_points, cant_do_six_pm, is_in_view, on_a_phone, shown }
 
 with scenarios, test_tabs
 
@@ -17,31 +16,23 @@ const filled = "Filled in from “Care for Leo”. Check them, then save."
 const gone =
   "Your agent changed the terms, so your unsaved changes are gone. Check everything, then save."
 
-const six_pm_box = "I can't do this: Finish: 6 pm"
-
 fn has_saved(us: Cast, id: Str) -> Bool {
   us.nia.send(Server.negotiations.one(id)).my_points is not none
-}
-
-fn on_a_phone(us: Cast, id: Str) -> BrowserTab {
-  nia = points_screen(us.nia, id)
-  nia.resize(390, 800)
-  nia
 }
 
 test "a filled-in screen says that it dropped a tick and a slider's points, and is refused once" {
   play(() => {
     us = cast()
     id = us.ada.send(us.starting_from(us.open_and_score()))
-    nia = on_a_phone(us, id)
-    nia.click(six_pm_box)
+    nia = on_a_phone(begin_points(us.nia, id))
+    nia.click(cant_do_six_pm)
     nia.type("Slider for Vacation: 15 days", "45")
     us.replace_term(id, 0, term(1, "Pay", ["$24", "$26", "$28", "$20"]))
     expect shown(nia) == "{gone} {filled} 0, 40, 65, 0 new; 25, 3; 0, 33, 50"
     nia.click("Save my points")
     expect not has_saved(us, id) and is_in_view(nia, "#changes-gone")
 
-    nia.click(six_pm_box)
+    nia.click(cant_do_six_pm)
     nia.click("Save my points")
     saved = us.nia.send(Server.negotiations.one(id))
     expect saved.my_points == some([[0, 40, 65, 0], [25, 0], [0, 33, 50]])
@@ -53,7 +44,7 @@ test "a screen that had no changes starts over without a word, and saves at once
   play(() => {
     us = cast()
     id = us.ada.send(us.starting_from(us.open_and_score()))
-    nia = points_screen(us.nia, id)
+    nia = begin_points(us.nia, id)
     if each(false, true) {
       for points in ["45", "33"] { nia.type("Slider for Vacation: 15 days", points) }
     }
@@ -70,8 +61,8 @@ test "a rewording that brings in newer points from the earlier one says what it 
     us = cast()
     earlier = us.open_and_score()
     id = us.ada.send(us.starting_from(earlier))
-    nia = points_screen(us.nia, id)
-    nia.click(six_pm_box)
+    nia = begin_points(us.nia, id)
+    nia.click(cant_do_six_pm)
     _ = us.nia.send(scoring(earlier, [[0, 41, 65], [25, 3], [0, 33, 50]], was: nias_points))
     us.replace_term(id, 0, term(1, "PAY", ["$24", "$26", "$28"]))
     nia.click("Save my points")
@@ -84,7 +75,7 @@ test "a blank screen says so too, ahead of any other refusal" {
   play(() => {
     us = cast()
     id = us.open()
-    nia = on_a_phone(us, id)
+    nia = on_a_phone(begin_points(us.nia, id))
     nia.type(each("Slider for Pay: $26", "Slider for Vacation: 20 days"), "40")
     us.replace_term(id, 2, term(3, "Vacation", ["10 days", "15 days"]))
     expect shown(nia) == "{gone} 0, 0, 0; 0, 0; 0, 0"
@@ -103,11 +94,11 @@ test "a change counts even if it couldn't be saved, or the page is late to hear 
   play(() => {
     (us, mishap) = (cast(), each(Mishap.all))
     id = us.ada.send(us.starting_from(us.open_and_score()))
-    nia = points_screen(us.nia, id)
+    nia = begin_points(us.nia, id)
     match mishap {
       :not_a_number => nia.type("Pay: $26", "lots")
       :cleared => nia.type("Pay: $26", "")
-      else => nia.click(six_pm_box)
+      else => nia.click(cant_do_six_pm)
     }
 
     match mishap {
@@ -139,8 +130,8 @@ test "a screen's own save is never taken for a loss" {
   play(() => {
     us = cast()
     id = us.ada.send(us.starting_from(us.open_and_score()))
-    nia = points_screen(us.nia, id)
-    nia.click(six_pm_box)
+    nia = begin_points(us.nia, id)
+    nia.click(cant_do_six_pm)
     nia.set_network(each(:ok, :late_reply(1s), :lost_reply(1)))
     always(
       () => not nia.is_visible(css("#changes-gone")),
@@ -158,8 +149,8 @@ test "a screen that can no longer be saved doesn't ask for a save" {
   play(() => {
     us = cast()
     id = us.ada.send(us.starting_from(us.open_and_score()))
-    nia = points_screen(us.nia, id)
-    nia.click(six_pm_box)
+    nia = begin_points(us.nia, id)
+    nia.click(cant_do_six_pm)
     save_elsewhere(us.nia, id)
     wait(5s)
     expect nia.is_visible(css("#changes-gone"))
@@ -188,7 +179,7 @@ fn enter(tab: BrowserTab, entry: Entry) {
   match entry {
     :number => tab.type("Vacation: 10 days", "77")
     :slider => tab.type("Slider for Finish: 5 pm", "88")
-    :tick => if not tab.is_checked(six_pm_box) { tab.click(six_pm_box) }
+    :tick => if not tab.is_checked(cant_do_six_pm) { tab.click(cant_do_six_pm) }
   }
 }
 
@@ -197,7 +188,7 @@ fn still_shows(tab: BrowserTab, entry: Entry) -> Bool {
   match entry {
     :number => tab.value("Vacation: 10 days") == "77"
     :slider => tab.value("Finish: 5 pm") == "88"
-    :tick => tab.is_checked(six_pm_box)
+    :tick => tab.is_checked(cant_do_six_pm)
   }
 }
 
@@ -250,7 +241,7 @@ test "a save stores what its screen shows, and never comes straight after a chan
     us = cast()
     earlier = if is_filled_in { us.open_and_score() } else { us.open() }
     id = us.ada.send(us.starting_from(earlier))
-    nia = points_screen(us.nia, id)
+    nia = begin_points(us.nia, id)
     var entered = List<Entry>(), has_lost = false, is_owed_refusal = false
     for step in [Step.enter(first)] + steps + [Step.save, Step.save] {
       match step {

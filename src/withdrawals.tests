@@ -7,6 +7,7 @@ import ./cast { cast, fays_points, invitee, sample_agenda, scoring }
 import ./main { play }
 import ./negotiations
 import ./people
+import ./screens { name_fay_and_nia }
 
 const notice = "Can't go on: Noor's invitation was withdrawn"
 
@@ -40,9 +41,7 @@ test "everyone is told of a withdrawn invitation, and the agent closes it and st
     }
 
     ada.click("Start another with these terms")
-    ada.type("Family", "fay@example.com (Fay)")
-    ada.type("Nanny", "nia@example.com (Nia)")
-    ada.type("Title", "Care for Leo")
+    name_fay_and_nia(ada, title: "Care for Leo")
     ada.click("Open the negotiation")
     expect ada.texts(css(".agenda dt")) == ["Pay", "Finish", "Vacation"]
     expect ada.is_visible("Nia hasn't given points yet")
