@@ -2,13 +2,14 @@ import test_tabs { BrowserTab, css }
 import server/scenarios { anonymous, becomes_true, checkpoint, kill, start }
 import ./account { address_of, joined, mailed_code, signed_in }
 import ./cast {
-  Cast, cast, ending, fays_points, nias_points, offering, refusal, sample_agenda, scoring, term,
+  Cast, cast, detail, ending, fays_points, nias_points, offering, refusal, sample_agenda, scoring,
+  term,
 }
 import ./main { play }
 import ./negotiations
 import ./offers
 import ./people { id_of, invited }
-import ./screens { name_fay_and_nia }
+import ./screens { name_fay_and_nia, open_page }
 
 test "a negotiation is listed for its three people and an admin, and nobody else" with scenarios {
   play(() => {
@@ -36,7 +37,7 @@ test "an admin can do all that the negotiation's agent can, and another agent ca
     expect admin.send(Server.agendas.terms_of(id)) == sample_agenda().terms
     _ = admin.send(Server.agendas.revise(id, change))
     admin.send(ending(id, 0))
-    deal = us.ada.send(Server.negotiations.one(id))
+    deal = detail(us.ada, id)
     expect (deal.agenda.title, deal.names.agent) == ("Care for Mia", "Ada")
     expect deal.outcome is some(:ended(it)) and it.by is :agent
   })
@@ -50,8 +51,7 @@ test "an admin who is a side has only that side's seat" with scenarios {
     expect refusal(admin, Server.agendas.revise(id, change)) == "Only the agent can do that."
     _ = admin.send(scoring(id, fays_points))
     admin.send(ending(id, 0))
-    expect us.nia.send(Server.negotiations.one(id)).outcome is some(:ended(it))
-      and it.by == :side(:family)
+    expect detail(us.nia, id).outcome is some(:ended(it)) and it.by == :side(:family)
   })
 }
 
@@ -78,14 +78,14 @@ test "an agent who is demoted no longer sees their negotiations, and the sides c
     id = us.open()
     admin.send(Server.people.set_role(id_of(admin, "Ada"), :client))
     expect us.ada.send(Server.negotiations.list()).is_empty()
-    expect us.ada.send(Server.negotiations.one(id)) fails e and e.kind is :not_found
+    expect detail(us.ada, id) fails e and e.kind is :not_found
     expect us.ada.send(ending(id, 0)) fails e and e.kind is :not_found
 
     _ = us.fay.send(scoring(id, fays_points))
     _ = us.nia.send(scoring(id, nias_points))
     us.fay.send(offering(id, 0, [0, 1, 0]))
     us.nia.send(Server.offers.accept(id, 1))
-    expect admin.send(Server.negotiations.one(id)).outcome is some(:agreed(_))
+    expect detail(admin, id).outcome is some(:agreed(_))
   })
 }
 
@@ -198,7 +198,7 @@ test "neither side can change the terms, and a stranger can't find them" with sc
     change = Edit.of(sample_agenda(), Agenda { ..sample_agenda(), title: "Mine" })
     expect us.fay.send(Server.agendas.revise(id, change)) fails e and e.kind is :forbidden
     expect mal.send(Server.agendas.revise(id, change)) fails e and e.kind is :not_found
-    expect mal.send(Server.negotiations.one(id)) fails e and e.kind is :not_found
+    expect detail(mal, id) fails e and e.kind is :not_found
   })
 }
 
@@ -251,7 +251,7 @@ test "the agent corrects a choice, and the sides see it at once" with scenarios,
   play(() => {
     us = cast()
     id = us.open()
-    (ada, nia) = (us.ada.open_tab("/negotiations/{id}"), us.nia.open_tab("/negotiations/{id}"))
+    (ada, nia) = (open_page(us.ada, id), open_page(us.nia, id))
     expect not nia.is_visible("Edit the terms")
     ada.click("Edit the terms")
     ada.type("Text of choice 3 of term 1", "$29")

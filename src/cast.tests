@@ -6,7 +6,7 @@ import ../share/scoring { Scorecard, blank_card }
 import ../share/terms { Agenda, Choice, Term }
 import ./account { address_of }
 import ./agendas
-import ./negotiations
+import ./negotiations { Detail }
 import ./offers
 import ./people { id_of, invited }
 import ./points
@@ -33,7 +33,7 @@ pub fn Cast.open(self, agenda: Agenda = sample_agenda()) -> Text {
 
 // Ada replaces one term, and the open screens catch up.
 pub fn Cast.replace_term(self, id: Str, position: Int, new: Term) {
-  was = @ada.send(Server.negotiations.one(id)).agenda
+  was = detail(@ada, id).agenda
   var now = copy was
   now.terms[position] = new
   _ = @ada.send(Server.agendas.revise(id, Edit.of(was, now)))
@@ -117,6 +117,9 @@ pub fn offering(
 }
 
 pub fn ending(id: Str, seen: Int) -> ExportCall<()> { Server.offers.end(id, Seen.of(seen), "") }
+
+// All that someone is sent of a negotiation.
+pub fn detail(reader: TestClient, id: Str) -> Detail { reader.send(Server.negotiations.one(id)) }
 
 // Returns what the person is told, or "" if the call goes through.
 pub fn refusal<T: Owned>(client: TestClient, call: ExportCall<T>) -> Text {

@@ -3,16 +3,17 @@ import test_tabs { css }
 import server/scenarios { TestClient, checkpoint, wait }
 import ./account { signed_in }
 import ./cast {
-  cast, ending, fays_points, five_pm, nias_points, offering, pay_24, pay_26, pay_28, refusal,
-  scoring, six_pm, ten_days,
+  cast, detail, ending, fays_points, five_pm, nias_points, offering, pay_24, pay_26, pay_28,
+  refusal, scoring, six_pm, ten_days,
 }
 import ./main { play }
 import ./negotiations
 import ./people
+import ./screens { open_page }
 
 // The terms that someone is sent, which have to be the same on their page and in their list.
 fn deadlocks(reader: TestClient, id: Str) -> List<Text> {
-  names = reader.send(Server.negotiations.one(id)).deadlocks
+  names = detail(reader, id).deadlocks
   expect reader.send(Server.negotiations.list()).first_where(it => it.id == id)?.deadlocks == names
   names
 }
@@ -60,7 +61,7 @@ test "a hold is shown in its place, and it goes when a side reopens a choice"
   play(() => {
     us = cast()
     id = us.open_and_score(fay_cant: [pay_26, pay_28], nia_cant: [pay_24])
-    (page, list) = (us.ada.open_tab("/negotiations/{id}"), us.ada.open_tab("/"))
+    (page, list) = (open_page(us.ada, id), us.ada.open_tab("/"))
     (notice, hold) =
       ("No choice of Pay is open to both sides", "On hold: Nia can't take part at present")
     expect page.texts(css(".alert.warning")) == [notice]
@@ -71,12 +72,12 @@ test "a hold is shown in its place, and it goes when a side reopens a choice"
     expect page.texts(css(".alert.warning")) == [hold] and list.texts(css("tbody small")) == [hold]
     expect refusal(us.fay, offering(id, 0, [1, 1, 0], after_all: [pay_26]))
       == "This negotiation is on hold."
-    expect us.fay.send(Server.negotiations.one(id)).my_ruled_out == [pay_26, pay_28]
+    expect detail(us.fay, id).my_ruled_out == [pay_26, pay_28]
 
     us.ada.send(Server.people.set_disabled(us.nia_id, false))
     wait(5s)
     expect page.is_visible(notice) and list.is_visible(notice)
-    fay = us.fay.open_tab("/negotiations/{id}")
+    fay = open_page(us.fay, id)
     expect not fay.screen().contains("No choice")
     fay.click("Make the first offer")
     fay.click("Pay: $26")
@@ -85,7 +86,7 @@ test "a hold is shown in its place, and it goes when a side reopens a choice"
     wait(5s)
     expect page.texts(css(".tiles .choice")) == ["$26", "6 pm", "10 days"]
     expect not page.screen().contains("No choice") and not list.screen().contains("No choice")
-    expect us.fay.send(Server.negotiations.one(id)).my_ruled_out == [pay_28]
+    expect detail(us.fay, id).my_ruled_out == [pay_28]
   })
 }
 
@@ -109,7 +110,7 @@ test "the notice that both have given points is as wide as this one, with the sa
   play(() => {
     us = cast()
     id = us.open_and_score(fay_cant: [five_pm], nia_cant: [six_pm])
-    ada = us.ada.open_tab("/negotiations/{id}")
+    ada = open_page(us.ada, id)
     ada.resize(each(1280, 390), 800)
     other = ada.bounding_box(css(".alert.warning"))
     words = "Both sides have given their points. Either can send the first offer."

@@ -5,11 +5,13 @@ import server/scenarios { TestClient, checkpoint, kill, start, wait }
 import ../share/terms { Agenda }
 import ./account { signed_in }
 import ./agendas
-import ./cast { cast, ending, fays_points, nias_points, offering, refusal, sample_agenda, scoring }
+import ./cast {
+  cast, detail, ending, fays_points, nias_points, offering, refusal, sample_agenda, scoring,
+}
 import ./main { play }
-import ./negotiations
 import ./offers
 import ./people { id_of }
+import ./screens { open_page }
 
 test "during a hold, only offers are stopped, and what has ended stays ended" with scenarios {
   play(() => {
@@ -25,7 +27,7 @@ test "during a hold, only offers are stopped, and what has ended stays ended" wi
     expect refusal(us.nia, offering(id, 0, [2, 0, 2])) == "This negotiation has ended."
     expect refusal(us.nia, Server.offers.accept(id, 0)) == "This negotiation has ended."
     us.ada.send(Server.people.set_disabled(us.fay_id, false))
-    expect signed_in("Fay").send(Server.negotiations.one(id)).outcome is some(:ended(_))
+    expect detail(signed_in("Fay"), id).outcome is some(:ended(_))
   })
 }
 
@@ -49,8 +51,7 @@ test "the hold that's shown agrees with the account, even if the server crashes 
     us.ada.send(Server.people.set_disabled(us.nia_id, was_disabled))
     _ = simulate(() => us.ada.post_call(Server.people.set_disabled(us.nia_id, not was_disabled)))
     is_disabled = us.ada.send(Server.people.list()).any(it => it.is_disabled)
-    expect us.fay.send(Server.negotiations.one(id)).obstacle
-      == if is_disabled { some(:disabled([:nanny])) } else { none }
+    expect detail(us.fay, id).obstacle == if is_disabled { some(:disabled([:nanny])) } else { none }
   })
 }
 
@@ -62,12 +63,12 @@ test "an offer isn't accepted if its sender is disabled while the question is op
     us = cast()
     id = us.open_and_score()
     us.nia.send(offering(id, 0, [1, 0, 1]))
-    fay = us.fay.open_tab("/negotiations/{id}")
+    fay = open_page(us.fay, id)
     fay.click("Accept this offer")
     us.ada.send(Server.people.set_disabled(us.nia_id, true))
     wait(5s)
     fay.click("Yes, accept")
-    expect us.fay.send(Server.negotiations.one(id)).outcome is none
+    expect detail(us.fay, id).outcome is none
     expect fay.has_text(css("body"), "This negotiation is on hold.")
   })
 }
@@ -78,20 +79,19 @@ test "a counteroffer that was begun before a hold is refused, and can be sent af
     us = cast()
     id = us.open_and_score()
     us.nia.send(offering(id, 0, [1, 0, 1]))
-    fay = us.fay.open_tab("/negotiations/{id}")
+    fay = open_page(us.fay, id)
     fay.click("Make a counteroffer")
     fay.click("Finish: 6 pm")
     us.ada.send(Server.people.set_disabled(us.nia_id, true))
     wait(5s)
     fay.click("Send this offer")
-    expect us.fay.send(Server.negotiations.one(id)).offers.size == 1
+    expect detail(us.fay, id).offers.size == 1
     expect fay.has_text(css("dialog"), "This negotiation is on hold.")
 
     us.ada.send(Server.people.set_disabled(us.nia_id, false))
     wait(5s)
     fay.click("Send this offer")
-    expect us.fay.send(Server.negotiations.one(id)).offers.map(it => it.picks)
-      == [[1, 0, 1], [1, 1, 1]]
+    expect detail(us.fay, id).offers.map(it => it.picks) == [[1, 0, 1], [1, 1, 1]]
   })
 }
 
@@ -106,7 +106,7 @@ test "a hold is shown at once and after a restart, and then it goes on where it 
     us = cast()
     id = us.open_and_score()
     us.nia.send(offering(id, 0, [1, 0, 1]))
-    (fay, ada) = (us.fay.open_tab("/negotiations/{id}"), us.ada.open_tab("/negotiations/{id}"))
+    (fay, ada) = (open_page(us.fay, id), open_page(us.ada, id))
     (fays_list, adas_list) = (us.fay.open_tab("/"), us.ada.open_tab("/"))
     wait(10s)
     (before, since) = (fay.screen(), checkpoint())
@@ -176,7 +176,7 @@ test "at any stage, everyone is told who is disabled in place of whose move it i
     }
 
     for reader in readers {
-      (page, list) = (reader.open_tab("/negotiations/{id}"), reader.open_tab("/"))
+      (page, list) = (open_page(reader, id), reader.open_tab("/"))
       expect moves(page).is_empty() and not page.screen().contains("you both")
       for text in [page.screen(), list.screen()] {
         expect text.contains("On hold: {who} can't take part at present")

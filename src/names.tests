@@ -3,12 +3,15 @@ import test_tabs { css }
 import server/scenarios { anonymous, becomes_true, checkpoint, kill, start, wait }
 import ./account { address_of, mailed_code, signed_in }
 import ./agendas
-import ./cast { cast, ending, fays_points, invitee, nias_points, offering, sample_agenda, scoring }
+import ./cast {
+  cast, detail, ending, fays_points, invitee, nias_points, offering, sample_agenda, scoring,
+}
 import ./main { play }
 import ./negotiations
 import ./offers
 import ./people { invited }
 import ./reset
+import ./screens { open_page }
 
 test "a corrected name reaches the open negotiation and its agreement, and not one that's over"
     with scenarios, test_tabs {
@@ -20,18 +23,18 @@ test "a corrected name reaches the open negotiation and its agreement, and not o
     wait(1m)
     us.ada.send(ending(first, 0))  // That's the latest activity, so it's listed first.
     _ = us.fay.send(scoring(second, fays_points))
-    fay = us.fay.open_tab("/negotiations/{second}")
+    fay = open_page(us.fay, second)
 
     since = checkpoint()
     us.ada.send(Server.people.invite("Nia Okafor", address_of("Okafor"), :client))
     code = mailed_code("Okafor", since)
     expect becomes_true(1s, () => fay.is_visible("Nia Okafor hasn't given points yet"))
     expect not fay.screen().contains("Nai")
-    expect us.fay.open_tab("/negotiations/{first}").has_text(css(".people"), "Nai Okafor")
+    expect open_page(us.fay, first).has_text(css(".people"), "Nai Okafor")
     expect us.fay.open_tab("/").texts(css(".summaries p")).map(it => it.cut_text(" · ").0)
       == ["With Nai Okafor", "With Nia Okafor"]
     expect us.ada.open_tab("/").texts(css("tbody td:nth-child(3)")) == ["Nai Okafor", "Nia Okafor"]
-    expect us.fay.send(Server.negotiations.one(second)).my_points == fays_points
+    expect detail(us.fay, second).my_points == fays_points
 
     anonymous().send(Server.reset.set_password(code, "a-password"))
     nanny = signed_in("Okafor")
@@ -67,7 +70,7 @@ test "any agent's correction reaches each seat of that person's, and outlasts a 
 
     kill()
     start([])
-    names = ids.map(id => us.fay.send(Server.negotiations.one(id)).names)
+    names = ids.map(id => detail(us.fay, id).names)
     expect names.map(it => "{it.family} {it.nanny} {it.agent}")
       == ["Flo Fay Ada", "Fay Flo Ada", "Fay Nia Ada"]
   })

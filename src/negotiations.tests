@@ -4,6 +4,7 @@ import ./account { join_by_form }
 import ./cast { cast, ending, fays_points, offering, scoring }
 import ./main { play }
 import ./offers
+import ./screens { open_page }
 
 test "a visitor can't list negotiations" with scenarios {
   play(() => {
@@ -67,7 +68,7 @@ test "the history has each offer, what it changed, and its private score"
     us.nia.send(offering(id, 2, [1, 1, 0]))
     us.fay.send(Server.offers.accept(id, 3))
 
-    fay = us.fay.open_tab("/negotiations/{id}")
+    fay = open_page(us.fay, id)
     expect fay.texts(css(".history .row > b"))
       == ["Offer 3, from Nia", "Offer 2, from you", "Offer 1, from Nia"]
     expect fay.texts(css(".history .changed"))
@@ -77,9 +78,9 @@ test "the history has each offer, what it changed, and its private score"
     expect fay.texts(css(".worth b")) == ["120", "65", "5"]
     expect fay.attribute(css(".history li:first-child .meter > div"), "style")?.contains("88%")
       == true
-    expect us.nia.open_tab("/negotiations/{id}").texts(css(".worth b")) == ["43", "25", "140"]
+    expect open_page(us.nia, id).texts(css(".worth b")) == ["43", "25", "140"]
 
-    ada = us.ada.open_tab("/negotiations/{id}")
+    ada = open_page(us.ada, id)
     expect ada.count(css(".history li")) == 3 and ada.count(css(".private")) == 0
   })
 }

@@ -2,10 +2,9 @@
 import sim { always }
 import test_tabs { BrowserTab, css }
 import server/scenarios { wait }
-import ./cast { Cast, cast, offering, sample_agenda }
+import ./cast { Cast, cast, detail, offering, sample_agenda }
 import ./main { play }
-import ./negotiations
-import ./screens { is_in_view, on_a_phone }
+import ./screens { is_in_view, on_a_phone, open_page }
 
 with scenarios, test_tabs
 
@@ -18,7 +17,7 @@ test "a counteroffer's dialog shows each new offer, and is refused once for each
     us = cast()
     id = us.open_and_score()
     us.fay.send(offering(id, 0, [0, 0, 0]))
-    nia = on_a_phone(us.nia.open_tab("/negotiations/{id}"))
+    nia = on_a_phone(open_page(us.nia, id))
     nia.click("Make a counteroffer")
     nia.click("Pay: $26")
     nia.type("Message (optional)", "Halfway?")
@@ -30,16 +29,16 @@ test "a counteroffer's dialog shows each new offer, and is refused once for each
       == "A new offer has come from Fay. | Pay: $28 Finish: 5 pm Vacation: 10 days | We can go to $28."
     expect nia.is_checked("Pay: $26") and nia.value("Message (optional)") == "Halfway?"
     nia.click("Send this offer")
-    expect us.nia.send(Server.negotiations.one(id)).offers.size == 2 and is_in_view(nia, notice)
+    expect detail(us.nia, id).offers.size == 2 and is_in_view(nia, notice)
 
     us.fay.send(offering(id, 2, [2, 0, 1]))
     wait(5s)
     expect notice_in(nia)
       == "A new offer has come from Fay. | Pay: $28 Finish: 5 pm Vacation: 15 days"
     nia.click("Send this offer")
-    expect us.nia.send(Server.negotiations.one(id)).offers.size == 3 and is_in_view(nia, notice)
+    expect detail(us.nia, id).offers.size == 3 and is_in_view(nia, notice)
     nia.click("Send this offer")
-    expect us.nia.send(Server.negotiations.one(id)).offers.get(3) is some(sent)
+    expect detail(us.nia, id).offers.get(3) is some(sent)
       and sent.picks == [1, 0, 0]
       and sent.message == "Halfway?"
   })
@@ -50,10 +49,7 @@ test "a side and the agent are shown a new offer before either can end the negot
     us = cast()
     id = us.open_and_score()
     us.fay.send(offering(id, 0, [0, 1, 0]))
-    (nia, ada) = (
-      on_a_phone(us.nia.open_tab("/negotiations/{id}")),
-      on_a_phone(us.ada.open_tab("/negotiations/{id}")),
-    )
+    (nia, ada) = (on_a_phone(open_page(us.nia, id)), on_a_phone(open_page(us.ada, id)))
     nia.click("Walk away")
     ada.click("Close this negotiation")
     us.fay.send(offering(id, 1, [2, 0, 2], "You win."))
@@ -62,22 +58,21 @@ test "a side and the agent are shown a new offer before either can end the negot
       expect notice_in(tab)
         == "A new offer has come from Fay. | Pay: $28 Finish: 5 pm Vacation: 20 days | You win."
       tab.click("End it")
-      expect us.ada.send(Server.negotiations.one(id)).outcome is none and is_in_view(tab, notice)
+      expect detail(us.ada, id).outcome is none and is_in_view(tab, notice)
     }
 
     expect not ada.screen().contains("score") and not ada.screen().contains("pts")
     nia.click("Keep negotiating")
     nia.click("Accept this offer")
     nia.click("Yes, accept")
-    expect us.ada.send(Server.negotiations.one(id)).outcome is some(:agreed(it))
-      and it.offer_number == 2
+    expect detail(us.ada, id).outcome is some(:agreed(it)) and it.offer_number == 2
   })
 }
 
 test "a side's own offer is never announced as it's sent" {
   play(() => {
     us = cast()
-    fay = us.fay.open_tab("/negotiations/{us.open_and_score()}")
+    fay = open_page(us.fay, us.open_and_score())
     fay.click("Make the first offer")
     fay.set_network(each(:ok, :late_reply(1s), :lost_reply(1)))
     always(
@@ -116,7 +111,7 @@ type Steps = List<Step> where it.size <= 8
 
 // Sends the next offer, and returns what a notice of it should say. It never has 15 days.
 fn send_next(us: Cast, id: Str, wanted: Sender) -> Text {
-  offers = us.ada.send(Server.negotiations.one(id)).offers
+  offers = detail(us.ada, id).offers
   (number, recent) = (offers.size + 1, offers.last_items(2).map(it => it.sender))
   is_fays = recent == [:nanny, :nanny] or (wanted is :fay and recent != [:family, :family])
   (sender, name) = if is_fays { (copy us.fay, "Fay") } else { (copy us.nia, "Nia") }
@@ -138,7 +133,7 @@ test "a press goes through just when no offer has come since the last, and else 
       _ = send_next(us, id, if opening is :revision { :nia } else { :fay })
     }
 
-    tab = (if opening is :closing { us.ada } else { us.nia }).open_tab("/negotiations/{id}")
+    tab = open_page(if opening is :closing { us.ada } else { us.nia }, id)
     tab.click(opening.button)
     if opening.press == "Send this offer" { tab.click("Vacation: 15 days") }
 
@@ -161,7 +156,7 @@ test "a press goes through just when no offer has come since the last, and else 
       }
 
       wait(5s)
-      deal = us.ada.send(Server.negotiations.one(id))
+      deal = detail(us.ada, id)
       went_through = deal.outcome is not none or deal.offers.last()?.picks.get(2) == 1
       expect went_through == not is_unread
       if went_through { return }

@@ -5,10 +5,11 @@ import server/scenarios { becomes_true, kill, start, wait }
 import ./account { joined, signed_in }
 import ./agendas
 import ./cast {
-  Cast, cast, ending, fays_points, nias_points, offering, refusal, sample_agenda, scoring, term,
+  Cast, cast, detail, ending, fays_points, nias_points, offering, refusal, sample_agenda, scoring,
+  term,
 }
 import ./main { play }
-import ./negotiations
+import ./screens { open_page, open_points }
 import ./trades { prefers }
 
 test "offers wait for both sides' points, and then fix them" with scenarios {
@@ -72,7 +73,7 @@ test "only the latest offer can be accepted, by the side that received it" with 
 
     kill()
     start([])
-    expect us.ada.send(Server.negotiations.one(id)).outcome is some(:agreed(it))
+    expect detail(us.ada, id).outcome is some(:agreed(it))
       and (it.offer_number, it.side) == (2, :nanny)
     expect refusal(us.nia, accepting) == "The terms have already been agreed."
     expect refusal(us.fay, offering(id, 2, [1, 1, 0])) == "The terms have already been agreed."
@@ -117,7 +118,7 @@ test "if an offer is accepted just as it's revised, exactly one of those counts"
         }
       })
 
-      deal = us.ada.send(Server.negotiations.one(id))
+      deal = detail(us.ada, id)
       expect (replies[0] == "") != (replies[1] == "")
       expect (deal.outcome is not none, deal.offers.size)
         == if replies[0] == "" { (true, 1) } else { (false, 2) }
@@ -132,7 +133,7 @@ test "an offer is saved once, even if the server crashes or its disk fails" with
     same_call = us.fay.with_header("idempotency-key", "first-offer")
     _ = simulate(() => same_call.post_call(offering(id, 0, [0, 1, 0])))
     same_call.send(offering(id, 0, [0, 1, 0]))
-    expect us.nia.send(Server.negotiations.one(id)).offers.size == 1
+    expect detail(us.nia, id).offers.size == 1
   })
 }
 
@@ -162,8 +163,7 @@ test "a side that's out of revisions can still send a suggestion that it was sho
     // Both would prefer this one too, but it isn't among Fay's three.
     expect refusal(us.fay, offering(id, 3, [2, 1, 0])).contains("revised your offer twice")
     us.fay.send(offering(id, 3, [0, 1, 1]))
-    expect us.nia.send(Server.negotiations.one(id)).offers.map(it => it.was_suggested)
-      == [false, false, false, true]
+    expect detail(us.nia, id).offers.map(it => it.was_suggested) == [false, false, false, true]
   })
 }
 
@@ -172,8 +172,8 @@ test "a side that's out of revisions can still send a suggestion that it was sho
 test "two sides bargain to an agreement while the agent watches" with scenarios, test_tabs {
   play(() => {
     us = cast()
-    address = "/negotiations/{us.open_and_score()}"
-    (fay, nia, ada) = (us.fay.open_tab(address), us.nia.open_tab(address), us.ada.open_tab(address))
+    id = us.open_and_score()
+    (fay, nia, ada) = (open_page(us.fay, id), open_page(us.nia, id), open_page(us.ada, id))
     expect fay.texts(css(".people small")) == ["Family (you)", "Nanny", "Agent"]
     expect fay.texts(css(".steps [aria-current]")) == ["Trade offers"]
     fay.click("Make the first offer")
@@ -221,7 +221,7 @@ test "a printed agreement has the terms, and none of its reader's points or scor
     us.nia.send(offering(id, 1, [2, 1, 0]))
     us.fay.send(Server.offers.accept(id, 2))
 
-    tab = each(us.fay, us.nia).open_tab("/negotiations/{id}")
+    tab = open_page(each(us.fay, us.nia), id)
     expect tab.screen().contains("Your score")
     tab.set_printing(true)
     expect not tab.is_visible(css(".meter"))
@@ -245,7 +245,7 @@ test "an agreement says when it was offered and when it was accepted" with scena
     us.fay.send(Server.offers.accept(id, 1))
     wait(24h)
 
-    tab = us.fay.open_tab("/negotiations/{id}")
+    tab = open_page(us.fay, id)
     for is_printing in [false, true] {
       tab.set_printing(is_printing)
       expect tab.has_text(css(".agreement"), "Offered by Nia on Mar 1, 2027, 10:00 AM.")
@@ -259,13 +259,13 @@ test "an offer that's revised while the question is open isn't accepted" with sc
     us = cast()
     id = us.open_and_score()
     us.fay.send(offering(id, 0, [2, 0, 2]))
-    nia = us.nia.open_tab("/negotiations/{id}")
+    nia = open_page(us.nia, id)
     nia.click("Accept this offer")
     us.fay.send(offering(id, 1, [0, 1, 0]))
     wait(5s)
     nia.click("Yes, accept")
     expect nia.has_text(css("body"), "That offer has been replaced, so it wasn't accepted.")
-    expect us.nia.send(Server.negotiations.one(id)).outcome is none
+    expect detail(us.nia, id).outcome is none
   })
 }
 
@@ -274,18 +274,18 @@ test "a counteroffer is stopped once if a new offer arrives meanwhile" with scen
     us = cast()
     id = us.open_and_score()
     us.fay.send(offering(id, 0, [0, 1, 0]))
-    nia = us.nia.open_tab("/negotiations/{id}")
+    nia = open_page(us.nia, id)
     nia.click("Make a counteroffer")
     nia.click("Pay: $26")
     us.fay.send(offering(id, 1, [2, 1, 1]))
     wait(5s)
     nia.click("Send this offer")
     expect nia.has_text(css("dialog"), "A new offer has come from Fay.")
-    expect us.nia.send(Server.negotiations.one(id)).offers.size == 2
+    expect detail(us.nia, id).offers.size == 2
     expect nia.texts(css("dialog small")).filter(it => it.contains("on offer"))
       == ["65 pts · on offer", "3 pts · on offer", "33 pts · on offer"]
     nia.click("Send this offer")
-    expect us.nia.send(Server.negotiations.one(id)).offers.last()?.picks == some([1, 1, 0])
+    expect detail(us.nia, id).offers.last()?.picks == some([1, 1, 0])
   })
 }
 
@@ -294,7 +294,7 @@ test "a side revises its offer twice, and is then left with suggestions" with sc
     us = cast()
     id = us.open_and_score()
     us.fay.send(offering(id, 0, [2, 0, 0]))
-    fay = us.fay.open_tab("/negotiations/{id}")
+    fay = open_page(us.fay, id)
     for pay in ["$26", "$24"] {
       fay.click("Revise my offer")
       fay.click("Pay: {pay}")
@@ -312,12 +312,12 @@ test "an offer is sent once, whatever the network does" with scenarios, test_tab
   play(() => {
     us = cast()
     id = us.open_and_score()
-    fay = us.fay.open_tab("/negotiations/{id}")
+    fay = open_page(us.fay, id)
     fay.click("Make the first offer")
     fay.set_network(each(:lost_request(1), :lost_reply(1), :repeat(5s)))
     fay.click("Send this offer")
     wait(45s)
-    expect us.nia.send(Server.negotiations.one(id)).offers.size == 1
+    expect detail(us.nia, id).offers.size == 1
     expect not fay.is_visible("Send this offer")
   })
 }
@@ -326,7 +326,7 @@ test "the first offer fixes the other side's points as they were saved" with sce
   play(() => {
     us = cast()
     id = us.open_and_score()
-    nia = us.nia.open_tab("/negotiations/{id}/points")
+    nia = open_points(us.nia, id)
     nia.type("Pay: $26", "99")
     us.fay.send(offering(id, 0, [0, 1, 0]))
     expect becomes_true(5s, () => not nia.is_visible("Save my points"))
@@ -339,7 +339,7 @@ test "a side reads its suggestions, and sends one as a counteroffer" with scenar
     us = cast()
     id = us.open_and_score()
     us.fay.send(offering(id, 0, [0, 0, 0]))
-    (fay, nia) = (us.fay.open_tab("/negotiations/{id}"), us.nia.open_tab("/negotiations/{id}"))
+    (fay, nia) = (open_page(us.fay, id), open_page(us.nia, id))
     expect fay.texts(css(".gains .primary")) == ["+62 for you", "+55 for you", "+50 for you"]
     expect nia.texts(css(".gains .primary")) == ["+43 for you", "+28 for you", "+18 for you"]
     expect nia.texts(css(".trade dd")).join(", ")
@@ -366,7 +366,7 @@ test "a suggestion's arrow leads to the suggested choice, in Hebrew too" with sc
     _ = us.nia.send(scoring(id, nias_points, terms: agenda.terms))
     us.fay.send(offering(id, 0, [0, 0, 0]))
 
-    nia = us.nia.open_tab("/negotiations/{id}")
+    nia = open_page(us.nia, id)
     nia.resize(each(390, 1280), 800)
     expect nia.texts(css(".gains .primary")) == ["+43 for you", "+28 for you", "+18 for you"]
     day = "ראשון → שישי"
@@ -387,7 +387,7 @@ test "an offer that four trades would improve shows three, and gives no count"
     us = cast()
     id = us.open_and_score()
     us.nia.send(offering(id, 0, [0, 0, 0]))
-    fay = us.fay.open_tab("/negotiations/{id}")
+    fay = open_page(us.fay, id)
     expect fay.texts(css(".gains .primary")) == ["+62 for you", "+55 for you", "+50 for you"]
     expect fay.texts(css(".offer a")) == ["See what would suit you both better"]
   })
@@ -406,7 +406,7 @@ test "an offer points to its suggestions exactly if it has any, in the same word
         and prefers(nias_points, other, offer)
     })
 
-    for tab in [us.fay.open_tab("/negotiations/{id}"), us.nia.open_tab("/negotiations/{id}")] {
+    for tab in [open_page(us.fay, id), open_page(us.nia, id)] {
       expect tab.texts(css(".offer a")).join("")
         == if has_trades { "See what would suit you both better" } else { "" }
     }
@@ -428,7 +428,7 @@ test "the offer on the table is only called a suggested trade if it's one"
   play(() => {
     us = cast()
     id = open_and_counter(us)
-    tabs = [copy us.fay, copy us.nia, copy us.ada].map(it => it.open_tab("/negotiations/{id}"))
+    tabs = [copy us.fay, copy us.nia, copy us.ada].map(it => open_page(it, id))
     expect tabs[0].texts(css(".worth b")) == ["5", "135"]
     for tab in tabs {
       expect not tab.screen().lower_ascii().contains("suggested trade")
@@ -452,7 +452,7 @@ test "a counteroffer starts from the offer on the table" with scenarios, test_ta
   play(() => {
     us = cast()
     id = open_and_counter(us)
-    fay = us.fay.open_tab("/negotiations/{id}")
+    fay = open_page(us.fay, id)
     fay.click("Make a counteroffer")
     for choice in ["Pay: $28", "Finish: 5 pm", "Vacation: 20 days"] {
       expect fay.is_checked(choice)
@@ -471,7 +471,7 @@ test "a side walks away, and the agent starts again on the same terms" with scen
     us = cast()
     id = us.open_and_score()
     us.fay.send(offering(id, 0, [0, 1, 0]))
-    (nia, ada) = (us.nia.open_tab("/negotiations/{id}"), us.ada.open_tab("/negotiations/{id}"))
+    (nia, ada) = (open_page(us.nia, id), open_page(us.ada, id))
     nia.click("Walk away")
     nia.type("Reason (optional)", "I scored it wrongly.")
     nia.click("End it")

@@ -2,12 +2,13 @@ import test_tabs { css }
 import server/scenarios { TestClient, anonymous, checkpoint, kill, start, wait }
 import ./account { address_of, joined, mailed_code, signed_in }
 import ./agendas
-import ./cast { cast, ending, fays_points, invitee, refusal, sample_agenda, scoring }
+import ./cast { cast, detail, ending, fays_points, invitee, refusal, sample_agenda, scoring }
 import ./main { play }
 import ./negotiations
 import ./people
 import ./reset
 import ./roles { Role }
+import ./screens { open_page }
 
 // Returns someone whom the admin has invited, and their account's id.
 pub fn invited(name: Str, role: Role = :client) -> (TestClient, Text) {
@@ -84,7 +85,7 @@ test "a negotiation outlasts a side's withdrawn invitation, and nobody inherits 
     expect refusal(us.fay, scoring(id, fays_points))
       == "This negotiation can't go on, since an invitation was withdrawn."
     notice = "Can't go on: Noor's invitation was withdrawn"
-    expect us.fay.open_tab("/negotiations/{id}").is_visible(notice)
+    expect open_page(us.fay, id).is_visible(notice)
     expect us.ada.open_tab("/").has_text(css("tbody"), notice)
 
     // The address is free again, and whoever gets it is a stranger here.
@@ -106,7 +107,7 @@ test "a side who has accepted their invitation can't be withdrawn" with scenario
     id = us.open_and_score()
     expect each(us.ada, signed_in("admin")).send(Server.people.withdraw(us.nia_id)) fails _
     expect us.nia.send(Server.account.my_name()) == "Nia"
-    expect us.nia.send(Server.negotiations.one(id)).my_points is not none
+    expect detail(us.nia, id).my_points is not none
   })
 }
 
@@ -115,8 +116,8 @@ test "a side who is disabled is shut out, and carries on once they're enabled" w
     us = cast()
     id = us.open_and_score()
     us.ada.send(Server.people.set_disabled(us.fay_id, true))
-    expect us.fay.send(Server.negotiations.one(id)) fails e and e.kind is :signed_out
+    expect detail(us.fay, id) fails e and e.kind is :signed_out
     us.ada.send(Server.people.set_disabled(us.fay_id, false))
-    expect signed_in("Fay").send(Server.negotiations.one(id)).my_points == fays_points
+    expect detail(signed_in("Fay"), id).my_points == fays_points
   })
 }

@@ -11,7 +11,7 @@ import ./cast {
 }
 import ./main { play }
 import ./people
-import ./screens { is_in_view, on_a_phone }
+import ./screens { is_in_view, on_a_phone, open_page, open_points }
 
 test "a long word in a term leaves the points inside their card" with scenarios, test_tabs {
   play(() => {
@@ -23,7 +23,7 @@ test "a long word in a term leaves the points inside their card" with scenarios,
     _ = us.nia.send(scoring(id, nias_points, terms: agenda.terms))
     us.nia.send(offering(id, 0, [0, 0, 0]))
 
-    fay = on_a_phone(us.fay.open_tab("/negotiations/{id}"))
+    fay = on_a_phone(open_page(us.fay, id))
     card = fay.bounding_box(css("aside.private"))
     figure = fay.bounding_box(css(".breakdown .number", text: "45 of 45"))
     expect card.x <= figure.x and figure.x + figure.width <= card.x + card.width
@@ -164,7 +164,7 @@ test "the largest offer fits a phone's dialogs, and a refusal goes back to its n
     card: Scorecard = List.filled(max_terms, [0, 20, 40, 60, 80, 100])
     for side in [copy us.fay, copy us.nia] { _ = side.send(scoring(id, card, terms: agenda.terms)) }
     (button, press) = each(("Make the first offer", "Send this offer"), ("Walk away", "End it"))
-    fay = on_a_phone(us.fay.open_tab("/negotiations/{id}"))
+    fay = on_a_phone(open_page(us.fay, id))
     fay.click(button)
     fay.focus(css("dialog textarea"))
     is_overtaken = each(false, true)
@@ -193,7 +193,7 @@ test "a points screen that's filled in fits a phone" with scenarios, test_tabs {
     terms[0] = term(1, "Pay", ["$24", "$25", "$26", "$28"])
     id = us.ada.send(us.starting_from(us.open_and_score(nia_cant: [pay_24]), terms))
     for side in [copy us.fay, copy us.nia] {
-      expect fit_filled_in(on_a_phone(side.open_tab("/negotiations/{id}/points"))) == 1
+      expect fit_filled_in(on_a_phone(open_points(side, id))) == 1
     }
   })
 }
@@ -210,7 +210,7 @@ test "the widest title and choices fit a phone when they're filled in or new"
     var terms = copy agenda.terms
     terms[0].name = "W".repeat(40)
     id = us.ada.send(us.starting_from(earlier, terms))
-    expect fit_filled_in(on_a_phone(us.fay.open_tab("/negotiations/{id}/points"))) == max_choices
+    expect fit_filled_in(on_a_phone(open_points(us.fay, id))) == max_choices
   })
 }
 
@@ -220,7 +220,7 @@ test "a refusal goes back up the longest points screen, to the sentence about wh
   play(() => {
     (us, agenda) = (cast(), widest_agenda())
     id = us.open(agenda)
-    fay = on_a_phone(us.fay.open_tab("/negotiations/{id}/points"))
+    fay = on_a_phone(open_points(us.fay, id))
     fay.type(Position { term: max_terms - 1, choice: 0 }.label(agenda.terms), "40")
     var shorter = copy agenda
     _ = shorter.terms[0].choices.pop()

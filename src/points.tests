@@ -3,22 +3,24 @@ import server/scenarios { becomes_true, checkpoint, wait }
 import ../share/terms { Agenda }
 import ./account { joined, signed_in }
 import ./agendas
-import ./cast { cast, ending, fays_points, mailed, nias_points, offering, sample_agenda, scoring }
+import ./cast {
+  cast, detail, ending, fays_points, mailed, nias_points, offering, sample_agenda, scoring,
+}
 import ./main { play }
-import ./negotiations
 import ./offers
+import ./screens { open_page, open_points, shown }
 
 test "each side gets its own points back, and the agency gets none" with scenarios {
   play(() => {
     us = cast()
     id = us.open()
     _ = us.fay.send(scoring(id, fays_points))
-    expect us.nia.send(Server.negotiations.one(id)).my_points is none
+    expect detail(us.nia, id).my_points is none
     _ = us.nia.send(scoring(id, nias_points))
-    expect us.fay.send(Server.negotiations.one(id)).my_points == fays_points
-    expect us.nia.send(Server.negotiations.one(id)).my_points == nias_points
-    expect us.ada.send(Server.negotiations.one(id)).my_points is none
-    expect signed_in("admin").send(Server.negotiations.one(id)).my_points is none
+    expect detail(us.fay, id).my_points == fays_points
+    expect detail(us.nia, id).my_points == nias_points
+    expect detail(us.ada, id).my_points is none
+    expect detail(signed_in("admin"), id).my_points is none
   })
 }
 
@@ -47,7 +49,7 @@ test "the server takes 0 to 100 points for a choice, and nothing else" with scen
     call = us.fay.new_call(scoring(id, [[77, 1, 2], [1, 2], [1, 2, 3]]))
     reply = us.fay.post("/_calls/points/save", call.body.replace(":77,", ":{given},"))
     expect reply.status() == if is_valid { 200 } else { 400 }
-    expect (us.fay.send(Server.negotiations.one(id)).my_points is not none) == is_valid
+    expect (detail(us.fay, id).my_points is not none) == is_valid
   })
 }
 
@@ -75,7 +77,7 @@ test "a side gives points, sees what matters most, and can change them" with sce
   play(() => {
     us = cast()
     id = us.open()
-    (fay, ada) = (us.fay.open_tab("/negotiations/{id}"), us.ada.open_tab("/negotiations/{id}"))
+    (fay, ada) = (open_page(us.fay, id), open_page(us.ada, id))
     fay.click("Give my points")
     expect fay.texts(css(".priorities b")) == ["0%", "0%", "0%"]
     fay.type("Pay: $24", "50")
@@ -90,8 +92,7 @@ test "a side gives points, sees what matters most, and can change them" with sce
     expect fay.is_visible("Give it a whole number from 0 to 100.")
     fay.type("Vacation: 10 days", "7")
     fay.click("Save my points")
-    expect us.fay.send(Server.negotiations.one(id)).my_points
-      == some([[50, 30, 10], [0, 20], [7, 0, 0]])
+    expect detail(us.fay, id).my_points == some([[50, 30, 10], [0, 20], [7, 0, 0]])
     expect becomes_true(5s, () => ada.is_visible("Fay has given points"))
     expect ada.is_visible("Nia hasn't given points yet") and not ada.is_visible("Edit the terms")
 
@@ -99,8 +100,7 @@ test "a side gives points, sees what matters most, and can change them" with sce
     expect fay.value("Pay: $26") == "30"
     fay.type("Pay: $26", "35")
     fay.click("Save my points")
-    expect us.fay.send(Server.negotiations.one(id)).my_points
-      == some([[50, 35, 10], [0, 20], [7, 0, 0]])
+    expect detail(us.fay, id).my_points == some([[50, 35, 10], [0, 20], [7, 0, 0]])
   })
 }
 
@@ -109,13 +109,13 @@ test "Enter in a field saves nothing, and Enter on the button does" with scenari
     us = cast()
     id = us.open()
     _ = us.fay.send(scoring(id, fays_points))
-    nia = us.nia.open_tab("/negotiations/{id}/points")
+    nia = open_points(us.nia, id)
     wait(10s)
     since = checkpoint()
     nia.type("Pay: $26", "40")
     for field in ["Pay: $26", "Slider for Pay: $28", "I can't do this: Pay: $24"] {
       nia.press_in(field, "enter")
-      expect us.nia.send(Server.negotiations.one(id)).my_points is none
+      expect detail(us.nia, id).my_points is none
       expect nia.value("Pay: $26") == "40" and not nia.is_checked("I can't do this: Pay: $24")
     }
 
@@ -127,7 +127,7 @@ test "Enter in a field saves nothing, and Enter on the button does" with scenari
     }
 
     nia.press_in("Save my points", "enter")
-    expect us.nia.send(Server.negotiations.one(id)).my_points == nias_points
+    expect detail(us.nia, id).my_points == nias_points
     expect mailed(since) == ["Fay"]
   })
 }
@@ -151,9 +151,9 @@ test "no key in any field saves, and each way of pressing the button does"
       :saved => us.open_and_score()
     }
 
-    nia = us.nia.open_tab("/negotiations/{id}/points")
+    nia = open_points(us.nia, id)
     nia.type("Pay: $26", "41")
-    (shown, saved) = (nia.screen(), us.nia.send(Server.negotiations.one(id)))
+    (shown, saved) = (nia.screen(), detail(us.nia, id))
     labels =
       sample_agenda().terms.flat_map(term => term.choices.map(it => "{term.name}: {it.text}"))
     fields = labels.flat_map(it => [Text(it), "Slider for {it}", "I can't do this: {it}"])
@@ -161,7 +161,7 @@ test "no key in any field saves, and each way of pressing the button does"
     for field in fields {
       for key in ["enter", "shift+enter", "ctrl+enter", "alt+enter", "escape", "tab"] {
         nia.press_in(field, key)
-        expect nia.screen() == shown and us.nia.send(Server.negotiations.one(id)) == saved
+        expect nia.screen() == shown and detail(us.nia, id) == saved
       }
     }
 
@@ -171,7 +171,7 @@ test "no key in any field saves, and each way of pressing the button does"
       else => nia.press_in("Save my points", press)
     }
 
-    expect us.nia.send(Server.negotiations.one(id)).my_points?.get(0)?.get(1) == 41
+    expect detail(us.nia, id).my_points?.get(0)?.get(1) == 41
   })
 }
 
@@ -179,7 +179,7 @@ test "a half-filled form starts over if the agent removes a choice" with scenari
   play(() => {
     us = cast()
     id = us.open()
-    fay = us.fay.open_tab("/negotiations/{id}/points")
+    fay = open_points(us.fay, id)
     fay.type("Pay: $24", "50")
     var shorter = sample_agenda()
     _ = shorter.terms[0].choices.remove(0)
@@ -189,10 +189,10 @@ test "a half-filled form starts over if the agent removes a choice" with scenari
     wait(3s)  // The page drops keys that land just as a field is replaced.
     fay.type("Pay: $26", "40")
     fay.click("Save my points")
-    expect us.fay.send(Server.negotiations.one(id)).my_points is none
+    expect detail(us.fay, id).my_points is none
     expect fay.has_text(css("main .alert"), "your unsaved changes are gone")
     fay.click("Save my points")
-    expect us.fay.send(Server.negotiations.one(id)).my_points == some([[40, 0], [0, 0], [0, 0, 0]])
+    expect detail(us.fay, id).my_points == some([[40, 0], [0, 0], [0, 0, 0]])
   })
 }
 
@@ -201,7 +201,7 @@ test "points that were never saved aren't shown as given once it has ended"
   play(() => {
     us = cast()
     id = us.open()
-    fay = us.fay.open_tab("/negotiations/{id}/points")
+    fay = open_points(us.fay, id)
     fay.type("Pay: $24", "50")
     us.ada.send(ending(id, 0))
     expect becomes_true(5s, () => not fay.is_visible("Save my points"))
@@ -219,7 +219,7 @@ test "once points can't be changed, the screen has just those that were saved, a
     (id, lock) = (us.open(), each(Lock.all))
     if lock is not :ended_unscored { _ = us.fay.send(scoring(id, fays_points)) }
     if lock is not :ended_half_scored { _ = us.nia.send(scoring(id, nias_points)) }
-    fay = us.fay.open_tab("/negotiations/{id}/points")
+    fay = open_points(us.fay, id)
     fay.type("Pay: $26", "99")
 
     has_offer = lock is :offered | :agreed
@@ -248,7 +248,7 @@ test "suggestions show how much a term matters to a side, who is warned before s
     var card = copy nias_points
     if is_keen { card[1][0] = 100 }
     id = us.open()
-    screen = us.nia.open_tab("/negotiations/{id}/points").screen()
+    screen = open_points(us.nia, id).screen()
     _ = us.nia.send(scoring(id, card))
     _ = us.fay.send(scoring(id, fays_points))
     us.fay.send(offering(id, 0, [0, 0, 0]))

@@ -3,8 +3,8 @@ import server/scenarios { TestClient }
 import ../share/terms { Agenda }
 import ./account { signed_in }
 import ./cast {
-  cast, ending, fays_points, nias_points, offering, pay_24, pay_26, pay_28, refusal, sample_agenda,
-  scoring, sheet_with, term,
+  cast, detail, ending, fays_points, nias_points, offering, pay_24, pay_26, pay_28, refusal,
+  sample_agenda, scoring, sheet_with, term,
 }
 import ./main { play }
 import ./negotiations
@@ -51,7 +51,7 @@ test "a term's name and a choice's text aren't run together" {
 
 // What someone's points screen is sent to start from, or "" if there's nothing.
 fn sent_to(reader: TestClient, id: Str) -> Text {
-  prefill = reader.send(Server.negotiations.one(id)).prefill else return ""
+  prefill = detail(reader, id).prefill else return ""
   "{prefill.title}: {written(prefill.ratings)}"
 }
 
@@ -95,10 +95,10 @@ test "what's filled in counts for nothing until it's saved" with scenarios {
     earlier = us.open_and_score(fay_cant: [pay_26, pay_28], nia_cant: [pay_24])
     id = us.ada.send(us.starting_from(earlier))
     _ = us.fay.send(scoring(id, fays_points, [pay_26, pay_28]))
-    deal = us.nia.send(Server.negotiations.one(id))
+    deal = detail(us.nia, id)
     expect deal.prefill is not none and deal.scored == [:family]
     expect deal.my_points is none and deal.my_ruled_out.is_empty()
-    expect us.ada.send(Server.negotiations.one(id)).deadlocks.is_empty()
+    expect detail(us.ada, id).deadlocks.is_empty()
     expect refusal(us.fay, offering(id, 0, [0, 0, 0]))
       == "Offers can begin once both sides have given their points."
   })
@@ -109,13 +109,13 @@ test "nothing that's done in the new negotiation changes the earlier one" with s
     us = cast()
     earlier = us.open_and_score(nia_cant: [pay_24])
     everyone = [copy us.fay, copy us.nia, copy us.ada]
-    before = everyone.map(it => it.send(Server.negotiations.one(earlier)))
+    before = everyone.map(it => detail(it, earlier))
 
     id = us.ada.send(us.starting_from(earlier))
     _ = us.fay.send(scoring(id, nias_points, [pay_28]))
     _ = us.nia.send(scoring(id, fays_points, [pay_24]))
     us.nia.send(offering(id, 0, [0, 0, 0], after_all: [pay_24]))
     us.fay.send(each(Server.offers.accept(id, 1), ending(id, 1)))
-    expect everyone.map(it => it.send(Server.negotiations.one(earlier))) == before
+    expect everyone.map(it => detail(it, earlier)) == before
   })
 }

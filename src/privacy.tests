@@ -5,7 +5,9 @@ import server/scenarios { TestClient, anonymous }
 import server/two_worlds
 import ./account { joined, signed_in }
 import ./agendas
-import ./cast { cast, fays_points, nias_points, offering, pay_24, refusal, sample_agenda, scoring }
+import ./cast {
+  cast, detail, fays_points, nias_points, offering, pay_24, refusal, sample_agenda, scoring,
+}
 import ./main { play }
 import ./negotiations
 import ./people { invited }
@@ -127,7 +129,7 @@ test "nobody can tell that the nanny has reopened a choice" with scenarios {
     )
 
     // Afterward she can't tell either, and the test needs to see that there was a secret.
-    _ = us.nia.send(Server.negotiations.one(id))
+    _ = detail(us.nia, id)
     us.nia.send(offering(id, 0, [0, 0, 2], after_all: [pay_24]))
     for outsider in outsiders { try_writes(outsider, id, 1) }
   })

@@ -4,10 +4,9 @@ import tasks
 import server/scenarios
 import ./agendas
 import ./cast {
-  cast, ending, fays_points, nias_points, offering, refusal, sample_agenda, scoring, six_pm,
+  cast, detail, ending, fays_points, nias_points, offering, refusal, sample_agenda, scoring, six_pm,
 }
 import ./main { play }
-import ./negotiations
 import ./offers
 import ./people
 
@@ -31,7 +30,7 @@ test "if both sides send a first offer at once, exactly one is on the table" {
         () => refusal(us.nia, offering(id, 0, [2, 0, 2])),
       )
       expect by_fay != by_nia
-      expect us.ada.send(Server.negotiations.one(id)).offers.map(it => it.sender)
+      expect detail(us.ada, id).offers.map(it => it.sender)
         == [if by_fay { :family } else { :nanny }]
     })
   })
@@ -46,8 +45,7 @@ test "points that cross the first offer are either saved before it or refused" {
       (is_rescored, is_sent) =
         race(() => refusal(us.nia, saving), () => refusal(us.fay, offering(id, 0, [0, 0, 0])))
       expect is_sent
-      expect us.nia.send(Server.negotiations.one(id)).my_points
-        == if is_rescored { fays_points } else { nias_points }
+      expect detail(us.nia, id).my_points == if is_rescored { fays_points } else { nias_points }
     })
   })
 }
@@ -62,7 +60,7 @@ test "if the terms are edited just as they're scored, exactly one of those count
     simulate(only: [], () => {
       (is_revised, is_scored) =
         race(() => refusal(us.ada, revising), () => refusal(us.fay, scoring(id, fays_points)))
-      deal = us.fay.send(Server.negotiations.one(id))
+      deal = detail(us.fay, id)
       expect is_revised != is_scored
       expect (deal.agenda == reversed, deal.my_points is not none) == (is_revised, is_scored)
     })
@@ -79,7 +77,7 @@ test "if an offer is accepted just as the agent closes it, exactly one of those 
         () => refusal(us.nia, Server.offers.accept(id, 1)),
         () => refusal(us.ada, ending(id, 1)),
       )
-      outcome = us.fay.send(Server.negotiations.one(id)).outcome
+      outcome = detail(us.fay, id).outcome
       expect is_agreed != is_ended
       expect (outcome is some(:agreed(_)), outcome is some(:ended(_))) == (is_agreed, is_ended)
     })
@@ -91,14 +89,14 @@ test "an answer that crosses the disabling of the other side is saved before it 
     us = cast()
     id = us.open_and_score()
     us.nia.send(offering(id, 0, [1, 0, 1]))
-    before = us.fay.send(Server.negotiations.one(id))
+    before = detail(us.fay, id)
     answer = each(Server.offers.accept(id, 1), offering(id, 1, [1, 1, 1]))
     simulate(only: [], () => {
       (is_answered, is_disabled) = race(
         () => refusal(us.fay, answer),
         () => refusal(us.ada, Server.people.set_disabled(us.nia_id, true)),
       )
-      deal = us.fay.send(Server.negotiations.one(id))
+      deal = detail(us.fay, id)
       expect is_disabled
       expect ((deal.offers, deal.outcome) != (before.offers, before.outcome)) == is_answered
       if not is_answered {
@@ -119,7 +117,7 @@ test "if an acceptance with a tick crosses a revision, the choice is reopened on
         () => refusal(us.fay, offering(id, 1, [0, 1, 0])),
       )
       expect is_agreed != is_revised
-      expect us.nia.send(Server.negotiations.one(id)).my_ruled_out.is_empty() == is_agreed
+      expect detail(us.nia, id).my_ruled_out.is_empty() == is_agreed
     })
   })
 }

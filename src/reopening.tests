@@ -2,15 +2,12 @@
 import test_tabs { css }
 import server/scenarios { TestClient, becomes_true, wait }
 import ../share/ruling_out { RuledOut }
-import ./cast { Cast, cast, offering, pay_24, refusal, six_pm, ten_days }
+import ./cast { Cast, cast, detail, offering, pay_24, refusal, six_pm, ten_days }
 import ./main { play }
-import ./negotiations
 import ./offers
-import ./screens { can_do_six_pm, cant_do_six_pm }
+import ./screens { can_do_six_pm, cant_do_six_pm, open_page, open_points }
 
-fn ruled_out(side: TestClient, id: Str) -> RuledOut {
-  side.send(Server.negotiations.one(id)).my_ruled_out
-}
+fn ruled_out(side: TestClient, id: Str) -> RuledOut { detail(side, id).my_ruled_out }
 
 // Nia has ruled out 6 pm, and Fay has offered $26, 6 pm and 15 days.
 fn offer_six_pm(us: Cast) -> Text {
@@ -66,7 +63,7 @@ test "an offer and what it reopens are saved together, even if the server crashe
     us = cast()
     id = offer_six_pm(us)
     _ = simulate(() => us.nia.post_call(offering(id, 1, [2, 1, 2], after_all: [six_pm])))
-    deal = us.nia.send(Server.negotiations.one(id))
+    deal = detail(us.nia, id)
     expect deal.my_ruled_out.is_empty() == (deal.offers.size == 2)
   })
 }
@@ -79,7 +76,7 @@ test "an acceptance needs the tick, and the agreement says nothing of it"
     us = cast()
     id = offer_six_pm(us)
     expect refusal(us.nia, Server.offers.accept(id, 1)) == "You've ruled out Finish: 6 pm."
-    nia = us.nia.open_tab("/negotiations/{id}")
+    nia = open_page(us.nia, id)
     nia.click("Accept this offer")
     nia.click("Yes, accept")
     expect nia.has_text(css("body"), "You've ruled out Finish: 6 pm.")
@@ -89,7 +86,7 @@ test "an acceptance needs the tick, and the agreement says nothing of it"
     expect ruled_out(us.nia, id).is_empty()
 
     nia.set_printing(true)
-    for tab in [nia, us.fay.open_tab("/negotiations/{id}"), us.ada.open_tab("/negotiations/{id}")] {
+    for tab in [nia, open_page(us.fay, id), open_page(us.ada, id)] {
       expect tab.is_visible("Fay and Nia have agreed")
       expect tab.texts(css(".tiles .choice")) == ["$26", "6 pm", "15 days"]
       expect not tab.screen().contains("ruled out") and not tab.screen().contains("after all")
@@ -102,7 +99,7 @@ test "a refused acceptance reopens nothing, and a counteroffer with the tick doe
   play(() => {
     us = cast()
     id = offer_six_pm(us)
-    (fay, nia) = (us.fay.open_tab("/negotiations/{id}"), us.nia.open_tab("/negotiations/{id}"))
+    (fay, nia) = (open_page(us.fay, id), open_page(us.nia, id))
     nia.click(can_do_six_pm)
     nia.click("Accept this offer")
     us.fay.send(offering(id, 1, [0, 0, 0]))
@@ -139,7 +136,7 @@ test "a tick that's taken back, or was for an earlier offer, doesn't count"
   play(() => {
     us = cast()
     id = offer_six_pm(us)
-    nia = us.nia.open_tab("/negotiations/{id}")
+    nia = open_page(us.nia, id)
     nia.click(can_do_six_pm)
     if each(false, true) {
       nia.click(can_do_six_pm)
@@ -159,7 +156,7 @@ test "a points screen that's open shows a choice being reopened" with scenarios,
   play(() => {
     us = cast()
     id = offer_six_pm(us)
-    nia = us.nia.open_tab("/negotiations/{id}/points")
+    nia = open_points(us.nia, id)
     expect nia.is_checked(cant_do_six_pm)
     us.nia.send(offering(id, 1, [2, 1, 2], after_all: [six_pm]))
     expect becomes_true(5s, () => not nia.is_checked(cant_do_six_pm))

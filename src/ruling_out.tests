@@ -7,21 +7,20 @@ import ../share/terms { Agenda }
 import ./account { signed_in }
 import ./agendas
 import ./cast {
-  cast, ending, fays_points, five_pm, nias_points, no_points, offering, pay_24, refusal,
+  cast, detail, ending, fays_points, five_pm, nias_points, no_points, offering, pay_24, refusal,
   sample_agenda, scoring, sheet_with, six_pm, ten_days,
 }
 import ./main { play }
-import ./negotiations
 import ./points
-import ./screens { cant_do_six_pm }
+import ./screens { cant_do_six_pm, open_page, open_points }
 
 test "each side gets back what it has ruled out, and nobody else does" with scenarios {
   play(() => {
     us = cast()
-    asking = Server.negotiations.one(us.open_and_score(nia_cant: [pay_24, six_pm]))
-    expect us.nia.send(asking).my_ruled_out == [pay_24, six_pm]
+    id = us.open_and_score(nia_cant: [pay_24, six_pm])
+    expect detail(us.nia, id).my_ruled_out == [pay_24, six_pm]
     for other in [copy us.fay, copy us.ada, signed_in("admin")] {
-      expect other.send(asking).my_ruled_out.is_empty()
+      expect detail(other, id).my_ruled_out.is_empty()
     }
   })
 }
@@ -37,7 +36,7 @@ test "every term keeps an open choice, and what's ruled out has no points" with 
     with_points = Edit.of(sheet_with(no_points), sheet_of(nias_points, [six_pm]))
     expect refusal(us.nia, Server.points.save(id, Seen.of(terms), with_points))
       == "A choice that you've ruled out has to have 0 points."
-    deal = us.nia.send(Server.negotiations.one(id))
+    deal = detail(us.nia, id)
     expect deal.my_points is none and deal.my_ruled_out.is_empty()
   })
 }
@@ -49,8 +48,8 @@ test "a negotiation on another's terms begins with nothing ruled out" with scena
     us.ada.send(ending(first, 0))
     terms = us.ada.send(Server.agendas.terms_of(first)) else panic("she named one")
     second = us.open(Agenda { title: "Again", terms })
-    expect us.nia.send(Server.negotiations.one(second)).my_ruled_out.is_empty()
-    expect us.nia.send(Server.negotiations.one(first)).my_ruled_out == [pay_24]
+    expect detail(us.nia, second).my_ruled_out.is_empty()
+    expect detail(us.nia, first).my_ruled_out == [pay_24]
   })
 }
 
@@ -60,7 +59,7 @@ test "ticking a box holds that choice at 0 points, until it's unticked" with sce
   play(() => {
     us = cast()
     id = us.open_and_score()
-    nia = us.nia.open_tab("/negotiations/{id}/points")
+    nia = open_points(us.nia, id)
     expect nia.has_text(css("aside"), "each term matters to you, and what you've ruled out.")
     expect nia.has_text(css("aside"), "open to both sides, the agency is told which term it is.")
     nia.type("Finish: 6 pm", each("3", "", "101"))
@@ -75,7 +74,7 @@ test "ticking a box holds that choice at 0 points, until it's unticked" with sce
     nia.click("I can't do this: Finish: 5 pm")
     nia.type("Finish: 5 pm", "25")
     nia.click("Save my points")
-    saved = us.nia.send(Server.negotiations.one(id))
+    saved = detail(us.nia, id)
     expect saved.my_points == some([[0, 40, 65], [25, 0], [0, 33, 50]])
     expect saved.my_ruled_out == [six_pm]
 
@@ -83,7 +82,7 @@ test "ticking a box holds that choice at 0 points, until it's unticked" with sce
     expect nia.is_checked(cant_do_six_pm) and nia.is_disabled("Finish: 6 pm")
     nia.click(cant_do_six_pm)
     nia.click("Save my points")
-    expect us.nia.send(Server.negotiations.one(id)).my_ruled_out.is_empty()
+    expect detail(us.nia, id).my_ruled_out.is_empty()
   })
 }
 
@@ -92,7 +91,7 @@ test "the first offer fixes what's ruled out, even from a form that was open"
   play(() => {
     us = cast()
     id = us.open_and_score(nia_cant: [pay_24])
-    nia = us.nia.open_tab("/negotiations/{id}/points")
+    nia = open_points(us.nia, id)
     boxes = ["I can't do this: Pay: $24", cant_do_six_pm]
     for box in boxes { nia.click(box) }
     us.fay.send(offering(id, 0, [1, 1, 0]))
@@ -104,7 +103,7 @@ test "the first offer fixes what's ruled out, even from a form that was open"
     change = Edit.of(sheet_with(nias_points, [pay_24]), edited)
     expect refusal(us.nia, Server.points.save(id, Seen.of(sample_agenda().terms), change))
       == "The first offer has been sent, so points can't be changed now."
-    expect us.nia.send(Server.negotiations.one(id)).my_ruled_out == [pay_24]
+    expect detail(us.nia, id).my_ruled_out == [pay_24]
   })
 }
 
@@ -112,7 +111,7 @@ test "points from another tab never land on a choice that's ticked" with scenari
   play(() => {
     us = cast()
     id = us.open_and_score()
-    nia = us.nia.open_tab("/negotiations/{id}/points")
+    nia = open_points(us.nia, id)
     nia.click("I can't do this: Pay: $24")
     _ = us.nia.send(scoring(id, fays_points, was: nias_points))
     wait(5s)
@@ -124,7 +123,7 @@ test "suggestions leave out what either side has ruled out" with scenarios, test
   play(() => {
     us = cast()
     id = us.open_and_score(nia_cant: [pay_24])
-    (fay, nia) = (us.fay.open_tab("/negotiations/{id}"), us.nia.open_tab("/negotiations/{id}"))
+    (fay, nia) = (open_page(us.fay, id), open_page(us.nia, id))
     fay.click("Make the first offer")
     fay.click("Finish: 5 pm")
     expect not fay.screen().contains("ruled out")
@@ -143,7 +142,7 @@ test "suggestions leave out what either side has ruled out" with scenarios, test
     nia.click("Send this offer")
     expect nia.texts(css(".tiles .choice")) == ["$28", "6 pm", "10 days"]
     expect nia.is_visible("A suggested trade, which both sides prefer to offer 1")
-    expect us.nia.send(Server.negotiations.one(id)).my_ruled_out == [pay_24]
+    expect detail(us.nia, id).my_ruled_out == [pay_24]
   })
 }
 
@@ -159,10 +158,10 @@ test "only its receiver is told that an offer has what she's ruled out, and her 
     }
 
     for other in [copy us.fay, copy us.ada] {
-      expect not other.open_tab("/negotiations/{id}").screen().contains("ruled out")
+      expect not open_page(other, id).screen().contains("ruled out")
     }
 
-    nia = us.nia.open_tab("/negotiations/{id}")
+    nia = open_page(us.nia, id)
     expect nia.texts(css(".score p")) == ["Your score 73 of a possible 140"]
     expect nia.texts(css("aside.private .status")) == ["You've ruled out Finish: 6 pm"]
     nia.click("Make a counteroffer")
@@ -190,7 +189,7 @@ test "each chosen choice of an offer has a mark, which follows a click" with sce
     us = cast()
     id = us.open_and_score(nia_cant: [pay_24])
     marked = css(".choices label:has(svg) b")
-    nia = us.nia.open_tab("/negotiations/{id}")
+    nia = open_page(us.nia, id)
     nia.click("Make the first offer")
     expect nia.texts(marked) == ["$28", "5 pm", "20 days"]
     nia.click("Cancel")
@@ -210,7 +209,7 @@ test "a first offer starts from the first of the best open choices" with scenari
     id = us.open()
     _ = us.fay.send(scoring(id, [[45, 30, 5], [0, 70], [0, 0, 0]], [ten_days]))
     _ = us.nia.send(scoring(id, nias_points))
-    fay = us.fay.open_tab("/negotiations/{id}")
+    fay = open_page(us.fay, id)
     fay.click("Make the first offer")
     expect fay.texts(css("dialog .score p")) == ["Your score 115 of a possible 115"]
     fay.click("Send this offer")

@@ -2,9 +2,19 @@
 import test_tabs { BrowserTab, css }
 import server/scenarios { TestClient }
 
+// Opens a negotiation's page in a new tab.
+pub fn open_page(reader: TestClient, id: Str) -> BrowserTab {
+  reader.open_tab("/negotiations/{id}")
+}
+
+// Opens its points screen in one, by the address.
+pub fn open_points(reader: TestClient, id: Str) -> BrowserTab {
+  reader.open_tab("/negotiations/{id}/points")
+}
+
 // Goes to the points screen by the link that a side has until it has saved.
 pub fn begin_points(side: TestClient, id: Str) -> BrowserTab {
-  tab = side.open_tab("/negotiations/{id}")
+  tab = open_page(side, id)
   tab.click("Give my points")
   tab
 }

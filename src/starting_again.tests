@@ -2,14 +2,13 @@
 import test_tabs { BrowserTab, css }
 import server/scenarios { kill, start, wait }
 import ./cast {
-  Cast, cast, ending, fays_points, nias_points, no_points, offering, pay_24, pay_26, sample_agenda,
-  scoring, six_pm, term,
+  Cast, cast, detail, ending, fays_points, nias_points, no_points, offering, pay_24, pay_26,
+  sample_agenda, scoring, six_pm, term,
 }
 import ./main { play }
-import ./negotiations
 import ./offers
 import ./people
-import ./screens { begin_points, name_fay_and_nia, shown }
+import ./screens { begin_points, name_fay_and_nia, open_page, shown }
 
 with scenarios, test_tabs
 
@@ -18,7 +17,7 @@ const changes_gone = "so your unsaved changes are gone. Check everything, then s
 const blank = "0, 0, 0; 0, 0; 0, 0, 0"
 
 fn begin_another(us: Cast, earlier: Str) -> BrowserTab {
-  ada = us.ada.open_tab("/negotiations/{earlier}")
+  ada = open_page(us.ada, earlier)
   ada.click("Start another with these terms")
   ada
 }
@@ -64,7 +63,7 @@ test "it only fills in the form, which can be saved as it is, and then shows wha
     us = cast()
     (earlier, id) = add_25(us)
     (fay, nia) = (begin_points(us.fay, id), begin_points(us.nia, id))
-    ada = us.ada.open_tab("/negotiations/{id}")
+    ada = open_page(us.ada, id)
     expect ada.texts(css("aside .status"))
       == ["Fay hasn't given points yet", "Nia hasn't given points yet"]
     ada.click("Edit the terms")
@@ -298,7 +297,7 @@ test "a lost reply doesn't stop what was filled in from being saved" {
     nia.click("Save my points")
     wait(20s)
     expect nia.address() == "/negotiations/{id}"
-    deal = us.nia.send(Server.negotiations.one(id))
+    deal = detail(us.nia, id)
     expect deal.my_points == nias_points and deal.my_ruled_out == [pay_24]
   })
 }

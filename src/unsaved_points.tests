@@ -4,9 +4,8 @@ import test_tabs { BrowserTab, css }
 import server/scenarios { TestClient, wait }
 import ../share/scoring as cards { blank_card }
 import ../share/terms { Choice }
-import ./cast { Cast, cast, ending, nias_points, scoring, six_pm, term }
+import ./cast { Cast, cast, detail, ending, nias_points, scoring, six_pm, term }
 import ./main { play }
-import ./negotiations
 import ./screens { begin_points, cant_do_six_pm, is_in_view, on_a_phone, shown }
 
 with scenarios, test_tabs
@@ -16,9 +15,7 @@ const filled = "Filled in from “Care for Leo”. Check them, then save."
 const gone =
   "Your agent changed the terms, so your unsaved changes are gone. Check everything, then save."
 
-fn has_saved(us: Cast, id: Str) -> Bool {
-  us.nia.send(Server.negotiations.one(id)).my_points is not none
-}
+fn has_saved(us: Cast, id: Str) -> Bool { detail(us.nia, id).my_points is not none }
 
 test "a filled-in screen says that it dropped a tick and a slider's points, and is refused once" {
   play(() => {
@@ -34,7 +31,7 @@ test "a filled-in screen says that it dropped a tick and a slider's points, and 
 
     nia.click(cant_do_six_pm)
     nia.click("Save my points")
-    saved = us.nia.send(Server.negotiations.one(id))
+    saved = detail(us.nia, id)
     expect saved.my_points == some([[0, 40, 65, 0], [25, 0], [0, 33, 50]])
     expect saved.my_ruled_out == [six_pm]
   })
@@ -194,7 +191,7 @@ fn still_shows(tab: BrowserTab, entry: Entry) -> Bool {
 
 // Saves points from another device, which differ from that side's last.
 fn save_elsewhere(side: TestClient, id: Str) {
-  deal = side.send(Server.negotiations.one(id))
+  deal = detail(side, id)
   was = deal.my_points else blank_card(deal.agenda.terms)
   var now = copy was
   now[2][1] += 1
@@ -202,7 +199,7 @@ fn save_elsewhere(side: TestClient, id: Str) {
 }
 
 fn bring_about(us: Cast, event: Event, id: Str, earlier: Str) {
-  deal = us.ada.send(Server.negotiations.one(id))
+  deal = detail(us.ada, id)
   var pay = copy deal.agenda.terms[0]
   match event {
     :choice_added_or_removed => if pay.choices.size == 3 {
@@ -258,7 +255,7 @@ test "a save stores what its screen shows, and never comes straight after a chan
           }
         }
         :save | :double_click_save => {
-          (on_screen, before) = (figures(nia), us.nia.send(Server.negotiations.one(id)))
+          (on_screen, before) = (figures(nia), detail(us.nia, id))
           if step is :save {
             nia.click("Save my points")
           } else {
@@ -273,7 +270,7 @@ test "a save stores what its screen shows, and never comes straight after a chan
             return
           }
 
-          expect us.nia.send(Server.negotiations.one(id)) == before
+          expect detail(us.nia, id) == before
           expect nia.is_visible(css("form .form-error")) == not is_owed_refusal
           is_owed_refusal = false
         }

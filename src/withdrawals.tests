@@ -3,11 +3,10 @@ import test_tabs { css }
 import server/scenarios { checkpoint, kill, set_peer, start, wait }
 import ./account { joined }
 import ./agendas
-import ./cast { cast, fays_points, invitee, sample_agenda, scoring }
+import ./cast { cast, detail, fays_points, invitee, sample_agenda, scoring }
 import ./main { play }
-import ./negotiations
 import ./people
-import ./screens { name_fay_and_nia }
+import ./screens { name_fay_and_nia, open_page, open_points }
 
 const notice = "Can't go on: Noor's invitation was withdrawn"
 
@@ -19,7 +18,7 @@ test "everyone is told of a withdrawn invitation, and the agent closes it and st
     id = us.ada.send(Server.agendas.open(us.fay_id, noor_id, sample_agenda()))
     us.ada.send(Server.people.withdraw(noor_id))
     if each(false, true) {
-      expect joined("Noor").send(Server.negotiations.one(id)) fails e and e.kind is :not_found
+      expect detail(joined("Noor"), id) fails e and e.kind is :not_found
       kill()
       start([])
     }
@@ -53,13 +52,13 @@ test "a form for points that was open before a withdrawal is refused" with scena
     us = cast()
     noor_id = invitee(us.ada, "Noor")
     id = us.ada.send(Server.agendas.open(us.fay_id, noor_id, sample_agenda()))
-    fay = us.fay.open_tab("/negotiations/{id}/points")
+    fay = open_points(us.fay, id)
     fay.type("Pay: $24", "45")
     fay.set_network(:late_request(5s))
     fay.click("Save my points")
     us.ada.send(Server.people.withdraw(noor_id))
     wait(6s)
-    expect us.fay.send(Server.negotiations.one(id)).my_points is none
+    expect detail(us.fay, id).my_points is none
     expect fay.is_visible(notice) and not fay.is_visible("Save my points")
     expect fay.is_visible("This negotiation can't go on, since an invitation was withdrawn.")
   })
@@ -73,7 +72,7 @@ test "points that were given before a withdrawal can be read, and not changed"
     id = us.ada.send(Server.agendas.open(noor_id, us.fay_id, sample_agenda()))
     _ = us.fay.send(scoring(id, fays_points))
     us.ada.send(Server.people.withdraw(noor_id))
-    fay = us.fay.open_tab("/negotiations/{id}")
+    fay = open_page(us.fay, id)
     expect fay.texts(css("main .status")) == ["Noor gave no points", "Fay has given points"]
     expect not fay.is_visible("Change my points")
     fay.click("See all my points")
