@@ -105,6 +105,14 @@ pub fn Cast.open_and_score(self, fay_cant: [Position] = [], nia_cant: [Position]
   id
 }
 
+// The same, and then Nia's counteroffer takes Fay's score from 135 to 5.
+pub fn Cast.open_and_counter(self) -> Text {
+  id = @open_and_score()
+  @fay.send(offering(id, 0, [0, 1, 0]))
+  @nia.send(offering(id, 1, [2, 0, 2]))
+  id
+}
+
 // The call that sends an offer, from a screen that shows `seen` offers.
 pub fn offering(
   id: Str,

@@ -69,6 +69,21 @@ test "a side and the agent are shown a new offer before either can end the negot
   })
 }
 
+test "an offer that's revised while the question is open isn't accepted" {
+  play(() => {
+    us = cast()
+    id = us.open_and_score()
+    us.fay.send(offering(id, 0, [2, 0, 2]))
+    nia = open_page(us.nia, id)
+    nia.click("Accept this offer")
+    us.fay.send(offering(id, 1, [0, 1, 0]))
+    wait(5s)
+    nia.click("Yes, accept")
+    expect nia.has_text(css("body"), "That offer has been replaced, so it wasn't accepted.")
+    expect detail(us.nia, id).outcome is none
+  })
+}
+
 test "a side's own offer is never announced as it's sent" {
   play(() => {
     us = cast()

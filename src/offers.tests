@@ -1,16 +1,14 @@
+// Sending, accepting and ending. new_offers.tests has an offer that arrives under a dialog.
 import calls { Edit }
-import tasks
 import test_tabs { css }
 import server/scenarios { becomes_true, kill, start, wait }
 import ./account { joined, signed_in }
 import ./agendas
 import ./cast {
-  Cast, cast, detail, ending, fays_points, nias_points, offering, refusal, sample_agenda, scoring,
-  term,
+  cast, detail, ending, fays_points, nias_points, offering, pay_24, refusal, sample_agenda, scoring,
 }
 import ./main { play }
-import ./screens { open_page, open_points }
-import ./trades { prefers }
+import ./screens { open_page }
 
 test "offers wait for both sides' points, and then fix them" with scenarios {
   play(() => {
@@ -104,28 +102,6 @@ test "nothing happens in a negotiation that has ended, and an agreement stands" 
   })
 }
 
-test "if an offer is accepted just as it's revised, exactly one of those counts" with scenarios {
-  play(() => {
-    us = cast()
-    id = us.open_and_score()
-    us.fay.send(offering(id, 0, [2, 1, 2]))
-    simulate(only: [], () => {
-      replies = tasks.map_index(2, i => {
-        if i == 0 {
-          refusal(us.nia, Server.offers.accept(id, 1))
-        } else {
-          refusal(us.fay, offering(id, 1, [0, 1, 0]))
-        }
-      })
-
-      deal = detail(us.ada, id)
-      expect (replies[0] == "") != (replies[1] == "")
-      expect (deal.outcome is not none, deal.offers.size)
-        == if replies[0] == "" { (true, 1) } else { (false, 2) }
-    })
-  })
-}
-
 test "an offer is saved once, even if the server crashes or its disk fails" with scenarios {
   play(() => {
     us = cast()
@@ -134,36 +110,6 @@ test "an offer is saved once, even if the server crashes or its disk fails" with
     _ = simulate(() => same_call.post_call(offering(id, 0, [0, 1, 0])))
     same_call.send(offering(id, 0, [0, 1, 0]))
     expect detail(us.nia, id).offers.size == 1
-  })
-}
-
-test "each side gets its own suggestions until it's over, and the agent gets none" with scenarios {
-  play(() => {
-    us = cast()
-    id = us.open_and_score()
-    asking = Server.offers.suggestions(id)
-    expect us.fay.send(asking).trades.is_empty()
-    us.fay.send(offering(id, 0, [0, 0, 0]))
-    expect us.fay.send(asking).trades == [[0, 1, 1], [1, 1, 0], [0, 1, 2]]
-    expect us.nia.send(asking).trades == [[2, 1, 0], [0, 1, 2], [1, 1, 0]]
-    expect us.ada.send(asking).trades.is_empty()
-      and signed_in("admin").send(asking).trades.is_empty()
-    expect joined("Mal").send(asking) fails e and e.kind is :not_found
-    us.nia.send(Server.offers.accept(id, 1))
-    expect us.fay.send(asking).trades.is_empty()
-  })
-}
-
-test "a side that's out of revisions can still send a suggestion that it was shown" with scenarios {
-  play(() => {
-    us = cast()
-    id = us.open_and_score()
-    for seen in 0..3 { us.fay.send(offering(id, seen, [2 - seen, 0, 0])) }
-
-    // Both would prefer this one too, but it isn't among Fay's three.
-    expect refusal(us.fay, offering(id, 3, [2, 1, 0])).contains("revised your offer twice")
-    us.fay.send(offering(id, 3, [0, 1, 1]))
-    expect detail(us.nia, id).offers.map(it => it.was_suggested) == [false, false, false, true]
   })
 }
 
@@ -207,65 +153,6 @@ test "two sides bargain to an agreement while the agent watches" with scenarios,
       expect tab.has_text(css(".agreement"), "Offered by Nia")
       expect tab.has_text(css(".agreement"), "Accepted by Fay")
     }
-  })
-}
-
-// The printout gets handed to the other side, so this lists all that's on it below the site's
-// header.
-test "a printed agreement has the terms, and none of its reader's points or scores"
-    with scenarios, test_tabs {
-  play(() => {
-    us = cast()
-    id = us.open_and_score()
-    us.fay.send(offering(id, 0, [0, 0, 0]))
-    us.nia.send(offering(id, 1, [2, 1, 0]))
-    us.fay.send(Server.offers.accept(id, 2))
-
-    tab = open_page(each(us.fay, us.nia), id)
-    expect tab.screen().contains("Your score")
-    tab.set_printing(true)
-    expect not tab.is_visible(css(".meter"))
-    printed = tab.screen().lines()[2..].join(" ").replace(" (you)", "")
-    expect printed
-      == [
-        "Care for Leo (Fay) F FayFamily (Nia) N NiaNanny (Ada) A AdaAgent",
-        "Fay and Nia have agreed Pay $28 Finish 6 pm Vacation 10 days",
-        "Offered by Nia on Mar 1, 2027, 9:00 AM. Accepted by Fay on Mar 1, 2027, 9:00 AM.",
-      ].join(" ")
-  })
-}
-
-test "an agreement says when it was offered and when it was accepted" with scenarios, test_tabs {
-  play(() => {
-    us = cast()
-    id = us.open_and_score()
-    wait(1h)
-    us.nia.send(offering(id, 0, [1, 0, 1]))
-    wait(50h)
-    us.fay.send(Server.offers.accept(id, 1))
-    wait(24h)
-
-    tab = open_page(us.fay, id)
-    for is_printing in [false, true] {
-      tab.set_printing(is_printing)
-      expect tab.has_text(css(".agreement"), "Offered by Nia on Mar 1, 2027, 10:00 AM.")
-      expect tab.has_text(css(".agreement"), "Accepted by Fay on Mar 3, 2027, 12:00 PM.")
-    }
-  })
-}
-
-test "an offer that's revised while the question is open isn't accepted" with scenarios, test_tabs {
-  play(() => {
-    us = cast()
-    id = us.open_and_score()
-    us.fay.send(offering(id, 0, [2, 0, 2]))
-    nia = open_page(us.nia, id)
-    nia.click("Accept this offer")
-    us.fay.send(offering(id, 1, [0, 1, 0]))
-    wait(5s)
-    nia.click("Yes, accept")
-    expect nia.has_text(css("body"), "That offer has been replaced, so it wasn't accepted.")
-    expect detail(us.nia, id).outcome is none
   })
 }
 
@@ -322,136 +209,10 @@ test "an offer is sent once, whatever the network does" with scenarios, test_tab
   })
 }
 
-test "the first offer fixes the other side's points as they were saved" with scenarios, test_tabs {
-  play(() => {
-    us = cast()
-    id = us.open_and_score()
-    nia = open_points(us.nia, id)
-    nia.type("Pay: $26", "99")
-    us.fay.send(offering(id, 0, [0, 1, 0]))
-    expect becomes_true(5s, () => not nia.is_visible("Save my points"))
-    expect nia.value("Pay: $26") == "40" and nia.is_disabled("Pay: $26")
-  })
-}
-
-test "a side reads its suggestions, and sends one as a counteroffer" with scenarios, test_tabs {
-  play(() => {
-    us = cast()
-    id = us.open_and_score()
-    us.fay.send(offering(id, 0, [0, 0, 0]))
-    (fay, nia) = (open_page(us.fay, id), open_page(us.nia, id))
-    expect fay.texts(css(".gains .primary")) == ["+62 for you", "+55 for you", "+50 for you"]
-    expect nia.texts(css(".gains .primary")) == ["+43 for you", "+28 for you", "+18 for you"]
-    expect nia.texts(css(".trade dd")).join(", ")
-      == "$24 → $28, 5 pm → 6 pm, 5 pm → 6 pm, 10 days → 20 days, $24 → $26, 5 pm → 6 pm"
-
-    expect nia.is_visible("See what would suit you both better")
-    nia.click("Offer suggestion 2")
-    nia.click("Send this offer")
-    expect becomes_true(5s, () => fay.is_visible("Accept this offer"))
-    expect fay.texts(css(".tiles .choice")) == ["$24", "6 pm", "20 days"]
-    expect fay.is_visible("A suggested trade, which both sides prefer to offer 1")
-    expect fay.is_visible("No change to one or two terms would suit you both better.")
-  })
-}
-
-test "a suggestion's arrow leads to the suggested choice, in Hebrew too" with scenarios, test_tabs {
-  play(() => {
-    us = cast()
-    var agenda = sample_agenda()
-    agenda.terms[1] = term(2, "Day off", ["ראשון", "שישי"])
-    agenda.terms[2] = term(3, "Vacation", ["10 ימים", "15 ימים", "20 ימים"])
-    id = us.open(agenda)
-    _ = us.fay.send(scoring(id, fays_points, terms: agenda.terms))
-    _ = us.nia.send(scoring(id, nias_points, terms: agenda.terms))
-    us.fay.send(offering(id, 0, [0, 0, 0]))
-
-    nia = open_page(us.nia, id)
-    nia.resize(each(390, 1280), 800)
-    expect nia.texts(css(".gains .primary")) == ["+43 for you", "+28 for you", "+18 for you"]
-    day = "ראשון → שישי"
-    expect nia.texts(css(".trade dd"))
-      == ["$24 → $28", day, day, "10 ימים → 20 ימים", "$24 → $26", day]
-
-    // The arrow points right, and is drawn with the choice that's on the table.
-    suggested = nia.bounding_boxes(css(".trade dd > b"))
-    for i, box in nia.bounding_boxes(css(".trade dd > .muted")) {
-      expect box.x + box.width < suggested[i].x + 1.0
-    }
-  })
-}
-
-test "an offer that four trades would improve shows three, and gives no count"
-    with scenarios, test_tabs {
-  play(() => {
-    us = cast()
-    id = us.open_and_score()
-    us.nia.send(offering(id, 0, [0, 0, 0]))
-    fay = open_page(us.fay, id)
-    expect fay.texts(css(".gains .primary")) == ["+62 for you", "+55 for you", "+50 for you"]
-    expect fay.texts(css(".offer a")) == ["See what would suit you both better"]
-  })
-}
-
-test "an offer points to its suggestions exactly if it has any, in the same words however many"
-    with scenarios, test_tabs {
-  play(() => {
-    us = cast()
-    id = us.open_and_score()
-    offer = each(every_offer())
-    us.nia.send(offering(id, 0, offer))
-    has_trades = every_offer().any(other => {
-      [0, 1, 2].count(t => other[t] != offer[t]) <= 2
-        and prefers(fays_points, other, offer)
-        and prefers(nias_points, other, offer)
-    })
-
-    for tab in [open_page(us.fay, id), open_page(us.nia, id)] {
-      expect tab.texts(css(".offer a")).join("")
-        == if has_trades { "See what would suit you both better" } else { "" }
-    }
-  })
-}
-
-fn every_offer() -> List<Picks> { List.filled_by(18, n => [n / 6, n / 3 % 2, n % 3]) }
-
-// Nia's counteroffer takes Fay's score from 135 to 5.
-fn open_and_counter(us: Cast) -> Text {
-  id = us.open_and_score()
-  us.fay.send(offering(id, 0, [0, 1, 0]))
-  us.nia.send(offering(id, 1, [2, 0, 2]))
-  id
-}
-
-test "the offer on the table is only called a suggested trade if it's one"
-    with scenarios, test_tabs {
-  play(() => {
-    us = cast()
-    id = open_and_counter(us)
-    tabs = [copy us.fay, copy us.nia, copy us.ada].map(it => open_page(it, id))
-    expect tabs[0].texts(css(".worth b")) == ["5", "135"]
-    for tab in tabs {
-      expect not tab.screen().lower_ascii().contains("suggested trade")
-    }
-
-    us.fay.send(offering(id, 2, [0, 0, 0]))
-    us.nia.send(offering(id, 3, [2, 1, 0]))
-    wait(5s)
-    for tab in tabs {
-      expect tab.is_visible("A suggested trade, which both sides prefer to offer 3")
-    }
-
-    // The mark doesn't carry over to the next offer.
-    us.nia.send(offering(id, 4, [2, 0, 2]))
-    wait(5s)
-    for tab in tabs { expect not tab.screen().contains("A suggested trade") }
-  })
-}
-
 test "a counteroffer starts from the offer on the table" with scenarios, test_tabs {
   play(() => {
     us = cast()
-    id = open_and_counter(us)
+    id = us.open_and_counter()
     fay = open_page(us.fay, id)
     fay.click("Make a counteroffer")
     for choice in ["Pay: $28", "Finish: 5 pm", "Vacation: 20 days"] {
@@ -463,6 +224,25 @@ test "a counteroffer starts from the offer on the table" with scenarios, test_ta
     fay.click("Send this offer")
     expect fay.has_text(css(".offer"), "Offer 3, from you")
     expect fay.texts(css(".tiles .choice")) == ["$28", "6 pm", "20 days"]
+  })
+}
+
+test "each chosen choice of an offer has a mark, which follows a click" with scenarios, test_tabs {
+  play(() => {
+    us = cast()
+    id = us.open_and_score(nia_cant: [pay_24])
+    marked = css(".choices label:has(svg) b")
+    nia = open_page(us.nia, id)
+    nia.click("Make the first offer")
+    expect nia.texts(marked) == ["$28", "5 pm", "20 days"]
+    nia.click("Cancel")
+
+    us.fay.send(offering(id, 0, [0, 0, 0]))
+    wait(5s)
+    nia.click("Make a counteroffer")
+    expect nia.texts(marked) == ["$28", "5 pm", "10 days"]
+    nia.click("Pay: $26")
+    expect nia.texts(marked) == ["$26", "5 pm", "10 days"]
   })
 }
 

@@ -1,14 +1,11 @@
 import test_tabs { css }
-import server/scenarios { TestClient, anonymous, checkpoint, kill, start, wait }
-import ./account { address_of, joined, mailed_code, signed_in }
-import ./agendas
-import ./cast { cast, detail, ending, fays_points, invitee, refusal, sample_agenda, scoring }
+import server/scenarios { TestClient, anonymous, checkpoint }
+import ./account { address_of, mailed_code, signed_in }
+import ./cast { cast, detail, fays_points }
 import ./main { play }
-import ./negotiations
 import ./people
 import ./reset
 import ./roles { Role }
-import ./screens { open_page }
 
 // Returns someone whom the admin has invited, and their account's id.
 pub fn invited(name: Str, role: Role = :client) -> (TestClient, Text) {
@@ -63,51 +60,6 @@ test "an admin can disable another, even the first, but not themselves" with sce
     ann.send(Server.people.set_disabled(id_of(ann, "admin"), true))
     expect first.send(Server.people.list()) fails e and e.kind is :signed_out
     expect ann.send(Server.people.set_disabled(ann_id, true)) fails e and e.kind is :forbidden
-  })
-}
-
-test "a negotiation outlasts a side's withdrawn invitation, and nobody inherits the seat"
-    with scenarios, test_tabs {
-  play(() => {
-    us = cast()
-    var since = checkpoint()
-    (noor_id, code) = (invitee(us.ada, "Noor"), mailed_code("Noor", since))
-    id = us.ada.send(Server.agendas.open(us.fay_id, noor_id, sample_agenda()))
-    office = us.ada.open_tab("/people")
-    office.click("Withdraw the invitation to noor@example.com")
-    expect not office.is_visible("noor@example.com")
-    kill()
-    start([])
-
-    expect anonymous().send(Server.reset.set_password(code, "a-password")) fails _
-    expect refusal(us.ada, Server.agendas.open(us.fay_id, noor_id, sample_agenda()))
-      == "Choose someone from the list."
-    expect refusal(us.fay, scoring(id, fays_points))
-      == "This negotiation can't go on, since an invitation was withdrawn."
-    notice = "Can't go on: Noor's invitation was withdrawn"
-    expect open_page(us.fay, id).is_visible(notice)
-    expect us.ada.open_tab("/").has_text(css("tbody"), notice)
-
-    // The address is free again, and whoever gets it is a stranger here.
-    newcomer = if each(true, false) { joined("Noor") } else { invited("Noor").0 }
-    expect newcomer.send(Server.negotiations.list()).is_empty()
-    expect newcomer.send(scoring(id, fays_points)) fails e and e.kind is :not_found
-
-    wait(10s)
-    since = checkpoint()
-    us.fay.send(ending(id, 0))
-    wait(10s)
-    expect since.outgoing_calls("MAIL").size == 1 and since.outgoing_calls("MAIL ada@").size == 1
-  })
-}
-
-test "a side who has accepted their invitation can't be withdrawn" with scenarios {
-  play(() => {
-    us = cast()
-    id = us.open_and_score()
-    expect each(us.ada, signed_in("admin")).send(Server.people.withdraw(us.nia_id)) fails _
-    expect us.nia.send(Server.account.my_name()) == "Nia"
-    expect detail(us.nia, id).my_points is not none
   })
 }
 

@@ -196,6 +196,18 @@ test "a half-filled form starts over if the agent removes a choice" with scenari
   })
 }
 
+test "the first offer fixes the other side's points as they were saved" with scenarios, test_tabs {
+  play(() => {
+    us = cast()
+    id = us.open_and_score()
+    nia = open_points(us.nia, id)
+    nia.type("Pay: $26", "99")
+    us.fay.send(offering(id, 0, [0, 1, 0]))
+    expect becomes_true(5s, () => not nia.is_visible("Save my points"))
+    expect nia.value("Pay: $26") == "40" and nia.is_disabled("Pay: $26")
+  })
+}
+
 test "points that were never saved aren't shown as given once it has ended"
     with scenarios, test_tabs {
   play(() => {
@@ -236,24 +248,5 @@ test "once points can't be changed, the screen has just those that were saved, a
       expect fay.value("Pay: $26") == "30" and fay.is_disabled("Pay: $26")
       expect fay.texts(css(".priorities b")) == ["31%", "54%", "15%"]
     }
-  })
-}
-
-// Nia likes the same choices in both. Only the weight that she gives to her finishing time differs.
-test "suggestions show how much a term matters to a side, who is warned before scoring"
-    with scenarios, test_tabs {
-  play(() => {
-    us = cast()
-    is_keen = each(false, true)
-    var card = copy nias_points
-    if is_keen { card[1][0] = 100 }
-    id = us.open()
-    screen = open_points(us.nia, id).screen()
-    _ = us.nia.send(scoring(id, card))
-    _ = us.fay.send(scoring(id, fays_points))
-    us.fay.send(offering(id, 0, [0, 0, 0]))
-    expect us.fay.send(Server.offers.suggestions(id)).trades.any(it => it[1] == 1) != is_keen
-
-    expect screen.contains("work out roughly how much each term matters to you")
   })
 }

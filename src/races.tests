@@ -1,4 +1,4 @@
-// Two people act at the same moment. src/offers.tests has an acceptance against a revision.
+// Two people act at the same moment.
 import calls { Edit }
 import tasks
 import server/scenarios
@@ -63,6 +63,24 @@ test "if the terms are edited just as they're scored, exactly one of those count
       deal = detail(us.fay, id)
       expect is_revised != is_scored
       expect (deal.agenda == reversed, deal.my_points is not none) == (is_revised, is_scored)
+    })
+  })
+}
+
+test "if an offer is accepted just as it's revised, exactly one of those counts" {
+  play(() => {
+    us = cast()
+    id = us.open_and_score()
+    us.fay.send(offering(id, 0, [2, 1, 2]))
+    simulate(only: [], () => {
+      (is_agreed, is_revised) = race(
+        () => refusal(us.nia, Server.offers.accept(id, 1)),
+        () => refusal(us.fay, offering(id, 1, [0, 1, 0])),
+      )
+      deal = detail(us.ada, id)
+      expect is_agreed != is_revised
+      expect (deal.outcome is not none, deal.offers.size)
+        == if is_agreed { (true, 1) } else { (false, 2) }
     })
   })
 }

@@ -184,25 +184,6 @@ test "only its receiver is told that an offer has what she's ruled out, and her 
   })
 }
 
-test "each chosen choice of an offer has a mark, which follows a click" with scenarios, test_tabs {
-  play(() => {
-    us = cast()
-    id = us.open_and_score(nia_cant: [pay_24])
-    marked = css(".choices label:has(svg) b")
-    nia = open_page(us.nia, id)
-    nia.click("Make the first offer")
-    expect nia.texts(marked) == ["$28", "5 pm", "20 days"]
-    nia.click("Cancel")
-
-    us.fay.send(offering(id, 0, [0, 0, 0]))
-    wait(5s)
-    nia.click("Make a counteroffer")
-    expect nia.texts(marked) == ["$28", "5 pm", "10 days"]
-    nia.click("Pay: $26")
-    expect nia.texts(marked) == ["$26", "5 pm", "10 days"]
-  })
-}
-
 test "a first offer starts from the first of the best open choices" with scenarios, test_tabs {
   play(() => {
     us = cast()

@@ -1,12 +1,14 @@
 // A negotiation can't go on once a side's invitation has been withdrawn.
 import test_tabs { css }
-import server/scenarios { checkpoint, kill, set_peer, start, wait }
-import ./account { joined }
+import server/scenarios { anonymous, checkpoint, kill, set_peer, start, wait }
+import ./account { joined, mailed_code, signed_in }
 import ./agendas
-import ./cast { cast, detail, fays_points, invitee, sample_agenda, scoring }
+import ./cast { cast, detail, ending, fays_points, invitee, refusal, sample_agenda, scoring }
 import ./main { play }
-import ./people
+import ./people { invited }
+import ./reset
 import ./screens { name_fay_and_nia, open_page, open_points }
+import ./negotiations
 
 const notice = "Can't go on: Noor's invitation was withdrawn"
 
@@ -44,6 +46,40 @@ test "everyone is told of a withdrawn invitation, and the agent closes it and st
     ada.click("Open the negotiation")
     expect ada.texts(css(".agenda dt")) == ["Pay", "Finish", "Vacation"]
     expect ada.is_visible("Nia hasn't given points yet")
+  })
+}
+
+test "a negotiation outlasts a side's withdrawn invitation, and nobody inherits the seat"
+    with scenarios, test_tabs {
+  play(() => {
+    us = cast()
+    var since = checkpoint()
+    (noor_id, code) = (invitee(us.ada, "Noor"), mailed_code("Noor", since))
+    id = us.ada.send(Server.agendas.open(us.fay_id, noor_id, sample_agenda()))
+    office = us.ada.open_tab("/people")
+    office.click("Withdraw the invitation to noor@example.com")
+    expect not office.is_visible("noor@example.com")
+    kill()
+    start([])
+
+    expect anonymous().send(Server.reset.set_password(code, "a-password")) fails _
+    expect refusal(us.ada, Server.agendas.open(us.fay_id, noor_id, sample_agenda()))
+      == "Choose someone from the list."
+    expect refusal(us.fay, scoring(id, fays_points))
+      == "This negotiation can't go on, since an invitation was withdrawn."
+    expect open_page(us.fay, id).is_visible(notice)
+    expect us.ada.open_tab("/").has_text(css("tbody"), notice)
+
+    // The address is free again, and whoever gets it is a stranger here.
+    newcomer = if each(true, false) { joined("Noor") } else { invited("Noor").0 }
+    expect newcomer.send(Server.negotiations.list()).is_empty()
+    expect newcomer.send(scoring(id, fays_points)) fails e and e.kind is :not_found
+
+    wait(10s)
+    since = checkpoint()
+    us.fay.send(ending(id, 0))
+    wait(10s)
+    expect since.outgoing_calls("MAIL").size == 1 and since.outgoing_calls("MAIL ada@").size == 1
   })
 }
 
@@ -130,5 +166,15 @@ test "an email that was held up doesn't ask for points after a withdrawal" with 
     set_peer("smtp", :ok)
     wait(15m)
     expect since.outgoing_calls("MAIL fay@").is_empty() == is_withdrawn
+  })
+}
+
+test "a side who has accepted their invitation can't be withdrawn" with scenarios {
+  play(() => {
+    us = cast()
+    id = us.open_and_score()
+    expect each(us.ada, signed_in("admin")).send(Server.people.withdraw(us.nia_id)) fails _
+    expect us.nia.send(Server.account.my_name()) == "Nia"
+    expect detail(us.nia, id).my_points is not none
   })
 }
