@@ -49,6 +49,9 @@ pub fn name_fay_and_nia(ada: BrowserTab, title: Str) {
 pub const cant_do_six_pm = "I can't do this: Finish: 6 pm"
 pub const can_do_six_pm = "I can do Finish: 6 pm after all"
 
+// What a points screen says in a negotiation that was started from the sample one.
+pub const filled_in = "Filled in from “Care for Leo”. Check them, then save."
+
 // All that a points screen shows: its notices, and then each choice's points, with "x" if it's
 // ticked and "new" if it's labeled so.
 pub fn shown(tab: BrowserTab) -> Text {

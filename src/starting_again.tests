@@ -2,18 +2,16 @@
 import test_tabs { BrowserTab, css }
 import server/scenarios { kill, start, wait }
 import ./cast {
-  Cast, cast, detail, ending, fays_points, nias_points, no_points, offering, pay_24, pay_26,
-  sample_agenda, scoring, six_pm, term,
+  Cast, cast, detail, ending, fays_points, nias_points, offering, pay_24, pay_26, sample_agenda,
+  scoring, six_pm,
 }
 import ./main { play }
 import ./offers
 import ./people
-import ./screens { begin_points, name_fay_and_nia, open_page, shown }
+import ./screens { begin_points, filled_in, name_fay_and_nia, open_page, shown }
 
 with scenarios, test_tabs
 
-const sentence = "Filled in from “Care for Leo”. Check them, then save."
-const changes_gone = "so your unsaved changes are gone. Check everything, then save."
 const blank = "0, 0, 0; 0, 0; 0, 0, 0"
 
 fn begin_another(us: Cast, earlier: Str) -> BrowserTab {
@@ -53,8 +51,8 @@ test "each side starts from its own points and ticks, and only an added choice i
       start([])
     }
 
-    expect shown(begin_points(us.fay, id)) == "{sentence} 45, 0 new, 30, 5; 0, 70; 20, 12, 0"
-    expect shown(begin_points(us.nia, id)) == "{sentence} 0x, 0 new, 40, 65; 25, 3; 0, 33, 50"
+    expect shown(begin_points(us.fay, id)) == "{filled_in} 45, 0 new, 30, 5; 0, 70; 20, 12, 0"
+    expect shown(begin_points(us.nia, id)) == "{filled_in} 0x, 0 new, 40, 65; 25, 3; 0, 33, 50"
   })
 }
 
@@ -71,7 +69,7 @@ test "it only fills in the form, which can be saved as it is, and then shows wha
     ada.click("Save the terms")
 
     fay.reload()
-    expect shown(fay) == "{sentence} 45, 0 new, 30, 5; 0, 70; 20, 12"
+    expect shown(fay) == "{filled_in} 45, 0 new, 30, 5; 0, 70; 20, 12"
     fay.click("Save my points")
     expect fay.address() == "/negotiations/{id}" and fay.is_visible("Your points are saved.")
     nia.reload()
@@ -104,7 +102,7 @@ test "choices match by how they read, in any order, and not under a renamed term
     retype(ada, 1, "Vacation", ["20 days", "10 days"])
     retype(ada, 2, "PAY", ["$28", "$26"])
     retype(ada, 3, "End of day", ["5 pm", "6 pm"])
-    expect shown(begin_points(us.nia, finish(ada))) == "{sentence} 50, 0; 65, 40; 0 new, 0 new"
+    expect shown(begin_points(us.nia, finish(ada))) == "{filled_in} 50, 0; 65, 40; 0 new, 0 new"
   })
 }
 
@@ -114,14 +112,14 @@ test "it uses what the earlier one has saved when the screen is opened" {
     earlier = us.open()
     _ = us.fay.send(scoring(earlier, fays_points))
     id = finish(begin_another(us, earlier))
-    expect shown(begin_points(us.fay, id)) == "{sentence} 45, 30, 5; 0, 70; 20, 12, 0"
+    expect shown(begin_points(us.fay, id)) == "{filled_in} 45, 30, 5; 0, 70; 20, 12, 0"
     nia = begin_points(us.nia, id)
     expect shown(nia) == blank
 
     nia.click("Leo again")
     _ = us.nia.send(scoring(earlier, nias_points, [pay_24]))
     if each(false, true) { nia.back() } else { nia.click("Give my points") }
-    expect shown(nia) == "{sentence} 0x, 40, 65; 25, 3; 0, 33, 50"
+    expect shown(nia) == "{filled_in} 0x, 40, 65; 25, 3; 0, 33, 50"
   })
 }
 
@@ -132,7 +130,7 @@ test "a choice that was reopened comes unticked, at 0" {
     us.fay.send(offering(earlier, 0, [1, 1, 1]))
     us.nia.send(Server.offers.accept(earlier, 1, [six_pm]))
     id = finish(begin_another(us, earlier))
-    expect shown(begin_points(us.nia, id)) == "{sentence} 0x, 40, 65; 25, 0; 0, 33, 50"
+    expect shown(begin_points(us.nia, id)) == "{filled_in} 0x, 40, 65; 25, 0; 0, 33, 50"
   })
 }
 
@@ -143,7 +141,7 @@ test "ticks that are filled in for a whole term are refused until one is cleared
     ada.click("Remove choice 3 of term 1")
     id = finish(ada)
     nia = begin_points(us.nia, id)
-    expect shown(nia) == "{sentence} 0x, 0x; 25, 3; 0, 33, 50"
+    expect shown(nia) == "{filled_in} 0x, 0x; 25, 3; 0, 33, 50"
     nia.click("Save my points")
     expect nia.has_text(css("form"), "Leave at least one choice of Pay open.")
     nia.click("I can't do this: Pay: $26")
@@ -212,81 +210,12 @@ test "the agent's form keeps to the negotiation that it was started from" {
     }
 
     fay = begin_points(us.fay, finish(ada))
-    expect fay.is_visible(sentence) == (detour is not :to_a_blank_form)
+    expect fay.is_visible(filled_in) == (detour is not :to_a_blank_form)
   })
 }
 
 // ## While the screen is open
-
-test "what's filled in follows its choice if the agent edits the terms" {
-  play(() => {
-    us = cast()
-    id = us.ada.send(us.starting_from(us.open_and_score(nia_cant: [pay_24])))
-    nia = begin_points(us.nia, id)
-    has_typed = each(false, true)
-    if has_typed { nia.type("Finish: 6 pm", "9") }
-
-    // The first keeps each choice's id and position, as retyping does.
-    (pay, filled) = each(
-      (term(1, "Pay", ["$26", "$24", "$25"]), "40, 0x, 0 new"),
-      (term(1, "Pay", ["$28", "$26"]), "65, 40"),
-      (term(1, "Pay", ["$24", "$25", "$26", "$28"]), "0x, 0 new, 40, 65"),
-    )
-    us.replace_term(id, 0, pay)
-    gone = if has_typed { "Your agent changed the terms, {changes_gone} " } else { "" }
-    expect shown(nia) == "{gone}{sentence} {filled}; 25, 3; 0, 33, 50"
-    if has_typed { nia.click("Save my points") }
-    nia.click("Save my points")
-    nia.click("Change my points")
-    expect shown(nia) == "{filled.replace(" new", "")}; 25, 3; 0, 33, 50"
-  })
-}
-
-test "typing survives the other side's save, and a rewording that fills in the same" {
-  play(() => {
-    us = cast()
-    id = us.ada.send(us.starting_from(us.open_and_score()))
-    nia = begin_points(us.nia, id)
-    nia.type("Finish: 6 pm", "9")
-    if each(false, true) {
-      us.replace_term(id, 0, term(1, "PAY", ["$24", "$26", "$28"]))
-    } else {
-      _ = us.fay.send(scoring(id, fays_points))
-      wait(5s)
-    }
-
-    expect shown(nia) == "{sentence} 0, 40, 65; 25, 9; 0, 33, 50"
-  })
-}
-
-test "a save in the earlier one leaves an open screen as it is" {
-  play(() => {
-    us = cast()
-    (earlier, had_scored) = (us.open(), each(false, true))
-    if had_scored { _ = us.nia.send(scoring(earlier, nias_points)) }
-    nia = begin_points(us.nia, us.ada.send(us.starting_from(earlier)))
-    if each(false, true) { nia.type("Finish: 6 pm", "9") }
-    before = shown(nia)
-    was = if had_scored { nias_points } else { no_points }
-    _ = us.nia.send(scoring(earlier, fays_points, was: was))
-    wait(5s)
-    expect shown(nia) == before
-  })
-}
-
-test "a save from another tab takes the place of what was filled in" {
-  play(() => {
-    us = cast()
-    id = us.ada.send(us.starting_from(us.open_and_score(nia_cant: [pay_24])))
-    nia = begin_points(us.nia, id)
-    has_typed = each(false, true)
-    if has_typed { nia.type("Finish: 6 pm", "9") }
-    _ = us.nia.send(scoring(id, fays_points))
-    wait(5s)
-    gone = if has_typed { "You saved your points somewhere else, {changes_gone} " } else { "" }
-    expect shown(nia) == "{gone}45, 30, 5; 0, 70; 20, 12, 0"
-  })
-}
+// starting_over.tests has an edit of the terms, and a save in another tab.
 
 test "a lost reply doesn't stop what was filled in from being saved" {
   play(() => {
@@ -326,6 +255,6 @@ test "if the other side signs in where a session has ended, they aren't shown wh
     tab.type("Password", "a-password")
     tab.click("Sign in")
     wait(5s)
-    expect shown(tab) == "{sentence} 45, 30, 5; 0, 70; 20, 12, 0"
+    expect shown(tab) == "{filled_in} 45, 30, 5; 0, 70; 20, 12, 0"
   })
 }

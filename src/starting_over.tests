@@ -1,21 +1,95 @@
-// What a points screen does when it starts over with changes that weren't saved.
+// When a points screen that's open starts over, and what it does about changes that weren't saved.
 import sim { always }
 import test_tabs { BrowserTab, css }
 import server/scenarios { TestClient, wait }
 import ../share/scoring as cards { blank_card }
 import ../share/terms { Choice }
-import ./cast { Cast, cast, detail, ending, nias_points, scoring, six_pm, term }
+import ./cast {
+  Cast, cast, detail, ending, fays_points, nias_points, no_points, pay_24, scoring, six_pm, term,
+}
 import ./main { play }
-import ./screens { begin_points, cant_do_six_pm, is_in_view, on_a_phone, shown }
+import ./screens { begin_points, cant_do_six_pm, filled_in, is_in_view, on_a_phone, shown }
 
 with scenarios, test_tabs
 
-const filled = "Filled in from “Care for Leo”. Check them, then save."
-
-const gone =
+const terms_changed =
   "Your agent changed the terms, so your unsaved changes are gone. Check everything, then save."
 
+const saved_elsewhere = "You saved your points somewhere else, so your unsaved changes are gone. Check everything, then save."
+
 fn has_saved(us: Cast, id: Str) -> Bool { detail(us.nia, id).my_points is not none }
+
+test "what's filled in follows its choice if the agent edits the terms" {
+  play(() => {
+    us = cast()
+    id = us.ada.send(us.starting_from(us.open_and_score(nia_cant: [pay_24])))
+    nia = begin_points(us.nia, id)
+    has_typed = each(false, true)
+    if has_typed { nia.type("Finish: 6 pm", "9") }
+
+    // The first keeps each choice's id and position, as retyping does.
+    (pay, pay_row) = each(
+      (term(1, "Pay", ["$26", "$24", "$25"]), "40, 0x, 0 new"),
+      (term(1, "Pay", ["$28", "$26"]), "65, 40"),
+      (term(1, "Pay", ["$24", "$25", "$26", "$28"]), "0x, 0 new, 40, 65"),
+    )
+    us.replace_term(id, 0, pay)
+    gone = if has_typed { "{terms_changed} " } else { "" }
+    expect shown(nia) == "{gone}{filled_in} {pay_row}; 25, 3; 0, 33, 50"
+    if has_typed { nia.click("Save my points") }
+    nia.click("Save my points")
+    nia.click("Change my points")
+    expect shown(nia) == "{pay_row.replace(" new", "")}; 25, 3; 0, 33, 50"
+  })
+}
+
+test "typing survives the other side's save, and a rewording that fills in the same" {
+  play(() => {
+    us = cast()
+    id = us.ada.send(us.starting_from(us.open_and_score()))
+    nia = begin_points(us.nia, id)
+    nia.type("Finish: 6 pm", "9")
+    if each(false, true) {
+      us.replace_term(id, 0, term(1, "PAY", ["$24", "$26", "$28"]))
+    } else {
+      _ = us.fay.send(scoring(id, fays_points))
+      wait(5s)
+    }
+
+    expect shown(nia) == "{filled_in} 0, 40, 65; 25, 9; 0, 33, 50"
+  })
+}
+
+test "a save in the earlier one leaves an open screen as it is" {
+  play(() => {
+    us = cast()
+    (earlier, had_scored) = (us.open(), each(false, true))
+    if had_scored { _ = us.nia.send(scoring(earlier, nias_points)) }
+    nia = begin_points(us.nia, us.ada.send(us.starting_from(earlier)))
+    if each(false, true) { nia.type("Finish: 6 pm", "9") }
+    before = shown(nia)
+    was = if had_scored { nias_points } else { no_points }
+    _ = us.nia.send(scoring(earlier, fays_points, was: was))
+    wait(5s)
+    expect shown(nia) == before
+  })
+}
+
+test "a save from another tab takes the place of what was filled in" {
+  play(() => {
+    us = cast()
+    id = us.ada.send(us.starting_from(us.open_and_score(nia_cant: [pay_24])))
+    nia = begin_points(us.nia, id)
+    has_typed = each(false, true)
+    if has_typed { nia.type("Finish: 6 pm", "9") }
+    _ = us.nia.send(scoring(id, fays_points))
+    wait(5s)
+    gone = if has_typed { "{saved_elsewhere} " } else { "" }
+    expect shown(nia) == "{gone}45, 30, 5; 0, 70; 20, 12, 0"
+  })
+}
+
+// ## Changes that are dropped
 
 test "a filled-in screen says that it dropped a tick and a slider's points, and is refused once" {
   play(() => {
@@ -25,7 +99,7 @@ test "a filled-in screen says that it dropped a tick and a slider's points, and 
     nia.click(cant_do_six_pm)
     nia.type("Slider for Vacation: 15 days", "45")
     us.replace_term(id, 0, term(1, "Pay", ["$24", "$26", "$28", "$20"]))
-    expect shown(nia) == "{gone} {filled} 0, 40, 65, 0 new; 25, 3; 0, 33, 50"
+    expect shown(nia) == "{terms_changed} {filled_in} 0, 40, 65, 0 new; 25, 3; 0, 33, 50"
     nia.click("Save my points")
     expect not has_saved(us, id) and is_in_view(nia, "#changes-gone")
 
@@ -47,7 +121,7 @@ test "a screen that had no changes starts over without a word, and saves at once
     }
 
     us.replace_term(id, 0, term(1, "Pay", ["$24", "$26", "$28", "$20"]))
-    expect shown(nia) == "{filled} 0, 40, 65, 0 new; 25, 3; 0, 33, 50"
+    expect shown(nia) == "{filled_in} 0, 40, 65, 0 new; 25, 3; 0, 33, 50"
     nia.click("Save my points")
     expect has_saved(us, id)
   })
@@ -64,7 +138,7 @@ test "a rewording that brings in newer points from the earlier one says what it 
     us.replace_term(id, 0, term(1, "PAY", ["$24", "$26", "$28"]))
     nia.click("Save my points")
     expect not has_saved(us, id)
-    expect shown(nia) == "{gone} {filled} 0, 41, 65; 25, 3; 0, 33, 50"
+    expect shown(nia) == "{terms_changed} {filled_in} 0, 41, 65; 25, 3; 0, 33, 50"
   })
 }
 
@@ -75,7 +149,7 @@ test "a blank screen says so too, ahead of any other refusal" {
     nia = on_a_phone(begin_points(us.nia, id))
     nia.type(each("Slider for Pay: $26", "Slider for Vacation: 20 days"), "40")
     us.replace_term(id, 2, term(3, "Vacation", ["10 days", "15 days"]))
-    expect shown(nia) == "{gone} 0, 0, 0; 0, 0; 0, 0"
+    expect shown(nia) == "{terms_changed} 0, 0, 0; 0, 0; 0, 0"
     (typed, refusal) = each(("0", "So far they're all equal."), ("101", "from 0 to 100."))
     nia.type("Pay: $24", typed)
     nia.click("Save my points")
@@ -116,7 +190,7 @@ test "a change counts even if it couldn't be saved, or the page is late to hear 
     if mishap is :tab_hidden { nia.show() }
     wait(5s)
     nia.click("Save my points")
-    expect shown(nia) == "{gone} {filled} 0, 40, 65, 0 new; 25, 3; 0, 33, 50"
+    expect shown(nia) == "{terms_changed} {filled_in} 0, 40, 65, 0 new; 25, 3; 0, 33, 50"
     expect not has_saved(us, id) and nia.is_focused(css("#changes-gone"))
     nia.click("Save my points")
     expect has_saved(us, id)
