@@ -37,6 +37,8 @@ test "a counteroffer's dialog shows each new offer, and is refused once for each
       == "A new offer has come from Fay. | Pay: $28 Finish: 5 pm Vacation: 15 days"
     nia.click("Send this offer")
     expect detail(us.nia, id).offers.size == 3 and is_in_view(nia, notice)
+    expect nia.texts(css("dialog small")).filter(it => it.contains("on offer"))
+      == ["65 pts · on offer", "25 pts · on offer", "33 pts · on offer"]
     nia.click("Send this offer")
     expect detail(us.nia, id).offers.get(3) is some(sent)
       and sent.picks == [1, 0, 0]

@@ -156,26 +156,6 @@ test "two sides bargain to an agreement while the agent watches" with scenarios,
   })
 }
 
-test "a counteroffer is stopped once if a new offer arrives meanwhile" with scenarios, test_tabs {
-  play(() => {
-    us = cast()
-    id = us.open_and_score()
-    us.fay.send(offering(id, 0, [0, 1, 0]))
-    nia = open_page(us.nia, id)
-    nia.click("Make a counteroffer")
-    nia.click("Pay: $26")
-    us.fay.send(offering(id, 1, [2, 1, 1]))
-    wait(5s)
-    nia.click("Send this offer")
-    expect nia.has_text(css("dialog"), "A new offer has come from Fay.")
-    expect detail(us.nia, id).offers.size == 2
-    expect nia.texts(css("dialog small")).filter(it => it.contains("on offer"))
-      == ["65 pts · on offer", "3 pts · on offer", "33 pts · on offer"]
-    nia.click("Send this offer")
-    expect detail(us.nia, id).offers.last()?.picks == some([1, 1, 0])
-  })
-}
-
 test "a side revises its offer twice, and is then left with suggestions" with scenarios, test_tabs {
   play(() => {
     us = cast()

@@ -175,27 +175,6 @@ test "no key in any field saves, and each way of pressing the button does"
   })
 }
 
-test "a half-filled form starts over if the agent removes a choice" with scenarios, test_tabs {
-  play(() => {
-    us = cast()
-    id = us.open()
-    fay = open_points(us.fay, id)
-    fay.type("Pay: $24", "50")
-    var shorter = sample_agenda()
-    _ = shorter.terms[0].choices.remove(0)
-    _ = us.ada.send(Server.agendas.revise(id, Edit.of(sample_agenda(), shorter)))
-    expect becomes_true(5s, () => not fay.is_visible("$24"))
-    expect fay.value("Pay: $26") == "0"
-    wait(3s)  // The page drops keys that land just as a field is replaced.
-    fay.type("Pay: $26", "40")
-    fay.click("Save my points")
-    expect detail(us.fay, id).my_points is none
-    expect fay.has_text(css("main .alert"), "your unsaved changes are gone")
-    fay.click("Save my points")
-    expect detail(us.fay, id).my_points == some([[40, 0], [0, 0], [0, 0, 0]])
-  })
-}
-
 test "the first offer fixes the other side's points as they were saved" with scenarios, test_tabs {
   play(() => {
     us = cast()

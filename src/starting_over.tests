@@ -142,20 +142,36 @@ test "a rewording that brings in newer points from the earlier one says what it 
   })
 }
 
-test "a blank screen says so too, ahead of any other refusal" {
+test "a blank screen says so too, ahead of any other refusal, and can then be saved" {
   play(() => {
     us = cast()
     id = us.open()
     nia = on_a_phone(begin_points(us.nia, id))
-    nia.type(each("Slider for Pay: $26", "Slider for Vacation: 20 days"), "40")
-    us.replace_term(id, 2, term(3, "Vacation", ["10 days", "15 days"]))
-    expect shown(nia) == "{terms_changed} 0, 0, 0; 0, 0; 0, 0"
+
+    // Removing $24 moves $26 into the field that was typed in.
+    (pay, vacation) = (term(1, "Pay", ["$26", "$28"]), term(3, "Vacation", ["10 days", "15 days"]))
+    (field, position, shorter, blank) = each(
+      ("Slider for Pay: $26", 2, copy vacation, "0, 0, 0; 0, 0; 0, 0"),
+      ("Slider for Vacation: 20 days", 2, vacation, "0, 0, 0; 0, 0; 0, 0"),
+      ("Pay: $24", 0, pay, "0, 0; 0, 0; 0, 0, 0"),
+    )
+    nia.type(field, "40")
+    us.replace_term(id, position, shorter)
+    expect shown(nia) == "{terms_changed} {blank}"
+
     (typed, refusal) = each(("0", "So far they're all equal."), ("101", "from 0 to 100."))
-    nia.type("Pay: $24", typed)
+    nia.click("Pay: $28")  // Or the page would take these keys for the rest of what she was typing.
+    nia.type("Pay: $28", typed)
     nia.click("Save my points")
     expect is_in_view(nia, "#changes-gone") and not nia.has_text(css("form"), refusal)
     nia.click("Save my points")
     expect nia.has_text(css("form"), refusal) and not has_saved(us, id)
+
+    nia.type("Pay: $28", "40")
+    nia.click("Save my points")
+    expect detail(us.nia, id).my_points == some(
+      if position == 0 { [[0, 40], [0, 0], [0, 0, 0]] } else { [[0, 0, 40], [0, 0], [0, 0]] }
+    )
   })
 }
 
