@@ -107,6 +107,15 @@ fn refusal_for(us: Cast, nanny_id: Str) -> Text {
   refusal(us.ada, Server.agendas.open(us.fay_id, nanny_id, sample_agenda()))
 }
 
+test "nothing is opened for a family that's disabled" with scenarios {
+  play(() => {
+    us = cast()
+    us.ada.send(Server.people.set_disabled(us.fay_id, true))
+    expect refusal_for(us, us.nia_id) == "That account has been disabled."
+    expect us.nia.send(Server.negotiations.list()).is_empty()
+  })
+}
+
 test "no term or choice is listed twice" with scenarios {
   play(() => {
     us = cast()

@@ -32,6 +32,25 @@ test "a printed agreement has the terms, and none of its reader's points or scor
   })
 }
 
+test "the accepted offer's message is shown and printed, and an earlier one's isn't printed" {
+  play(() => {
+    us = cast()
+    id = us.open_and_score()
+    us.fay.send(offering(id, 0, [0, 0, 0], "Our opening."))
+    us.nia.send(offering(id, 1, [2, 1, 0], "From 1 April."))
+    us.fay.send(Server.offers.accept(id, 2))
+
+    for tab in [open_page(us.fay, id), open_page(us.nia, id), open_page(us.ada, id)] {
+      for is_printing in [false, true] {
+        tab.set_printing(is_printing)
+        expect tab.has_text(css(".agreement"), "From 1 April.")
+        expect tab.screen().contains("From 1 April.")
+        expect tab.screen().contains("Our opening.") == not is_printing
+      }
+    }
+  })
+}
+
 test "an agreement says when it was offered and when it was accepted" {
   play(() => {
     us = cast()

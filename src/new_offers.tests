@@ -5,6 +5,7 @@ import server/scenarios { wait }
 import ./cast { Cast, cast, detail, offering, sample_agenda }
 import ./main { play }
 import ./screens { is_in_view, on_a_phone, open_page }
+import ./people
 
 with scenarios, test_tabs
 
@@ -43,6 +44,32 @@ test "a counteroffer's dialog shows each new offer, and is refused once for each
     expect detail(us.nia, id).offers.get(3) is some(sent)
       and sent.picks == [1, 0, 0]
       and sent.message == "Halfway?"
+  })
+}
+
+test "a press that's refused for a hold doesn't count as the refusal for a new offer" {
+  play(() => {
+    us = cast()
+    id = us.open_and_score()
+    us.fay.send(offering(id, 0, [0, 0, 0]))
+    nia = open_page(us.nia, id)
+    nia.click("Make a counteroffer")
+    nia.click("Pay: $26")
+    us.fay.send(offering(id, 1, [2, 0, 0]))
+    us.ada.send(Server.people.set_disabled(us.fay_id, true))
+    wait(5s)
+    expect nia.has_text(css(notice), "A new offer has come from Fay.")
+    nia.click("Send this offer")
+    expect nia.has_text(css("dialog"), "This negotiation is on hold.")
+
+    us.ada.send(Server.people.set_disabled(us.fay_id, false))
+    wait(5s)
+    refused = "That didn't go through. Read this offer, and press again if you still want to."
+    expect not nia.is_visible(refused)
+    nia.click("Send this offer")
+    expect nia.is_visible(refused) and detail(us.nia, id).offers.size == 2
+    nia.click("Send this offer")
+    expect detail(us.nia, id).offers.map(it => it.picks) == [[0, 0, 0], [2, 0, 0], [1, 0, 0]]
   })
 }
 

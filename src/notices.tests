@@ -4,6 +4,7 @@ import ./account { address_of, mailed_code, signed_in }
 import ./agendas
 import ./cast {
   cast, ending, fays_points, invitee, mailed, nias_points, offering, pay_24, sample_agenda, scoring,
+  six_pm,
 }
 import ./main { play }
 import ./offers
@@ -63,6 +64,21 @@ test "the mail is the same whether or not a choice was ruled out or reopened" wi
       expect last_as_reply(since.outgoing_calls("MAIL {address_of(name)}")).body.trim()
         == "The terms have been agreed.\n\nhttps://app.example/negotiations/{id}"
     }
+  })
+}
+
+test "an offer that reopens a choice sends one email, with only a sentence and a link"
+    with scenarios {
+  play(() => {
+    us = cast()
+    id = us.open_and_score(nia_cant: [six_pm])
+    us.fay.send(offering(id, 0, [0, 0, 0]))
+    wait(10s)
+    since = checkpoint()
+    us.nia.send(offering(id, 1, [2, 1, 2], after_all: [six_pm]))
+    expect mailed(since) == ["Fay"] and since.outgoing_calls("MAIL").size == 1
+    expect last_as_reply(since.outgoing_calls("MAIL")).body.trim()
+      == "You have a new offer.\n\nhttps://app.example/negotiations/{id}"
   })
 }
 

@@ -226,6 +226,19 @@ test "each chosen choice of an offer has a mark, which follows a click" with sce
   })
 }
 
+test "Enter on a choice sends the offer" with scenarios, test_tabs {
+  play(() => {
+    us = cast()
+    id = us.open_and_score()
+    us.fay.send(offering(id, 0, [0, 0, 0]))
+    nia = open_page(us.nia, id)
+    nia.click("Make a counteroffer")
+    nia.click("Pay: $26")
+    nia.press_in("Pay: $26", "enter")
+    expect detail(us.nia, id).offers.map(it => it.picks) == [[0, 0, 0], [1, 0, 0]]
+  })
+}
+
 test "a side walks away, and the agent starts again on the same terms" with scenarios, test_tabs {
   play(() => {
     us = cast()

@@ -104,6 +104,17 @@ test "a side gives points, sees what matters most, and can change them" with sce
   })
 }
 
+test "the agent's points screen has no field and no button" with scenarios, test_tabs {
+  play(() => {
+    us = cast()
+    id = us.open_and_score()
+    if each(false, true) { us.fay.send(offering(id, 0, [0, 0, 0])) }
+    ada = open_points(us.ada, id)
+    expect ada.is_visible("Only the family and the nanny give points, and you can't see theirs.")
+    expect ada.count(css("main input")) == 0 and not ada.is_visible("Save my points")
+  })
+}
+
 test "Enter in a field saves nothing, and Enter on the button does" with scenarios, test_tabs {
   play(() => {
     us = cast()
@@ -226,6 +237,13 @@ test "once points can't be changed, the screen has just those that were saved, a
     } else {
       expect fay.value("Pay: $26") == "30" and fay.is_disabled("Pay: $26")
       expect fay.texts(css(".priorities b")) == ["31%", "54%", "15%"]
+      reason = if has_offer {
+        "They were fixed when offers began, so that neither side can try out different ones to learn about the other's."
+      } else {
+        "The negotiation has ended, so they can't be changed."
+      }
+
+      expect fay.texts(css(".lead")) == ["These are the points that you gave. {reason}"]
     }
   })
 }

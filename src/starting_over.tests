@@ -8,7 +8,9 @@ import ./cast {
   Cast, cast, detail, ending, fays_points, nias_points, no_points, pay_24, scoring, six_pm, term,
 }
 import ./main { play }
-import ./screens { begin_points, cant_do_six_pm, filled_in, is_in_view, on_a_phone, shown }
+import ./screens {
+  begin_points, cant_do_six_pm, filled_in, is_in_view, on_a_phone, open_points, shown,
+}
 
 with scenarios, test_tabs
 
@@ -60,6 +62,24 @@ test "typing survives the other side's save, and a rewording that fills in the s
   })
 }
 
+test "a blank screen keeps its typing when a choice is retyped, and its first Save is refused" {
+  play(() => {
+    us = cast()
+    id = us.open()
+    nia = begin_points(us.nia, id)
+    nia.type("Pay: $26", "40")
+    us.replace_term(id, 0, term(1, "Pay", ["$24", "$27", "$28"]))
+    expect nia.value("Pay: $27") == "40" and shown(nia) == "0, 40, 0; 0, 0; 0, 0, 0"
+    nia.click("Save my points")
+    expect not has_saved(us, id)
+    expect nia.is_visible(
+      "That wasn't saved, because this has changed since you opened it. Please check it and try again."
+    )
+    nia.click("Save my points")
+    expect detail(us.nia, id).my_points == some([[0, 40, 0], [0, 0], [0, 0, 0]])
+  })
+}
+
 test "a save in the earlier one leaves an open screen as it is" {
   play(() => {
     us = cast()
@@ -108,6 +128,38 @@ test "a filled-in screen says that it dropped a tick and a slider's points, and 
     saved = detail(us.nia, id)
     expect saved.my_points == some([[0, 40, 65, 0], [25, 0], [0, 33, 50]])
     expect saved.my_ruled_out == [six_pm]
+  })
+}
+
+test "a tick that's dropped by a save in another tab is announced, and one Save is refused" {
+  play(() => {
+    us = cast()
+    id = us.ada.send(us.starting_from(us.open_and_score()))
+    nia = begin_points(us.nia, id)
+    nia.click(cant_do_six_pm)
+    _ = us.nia.send(scoring(id, [[0, 41, 65], [25, 3], [0, 33, 50]]))
+    wait(5s)
+    expect shown(nia) == "{saved_elsewhere} 0, 41, 65; 25, 3; 0, 33, 50"
+    nia.type("Pay: $28", "70")
+    before = detail(us.nia, id)
+    nia.click("Save my points")
+    expect detail(us.nia, id) == before
+
+    nia.click("Save my points")
+    saved = detail(us.nia, id)
+    expect saved.my_points == some([[0, 41, 70], [25, 3], [0, 33, 50]])
+    expect saved.my_ruled_out.is_empty()
+  })
+}
+
+test "a reload drops unsaved changes without a word" {
+  play(() => {
+    us = cast()
+    nia = open_points(us.nia, us.open_and_score())
+    nia.type("Pay: $26", "77")
+    nia.click(cant_do_six_pm)
+    nia.reload()
+    expect shown(nia) == "0, 40, 65; 25, 3; 0, 33, 50" and not nia.screen().contains("77")
   })
 }
 

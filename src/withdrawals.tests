@@ -115,6 +115,8 @@ test "points that were given before a withdrawal can be read, and not changed"
     expect fay.value("Pay: $26") == "30" and fay.is_disabled("Pay: $26")
     expect fay.is_visible(notice) and not fay.is_visible("Save my points")
     expect not fay.screen().contains("ended")
+    expect fay.texts(css("main h1, .lead"))
+      == ["Your points", "These are the points that you gave. They can't be changed now."]
   })
 }
 
