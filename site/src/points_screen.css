@@ -1,6 +1,3 @@
-/* This leaves room for the page's header. */
-#changes-gone { scroll-margin-top: 5rem }
-
 .sliders { display: grid; gap: .5rem; container-type: inline-size }
 .slider { display: grid; grid-template-columns: minmax(0, 11rem) minmax(0, 1fr) 4rem; align-items: center; gap: .25rem 1rem }
 .slider > input { width: 100%; min-width: 0 }

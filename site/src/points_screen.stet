@@ -1,7 +1,6 @@
 // Where a side gives points to every choice, and rules out those that it can't do.
-import calls
+import calls { Edit }
 import editing { Draft }
-import form_state
 import router
 import widgets/toasts
 import ../../share/ruling_out { Rating, Sheet, sheet_of }
@@ -12,50 +11,14 @@ import ../../src/points
 import ../../src/prefill { Prefill }
 import ./layout { Shell }
 import ./parts { Meter, OnlyYou }
+import ./starting_over { LossNotice, form_watch }
 import ./status { ObstacleNotice }
-
-// The form starts over when this changes. Points go by position, so it has each choice's id.
-data Start { choice_ids: List<List<Int>>, prefill: Prefill? }
-
-fn start_of(deal: Detail) -> Start {
-  choice_ids = deal.agenda.terms.map(term => term.choices.map(choice => choice.id))
-  Start { choice_ids, prefill: deal.prefill }
-}
-
-// Why the form started over, when it had changes that weren't saved.
-table Loss        | cause: Str {
-  terms_changed   | "Your agent changed the terms"
-  saved_elsewhere | "You saved your points somewhere else"
-}
 
 view PointsScreen(id: Text) at "/negotiations/{id}/points" in Shell {
   live deal = await Server.negotiations.one(id)
   live is_stranded = @deal.obstacle is some(:withdrawn(_))
   live is_fixed = not @deal.offers.is_empty() or @deal.outcome is not none or @is_stranded
-
-  // This is as it was when the screen opened, so that a save in the earlier negotiation doesn't
-  // undo what's been typed here. It goes by position, so it has to follow the terms.
-  var start = start_of(@deal)
-  var loss: Loss? = none
-  var should_refuse = false  // From a loss until a press has brought it into view.
-  var has_saved = false
-
-  // While points can be saved, the form only starts over here, so no change goes unannounced.
-  task start_over {
-    restart on @deal.agenda.terms, @deal.my_points
-
-    next = start_of(@deal)
-    if next == @start { return }
-
-    // This screen's own save also ends the filling in, while its form still counts as changed.
-    if form_state.is_dirty("points") and not @has_saved {
-      is_own_doing = @deal.my_points is not none and next.choice_ids == @start.choice_ids
-      @loss = if is_own_doing { Loss.saved_elsewhere } else { Loss.terms_changed }
-      @should_refuse = true
-    }
-
-    @start = next
-  }
+  live watch = form_watch("points", @deal)
 
   <title>"Your points"</title>
   <header>
@@ -74,26 +37,15 @@ view PointsScreen(id: Text) at "/negotiations/{id}/points" in Shell {
       <p class="alert">"This negotiation ended before you had given your points."</p>
     }
   } else {
-    if @loss is some(loss) and not @is_fixed {
-      <div id="changes-gone" class="alert warning" role="alert" tabindex="-1">
-        "{loss.cause}, so your unsaved changes are gone. Check everything, then save."
-      </div>
-    }
-    if @start.prefill is some(prefill) {
+    if not @is_fixed { <LossNotice watch={@watch}/> }
+    if @watch.start.prefill is some(prefill) {
       <div class="alert" role="status">
         "Filled in from “{prefill.title}”. Check them, then save."
       </div>
     }
 
     // It starts over when the points are fixed too, so that it then shows only what was saved.
-    <PointsForm
-      deal={@deal}
-      prefill={@start.prefill}
-      is_fixed={@is_fixed}
-      should_refuse={edit @should_refuse}
-      on.saved={@has_saved = true}
-      key={(@start, @is_fixed)}
-    />
+    <PointsForm deal={@deal} is_fixed={@is_fixed} watch={@watch} key={(@watch.start, @is_fixed)}/>
   }
 }
 
@@ -102,19 +54,21 @@ fn starting_sheet(prefill: Prefill) -> Sheet {
   prefill.ratings.map(row => row.map(rating => rating else unrated))
 }
 
-view PointsForm(
-  deal: Detail,
-  prefill: Prefill?,
-  is_fixed: Bool,
-  edit should_refuse: Bool,
-  on.saved,
-) {
+view PointsForm(deal: Detail, is_fixed: Bool, watch: form_watch) {
+  live prefill = watch.start.prefill
   live terms = deal.agenda.terms
   live decision = calls.deciding_on(@terms)
   live saved = sheet_of(deal.my_points else blank_card(@terms), deal.my_ruled_out)
   var draft =
-    Draft.of(@saved).preset((edit new) => if prefill is some(it) { new.set(starting_sheet(it)) })
+    Draft.of(@saved).preset((edit new) => if @prefill is some(it) { new.set(starting_sheet(it)) })
   live spreads = @draft.map(row => spread(row.map(part => part.points.value() else 0)))
+
+  fn save(change: Edit<Sheet>) {
+    await Server.points.save(deal.id, @decision.seen, change)
+    watch.note_own_save()
+    toasts.show("Your points are saved.", kind: :success)
+    router.push("/negotiations/{deal.id}")
+  }
 
   // Enter in a field submits a form, so submitting this one does nothing. Its button saves.
   <form
@@ -139,7 +93,7 @@ view PointsForm(
           }
         </p>
         for t, term in @terms if t < @draft.size key t {
-          is_new = (prefill?.ratings.get(t) else []).map(rating => rating is none)
+          is_new = (@prefill?.ratings.get(t) else []).map(rating => rating is none)
           <TermSliders term={term} row={edit @draft[t]} is_new={is_new} is_fixed={is_fixed}/>
         }
       </div>
@@ -155,17 +109,7 @@ view PointsForm(
             on.click={
               // The rest of a double click isn't an answer to a refusal.
               if event.click_count > 1 { return }
-              if @should_refuse {
-                @should_refuse = false
-                Window.focus("changes-gone")
-                Window.scroll_to("changes-gone")
-                return
-              }
-
-              await Server.points.save(deal.id, @decision.seen, form)
-              on.saved()
-              toasts.show("Your points are saved.", kind: :success)
-              router.push("/negotiations/{deal.id}")
+              if watch.should_refuse { watch.refuse() } else { await save(form) }
             }
           >
             "Save my points"
