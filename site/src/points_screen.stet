@@ -14,17 +14,32 @@ import ./parts { Meter, OnlyYou }
 import ./starting_over { LossNotice, form_watch }
 import ./status { ObstacleNotice }
 
+// Why a side's points can no longer be changed.
+type Lock = withdrawn | offers_begun | ended
+
+fn lock_on(deal: Detail) -> Lock? {
+  if deal.obstacle is some(:withdrawn(_)) { return :withdrawn }
+  if not deal.offers.is_empty() { return :offers_begun }
+  if deal.outcome is not none { :ended } else { none }
+}
+
+table opening_paragraph(lock: Lock?) -> Str {
+  none                => "Give each choice 0 to 100 points, with more for the ones that you'd like better. Leave a wide gap between best and worst where a term matters a lot, and a narrow one where it hardly does."
+  some(:withdrawn)    => "These are the points that you gave. They can't be changed now."
+  some(:offers_begun) => "These are the points that you gave. They were fixed when offers began, so that neither side can try out different ones to learn about the other's."
+  some(:ended)        => "These are the points that you gave. The negotiation has ended, so they can't be changed."
+}
+
 view PointsScreen(id: Text) at "/negotiations/{id}/points" in Shell {
   live deal = await Server.negotiations.one(id)
-  live is_stranded = @deal.obstacle is some(:withdrawn(_))
-  live is_fixed = not @deal.offers.is_empty() or @deal.outcome is not none or @is_stranded
+  live lock = lock_on(@deal)
   live watch = form_watch("points", @deal)
 
   <title>"Your points"</title>
   <header>
     <hgroup>
       <h1>
-        {if @is_stranded { "Your points" } else { "What matters to you?" }}
+        {if @lock is some(:withdrawn) { "Your points" } else { "What matters to you?" }}
       </h1>
       <p><a href="/negotiations/{id}">{@deal.agenda.title}</a></p>
     </hgroup>
@@ -32,12 +47,12 @@ view PointsScreen(id: Text) at "/negotiations/{id}/points" in Shell {
   <ObstacleNotice deal={@deal}/>
   if @deal.seat is :agent {
     <p class="alert">"Only the family and the nanny give points, and you can't see theirs."</p>
-  } else if @is_fixed and @deal.my_points is none {
-    if not @is_stranded {
+  } else if @lock is not none and @deal.my_points is none {
+    if @lock is not some(:withdrawn) {
       <p class="alert">"This negotiation ended before you had given your points."</p>
     }
   } else {
-    if not @is_fixed { <LossNotice watch={@watch}/> }
+    if @lock is none { <LossNotice watch={@watch}/> }
     if @watch.start.prefill is some(prefill) {
       <div class="alert" role="status">
         "Filled in from “{prefill.title}”. Check them, then save."
@@ -45,7 +60,7 @@ view PointsScreen(id: Text) at "/negotiations/{id}/points" in Shell {
     }
 
     // It starts over when the points are fixed too, so that it then shows only what was saved.
-    <PointsForm deal={@deal} is_fixed={@is_fixed} watch={@watch} key={(@watch.start, @is_fixed)}/>
+    <PointsForm deal={@deal} lock={@lock} watch={@watch} key={(@watch.start, @lock is none)}/>
   }
 }
 
@@ -54,7 +69,8 @@ fn starting_sheet(prefill: Prefill) -> Sheet {
   prefill.ratings.map(row => row.map(rating => rating else unrated))
 }
 
-view PointsForm(deal: Detail, is_fixed: Bool, watch: form_watch) {
+view PointsForm(deal: Detail, lock: Lock?, watch: form_watch) {
+  live is_fixed = lock is not none
   live prefill = watch.start.prefill
   live terms = deal.agenda.terms
   live decision = calls.deciding_on(@terms)
@@ -81,26 +97,16 @@ view PointsForm(deal: Detail, is_fixed: Bool, watch: form_watch) {
   >
     <div class="with-aside">
       <div class="stack">
-        <p class="lead">
-          if deal.obstacle is some(:withdrawn(_)) {
-            "These are the points that you gave. They can't be changed now."
-          } else if is_fixed and deal.offers.is_empty() {
-            "These are the points that you gave. The negotiation has ended, so they can't be changed."
-          } else if is_fixed {
-            "These are the points that you gave. They were fixed when offers began, so that neither side can try out different ones to learn about the other's."
-          } else {
-            "Give each choice 0 to 100 points, with more for the ones that you'd like better. Leave a wide gap between best and worst where a term matters a lot, and a narrow one where it hardly does."
-          }
-        </p>
+        <p class="lead">{opening_paragraph(lock)}</p>
         for t, term in @terms if t < @draft.size key t {
           is_new = (@prefill?.ratings.get(t) else []).map(rating => rating is none)
-          <TermSliders term={term} row={edit @draft[t]} is_new={is_new} is_fixed={is_fixed}/>
+          <TermSliders term={term} row={edit @draft[t]} is_new={is_new} is_fixed={@is_fixed}/>
         }
       </div>
       <aside class="card private stack sticky">
         <OnlyYou/>
         <Priorities terms={@terms} spreads={@spreads}/>
-        if is_fixed {
+        if @is_fixed {
           <a class="button" href="/negotiations/{deal.id}">"Back to the negotiation"</a>
         } else {
           <button
