@@ -112,7 +112,7 @@ pub fn own_points(db: State, mine: Place) -> Scorecard? {
 pub fn own_ruled_out(db: State, mine: Place) -> RuledOut {
   claim result == ruled_out_by(db, mine.id, mine.user_id)
 
-  db.read_ruled_out(mine.id, mine.user_id)
+  read_ruled_out(db, mine.id, mine.user_id)
 }
 
 // The names of the terms that have no choice which is open to both sides. A side gets none, since
@@ -128,8 +128,8 @@ pub fn deadlocks(db: State, mine: Place) -> List<Text> {
   }
 
   // A side leaves a choice of every term open, so there are none until both have saved.
-  family = db.read_ruled_out(mine.id, saved.people.family.id)
-  nanny = db.read_ruled_out(mine.id, saved.people.nanny.id)
+  family = read_ruled_out(db, mine.id, saved.people.family.id)
+  nanny = read_ruled_out(db, mine.id, saved.people.nanny.id)
   var names = List<Text>()
   for t, term in saved.agenda.terms {
     invariant names == closed_terms(saved.agenda.terms[..t], family, nanny)
@@ -162,14 +162,19 @@ pub fn suggestions(db: State, mine: Place) -> List<Picks> {
   trades.suggest(mine.saved.agenda.terms, offer.picks, own, theirs)
 }
 
-// These two read anyone's rows, so src/main.stet only lets the functions above call them.
+// These three read anyone's rows, so src/main.stet only lets the functions above call them.
 fn read_preferences(db: State, id: Str, owner: Str) -> Preferences? {
-  Preferences { card: try read_points(db, id, owner), ruled_out: db.read_ruled_out(id, owner) }
+  Preferences { card: try read_points(db, id, owner), ruled_out: read_ruled_out(db, id, owner) }
 }
 
 fn read_points(db: State, id: Str, owner: Str) -> Scorecard? {
   stored = try db.scorecards.get((id, owner))
   copy try stored.read(private_rows.read_as(owner))
+}
+
+fn read_ruled_out(db: State, id: Str, owner: Str) -> RuledOut {
+  stored = db.ruled_out.get((id, owner)) else return []
+  copy stored.read(private_rows.read_as(owner)) else []
 }
 
 // ## What the claims are written in
