@@ -2,7 +2,7 @@
 import json { Json }
 import ./bargaining { Picks }
 import ./scoring { Points, Scorecard }
-import ./terms { Term }
+import ./terms { Term, choice_label }
 
 // One choice of one term, by their positions in the agenda.
 pub data Position { term: Int, choice: Int }
@@ -10,7 +10,12 @@ pub data Position { term: Int, choice: Int }
 pub Position is Json
 
 pub fn Position.label(self, terms: [Term]) -> Text {
-  "{terms[@term].name}: {terms[@term].choices[@choice].text}"
+  choice_label(terms[@term].name, terms[@term].choices[@choice].text)
+}
+
+// The choices of an offer, in the order of the terms.
+pub fn positions_of(picks: [Int]) -> List<Position> {
+  List.filled_by(picks.size, term => Position { term, choice: picks[term] })
 }
 
 pub type RuledOut = List<Position>
@@ -26,9 +31,7 @@ pub fn avoids(picks: [Int], ruled_out: [Position]) -> Bool {
 
 // The choices of an offer that are ruled out, in the order of the terms.
 pub fn clashes(picks: [Int], ruled_out: [Position]) -> List<Position> {
-  List
-    .filled_by(picks.size, term => Position { term, choice: picks[term] })
-    .filter(it => ruled_out.has(it))
+  positions_of(picks).filter(it => ruled_out.has(it))
 }
 
 // What a side's next offer starts from. It keeps each choice of the offer on the table, if there is

@@ -24,3 +24,6 @@ pub data Term { key id: Int, name: TermName, choices: List<Choice> }
 // What the agent writes.
 pub data Agenda { title: Title, terms: List<Term> }
   where min_terms <= terms.size <= max_terms, "A negotiation needs 2 to 8 terms."
+
+// "TERM: CHOICE", as plain text. site/src/choice_label.stet has it for drawing on the page.
+pub fn choice_label(term_name: Str, choice_text: Str) -> Text { "{term_name}: {choice_text}" }

@@ -1,7 +1,8 @@
 // Where a side changes its mind about what it has ruled out.
 import ../../share/ruling_out { Position }
 import ../../share/terms { Term }
-import ./parts { ChoiceLabel, OnlyYou }
+import ./choice_label { ChoiceLabel }
+import ./parts { OnlyYou }
 
 // Has a box for each of `asked`, which the reader has ruled out.
 pub view AfterAll(terms: [Term], asked: [Position], edit ticked: List<Position>) {

@@ -10,7 +10,6 @@
 .picks { display: flex; flex-wrap: wrap; gap: .35rem; max-width: none }
 .picks > span { padding: .15rem .6rem; border-radius: .5rem; background: var(--secondary); color: var(--muted-foreground); font-size: .875rem }
 .picks > .changed { background: var(--warning-soft) }
-.picks b { color: var(--foreground); font-weight: 600 }
 
 .score { display: grid; gap: .5rem }
 .score b { margin-inline: .15rem; font: 600 2rem/1 var(--font-heading) }

@@ -1,11 +1,12 @@
 // An offer's terms, and what they're worth to the person who is looking.
 import widgets/relative_time { RelativeTime }
 import ../../share/bargaining { Offer }
-import ../../share/ruling_out { clashes }
+import ../../share/ruling_out { Position, clashes, positions_of }
 import ../../share/scoring { Scorecard, best_score, score }
 import ../../share/terms { Term }
 import ../../src/negotiations { Detail }
-import ./parts { ChoiceLabel, Meter, OnlyYou }
+import ./choice_label { ChoiceLabel }
+import ./parts { Meter, OnlyYou }
 
 // `children` are the buttons that answer it.
 pub view OfferCard(deal: Detail, offer: Offer, children: view()) {
@@ -34,17 +35,23 @@ pub fn sender_name(deal: Detail, offer: Offer) -> Text {
   if deal.seat == :side(offer.sender) { "you" } else { deal.names.of(offer.sender) }
 }
 
+// The choice that `earlier` had for this term, if it was a different one.
+fn replaced_by(pick: Position, earlier: List<Int>?) -> Int? {
+  was = try earlier?.get(pick.term)
+  if was == pick.choice { none } else { was }
+}
+
 // Points out each term that differs from `earlier`.
 pub view TermTiles(terms: [Term], picks: [Int], earlier: List<Int>? = none) {
   <dl class="tiles">
-    for t, term in terms key t {
-      was = earlier?.get(t) else picks[t]
-      <div class.changed={was != picks[t]}>
+    for pick in positions_of(picks) key pick.term {
+      term = terms[pick.term]
+      text = term.choices[pick.choice].text
+      replaced = replaced_by(pick, earlier)
+      <div class.changed={replaced is not none}>
         <dt>{term.name}</dt>
-        <dd class="choice" class.long={term.choices[picks[t]].text.char_count() > 12}>
-          {term.choices[picks[t]].text}
-        </dd>
-        if was != picks[t] { <dd class="was">"was {term.choices[was].text}"</dd> }
+        <dd class="choice" class.long={text.char_count() > 12}>{text}</dd>
+        if replaced is some(was) { <dd class="was">"was {term.choices[was].text}"</dd> }
       </div>
     }
   </dl>
@@ -53,11 +60,9 @@ pub view TermTiles(terms: [Term], picks: [Int], earlier: List<Int>? = none) {
 // The same, in less room.
 pub view PickList(terms: [Term], picks: [Int], earlier: List<Int>? = none) {
   <p class="picks">
-    for t, term in terms key t {
-      <span class.changed={(earlier?.get(t) else picks[t]) != picks[t]}>
-        <bdi>{term.name}</bdi>
-        ": "
-        <b><bdi>{term.choices[picks[t]].text}</bdi></b>
+    for pick in positions_of(picks) key pick.term {
+      <span class.changed={replaced_by(pick, earlier) is not none}>
+        <ChoiceLabel terms={terms} position={pick} has_bold_choice/>
       </span>
     }
   </p>

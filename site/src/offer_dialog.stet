@@ -5,7 +5,7 @@ import ../../share/bargaining { Message, Picks }
 import ../../share/ruling_out { Position, clashes }
 import ../../share/scoring { Points, Scorecard }
 import ../../share/sides { Side }
-import ../../share/terms { Term }
+import ../../share/terms { Term, choice_label }
 import ../../src/negotiations { Detail }
 import ../../src/offers
 import ./after_all { AfterAll }
@@ -85,7 +85,7 @@ view ChoicePicker(
             type="radio"
             class="sr-only"
             name="term-{position}"
-            aria-label="{term.name}: {choice.text}"
+            aria-label={choice_label(term.name, choice.text)}
             checked={@pick == c}
             on.change={@pick = c}
           />

@@ -2,12 +2,13 @@
 import icons { Icon }
 import widgets/dialog
 import ../../share/bargaining { Offer, Picks, has_used_up_revisions }
-import ../../share/ruling_out { Position, clashes, starting_picks }
+import ../../share/ruling_out { Position, clashes, positions_of, starting_picks }
 import ../../share/scoring { Scorecard }
 import ../../share/sides { Side }
 import ../../src/negotiations { Detail }
 import ../../src/offers
 import ./after_all { AfterAll }
+import ./choice_label { isolated_label }
 import ./offer_card { OfferCard, ScorePanel }
 import ./offer_dialog { OfferDialog }
 import ./scoring_stage { ScoringStage }
@@ -101,7 +102,8 @@ view Answers(deal: Detail, side: Side, offer: Offer, on.counter) {
   // while it's open, the server refuses.
   fn accept() {
     number = deal.offers.size
-    detail = "{describe(deal, offer)}. This is final."
+    labels = positions_of(offer.picks).map(it => isolated_label(deal.agenda.terms, it))
+    detail = "{labels.join(" · ")}. This is final."
     if await dialog.confirm("Accept these terms?", detail: detail, accept: "Yes, accept") {
       await Server.offers.accept(deal.id, number, @after_all)
     }
@@ -130,28 +132,4 @@ view Answers(deal: Detail, side: Side, offer: Offer, on.counter) {
       }
     }
   </div>
-}
-
-fn describe(deal: Detail, offer: Offer) -> Text {
-  var parts = List<Text>()
-  for t, term in deal.agenda.terms {
-    parts.push("{isolated(term.name)}: {isolated(term.choices[offer.picks[t]].text)}")
-  }
-
-  parts.join(" · ")
-}
-
-// Does what <bdi> does, for a question, which takes only plain text.
-fn isolated(text: Str) -> Text {
-  for char in text.chars {
-    if is_right_to_left(char) { return "\u{2068}{text}\u{2069}" }
-  }
-
-  text
-}
-
-// These are the blocks that Unicode keeps for such scripts.
-fn is_right_to_left(char: Char) -> Bool {
-  char is '\u{590}'..='\u{8ff}' | '\u{fb1d}'..='\u{fdff}' | '\u{fe70}'..='\u{fefc}'
-    or char is '\u{10800}'..='\u{10fff}' | '\u{1e800}'..='\u{1efff}'
 }

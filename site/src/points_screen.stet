@@ -5,7 +5,7 @@ import router
 import widgets/toasts
 import ../../share/ruling_out { Rating, Sheet, sheet_of }
 import ../../share/scoring { blank_card, spread }
-import ../../share/terms { Term }
+import ../../share/terms { Term, choice_label }
 import ../../src/negotiations { Detail }
 import ../../src/points
 import ../../src/prefill { Prefill }
@@ -133,7 +133,7 @@ view TermSliders(term: Term, edit row: Draft<List<Rating>>, is_new: [Bool], is_f
   <div class="card sliders" role="group" aria-label={term.name}>
     <h2>{term.name}</h2>
     for c, choice in term.choices if c < @row.size key c {
-      label = "{term.name}: {choice.text}"
+      label = choice_label(term.name, choice.text)
       is_locked = is_fixed or @row[c].is_ruled_out.value() == true
       <div class="slider">
         <span>

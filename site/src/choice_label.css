@@ -1,0 +1,1 @@
+b { color: var(--foreground); font-weight: 600 }
