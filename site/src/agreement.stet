@@ -4,6 +4,7 @@ import locale
 import ../../share/bargaining { Acceptance }
 import ../../src/negotiations { Detail }
 import ./offer_card { ScorePanel, TermTiles }
+import ./parts { Quote }
 
 pub view Agreement(deal: Detail, acceptance: Acceptance) {
   live offer = deal.offers[acceptance.offer_number - 1]
@@ -15,7 +16,7 @@ pub view Agreement(deal: Detail, acceptance: Acceptance) {
         <h2>"{deal.names.family} and {deal.names.nanny} have agreed"</h2>
       </div>
       <TermTiles terms={deal.agenda.terms} picks={@offer.picks}/>
-      if not @offer.message.is_blank() { <blockquote>{@offer.message}</blockquote> }
+      <Quote text={@offer.message}/>
       <div class="row">
         <p class="muted">
           "Offered by {deal.names.of(@offer.sender)} on {locale.date_time(@offer.sent_at)}."

@@ -5,6 +5,7 @@ import ../../share/bargaining { Ending, Message }
 import ../../src/negotiations { Detail }
 import ../../src/offers
 import ./new_offer { NewOfferNotice, offer_watch }
+import ./parts { Quote }
 
 pub view EndButton(deal: Detail) {
   var is_asking = false
@@ -57,6 +58,6 @@ pub view EndNotice(deal: Detail, ending: Ending) {
       <h2>"Ended with no agreement"</h2>
       <p>"{@what_happened} on {locale.date_time(ending.at)}."</p>
     </hgroup>
-    if not ending.reason.is_blank() { <blockquote>{ending.reason}</blockquote> }
+    <Quote text={ending.reason}/>
   </article>
 }

@@ -5,6 +5,7 @@ import ../../share/bargaining { Offer }
 import ../../share/scoring { score }
 import ../../src/negotiations { Detail }
 import ./offer_card { PickList, ScoreMeter, sender_name }
+import ./parts { Quote }
 
 pub view History(deal: Detail) {
   <section class="no-print">
@@ -30,7 +31,7 @@ view Entry(deal: Detail, offer: Offer, index: Int) {
         }
       </p>
       <PickList terms={deal.agenda.terms} picks={offer.picks} earlier={@earlier}/>
-      if not offer.message.is_blank() { <blockquote>{offer.message}</blockquote> }
+      <Quote text={offer.message}/>
     </div>
     if deal.my_points is some(card) {
       <div class="private worth">

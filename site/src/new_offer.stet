@@ -2,6 +2,7 @@
 import calls { CallError, Seen }
 import ../../src/negotiations { Detail }
 import ./offer_card { PickList }
+import ./parts { Quote }
 
 // For a dialog whose button replaces the offer on the table, or ends the negotiation.
 pub helper offer_watch(offer_count: Int) {
@@ -40,7 +41,7 @@ pub view NewOfferNotice(deal: Detail, watch: offer_watch) {
       <div class="alert warning new-offer">
         <b>"A new offer has come from {deal.names.of(offer.sender)}."</b>
         <PickList terms={deal.agenda.terms} picks={offer.picks}/>
-        if not offer.message.is_blank() { <blockquote>{offer.message}</blockquote> }
+        <Quote text={offer.message}/>
       </div>
       if watch.was_refused {
         <p>"That didn't go through. Read this offer, and press again if you still want to."</p>

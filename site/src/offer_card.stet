@@ -6,7 +6,7 @@ import ../../share/scoring { Scorecard, best_score, score }
 import ../../share/terms { Term }
 import ../../src/negotiations { Detail }
 import ./choice_label { ChoiceLabel }
-import ./parts { Meter, OnlyYou }
+import ./parts { Meter, OnlyYou, Quote }
 
 // `children` are the buttons that answer it.
 pub view OfferCard(deal: Detail, offer: Offer, children: view()) {
@@ -26,7 +26,7 @@ pub view OfferCard(deal: Detail, offer: Offer, children: view()) {
       </p>
     }
     <TermTiles terms={deal.agenda.terms} picks={offer.picks} earlier={@earlier?.picks}/>
-    if not offer.message.is_blank() { <blockquote>{offer.message}</blockquote> }
+    <Quote text={offer.message}/>
     children()
   </article>
 }
