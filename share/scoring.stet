@@ -1,5 +1,4 @@
 // A side's points, and the score that they give to an offer.
-import ./bargaining { Picks }
 import ./terms { Term }
 
 pub type Points = Int where 0 <= it <= 100, "Give it a whole number from 0 to 100."
@@ -33,11 +32,8 @@ pub fn score(card: Scorecard, picks: [Int]) -> Int {
   total
 }
 
-fn best_picks(card: Scorecard) -> Picks {
-  card.map(row => row.find_max_by(points => points) else 0)
-}
-
-pub fn best_score(card: Scorecard) -> Int { score(card, best_picks(card)) }
+// The most that any offer could score.
+pub fn best_score(card: Scorecard) -> Int { card.sum(row => row.max() else 0) }
 
 expect score([[45, 30, 5], [0, 70]], [1, 1]) == 100
 expect best_score([[45, 30, 5], [0, 70]]) == 115

@@ -1,6 +1,5 @@
 // How an agent opens a negotiation, and sets its terms.
 import calls { Edit }
-import unicode
 import server/backend { Staff, Tx, User }
 import ../share/terms { Agenda, Term }
 import ./access { seat_of }
@@ -9,6 +8,7 @@ import ./negotiation { Negotiation, Participant, People }
 import ./notices
 import ./roles
 import ./state { State, only_replaces }
+import ./wording { as_it_reads }
 
 // Returns the new negotiation's id. `started_from` is the one whose terms were copied, if any.
 export mutation open(
@@ -120,16 +120,6 @@ fn first_repeat(texts: [Text]) -> Text? {
   }
 
   none
-}
-
-// A reader can't see invisible characters, or how many spaces there are and of what kind.
-pub fn as_it_reads(text: Str) -> Text {
-  var visible = ""
-  for char in text.chars {
-    if not unicode.is_default_ignorable(char) { visible.push_char(char) }
-  }
-
-  unicode.name_key(unicode.words(visible).join(" "))
 }
 
 expect first_repeat(["$2.50 a mile", "$25.0 a mile", "5:00", "5:30", "+1 day", "-1 day"]) is none

@@ -4,8 +4,8 @@ import server/backend { User }
 import ../share/ruling_out { Rating, Sheet, sheet_of }
 import ../share/terms { Choice, Term }
 import ./access { Place, is_place_of, points_of, ruled_out_by }
-import ./agendas { as_it_reads }
 import ./state { State }
+import ./wording { as_it_reads }
 
 pub data Prefill {
   title: Text,                   // the earlier negotiation's

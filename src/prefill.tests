@@ -10,6 +10,7 @@ import ./main { play }
 import ./negotiations
 import ./offers
 import ./people { invited }
+import ./agendas
 
 // Each choice's points, with "x" for one that's ruled out, and "new" for one that has no match.
 fn written(ratings: List<List<Rating?>>) -> Text {

@@ -1,7 +1,7 @@
-// Proves that the queries give away nobody's points or what they've ruled out, and no negotiation
-// to a stranger. Nothing calls this code. Each function asks a query, changes what's secret, and
-// asks again, and its claim is that the two answers are the same. src/private_writes.stet does that
-// for the mutations.
+// Proves that the queries give away nobody's *ratings*, which are their points and what they've
+// ruled out, and no negotiation to a stranger. Nothing calls this code. Each function asks a query,
+// changes what's secret, and asks again, and its claim is that the two answers are the same.
+// src/private_writes.stet does that for the mutations.
 import server/backend { User }
 import server/private_rows { Private }
 import ../share/bargaining { is_complete }
@@ -60,7 +60,7 @@ pub fn notice_hides_points(edit db: State, user: User, swap: Swap) -> ProofOnly<
   )
 }
 
-pub fn list_hides_points(edit db: State, user: User, swap: Swap) -> ProofOnly<Bool> fails nothing {
+pub fn list_hides_ratings(edit db: State, user: User, swap: Swap) -> ProofOnly<Bool> fails nothing {
   claim result
 
   if not swap.is_hidden_from(user, db) { return proof_only(true) }
@@ -77,7 +77,7 @@ pub fn list_hides_points(edit db: State, user: User, swap: Swap) -> ProofOnly<Bo
   proof_only(if swap.notice(user, db) == notice { identical(before, after) })
 }
 
-pub fn detail_hides_points(edit db: State, user: User, asked: Text, swap: Swap) -> ProofOnly<Bool>
+pub fn detail_hides_ratings(edit db: State, user: User, asked: Text, swap: Swap) -> ProofOnly<Bool>
     fails nothing {
   claim result
 
@@ -95,7 +95,7 @@ pub fn detail_hides_points(edit db: State, user: User, asked: Text, swap: Swap) 
   proof_only(if swap.notice(user, db) == notice { identical(before, after) })
 }
 
-pub fn terms_hide_points(edit db: State, user: User, asked: Text?, swap: Swap) -> ProofOnly<Bool>
+pub fn terms_hide_ratings(edit db: State, user: User, asked: Text?, swap: Swap) -> ProofOnly<Bool>
     fails nothing {
   claim result
 
@@ -106,8 +106,8 @@ pub fn terms_hide_points(edit db: State, user: User, asked: Text?, swap: Swap) -
   proof_only(identical(before, after))
 }
 
-// Points only affect the suggestions of their own negotiation, and only for its two sides.
-pub fn suggestions_hide_points(
+// Ratings only affect the suggestions of their own negotiation, and only for its two sides.
+pub fn suggestions_hide_ratings(
   edit db: State,
   user: User,
   asked: Text,
@@ -129,7 +129,7 @@ pub fn suggestions_hide_points(
 
 // A side's suggestions say which of its better offers the other side prefers too and can do, and
 // nothing more.
-pub fn suggestions_show_only_preferences(
+pub fn suggestions_show_only_what_suits_both(
   edit db: State,
   user: User,
   first: Swap,

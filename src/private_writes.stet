@@ -1,5 +1,6 @@
-// Proves that the mutations give away nobody's points or what they've ruled out, and no negotiation
-// to a stranger, as src/privacy.stet does for the queries. Nothing calls this code.
+// Proves that the mutations give away nobody's *ratings*, which are their points and what they've
+// ruled out, and no negotiation to a stranger, as src/privacy.stet does for the queries. Nothing
+// calls this code.
 import calls { CallError, Edit, Seen }
 import error
 import server/backend { Staff, Tx, User }
@@ -59,8 +60,8 @@ fn effect_of(write: Write, user: User, db: State, tx: Tx, id: Text) -> Effect {
   Effect { reply, saved: trial_db.negotiations.get(id) }
 }
 
-// Apart from an offer, a write has the same effect whatever someone else's points are.
-pub fn writes_hide_points(
+// Apart from an offer, a write has the same effect whatever someone else's ratings are.
+pub fn writes_hide_ratings(
   edit db: State,
   tx: Tx,
   user: User,
@@ -83,8 +84,8 @@ pub fn writes_hide_points(
   proof_only(identical(before, after))
 }
 
-// An offer's effect depends on their points only as far as its sender's suggestions do.
-pub fn offers_show_only_preferences(
+// An offer's effect depends on their ratings only as far as its sender's suggestions do.
+pub fn offers_show_only_what_suits_both(
   edit db: State,
   tx: Tx,
   user: User,

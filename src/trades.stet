@@ -21,7 +21,7 @@ pub fn prefers(card: Scorecard, changed: [Int], offer: [Int]) -> Bool {
 pub data Preferences { card: Scorecard, ruled_out: RuledOut }
 
 // A choice that's ruled out counts even in a term that hasn't changed.
-fn Preferences.welcome(self, changed: [Int], offer: [Int]) -> Bool {
+fn Preferences.prefers_and_can_do(self, changed: [Int], offer: [Int]) -> Bool {
   prefers(@card, changed, offer) and avoids(changed, @ruled_out)
 }
 
@@ -64,8 +64,9 @@ pub fn suggest(terms: [Term], offer: Picks, mine: Preferences, theirs: Preferenc
     }
   }
 
-  wanted = nearby(terms, offer)
-    .filter(picks => { mine.welcome(picks, offer) and theirs.welcome(picks, offer) })
+  wanted = nearby(terms, offer).filter(picks => {
+    mine.prefers_and_can_do(picks, offer) and theirs.prefers_and_can_do(picks, offer)
+  })
 
   best_few(wanted, mine.card)
 }
@@ -185,15 +186,16 @@ pub fn prefer_the_same(
 
   changed = nearby(terms, offer)
   if changed.any(picks => {
-    mine.welcome(picks, offer) and theirs.welcome(picks, offer) != other.welcome(picks, offer)
+    mine.prefers_and_can_do(picks, offer)
+      and theirs.prefers_and_can_do(picks, offer) != other.prefers_and_can_do(picks, offer)
   }) {
     return false
   }
 
   proof filter_same(
     changed,
-    picks => mine.welcome(picks, offer) and theirs.welcome(picks, offer),
-    picks => mine.welcome(picks, offer) and other.welcome(picks, offer),
+    picks => mine.prefers_and_can_do(picks, offer) and theirs.prefers_and_can_do(picks, offer),
+    picks => mine.prefers_and_can_do(picks, offer) and other.prefers_and_can_do(picks, offer),
   )
   suggest(terms, offer, mine, theirs) == suggest(terms, offer, mine, other)
 }
