@@ -77,7 +77,7 @@ Unsaved points:
 Making an offer:
 - A first offer starts from its sender's highest-scored open choices. A counteroffer starts from the offer on the table, with each choice that its sender has ruled out replaced by their highest-scored open one. Ties go to the first listed.
 - In the offer dialog, each chosen choice has a tick in a circle, which shows even if the browser forces its own colors. Enter on a choice, or on "I can do … after all", sends the offer.
-- A side can revise its own offer twice before the other answers, and sending a suggestion counts as a revision. After that it can only send suggestions.
+- Sending a suggestion counts as one of a side's two revisions.
 
 A new offer:
 - An offer or an acceptance from a screen that's out of date is refused, and the person is shown what has changed.
@@ -93,8 +93,7 @@ Suggestions:
 - There may be more than the three that are shown, so the offer gives no count: "See what would suit you both better". If there are none, for whatever reason, the page says "No change to one or two terms would suit you both better."
 - The other side and the agent both see the mark on an offer that was a suggestion.
 
-Agreeing and ending:
-- Either side, or the agent, can end a negotiation that hasn't been agreed.
+The agreement:
 - The accepted offer's message is shown and printed with the agreement.
 - A printed agreement leaves out the reader's points and scores, and says nothing of what was ruled out. Printing the points screen, or the dialog for an offer, does print the reader's own points and what they've ruled out.
 

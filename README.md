@@ -1,83 +1,70 @@
 # Better Terms for Both
 
-A nanny agency's negotiation page. An agent opens a negotiation between a family and a nanny, on a few terms such as pay, finishing time and vacation. Each side privately gives points to every choice and rules out any that it can't do, and then they exchange complete offers. For the offer on the table, the app suggests changes to one or two terms that both would prefer and can do. If the agent starts another with the same terms, each side's points screen is filled in from what they gave before. NOTES.md has the rules.
+This is a web app in which a nanny agency helps a family and a nanny to agree on terms, such as pay, finishing time and vacation. The two seldom care most about the same term, so there's often a trade that would suit both. The app finds those trades without showing either side the other's points.
 
-An offer's score is the sum of the points for its choices. Either side may send the first offer. A choice that a side hasn't ruled out is *open* to it.
+An agent opens a negotiation with a few terms, each with a few choices. Each *side*, the family and the nanny, privately gives points to every choice, and rules out any that it can't do. The other choices are *open* to it. Then they exchange complete offers, and either may go first. An offer's score is the sum of the points for its choices. For the offer on the table, the app suggests changes to one or two terms that raise both scores. If the agent starts another negotiation with the same terms, each side's points are filled in from what it gave before.
 
-## Starting it
+*The agency* means a negotiation's agent, or an admin who isn't a side in it. NOTES.md has the rules that aren't given here.
 
-    ADMIN_EMAIL=you@example.com ADMIN_PASSWORD=a-long-password stet run --watch
+## An example
+You play all three people, so you need three browser profiles. Start the server, which needs Node 22.15 or later, and saves its data in data/:
 
-Open http://127.0.0.1:8081 and sign in as that admin. Choose New negotiation, and invite a family and a nanny. `stet run` prints their emails, whose links you can open in other browser profiles. The server also starts with no settings, but then nobody can open a negotiation. Running it this way needs Node 22.15 or later.
+    ADMIN_EMAIL=you@example.com ADMIN_PASSWORD=a-long-password stet run
 
-    stet prove --thorough
-    stet test --thorough --scripts    # needs Chromium, and the scripts need Python 3.9
+1. **Invite the two sides.** Open http://127.0.0.1:8080, and sign in with that address and password. Choose "New negotiation", and use "Invite someone" for Fay at fay@example.com, and again for Nia at nia@example.com.
+2. **Sign them in.** The server prints each invitation in the terminal. Open each one's link in a profile of its own, set a password such as a-long-password, and sign in with it.
+3. **Open the negotiation.** Back in your own form, choose Fay as the family and Nia as the nanny. Enter the title "Care for Leo", leave the terms as they are, and press "Open the negotiation".
+4. **Give each side's points.** As Fay, and then as Nia, choose "Care for Leo" and "Give my points". Type these, and press "Save my points".
+
+   | Term | Choices | Fay's points | Nia's points |
+   |-|-|-|-|
+   | Hourly pay | $24, $26, $28, $30 | 45, 30, 5, 0 | 0, 40, 65, 75 |
+   | Finishing time | 5:00 pm, 5:30 pm, 6:00 pm, 6:30 pm | 0, 30, 60, 70 | 25, 15, 3, 0 |
+   | Paid vacation | 10 days, 15 days, 20 days | 20, 12, 0 | 0, 33, 50 |
+
+5. **Send an offer.** As Fay, press "Make the first offer". Choose $24, 5:00 pm and 10 days, and press "Send this offer". Fay sees that it scores 65 for her, and Nia sees that it scores 25 for her.
+6. **Take a suggestion.** Nia's first suggestion is $24 → $30 and 5:00 pm → 6:00 pm. It says "+53 for you" and "Better for Fay too". Press its "Offer this instead", and then "Send this offer".
+7. **Agree.** Fay's score has risen to 80, and Nia's to 78. As Fay, press "Accept this offer" and "Yes, accept". All three pages now say "Fay and Nia have agreed", on $30, 6:00 pm and 10 days.
+
+The server also starts with no settings, but then there's no admin, so nobody can open a negotiation.
 
 ## What's proved
-These are proved of the server. The page is only tested. A *side* is the family or the nanny, and *the agency* is a negotiation's agent, or an admin who isn't a side in it.
+Each of these is proved of the server.
 
-Suggestions (src/trades.stet):
-- **A suggestion strictly raises both sides' scores.** It changes one or two terms of the latest offer, and has no choice that either side has ruled out.
-- **A side is sent the best three for itself,** or all of them if there are fewer. They're all different, with its biggest gain first. The agency gets none, and nor does anyone once the negotiation is over.
-- **An offer is marked as a suggestion exactly when it was one of its sender's.**
+**Suggestions** (src/trades.stet). A suggestion strictly raises both sides' scores. It changes one or two terms of the latest offer, and has no choice that either side has ruled out. A side is sent the best three for itself, or all of them if there are fewer. They're all different, with its biggest gain first. The agency gets none, and nor does anyone once the negotiation is over. An offer is marked as a suggestion exactly when it was one of its sender's.
 
-Offers (src/rules.stet):
-- **Only the latest offer can be accepted, and only by the side that received it.**
-- **Offers wait for both sides' points.** Each has a choice for every term, differs from the one on the table, is in its sender's name, and never changes. A side's fourth in a row has to be a suggestion.
-- **No offer is sent or accepted while either side is disabled.** Disabling or enabling someone changes no negotiation and no points.
-- **A negotiation that's over stays as it is.**
+**Offers** (src/rules.stet). Only the latest offer can be accepted, and only by the side that received it. Offers wait for both sides' points. Each has a choice for every term, differs from the one on the table, is in its sender's name, and never changes. A side can revise its offer twice before the other answers, and after that can only send suggestions. No offer is sent or accepted while either side is disabled, and disabling or enabling someone changes no negotiation and no points. A negotiation that's over stays as it is.
 
-Points and ruling out (src/state.stet):
-- **Only you give your points,** to every choice, and before the first offer. The terms don't change once someone has scored them.
-- **Only you rule out your choices,** and only before the first offer. Saving leaves a choice of every term open, and any that's ruled out has 0 points.
-- **After that, a choice is only reopened when you send or accept an offer that has it,** and tick that you can do it after all. A refusal reopens nothing.
-- **No agreement has a choice that either side still has ruled out.** The offer on the table has none that its sender has.
-- **The agency's notice names exactly the terms that have no choice open to both sides.** There's none once the negotiation is over, or while a hold or a withdrawal is shown. A side is never sent it.
-- **Nobody gives points once a side's invitation has been withdrawn.**
+**Points** (src/rules.stet). Only you give your points, to every choice, and before the first offer. The terms don't change once someone has scored them. Nobody gives points once a side's invitation has been withdrawn.
 
-Privacy (src/privacy.stet and src/private_writes.stet):
-- **Only its two sides, its agent and the admins can find a negotiation in their list, read it or act on it.** A demoted agent no longer can. Anyone else gets the same refusal as if it didn't exist.
-- **Its details have the saved terms, offers and outcome,** with your own points and what you've ruled out.
-- **Your points, and what you've ruled out, affect what others are sent in just three ways:** the suggestions, the mark on a suggested offer, and the agency's notice. The notice never depends on points. That you've given points is no secret.
-- **Suggestions reveal only which of your better offers the other side also prefers and can do.** Whether your offer goes through, and is marked, reveals no more than that.
-- **Editing the terms, giving points, sending, accepting and ending copy nobody's points or ruled-out choices** to where others could read them.
-- **Email about a negotiation skips anyone who may not read it,** is disabled, or hasn't accepted their invitation. The only other mail is about accounts.
+**Ruling out** (src/rules.stet and src/access.stet). Only you rule out your choices, and only before the first offer. Saving leaves a choice of every term open, and is refused if one that's ruled out has points. After that, a choice is only reopened when you send or accept an offer that has it, and tick that you can do it after all. A refusal reopens nothing. No agreement has a choice that either side still has ruled out, and the offer on the table has none that its sender has. The agency gets a notice of exactly the terms that have no choice open to both sides. A side never gets it, and there's none once the negotiation is over, or while a hold or a withdrawal is shown.
 
-Starting again (src/prefill.stet):
-- **What's filled in comes only from your own points and ticks,** in the one negotiation that this was started from. It's sent, with that one's title, just when you were on the same side there, gave points there, haven't saved here, and some choice matches. Exactly the matching choices are filled in. That each gets the right number and tick is only tested.
-- **The new negotiation's details tell you nothing of an earlier one that you may not read.**
-- **Starting again gives nobody points, rules nothing out, and leaves the earlier one as it is.** Only the earlier one's agency can do it, and which one it was started from never changes.
+**Who sees a negotiation** (src/access.stet). Only its two sides, its agent and the admins can find it in their list, read it or act on it, and a demoted agent no longer can. Anyone else gets the same refusal as if it didn't exist. Its details have the saved terms, offers and outcome, with your own points and what you've ruled out. Email about it skips anyone who may not read it, is disabled, or hasn't accepted their invitation. The only other mail is about accounts.
 
-Names and requests:
-- **A corrected name reaches each of that person's open negotiations,** and changes nothing else in them. A name there only ever changes to the one on that person's account.
-- **Valid requests go through.** From a screen that's up to date, editing the terms, giving points, sending, accepting and ending each succeed exactly when the rules here and in NOTES.md allow. What was sent is what's saved.
+**Privacy** (src/privacy.stet and src/private_writes.stet). Your points, and what you've ruled out, affect what others are sent in just three ways: the suggestions, the mark on a suggested offer, and the agency's notice. The notice never depends on points. Suggestions reveal only which of your better offers the other side also prefers and can do. Whether your offer goes through, and is marked, reveals no more than that. Editing the terms, giving points, sending, accepting and ending copy nobody's points or ruled-out choices to where others could read them. That you've given points is no secret.
 
-Where the proofs stop:
-- They trust Stet's libraries to say who is signed in and in what role, and to store the rows.
-- They say nothing about a call that panics, or about how long a reply takes. The tests search for requests that panic.
-- The proofs about what others are sent cover the list, a negotiation's details, its suggestions, the terms to copy, and the replies to editing the terms, giving points, sending, accepting and ending. A new request has to be added to them. They don't cover emails.
-- They're about this build's changes, and not about rows that another release saved.
+**Starting again** (src/prefill.stet and src/agendas.stet). Only the earlier negotiation's agency can start another from it, and which one it was started from never changes. That gives nobody points, rules nothing out, and leaves the earlier one as it is. The new one's details tell you nothing of an earlier one that you may not read. What's filled in comes only from your own points and ticks in that one negotiation. It's sent, with that one's title, just when you were on the same side there, gave points there, haven't saved here, and some choice matches. Exactly the matching choices are filled in, but that each gets the right number and tick is only tested.
 
-## What's checked as it runs
-- Only staff can set someone else's name. A change that breaks that isn't saved.
-- A negotiation's three people are different. The limits on the numbers of terms and choices, on points and on the lengths of texts are checked as each request is read.
+**Names** (src/people.stet). A corrected name reaches each of that person's open negotiations, and changes nothing else in them. A name there only ever changes to the one on that person's account.
+
+**Valid requests.** From a screen that's up to date, editing the terms, giving points, sending, accepting and ending each succeed exactly when the rules here and in NOTES.md allow. What was sent is what's saved. An offer or an ending that doesn't name the latest offer is refused.
+
+The proofs trust Stet's libraries to say who is signed in and in what role, and to store the rows. They say nothing about a call that panics, how long a reply takes, or rows that another release saved. Those about what others are sent cover the list, a negotiation's details, its suggestions, the terms to copy, and the replies to the five requests above. They don't cover emails, and a new request has to be added to them.
+
+Some rules aren't proved, but are checked on every call. Only staff can set someone else's name, and a negotiation's three people are different. The limits on the numbers of terms and choices, on points and on the lengths of texts are checked as each request is read.
 
 ## What's only tested
-- All of the page, including each score and gain that it shows, what it says is ruled out, which choices an offer starts from, what a points screen starts from, that a printed agreement has no scores and says nothing of what was ruled out, whom an agent's search for a client finds, and that the longest terms and choices fit a screen 390 pixels wide.
-- That a dialog shows an offer that arrives under it before a press can go through. The server's part is proved: it refuses an offer or an ending that doesn't name the latest offer.
-- That only its button saves a points screen, that it stores what's shown, and that it says when it has dropped changes. Both this and the dialogs are tried on random runs of steps.
-- That chosen choices are marked when the browser forces its colors, and that Hebrew and Arabic terms are drawn in order. test/drawing.py looks at both in Chromium.
-- Each negotiation's title, names and whose move it is in a list, including that none of them comes from a negotiation that you may not read. Also the names in its details, and who is said to have given points.
-- Which texts read the same, both for refusing a repeated term or choice and for filling in points.
-- Which ruled-out choice a refusal names.
-- Who is emailed about what, at which address and in what words.
-- The rest of opening a negotiation, and accounts, roles and invitations. That includes that an invitation passes on the name that was typed, and that every account has a name, since a missing one is how a withdrawal is recognized.
-- Who is said to be disabled or withdrawn, including after a restart. The page hides the suggestions during a hold, though the server still sends them to a side.
-- That the other requests give away no points, no ruled-out choice and no negotiation. src/privacy.tests finds each export by itself, and compares what it sends when only a secret differs.
-- Screens that are out of date, two people acting at once, lost replies and restarts.
+- **All of the page is only tested.** That includes each score and gain that it shows, what it says is ruled out, what an offer or a points screen starts from, what a printed agreement leaves out, and whom an agent's search for a client finds. The page hides the suggestions during a hold, though the server still sends them to a side.
+- **The dialogs and the points screen are tried on random runs of steps.** A dialog has to show an offer that arrives under it before a press can go through. A points screen has to store what it shows, and say when it has dropped changes. Other tests check that only its button saves it.
+- **Drawing is tested in Chromium.** The longest terms and choices have to fit a screen 390 pixels wide, chosen choices have to be marked when the browser forces its colors, and Hebrew and Arabic terms have to be drawn in order.
+- **Some of what the server says is only tested.** That covers each negotiation's title, names and whose move it is in a list, including that none of them comes from one that you may not read. It also covers the names in its details, who is said to have given points or to be disabled or withdrawn, which ruled-out choice a refusal names, and which texts read the same.
+- **Accounts and email are only tested, apart from what's proved above.** So are roles, invitations and the rest of opening a negotiation. That includes who is emailed, where and in what words, and that every account has a name, since a missing one is how a withdrawal is recognized.
+- **The privacy of the other requests is only tested.** src/privacy.tests finds each export by itself, and compares what it sends when only a secret differs.
+- **Timing and failures are only tested.** The tests try screens that are out of date, two people acting at once, lost replies and restarts, and they search for requests that panic.
 
-The gate notes two limits of those tests. The access test recognizes a leak by a name, and suggestions are only numbers, so they rest on the proofs and src/privacy.tests. Each race runs in 20 orders or fewer, and `stet test src/races.tests --for 5m` tries thousands.
+The access test recognizes a leak by a name, and suggestions are only numbers, so they rest on the proofs and src/privacy.tests. Each race runs in 20 orders or fewer, and `stet test src/races.tests --for 5m` tries thousands.
 
+## Limits on privacy
 Points and ruled-out choices are hidden from users, but they aren't encrypted, so whoever can read the server's disk can read them.
 
 The owner has accepted these limits on privacy:
@@ -93,15 +80,23 @@ What you've ruled out or reopened affects what others are shown in only two ways
 - The refusal "You've ruled out TERM: CHOICE." can be drawn out of order for a Hebrew or Arabic term.
 - With the longest terms, a new offer's notice is taller than a phone's window.
 
-## Finding your way
-- src/ is the server. Start with state.stet for the data, rules.stet for how it may change, access.stet for who sees what, trades.stet for the search, and prefill.stet for filling in points.
-- site/ is the page, which starts in site/src/app.stet. share/ has what both use.
+## Working on it
+These two commands run the proofs and the tests. The tests need Chromium, and their scripts need Python 3.9.
+
+    stet prove --thorough
+    stet test --thorough --scripts
+
+`stet run --watch` takes each edit as you make it, and serves the page on port 8081. The links in its emails still say 8080, where the page is blank, so change that to 8081.
+
+- The server is in src/. Start with state.stet for the data, rules.stet for how it may change, access.stet for who sees what, trades.stet for the search, and prefill.stet for filling in points.
+- The page is in site/, and starts in site/src/app.stet. share/ has what both use.
+- The tests are in src/, in a .tests file for each subject. src/example.tests plays the example above.
 - Anyone can join as a client, unless share/joining.stet says otherwise. Agents invite and disable clients. Admins give roles, and can demote or disable each other.
 
 The page uses Stet's look, data tables, dialogs, toasts and combobox. It leaves out three parts that might fit:
-- MultiSelect, for a term's choices, since a comma ends a chip and would split "$1,200".
-- extra/sortable, since the order of terms and choices makes no difference to a score.
-- extra/data_table, for the offers so far, which are a conversation with messages and always read newest first.
+- A term's choices don't use MultiSelect, since a comma ends a chip and would split "$1,200".
+- Terms and choices don't use extra/sortable, since their order makes no difference to a score.
+- The offers so far don't use extra/data_table, since they're a conversation with messages, and always read newest first.
 
 ## Putting it online
 Stet's pages are experimental. If you change a saved type, run `stet accept` and commit what it writes. A release from before points were filled in refuses data that this one has saved, so going back to one takes a backup.
